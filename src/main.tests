@@ -1,0 +1,75 @@
+// These tests run the real main on a simulated network, disk and clock.
+import server/scenarios { power_loss, set_disk_fault, start, write_bytes }
+
+with scenarios
+
+fn with_server(scenario: fn()) {
+  scenarios.run(main, settings: ["--listen", "127.0.0.1:8090"], scenario)
+}
+
+// Sends a request on the named connection, which stays open, and returns the reply.
+fn send(client: Str, request: Str) -> Text {
+  write_bytes(client, "{request}\n", 10s).bytes().utf8_lossy().trim_end()
+}
+
+// Returns the word that says why a request was refused.
+fn refusal(client: Str, request: Str) -> Text? {
+  answer = send(client, request)
+  (try answer.strip_prefix("ERR ")).cut(' ').0
+}
+
+// Sends each line that begins with "> ", and expects the other lines as the replies.
+fn converse(client: Str, transcript: Str) {
+  requests = transcript.lines().filter_map(line => line.strip_prefix("> "))
+  expect requests.map(request => "> {request}\n{send(client, request)}").join("\n") == transcript
+}
+
+// ## The connection
+
+test "a mistyped line is refused, and the dialogue goes on until QUIT" {
+  with_server(() => {
+    expect refusal("mere", "FRAMS") == "unknown"
+    expect refusal("mere", "NEWFARM totara") == "usage"
+    expect send("mere", "help\r").contains("  NEWFARM farm title")
+    expect write_bytes("mere", "QUIT\n", 1s).is_closed()
+  })
+}
+
+test "a line that's too long is refused" {
+  with_server(() => {
+    expect refusal("mere", "FARMS " + "x".repeat(5_000)) == "too_long"
+  })
+}
+
+// ## Farms and machines
+
+test "farms are saved, and found whatever the case and the macrons" {
+  with_server(() => {
+    expect send("mere", "NEWFARM Kowhai Ngā Kōwhai") == "OK kowhai Ngā Kōwhai"
+    expect send("mere", "NEWFARM rimu Rimu Downs") == "OK rimu Rimu Downs"
+    expect refusal("mere", "NEWFARM rimu Another") == "exists"
+
+    power_loss()
+    start([])
+    converse(
+      "tom",
+      """
+        > FARMS
+          kowhai Ngā Kōwhai
+          rimu Rimu Downs
+        OK 2 farms
+        > FARMS NGA kow
+          kowhai Ngā Kōwhai
+        OK 1 farm
+        """,
+    )
+  })
+}
+
+test "a write that can't be saved says so, and isn't shown" {
+  with_server(() => {
+    set_disk_fault(:full)
+    expect refusal("mere", "NEWFARM rimu Rimu Downs") == "not_saved"
+    expect send("mere", "FARMS") == "OK 0 farms"
+  })
+}

@@ -1,0 +1,25 @@
+// The names and numbers that people type. Each one's form is part of its type, so it's checked
+// once, where it comes in.
+
+// Names a farm, a machine, a model, a position or an upgrade.
+pub type Name = Text where is_name(it)
+
+// What people call a farm or a part.
+pub type Title = Text where is_title(it)
+
+fn is_name(text: Str) -> Bool {
+  1 <= text.size <= 40 and text.bytes.all(c => c is 'a'..='z' | '0'..='9' | '-')
+}
+
+fn is_title(text: Str) -> Bool {
+  1 <= text.size <= 200 and not text.char_list().any(c => c.is_unsafe_to_print())
+}
+
+pub fn name(word: Str) -> Name? { Name.of(word.lower_ascii()) }
+
+pub fn title(words: [Str]) -> Title? { Title.of(words.join(" ")) }
+
+expect name("Totara-2") == "totara-2"
+expect name(each("", "a/b", "a:1", "tōtara")) is none
+expect title(["Tōtara", "Flats"]) == "Tōtara Flats"
+expect title(["\u{1b}[2J"]) is none

@@ -1,0 +1,11 @@
+// Why a request was refused. The client gets "ERR", the case's name and its message.
+pub table Refusal | message: Str {
+  unknown         | "there's no such command, try HELP"
+  usage           | "an argument is missing, extra or malformed, try HELP"
+  exists          | "that name is taken"
+  full            | "there's no room to record more of those"
+  too_long        | "that line is too long"
+  busy            | "the server is busy, try again later"
+  not_saved       | "nothing was saved, try again later"
+  unsure          | "that may or may not have been saved, so look before you repeat it"
+}

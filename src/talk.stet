@@ -1,0 +1,49 @@
+// Handles one connection: it reads each line, and sends the reply.
+import error
+import net
+import server/listener
+import ./dialogue
+import ./protocol
+import ./refusal { Refusal }
+import ./reply
+
+const max_line_size = 4_096
+
+pub const options: listener.Options = listener.Options {
+  idle_timeout: 30m,  // She may be at the shelves, with an order open.
+  request_read_timeout: 2m,
+  shutdown_timeout: 4s,
+  files_per_connection: 0,
+}
+
+pub fn handle_connection(edit connection: listener.Connection) {
+  loop {
+    connection.mark_idle()  // A shutdown doesn't wait for a connection that is between requests.
+    line = connection.read_line(max_line_size)
+    request = protocol.parse(line) catch reason {
+      connection.send(reply.refused(reason))
+      continue
+    }
+
+    answer = dialogue.respond(request) catch e {
+      match e {
+        Refusal(reason) => reply.refused(reason)
+        error.Error(failure) => {
+          Log.line("can't save a change: {failure}")
+          reply.refused(if failure.had_no_effect() { :not_saved } else { :unsure })
+        }
+      }
+    }
+
+    connection.send(answer)
+    if request is :quit { return }
+  }
+}
+
+pub fn send_goodbye(socket: net.Conn, reason: listener.EndReason) {
+  match reason {
+    :full => _ = Net.write(socket, reply.refused(:busy))
+    :too_long => _ = Net.write(socket, reply.refused(:too_long))
+    :draining | :idle | :stopped(_) | :closed | :aborted => {}
+  }
+}
