@@ -2,11 +2,13 @@
 import text_search
 import server/rules
 import ./protocol { Request }
+import ./refusal { Refusal }
 import ./reply
 import ./state { database }
 
 pub fn respond(request: Request) -> Text {
   match request {
+    :login(_) => fail Refusal.signed_in
     :farms(search) => list_farms(search)
     :new_farm(farm, title) => {
       database.change(rules.no_caller(), (state, _) => state.add_farm(farm, title))

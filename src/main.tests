@@ -3,8 +3,18 @@ import server/scenarios { power_loss, set_disk_fault, start, write_bytes }
 
 with scenarios
 
+const tokens = "TOKENS=mere:a-long-token-for-mere,tom:a-long-token-for-tom"
+
+// Runs a scenario in which Mere has already signed in.
 fn with_server(scenario: fn()) {
-  scenarios.run(main, settings: ["--listen", "127.0.0.1:8090"], scenario)
+  scenarios.run(main, settings: [tokens, "--listen", "127.0.0.1:8090"], () => {
+    sign_in("mere")
+    scenario()
+  })
+}
+
+fn sign_in(client: Str) {
+  expect send(client, "LOGIN a-long-token-for-{client}").ends_with("\nOK kia ora {client}")
 }
 
 // Sends a request on the named connection, which stays open, and returns the reply.
@@ -25,6 +35,16 @@ fn converse(client: Str, transcript: Str) {
 }
 
 // ## The connection
+
+test "a stranger is disconnected, and the lines after the first aren't run" {
+  with_server(() => {
+    first_line = each("LOGIN a-long-token-for-nobody", "LOGIN", "FARMS", "EHLO")
+    answer = write_bytes("stranger", "{first_line}\nNEWFARM rimu Rimu Downs\n", 10s)
+    expect answer.bytes().ends_with("LOGIN to begin\nERR denied begin with LOGIN and your token\n")
+    expect answer.is_closed()
+    expect send("mere", "FARMS") == "OK 0 farms"
+  })
+}
 
 test "a mistyped line is refused, and the dialogue goes on until QUIT" {
   with_server(() => {
@@ -51,6 +71,7 @@ test "farms are saved, and found whatever the case and the macrons" {
 
     power_loss()
     start([])
+    sign_in("tom")
     converse(
       "tom",
       """

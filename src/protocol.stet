@@ -3,13 +3,19 @@ import ./names { Name, Title }
 import ./refusal { Refusal }
 
 pub table Verb | arguments: Str | purpose: Str {
+  login        | "token"        | "sign in, which has to come first"
   farms        | "[words]"      | "list the farms, or search them"
   newfarm      | "farm title"   | "record a farm"
   help         | ""             | "show this"
   quit         | ""             | "hang up"
 }
 
-pub type Request = farms(search: Text) | new_farm(farm: Name, title: Title) | help | quit
+pub type Request =
+  | login(token: Text)
+  | farms(search: Text)
+  | new_farm(farm: Name, title: Title)
+  | help
+  | quit
 
 pub fn parse(line: [u8]) -> Request {
   text = line.utf8() else fail Refusal.unknown
@@ -21,6 +27,7 @@ pub fn parse(line: [u8]) -> Request {
 
 fn parse_arguments(verb: Verb, words: [Str]) -> Request? {
   match (verb, words) {
+    (:login, [token]) => :login(token)
     (:farms, _) => :farms(words.join(" "))
     (:newfarm, [farm, ..]) => :new_farm(try names.name(farm), try names.title(words[1..]))
     (:help, []) => :help

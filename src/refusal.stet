@@ -1,5 +1,7 @@
 // Why a request was refused. The client gets "ERR", the case's name and its message.
 pub table Refusal | message: Str {
+  denied          | "begin with LOGIN and your token"
+  signed_in       | "you're already signed in"
   unknown         | "there's no such command, try HELP"
   usage           | "an argument is missing, extra or malformed, try HELP"
   exists          | "that name is taken"

@@ -1,6 +1,8 @@
 // Handles one connection: it reads each line, and sends the reply.
 import error
 import net
+import server/auth_throttle
+import server/config
 import server/listener
 import ./dialogue
 import ./protocol
@@ -16,7 +18,20 @@ pub const options: listener.Options = listener.Options {
   files_per_connection: 0,
 }
 
-pub fn handle_connection(edit connection: listener.Connection) {
+pub fn handle_connection(edit connection: listener.Connection, tokens: config.Tokens) {
+  // Nobody reads or changes anything without a token.
+  claim before dialogue.respond(_) { auth_throttle.verify_token_text returned :valid(_) }
+
+  connection.send(reply.ok("milking equipment parts finder, LOGIN to begin"))
+  connection.mark_idle()
+
+  // Any other first line ends the connection, since the client may be speaking another protocol.
+  first_line = connection.read_line(max_line_size)
+  technician = sign_in(connection.socket, first_line, tokens) catch reason {
+    return connection.send(reply.refused(reason))
+  }
+
+  connection.send(reply.ok("kia ora {technician}"))
   loop {
     connection.mark_idle()  // A shutdown doesn't wait for a connection that is between requests.
     line = connection.read_line(max_line_size)
@@ -37,6 +52,17 @@ pub fn handle_connection(edit connection: listener.Connection) {
 
     connection.send(answer)
     if request is :quit { return }
+  }
+}
+
+// Returns the technician's name.
+fn sign_in(socket: net.Conn, line: [u8], tokens: config.Tokens) -> Text {
+  request = protocol.parse(line) catch _ { fail Refusal.denied }
+  :login(token) = request else fail Refusal.denied
+  match auth_throttle.verify_token_text(socket, token, tokens) {
+    :valid(technician) => technician
+    :invalid => fail Refusal.denied
+    :try_later => fail Refusal.busy
   }
 }
 
