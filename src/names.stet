@@ -4,6 +4,15 @@
 // Names a farm, a machine, a model, a position or an upgrade.
 pub type Name = Text where is_name(it)
 
+// A number from the maker's catalog, such as PU-100.
+pub type Number = Text where is_number(it)
+
+pub const max_serial = 999_999_999_999
+pub type Serial = Int where 0 <= it <= max_serial
+
+// How many of something one line of the catalog calls for.
+pub type Count = Int where 1 <= it <= 10_000
+
 // What people call a farm or a part.
 pub type Title = Text where is_title(it)
 
@@ -11,11 +20,21 @@ fn is_name(text: Str) -> Bool {
   1 <= text.size <= 40 and text.bytes.all(c => c is 'a'..='z' | '0'..='9' | '-')
 }
 
+fn is_number(text: Str) -> Bool {
+  1 <= text.size <= 40 and text.bytes.all(c => c is 'A'..='Z' | '0'..='9' | '-' | '.')
+}
+
 fn is_title(text: Str) -> Bool {
   1 <= text.size <= 200 and not text.char_list().any(c => c.is_unsafe_to_print())
 }
 
 pub fn name(word: Str) -> Name? { Name.of(word.lower_ascii()) }
+
+pub fn number(word: Str) -> Number? { Number.of(word.upper_ascii()) }
+
+pub fn serial(word: Str) -> Serial? { Serial.of(try word.parse_digits(10)) }
+
+pub fn count(word: Str) -> Count? { Count.of(try word.parse_digits(10)) }
 
 pub fn title(words: [Str]) -> Title? { Title.of(words.join(" ")) }
 

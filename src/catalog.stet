@@ -1,0 +1,42 @@
+// The maker's catalog. catalog_file.stet reads it, and checks that every number in it is declared.
+import ./condition { Build, Condition }
+import ./names { Count, Name, Number, Title }
+
+pub type Kind =
+  | model     // a whole machine
+  | assembly  // a group of positions that isn't sold as one piece
+  | part      // something that's sold and fitted, which may have positions of its own
+
+// A named place in an item, and what the maker puts there.
+pub data Position { name: Name, count: Count, number: Number, condition: Condition }
+
+pub data Item {
+  kind: Kind,
+  title: Title,
+  only: List<Condition> = [],  // If there are any, a machine has to meet one of them.
+  positions: List<Position> = [],
+}
+
+pub data Catalog { items: Map<Number, Item> = Map() }
+
+pub fn Catalog.item(self, number: Number) -> edit Item {
+  @items.get(number) else panic("numbers are checked against the catalog as they come in")
+}
+
+pub fn Catalog.kind(self, number: Number) -> Kind? { @items.get(number)?.kind }
+
+pub fn Catalog.describe(self, number: Number) -> Text { "{number} {@item(number).title}" }
+
+// The catalog as it applies to one machine.
+pub data View { catalog: read Catalog, build: Build }
+
+pub fn View.suits(self, number: Number) -> Bool {
+  item = @catalog.items.get(number) else return false
+  item.only.is_empty() or item.only.any(condition => condition.holds(@build))
+}
+
+// An item that isn't for this machine has no positions, so nothing inside it is offered.
+pub fn View.positions(self, number: Number) -> List<Position> {
+  if not @suits(number) { return [] }
+  @catalog.item(number).positions.filter(position => position.condition.holds(@build))
+}

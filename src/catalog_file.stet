@@ -1,0 +1,133 @@
+// Reads a catalog from its text, and refuses one that's ambiguous or contradicts itself. README.md
+// describes the format.
+import ./catalog { Catalog, Item, Kind, Position }
+import ./condition { Condition }
+import ./names { Count, Name, Number }
+
+pub data BadCatalog { line: Int, problem: Text }
+
+data Problem { text: Text }
+
+fn problem(text: Str) -> Problem { Problem { text } }
+
+// A line that says something about the item that was declared above it.
+data Detail { line: Int, owner: Number, words: List<Str> }
+
+pub fn parse(text: Str) -> Catalog {
+  // Every item is declared first, since a detail may name one that comes later.
+  var parts = Catalog {}, details = List<Detail>(), latest: Number? = none
+  for index, content in text.trim_prefix("\u{feff}").lines() {
+    line = index + 1
+    words = content.words().list()
+    if words.is_empty() or words[0].starts_with("#") { continue }
+    if Kind.from_name(words[0]) is some(kind) {
+      latest = declare(edit parts, kind, words[1..]) catch e {
+        fail BadCatalog { line, problem: e.text }
+      }
+    } else {
+      owner = latest else fail BadCatalog { line, problem: "no item has been declared yet" }
+      details.push(Detail { line, owner, words })
+    }
+  }
+
+  for detail in details {
+    add_detail(edit parts, detail.owner, detail.words) catch e {
+      fail BadCatalog { line: detail.line, problem: e.text }
+    }
+  }
+
+  parts
+}
+
+fn declare(edit parts: Catalog, kind: Kind, words: [Str]) -> Number {
+  [word, _, ..] = words else fail problem("expected a number and a title")
+  number = names.number(word) else fail problem("{word} isn't a valid number")
+  title = names.title(words[1..]) else fail problem("the title is too long or can't be printed")
+  if parts.items.has(number) { fail problem("{number} is declared twice") }
+  parts.items[number] = Item { kind, title }
+  number
+}
+
+fn add_detail(edit parts: Catalog, owner: Number, words: [Str]) {
+  kind = parts.item(owner).kind
+  match (kind, words) {
+    (_, ["only", _, ..]) => parts.item(owner).only.push(read_condition(words[1..]))
+    (:model | :assembly | :part, ["has", name, count, number, ..]) => {
+      position = Position {
+        name: read_name(name),
+        count: read_count(count),
+        number: read_number(parts, number, [:assembly, :part]),
+        condition: read_condition(words[4..]),
+      }
+
+      add_position(edit parts, owner, position)
+    }
+    else => fail problem("that isn't a line that this {kind.name} can have")
+  }
+}
+
+fn add_position(edit parts: Catalog, owner: Number, position: Position) {
+  for other in parts.item(owner).positions {
+    if other.name == position.name and other.condition.overlaps(position.condition) {
+      fail problem("one machine could have two positions called {position.name}")
+    }
+  }
+
+  inside = reachable(position.number, outer => parts.item(outer).positions.map(it => it.number))
+  if inside.has(owner) { fail problem("{owner} would be inside itself") }
+  parts.item(owner).positions.push(position)
+}
+
+// All that `next` leads to in any number of steps, including none.
+fn reachable(start: Number, next: fn(Number) -> List<Number>) -> Set<Number> {
+  var seen = Set<Number>(), pending: List<Number> = [start]
+  while pending.pop() is some(number) {
+    if seen.add(number) { pending.append(next(number)) }
+  }
+
+  seen
+}
+
+// ## Words
+
+fn read_name(word: Str) -> Name {
+  names.name(word) else fail problem("{word} isn't a valid name")
+}
+
+fn read_count(word: Str) -> Count {
+  names.count(word) else fail problem("{word} isn't a count from 1 to 10000")
+}
+
+fn read_number(parts: Catalog, word: Str, allowed: [Kind]) -> Number {
+  number = names.number(word) else fail problem("{word} isn't a valid number")
+  kind = parts.kind(number) else fail problem("{number} isn't declared")
+  if not allowed.has(kind) { fail problem("the {kind.name} {number} can't be named here") }
+  number
+}
+
+fn read_condition(words: [Str]) -> Condition {
+  var found = Condition {}, has_range = false
+  for pair in words.chunks(2) {
+    match pair {
+      ["serials", range] if not has_range => {
+        found = with_range(found, range) else fail problem("{range} isn't a range of serials")
+        has_range = true
+      }
+      ["with", upgrade] => found.required.push(read_name(upgrade))
+      ["without", upgrade] => found.excluded.push(read_name(upgrade))
+      else => fail problem("expected serials FIRST-LAST once, with UPGRADE or without UPGRADE")
+    }
+  }
+
+  if not found.overlaps(found) { fail problem("no machine could meet that condition") }
+  found
+}
+
+// Either end of a range may be left open, as in 2000-.
+fn with_range(take found: Condition, range: Str) -> Condition? {
+  (first, rest) = range.cut('-')
+  last = try rest
+  if not first.is_empty() { found.first_serial = try names.serial(first) }
+  if not last.is_empty() { found.last_serial = try names.serial(last) }
+  found
+}

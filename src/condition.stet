@@ -1,0 +1,39 @@
+// Which machines a line of the catalog is for.
+import ./names { Name, Serial }
+
+// All that the catalog can ask about a machine.
+pub data Build { serial: Serial, upgrades: List<Name> = [] }
+
+// The defaults hold for every machine.
+pub data Condition {
+  first_serial: Serial = 0,
+  last_serial: Serial = names.max_serial,
+  required: List<Name> = [],
+  excluded: List<Name> = [],
+}
+
+pub fn Condition.holds(self, build: Build) -> Bool {
+  claim if result {
+    @first_serial <= build.serial and build.serial <= @last_serial
+  }
+
+  @first_serial <= build.serial <= @last_serial
+    and @required.all(upgrade => build.upgrades.has(upgrade))
+    and not @excluded.any(upgrade => build.upgrades.has(upgrade))
+}
+
+// Whether some machine could meet both. If any can, the earliest one with the fewest upgrades does.
+pub fn Condition.overlaps(self, other: Condition) -> Bool {
+  build = Build {
+    serial: max(@first_serial, other.first_serial),
+    upgrades: @required + other.required,
+  }
+
+  @holds(build) and other.holds(build)
+}
+
+test "a range includes both of its ends" {
+  serial = each(8..=21)
+  condition = Condition { first_serial: 10, last_serial: 19 }
+  expect condition.holds(Build { serial }) == not [8, 9, 20, 21].has(serial)
+}
