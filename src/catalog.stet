@@ -17,7 +17,10 @@ pub data Item {
   positions: List<Position> = [],
 }
 
-pub data Catalog { items: Map<Number, Item> = Map() }
+pub data Catalog {
+  items: Map<Number, Item> = Map(),
+  upgrades: Set<Name> = Set(),  // all that any condition mentions
+}
 
 pub fn Catalog.item(self, number: Number) -> edit Item {
   @items.get(number) else panic("numbers are checked against the catalog as they come in")

@@ -51,13 +51,16 @@ fn declare(edit parts: Catalog, kind: Kind, words: [Str]) -> Number {
 fn add_detail(edit parts: Catalog, owner: Number, words: [Str]) {
   kind = parts.item(owner).kind
   match (kind, words) {
-    (_, ["only", _, ..]) => parts.item(owner).only.push(read_condition(words[1..]))
+    (_, ["only", _, ..]) => {
+      only = read_condition(edit parts, words[1..])
+      parts.item(owner).only.push(only)
+    }
     (:model | :assembly | :part, ["has", name, count, number, ..]) => {
       position = Position {
         name: read_name(name),
         count: read_count(count),
         number: read_number(parts, number, [:assembly, :part]),
-        condition: read_condition(words[4..]),
+        condition: read_condition(edit parts, words[4..]),
       }
 
       add_position(edit parts, owner, position)
@@ -105,7 +108,8 @@ fn read_number(parts: Catalog, word: Str, allowed: [Kind]) -> Number {
   number
 }
 
-fn read_condition(words: [Str]) -> Condition {
+// Also notes, in the catalog, the upgrades that the condition mentions.
+fn read_condition(edit parts: Catalog, words: [Str]) -> Condition {
   var found = Condition {}, has_range = false
   for pair in words.chunks(2) {
     match pair {
@@ -120,6 +124,7 @@ fn read_condition(words: [Str]) -> Condition {
   }
 
   if not found.overlaps(found) { fail problem("no machine could meet that condition") }
+  parts.upgrades.extend(found.required + found.excluded)
   found
 }
 

@@ -1,12 +1,21 @@
 // Carries out one technician's requests. A write is confirmed only once it's on disk.
 import text_search
 import server/rules
+import ./catalog { Catalog }
+import ./machine { Machine }
+import ./names { Name, Number, Serial }
 import ./protocol { Request }
 import ./refusal { Refusal }
 import ./reply
-import ./state { database }
+import ./state { database, MachineKey }
 
-pub fn respond(request: Request) -> Text {
+// How far one connection has narrowed its search. It keeps only names, and reads the machine again
+// for each request, so it sees what other technicians record.
+pub type Dialogue { farm: Name? = none, machine: Name? = none }
+
+pub fn Dialogue.new() -> Dialogue { Dialogue {} }
+
+pub fn Dialogue.respond(edit self, parts: Catalog, request: Request) -> Text {
   match request {
     :login(_) => fail Refusal.signed_in
     :farms(search) => list_farms(search)
@@ -14,10 +23,18 @@ pub fn respond(request: Request) -> Text {
       database.change(rules.no_caller(), (state, _) => state.add_farm(farm, title))
       reply.ok("{farm} {title}")
     }
+    :farm(farm) => @choose_farm(farm)
+    :install(name, model, serial) => @install(parts, name, model, serial)
+    :retire(name) => @retire(name)
+    :machine(name) => @choose_machine(name)
+    :upgrade(upgrade) => @change_build(installed => installed.add_upgrade(parts, upgrade))
+    :downgrade(upgrade) => @change_build(installed => installed.remove_upgrade(upgrade))
     :help => reply.listing(protocol.help(), "commands and names may be in either case")
     :quit => reply.ok("goodbye")
   }
 }
+
+// ## Farms and machines
 
 fn list_farms(search: Str) -> Text {
   wanted = text_search.fold(search)
@@ -28,4 +45,45 @@ fn list_farms(search: Str) -> Text {
   }
 
   reply.listing(rows, rows.size.with_noun("farm", "farms"))
+}
+
+fn Dialogue.choose_farm(edit self, farm: Name) -> Text {
+  saved = database.state()
+  title = saved.farm(farm).title
+  self = Dialogue { farm }
+  machines = saved.machines.all().under(farm).to_list()
+  rows = machines.map(((key, installed)) => reply.describe_machine(key.1, installed))
+  reply.listing(rows, "{farm} {title}")
+}
+
+fn Dialogue.key_of(self, name: Name) -> MachineKey { (@farm else fail Refusal.choose_farm, name) }
+
+fn Dialogue.chosen_key(self) -> MachineKey { @key_of(@machine else fail Refusal.choose_machine) }
+
+fn Dialogue.install(self, parts: Catalog, name: Name, model: Number, serial: Serial) -> Text {
+  key = @key_of(name)
+  installed = Machine(parts, model, serial)
+  database.change(rules.no_caller(), (state, _) => state.install(key, installed))
+  reply.ok(reply.describe_machine(name, installed))
+}
+
+fn Dialogue.retire(self, name: Name) -> Text {
+  key = @key_of(name)
+  database.change(rules.no_caller(), (state, _) => state.retire(key))
+  reply.ok("retired {name}")
+}
+
+fn Dialogue.choose_machine(edit self, name: Name) -> Text {
+  installed = database.state().machine(@key_of(name))
+  self = Dialogue { farm: @farm, machine: name }
+  reply.ok(reply.describe_machine(name, installed))
+}
+
+fn Dialogue.change_build(self, apply: pure fn(edit Machine) fails Refusal uses nothing) -> Text {
+  key = @chosen_key()
+  database.change(rules.no_caller(), (state, _) => {
+    edit installed = state.machine_to_edit(key)
+    apply(edit installed)
+    reply.ok(reply.describe_machine(key.1, installed))
+  })
 }

@@ -1,18 +1,22 @@
-// TOKENS=name:token,… parts-finder --listen HOST:PORT [--data DIR]
+// TOKENS=name:token,… parts-finder --listen HOST:PORT --catalog FILE [--data DIR]
 //
 // Finds the spare parts for a farm's milking machine. README.md describes the dialogue.
 import cli
+import io
 import net
 import system
 import tasks
 import server/config
 import server/listener
 import server/saved_state
+import ./catalog { Catalog }
+import ./catalog_file
 import ./state { database }
 import ./talk
 
 data Options is cli.Cli {
   listen: net.Address,  // where technicians connect
+  catalog: cli.File,    // the maker's catalog
   data: cli.File?,      // the folder for farms, machines and stock (data by default)
 }
 
@@ -20,19 +24,36 @@ fn main() {
   system.private_file_modes()  // so that this machine's other users can't read what it saves
   options = cli.read<Options>("parts-finder")
   tokens = config.tokens_from_env("TOKENS")
+  parts = read_catalog(options.catalog)
   data: Path = options.data?.path() else "data"
   with saved_state.Store = database.open_in(data) {
-    database.upkeep().run(() => serve(options.listen, tokens))
+    check_machines(parts)
+    database.upkeep().run(() => serve(options.listen, tokens, parts))
   }
 }
 
-fn serve(address: net.Address, tokens: config.Tokens) {
+fn read_catalog(file: cli.File) -> Catalog {
+  text = io.read_text(file.path())
+  catalog_file.parse(text) catch e { fail config.exit_error(2, "{file}:{e.line}: {e.problem}") }
+}
+
+// Lookups rely on the catalog having every number that a machine's record has.
+fn check_machines(parts: Catalog) {
+  for row in database.state().machines.all() {
+    if row.value().unknown_number(parts) is some(number) {
+      (farm, name) = row.key()
+      fail config.exit_error(2, "the catalog lacks {number}, which {name} at {farm} has")
+    }
+  }
+}
+
+fn serve(address: net.Address, tokens: config.Tokens, parts: Catalog) {
   has_listened = listener.serve(
     address.host,
     address.port,
     talk.options,
     port => Console.line("listening on {address.line_with_port(port)}"),
-    connection => talk.handle_connection(edit connection, tokens),
+    connection => talk.handle_connection(edit connection, tokens, parts),
     talk.send_goodbye,
   )
   if not has_listened { tasks.quit(1) }

@@ -1,13 +1,15 @@
 // These tests run the real main on a simulated network, disk and clock.
-import server/scenarios { power_loss, set_disk_fault, start, write_bytes }
+import server/scenarios { checkpoint, power_loss, send_sigterm, set_disk_fault, start, write_bytes }
 
 with scenarios
 
+const example: [u8] = embed "../example/catalog.txt"
 const tokens = "TOKENS=mere:a-long-token-for-mere,tom:a-long-token-for-tom"
 
 // Runs a scenario in which Mere has already signed in.
 fn with_server(scenario: fn()) {
-  scenarios.run(main, settings: [tokens, "--listen", "127.0.0.1:8090"], () => {
+  settings = [tokens, "--listen", "127.0.0.1:8090", "--catalog", "catalog.txt"]
+  scenarios.run(main, settings: settings, files: [("catalog.txt", example)], () => {
     sign_in("mere")
     scenario()
   })
@@ -32,6 +34,26 @@ fn refusal(client: Str, request: Str) -> Text? {
 fn converse(client: Str, transcript: Str) {
   requests = transcript.lines().filter_map(line => line.strip_prefix("> "))
   expect requests.map(request => "> {request}\n{send(client, request)}").join("\n") == transcript
+}
+
+fn run_all(client: Str, requests: [Str]) {
+  for request in requests {
+    expect send(client, request).lines().any(it => it.starts_with("OK "))
+  }
+}
+
+// Runs a scenario in which Mere has chosen a rotary with this serial number.
+fn with_rotary(serial: Int, scenario: fn()) {
+  with_server(() => {
+    run_all("mere", ["NEWFARM rimu Rimu Downs", "FARM rimu"])
+    run_all("mere", ["INSTALL shed ROTARY-50 {serial}", "MACHINE shed"])
+    scenario()
+  })
+}
+
+fn tom_joins() {
+  sign_in("tom")
+  run_all("tom", ["FARM rimu", "MACHINE shed"])
 }
 
 // ## The connection
@@ -92,5 +114,45 @@ test "a write that can't be saved says so, and isn't shown" {
     set_disk_fault(:full)
     expect refusal("mere", "NEWFARM rimu Rimu Downs") == "not_saved"
     expect send("mere", "FARMS") == "OK 0 farms"
+  })
+}
+
+test "a machine is chosen on its own farm" {
+  with_server(() => {
+    expect refusal("mere", "MACHINE shed") == "choose_farm"
+    expect refusal("mere", "FARM rimu") == "no_farm"
+    run_all("mere", ["NEWFARM rimu Rimu Downs", "NEWFARM rimu-2 The runoff", "FARM rimu-2"])
+    expect refusal("mere", "INSTALL shed BAIL 1500") == "no_model"
+    expect refusal("mere", "INSTALL shed ROTARY-50 999") == "wrong_serial"
+    expect send("mere", "INSTALL shed rotary-50 1500") == "OK shed ROTARY-50 serial 1500"
+    expect refusal("mere", "INSTALL shed ROTARY-50 1501") == "exists"
+    expect send("mere", "MACHINE shed") == "OK shed ROTARY-50 serial 1500"
+
+    expect send("mere", "FARM rimu") == "OK rimu Rimu Downs"
+    expect refusal("mere", "UPGRADE vsd") == "choose_machine"
+    expect refusal("mere", "MACHINE shed") == "no_machine"
+  })
+}
+
+test "others see a machine's upgrades, and that it's been retired" {
+  with_rotary(1500, () => {
+    run_all("mere", ["UPGRADE vsd", "UPGRADE meters", "UPGRADE vsd", "DOWNGRADE meters"])
+    expect refusal("mere", "UPGRADE vds") == "no_upgrade"
+    expect refusal("mere", "DOWNGRADE meters") == "no_upgrade"
+
+    sign_in("tom")
+    expect send("tom", "FARM rimu") == "  shed ROTARY-50 serial 1500 with vsd\nOK rimu Rimu Downs"
+    expect send("tom", "RETIRE shed") == "OK retired shed"
+    expect refusal("mere", "UPGRADE meters") == "no_machine"
+  })
+}
+
+test "the server won't start on a bad catalog, or one that has dropped an installed model" {
+  with_rotary(1500, () => {
+    send_sigterm()
+    scenarios.write_file("catalog.txt", each("model", "model OTHER Another model").bytes)
+    since = checkpoint()
+    start([])
+    expect since.exit_codes() == [2]
   })
 }

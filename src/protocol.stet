@@ -1,19 +1,31 @@
 // Parses a line into a request.
-import ./names { Name, Title }
+import ./names { Name, Number, Serial, Title }
 import ./refusal { Refusal }
 
-pub table Verb | arguments: Str | purpose: Str {
-  login        | "token"        | "sign in, which has to come first"
-  farms        | "[words]"      | "list the farms, or search them"
-  newfarm      | "farm title"   | "record a farm"
-  help         | ""             | "show this"
-  quit         | ""             | "hang up"
+pub table Verb | arguments: Str         | purpose: Str {
+  login        | "token"                | "sign in, which has to come first"
+  farms        | "[words]"              | "list the farms, or search them"
+  newfarm      | "farm title"           | "record a farm"
+  farm         | "farm"                 | "choose a farm, and list its machines"
+  install      | "machine model serial" | "record a machine on this farm"
+  retire       | "machine"              | "delete a machine and all that's recorded of it"
+  machine      | "machine"              | "choose a machine"
+  upgrade      | "upgrade"              | "record an upgrade of this machine"
+  downgrade    | "upgrade"              | "take an upgrade off its record"
+  help         | ""                     | "show this"
+  quit         | ""                     | "hang up"
 }
 
 pub type Request =
   | login(token: Text)
   | farms(search: Text)
   | new_farm(farm: Name, title: Title)
+  | farm(Name)
+  | install(machine: Name, model: Number, serial: Serial)
+  | retire(Name)
+  | machine(Name)
+  | upgrade(Name)
+  | downgrade(Name)
   | help
   | quit
 
@@ -30,6 +42,14 @@ fn parse_arguments(verb: Verb, words: [Str]) -> Request? {
     (:login, [token]) => :login(token)
     (:farms, _) => :farms(words.join(" "))
     (:newfarm, [farm, ..]) => :new_farm(try names.name(farm), try names.title(words[1..]))
+    (:farm, [farm]) => :farm(try names.name(farm))
+    (:install, [machine, model, serial]) => {
+      :install(try names.name(machine), try names.number(model), try names.serial(serial))
+    }
+    (:retire, [machine]) => :retire(try names.name(machine))
+    (:machine, [machine]) => :machine(try names.name(machine))
+    (:upgrade, [upgrade]) => :upgrade(try names.name(upgrade))
+    (:downgrade, [upgrade]) => :downgrade(try names.name(upgrade))
     (:help, []) => :help
     (:quit, []) => :quit
     else => none

@@ -4,6 +4,13 @@ pub table Refusal | message: Str {
   signed_in       | "you're already signed in"
   unknown         | "there's no such command, try HELP"
   usage           | "an argument is missing, extra or malformed, try HELP"
+  choose_farm     | "choose a FARM first"
+  choose_machine  | "choose a MACHINE first"
+  no_farm         | "there's no such farm"
+  no_machine      | "this farm has no such machine"
+  no_model        | "the catalog has no such model"
+  no_upgrade      | "there's no such upgrade"
+  wrong_serial    | "that model wasn't made with that serial number"
   exists          | "that name is taken"
   full            | "there's no room to record more of those"
   too_long        | "that line is too long"

@@ -1,4 +1,6 @@
 // A reply is any number of indented rows, and then one line that begins with OK or ERR.
+import ./machine { Machine }
+import ./names { Name }
 import ./refusal { Refusal }
 
 pub fn ok(summary: Str) -> Text { "OK {summary}\n" }
@@ -8,3 +10,8 @@ pub fn listing(rows: [Text], summary: Str) -> Text {
 }
 
 pub fn refused(reason: Refusal) -> Text { "ERR {reason.name} {reason.message}\n" }
+
+pub fn describe_machine(name: Name, installed: Machine) -> Text {
+  upgrades = installed.build.upgrades.map(upgrade => " with {upgrade}").join("")
+  "{name} {installed.model} serial {installed.build.serial}{upgrades}"
+}

@@ -4,7 +4,8 @@ import net
 import server/auth_throttle
 import server/config
 import server/listener
-import ./dialogue
+import ./catalog { Catalog }
+import ./dialogue { Dialogue }
 import ./protocol
 import ./refusal { Refusal }
 import ./reply
@@ -18,9 +19,13 @@ pub const options: listener.Options = listener.Options {
   files_per_connection: 0,
 }
 
-pub fn handle_connection(edit connection: listener.Connection, tokens: config.Tokens) {
+pub fn handle_connection(
+  edit connection: listener.Connection,
+  tokens: config.Tokens,
+  parts: Catalog,
+) {
   // Nobody reads or changes anything without a token.
-  claim before dialogue.respond(_) { auth_throttle.verify_token_text returned :valid(_) }
+  claim before Dialogue.respond(_, _, _) { auth_throttle.verify_token_text returned :valid(_) }
 
   connection.send(reply.ok("milking equipment parts finder, LOGIN to begin"))
   connection.mark_idle()
@@ -32,6 +37,7 @@ pub fn handle_connection(edit connection: listener.Connection, tokens: config.To
   }
 
   connection.send(reply.ok("kia ora {technician}"))
+  var session = Dialogue()
   loop {
     connection.mark_idle()  // A shutdown doesn't wait for a connection that is between requests.
     line = connection.read_line(max_line_size)
@@ -40,7 +46,7 @@ pub fn handle_connection(edit connection: listener.Connection, tokens: config.To
       continue
     }
 
-    answer = dialogue.respond(request) catch e {
+    answer = session.respond(parts, request) catch e {
       match e {
         Refusal(reason) => reply.refused(reason)
         error.Error(failure) => {
