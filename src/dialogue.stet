@@ -2,8 +2,10 @@
 import text_search
 import server/rules
 import ./catalog { Catalog }
+import ./lookup
 import ./machine { Machine }
 import ./names { Name, Number, Serial }
+import ./place { Place }
 import ./protocol { Request }
 import ./refusal { Refusal }
 import ./reply
@@ -11,7 +13,7 @@ import ./state { database, MachineKey }
 
 // How far one connection has narrowed its search. It keeps only names, and reads the machine again
 // for each request, so it sees what other technicians record.
-pub type Dialogue { farm: Name? = none, machine: Name? = none }
+pub type Dialogue { farm: Name? = none, machine: Name? = none, here: Place = Place {} }
 
 pub fn Dialogue.new() -> Dialogue { Dialogue {} }
 
@@ -29,6 +31,9 @@ pub fn Dialogue.respond(edit self, parts: Catalog, request: Request) -> Text {
     :machine(name) => @choose_machine(name)
     :upgrade(upgrade) => @change_build(installed => installed.add_upgrade(parts, upgrade))
     :downgrade(upgrade) => @change_build(installed => installed.remove_upgrade(upgrade))
+    :list(directions) => lookup.list(parts, @chosen_machine(), @here.follow(directions))
+    :open(directions) => @open(parts, @here.follow(directions))
+    :up => @open(parts, @here.parent() else fail Refusal.no_place)
     :help => reply.listing(protocol.help(), "commands and names may be in either case")
     :quit => reply.ok("goodbye")
   }
@@ -60,6 +65,8 @@ fn Dialogue.key_of(self, name: Name) -> MachineKey { (@farm else fail Refusal.ch
 
 fn Dialogue.chosen_key(self) -> MachineKey { @key_of(@machine else fail Refusal.choose_machine) }
 
+fn Dialogue.chosen_machine(self) -> Machine { database.state().machine(@chosen_key()) }
+
 fn Dialogue.install(self, parts: Catalog, name: Name, model: Number, serial: Serial) -> Text {
   key = @key_of(name)
   installed = Machine(parts, model, serial)
@@ -86,4 +93,12 @@ fn Dialogue.change_build(self, apply: pure fn(edit Machine) fails Refusal uses n
     apply(edit installed)
     reply.ok(reply.describe_machine(key.1, installed))
   })
+}
+
+// ## Inside a machine
+
+fn Dialogue.open(edit self, parts: Catalog, target: Place) -> Text {
+  listing = lookup.list(parts, @chosen_machine(), target)
+  @here = target
+  listing
 }

@@ -1,10 +1,13 @@
 // One installed machine, and what has been done to it.
-import ./catalog { Catalog, View }
+import ./catalog { Catalog, Position, View }
 import ./condition { Build }
 import ./names { Name, Number, Serial }
 import ./refusal { Refusal }
 
 pub data Machine { model: Number, build: Build }
+
+// One physical part or assembly. Its path numbers every step, as in /bail:7/pulsator:1/.
+pub data Unit { path: Text, number: Number }
 
 pub fn Machine.new(parts: Catalog, model: Number, serial: Serial) -> Machine {
   if parts.kind(model) != :model { fail Refusal.no_model }
@@ -14,6 +17,12 @@ pub fn Machine.new(parts: Catalog, model: Number, serial: Serial) -> Machine {
 }
 
 pub fn Machine.view(self, parts: Catalog) -> View { View { catalog: parts, build: @build } }
+
+pub fn Machine.whole(self) -> Unit { Unit { path: "/", number: @model } }
+
+pub fn Machine.unit_in(self, outer: Unit, position: Position, index: Int) -> Unit {
+  Unit { path: "{outer.path}{position.name}:{index}/", number: position.number }
+}
 
 // A number that this machine's record has, and that a new edition of the catalog has dropped.
 pub fn Machine.unknown_number(self, parts: Catalog) -> Number? {

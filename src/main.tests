@@ -156,3 +156,54 @@ test "the server won't start on a bad catalog, or one that has dropped an instal
     expect since.exit_codes() == [2]
   })
 }
+
+// ## Lookups
+
+test "quantities multiply as she descends" {
+  with_rotary(1500, () => {
+    converse(
+      "mere",
+      """
+        > LIST
+          bail: 50 x BAIL Bail
+          pump: 1 x VP-1 Vane vacuum pump
+        OK /
+        > LIST bail/cluster/cup
+          liner: 200 x LN-10 Rubber liner
+        OK /bail/cluster/cup
+        > OPEN bail:3-5/cluster
+          cup: 12 x CUP Teat cup
+          seal: 3 x OR-7 O-ring
+        OK /bail:3-5/cluster
+        > OPEN cup:4
+          liner: 3 x LN-10 Rubber liner
+        OK /bail:3-5/cluster/cup:4
+        > OPEN /bail:51
+        ERR no_place this machine has no such place
+        > UP
+          cup: 12 x CUP Teat cup
+          seal: 3 x OR-7 O-ring
+        OK /bail:3-5/cluster
+        """,
+    )
+  })
+}
+
+test "assemblies are filtered by the serial number" {
+  (serial, shown, hidden) = each((1999, "PU-100", "PU-200"), (2000, "PU-200", "PU-100"))
+  with_rotary(serial, () => {
+    listing = send("mere", "LIST bail")
+    expect listing.contains(shown) and not listing.contains(hidden)
+  })
+}
+
+test "assemblies are filtered by the recorded upgrades" {
+  with_rotary(1500, () => {
+    expect refusal("mere", "OPEN bail/meter") == "no_place"
+    expect refusal("mere", "UP") == "no_place"
+    tom_joins()
+    run_all("tom", ["UPGRADE meters", "UPGRADE vsd"])
+    expect send("mere", "LIST bail").contains("meter: 50 x MM-1")
+    expect send("mere", "LIST").ends_with("Bail\n  pump: 1 x VP-2 Variable-speed vacuum pump\nOK /")
+  })
+}

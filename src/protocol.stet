@@ -1,5 +1,6 @@
 // Parses a line into a request.
 import ./names { Name, Number, Serial, Title }
+import ./place { Directions }
 import ./refusal { Refusal }
 
 pub table Verb | arguments: Str         | purpose: Str {
@@ -12,6 +13,9 @@ pub table Verb | arguments: Str         | purpose: Str {
   machine      | "machine"              | "choose a machine"
   upgrade      | "upgrade"              | "record an upgrade of this machine"
   downgrade    | "upgrade"              | "take an upgrade off its record"
+  list         | "[place]"              | "show what's inside a place"
+  open         | "place"                | "descend to a place, such as bail:7/pulsator"
+  up           | ""                     | "go back up one level"
   help         | ""                     | "show this"
   quit         | ""                     | "hang up"
 }
@@ -26,6 +30,9 @@ pub type Request =
   | machine(Name)
   | upgrade(Name)
   | downgrade(Name)
+  | list(Directions)
+  | open(Directions)
+  | up
   | help
   | quit
 
@@ -50,6 +57,10 @@ fn parse_arguments(verb: Verb, words: [Str]) -> Request? {
     (:machine, [machine]) => :machine(try names.name(machine))
     (:upgrade, [upgrade]) => :upgrade(try names.name(upgrade))
     (:downgrade, [upgrade]) => :downgrade(try names.name(upgrade))
+    (:list, []) => :list(Directions {})
+    (:list, [target]) => :list(try place.parse(target))
+    (:open, [target]) => :open(try place.parse(target))
+    (:up, []) => :up
     (:help, []) => :help
     (:quit, []) => :quit
     else => none

@@ -11,6 +11,8 @@ pub table Refusal | message: Str {
   no_model        | "the catalog has no such model"
   no_upgrade      | "there's no such upgrade"
   wrong_serial    | "that model wasn't made with that serial number"
+  no_place        | "this machine has no such place"
+  too_large       | "that's too much for one request or order"
   exists          | "that name is taken"
   full            | "there's no room to record more of those"
   too_long        | "that line is too long"

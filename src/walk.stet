@@ -1,0 +1,56 @@
+// Descends through one machine's assemblies. It visits each unit by itself, such as each of 200
+// liners, since any one of them can be replaced without the others.
+import ./catalog { Catalog, Position, View }
+import ./machine { Machine, Unit }
+import ./names { Name }
+import ./place { Place, Span, Step }
+import ./refusal { Refusal }
+
+// For one request. A large rotary has some 10,000 units.
+const max_visits = 200_000
+
+pub type Walk { installed: read Machine, view: View, visits: Int = 0 }
+
+pub fn Walk.new(parts: Catalog, installed: Machine) -> Walk {
+  Walk { installed, view: installed.view(parts) }
+}
+
+pub fn Walk.units_at(edit self, target: Place) -> List<Unit> {
+  var units: List<Unit> = [@installed.whole()]
+  for step in target.steps { units = @take_step(units, step) }
+
+  units
+}
+
+// Skips the units that lack the position, since a few may have been replaced by another design.
+fn Walk.take_step(edit self, outers: [Unit], step: Step) -> List<Unit> {
+  var found = List<Unit>()
+  for outer in outers {
+    positions = @view.positions(outer.number)
+    position = positions.first_where(it => it.name == step.position) else continue
+    found.append(@visit(outer, position, step.span))
+  }
+
+  if found.is_empty() { fail Refusal.no_place }
+  found
+}
+
+// The units that are directly inside this one, each with the name of its position.
+pub fn Walk.inside(edit self, outer: Unit) -> List<(Name, Unit)> {
+  var found = List<(Name, Unit)>()
+  for position in @view.positions(outer.number) {
+    for unit in @visit(outer, position, none) { found.push((position.name, unit)) }
+  }
+
+  found
+}
+
+fn Walk.visit(edit self, outer: Unit, position: Position, span: Span?) -> List<Unit> {
+  first = span?.first else 1
+  last = span?.last else position.count
+  if last > position.count { fail Refusal.no_place }
+  count = last - first + 1
+  @visits += count
+  if @visits > max_visits { fail Refusal.too_large }
+  List.filled_by(count, offset => @installed.unit_in(outer, position, first + offset))
+}
