@@ -28,6 +28,8 @@ pub fn Catalog.item(self, number: Number) -> edit Item {
 
 pub fn Catalog.kind(self, number: Number) -> Kind? { @items.get(number)?.kind }
 
+pub fn Catalog.is_sold(self, number: Number) -> Bool { @kind(number) == :part }
+
 pub fn Catalog.describe(self, number: Number) -> Text { "{number} {@item(number).title}" }
 
 // The catalog as it applies to one machine.

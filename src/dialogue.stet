@@ -10,6 +10,7 @@ import ./protocol { Request }
 import ./refusal { Refusal }
 import ./reply
 import ./state { database, MachineKey }
+import ./stock { Stock }
 
 // How far one connection has narrowed its search. It keeps only names, and reads the machine again
 // for each request, so it sees what other technicians record.
@@ -34,6 +35,10 @@ pub fn Dialogue.respond(edit self, parts: Catalog, request: Request) -> Text {
     :list(directions) => lookup.list(parts, @chosen_machine(), @here.follow(directions))
     :open(directions) => @open(parts, @here.follow(directions))
     :up => @open(parts, @here.parent() else fail Refusal.no_place)
+    :stock(number) => show_stock(parts, database.state().stock, number)
+    :receive(number, count) =>
+      change_stock(parts, number, shelves => shelves.receive(number, count))
+    :count(number, level) => change_stock(parts, number, shelves => shelves.set(number, level))
     :help => reply.listing(protocol.help(), "commands and names may be in either case")
     :quit => reply.ok("goodbye")
   }
@@ -101,4 +106,23 @@ fn Dialogue.open(edit self, parts: Catalog, target: Place) -> Text {
   listing = lookup.list(parts, @chosen_machine(), target)
   @here = target
   listing
+}
+
+// ## Stock
+
+fn show_stock(parts: Catalog, shelves: Stock, number: Number) -> Text {
+  if not parts.is_sold(number) { fail Refusal.no_part }
+  reply.ok("{shelves.level(number)} x {parts.describe(number)}")
+}
+
+fn change_stock(
+  parts: Catalog,
+  number: Number,
+  apply: pure fn(edit Stock) fails Refusal uses nothing,
+) -> Text {
+  if not parts.is_sold(number) { fail Refusal.no_part }
+  database.change(rules.no_caller(), (state, _) => {
+    apply(edit state.stock)
+    show_stock(parts, state.stock, number)
+  })
 }

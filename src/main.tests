@@ -1,4 +1,5 @@
 // These tests run the real main on a simulated network, disk and clock.
+import tasks
 import server/scenarios { checkpoint, power_loss, send_sigterm, set_disk_fault, start, write_bytes }
 
 with scenarios
@@ -205,5 +206,28 @@ test "assemblies are filtered by the recorded upgrades" {
     run_all("tom", ["UPGRADE meters", "UPGRADE vsd"])
     expect send("mere", "LIST bail").contains("meter: 50 x MM-1")
     expect send("mere", "LIST").ends_with("Bail\n  pump: 1 x VP-2 Variable-speed vacuum pump\nOK /")
+  })
+}
+
+// ## Stock
+
+test "stock is received and counted" {
+  with_server(() => {
+    expect send("mere", "STOCK or-7") == "OK 0 x OR-7 O-ring"
+    expect send("mere", "RECEIVE OR-7 10") == "OK 10 x OR-7 O-ring"
+    expect send("mere", "COUNT OR-7 8") == "OK 8 x OR-7 O-ring"
+    expect refusal("mere", "RECEIVE OR-7 1000000000") == "full"
+    expect refusal("mere", "RECEIVE OR-7 -1") == "usage"
+    expect refusal("mere", "RECEIVE BAIL 1") == "no_part"
+    expect refusal("mere", "STOCK OR-8") == "no_part"
+    expect send("mere", "STOCK OR-7") == "OK 8 x OR-7 O-ring"
+  })
+}
+
+test "deliveries that are entered at once are all counted" {
+  with_server(() => {
+    sign_in("tom")
+    _ = simulate(only: [], () => tasks.map(["mere", "tom"], who => send(who, "RECEIVE OR-7 5")))
+    expect send("mere", "STOCK OR-7") == "OK 10 x OR-7 O-ring"
   })
 }

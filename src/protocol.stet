@@ -2,6 +2,7 @@
 import ./names { Name, Number, Serial, Title }
 import ./place { Directions }
 import ./refusal { Refusal }
+import ./stock { Level }
 
 pub table Verb | arguments: Str         | purpose: Str {
   login        | "token"                | "sign in, which has to come first"
@@ -16,6 +17,9 @@ pub table Verb | arguments: Str         | purpose: Str {
   list         | "[place]"              | "show what's inside a place"
   open         | "place"                | "descend to a place, such as bail:7/pulsator"
   up           | ""                     | "go back up one level"
+  stock        | "number"               | "show how many are on the shelf"
+  receive      | "number quantity"      | "add a delivery or a return to the shelf"
+  count        | "number quantity"      | "set how many there are, after a stocktake"
   help         | ""                     | "show this"
   quit         | ""                     | "hang up"
 }
@@ -33,6 +37,9 @@ pub type Request =
   | list(Directions)
   | open(Directions)
   | up
+  | stock(Number)
+  | receive(number: Number, count: Level)
+  | count(number: Number, level: Level)
   | help
   | quit
 
@@ -61,6 +68,9 @@ fn parse_arguments(verb: Verb, words: [Str]) -> Request? {
     (:list, [target]) => :list(try place.parse(target))
     (:open, [target]) => :open(try place.parse(target))
     (:up, []) => :up
+    (:stock, [number]) => :stock(try names.number(number))
+    (:receive, [number, count]) => :receive(try names.number(number), try stock.parse_level(count))
+    (:count, [number, level]) => :count(try names.number(number), try stock.parse_level(level))
     (:help, []) => :help
     (:quit, []) => :quit
     else => none

@@ -13,6 +13,7 @@ pub table Refusal | message: Str {
   wrong_serial    | "that model wasn't made with that serial number"
   no_place        | "this machine has no such place"
   too_large       | "that's too much for one request or order"
+  no_part         | "the catalog sells nothing by that number"
   exists          | "that name is taken"
   full            | "there's no room to record more of those"
   too_long        | "that line is too long"

@@ -4,6 +4,7 @@ import server/store
 import ./machine { Machine }
 import ./names { Name, Title }
 import ./refusal { Refusal }
+import ./stock { Stock }
 
 const max_farms = 50_000  // New Zealand has about 10,000 herds.
 const max_machines_per_farm = 100
@@ -16,6 +17,7 @@ pub type MachineKey = (Name, Name)
 pub type State {
   pub readonly farms: store.Table<Name, Farm> = store.Table(max_rows: max_farms),
   pub readonly machines: store.Table<MachineKey, Machine> = store.Table(),
+  pub stock: Stock = Stock(),
 }
 
 pub State is store.Tables

@@ -1,0 +1,24 @@
+// What's on the depot's shelves.
+import server/store
+import ./names { Number }
+import ./refusal { Refusal }
+
+pub type Level = Int where 0 <= it <= 1_000_000_000
+
+pub type Stock { levels: store.Table<Number, Level> = store.Table() }
+
+pub Stock is store.Tables
+
+pub fn Stock.new() -> Stock { Stock {} }
+
+pub fn parse_level(word: Str) -> Level? { Level.of(try word.parse_digits(10)) }
+
+pub fn Stock.level(self, number: Number) -> Level { @levels.get(number) else 0 }
+
+pub fn Stock.set(edit self, number: Number, level: Level) { @levels.put(number, level) }
+
+pub fn Stock.receive(edit self, number: Number, count: Level) {
+  claim @level(number) == old @level(number) + if succeeds { count } else { 0 }
+
+  @set(number, Level.of(@level(number) + count) else fail Refusal.full)
+}
