@@ -29,12 +29,26 @@ part MM-1 Milk meter
 part OR-7 O-ring
 
 part LN-10 Rubber liner
+  discontinued
+  replaced-by LN-20
+
+part LN-20 Long-life liner
+  discontinued
+  replaced-by LN-30
+
+part LN-30 Square liner
+  swaps-with LN-31
+
+part LN-31 Round liner
+  only serials 1200-
 
 part PU-100 Mechanical pulsator
   only serials -1999
   has diaphragm 2 PD-10
   has spring 1 PS-10
   has seal 3 OR-7
+  discontinued
+  replaced-by PU-200
 
 part PU-200 Electronic pulsator
   has coil 2 PC-20

@@ -10,11 +10,16 @@ pub type Kind =
 // A named place in an item, and what the maker puts there.
 pub data Position { name: Name, count: Count, number: Number, condition: Condition }
 
+// Says that the part `by` may take another's place. Parts that swap have one in each direction.
+pub data Replacement { by: Number, is_one_way: Bool, condition: Condition }
+
 pub data Item {
   kind: Kind,
   title: Title,
   only: List<Condition> = [],  // If there are any, a machine has to meet one of them.
   positions: List<Position> = [],
+  is_discontinued: Bool = false,
+  replacements: List<Replacement> = [],
 }
 
 pub data Catalog {

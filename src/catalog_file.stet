@@ -1,6 +1,6 @@
 // Reads a catalog from its text, and refuses one that's ambiguous or contradicts itself. README.md
 // describes the format.
-import ./catalog { Catalog, Item, Kind, Position }
+import ./catalog { Catalog, Item, Kind, Position, Replacement }
 import ./condition { Condition }
 import ./names { Count, Name, Number }
 
@@ -65,6 +65,16 @@ fn add_detail(edit parts: Catalog, owner: Number, words: [Str]) {
 
       add_position(edit parts, owner, position)
     }
+    (:part, ["discontinued"]) => parts.item(owner).is_discontinued = true
+    (:part, ["replaced-by" | "swaps-with", number, ..]) => {
+      replacement = Replacement {
+        by: read_number(parts, number, [:part]),
+        is_one_way: words[0] == "replaced-by",
+        condition: read_condition(edit parts, words[2..]),
+      }
+
+      add_replacement(edit parts, owner, replacement)
+    }
     else => fail problem("that isn't a line that this {kind.name} can have")
   }
 }
@@ -79,6 +89,27 @@ fn add_position(edit parts: Catalog, owner: Number, position: Position) {
   inside = reachable(position.number, outer => parts.item(outer).positions.map(it => it.number))
   if inside.has(owner) { fail problem("{owner} would be inside itself") }
   parts.item(owner).positions.push(position)
+}
+
+fn add_replacement(edit parts: Catalog, owner: Number, replacement: Replacement) {
+  parts.item(owner).replacements.push(replacement)
+  if not replacement.is_one_way {
+    parts.item(replacement.by).replacements.push(Replacement { ..replacement, by: owner })
+  }
+
+  // No detour may undo a one-way replacement. Any new detour goes through the owner.
+  for older in successors(parts, owner) {
+    for link in parts.item(older).replacements {
+      if link.is_one_way and successors(parts, link.by).has(older) {
+        fail problem("{link.by} replaces {older} one way, but would lead back to it")
+      }
+    }
+  }
+}
+
+// A part, and all that could take its place on any machine.
+fn successors(parts: Catalog, start: Number) -> Set<Number> {
+  reachable(start, older => parts.item(older).replacements.map(it => it.by))
 }
 
 // All that `next` leads to in any number of steps, including none.

@@ -55,3 +55,12 @@ test "a position can't be ambiguous" {
 test "an assembly can't hold itself" {
   expect mistake_in("assembly A a;has b 1 B;part B b;has a 1 A") == "4: B would be inside itself"
 }
+
+test "nothing may lead back along a one-way replacement" {
+  expect mistake_in("part A a;replaced-by B;part B b;" + each("replaced-by A", "swaps-with A"))
+      is some(mistake)
+    and mistake.ends_with("would lead back to it")
+  expect mistake_in("part A a;replaced-by B;part B b;part C c;swaps-with B;swaps-with A")
+    == "6: B replaces A one way, but would lead back to it"
+  expect mistake_in("part A a;replaced-by B;replaced-by C;part B b;part C c;swaps-with B") is none
+}

@@ -35,6 +35,7 @@ pub fn Dialogue.respond(edit self, parts: Catalog, request: Request) -> Text {
     :list(directions) => lookup.list(parts, @chosen_machine(), @here.follow(directions))
     :open(directions) => @open(parts, @here.follow(directions))
     :up => @open(parts, @here.parent() else fail Refusal.no_place)
+    :find(directions) => @find(parts, @here.follow(directions))
     :stock(number) => show_stock(parts, database.state().stock, number)
     :receive(number, count) =>
       change_stock(parts, number, shelves => shelves.receive(number, count))
@@ -106,6 +107,11 @@ fn Dialogue.open(edit self, parts: Catalog, target: Place) -> Text {
   listing = lookup.list(parts, @chosen_machine(), target)
   @here = target
   listing
+}
+
+fn Dialogue.find(self, parts: Catalog, target: Place) -> Text {
+  saved = database.state()
+  lookup.find(parts, saved.machine(@chosen_key()), saved.stock, target)
 }
 
 // ## Stock

@@ -170,14 +170,14 @@ test "quantities multiply as she descends" {
           pump: 1 x VP-1 Vane vacuum pump
         OK /
         > LIST bail/cluster/cup
-          liner: 200 x LN-10 Rubber liner
+          liner: 200 x LN-10 Rubber liner (discontinued)
         OK /bail/cluster/cup
         > OPEN bail:3-5/cluster
           cup: 12 x CUP Teat cup
           seal: 3 x OR-7 O-ring
         OK /bail:3-5/cluster
         > OPEN cup:4
-          liner: 3 x LN-10 Rubber liner
+          liner: 3 x LN-10 Rubber liner (discontinued)
         OK /bail:3-5/cluster/cup:4
         > OPEN /bail:51
         ERR no_place this machine has no such place
@@ -206,6 +206,24 @@ test "assemblies are filtered by the recorded upgrades" {
     run_all("tom", ["UPGRADE meters", "UPGRADE vsd"])
     expect send("mere", "LIST bail").contains("meter: 50 x MM-1")
     expect send("mere", "LIST").ends_with("Bail\n  pump: 1 x VP-2 Variable-speed vacuum pump\nOK /")
+  })
+}
+
+test "a discontinued part is followed to the replacements that suit the machine" {
+  with_rotary(1199, () => {
+    run_all("mere", ["RECEIVE LN-20 3", "RECEIVE LN-31 500"])
+    converse(
+      "mere",
+      """
+        > FIND bail:1-2/cluster
+          has 8 x LN-10 Rubber liner (discontinued)
+            use LN-20 Long-life liner (discontinued), 3 in stock
+            use LN-30 Square liner, 0 in stock
+          has 2 x OR-7 O-ring
+            use OR-7 O-ring, 0 in stock
+        OK /bail:1-2/cluster
+        """,
+    )
   })
 }
 

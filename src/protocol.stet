@@ -17,6 +17,7 @@ pub table Verb | arguments: Str         | purpose: Str {
   list         | "[place]"              | "show what's inside a place"
   open         | "place"                | "descend to a place, such as bail:7/pulsator"
   up           | ""                     | "go back up one level"
+  find         | "[place]"              | "show what may be fitted at a place"
   stock        | "number"               | "show how many are on the shelf"
   receive      | "number quantity"      | "add a delivery or a return to the shelf"
   count        | "number quantity"      | "set how many there are, after a stocktake"
@@ -37,6 +38,7 @@ pub type Request =
   | list(Directions)
   | open(Directions)
   | up
+  | find(Directions)
   | stock(Number)
   | receive(number: Number, count: Level)
   | count(number: Number, level: Level)
@@ -68,6 +70,8 @@ fn parse_arguments(verb: Verb, words: [Str]) -> Request? {
     (:list, [target]) => :list(try place.parse(target))
     (:open, [target]) => :open(try place.parse(target))
     (:up, []) => :up
+    (:find, []) => :find(Directions {})
+    (:find, [target]) => :find(try place.parse(target))
     (:stock, [number]) => :stock(try names.number(number))
     (:receive, [number, count]) => :receive(try names.number(number), try stock.parse_level(count))
     (:count, [number, level]) => :count(try names.number(number), try stock.parse_level(level))

@@ -2,7 +2,7 @@
 // liners, since any one of them can be replaced without the others.
 import ./catalog { Catalog, Position, View }
 import ./machine { Machine, Unit }
-import ./names { Name }
+import ./names { Name, Number }
 import ./place { Place, Span, Step }
 import ./refusal { Refusal }
 
@@ -43,6 +43,25 @@ pub fn Walk.inside(edit self, outer: Unit) -> List<(Name, Unit)> {
   }
 
   found
+}
+
+// What it takes to replace all that's at these places: how many there are of each installed part.
+// An assembly stands for the parts in it, and a unit that two places share counts once.
+pub fn Walk.count_parts(edit self, targets: [Place]) -> Map<Number, Int> {
+  var totals = Map<Number, Int>(), seen = Set<Text>()
+  var pending = targets.flat_map(target => @units_at(target)).reversed()
+  while pending.pop() is some(unit) {
+    if not seen.add(unit.path) { continue }
+
+    // An assembly that isn't for this machine is counted, so that it's reported as unavailable.
+    if @view.catalog.is_sold(unit.number) or not @view.suits(unit.number) {
+      totals.increment(unit.number)
+    } else {
+      for (_, inner) in reverse @inside(unit) { pending.push(inner) }
+    }
+  }
+
+  totals
 }
 
 fn Walk.visit(edit self, outer: Unit, position: Position, span: Span?) -> List<Unit> {

@@ -1,0 +1,65 @@
+// What may take a part's place on one machine. Lookups, orders and fittings all ask here.
+import ./catalog { View }
+import ./names { Number }
+
+// A line of the catalog lets `newer` take the place of `older` on this machine.
+spec fn replaces(view: View, older: Number, newer: Number) -> Bool {
+  view.catalog.items.get(older) is some(item)
+    and any link in item.replacements { link.by == newer and link.condition.holds(view.build) }
+}
+
+fn direct_replacements(view: View, older: Number) -> List<Number> {
+  claim every newer: Number { result.has(newer) == replaces(view, older, newer) }
+
+  view.catalog.item(older).replacements
+    .filter(it => it.condition.holds(view.build))
+    .map(it => it.by)
+}
+
+// A part and all that its replacements lead to, nearest first. A chain may pass through a part
+// that isn't for this machine.
+pub fn chain(view: View, start: Number) -> List<Number> {
+  // **Only forward.** Each part after the first replaces one that comes before it.
+  claim result.first() == start
+  claim every i in 1..result.size {
+    any j in 0..i { replaces(view, result[j], result[i]) }
+  }
+
+  // No replacement is missed.
+  claim every older in result {
+    every newer: Number {
+      if replaces(view, older, newer) { result.has(newer) }
+    }
+  }
+
+  var found: List<Number> = [start], next = 0
+  while next < found.size {
+    for newer in direct_replacements(view, found[next]) { found.push_unique(newer) }
+
+    next += 1
+  }
+
+  found
+}
+
+// The parts that may be fitted in place of `installed`, best first.
+pub fn options(view: View, installed: Number) -> List<Number> {
+  claim every number: Number {
+    result.has(number) == (chain(view, installed).has(number) and can_offer(view, number))
+  }
+
+  chain(view, installed).filter(number => can_offer(view, number))
+}
+
+pub fn can_offer(view: View, number: Number) -> Bool {
+  // **Serial ranges.**
+  claim if result { is_in_range(view, number) }
+
+  view.catalog.is_sold(number) and view.suits(number)
+}
+
+pub spec fn is_in_range(view: View, number: Number) -> Bool {
+  view.catalog.items.get(number) is some(item)
+    and (item.only.size == 0
+      or any range in item.only { range.first_serial <= view.build.serial <= range.last_serial })
+}

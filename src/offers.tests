@@ -1,0 +1,35 @@
+import ./catalog_file
+import ./condition { Build }
+
+const valves = """
+  part A Valve
+    replaced-by B
+    replaced-by X with vsd
+  part B Valve
+    only serials 10-19
+    only serials 30-
+    replaced-by C
+  part C Valve
+    swaps-with D
+  part D Valve
+  part X Valve
+  """
+
+fn options_on(build: Build, installed: Number) -> Text {
+  parts = catalog_file.parse(valves)
+  options(View { catalog: parts, build }, installed).join(" ")
+}
+
+test "replacements are followed forward, and swaps both ways" {
+  expect options_on(Build { serial: 10 }, "A") == "A B C D"
+  expect options_on(Build { serial: 30 }, "B") == "B C D"
+  expect options_on(Build { serial: 10 }, "D") == "D C"
+}
+
+test "a part outside its range is passed over" {
+  expect options_on(Build { serial: each(9, 20, 29) }, "A") == "A C D"
+}
+
+test "a replacement may depend on an upgrade" {
+  expect options_on(Build { serial: 10, upgrades: ["vsd"] }, "A") == "A B X C D"
+}
