@@ -37,6 +37,21 @@ pub fn Catalog.is_sold(self, number: Number) -> Bool { @kind(number) == :part }
 
 pub fn Catalog.describe(self, number: Number) -> Text { "{number} {@item(number).title}" }
 
+// A part, and all that could take its place on any machine.
+pub fn Catalog.successors(self, start: Number) -> Set<Number> {
+  reachable(start, older => @item(older).replacements.map(it => it.by))
+}
+
+// All that `next` leads to in any number of steps, including none.
+pub fn reachable(start: Number, next: fn(Number) -> List<Number>) -> Set<Number> {
+  var seen = Set<Number>(), pending: List<Number> = [start]
+  while pending.pop() is some(number) {
+    if seen.add(number) { pending.append(next(number)) }
+  }
+
+  seen
+}
+
 // The catalog as it applies to one machine.
 pub data View { catalog: read Catalog, build: Build }
 

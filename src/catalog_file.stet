@@ -86,7 +86,8 @@ fn add_position(edit parts: Catalog, owner: Number, position: Position) {
     }
   }
 
-  inside = reachable(position.number, outer => parts.item(outer).positions.map(it => it.number))
+  inside =
+    catalog.reachable(position.number, outer => parts.item(outer).positions.map(it => it.number))
   if inside.has(owner) { fail problem("{owner} would be inside itself") }
   parts.item(owner).positions.push(position)
 }
@@ -98,28 +99,13 @@ fn add_replacement(edit parts: Catalog, owner: Number, replacement: Replacement)
   }
 
   // No detour may undo a one-way replacement. Any new detour goes through the owner.
-  for older in successors(parts, owner) {
+  for older in parts.successors(owner) {
     for link in parts.item(older).replacements {
-      if link.is_one_way and successors(parts, link.by).has(older) {
+      if link.is_one_way and parts.successors(link.by).has(older) {
         fail problem("{link.by} replaces {older} one way, but would lead back to it")
       }
     }
   }
-}
-
-// A part, and all that could take its place on any machine.
-fn successors(parts: Catalog, start: Number) -> Set<Number> {
-  reachable(start, older => parts.item(older).replacements.map(it => it.by))
-}
-
-// All that `next` leads to in any number of steps, including none.
-fn reachable(start: Number, next: fn(Number) -> List<Number>) -> Set<Number> {
-  var seen = Set<Number>(), pending: List<Number> = [start]
-  while pending.pop() is some(number) {
-    if seen.add(number) { pending.append(next(number)) }
-  }
-
-  seen
 }
 
 // ## Words

@@ -3,7 +3,7 @@ import text_search
 import server/rules
 import ./catalog { Catalog }
 import ./lookup
-import ./machine { Machine }
+import ./machine { Machine, Unit }
 import ./names { Name, Number, Serial }
 import ./place { Place }
 import ./protocol { Request }
@@ -11,6 +11,7 @@ import ./refusal { Refusal }
 import ./reply
 import ./state { database, MachineKey }
 import ./stock { Stock }
+import ./walk { Walk }
 
 // How far one connection has narrowed its search. It keeps only names, and reads the machine again
 // for each request, so it sees what other technicians record.
@@ -36,6 +37,17 @@ pub fn Dialogue.respond(edit self, parts: Catalog, request: Request) -> Text {
     :open(directions) => @open(parts, @here.follow(directions))
     :up => @open(parts, @here.parent() else fail Refusal.no_place)
     :find(directions) => @find(parts, @here.follow(directions))
+    :fit(directions, number) => {
+      target = @here.follow(directions)
+      count =
+        @change_units(parts, target, (installed, units) => installed.fit(parts, units, number))
+      reply.ok("fitted {count} x {number} at {target.text()}")
+    }
+    :unfit(directions) => {
+      target = @here.follow(directions)
+      _ = @change_units(parts, target, (installed, units) => installed.unfit(parts, units))
+      reply.ok("{target.text()} is as the catalog has it")
+    }
     :stock(number) => show_stock(parts, database.state().stock, number)
     :receive(number, count) =>
       change_stock(parts, number, shelves => shelves.receive(number, count))
@@ -112,6 +124,23 @@ fn Dialogue.open(edit self, parts: Catalog, target: Place) -> Text {
 fn Dialogue.find(self, parts: Catalog, target: Place) -> Text {
   saved = database.state()
   lookup.find(parts, saved.machine(@chosen_key()), saved.stock, target)
+}
+
+// Finds the units in the same change that edits them, and returns how many there are.
+fn Dialogue.change_units(
+  self,
+  parts: Catalog,
+  target: Place,
+  apply: pure fn(edit Machine, [Unit]) fails Refusal uses nothing,
+) -> Int {
+  key = @chosen_key()
+  database.change(rules.no_caller(), (state, _) => {
+    edit installed = state.machine_to_edit(key)
+    var walker = Walk(parts, installed)
+    units = walker.units_at(target)
+    apply(edit installed, units)
+    units.size
+  })
 }
 
 // ## Stock

@@ -227,6 +227,91 @@ test "a discontinued part is followed to the replacements that suit the machine"
   })
 }
 
+// ## Fittings
+
+test "a fitting changes what everyone's later lookups show, for just that unit" {
+  with_rotary(1500, () => {
+    tom_joins()
+    expect send("mere", "FIT bail:1/pulsator PU-200") == "OK fitted 1 x PU-200 at /bail:1/pulsator"
+    converse(
+      "tom",
+      """
+        > LIST bail
+          cluster: 50 x CLUSTER Cluster
+          pulsator: 1 x PU-200 Electronic pulsator
+          pulsator: 49 x PU-100 Mechanical pulsator (discontinued)
+        OK /bail
+        > LIST bail:1/pulsator
+          coil: 2 x PC-20 Solenoid coil
+        OK /bail:1/pulsator
+        """,
+    )
+    expect send("tom", "FIND bail/pulsator/diaphragm").starts_with("  has 98 x PD-10")
+  })
+}
+
+test "a one-way replacement isn't offered or fitted backward, but a swap is" {
+  with_rotary(1500, () => {
+    run_all("mere", ["RECEIVE LN-10 99", "OPEN bail:1/cluster", "FIT cup:2/liner LN-31"])
+    expect not send("mere", "FIND cup:2").contains("LN-10")
+    expect refusal("mere", "FIT cup:2/liner LN-10") == "does_not_fit"
+
+    // One liner of the four can't go back, so none is recorded.
+    expect refusal("mere", "FIT cup/liner LN-20") == "does_not_fit"
+    expect send("mere", "LIST cup").contains("3 x LN-10")
+    run_all("mere", ["FIT cup:2/liner LN-30", "FIT cup:2/liner LN-31"])
+  })
+}
+
+test "a part can't be fitted outside its range or in another's place" {
+  with_rotary(1199, () => {
+    request = each("bail/cluster/cup/liner LN-31", "pump OR-7", "pump XX", "bail BAIL")
+    expect refusal("mere", "FIT {request}") == "does_not_fit"
+  })
+}
+
+test "an upgrade displaces a fitting" {
+  with_rotary(1500, () => {
+    run_all("mere", ["FIT pump VP-1", "UPGRADE vsd"])
+    expect send("mere", "FIND pump").starts_with("  has 1 x VP-2")
+  })
+}
+
+test "a mistaken fitting can be forgotten" {
+  with_rotary(1500, () => {
+    run_all("mere", ["FIT bail:1-11/pulsator PU-200", "UNFIT bail:1/pulsator"])
+    expect refusal("mere", "UNFIT /") == "not_a_part"
+    expect send("mere", "LIST bail").contains("pulsator: 10 x PU-200")
+  })
+}
+
+test "when two technicians record a fitting at once, the newer part stays" {
+  with_rotary(1500, () => {
+    tom_joins()
+    _ = simulate(only: [], () => {
+      tasks.map([("mere", "LN-30"), ("tom", "LN-20")], ((who, liner)) => {
+        send(who, "FIT bail:1/cluster/cup/liner {liner}")
+      })
+    })
+
+    expect send("mere", "LIST bail:1/cluster/cup").starts_with("  liner: 4 x LN-30")
+  })
+}
+
+test "whatever fails, a fitting is recorded whole or not at all, and a confirmed one is kept" {
+  with_rotary(1500, () => {
+    answer = simulate(() => send("mere", "FIT bail:1-2/pulsator PU-200"))
+    power_loss()
+    start([])
+    tom_joins()
+    found = send("tom", "FIND bail:1-2/pulsator")
+    was_saved = found.starts_with("  has 2 x PU-200")
+    was_dropped = found.starts_with("  has 2 x PU-100")
+    expect (was_saved and not answer.starts_with("ERR not_saved"))
+      or (was_dropped and not answer.starts_with("OK"))
+  })
+}
+
 // ## Stock
 
 test "stock is received and counted" {

@@ -18,6 +18,8 @@ pub table Verb | arguments: Str         | purpose: Str {
   open         | "place"                | "descend to a place, such as bail:7/pulsator"
   up           | ""                     | "go back up one level"
   find         | "[place]"              | "show what may be fitted at a place"
+  fit          | "place number"         | "record that a part has been fitted at a place"
+  unfit        | "place"                | "forget a place's fittings, after a mistake"
   stock        | "number"               | "show how many are on the shelf"
   receive      | "number quantity"      | "add a delivery or a return to the shelf"
   count        | "number quantity"      | "set how many there are, after a stocktake"
@@ -39,6 +41,8 @@ pub type Request =
   | open(Directions)
   | up
   | find(Directions)
+  | fit(directions: Directions, number: Number)
+  | unfit(Directions)
   | stock(Number)
   | receive(number: Number, count: Level)
   | count(number: Number, level: Level)
@@ -72,6 +76,8 @@ fn parse_arguments(verb: Verb, words: [Str]) -> Request? {
     (:up, []) => :up
     (:find, []) => :find(Directions {})
     (:find, [target]) => :find(try place.parse(target))
+    (:fit, [target, number]) => :fit(try place.parse(target), try names.number(number))
+    (:unfit, [target]) => :unfit(try place.parse(target))
     (:stock, [number]) => :stock(try names.number(number))
     (:receive, [number, count]) => :receive(try names.number(number), try stock.parse_level(count))
     (:count, [number, level]) => :count(try names.number(number), try stock.parse_level(level))

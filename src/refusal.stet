@@ -14,6 +14,8 @@ pub table Refusal | message: Str {
   no_place        | "this machine has no such place"
   too_large       | "that's too much for one request or order"
   no_part         | "the catalog sells nothing by that number"
+  does_not_fit    | "that part can't replace what's there, see FIND"
+  not_a_part      | "that place is an assembly, so name a part in it"
   exists          | "that name is taken"
   full            | "there's no room to record more of those"
   too_long        | "that line is too long"

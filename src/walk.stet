@@ -71,5 +71,8 @@ fn Walk.visit(edit self, outer: Unit, position: Position, span: Span?) -> List<U
   count = last - first + 1
   @visits += count
   if @visits > max_visits { fail Refusal.too_large }
-  List.filled_by(count, offset => @installed.unit_in(outer, position, first + offset))
+  List.filled_by(
+    count,
+    offset => @installed.unit_in(@view.catalog, outer, position, first + offset),
+  )
 }

@@ -1,0 +1,51 @@
+import ./catalog_file
+import ./lookup
+import ./place { Place }
+import ./walk { Walk }
+
+const plant = """
+  model M Plant
+    has pump 1 PUMP
+    has valve 1 V1 without vsd
+    has valve 1 V2 with vsd
+  part PUMP Pump
+    has valve 1 V1
+  part V1 Valve
+    replaced-by V2
+  part V2 Valve
+    replaced-by V3
+  part V3 Valve
+  """
+
+fn at(word: Str) -> Place { Place {}.follow(place.parse(word) else panic("a bad place")) }
+
+fn Machine.fit_at(edit self, parts: Catalog, word: Str, number: Number) {
+  var walker = Walk(parts, self)
+  units = walker.units_at(at(word))
+  @fit(parts, units, number)
+}
+
+test "a new part comes with its own insides" {
+  parts = catalog_file.parse(plant)
+  var installed = Machine(parts, "M", 1)
+  installed.fit_at(parts, "pump/valve", "V3")
+  expect lookup.list(parts, installed, at("pump")).contains("V3")
+  installed.fit_at(parts, "pump", "PUMP")
+  expect lookup.list(parts, installed, at("pump")).contains("V1")
+}
+
+test "an upgrade doesn't take a fitted part back to an older one" {
+  parts = catalog_file.parse(plant)
+  var installed = Machine(parts, "M", 1)
+  installed.fit_at(parts, "valve", "V3")
+  installed.add_upgrade(parts, "vsd")
+  expect lookup.list(parts, installed, at("/")).contains("valve: 1 x V3")
+}
+
+test "a catalog that drops a fitted part is noticed" {
+  parts = catalog_file.parse(plant)
+  var installed = Machine(parts, "M", 1)
+  installed.fit_at(parts, "valve", "V3")
+  expect installed.unknown_number(parts) is none
+  expect installed.unknown_number(catalog_file.parse("model M Plant")) == "V3"
+}
