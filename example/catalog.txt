@@ -52,9 +52,33 @@ part PU-100 Mechanical pulsator
 
 part PU-200 Electronic pulsator
   has coil 2 PC-20
+  needs 1 AD-1 serials -1999
+  needs 1 AD-2 serials -1999 without 24v-rail
+
+part AD-1 Pulsator mounting adapter
+  needs 2 CL-5
+
+part AD-2 24 V power adapter
+part CL-5 Pipe clamp
 
 part PC-20 Solenoid coil
 
 part PD-10 Rubber diaphragm
+  discontinued
+  replaced-by PD-20
 
 part PS-10 Steel spring
+  discontinued
+  replaced-by PS-20
+
+# One kit replaces both the old diaphragms and the old spring.
+kit PK-20 Pulsator service kit
+  contains 2 PD-20
+  contains 1 PS-20
+  contains 3 OR-7
+
+part PD-20 Silicone diaphragm
+  comes-in PK-20
+
+part PS-20 Stainless spring
+  comes-in PK-20

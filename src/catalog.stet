@@ -6,12 +6,18 @@ pub type Kind =
   | model     // a whole machine
   | assembly  // a group of positions that isn't sold as one piece
   | part      // something that's sold and fitted, which may have positions of its own
+  | kit       // a box of parts that's sold under one number
 
 // A named place in an item, and what the maker puts there.
 pub data Position { name: Name, count: Count, number: Number, condition: Condition }
 
 // Says that the part `by` may take another's place. Parts that swap have one in each direction.
 pub data Replacement { by: Number, is_one_way: Bool, condition: Condition }
+
+// An adapter that each one of a part needs.
+pub data Need { count: Count, adapter: Number, condition: Condition }
+
+pub data Content { count: Count, part: Number }
 
 pub data Item {
   kind: Kind,
@@ -20,6 +26,9 @@ pub data Item {
   positions: List<Position> = [],
   is_discontinued: Bool = false,
   replacements: List<Replacement> = [],
+  needs: List<Need> = [],
+  comes_in: List<Number> = [],   // the kits that may be brought for this part's sake
+  contents: List<Content> = [],  // of a kit
 }
 
 pub data Catalog {
@@ -33,9 +42,13 @@ pub fn Catalog.item(self, number: Number) -> edit Item {
 
 pub fn Catalog.kind(self, number: Number) -> Kind? { @items.get(number)?.kind }
 
-pub fn Catalog.is_sold(self, number: Number) -> Bool { @kind(number) == :part }
+pub fn Catalog.is_sold(self, number: Number) -> Bool { @kind(number) is some(:part | :kit) }
 
 pub fn Catalog.describe(self, number: Number) -> Text { "{number} {@item(number).title}" }
+
+pub fn Catalog.count_in_kit(self, kit: Number, part: Number) -> Int {
+  @item(kit).contents.first_where(content => content.part == part)?.count else 0
+}
 
 // A part, and all that could take its place on any machine.
 pub fn Catalog.successors(self, start: Number) -> Set<Number> {
@@ -64,4 +77,8 @@ pub fn View.suits(self, number: Number) -> Bool {
 pub fn View.positions(self, number: Number) -> List<Position> {
   if not @suits(number) { return [] }
   @catalog.item(number).positions.filter(position => position.condition.holds(@build))
+}
+
+pub fn View.needs(self, number: Number) -> List<Need> {
+  @catalog.item(number).needs.filter(need => need.condition.holds(@build))
 }

@@ -1,6 +1,6 @@
 // Reads a catalog from its text, and refuses one that's ambiguous or contradicts itself. README.md
 // describes the format.
-import ./catalog { Catalog, Item, Kind, Position, Replacement }
+import ./catalog { Catalog, Content, Item, Kind, Need, Position, Replacement }
 import ./condition { Condition }
 import ./names { Count, Name, Number }
 
@@ -30,6 +30,8 @@ pub fn parse(text: Str) -> Catalog {
     }
   }
 
+  // These are checked against the replacements and the kits' contents, so they go last.
+  details.sort_by(detail => detail.words[0] is "needs" | "comes-in")
   for detail in details {
     add_detail(edit parts, detail.owner, detail.words) catch e {
       fail BadCatalog { line: detail.line, problem: e.text }
@@ -65,7 +67,7 @@ fn add_detail(edit parts: Catalog, owner: Number, words: [Str]) {
 
       add_position(edit parts, owner, position)
     }
-    (:part, ["discontinued"]) => parts.item(owner).is_discontinued = true
+    (:part | :kit, ["discontinued"]) => parts.item(owner).is_discontinued = true
     (:part, ["replaced-by" | "swaps-with", number, ..]) => {
       replacement = Replacement {
         by: read_number(parts, number, [:part]),
@@ -74,6 +76,25 @@ fn add_detail(edit parts: Catalog, owner: Number, words: [Str]) {
       }
 
       add_replacement(edit parts, owner, replacement)
+    }
+    (:part, ["needs", count, number, ..]) => {
+      need = Need {
+        count: read_count(count),
+        adapter: read_number(parts, number, [:part]),
+        condition: read_condition(edit parts, words[3..]),
+      }
+
+      add_need(edit parts, owner, need)
+    }
+    (:part, ["comes-in", number]) => {
+      kit = read_number(parts, number, [:kit])
+      if parts.count_in_kit(kit, owner) == 0 { fail problem("{kit} doesn't contain {owner}") }
+      parts.item(owner).comes_in.push_unique(kit)
+    }
+    (:kit, ["contains", count, number]) => {
+      part = read_number(parts, number, [:part])
+      if parts.count_in_kit(owner, part) > 0 { fail problem("{part} is listed twice") }
+      parts.item(owner).contents.push(Content { count: read_count(count), part })
     }
     else => fail problem("that isn't a line that this {kind.name} can have")
   }
@@ -106,6 +127,19 @@ fn add_replacement(edit parts: Catalog, owner: Number, replacement: Replacement)
       }
     }
   }
+}
+
+fn add_need(edit parts: Catalog, owner: Number, need: Need) {
+  parts.item(owner).needs.push(need)
+  for adapter in possible_adapters(parts, owner) {
+    if catalog.reachable(adapter, part => possible_adapters(parts, part)).has(owner) {
+      fail problem("{owner} would need itself")
+    }
+  }
+}
+
+fn possible_adapters(parts: Catalog, part: Number) -> List<Number> {
+  parts.item(part).needs.flat_map(need => parts.successors(need.adapter).keys())
 }
 
 // ## Words

@@ -64,3 +64,14 @@ test "nothing may lead back along a one-way replacement" {
     == "6: B replaces A one way, but would lead back to it"
   expect mistake_in("part A a;replaced-by B;replaced-by C;part B b;part C c;swaps-with B") is none
 }
+
+test "a part can't need itself, even as an adapter's replacement" {
+  expect mistake_in("part A a;needs 1 B;part B b;needs 1 A") == "4: B would need itself"
+  expect mistake_in("part A a;needs 1 B;part B b;replaced-by A") == "2: A would need itself"
+}
+
+test "a kit's contents have to agree with its parts" {
+  expect mistake_in("part A a;comes-in K;kit K k") == "2: K doesn't contain A"
+  expect mistake_in("part A a;kit K k;contains 1 A;contains 2 A") == "4: A is listed twice"
+  expect mistake_in("part A a;comes-in K;kit K k;contains 1 A") is none
+}

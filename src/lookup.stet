@@ -26,18 +26,34 @@ pub fn find(parts: Catalog, installed: Machine, shelves: Stock, target: Place) -
   var walker = Walk(parts, installed), rows = List<Text>()
   for number, count in walker.count_parts([target]) {
     rows.push("has {count} x {describe(view, number)}")
-    choices = offers.options(view, number).flat_map(option => option_rows(view, shelves, option))
-    if choices.is_empty() { rows.push("  nothing can be offered") } else { rows.extend(choices) }
+    rows.append(choice_rows(view, shelves, number))
   }
 
   reply.listing(rows, target.text())
 }
 
-// A discontinued part is left out once it has run out.
-fn option_rows(view: View, shelves: Stock, option: Number) -> List<Text> {
-  if view.catalog.item(option).is_discontinued and shelves.level(option) == 0 { return [] }
-  ["  use {describe_stock(view, shelves, option)}"]
+fn choice_rows(view: View, shelves: Stock, wanted: Number) -> List<Text> {
+  rows = offers.options(view, wanted).flat_map(option => option_rows(view, shelves, option))
+  if rows.is_empty() { ["  nothing can be offered"] } else { indented(rows) }
 }
+
+fn option_rows(view: View, shelves: Stock, option: Number) -> List<Text> {
+  kits = offers.kits(view, option)
+  has_run_out = shelves.level(option) == 0 and kits.all(kit => shelves.level(kit) == 0)
+  if view.catalog.item(option).is_discontinued and has_run_out { return [] }
+
+  var rows: List<Text> = ["use {describe_stock(view, shelves, option)}"]
+  for kit in kits { rows.push("  comes in {describe_stock(view, shelves, kit)}") }
+
+  for need in view.needs(option) {
+    rows.push("  each needs {need.count} x {describe(view, need.adapter)}")
+    rows.append(indented(choice_rows(view, shelves, need.adapter)))
+  }
+
+  rows
+}
+
+fn indented(rows: [Text]) -> List<Text> { rows.map(row => "  {row}") }
 
 fn describe_stock(view: View, shelves: Stock, number: Number) -> Text {
   "{describe(view, number)}, {shelves.level(number)} in stock"

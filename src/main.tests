@@ -227,6 +227,30 @@ test "a discontinued part is followed to the replacements that suit the machine"
   })
 }
 
+test "a lookup shows a replacement's kit, and the adapters that this machine needs" {
+  with_rotary(1500, () => {
+    run_all("mere", ["RECEIVE PK-20 6", "RECEIVE PU-200 2", "UPGRADE 24v-rail"])
+    converse(
+      "mere",
+      """
+        > FIND bail:7/pulsator/diaphragm
+          has 2 x PD-10 Rubber diaphragm (discontinued)
+            use PD-20 Silicone diaphragm, 0 in stock
+              comes in PK-20 Pulsator service kit, 6 in stock
+        OK /bail:7/pulsator/diaphragm
+        > FIND bail:7/pulsator
+          has 1 x PU-100 Mechanical pulsator (discontinued)
+            use PU-200 Electronic pulsator, 2 in stock
+              each needs 1 x AD-1 Pulsator mounting adapter
+                use AD-1 Pulsator mounting adapter, 0 in stock
+                  each needs 2 x CL-5 Pipe clamp
+                    use CL-5 Pipe clamp, 0 in stock
+        OK /bail:7/pulsator
+        """,
+    )
+  })
+}
+
 // ## Fittings
 
 test "a fitting changes what everyone's later lookups show, for just that unit" {

@@ -44,6 +44,7 @@ pub fn chain(view: View, start: Number) -> List<Number> {
 
 // The parts that may be fitted in place of `installed`, best first.
 pub fn options(view: View, installed: Number) -> List<Number> {
+  claim every part in result { is_wholly_in_range(view, part) }
   claim every number: Number {
     result.has(number) == (chain(view, installed).has(number) and can_offer(view, number))
   }
@@ -51,14 +52,29 @@ pub fn options(view: View, installed: Number) -> List<Number> {
   chain(view, installed).filter(number => can_offer(view, number))
 }
 
-pub fn can_offer(view: View, number: Number) -> Bool {
-  // **Serial ranges.**
-  claim if result { is_in_range(view, number) }
+// The kits that may be brought to supply a part.
+pub fn kits(view: View, part: Number) -> List<Number> {
+  claim every kit in result { is_wholly_in_range(view, kit) }
 
-  view.catalog.is_sold(number) and view.suits(number)
+  view.catalog.item(part).comes_in.filter(kit => can_offer(view, kit))
 }
 
-pub spec fn is_in_range(view: View, number: Number) -> Bool {
+pub fn can_offer(view: View, number: Number) -> Bool {
+  claim if result { is_wholly_in_range(view, number) }
+
+  view.catalog.is_sold(number)
+    and view.suits(number)
+    and view.catalog.item(number).contents.all(content => view.suits(content.part))
+}
+
+// **Serial ranges.** An item is in range, and so is all that it contains if it's a kit.
+pub spec fn is_wholly_in_range(view: View, number: Number) -> Bool {
+  view.catalog.items.get(number) is some(item)
+    and is_in_range(view, number)
+    and every content in item.contents { is_in_range(view, content.part) }
+}
+
+spec fn is_in_range(view: View, number: Number) -> Bool {
   view.catalog.items.get(number) is some(item)
     and (item.only.size == 0
       or any range in item.only { range.first_serial <= view.build.serial <= range.last_serial })

@@ -33,3 +33,18 @@ test "a part outside its range is passed over" {
 test "a replacement may depend on an upgrade" {
   expect options_on(Build { serial: 10, upgrades: ["vsd"] }, "A") == "A B X C D"
 }
+
+test "a kit isn't offered if it, or any part in it, is outside its range" {
+  parts = catalog_file.parse("""
+    part A Valve
+      comes-in K
+    part B Seal
+      only serials -19
+    kit K Kit
+      only serials 10-
+      contains 1 A
+      contains 1 B
+    """)
+  (serial, expected) = each((9, ""), (10, "K"), (19, "K"), (20, ""))
+  expect kits(View { catalog: parts, build: Build { serial } }, "A").join(" ") == expected
+}
