@@ -33,6 +33,7 @@ pub fn find(parts: Catalog, installed: Machine, shelves: Stock, target: Place) -
 }
 
 fn choice_rows(view: View, shelves: Stock, wanted: Number) -> List<Text> {
+  // allow(may-not-terminate): no part in a catalog needs itself
   rows = offers.options(view, wanted).flat_map(option => option_rows(view, shelves, option))
   if rows.is_empty() { ["  nothing can be offered"] } else { indented(rows) }
 }

@@ -3,7 +3,8 @@ import server/store
 import ./names { Number }
 import ./refusal { Refusal }
 
-pub type Level = Int where 0 <= it <= 1_000_000_000
+pub const max_level = 1_000_000_000
+pub type Level = Int where 0 <= it <= max_level
 
 pub type Stock { levels: store.Table<Number, Level> = store.Table() }
 

@@ -1,0 +1,55 @@
+import ./catalog_file
+import ./condition { Build }
+
+const valves = """
+  part VALVE Valve
+    needs 2 MOUNT serials -99
+  part MOUNT Mount
+    needs 3 BOLT
+    replaced-by CLIP
+  part CLIP Mount that needs no bolts
+  part BOLT Bolt
+  part SEAL Seal
+  part PUMP Pump
+    needs 1 FLANGE
+  part FLANGE Flange
+    only serials 100-
+  kit KIT Kit
+    contains 1 VALVE
+    contains 1 MOUNT
+    contains 4 SEAL
+  """
+
+// The loose parts that it takes to fit `count` of a part, with some kits and `mounts` on the shelf.
+fn loose_parts(count: Int, part: Number, kits: Int = 0, mounts: u8 = 99, serial: u8 = 1) -> Text? {
+  parts = catalog_file.parse(valves)
+  var shelves = Stock(), brought = Tally()
+  shelves.set("MOUNT", mounts)
+  shelves.set("CLIP", 99)
+  brought.add("KIT", kits)
+  depot = Depot { view: View { catalog: parts, build: Build { serial } }, shelves }
+  load = try Load.of(depot, [Pick { wanted: part, part, count }], brought)
+  load.loose.lines().map(line => "{line.count} {line.number}").join(", ")
+}
+
+test "adapters multiply, on the machines that need them" {
+  expect loose_parts(5, "VALVE") == "5 VALVE, 10 MOUNT, 30 BOLT"
+  expect loose_parts(5, "VALVE", serial: 100) == "5 VALVE"
+}
+
+test "an adapter that runs out is followed to its replacement" {
+  expect loose_parts(5, "VALVE", mounts: 4) == "5 VALVE, 4 MOUNT, 6 CLIP, 12 BOLT"
+}
+
+test "there's no load if an adapter is outside its range" {
+  expect loose_parts(1, "PUMP", serial: 99) is none
+  expect loose_parts(1, "PUMP", serial: 100) == "1 PUMP, 1 FLANGE"
+}
+
+test "what's in a kit isn't brought again, whether it's a part or an adapter" {
+  expect loose_parts(3, "VALVE", kits: 2) == "1 VALVE, 4 MOUNT, 18 BOLT"
+}
+
+test "a part that just happens to be in a kit has its adapters too" {
+  expect loose_parts(4, "SEAL", kits: 1) == "1 MOUNT, 6 BOLT"
+}

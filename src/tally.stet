@@ -1,0 +1,55 @@
+// How many there are of each number.
+import ./names { Number }
+
+pub type Quantity = Int where it >= 0
+
+pub data Line { number: Number, count: Quantity }
+
+pub type Tally { counts: Map<Number, Quantity> = Map() }
+
+pub fn Tally.new() -> Tally {
+  claim every number: Number { result.get(number) == 0 }
+
+  Tally {}
+}
+
+pub fn Tally.get(self, number: Number) -> Quantity { @counts.get(number) else 0 }
+
+// A negative count takes some away.
+pub fn Tally.add(edit self, number: Number, count: Int) {
+  claim every other: Number {
+    @get(other) == (old self).get(other) + if other == number { count } else { 0 }
+  }
+
+  @counts[number] = @get(number) + count
+}
+
+// One line for each number whose count isn't 0, in the order that they were first added.
+pub fn Tally.lines(self) -> List<Line> {
+  claim every line in result { line.count != 0 and line.count == @get(line.number) }
+  claim every i in 0..result.size {
+    every j in 0..i { result[i].number != result[j].number }
+  }
+
+  claim every number: Number {
+    @get(number) == 0 or any line in result { line.number == number }
+  }
+
+  @counts.map((number, count) => Line { number, count }).filter(line => line.count != 0)
+}
+
+pub fn Tally.total(self) -> Int { @counts.values().sum() }
+
+// What this has more of than `other`, and by how many.
+pub fn Tally.beyond(self, other: Tally) -> Tally {
+  claim every number: Number {
+    result.get(number) == max(@get(number) - other.get(number), 0)
+  }
+
+  var counts = Map<Number, Quantity>()
+  for number, count in @counts {
+    if count > other.get(number) { counts[number] = count - other.get(number) }
+  }
+
+  Tally { counts }
+}
