@@ -6,6 +6,7 @@ import ./offers
 import ./place { Place }
 import ./reply
 import ./stock { Stock }
+import ./tally { Line }
 import ./walk { Walk }
 
 // Lists the positions inside a place, with their totals over all of its units.
@@ -24,7 +25,7 @@ pub fn list(parts: Catalog, installed: Machine, target: Place) -> Text {
 pub fn find(parts: Catalog, installed: Machine, shelves: Stock, target: Place) -> Text {
   view = installed.view(parts)
   var walker = Walk(parts, installed), rows = List<Text>()
-  for number, count in walker.count_parts([target]) {
+  for Line { number, count } in walker.count_parts([target]).lines() {
     rows.push("has {count} x {describe(view, number)}")
     rows.append(choice_rows(view, shelves, number))
   }

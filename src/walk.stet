@@ -5,6 +5,7 @@ import ./machine { Machine, Unit }
 import ./names { Name, Number }
 import ./place { Place, Span, Step }
 import ./refusal { Refusal }
+import ./tally { Tally }
 
 // For one request. A large rotary has some 10,000 units.
 const max_visits = 200_000
@@ -47,15 +48,15 @@ pub fn Walk.inside(edit self, outer: Unit) -> List<(Name, Unit)> {
 
 // What it takes to replace all that's at these places: how many there are of each installed part.
 // An assembly stands for the parts in it, and a unit that two places share counts once.
-pub fn Walk.count_parts(edit self, targets: [Place]) -> Map<Number, Int> {
-  var totals = Map<Number, Int>(), seen = Set<Text>()
+pub fn Walk.count_parts(edit self, targets: [Place]) -> Tally {
+  var totals = Tally(), seen = Set<Text>()
   var pending = targets.flat_map(target => @units_at(target)).reversed()
   while pending.pop() is some(unit) {
     if not seen.add(unit.path) { continue }
 
     // An assembly that isn't for this machine is counted, so that it's reported as unavailable.
     if @view.catalog.is_sold(unit.number) or not @view.suits(unit.number) {
-      totals.increment(unit.number)
+      totals.add(unit.number, 1)
     } else {
       for (_, inner) in reverse @inside(unit) { pending.push(inner) }
     }
