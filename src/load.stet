@@ -95,12 +95,21 @@ pub fn Load.is_in_stock(self, shelves: Stock) -> Bool {
 // picked all the same, since a kit that's added later may supply them.
 fn Load.choose_adapters(self, depot: Depot, missing: [Line]) -> List<Pick>? {
   var chosen = List<Pick>(), used = copy @used
+
+  // Only the adapters with the fewest options choose now. The others wait for a later call, when
+  // it's known what these need in turn.
+  fewest = missing.map(line => offers.options(depot.view, line.number).size).min()
   for Line { number: wanted, count } in missing {
     if count > stock.max_level { return none }
     options = offers.options(depot.view, wanted)
+    if options.size != fewest { continue }
+
+    // An option's own adapters may have run out, unless it's in a kit and so already has them.
+    simplest_first = options.sorted_by(part => depot.view.needs(part).size)
     var left = count
     for source in Source.all {
-      for part in options {
+      preferred = if source is :packed_kits { options } else { simplest_first }
+      for part in preferred {
         available = match source {
           :packed_kits => @boxed.get(part) - used.get(part)
           :shelf => @boxed.get(part) + depot.shelves.level(part) - used.get(part)

@@ -20,12 +20,12 @@ const valves = """
     contains 4 SEAL
   """
 
-// The loose parts that it takes to fit `count` of a part, with some kits and `mounts` on the shelf.
-fn loose_parts(count: Int, part: Number, kits: Int = 0, mounts: u8 = 99, serial: u8 = 1) -> Text? {
+// The loose parts that it takes to fit `count` of a part, with some kits and `clips` on the shelf.
+fn loose_parts(count: Int, part: Number, kits: Int = 0, clips: u8 = 0, serial: u8 = 1) -> Text? {
   parts = catalog_file.parse(valves)
   var shelves = Stock(), brought = Tally()
-  shelves.set("MOUNT", mounts)
-  shelves.set("CLIP", 99)
+  shelves.set("MOUNT", 99)
+  shelves.set("CLIP", clips)
   brought.add("KIT", kits)
   depot = Depot { view: View { catalog: parts, build: Build { serial } }, shelves }
   load = try Load.of(depot, [Pick { wanted: part, part, count }], brought)
@@ -37,8 +37,8 @@ test "adapters multiply, on the machines that need them" {
   expect loose_parts(5, "VALVE", serial: 100) == "5 VALVE"
 }
 
-test "an adapter that runs out is followed to its replacement" {
-  expect loose_parts(5, "VALVE", mounts: 4) == "5 VALVE, 4 MOUNT, 6 CLIP, 12 BOLT"
+test "an adapter's replacement is used, and goes first if it needs no adapters itself" {
+  expect loose_parts(5, "VALVE", clips: 6) == "5 VALVE, 6 CLIP, 4 MOUNT, 12 BOLT"
 }
 
 test "there's no load if an adapter is outside its range" {
@@ -47,9 +47,9 @@ test "there's no load if an adapter is outside its range" {
 }
 
 test "what's in a kit isn't brought again, whether it's a part or an adapter" {
-  expect loose_parts(3, "VALVE", kits: 2) == "1 VALVE, 4 MOUNT, 18 BOLT"
+  expect loose_parts(3, "VALVE", kits: 2) == "1 VALVE, 18 BOLT, 4 MOUNT"
 }
 
 test "a part that just happens to be in a kit has its adapters too" {
-  expect loose_parts(4, "SEAL", kits: 1) == "1 MOUNT, 6 BOLT"
+  expect loose_parts(4, "SEAL", kits: 1) == "6 BOLT, 1 MOUNT"
 }

@@ -1,5 +1,6 @@
 // Chooses, from current stock, which parts and kits to bring for an order.
 import ./load { Depot, Load, Pick }
+import ./names { Number }
 import ./offers
 import ./tally { Line, Tally }
 
@@ -23,6 +24,10 @@ pub fn plan(depot: Depot, wants: Tally) -> PackingList {
     before = cost(van)
     for want in in_turn { fill(depot, edit van, want) }
 
+    for pick in copy van.picks { use_spares(depot, edit van, pick.wanted, pick.part) }
+
+    for kit in van.kits.lines() { put_back(depot, edit van, kit.number) }
+
     if cost(van) == before { break }
   }
 
@@ -45,6 +50,35 @@ fn fill(depot: Depot, edit van: Load, want: Line) {
     van = fuller
     left -= count
   }
+}
+
+// Where a kit has a spare part that can do the same job, uses that in place of `part`.
+fn use_spares(depot: Depot, edit van: Load, wanted: Number, part: Number) {
+  for other in offers.options(depot.view, wanted) {
+    pick = van.picks.first_where(it => it.wanted == wanted and it.part == part) else return
+    count = min(pick.count, van.spare(other))
+    if other == part or count == 0 { continue }
+
+    var picks = van.picks.filter(it => it != pick)
+    if count < pick.count { picks.push(Pick { ..pick, count: pick.count - count }) }
+    picks = with_pick(picks, Pick { wanted, part: other, count })
+    var lighter = from_stock(depot, picks, van.kits) else continue
+    for kit in offers.kits(depot.view, part) { put_back(depot, edit lighter, kit) }
+
+    if cost(lighter) < cost(van) { van = lighter }
+  }
+}
+
+// Leaves behind as many of a kit as the other kits and the shelf can make up for.
+fn put_back(depot: Depot, edit van: Load, kit: Number) {
+  (_, lighter) = largest(van.kits.get(kit), count => {
+    var kits = copy van.kits
+    kits.add(kit, -count)
+    fewer = try Load.of(depot, van.picks, kits)
+    if fewer.is_in_stock(depot.shelves) { fewer } else { none }
+  }) else return
+
+  van = lighter
 }
 
 fn with_pick(take picks: List<Pick>, extra: Pick) -> List<Pick> {

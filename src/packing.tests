@@ -1,3 +1,4 @@
+import random
 import ./catalog { View }
 import ./catalog_file
 import ./condition { Build }
@@ -77,4 +78,152 @@ test "an adapter may come in its part's kit, or in a pack of its own" {
 test "a kit isn't robbed of the adapter that it needs itself" {
   lines = "part P x;needs 1 A;part A x;comes-in K;kit K x;contains 1 P;contains 1 A"
   expect pack(lines, "1 A", in_stock: "1000000 K") == ("", "1 A")
+}
+
+test "old stock isn't brought when a kit on the list has its replacement" {
+  wants = each("2 S1, 2 D1", "2 D1, 2 S1")
+  expect pack(service, wants, in_stock: "9 K, 9 S1") == ("1 K, 1 S1", "")
+}
+
+test "a small kit isn't brought when a larger one on the list covers it" {
+  lines = "part OLD x;comes-in OLD-KIT;replaced-by A;part A x;comes-in SMALL;part B x;comes-in BIG;"
+    + "kit OLD-KIT x;contains 1 OLD;kit SMALL x;contains 1 A;kit BIG x;contains 1 A;contains 1 B"
+  expect pack(lines, "3 A, 2 B", in_stock: "9 SMALL, 9 BIG") == ("2 BIG, 1 SMALL", "")
+  expect pack(lines, "2 OLD, 2 B", in_stock: "9 OLD-KIT, 9 BIG") == ("2 BIG", "")
+}
+
+// ## Random depots
+// A World keeps a catalog as plain numbers, and judges a list without the code that made it.
+
+const part_count = 7
+const item_count = 10  // The rest are kits.
+
+data World {
+  text: Text = "",
+  in_range: List<Bool> = [],
+  levels: List<Int> = [],
+  links: List<(Int, Int)> = [],
+  needs: List<(Int, Int, Int)> = [],     // part, adapter, count
+  contents: List<(Int, Int, Int)> = [],  // kit, part, count
+}
+
+// Adds a line under an item, unless the catalog would refuse it.
+fn World.say(edit self, item: Int, line: Str) -> Bool {
+  text = @text.replace(" N{item} x\n", " N{item} x\n{line}\n")
+  _ = catalog_file.parse(text) catch _ { return false }
+  @text = text
+  true
+}
+
+// The machine's serial number is 50.
+fn random_world(edit rng: random.Rng) -> World {
+  var world = World {}
+  for item in 0..item_count {
+    world.text.add(if item < part_count { "part N{item} x\n" } else { "kit N{item} x\n" })
+    world.in_range.push(rng.below(10) > 0)
+    if not world.in_range[item] { world.text.add("only serials 51-\n") }
+    world.levels.push(if item < part_count and rng.below(2) == 0 { 0 } else { rng.below(12) })
+  }
+
+  for _ in 0..18 {
+    a = rng.below(part_count)
+    b = rng.below(part_count)
+    kit = part_count + rng.below(item_count - part_count)
+    count = 1 + rng.below(3)
+    applies = rng.below(5) > 0
+    range = if applies { "serials -50" } else { "serials -49" }
+    match rng.below(10) {
+      0..=2 => if world.say(a, "replaced-by N{b} {range}") and applies { world.links.push((a, b)) }
+      3 => if world.say(a, "swaps-with N{b}") { world.links.extend([(a, b), (b, a)]) }
+      4 => if world.say(a, "needs {count} N{b} {range}") and applies {
+        world.needs.push((a, b, count))
+      }
+      else => {
+        if world.say(kit, "contains {count} N{a}") { world.contents.push((kit, a, count)) }
+        if applies { _ = world.say(a, "comes-in N{kit}") }
+      }
+    }
+  }
+
+  world
+}
+
+fn World.may_fit(self, wanted: Int, part: Int) -> Bool {
+  var reached: List<Int> = [wanted]
+  for _ in 0..part_count {
+    for (older, newer) in @links {
+      if reached.has(older) { reached.push_unique(newer) }
+    }
+  }
+
+  reached.has(part) and @in_range[part]
+}
+
+fn index_of(number: Number) -> Int { number[1..].to_int() else panic("not a World's number") }
+
+fn World.judge(self, wants: Tally, list: PackingList) {
+  van = list.load
+  all_picks = van.picks + van.adapters
+  taken = List.filled_by(item_count, i => van.kits.get("N{i}") + van.loose.get("N{i}"))
+  in_van = List.filled_by(part_count, i => {
+    taken[i] + @contents.filter(it => it.1 == i).sum(it => taken[it.0] * it.2)
+  })
+
+  spare = List.filled_by(part_count, i => {
+    in_van[i] - all_picks.filter(it => it.part == "N{i}").sum(it => it.count)
+  })
+
+  for i in 0..item_count {
+    expect taken[i] <= if @in_range[i] { @levels[i] } else { 0 }
+  }
+
+  for i in 0..part_count {
+    expect spare[i] >= 0 and (@in_range[i] or in_van[i] == 0)
+    short = list.short.get("N{i}")
+    filled = van.picks.filter(it => it.wanted == "N{i}").sum(it => it.count)
+    expect filled + short == wants.get("N{i}")
+    expect van.adapters.filter(it => it.wanted == "N{i}").sum(it => it.count)
+      == @needs.filter(it => it.1 == i).sum(it => in_van[it.0] * it.2)
+
+    // Nothing is short while a part that would do by itself is left over.
+    for other in 0..part_count {
+      if short > 0 and @may_fit(i, other) and not @needs.any(it => it.0 == other) {
+        expect spare[other] == 0 and taken[other] == @levels[other]
+      }
+    }
+  }
+
+  for pick in all_picks {
+    expect pick.count > 0 and @may_fit(index_of(pick.wanted), index_of(pick.part))
+
+    // Nothing comes loose while a kit has a spare part that would do.
+    for other in 0..part_count {
+      if taken[index_of(pick.part)] > 0 and @may_fit(index_of(pick.wanted), other) {
+        expect spare[other] == 0
+      }
+    }
+  }
+
+  // No kit would come back unopened.
+  for kit in part_count..item_count {
+    expect taken[kit] == 0 or @contents.any(it => it.0 == kit and spare[it.1] < it.2)
+  }
+}
+
+fn try_random_depot(seed: u32) {
+  var rng = random.new(seed), shelves = Stock(), wants = Tally()
+  world = random_world(edit rng)
+  for item, level in world.levels { shelves.set("N{item}", level) }
+
+  for _ in 0..4 { wants.add("N{rng.below(part_count)}", 1 + rng.below(9)) }
+
+  parts = catalog_file.parse(world.text)
+  depot = Depot { view: View { catalog: parts, build: Build { serial: 50 } }, shelves }
+  world.judge(wants, plan(depot, wants))
+}
+
+test "a list from a random depot keeps every rule" (seed: u32) { try_random_depot(seed) }
+
+test "an adapter doesn't take what another part depends on" {
+  try_random_depot(each(10_785, 19_467, 412_882, 883_241))
 }
