@@ -1,10 +1,13 @@
 // Carries out one technician's requests. A write is confirmed only once it's on disk.
+import cores
+import tasks
 import text_search
 import server/rules
 import ./catalog { Catalog }
 import ./lookup
 import ./machine { Machine, Unit }
 import ./names { Name, Number, Serial }
+import ./order { Order, Quote }
 import ./place { Place }
 import ./protocol { Request }
 import ./refusal { Refusal }
@@ -13,9 +16,17 @@ import ./state { database, MachineKey }
 import ./stock { Stock }
 import ./walk { Walk }
 
+const max_packing_time = 30s
+
 // How far one connection has narrowed its search. It keeps only names, and reads the machine again
 // for each request, so it sees what other technicians record.
-pub type Dialogue { farm: Name? = none, machine: Name? = none, here: Place = Place {} }
+pub type Dialogue {
+  farm: Name? = none,
+  machine: Name? = none,
+  here: Place = Place {},
+  order: Order? = none,
+  quote: Quote? = none,  // the packing list that she last saw for that order
+}
 
 pub fn Dialogue.new() -> Dialogue { Dialogue {} }
 
@@ -37,6 +48,19 @@ pub fn Dialogue.respond(edit self, parts: Catalog, request: Request) -> Text {
     :open(directions) => @open(parts, @here.follow(directions))
     :up => @open(parts, @here.parent() else fail Refusal.no_place)
     :find(directions) => @find(parts, @here.follow(directions))
+    :order => @begin_order()
+    :add(directions) => {
+      installed = @chosen_machine()
+      target = @here.follow(directions)
+      @edit_order(open => open.add(parts, installed, target))
+    }
+    :drop(directions) => {
+      target = @here.follow(directions)
+      @edit_order(open => open.remove(target))
+    }
+    :pack => @pack(parts)
+    :take => @take_out(parts)
+    :cancel => @cancel_order()
     :fit(directions, number) => {
       target = @here.follow(directions)
       count =
@@ -71,6 +95,7 @@ fn list_farms(search: Str) -> Text {
 }
 
 fn Dialogue.choose_farm(edit self, farm: Name) -> Text {
+  if @order is not none { fail Refusal.order_open }
   saved = database.state()
   title = saved.farm(farm).title
   self = Dialogue { farm }
@@ -99,6 +124,7 @@ fn Dialogue.retire(self, name: Name) -> Text {
 }
 
 fn Dialogue.choose_machine(edit self, name: Name) -> Text {
+  if @order is not none { fail Refusal.order_open }
   installed = database.state().machine(@key_of(name))
   self = Dialogue { farm: @farm, machine: name }
   reply.ok(reply.describe_machine(name, installed))
@@ -141,6 +167,56 @@ fn Dialogue.change_units(
     apply(edit installed, units)
     units.size
   })
+}
+
+// ## Order mode
+
+fn Dialogue.begin_order(edit self) -> Text {
+  _ = @chosen_key()
+  open = @order else Order()
+  @order = open
+  open.text()
+}
+
+fn Dialogue.edit_order(edit self, apply: fn(edit Order) fails Refusal) -> Text {
+  edit open = @order else fail Refusal.no_order
+  apply(edit open)
+  @quote = none
+  reply.ok(open.summary())
+}
+
+fn Dialogue.pack(edit self, parts: Catalog) -> Text {
+  open = @order else fail Refusal.no_order
+  @quote = none
+  saved = database.state()
+  installed = saved.machine(@chosen_key())
+  quote = tasks.limit_waits(max_packing_time, () => {
+    cores.compute(() => open.pack(parts, installed, saved.stock))
+  }) else fail Refusal.busy
+
+  @quote = quote
+  quote.text(parts)
+}
+
+fn Dialogue.take_out(edit self, parts: Catalog) -> Text {
+  open = @order else fail Refusal.no_order
+
+  // A list is good for one try, so a TAKE that's repeated after `ERR unsure` can't take it twice.
+  quote = @quote.take() else fail Refusal.pack_first
+  key = @chosen_key()
+  database.change(rules.no_caller(), (state, _) => {
+    open.take_out(quote, parts, state.machine(key), edit state.stock)
+  })
+
+  @order = none
+  reply.ok("taken, {quote.summary()}")
+}
+
+fn Dialogue.cancel_order(edit self) -> Text {
+  if @order is none { fail Refusal.no_order }
+  @order = none
+  @quote = none
+  reply.ok("canceled")
 }
 
 // ## Stock

@@ -358,3 +358,136 @@ test "deliveries that are entered at once are all counted" {
     expect send("mere", "STOCK OR-7") == "OK 10 x OR-7 O-ring"
   })
 }
+
+// ## Order mode
+
+fn stock_up(count: Int, numbers: [Str]) {
+  for number in numbers { run_all("mere", ["RECEIVE {number} {count}"]) }
+}
+
+test "an order multiplies through assemblies, and counts a place once however it's named" {
+  with_rotary(2500, () => {
+    stock_up(150, ["LN-30", "OR-7"])
+    run_all("mere", ["ORDER", "ADD bail:3/cluster/cup", "OPEN bail/cluster", "ADD .", "ADD ."])
+    converse(
+      "mere",
+      """
+        > PACK
+          bring 150 x LN-30 Square liner
+          bring 50 x OR-7 O-ring
+          fit 150 x LN-30 for LN-10
+          fit 50 x OR-7
+          short 50 for LN-10 Rubber liner
+        OK 200 to bring, 50 short
+        > TAKE
+        OK taken, 200 to bring, 50 short
+        > STOCK OR-7
+        OK 100 x OR-7 O-ring
+        > TAKE
+        ERR no_order begin an ORDER first
+        """,
+    )
+  })
+}
+
+test "a packing list has the adapters, and nothing that its kits already contain" {
+  with_rotary(1500, () => {
+    stock_up(9, ["PU-200", "AD-1", "AD-2", "CL-5", "PK-20", "OR-7"])
+    run_all("mere", ["ORDER", "ADD bail:7/pulsator"])
+    run_all("mere", ["OPEN bail:8-9/pulsator", "ADD seal", "ADD diaphragm"])
+    converse(
+      "mere",
+      """
+        > PACK
+          bring 1 x AD-1 Pulsator mounting adapter
+          bring 1 x AD-2 24 V power adapter
+          bring 2 x CL-5 Pipe clamp
+          bring 2 x PK-20 Pulsator service kit
+          bring 1 x PU-200 Electronic pulsator
+          fit 6 x OR-7
+          fit 4 x PD-20 for PD-10
+          fit 1 x PU-200 for PU-100
+          adapter 1 x AD-1
+          adapter 1 x AD-2
+          adapter 2 x CL-5
+          spare 2 x PS-20 Stainless spring
+        OK 7 to bring, 0 short
+        """,
+    )
+  })
+}
+
+test "a fitted part is ordered again with its adapters, and not as the part that it replaced" {
+  with_rotary(1500, () => {
+    stock_up(9, ["PU-100", "PU-200", "AD-1", "AD-2"])
+    run_all("mere", ["FIT bail:7/pulsator PU-200", "ORDER", "ADD bail:7/pulsator"])
+
+    // There are no clamps for the mounting adapter.
+    expect send("mere", "PACK")
+      == "  short 1 for PU-200 Electronic pulsator\nOK 0 to bring, 1 short"
+  })
+}
+
+test "an order belongs to one machine, and can be edited or canceled" {
+  with_rotary(1500, () => {
+    for request in ["ADD pump", "DROP pump", "PACK", "TAKE", "CANCEL"] {
+      expect refusal("mere", request) == "no_order"
+    }
+
+    run_all("mere", ["ORDER", "ADD pump", "ADD bail:2", "PACK", "DROP /pump"])
+    expect refusal("mere", "TAKE") == "pack_first"
+    expect refusal("mere", "ADD bail:51") == "no_place"
+    expect refusal("mere", "DROP pump") == "not_ordered"
+    expect refusal("mere", "FARM rimu") == "order_open"
+    expect refusal("mere", "MACHINE shed") == "order_open"
+    expect send("mere", "ORDER") == "  /bail:2\nOK 1 place on the order"
+    run_all("mere", ["CANCEL", "MACHINE shed"])
+    expect send("mere", "ORDER") == "OK 0 places on the order"
+  })
+}
+
+test "a list can't be taken once the stock or the machine has changed under it" {
+  with_rotary(1500, () => {
+    stock_up(9, ["PU-200", "AD-1", "AD-2", "CL-5"])
+    run_all("mere", ["ORDER", "ADD bail:7/pulsator", "PACK"])
+    tom_joins()
+    run_all("tom", [each("COUNT CL-5 1", "UPGRADE 24v-rail", "FIT bail:7/pulsator PU-200")])
+    expect refusal("mere", "TAKE") == "stale"
+    expect send("mere", "STOCK PU-200").starts_with("OK 9 x")
+    run_all("mere", ["PACK", "TAKE"])
+  })
+}
+
+test "an order says so when one of its places has left the machine" {
+  with_rotary(1500, () => {
+    run_all("mere", ["ORDER", "ADD bail:7/pulsator/spring", "FIT bail:7/pulsator PU-200"])
+    expect refusal("mere", "PACK") == "place_gone"
+    run_all("mere", ["DROP bail:7/pulsator/spring", "PACK"])
+  })
+}
+
+test "when two technicians take the last pump at once, only one gets it" {
+  with_rotary(1500, () => {
+    stock_up(1, ["VP-1"])
+    tom_joins()
+    for who in ["mere", "tom"] { run_all(who, ["ORDER", "ADD pump", "PACK"]) }
+
+    answers = simulate(only: [], () => tasks.map(["mere", "tom"], who => send(who, "TAKE")))
+    expect answers.sorted() == [
+      "ERR stale the stock or the machine has changed, so PACK again",
+      "OK taken, 1 to bring, 0 short",
+    ]
+    expect send("mere", "STOCK VP-1").starts_with("OK 0 x")
+  })
+}
+
+test "whatever fails, a list is taken whole or not at all" {
+  with_rotary(1500, () => {
+    stock_up(9, ["LN-30", "OR-7"])
+    run_all("mere", ["ORDER", "ADD bail:1/cluster", "PACK"])
+    answer = simulate(() => send("mere", "TAKE"))
+    sign_in("tom")
+    levels = ["LN-30", "OR-7"].map(number => copy send("tom", "STOCK {number}")[..4]).join(", ")
+    expect levels == "OK 5, OK 8" or (levels == "OK 9, OK 9" and not answer.starts_with("OK"))
+  })
+}

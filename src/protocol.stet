@@ -18,6 +18,12 @@ pub table Verb | arguments: Str         | purpose: Str {
   open         | "place"                | "descend to a place, such as bail:7/pulsator"
   up           | ""                     | "go back up one level"
   find         | "[place]"              | "show what may be fitted at a place"
+  order        | ""                     | "begin an order, or show the open one"
+  add          | "place"                | "order replacements for all that's at a place"
+  drop         | "place"                | "take a place off the order"
+  pack         | ""                     | "make a packing list from current stock"
+  take         | ""                     | "take that list off the shelf, and end the order"
+  cancel       | ""                     | "end the order, and take nothing"
   fit          | "place number"         | "record that a part has been fitted at a place"
   unfit        | "place"                | "forget a place's fittings, after a mistake"
   stock        | "number"               | "show how many are on the shelf"
@@ -41,6 +47,12 @@ pub type Request =
   | open(Directions)
   | up
   | find(Directions)
+  | order
+  | add(Directions)
+  | drop(Directions)
+  | pack
+  | take
+  | cancel
   | fit(directions: Directions, number: Number)
   | unfit(Directions)
   | stock(Number)
@@ -76,6 +88,12 @@ fn parse_arguments(verb: Verb, words: [Str]) -> Request? {
     (:up, []) => :up
     (:find, []) => :find(Directions {})
     (:find, [target]) => :find(try place.parse(target))
+    (:order, []) => :order
+    (:add, [target]) => :add(try place.parse(target))
+    (:drop, [target]) => :drop(try place.parse(target))
+    (:pack, []) => :pack
+    (:take, []) => :take
+    (:cancel, []) => :cancel
     (:fit, [target, number]) => :fit(try place.parse(target), try names.number(number))
     (:unfit, [target]) => :unfit(try place.parse(target))
     (:stock, [number]) => :stock(try names.number(number))

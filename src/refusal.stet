@@ -16,6 +16,12 @@ pub table Refusal | message: Str {
   no_part         | "the catalog sells nothing by that number"
   does_not_fit    | "that part can't replace what's there, see FIND"
   not_a_part      | "that place is an assembly, so name a part in it"
+  no_order        | "begin an ORDER first"
+  order_open      | "TAKE or CANCEL this machine's order first"
+  not_ordered     | "that place isn't on the order, see ORDER"
+  place_gone      | "a place on the order is no longer in the machine, so DROP it"
+  pack_first      | "PACK first, to see what you'd be taking"
+  stale           | "the stock or the machine has changed, so PACK again"
   exists          | "that name is taken"
   full            | "there's no room to record more of those"
   too_long        | "that line is too long"

@@ -2,6 +2,7 @@
 import server/store
 import ./names { Number }
 import ./refusal { Refusal }
+import ./tally { Line }
 
 pub const max_level = 1_000_000_000
 pub type Level = Int where 0 <= it <= max_level
@@ -22,4 +23,19 @@ pub fn Stock.receive(edit self, number: Number, count: Level) {
   claim @level(number) == old @level(number) + if succeeds { count } else { 0 }
 
   @set(number, Level.of(@level(number) + count) else fail Refusal.full)
+}
+
+// If this fails, discard the Stock, since the earlier lines have been taken.
+pub fn Stock.take_out(edit self, lines: [Line]) {
+  // **Stock.** Exactly these pieces go. A Level can't be negative, so they were all there.
+  claim if succeeds {
+    every number: Number {
+      @level(number) + lines.sum(line => if line.number == number { line.count } else { 0 })
+        == (old self).level(number)
+    }
+  }
+
+  for line in lines {
+    @set(line.number, Level.of(@level(line.number) - line.count) else fail Refusal.stale)
+  }
 }
