@@ -42,7 +42,7 @@ fn cost(van: Load) -> (Int, Int, Int) {
 fn fill(depot: Depot, edit van: Load, want: Line) {
   var left = want.count - load.count_wanted(van.picks).get(want.number)
   for part in offers.options(depot.view, want.number) {
-    (count, fuller) = largest(left, count => {
+    (count, fuller) = largest(min(left, supply(depot, van, part)), count => {
       picks = with_pick(van.picks, Pick { wanted: want.number, part, count })
       from_stock(depot, picks, van.kits)
     }) else continue
@@ -50,6 +50,16 @@ fn fill(depot: Depot, edit van: Load, want: Line) {
     van = fuller
     left -= count
   }
+}
+
+// The most of a part that could still be picked, if adapters were no problem.
+fn supply(depot: Depot, van: Load, part: Number) -> Int {
+  in_other_kits = offers.kits(depot.view, part).sum(kit => {
+    (depot.shelves.level(kit) - van.kits.get(kit)) * depot.view.catalog.count_in_kit(kit, part)
+  })
+
+  picked = van.picks.sum(pick => if pick.part == part { pick.count } else { 0 })
+  depot.shelves.level(part) + van.boxed.get(part) + in_other_kits - picked
 }
 
 // Where a kit has a spare part that can do the same job, uses that in place of `part`.
@@ -62,7 +72,7 @@ fn use_spares(depot: Depot, edit van: Load, wanted: Number, part: Number) {
     var picks = van.picks.filter(it => it != pick)
     if count < pick.count { picks.push(Pick { ..pick, count: pick.count - count }) }
     picks = with_pick(picks, Pick { wanted, part: other, count })
-    var lighter = from_stock(depot, picks, van.kits) else continue
+    var lighter = from_stock(depot, picks, copy van.kits) else continue
     for kit in offers.kits(depot.view, part) { put_back(depot, edit lighter, kit) }
 
     if cost(lighter) < cost(van) { van = lighter }
@@ -120,7 +130,7 @@ fn with_more_kits(depot: Depot, van: Load) -> Tally {
 }
 
 // Searches for the largest count, from 1 to `most`, for which `attempt` gives a load. It tries
-// `most` first, since that usually works.
+// `most` and 1 first, since it's usually all or nothing.
 fn largest(most: Int, attempt: fn(Int) -> Load?) -> (Int, Load)? {
   var best: (Int, Load)? = none, low = 1, high = most, count = most
   while low <= high {
@@ -131,7 +141,7 @@ fn largest(most: Int, attempt: fn(Int) -> Load?) -> (Int, Load)? {
       high = count - 1
     }
 
-    count = (low + high) / 2
+    count = if best is none { 1 } else { (low + high) / 2 }
   }
 
   best

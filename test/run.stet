@@ -1,0 +1,102 @@
+// Runs the built server on real sockets, with many clients and the largest order that it allows.
+import exec
+import io
+import net
+import settings
+
+const token = "a-long-token-for-mere"
+
+// A model with 396 bails of 500 different parts, which is just under the 200,000 units that a
+// request may visit. Each part has a replacement that comes in a kit and needs an adapter.
+fn large_catalog() -> Text {
+  var text = "model M Plant\nhas bail 396 BAIL\nhas pump 1 OLD-500\nassembly BAIL Bail\n"
+  for i in 0..500 { text.add("has p{i} 1 OLD-{i}\n") }
+
+  for i in 0..10_000 {
+    text.add("part OLD-{i} Old\ndiscontinued\nreplaced-by NEW-{i}\n")
+    text.add("part NEW-{i} New\ncomes-in KIT-{i}\nneeds 2 AD-{i}\n")
+    text.add("part AD-{i} Adapter\nkit KIT-{i} Kit\ncontains 2 NEW-{i}\ncontains 1 AD-{i}\n")
+  }
+
+  text
+}
+
+// Reads until `count` replies have ended, and returns the last line.
+fn receive(client: net.Conn, count: Int = 1) -> Text {
+  var text = ""
+  loop {
+    text.add((client.next() else panic("the server hung up")).utf8_lossy())
+    endings = text.lines().filter(line => not line.starts_with(" "))
+    if text.ends_with("\n") and endings.size == count { return endings[count - 1] }
+  }
+}
+
+fn ask(client: net.Conn, request: Str, expected: Str = "OK") {
+  client.add("{request}\n".bytes)
+  answer = receive(client)
+  if not answer.starts_with(expected) {
+    Log.line("{request} got {answer}")
+    panic("a wrong answer")
+  }
+}
+
+fn connect(port: net.Port) -> net.Conn {
+  client = net.connect("127.0.0.1", port)
+  _ = receive(client)
+  ask(client, "LOGIN {token}")
+  client
+}
+
+// Every part is partly short, which is the most work to pack.
+fn largest_order(client: net.Conn) {
+  for request in ["NEWFARM big Big", "FARM big", "INSTALL shed M 1", "MACHINE shed", "ORDER"] {
+    ask(client, request)
+  }
+
+  for i in 0..500 {
+    client.add("COUNT OLD-{i} 100\nCOUNT KIT-{i} 100\nCOUNT AD-{i} 150\n".bytes)
+    _ = receive(client, 3)
+  }
+
+  for request in ["LIST bail", "FIND bail", "ADD bail"] { ask(client, request) }
+
+  ask(client, "ADD pump", "ERR too_large")
+
+  // For each part that's 100 old ones, and 50 kits with the 3 more adapters that each one needs.
+  ask(client, "PACK", "OK 150000 to bring, 98000 short")
+  ask(client, "TAKE")
+  ask(client, "STOCK KIT-499", "OK 50 x")
+  ask(client, "FIT bail/p499 NEW-499", "OK fitted 396 x")
+}
+
+fn many_clients(port: net.Port) {
+  var clients = List<net.Conn>()
+  for _ in 0..100 { clients.push(connect(port)) }
+
+  for client in clients { client.add("RECEIVE AD-9999 1\n".bytes) }
+
+  for client in clients { _ = receive(client) }
+
+  ask(clients[0], "STOCK AD-9999", "OK 100 x")
+}
+
+fn main() {
+  program = Env.get("PROGRAM") else panic("PROGRAM isn't set")
+  port = settings.port("PORT") else panic("PORT isn't set")
+  io.save("catalog.txt", large_catalog())
+  command = exec.any_program("env", [
+    "TOKENS=mere:{token}",
+    copy Str(program),
+    "--listen",
+    "127.0.0.1:{port}",
+    "--catalog",
+    "catalog.txt",
+  ])
+  :started(server) = exec.start(command, exec.Start { output: :pipe, error: :inherit })
+    else panic("the server didn't start")
+  if Exec.stream(server, :output)?.next() is none { panic("the server didn't start") }
+
+  largest_order(connect(port))
+  many_clients(port)
+  if exec.stop(server, :term, 10s) is not :exited(0) { panic("the server didn't stop cleanly") }
+}
