@@ -60,6 +60,18 @@ pub spec fn Load.counts_its_kits(self, view: View) -> Bool {
   }
 }
 
+// **Stock.** The shelf has every kit and every loose part.
+pub spec fn Load.is_on(self, shelves: Stock) -> Bool {
+  every number: Number {
+    @kits.get(number) <= shelves.level(number) and @loose.get(number) <= shelves.level(number)
+  }
+}
+
+// Each part is one that may be fitted where it was picked for.
+pub spec fn are_offered(view: View, picks: [Pick]) -> Bool {
+  every pick in picks { offers.options(view, pick.wanted).has(pick.part) }
+}
+
 // ## Making a load
 
 // Returns none if a part needs an adapter that can't be had. The load may need more than is on the
@@ -68,6 +80,7 @@ pub fn Load.of(depot: Depot, picks: [Pick], kits: Tally) -> Load? {
   claim if result is some(load) { load.picks == picks and identical(load.kits, kits) }
   claim if result is some(load) { load.has_its_adapters(depot.view) }
   claim if result is some(load) { load.counts_its_kits(depot.view) }
+  claim if result is some(load) { are_offered(depot.view, load.adapters) }
 
   var load = Load { picks, kits, boxed: unpack(depot.view, kits.lines()) }
 
@@ -87,6 +100,8 @@ pub fn Load.of(depot: Depot, picks: [Pick], kits: Tally) -> Load? {
 pub fn Load.spare(self, part: Number) -> Int { max(@boxed.get(part) - @used.get(part), 0) }
 
 pub fn Load.is_in_stock(self, shelves: Stock) -> Bool {
+  claim if result { @is_on(shelves) }
+
   @kits.lines().all(kit => kit.count <= shelves.level(kit.number))
     and @loose.lines().all(part => part.count <= shelves.level(part.number))
 }
@@ -94,6 +109,8 @@ pub fn Load.is_in_stock(self, shelves: Stock) -> Bool {
 // Takes adapters from the kits first, and then from the shelf. Any that are still lacking are
 // picked all the same, since a kit that's added later may supply them.
 fn Load.choose_adapters(self, depot: Depot, missing: [Line]) -> List<Pick>? {
+  claim if result is some(picks) { are_offered(depot.view, picks) }
+
   var chosen = List<Pick>(), used = copy @used
 
   // Only the adapters with the fewest options choose now. The others wait for a later call, when

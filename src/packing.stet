@@ -13,16 +13,43 @@ pub data PackingList {
   short: Tally,  // the installed parts that there's nothing for today
 }
 
+spec fn are_in_range(depot: Depot, kits: Tally) -> Bool {
+  every kit: Number {
+    kits.get(kit) == 0 or offers.is_wholly_in_range(depot.view, kit)
+  }
+}
+
+// What's true of the van at every step of the search.
+spec fn is_sound(depot: Depot, van: Load) -> Bool {
+  van.has_its_adapters(depot.view)
+    and van.counts_its_kits(depot.view)
+    and van.is_on(depot.shelves)
+    and load.are_offered(depot.view, van.picks)
+    and load.are_offered(depot.view, van.adapters)
+    and are_in_range(depot, van.kits)
+}
+
+spec fn is_within(van: Load, wants: Tally) -> Bool {
+  every wanted: Number { load.picked_for(van.picks, wanted) <= wants.get(wanted) }
+}
+
 // `wants` counts the installed parts that are to be replaced.
 pub fn plan(depot: Depot, wants: Tally) -> PackingList {
+  claim is_sound(depot, result.load)
+
+  // Each part that's wanted is either supplied or reported short, and none is supplied twice.
+  claim every wanted: Number {
+    load.picked_for(result.load.picks, wanted) + result.short.get(wanted) == wants.get(wanted)
+  }
+
   // A part with few options chooses first, so that one with many doesn't take all it could have.
   in_turn = wants.lines().sorted_by(want => offers.options(depot.view, want.number).size)
-  var van = Load.of(depot, [], Tally()) else panic("an empty van needs no adapters")
+  var van = from_stock(depot, [], Tally()) else panic("an empty van needs no stock")
 
   // A kit that's brought for one part may supply another that was short, so go round again.
   loop {
     before = cost(van)
-    for want in in_turn { fill(depot, edit van, want) }
+    for want in in_turn { fill(depot, edit van, wants, want.number) }
 
     for pick in copy van.picks { use_spares(depot, edit van, pick.wanted, pick.part) }
 
@@ -39,17 +66,30 @@ fn cost(van: Load) -> (Int, Int, Int) {
   (-van.picks.sum(pick => pick.count), van.kits.total(), van.loose.total())
 }
 
-fn fill(depot: Depot, edit van: Load, want: Line) {
-  var left = want.count - load.count_wanted(van.picks).get(want.number)
-  for part in offers.options(depot.view, want.number) {
-    (count, fuller) = largest(min(left, supply(depot, van, part)), count => {
-      picks = with_pick(van.picks, Pick { wanted: want.number, part, count })
-      from_stock(depot, picks, van.kits)
-    }) else continue
+fn fill(depot: Depot, edit van: Load, wants: Tally, wanted: Number) {
+  proved require is_sound(depot, van) and is_within(van, wants)
+  claim is_sound(depot, van) and is_within(van, wants)
 
-    van = fuller
-    left -= count
+  for part in offers.options(depot.view, wanted) {
+    left = wants.get(wanted) - load.count_wanted(van.picks).get(wanted)
+    most = min(left, supply(depot, van, part))
+    count = largest(most, n => with_more(depot, van, wanted, part, n) is not none) else continue
+    prove count <= left
+    van = with_more(depot, van, wanted, part, count) else panic("that count has just worked")
   }
+}
+
+fn with_more(depot: Depot, van: Load, wanted: Number, part: Number, count: Int) -> Load? {
+  proved require is_sound(depot, van) and offers.options(depot.view, wanted).has(part)
+  claim if result is some(fuller) { is_sound(depot, fuller) }
+  claim if result is some(fuller) {
+    every number: Number {
+      load.picked_for(fuller.picks, number)
+        == load.picked_for(van.picks, number) + if number == wanted { count } else { 0 }
+    }
+  }
+
+  from_stock(depot, adjusted(copy van.picks, wanted, part, count), copy van.kits)
 }
 
 // The most of a part that could still be picked, if adapters were no problem.
@@ -64,14 +104,18 @@ fn supply(depot: Depot, van: Load, part: Number) -> Int {
 
 // Where a kit has a spare part that can do the same job, uses that in place of `part`.
 fn use_spares(depot: Depot, edit van: Load, wanted: Number, part: Number) {
+  proved require is_sound(depot, van)
+  claim is_sound(depot, van)
+  claim every number: Number {
+    load.picked_for(van.picks, number) == load.picked_for(old van.picks, number)
+  }
+
   for other in offers.options(depot.view, wanted) {
     pick = van.picks.first_where(it => it.wanted == wanted and it.part == part) else return
     count = min(pick.count, van.spare(other))
     if other == part or count == 0 { continue }
 
-    var picks = van.picks.filter(it => it != pick)
-    if count < pick.count { picks.push(Pick { ..pick, count: pick.count - count }) }
-    picks = with_pick(picks, Pick { wanted, part: other, count })
+    picks = adjusted(adjusted(copy van.picks, wanted, part, -count), wanted, other, count)
     var lighter = from_stock(depot, picks, copy van.kits) else continue
     for kit in offers.kits(depot.view, part) { put_back(depot, edit lighter, kit) }
 
@@ -81,20 +125,37 @@ fn use_spares(depot: Depot, edit van: Load, wanted: Number, part: Number) {
 
 // Leaves behind as many of a kit as the other kits and the shelf can make up for.
 fn put_back(depot: Depot, edit van: Load, kit: Number) {
-  (_, lighter) = largest(van.kits.get(kit), count => {
-    var kits = copy van.kits
-    kits.add(kit, -count)
-    fewer = try Load.of(depot, van.picks, kits)
-    if fewer.is_in_stock(depot.shelves) { fewer } else { none }
-  }) else return
+  proved require is_sound(depot, van)
+  claim is_sound(depot, van)
+  claim van.picks == old van.picks
 
-  van = lighter
+  count =
+    largest(van.kits.get(kit), n => with_fewer_kits(depot, van, kit, n) is not none) else return
+  van = with_fewer_kits(depot, van, kit, count) else panic("that count has just worked")
 }
 
-fn with_pick(take picks: List<Pick>, extra: Pick) -> List<Pick> {
-  match picks.find_where(pick => pick.wanted == extra.wanted and pick.part == extra.part) {
-    some(index) => picks[index].count += extra.count
-    none => picks.push(extra)
+fn with_fewer_kits(depot: Depot, van: Load, kit: Number, count: Int) -> Load? {
+  var kits = copy van.kits
+  kits.add(kit, -count)
+  lighter = try Load.of(depot, van.picks, kits)
+  if lighter.is_in_stock(depot.shelves) { lighter } else { none }
+}
+
+// Picks more of a part, or fewer if `change` is negative.
+fn adjusted(take picks: List<Pick>, wanted: Number, part: Number, change: Int) -> List<Pick> {
+  claim every number: Number {
+    load.picked_for(result, number)
+      == load.picked_for(old picks, number) + if number == wanted { change } else { 0 }
+  }
+
+  claim every pick in result {
+    (pick.wanted == wanted and pick.part == part) or (old picks).has(pick)
+  }
+
+  match picks.find_where(pick => pick.wanted == wanted and pick.part == part) {
+    some(index) if picks[index].count + change == 0 => _ = picks.remove(index)
+    some(index) => picks[index].count += change
+    none => picks.push(Pick { wanted, part, count: change })
   }
 
   picks
@@ -102,6 +163,9 @@ fn with_pick(take picks: List<Pick>, extra: Pick) -> List<Pick> {
 
 // A load for these picks that's all in stock, with more kits where the loose parts run out.
 fn from_stock(depot: Depot, picks: [Pick], take kits: Tally) -> Load? {
+  proved require load.are_offered(depot.view, picks) and are_in_range(depot, kits)
+  claim if result is some(van) { is_sound(depot, van) and van.picks == picks }
+
   for _ in 0..max_kit_rounds {
     van = try Load.of(depot, picks, kits)
     if van.is_in_stock(depot.shelves) { return van }
@@ -113,6 +177,9 @@ fn from_stock(depot: Depot, picks: [Pick], take kits: Tally) -> Load? {
 }
 
 fn with_more_kits(depot: Depot, van: Load) -> Tally {
+  proved require are_in_range(depot, van.kits)
+  claim are_in_range(depot, result)
+
   parts = depot.view.catalog
   var kits = copy van.kits, added = Tally()
   for Line { number: part, count } in van.loose.lines() {
@@ -129,20 +196,17 @@ fn with_more_kits(depot: Depot, van: Load) -> Tally {
   kits
 }
 
-// Searches for the largest count, from 1 to `most`, for which `attempt` gives a load. It tries
-// `most` and 1 first, since it's usually all or nothing.
-fn largest(most: Int, attempt: fn(Int) -> Load?) -> (Int, Load)? {
-  var best: (Int, Load)? = none, low = 1, high = most, count = most
-  while low <= high {
-    if attempt(count) is some(van) {
-      best = (count, van)
-      low = count + 1
-    } else {
-      high = count - 1
-    }
+// Searches for the largest count up to `most` that works, or returns none. It tries `most` and 1
+// first, since it's usually all or nothing.
+fn largest(most: Int, works: fn(Int) -> Bool) -> Int? {
+  if most >= 1 and works(most) { return most }
+  if most <= 1 or not works(1) { return none }
 
-    count = if best is none { 1 } else { (low + high) / 2 }
+  var good = 1, bad = most
+  while bad - good > 1 {
+    middle = good + (bad - good) / 2
+    if works(middle) { good = middle } else { bad = middle }
   }
 
-  best
+  good
 }
