@@ -108,3 +108,10 @@ fn parse_arguments(verb: Verb, words: [Str]) -> Request? {
 pub fn help() -> List<Text> {
   Verb.all.map(verb => "{verb.name.upper_ascii()} {verb.arguments}".pad_end(30) + verb.purpose)
 }
+
+test "any arguments are either understood or refused" (verb: Verb, words: List<Text>) {
+  _ = parse("{verb.name} {words.join(" ")}") catch reason {
+    expect reason == :usage
+    return
+  }
+}

@@ -1,0 +1,61 @@
+import ./catalog_file
+import ./lookup
+import ./names { Count }
+
+type Small = Count where it <= 9
+
+test "quantities multiply down each branch, and add up across them" (
+  a: Small,
+  b: Small,
+  c: Small,
+  d: Small,
+) {
+  parts = catalog_file.parse("""
+    model M Plant
+      has outer {a} OUTER
+      has inner {d} INNER
+    assembly OUTER Outer
+      has inner {b} INNER
+      has seal {d} SEAL
+    assembly INNER Inner
+      has seal {c} SEAL
+    part SEAL Seal
+    """)
+  order = Order { places: [Place {}] }
+  expect order.wants(parts, Machine(parts, "M", 1)).lines()
+    == [Line { number: "SEAL", count: a * b * c + a * d + d * c }]
+}
+
+test "a position whose part or assembly is outside its range is reported, and never supplied" {
+  parts = catalog_file.parse("""
+    model M Plant
+      has valve 1 VALVE
+      has wash 2 WASH
+    part VALVE Valve
+      only serials -9
+    assembly WASH Wash line
+      only serials -9
+      has seal 1 SEAL
+    part SEAL Seal
+    """)
+  installed = Machine(parts, "M", 10)
+  var shelves = Stock()
+  shelves.set("VALVE", 5)
+  shelves.set("SEAL", 5)
+  expect lookup.find(parts, installed, shelves, Place {}).lines() == [
+    "  has 1 x VALVE Valve (not for this machine)",
+    "    nothing can be offered",
+    "  has 2 x WASH Wash line (not for this machine)",
+    "    nothing can be offered",
+    "OK /",
+  ]
+  order = Order { places: [Place {}] }
+  expect order.pack(parts, installed, shelves).summary() == "0 to bring, 3 short"
+}
+
+test "a place with too many units is refused, and leaves the order as it was" {
+  parts = catalog_file.parse("model M x\nhas a 10000 A\nassembly A x\nhas b 10000 B\npart B x")
+  var order = Order()
+  expect order.add(parts, Machine(parts, "M", 1), Place {}) fails :too_large
+  expect order.places.is_empty()
+}
