@@ -4,6 +4,7 @@
 - **Where does the catalog come from?** SPEC.md doesn't say. It's a text file that the server reads as it starts. Farms, machines, fittings and stock are entered in the dialogue, and saved.
 - **Does each model have its own series of serial numbers?** A range in the catalog is compared with the machine's serial number whatever its model, so one catalog suits one series.
 - **Should leftover stock of a discontinued part be used?** It is, ahead of its replacement, but never where a one-way replacement has been fitted.
+- **How does a kit replace a part?** The catalog names the piece of the kit that takes the old part's place. Without that, two old parts that one kit replaces would bring two kits.
 - **Does an adapter come again once one has been fitted?** It does, since SPEC.md says "always".
 - **May a kit's extra pieces serve another assembly in the same order?** They do. If a part uses up other pieces of its kit, the catalog has to say that it `needs` them.
 
@@ -15,3 +16,17 @@
 5. I don't bring again what a kit on my list already contains.
 6. My list has only what's on the shelf, and two of us never take the same piece.
 7. Once a fitting is confirmed, later lookups show it, even after a power cut.
+
+## Other rules
+- Anyone with a token may use every command, on every farm. All farms share one depot.
+- A first line that isn't a good LOGIN ends the connection. So does half an hour's silence, and an open order is lost with it.
+- PACK reserves nothing. TAKE takes exactly the list that was last shown, or nothing if the stock no longer covers it or the machine has changed. What was short isn't remembered.
+- Only TAKE, RECEIVE and COUNT change the stock. FIT doesn't, and it names the piece that went on and not its kit.
+- A part whose adapter has run out stays on the shelf, and so does a kit with such a part in it.
+- One order may mix old stock with its replacements, even within one cluster.
+- A part that has positions is ordered whole. If a piece inside it is ordered too, both come. Fitting a whole part forgets what had been fitted inside the old one.
+- If an upgrade or a new catalog lists another part for a position, an earlier fitting there counts only if it's that part or one of its replacements.
+- UNFIT is for a mistaken record. It puts a part back as the catalog has it, so older parts are offered there again.
+- An upgrade has to be one that the catalog mentions. Fitting a part never records one.
+- The server won't start, and exits with 2, if the catalog is malformed or has dropped a model or a fitted part that a machine has.
+- The limits are 50,000 farms, 100 machines on a farm, 100,000 fitted units on a machine, 200,000 units visited by a request, 32 steps in a place, and 1,000 places or 500 different parts in an order. A PACK that takes over 30 seconds gets `ERR busy`.
