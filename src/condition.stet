@@ -17,6 +17,13 @@ pub fn Condition.holds(self, build: Build) -> Bool {
     @first_serial <= build.serial and build.serial <= @last_serial
   }
 
+  // Nothing else rules a machine out, which would drop an adapter that it needs.
+  spec is_outside = build.serial < @first_serial or build.serial > @last_serial
+  spec lacks_one = any upgrade in @required { not build.upgrades.has(upgrade) }
+  spec has_excluded = any upgrade in build.upgrades { @excluded.has(upgrade) }
+
+  claim result != (is_outside or lacks_one or has_excluded)
+
   @first_serial <= build.serial <= @last_serial
     and @required.all(upgrade => build.upgrades.has(upgrade))
     and not @excluded.any(upgrade => build.upgrades.has(upgrade))
