@@ -68,17 +68,49 @@ pub fn reachable(start: Number, next: fn(Number) -> List<Number>) -> Set<Number>
 // The catalog as it applies to one machine.
 pub data View { catalog: read Catalog, build: Build }
 
+// The machine meets one of the item's `only` lines in full, or there are none.
+pub spec fn View.allows(self, number: Number) -> Bool {
+  @catalog.items.get(number) is some(item)
+    and (item.only.size == 0 or any condition in item.only { condition.holds(@build) })
+}
+
+// The machine meets the condition of this `has` line, and the item that it's under is allowed.
+pub spec fn View.has_position(self, number: Number, position: Position) -> Bool {
+  @catalog.items.get(number) is some(item)
+    and item.positions.has(position)
+    and position.condition.holds(@build)
+    and @allows(number)
+}
+
+// The machine meets the condition of this `needs` line.
+pub spec fn View.has_need(self, number: Number, need: Need) -> Bool {
+  @catalog.items.get(number) is some(item) and item.needs.has(need) and need.condition.holds(@build)
+}
+
 pub fn View.suits(self, number: Number) -> Bool {
+  claim result == @allows(number)
+
   item = @catalog.items.get(number) else return false
   item.only.is_empty() or item.only.any(condition => condition.holds(@build))
 }
 
 // An item that isn't for this machine has no positions, so nothing inside it is offered.
 pub fn View.positions(self, number: Number) -> List<Position> {
+  claim every position: Position { result.has(position) == @has_position(number, position) }
+
+  // **Serial ranges.** A position outside the range of its `has` line is left out.
+  claim every position in result {
+    position.condition.first_serial <= @build.serial <= position.condition.last_serial
+  }
+
   if not @suits(number) { return [] }
   @catalog.item(number).positions.filter(position => position.condition.holds(@build))
 }
 
 pub fn View.needs(self, number: Number) -> List<Need> {
+  // Two lines that are alike both count.
+  claim @catalog.items.get(number) is some(item)
+    and result == item.needs.filter(need => @has_need(number, need))
+
   @catalog.item(number).needs.filter(need => need.condition.holds(@build))
 }

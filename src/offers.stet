@@ -44,7 +44,7 @@ pub fn chain(view: View, start: Number) -> List<Number> {
 
 // The parts that may be fitted in place of `installed`, best first.
 pub fn options(view: View, installed: Number) -> List<Number> {
-  claim every part in result { is_wholly_in_range(view, part) }
+  claim every part in result { is_wholly_in_range(view, part) and is_for(view, part) }
   claim every number: Number {
     result.has(number) == (chain(view, installed).has(number) and can_offer(view, number))
   }
@@ -55,16 +55,30 @@ pub fn options(view: View, installed: Number) -> List<Number> {
 // The kits that may be brought to supply a part.
 pub fn kits(view: View, part: Number) -> List<Number> {
   claim every kit in result { is_wholly_in_range(view, kit) }
+  claim every kit: Number { result.has(kit) == is_kit_for(view, part, kit) }
 
   view.catalog.item(part).comes_in.filter(kit => can_offer(view, kit))
 }
 
+pub spec fn is_kit_for(view: View, part: Number, kit: Number) -> Bool {
+  view.catalog.items.get(part) is some(item) and item.comes_in.has(kit) and is_for(view, kit)
+}
+
 pub fn can_offer(view: View, number: Number) -> Bool {
+  claim result == is_for(view, number)
   claim if result { is_wholly_in_range(view, number) }
 
   view.catalog.is_sold(number)
     and view.suits(number)
     and view.catalog.item(number).contents.all(content => view.suits(content.part))
+}
+
+// An item is sold, and the machine's serial number and upgrades allow it and all that it contains.
+pub spec fn is_for(view: View, number: Number) -> Bool {
+  view.catalog.items.get(number) is some(item)
+    and item.kind is :part | :kit
+    and view.allows(number)
+    and every content in item.contents { view.allows(content.part) }
 }
 
 // **Serial ranges.** An item is in range, and so is all that it contains if it's a kit.

@@ -48,3 +48,25 @@ test "a kit isn't offered if it, or any part in it, is outside its range" {
   (serial, expected) = each((9, ""), (10, "K"), (19, "K"), (20, ""))
   expect kits(View { catalog: parts, build: Build { serial } }, "A").join(" ") == expected
 }
+
+test "a part or a kit isn't offered if an upgrade rules it out" {
+  parts = catalog_file.parse("""
+    part A Valve
+      only without vsd
+      replaced-by B
+    part B Valve
+      only serials 10- with vsd
+    part SEAL Seal
+      comes-in K
+    kit K Kit
+      contains 1 SEAL
+      contains 1 A
+    """)
+  (build, expected) = each(
+    (Build { serial: 10 }, "A K"),
+    (Build { serial: 10, upgrades: ["vsd"] }, "B"),
+    (Build { serial: 9, upgrades: ["vsd"] }, ""),
+  )
+  view = View { catalog: parts, build }
+  expect (options(view, "A") + kits(view, "SEAL")).join(" ") == expected
+}

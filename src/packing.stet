@@ -13,9 +13,10 @@ pub data PackingList {
   short: Tally,  // the installed parts that there's nothing for today
 }
 
-spec fn are_in_range(depot: Depot, kits: Tally) -> Bool {
+spec fn are_allowed(depot: Depot, kits: Tally) -> Bool {
   every kit: Number {
-    kits.get(kit) == 0 or offers.is_wholly_in_range(depot.view, kit)
+    kits.get(kit) == 0
+      or (offers.is_wholly_in_range(depot.view, kit) and offers.is_for(depot.view, kit))
   }
 }
 
@@ -26,7 +27,7 @@ spec fn is_sound(depot: Depot, van: Load) -> Bool {
     and van.is_on(depot.shelves)
     and load.are_offered(depot.view, van.picks)
     and load.are_offered(depot.view, van.adapters)
-    and are_in_range(depot, van.kits)
+    and are_allowed(depot, van.kits)
 }
 
 spec fn is_within(van: Load, wants: Tally) -> Bool {
@@ -163,7 +164,7 @@ fn adjusted(take picks: List<Pick>, wanted: Number, part: Number, change: Int) -
 
 // A load for these picks that's all in stock, with more kits where the loose parts run out.
 fn from_stock(depot: Depot, picks: [Pick], take kits: Tally) -> Load? {
-  proved require load.are_offered(depot.view, picks) and are_in_range(depot, kits)
+  proved require load.are_offered(depot.view, picks) and are_allowed(depot, kits)
   claim if result is some(van) { is_sound(depot, van) and van.picks == picks }
 
   for _ in 0..max_kit_rounds {
@@ -177,8 +178,8 @@ fn from_stock(depot: Depot, picks: [Pick], take kits: Tally) -> Load? {
 }
 
 fn with_more_kits(depot: Depot, van: Load) -> Tally {
-  proved require are_in_range(depot, van.kits)
-  claim are_in_range(depot, result)
+  proved require are_allowed(depot, van.kits)
+  claim are_allowed(depot, result)
 
   parts = depot.view.catalog
   var kits = copy van.kits, added = Tally()
