@@ -50,9 +50,50 @@ pub fn Catalog.count_in_kit(self, kit: Number, part: Number) -> Int {
   @item(kit).contents.first_where(content => content.part == part)?.count else 0
 }
 
+// ## Replacements on any machine
+
+pub spec fn Catalog.links(self, older: Number, newer: Number) -> Bool {
+  @items.get(older) is some(item) and any link in item.replacements { link.by == newer }
+}
+
+// No replacement leads out of this group.
+pub spec fn Catalog.is_closed(self, group: SpecSet<Number>) -> Bool {
+  every older: Number {
+    every newer: Number {
+      if group.has(older) and @links(older, newer) { group.has(newer) }
+    }
+  }
+}
+
+// Replacements lead from `older` to `newer`, in any number of steps, including none.
+pub spec fn Catalog.leads_to(self, older: Number, newer: Number) -> Bool {
+  every group: SpecSet<Number> {
+    if @is_closed(group) and group.has(older) { group.has(newer) }
+  }
+}
+
 // A part, and all that could take its place on any machine.
 pub fn Catalog.successors(self, start: Number) -> Set<Number> {
-  reachable(start, older => @item(older).replacements.map(it => it.by))
+  claim every number: Number { result.has(number) == @leads_to(start, number) }
+
+  var seen = Set<Number>(), pending: List<Number> = [start]
+  while pending.pop() is some(older) {
+    invariant every number: Number {
+      if seen.has(number) or pending.has(number) { @leads_to(start, number) }
+    }
+
+    invariant seen.has(start) or pending.has(start)
+    invariant every done in seen {
+      every newer: Number {
+        if @links(done, newer) { seen.has(newer) or pending.has(newer) }
+      }
+    }
+
+    if seen.add(older) { pending.append(@item(older).replacements.map(it => it.by)) }
+  }
+
+  prove @is_closed(SpecSet.of(seen.keys())) and SpecSet.of(seen.keys()).has(start)
+  seen
 }
 
 // All that `next` leads to in any number of steps, including none.

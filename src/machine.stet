@@ -1,27 +1,34 @@
 // One installed machine, and what has been done to it.
+import server/store
 import ./catalog { Catalog, Position, View }
 import ./condition { Build }
 import ./names { Name, Number, Serial }
 import ./offers
 import ./refusal { Refusal }
+import ./unit_path
 
 const max_fittings = 100_000
 
 // `listed` is what the catalog had in that position at the time.
 pub data Fitting { number: Number, listed: Number }
 
-pub data Machine {
-  model: Number,
-  build: Build,
-  fittings: Map<Text, Fitting> = Map(),  // the latest one at each unit's path
+// Only this module can change one, so the claims below cover every way that a fitting comes or
+// goes.
+pub type Machine {
+  pub readonly model: Number,
+  pub readonly build: Build,
+  pub readonly fittings: Map<Text, Fitting> = Map(),  // the latest one at each unit's path
 }
 
-// One physical part or assembly. Its path numbers every step, as in /bail:7/pulsator:1/.
-pub data Unit {
-  path: Text,
-  number: Number,  // what's there now
-  listed: Number,  // what the catalog has there
+pub Machine is store.Row
+
+// One physical part or assembly. unit_path.stet describes its path.
+pub type Unit {
+  pub readonly path: Text,
+  pub readonly number: Number,  // what's there now
+  pub readonly listed: Number,  // what the catalog has there
 }
+  claim @path.ends_with("/")
 
 pub fn Machine.new(parts: Catalog, model: Number, serial: Serial) -> Machine {
   if parts.kind(model) != :model { fail Refusal.no_model }
@@ -34,7 +41,21 @@ pub fn Machine.view(self, parts: Catalog) -> View { View { catalog: parts, build
 
 pub fn Machine.whole(self) -> Unit { Unit { path: "/", number: @model, listed: @model } }
 
+// What a lookup shows at a path where the catalog lists `listed`.
+pub spec fn Machine.shows(self, parts: Catalog, path: [u8], listed: Number) -> Number {
+  fitting = @fittings.get(path) else return listed
+  if fitting.listed == listed or parts.leads_to(listed, fitting.number) {
+    fitting.number
+  } else {
+    listed
+  }
+}
+
 pub fn Machine.unit_in(self, parts: Catalog, outer: Unit, position: Position, index: Int) -> Unit {
+  claim result.path.bytes == unit_path.inside(outer.path.bytes, position.name, index)
+  claim result.listed == position.number
+  claim result.number == @shows(parts, result.path.bytes, position.number)
+
   path = "{outer.path}{position.name}:{index}/"
   listed = position.number
   if @fittings.get(path) is some(fitting) and fitting.still_stands(parts, listed) {
@@ -59,9 +80,23 @@ pub fn Machine.fit(edit self, parts: Catalog, units: [Unit], number: Number) {
     }
   }
 
+  // One that could have been is only refused for lack of room.
+  claim if every unit in units {
+    offers.options((old self).view(parts), unit.number).has(number)
+  } {
+    succeeds or (fails :full and @fittings.size > max_fittings)
+  }
+
   claim if succeeds {
     every unit in units { @fittings.get(unit.path)?.number == number }
   }
+
+  // **Fittings.** Lookups now show it there, and every unit outside these keeps its fitting.
+  claim if succeeds and are_distinct(units) {
+    every unit in units { @shows(parts, unit.path, unit.listed) == number }
+  }
+
+  claim @is_unchanged_outside(old self, units)
 
   if not units.all(unit => offers.options(@view(parts), unit.number).has(number)) {
     fail Refusal.does_not_fit
@@ -78,16 +113,49 @@ pub fn Machine.fit(edit self, parts: Catalog, units: [Unit], number: Number) {
 // Corrects a mistake, by putting these units back as the catalog has them. It refuses an assembly,
 // so that one slip can't wipe a whole machine's record.
 pub fn Machine.unfit(edit self, parts: Catalog, units: [Unit]) {
+  claim succeeds == every unit in units { parts.is_sold(unit.number) }
+  claim if succeeds {
+    every path: Text {
+      if is_within(path, units) { not @fittings.has(path) }
+    }
+  }
+
+  claim @is_unchanged_outside(old self, units)
+
   if not units.all(unit => parts.is_sold(unit.number)) { fail Refusal.not_a_part }
   @forget_fittings(units)
 }
 
+pub spec fn are_distinct(units: [Unit]) -> Bool {
+  every i in 0..units.size {
+    every j in 0..i { units[i].path != units[j].path }
+  }
+}
+
+// The path is that of one of these units, or of something inside one.
+spec fn is_within(path: Str, units: [Unit]) -> Bool {
+  any unit in units { unit.path.ends_with("/") and path.starts_with(unit.path) }
+}
+
+pub spec fn Machine.is_unchanged_outside(self, before: Machine, units: [Unit]) -> Bool {
+  @model == before.model and @build == before.build and every path: Text {
+    is_within(path, units) or @fittings.get(path) == before.fittings.get(path)
+  }
+}
+
 fn Machine.forget_fittings(edit self, units: [Unit]) {
+  claim @is_unchanged_outside(old self, units)
+  claim every path: Text {
+    if is_within(path, units) { not @fittings.has(path) }
+  }
+
   paths = Set.of(units.map(unit => unit.path))
   @fittings.retain((path, _) => not is_within_any(path, paths))
 }
 
 fn is_within_any(path: Str, outer_paths: Set<Text>) -> Bool {
+  claim result == any outer in outer_paths { outer.ends_with("/") and path.starts_with(outer) }
+
   for end in 1..=path.size {
     if path[end - 1] == '/' and outer_paths.has(path[..end]) { return true }
   }
@@ -105,13 +173,33 @@ pub fn Machine.unknown_number(self, parts: Catalog) -> Number? {
   none
 }
 
+spec fn Machine.is_same_but_for_upgrades(self, before: Machine) -> Bool {
+  @model == before.model
+    and @build.serial == before.build.serial
+    and identical(@fittings, before.fittings)
+}
+
 pub fn Machine.add_upgrade(edit self, parts: Catalog, upgrade: Name) {
+  claim @is_same_but_for_upgrades(old self)
+  claim if succeeds {
+    every name: Name {
+      @build.upgrades.has(name) == (name == upgrade or (old @build).upgrades.has(name))
+    }
+  }
+
   // A misspelled upgrade would quietly leave the wrong parts on offer.
   if not parts.upgrades.has(upgrade) { fail Refusal.no_upgrade }
   @build.upgrades.push_unique(upgrade)
 }
 
 pub fn Machine.remove_upgrade(edit self, upgrade: Name) {
+  claim @is_same_but_for_upgrades(old self)
+  claim if succeeds {
+    every name: Name {
+      @build.upgrades.has(name) == (name != upgrade and (old @build).upgrades.has(name))
+    }
+  }
+
   if not @build.upgrades.has(upgrade) { fail Refusal.no_upgrade }
   @build.upgrades.retain(other => other != upgrade)
 }
