@@ -137,7 +137,8 @@ pub fn View.suits(self, number: Number) -> Bool {
 
 // An item that isn't for this machine has no positions, so nothing inside it is offered.
 pub fn View.positions(self, number: Number) -> List<Position> {
-  claim every position: Position { result.has(position) == @has_position(number, position) }
+  claim result
+    == (@catalog.items.get(number)?.positions else []).filter(it => @has_position(number, it))
 
   // **Serial ranges.** A position outside the range of its `has` line is left out.
   claim every position in result {

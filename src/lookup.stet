@@ -11,11 +11,8 @@ import ./walk { Walk }
 
 // Lists the positions inside a place, with their totals over all of its units.
 pub fn list(parts: Catalog, installed: Machine, target: Place) -> Text {
-  var walker = Walk(parts, installed), totals = Map<(Name, Number), Int>()
-  for outer in walker.units_at(target) {
-    for (name, unit) in walker.inside(outer) { totals.increment((name, unit.number)) }
-  }
-
+  var walker = Walk(parts, installed)
+  totals = walker.count_inside(target)
   view = installed.view(parts)
   rows = totals.map(((name, number), count) => "{name}: {count} x {describe(view, number)}")
   reply.listing(rows.sorted(), target.text())

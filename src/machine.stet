@@ -43,6 +43,7 @@ pub fn Machine.whole(self) -> Unit { Unit { path: "/", number: @model, listed: @
 
 // What a lookup shows at a path where the catalog lists `listed`.
 pub spec fn Machine.shows(self, parts: Catalog, path: [u8], listed: Number) -> Number {
+  if path.size > Size.max_items() or not is_utf8(path) { return listed }  // No Text is like that.
   fitting = @fittings.get(path) else return listed
   if fitting.listed == listed or parts.leads_to(listed, fitting.number) {
     fitting.number

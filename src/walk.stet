@@ -1,6 +1,7 @@
 // Descends through one machine's assemblies. It visits each unit by itself, such as each of 200
 // liners, since any one of them can be replaced without the others.
 import ./catalog { Catalog, Position, View }
+import ./layout { Layout, spot, spots }
 import ./machine { Machine, Unit }
 import ./names { Name, Number }
 import ./place { Place, Span, Step }
@@ -12,21 +13,47 @@ const max_visits = 200_000
 
 pub type Walk { installed: read Machine, view: View, visits: Int = 0 }
 
+pub spec fn Walk.layout(self) -> Layout { Layout { view: @view, installed: @installed } }
+
 pub fn Walk.new(parts: Catalog, installed: Machine) -> Walk {
+  claim identical(result.layout(), layout.of(parts, installed))
+
   Walk { installed, view: installed.view(parts) }
 }
 
 pub fn Walk.units_at(edit self, target: Place) -> List<Unit> {
+  claim if succeeds { spots(result) == @layout().at(target.steps) }
+  claim if @visits <= max_visits { succeeds == @layout().has_place(target.steps) }
+
   var units: List<Unit> = [@installed.whole()]
-  for step in target.steps { units = @take_step(units, step) }
+  for done, step in target.steps {
+    invariant spots(units) == @layout().at(target.steps[..done])
+    invariant @layout().has_place(target.steps[..done])
+
+    proof layout.has_outer_place(@layout(), target.steps, done + 1)
+    units = @take_step(units, step)
+  }
 
   units
 }
 
 // Skips the units that lack the position, since a few may have been replaced by another design.
 fn Walk.take_step(edit self, outers: [Unit], step: Step) -> List<Unit> {
+  claim if succeeds {
+    spots(result) == spots(outers).flat_map(outer => @layout().step_from(outer, step))
+  }
+
+  claim if succeeds or @visits <= max_visits {
+    succeeds
+      == (spots(outers).flat_map(outer => @layout().step_from(outer, step)).size > 0
+        and every outer in spots(outers) { @layout().has_room(outer, step) })
+  }
+
   var found = List<Unit>()
-  for outer in outers {
+  for done, outer in outers {
+    invariant spots(found) == spots(outers)[..done].flat_map(it => @layout().step_from(it, step))
+    invariant every earlier in spots(outers)[..done] { @layout().has_room(earlier, step) }
+
     positions = @view.positions(outer.number)
     position = positions.first_where(it => it.name == step.position) else continue
     found.append(@visit(outer, position, step.span))
@@ -36,11 +63,65 @@ fn Walk.take_step(edit self, outers: [Unit], step: Step) -> List<Unit> {
   found
 }
 
-// The units that are directly inside this one, each with the name of its position.
-pub fn Walk.inside(edit self, outer: Unit) -> List<(Name, Unit)> {
-  var found = List<(Name, Unit)>()
-  for position in @view.positions(outer.number) {
-    for unit in @visit(outer, position, none) { found.push((position.name, unit)) }
+// How many there are of each part or assembly in each position, over all of a place's units.
+pub fn Walk.count_inside(edit self, target: Place) -> Map<(Name, Number), Int> {
+  claim if succeeds {
+    every key: (Name, Number) {
+      (result.get(key) else 0)
+        == @layout().at(target.steps).sum(outer => @layout().count_inside(outer, key.0, key.1))
+    }
+  }
+
+  claim if succeeds {
+    every _, count in result { count > 0 }
+  }
+
+  var totals = Map<(Name, Number), Int>()
+  outers = @units_at(target)
+  for done, outer in outers {
+    invariant every key: (Name, Number) {
+      (totals.get(key) else 0)
+        == spots(outers)[..done].sum(it => @layout().count_inside(it, key.0, key.1))
+    }
+
+    spec before = totals
+    positions = @view.positions(outer.number)
+    for index, position in positions {
+      invariant every key: (Name, Number) {
+        (totals.get(key) else 0)
+          == (before.get(key) else 0)
+            + positions[..index].sum(it => @layout().count_in_row(spot(outer), it, key.0, key.1))
+      }
+
+      add_row(edit totals, position.name, @visit(outer, position, none))
+    }
+  }
+
+  totals
+}
+
+fn add_row(edit totals: Map<(Name, Number), Int>, name: Name, units: [Unit]) {
+  proved require every _, count in totals { count > 0 }
+  claim every _, count in totals { count > 0 }
+  claim every key: (Name, Number) {
+    (totals.get(key) else 0)
+      == ((old totals).get(key) else 0)
+        + if key.0 == name { spots(units).count(it => it.number == key.1) } else { 0 }
+  }
+
+  for unit in units { totals.get_or_insert((name, unit.number), 0) += 1 }
+}
+
+fn Walk.inside(edit self, outer: Unit) -> List<Unit> {
+  claim if succeeds { spots(result) == @layout().inside(spot(outer)) }
+
+  var found = List<Unit>()
+  positions = @view.positions(outer.number)
+  for done, position in positions {
+    invariant spots(found)
+      == positions[..done].flat_map(it => @layout().row(spot(outer), it, 1, it.count))
+
+    found.append(@visit(outer, position, none))
   }
 
   found
@@ -58,7 +139,7 @@ pub fn Walk.count_parts(edit self, targets: [Place]) -> Tally {
     if @view.catalog.is_sold(unit.number) or not @view.suits(unit.number) {
       totals.add(unit.number, 1)
     } else {
-      for (_, inner) in reverse @inside(unit) { pending.push(inner) }
+      for inner in reverse @inside(unit) { pending.push(inner) }
     }
   }
 
@@ -66,6 +147,11 @@ pub fn Walk.count_parts(edit self, targets: [Place]) -> Tally {
 }
 
 fn Walk.visit(edit self, outer: Unit, position: Position, span: Span?) -> List<Unit> {
+  claim if succeeds {
+    spots(result)
+      == @layout().row(spot(outer), position, span?.first else 1, span?.last else position.count)
+  }
+
   first = span?.first else 1
   last = span?.last else position.count
   if last > position.count { fail Refusal.no_place }

@@ -1,0 +1,93 @@
+// What one machine is made of, written plainly for claims. walk.stet is proved to agree with it.
+import ./catalog { Catalog, Position, View }
+import ./machine { Machine, Unit }
+import ./names { Name, Number }
+import ./place { Step }
+import ./unit_path
+
+pub spec data Layout { view: View, installed: Machine }
+
+// A Unit, as a proof can build one.
+pub spec data Spot { path: List<u8>, number: Number, listed: Number }
+
+pub spec fn of(parts: Catalog, installed: Machine) -> Layout {
+  Layout { view: View { catalog: parts, build: installed.build }, installed }
+}
+
+pub spec fn spot(unit: Unit) -> Spot {
+  Spot { path: unit.path.bytes, number: unit.number, listed: unit.listed }
+}
+
+pub spec fn spots(units: [Unit]) -> [Spot] { units.map(unit => spot(unit)) }
+
+pub spec fn Layout.top(self) -> Spot {
+  Spot { path: ['/'], number: @installed.model, listed: @installed.model }
+}
+
+pub spec fn Layout.positions(self, number: Number) -> [Position] {
+  item = @view.catalog.items.get(number) else return []
+  item.positions.filter(position => @view.has_position(number, position))
+}
+
+pub spec fn Layout.spot_in(self, outer: Spot, position: Position, index: Int) -> Spot {
+  path = unit_path.inside(outer.path, position.name, index)
+  listed = position.number
+  Spot { path, number: @installed.shows(@view.catalog, path, listed), listed }
+}
+
+pub spec fn Layout.row(self, outer: Spot, position: Position, first: Int, last: Int) -> [Spot] {
+  range_list(first, last + 1).map(index => @spot_in(outer, position, index))
+}
+
+// All that's directly inside a unit.
+pub spec fn Layout.inside(self, outer: Spot) -> [Spot] {
+  @positions(outer.number).flat_map(position => @row(outer, position, 1, position.count))
+}
+
+pub spec fn Layout.step_from(self, outer: Spot, step: Step) -> [Spot] {
+  position = @positions(outer.number).first_where(it => it.name == step.position) else return []
+  @row(outer, position, step.span?.first else 1, step.span?.last else position.count)
+}
+
+// The units that a place names.
+pub spec fn Layout.at(self, steps: [Step]) -> [Spot] {
+  step = steps.last() else return [@top()]
+  @at(steps[..steps.size - 1]).flat_map(outer => @step_from(outer, step))
+}
+
+// Each step finds something, and none counts past the end of a position.
+pub spec fn Layout.has_place(self, steps: [Step]) -> Bool {
+  step = steps.last() else return true
+  earlier = steps[..steps.size - 1]
+  @has_place(earlier)
+    and @at(steps).size > 0
+    and every outer in @at(earlier) { @has_room(outer, step) }
+}
+
+pub spec fn Layout.has_room(self, outer: Spot, step: Step) -> Bool {
+  position = @positions(outer.number).first_where(it => it.name == step.position) else return true
+  (step.span?.last else 1) <= position.count
+}
+
+// How many of `number` a unit has in the position with this name.
+pub spec fn Layout.count_inside(self, outer: Spot, name: Name, number: Number) -> Int {
+  @positions(outer.number).sum(position => @count_in_row(outer, position, name, number))
+}
+
+pub spec fn Layout.count_in_row(
+  self,
+  outer: Spot,
+  position: Position,
+  name: Name,
+  number: Number,
+) -> Int {
+  if position.name != name { return 0 }
+  @row(outer, position, 1, position.count).count(it => it.number == number)
+}
+
+pub proof fn has_outer_place(layout: Layout, steps: [Step], size: Int) {
+  require 0 <= size <= steps.size
+  claim if layout.has_place(steps) { layout.has_place(steps[..size]) }
+
+  if size < steps.size { has_outer_place(layout, steps[..steps.size - 1], size) }
+}
