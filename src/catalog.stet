@@ -19,16 +19,37 @@ pub data Need { count: Count, adapter: Number, condition: Condition }
 
 pub data Content { count: Count, part: Number }
 
-pub data Item {
-  kind: Kind,
-  title: Title,
-  only: List<Condition> = [],  // If there are any, a machine has to meet one of them.
-  positions: List<Position> = [],
-  is_discontinued: Bool = false,
-  replacements: List<Replacement> = [],
-  needs: List<Need> = [],
-  comes_in: List<Number> = [],   // the kits that may be brought for this part's sake
-  contents: List<Content> = [],  // of a kit
+pub type Item {
+  pub kind: Kind,
+  pub title: Title,
+  pub only: List<Condition> = [],  // If there are any, a machine has to meet one of them.
+  pub readonly positions: List<Position> = [],
+  pub is_discontinued: Bool = false,
+  pub replacements: List<Replacement> = [],
+  pub needs: List<Need> = [],
+  pub comes_in: List<Number> = [],   // the kits that may be brought for this part's sake
+  pub contents: List<Content> = [],  // of a kit
+}
+  // No machine has two of these positions with one name, so two units never share a path.
+  claim every i in 0..@positions.size {
+    every j in 0..i { never_clash(@positions[i], @positions[j]) }
+  }
+
+spec fn never_clash(a: Position, b: Position) -> Bool {
+  a.name != b.name
+    or every build: Build { not (a.condition.holds(build) and b.condition.holds(build)) }
+}
+
+pub fn Item.new(kind: Kind, title: Title) -> Item { Item { kind, title } }
+
+// Returns false if one machine could then have two positions with one name.
+pub fn Item.add_position(edit self, position: Position) -> Bool {
+  for other in @positions {
+    if other.name == position.name and other.condition.overlaps(position.condition) { return false }
+  }
+
+  @positions.push(position)
+  true
 }
 
 pub data Catalog {

@@ -46,7 +46,7 @@ fn declare(edit parts: Catalog, kind: Kind, words: [Str]) -> Number {
   number = names.number(word) else fail problem("{word} isn't a valid number")
   title = names.title(words[1..]) else fail problem("the title is too long or can't be printed")
   if parts.items.has(number) { fail problem("{number} is declared twice") }
-  parts.items[number] = Item { kind, title }
+  parts.items[number] = Item(kind, title)
   number
 }
 
@@ -101,16 +101,13 @@ fn add_detail(edit parts: Catalog, owner: Number, words: [Str]) {
 }
 
 fn add_position(edit parts: Catalog, owner: Number, position: Position) {
-  for other in parts.item(owner).positions {
-    if other.name == position.name and other.condition.overlaps(position.condition) {
-      fail problem("one machine could have two positions called {position.name}")
-    }
+  if not parts.item(owner).add_position(position) {
+    fail problem("one machine could have two positions called {position.name}")
   }
 
   inside =
     catalog.reachable(position.number, outer => parts.item(outer).positions.map(it => it.number))
   if inside.has(owner) { fail problem("{owner} would be inside itself") }
-  parts.item(owner).positions.push(position)
 }
 
 fn add_replacement(edit parts: Catalog, owner: Number, replacement: Replacement) {

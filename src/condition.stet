@@ -31,6 +31,8 @@ pub fn Condition.holds(self, build: Build) -> Bool {
 
 // Whether some machine could meet both. If any can, the earliest one with the fewest upgrades does.
 pub fn Condition.overlaps(self, other: Condition) -> Bool {
+  claim result == any machine: Build { @holds(machine) and other.holds(machine) }
+
   build = Build {
     serial: max(@first_serial, other.first_serial),
     upgrades: @required + other.required,

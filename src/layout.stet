@@ -1,8 +1,11 @@
 // What one machine is made of, written plainly for claims. walk.stet is proved to agree with it.
+part proofs/layout
+
 import ./catalog { Catalog, Position, View }
 import ./machine { Machine, Unit }
 import ./names { Name, Number }
-import ./place { Step }
+import ./place { Place, Step }
+import ./tally { Tally }
 import ./unit_path
 
 pub spec data Layout { view: View, installed: Machine }
@@ -41,6 +44,10 @@ pub spec fn Layout.row(self, outer: Spot, position: Position, first: Int, last: 
 
 // All that's directly inside a unit.
 pub spec fn Layout.inside(self, outer: Spot) -> [Spot] {
+  claim every inner in result {
+    outer.path.is_prefix_of(inner.path) and outer.path.size < inner.path.size
+  }
+
   @positions(outer.number).flat_map(position => @row(outer, position, 1, position.count))
 }
 
@@ -85,9 +92,42 @@ pub spec fn Layout.count_in_row(
   @row(outer, position, 1, position.count).count(it => it.number == number)
 }
 
-pub proof fn has_outer_place(layout: Layout, steps: [Step], size: Int) {
-  require 0 <= size <= steps.size
-  claim if layout.has_place(steps) { layout.has_place(steps[..size]) }
+// ## What an order covers
 
-  if size < steps.size { has_outer_place(layout, steps[..steps.size - 1], size) }
+// A part is ordered whole, and so is an assembly that isn't for this machine, to be reported short.
+pub spec fn Layout.is_whole(self, number: Number) -> Bool {
+  @view.catalog.items.get(number)?.kind is some(:part | :kit) or not @view.allows(number)
+}
+
+// Replacing `outer` means replacing `part`: it's that part, or an assembly with that part in it.
+pub spec fn Layout.covers(self, outer: Spot, part: Spot) -> Bool {
+  decreases max(part.path.size - outer.path.size, 0)
+  claim if result {
+    outer.path.is_prefix_of(part.path) and @is_whole(part.number)
+  }
+
+  if @is_whole(outer.number) { return part == outer }
+  outer.path.size < part.path.size and any inner in @inside(outer) { @covers(inner, part) }
+}
+
+pub spec fn Layout.at_all(self, places: [Place]) -> [Spot] { places.flat_map(it => @at(it.steps)) }
+
+pub spec fn Layout.any_covers(self, outers: [Spot], part: Spot) -> Bool {
+  any outer in outers { @covers(outer, part) }
+}
+
+pub spec data Inventory { parts: List<Spot> }
+
+// The inventory has each part that these units cover, just once, and nothing else.
+pub spec fn Layout.is_inventory(self, found: Inventory, outers: [Spot]) -> Bool {
+  every part: Spot { found.parts.count_of(part) == Int(@any_covers(outers, part)) }
+}
+
+// **Quantities.** `totals` counts each part at these places once, however many of them share it.
+pub spec fn Layout.is_counted(self, places: [Place], totals: Tally) -> Bool {
+  any found: Inventory {
+    @is_inventory(found, @at_all(places)) and every number: Number {
+      totals.get(number) == found.parts.count(it => it.number == number)
+    }
+  }
 }

@@ -1,7 +1,7 @@
 // Descends through one machine's assemblies. It visits each unit by itself, such as each of 200
 // liners, since any one of them can be replaced without the others.
 import ./catalog { Catalog, Position, View }
-import ./layout { Layout, spot, spots }
+import ./layout { Layout, Spot, spot, spots }
 import ./machine { Machine, Unit }
 import ./names { Name, Number }
 import ./place { Place, Span, Step }
@@ -23,7 +23,7 @@ pub fn Walk.new(parts: Catalog, installed: Machine) -> Walk {
 
 pub fn Walk.units_at(edit self, target: Place) -> List<Unit> {
   claim if succeeds { spots(result) == @layout().at(target.steps) }
-  claim if @visits <= max_visits { succeeds == @layout().has_place(target.steps) }
+  claim if succeeds or @visits <= max_visits { succeeds == @layout().has_place(target.steps) }
 
   var units: List<Unit> = [@installed.whole()]
   for done, step in target.steps {
@@ -130,20 +130,54 @@ fn Walk.inside(edit self, outer: Unit) -> List<Unit> {
 // What it takes to replace all that's at these places: how many there are of each installed part.
 // An assembly stands for the parts in it, and a unit that two places share counts once.
 pub fn Walk.count_parts(edit self, targets: [Place]) -> Tally {
+  claim if succeeds { @layout().is_counted(targets, result) }
+
   var totals = Tally(), seen = Set<Text>()
-  var pending = targets.flat_map(target => @units_at(target)).reversed()
+  var pending = @units_at_all(targets).reversed()
+  spec whole = @layout()
+  spec roots = whole.at_all(targets)
+  spec var done: List<Spot> = []
+  proof layout.walk_starts(whole, targets)
   while pending.pop() is some(unit) {
+    invariant whole.is_walking(roots, done, spots(pending))
+    invariant every path: Text {
+      seen.has(path) == any it in done { it.path == path.bytes }
+    }
+
+    invariant every number: Number {
+      totals.get(number) == whole.parts_among(done).parts.count(it => it.number == number)
+    }
+
+    proof layout.walk_goes_on(whole, roots, done, spots(pending), spot(unit))
     if not seen.add(unit.path) { continue }
+    spec done = done + [spot(unit)]
 
     // An assembly that isn't for this machine is counted, so that it's reported as unavailable.
     if @view.catalog.is_sold(unit.number) or not @view.suits(unit.number) {
       totals.add(unit.number, 1)
     } else {
-      for inner in reverse @inside(unit) { pending.push(inner) }
+      pending.append(@inside(unit).reversed())
     }
   }
 
+  proof layout.walk_ends(whole, roots, done)
   totals
+}
+
+fn Walk.units_at_all(edit self, targets: [Place]) -> List<Unit> {
+  claim if succeeds { spots(result) == @layout().at_all(targets) }
+  claim if succeeds {
+    every target in targets { @layout().has_place(target.steps) }
+  }
+
+  var found = List<Unit>()
+  for done, target in targets {
+    invariant spots(found) == @layout().at_all(targets[..done])
+
+    found.append(@units_at(target))
+  }
+
+  found
 }
 
 fn Walk.visit(edit self, outer: Unit, position: Position, span: Span?) -> List<Unit> {
