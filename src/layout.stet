@@ -1,5 +1,5 @@
 // What one machine is made of, written plainly for claims. walk.stet is proved to agree with it.
-part proofs/layout
+part proofs/layout, proofs/multiplying
 
 import ./catalog { Catalog, Position, View }
 import ./machine { Machine, Unit }
@@ -130,4 +130,76 @@ pub spec fn Layout.is_counted(self, places: [Place], totals: Tally) -> Bool {
       totals.get(number) == found.parts.count(it => it.number == number)
     }
   }
+}
+
+// ## Multiplying
+
+// How many of `part` one `number` holds by the catalog, looking down through `depth` assemblies.
+pub spec fn Layout.quantity(self, number: Number, part: Number, depth: Int) -> Int {
+  decreases max(depth, 0)
+
+  if @is_whole(number) { return Int(number == part) }
+  if depth <= 0 { return 0 }
+  @positions(number).sum(it => it.count * @quantity(it.number, part, depth - 1))
+}
+
+// That's deep enough to reach all of its parts.
+pub spec fn Layout.nests_within(self, number: Number, depth: Int) -> Bool {
+  decreases max(depth, 0)
+
+  @is_whole(number)
+    or (depth > 0 and every it in @positions(number) { @nests_within(it.number, depth - 1) })
+}
+
+// Nothing has been fitted inside this unit.
+pub spec fn Layout.is_as_built(self, unit: Spot) -> Bool {
+  every path: Text {
+    if unit.path.is_prefix_of(path.bytes) and path.size > unit.path.size {
+      not @installed.fittings.has(path)
+    }
+  }
+}
+
+// **Quantities.** If nothing has been fitted inside a place, what's counted there is the
+// catalog's counts, multiplied down each branch and added up across them.
+pub proof fn quantities_multiply(
+  layout: Layout,
+  target: Place,
+  totals: Tally,
+  part: Number,
+  depth: Int,
+) {
+  require layout.is_counted([target], totals)
+  require every unit in layout.at(target.steps) {
+    layout.is_as_built(unit) and layout.nests_within(unit.number, depth)
+  }
+
+  claim totals.get(part)
+    == layout.at(target.steps).sum(it => layout.quantity(it.number, part, depth))
+
+  prove layout.at_all([target]) == layout.at(target.steps)
+  prove every found: Inventory {
+    if layout.is_inventory(found, layout.at(target.steps)) {
+      found.parts.count(it => it.number == part)
+        == layout.at(target.steps).sum(it => layout.quantity(it.number, part, depth))
+    }
+  } by {
+    place_multiplies(layout, found, target.steps, part, depth)
+  }
+}
+
+// A place's own steps multiply too: bail:3-5/cup is 3 times the cups that a bail has.
+pub proof fn steps_multiply(layout: Layout, steps: [Step], step: Step, position: Position) {
+  require every outer in layout.at(steps) {
+    layout.positions(outer.number).first_where(it => it.name == step.position) == position
+  }
+
+  claim layout.at(steps + [step]).size
+    == layout.at(steps).size
+      * if step.span is some(span) { span.last - span.first + 1 } else { position.count }
+
+  spec width = if step.span is some(span) { span.last - span.first + 1 } else { position.count }
+  prove every outer in layout.at(steps) { layout.step_from(outer, step).size == width }
+  prove (steps + [step])[..steps.size] == steps
+  sizes_multiply(layout.at(steps), outer => layout.step_from(outer, step), width)
 }

@@ -1,8 +1,10 @@
 // An order: the places in one machine whose parts are to be replaced.
 import ./catalog { Catalog }
 import ./condition { Build }
+import ./layout
 import ./load { Depot, Pick }
 import ./machine { Machine }
+import ./names { Number }
 import ./packing { PackingList }
 import ./place { Place }
 import ./refusal { Refusal }
@@ -39,6 +41,8 @@ pub fn Order.text(self) -> Text { reply.listing(@places.map(it => it.text()), @s
 pub fn Order.summary(self) -> Text { "{@places.size.with_noun("place", "places")} on the order" }
 
 fn Order.wants(self, parts: Catalog, installed: Machine) -> Tally {
+  claim if succeeds { layout.of(parts, installed).is_counted(@places, result) }
+
   var walker = Walk(parts, installed)
   wants = walker.count_parts(@places) catch :no_place { fail Refusal.place_gone }
   if wants.lines().size > max_different_parts { fail Refusal.too_large }
@@ -50,7 +54,23 @@ fn Order.wants(self, parts: Catalog, installed: Machine) -> Tally {
 // A packing list, with the facts about the machine that it was made for. It reserves nothing.
 pub type Quote { list: PackingList, build: Build, wants: Tally }
 
+// It was planned for this machine's serial number and upgrades, and the parts at the order's
+// places.
+spec fn Quote.is_for(self, order: Order, parts: Catalog, installed: Machine) -> Bool {
+  @build == installed.build and layout.of(parts, installed).is_counted(order.places, @wants)
+}
+
+// How many of a kit or a loose part the plan takes off the shelf.
+spec fn Quote.takes(self, number: Number) -> Int {
+  @list.load.kits.get(number) + @list.load.loose.get(number)
+}
+
 pub fn Order.pack(self, parts: Catalog, installed: Machine, shelves: Stock) -> Quote {
+  claim if succeeds {
+    result.is_for(self, parts, installed)
+      and result.list.is_right(Depot { view: installed.view(parts), shelves }, result.wants)
+  }
+
   wants = @wants(parts, installed)
   list = packing.plan(Depot { view: installed.view(parts), shelves }, wants)
   Quote { list, build: installed.build, wants }
@@ -59,6 +79,20 @@ pub fn Order.pack(self, parts: Catalog, installed: Machine, shelves: Stock) -> Q
 // Takes exactly what she was shown off the shelves. If that can't be done, or would no longer be
 // right for the machine, this fails, and the change that it's in has to be discarded.
 pub fn Order.take_out(self, quote: Quote, parts: Catalog, installed: Machine, edit shelves: Stock) {
+  claim if succeeds { quote.is_for(self, parts, installed) }
+  claim if succeeds {
+    every number: Number {
+      shelves.level(number) == (old shelves).level(number) - quote.takes(number)
+    }
+  }
+
+  // A list that's still good is never refused.
+  claim if installed.build == quote.build
+      and @wants(parts, installed) returns wants
+      and wants == quote.wants {
+    succeeds == every number: Number { quote.takes(number) <= (old shelves).level(number) }
+  }
+
   if installed.build != quote.build or @wants(parts, installed) != quote.wants {
     fail Refusal.stale
   }
@@ -66,31 +100,53 @@ pub fn Order.take_out(self, quote: Quote, parts: Catalog, installed: Machine, ed
   shelves.take_out(quote.to_bring())
 }
 
-fn Quote.to_bring(self) -> List<Line> { @list.load.kits.lines() + @list.load.loose.lines() }
+fn Quote.to_bring(self) -> List<Line> {
+  claim every number: Number { tally.count_of(result, number) == @takes(number) }
+
+  in_order(@list.load.kits.lines() + @list.load.loose.lines())
+}
 
 pub fn Quote.summary(self) -> Text {
   "{@to_bring().sum(line => line.count)} to bring, {@list.short.total()} short"
 }
 
 pub fn Quote.text(self, parts: Catalog) -> Text {
+  claim result == reply.listing(@rows(parts), @summary())
+
+  reply.listing(@rows(parts), @summary())
+}
+
+fn Quote.rows(self, parts: Catalog) -> List<Text> {
+  // The `bring` rows are just what TAKE removes, and the `short` rows are all that's short.
+  claim labeled("bring ", result)
+    == @to_bring().map(line => "bring {line.count} x {parts.describe(line.number)}")
+  claim labeled("short ", result)
+    == @list.short.lines().map(line => "short {line.count} for {parts.describe(line.number)}")
+
   van = @list.load
   spare = van.boxed.lines().map(line => Line { ..line, count: van.spare(line.number) })
-  rows = line_rows("bring", @to_bring(), parts)
-    + pick_rows("fit", van.picks)
-    + pick_rows("adapter", van.adapters)
-    + line_rows("spare", spare.filter(line => line.count > 0), parts)
-    + @list.short.lines().map(line => "short {line.count} for {parts.describe(line.number)}")
-  reply.listing(rows, @summary())
+  bring = @to_bring().map(line => "bring {line.count} x {parts.describe(line.number)}")
+  purposes = pick_rows(van.picks).map(row => "fit {row}")
+    + pick_rows(van.adapters).map(row => "adapter {row}")
+    + in_order(spare.filter(line => line.count > 0))
+      .map(line => "spare {line.count} x {parts.describe(line.number)}")
+  short = @list.short.lines().map(line => "short {line.count} for {parts.describe(line.number)}")
+  prove every row in bring { row.starts_with("bring ") and not row.starts_with("short ") }
+  prove every row in purposes {
+    not row.starts_with("bring ") and not row.starts_with("short ")
+  }
+
+  prove every row in short { row.starts_with("short ") and not row.starts_with("bring ") }
+  bring + purposes + short
 }
 
-fn line_rows(label: Str, lines: [Line], parts: Catalog) -> List<Text> {
-  in_order = lines.sorted_by(line => line.number[..])
-  in_order.map(line => "{label} {line.count} x {parts.describe(line.number)}")
-}
+spec fn labeled(label: Str, rows: [Text]) -> [Text] { rows.filter(row => row.starts_with(label)) }
 
-fn pick_rows(label: Str, picks: [Pick]) -> List<Text> {
+fn in_order(lines: [Line]) -> List<Line> { lines.sorted_by(line => line.number[..]) }
+
+fn pick_rows(picks: [Pick]) -> List<Text> {
   picks.sorted_by(pick => pick.part[..]).map(pick => {
     replaced = if pick.part == pick.wanted { "" } else { " for {pick.wanted}" }
-    "{label} {pick.count} x {pick.part}{replaced}"
+    "{pick.count} x {pick.part}{replaced}"
   })
 }

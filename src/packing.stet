@@ -34,14 +34,16 @@ spec fn is_within(van: Load, wants: Tally) -> Bool {
   every wanted: Number { load.picked_for(van.picks, wanted) <= wants.get(wanted) }
 }
 
+// The van is sound, and each part that's wanted is either supplied or reported short, but not both.
+pub spec fn PackingList.is_right(self, depot: Depot, wants: Tally) -> Bool {
+  is_sound(depot, @load) and every wanted: Number {
+    load.picked_for(@load.picks, wanted) + @short.get(wanted) == wants.get(wanted)
+  }
+}
+
 // `wants` counts the installed parts that are to be replaced.
 pub fn plan(depot: Depot, wants: Tally) -> PackingList {
-  claim is_sound(depot, result.load)
-
-  // Each part that's wanted is either supplied or reported short, and none is supplied twice.
-  claim every wanted: Number {
-    load.picked_for(result.load.picks, wanted) + result.short.get(wanted) == wants.get(wanted)
-  }
+  claim result.is_right(depot, wants)
 
   // A part with few options chooses first, so that one with many doesn't take all it could have.
   in_turn = wants.lines().sorted_by(want => offers.options(depot.view, want.number).size)

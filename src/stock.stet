@@ -17,7 +17,13 @@ pub fn parse_level(word: Str) -> Level? { Level.of(try word.parse_digits(10)) }
 
 pub fn Stock.level(self, number: Number) -> Level { @levels.get(number) else 0 }
 
-pub fn Stock.set(edit self, number: Number, level: Level) { @levels.put(number, level) }
+pub fn Stock.set(edit self, number: Number, level: Level) {
+  claim every other: Number {
+    @level(other) == if other == number { level } else { (old self).level(other) }
+  }
+
+  @levels.put(number, level)
+}
 
 pub fn Stock.receive(edit self, number: Number, count: Level) {
   claim @level(number) == old @level(number) + if succeeds { count } else { 0 }
@@ -30,9 +36,12 @@ pub fn Stock.take_out(edit self, lines: [Line]) {
   // **Stock.** Exactly these pieces go. A Level can't be negative, so they were all there.
   claim if succeeds {
     every number: Number {
-      @level(number) + lines.sum(line => if line.number == number { line.count } else { 0 })
-        == (old self).level(number)
+      @level(number) + tally.count_of(lines, number) == (old self).level(number)
     }
+  }
+
+  claim if every number: Number { tally.count_of(lines, number) <= (old self).level(number) } {
+    succeeds
   }
 
   for line in lines {

@@ -5,6 +5,10 @@ pub type Quantity = Int where it >= 0
 
 pub data Line { number: Number, count: Quantity }
 
+pub spec fn count_of(lines: [Line], number: Number) -> Int {
+  lines.sum(line => if line.number == number { line.count } else { 0 })
+}
+
 pub type Tally { counts: Map<Number, Quantity> = Map() }
 
 pub fn Tally.new() -> Tally {
@@ -34,6 +38,8 @@ pub fn Tally.lines(self) -> List<Line> {
   claim every number: Number {
     @get(number) == 0 or any line in result { line.number == number }
   }
+
+  claim every number: Number { count_of(result, number) == @get(number) }
 
   @counts.map((number, count) => Line { number, count }).filter(line => line.count != 0)
 }
