@@ -4,8 +4,9 @@ import tasks
 import text_search
 import server/rules
 import ./catalog { Catalog }
+import ./fitting
 import ./lookup
-import ./machine { Machine, Unit }
+import ./machine { Machine }
 import ./names { Name, Number, Serial }
 import ./order { Order, Quote }
 import ./place { Place }
@@ -14,7 +15,6 @@ import ./refusal { Refusal }
 import ./reply
 import ./state { database, MachineKey }
 import ./stock { Stock }
-import ./walk { Walk }
 
 const max_packing_time = 30s
 
@@ -63,13 +63,12 @@ pub fn Dialogue.respond(edit self, parts: Catalog, request: Request) -> Text {
     :cancel => @cancel_order()
     :fit(directions, number) => {
       target = @here.follow(directions)
-      count =
-        @change_units(parts, target, (installed, units) => installed.fit(parts, units, number))
+      count = @change_machine(installed => fitting.record(edit installed, parts, target, number))
       reply.ok("fitted {count} x {number} at {target.text()}")
     }
     :unfit(directions) => {
       target = @here.follow(directions)
-      _ = @change_units(parts, target, (installed, units) => installed.unfit(parts, units))
+      @change_machine(installed => fitting.forget(edit installed, parts, target))
       reply.ok("{target.text()} is as the catalog has it")
     }
     :stock(number) => show_stock(parts, database.state().stock, number)
@@ -152,21 +151,13 @@ fn Dialogue.find(self, parts: Catalog, target: Place) -> Text {
   lookup.find(parts, saved.machine(@chosen_key()), saved.stock, target)
 }
 
-// Finds the units in the same change that edits them, and returns how many there are.
-fn Dialogue.change_units(
+// The units are found in the same change that edits them.
+fn Dialogue.change_machine<R: Plain>(
   self,
-  parts: Catalog,
-  target: Place,
-  apply: pure fn(edit Machine, [Unit]) fails Refusal uses nothing,
-) -> Int {
+  apply: pure fn(edit Machine) -> R fails Refusal uses nothing,
+) -> R {
   key = @chosen_key()
-  database.change(rules.no_caller(), (state, _) => {
-    edit installed = state.machine_to_edit(key)
-    var walker = Walk(parts, installed)
-    units = walker.units_at(target)
-    apply(edit installed, units)
-    units.size
-  })
+  database.change(rules.no_caller(), (state, _) => apply(edit state.machine_to_edit(key)))
 }
 
 // ## Order mode

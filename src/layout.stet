@@ -1,5 +1,5 @@
 // What one machine is made of, written plainly for claims. walk.stet is proved to agree with it.
-part proofs/layout, proofs/multiplying
+part proofs/layout, proofs/fittings, proofs/multiplying
 
 import ./catalog { Catalog, Position, View }
 import ./machine { Machine, Unit }
@@ -90,6 +90,31 @@ pub spec fn Layout.count_in_row(
 ) -> Int {
   if position.name != name { return 0 }
   @row(outer, position, 1, position.count).count(it => it.number == number)
+}
+
+// ## Before and after a fitting
+
+pub spec fn renumbered(units: [Spot], number: Number) -> [Spot] {
+  units.map(it => Spot { ..it, number })
+}
+
+pub spec fn Layout.as_shown(self, unit: Spot) -> Spot {
+  Spot { ..unit, number: @installed.shows(@view.catalog, unit.path, unit.listed) }
+}
+
+spec fn Layout.is_built_like(self, other: Layout) -> Bool {
+  identical(@view, other.view) and @installed.model == other.installed.model
+}
+
+spec fn Layout.agrees_at(self, other: Layout, unit: Spot) -> Bool {
+  @as_shown(unit) == other.as_shown(unit)
+}
+
+// The two differ only in what's fitted at these units, or inside them.
+pub spec fn Layout.agrees_outside(self, other: Layout, units: [Spot]) -> Bool {
+  @is_built_like(other) and every it: Spot {
+    @agrees_at(other, it) or any unit in units { unit.path.is_prefix_of(it.path) }
+  }
 }
 
 // ## What an order covers

@@ -1,7 +1,7 @@
 import ./catalog_file
+import ./fitting
 import ./lookup
 import ./place { Place }
-import ./walk { Walk }
 
 const plant = """
   model M Plant
@@ -20,9 +20,7 @@ const plant = """
 fn at(word: Str) -> Place { Place {}.follow(place.parse(word) else panic("a bad place")) }
 
 fn Machine.fit_at(edit self, parts: Catalog, word: Str, number: Number) {
-  var walker = Walk(parts, self)
-  units = walker.units_at(at(word))
-  @fit(parts, units, number)
+  _ = fitting.record(edit self, parts, at(word), number)
 }
 
 test "a new part comes with its own insides" {
