@@ -96,6 +96,7 @@ pub spec fn Catalog.leads_to(self, older: Number, newer: Number) -> Bool {
 // A part, and all that could take its place on any machine.
 pub fn Catalog.successors(self, start: Number) -> Set<Number> {
   claim every number: Number { result.has(number) == @leads_to(start, number) }
+  claim @is_closed(SpecSet.of(result.keys()))
 
   var seen = Set<Number>(), pending: List<Number> = [start]
   while pending.pop() is some(older) {

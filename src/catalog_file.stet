@@ -3,6 +3,7 @@
 import ./catalog { Catalog, Content, Item, Kind, Need, Position, Replacement }
 import ./condition { Condition }
 import ./names { Count, Name, Number }
+import ./one_way
 
 pub data BadCatalog { line: Int, problem: Text }
 
@@ -14,6 +15,8 @@ fn problem(text: Str) -> Problem { Problem { text } }
 data Detail { line: Int, owner: Number, words: List<Str> }
 
 pub fn parse(text: Str) -> Catalog {
+  claim if succeeds { one_way.is_kept_by(result) }
+
   // Every item is declared first, since a detail may name one that comes later.
   var parts = Catalog {}, details = List<Detail>(), latest: Number? = none
   for index, content in text.trim_prefix("\u{feff}").lines() {
@@ -42,6 +45,11 @@ pub fn parse(text: Str) -> Catalog {
 }
 
 fn declare(edit parts: Catalog, kind: Kind, words: [Str]) -> Number {
+  proved require one_way.is_kept_by(parts)
+  claim if succeeds { one_way.is_kept_by(parts) } by {
+    one_way.checking_is_enough(old parts, parts, SpecSet())
+  }
+
   [word, _, ..] = words else fail problem("expected a number and a title")
   number = names.number(word) else fail problem("{word} isn't a valid number")
   title = names.title(words[1..]) else fail problem("the title is too long or can't be printed")
@@ -51,6 +59,13 @@ fn declare(edit parts: Catalog, kind: Kind, words: [Str]) -> Number {
 }
 
 fn add_detail(edit parts: Catalog, owner: Number, words: [Str]) {
+  proved require one_way.is_kept_by(parts)
+  claim if succeeds { one_way.is_kept_by(parts) } by {
+    if words[0] is not ("replaced-by" | "swaps-with") {
+      one_way.checking_is_enough(old parts, parts, SpecSet())
+    }
+  }
+
   kind = parts.item(owner).kind
   match (kind, words) {
     (_, ["only", _, ..]) => {
@@ -111,17 +126,30 @@ fn add_position(edit parts: Catalog, owner: Number, position: Position) {
 }
 
 fn add_replacement(edit parts: Catalog, owner: Number, replacement: Replacement) {
+  proved require one_way.is_kept_by(parts)
+  claim if succeeds { one_way.is_kept_by(parts) }
+
   parts.item(owner).replacements.push(replacement)
   if not replacement.is_one_way {
     parts.item(replacement.by).replacements.push(Replacement { ..replacement, by: owner })
   }
 
   // No detour may undo a one-way replacement. Any new detour goes through the owner.
-  for older in parts.successors(owner) {
-    for link in parts.item(older).replacements {
-      if link.is_one_way and parts.successors(link.by).has(older) {
-        fail problem("{link.by} replaces {older} one way, but would lead back to it")
-      }
+  reached = parts.successors(owner)
+  for older in reached { check_no_way_back(parts, older) }
+
+  proof one_way.checking_is_enough(old parts, parts, SpecSet.of(reached.keys()))
+}
+
+fn check_no_way_back(parts: Catalog, older: Number) {
+  claim succeeds == one_way.has_no_way_back(parts, older)
+
+  links = parts.item(older).replacements
+  for done, link in links {
+    invariant every it in links[..done] { not (it.is_one_way and parts.leads_to(it.by, older)) }
+
+    if link.is_one_way and parts.successors(link.by).has(older) {
+      fail problem("{link.by} replaces {older} one way, but would lead back to it")
     }
   }
 }

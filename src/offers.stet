@@ -25,6 +25,8 @@ pub fn chain(view: View, start: Number) -> List<Number> {
     any j in 0..i { replaces(view, result[j], result[i]) }
   }
 
+  claim every number in result { view.catalog.leads_to(start, number) }
+
   // No replacement is missed.
   claim every older in result {
     every newer: Number {

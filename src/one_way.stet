@@ -1,0 +1,54 @@
+// Why a one-way replacement is never used backward. This module has only claims.
+import ./catalog { Catalog, Replacement, View }
+import ./machine { Machine }
+import ./names { Number }
+import ./offers
+
+spec fn links_from(parts: Catalog, older: Number) -> [Replacement] {
+  parts.items.get(older)?.replacements else []
+}
+
+// No detour leads back to this part from one that replaces it one way.
+pub spec fn has_no_way_back(parts: Catalog, older: Number) -> Bool {
+  every link in links_from(parts, older) {
+    not (link.is_one_way and parts.leads_to(link.by, older))
+  }
+}
+
+pub spec fn is_kept_by(parts: Catalog) -> Bool {
+  every older: Number { has_no_way_back(parts, older) }
+}
+
+// **Never backward.** While a unit's record has a one-way replacement of `older`, or any later
+// part, `older` isn't on offer for it, whatever the upgrades are and whatever is listed there.
+pub proof fn old_part_is_not_offered(
+  view: View,
+  installed: Machine,
+  path: Text,
+  listed: Number,
+  older: Number,
+  link: Replacement,
+) {
+  require is_kept_by(view.catalog), links_from(view.catalog, older).has(link), link.is_one_way
+  require installed.fittings.get(path) is some(fitted)
+    and view.catalog.leads_to(link.by, fitted.number)
+  claim not offers.options(view, installed.shows(view.catalog, path, listed)).has(older)
+}
+
+// After new links, it's enough to check a group that they start in and that nothing leads out of.
+pub proof fn checking_is_enough(before: Catalog, after: Catalog, checked: SpecSet<Number>) {
+  require is_kept_by(before), after.is_closed(checked)
+  require every older: Number {
+    if checked.has(older) {
+      has_no_way_back(after, older)
+    } else {
+      links_from(after, older) == links_from(before, older)
+    }
+  }
+
+  claim is_kept_by(after)
+
+  prove every group: SpecSet<Number> {
+    if before.is_closed(group) { after.is_closed(group.union(checked)) }
+  }
+}
