@@ -1,12 +1,14 @@
 // The replies that show what's at a place in a machine.
 import ./catalog { Catalog, View }
+import ./layout
+import ./load { Depot }
 import ./machine { Machine }
 import ./names { Name, Number }
-import ./offers
+import ./outline { Entry, Row }
 import ./place { Place }
 import ./reply
 import ./stock { Stock }
-import ./tally { Line }
+import ./tally { Tally }
 import ./walk { Walk }
 
 // Lists the positions inside a place, with their totals over all of its units.
@@ -21,38 +23,41 @@ pub fn list(parts: Catalog, installed: Machine, target: Place) -> Text {
 // Lists the parts at a place, each followed by what may be fitted there.
 pub fn find(parts: Catalog, installed: Machine, shelves: Stock, target: Place) -> Text {
   view = installed.view(parts)
-  var walker = Walk(parts, installed), rows = List<Text>()
-  for Line { number, count } in walker.count_parts([target]).lines() {
-    rows.push("has {count} x {describe(view, number)}")
-    rows.append(choice_rows(view, shelves, number))
+  rows = find_rows(parts, installed, shelves, target)
+  reply.listing(
+    rows.map(row => "  ".repeat(row.depth) + entry_text(view, shelves, row.entry)),
+    target.text(),
+  )
+}
+
+fn find_rows(parts: Catalog, installed: Machine, shelves: Stock, target: Place) -> List<Row> {
+  spec here = Depot { view: installed.view(parts), shelves }
+  claim if succeeds {
+    outline.has_nothing_extra(here, result, 0) and outline.lacks_nothing(here, result)
   }
 
-  reply.listing(rows, target.text())
-}
-
-fn choice_rows(view: View, shelves: Stock, wanted: Number) -> List<Text> {
-  // allow(may-not-terminate): no part in a catalog needs itself
-  rows = offers.options(view, wanted).flat_map(option => option_rows(view, shelves, option))
-  if rows.is_empty() { ["  nothing can be offered"] } else { indented(rows) }
-}
-
-fn option_rows(view: View, shelves: Stock, option: Number) -> List<Text> {
-  kits = offers.kits(view, option)
-  has_run_out = shelves.level(option) == 0 and kits.all(kit => shelves.level(kit) == 0)
-  if view.catalog.item(option).is_discontinued and has_run_out { return [] }
-
-  var rows: List<Text> = ["use {describe_stock(view, shelves, option)}"]
-  for kit in kits { rows.push("  comes in {describe_stock(view, shelves, kit)}") }
-
-  for need in view.needs(option) {
-    rows.push("  each needs {need.count} x {describe(view, need.adapter)}")
-    rows.append(indented(choice_rows(view, shelves, need.adapter)))
+  // The outermost rows count the parts at the place.
+  claim if succeeds {
+    any totals: Tally {
+      layout.of(parts, installed).is_counted([target], totals)
+        and outline.at_depth(result, 0) == totals.lines().map(line => Entry.installed(line))
+    }
   }
 
-  rows
+  var walker = Walk(parts, installed)
+  counted = walker.count_parts([target]).lines().map(line => Entry.installed(line))
+  outline.of(Depot { view: installed.view(parts), shelves }, counted)
 }
 
-fn indented(rows: [Text]) -> List<Text> { rows.map(row => "  {row}") }
+fn entry_text(view: View, shelves: Stock, entry: Entry) -> Text {
+  match entry {
+    :installed(line) => "has {line.count} x {describe(view, line.number)}"
+    :option(part) => "use {describe_stock(view, shelves, part)}"
+    :kit(kit) => "comes in {describe_stock(view, shelves, kit)}"
+    :adapter(need) => "each needs {need.count} x {describe(view, need.adapter)}"
+    :no_option => "nothing can be offered"
+  }
+}
 
 fn describe_stock(view: View, shelves: Stock, number: Number) -> Text {
   "{describe(view, number)}, {shelves.level(number)} in stock"
