@@ -3,6 +3,7 @@ import cores
 import tasks
 import text_search
 import server/rules
+import server/saved_state
 import ./catalog { Catalog }
 import ./fitting
 import ./lookup
@@ -13,7 +14,7 @@ import ./place { Place }
 import ./protocol { Request }
 import ./refusal { Refusal }
 import ./reply
-import ./state { database, MachineKey }
+import ./state { database, MachineKey, State }
 import ./stock { Stock }
 
 const max_packing_time = 30s
@@ -27,10 +28,56 @@ pub type Dialogue {
   order: Order? = none,
   quote: Quote? = none,  // the packing list that she last saw for that order
 }
+  claim @quote is none or @order is not none
 
 pub fn Dialogue.new() -> Dialogue { Dialogue {} }
 
+spec fn Dialogue.has_chosen(self, key: MachineKey) -> Bool { @farm == key.0 and @machine == key.1 }
+
 pub fn Dialogue.respond(edit self, parts: Catalog, request: Request) -> Text {
+  // The list that she could take is the one that PACK last showed her, for this order and machine.
+  claim if @quote is some(quote) {
+    @farm == old @farm
+      and @machine == old @machine
+      and identical(@order, old @order)
+      and if request is :pack {
+        succeeds and result == quote.text(parts)
+      } else {
+        request is not :take and identical(@quote, old @quote)
+      }
+  }
+
+  // TAKE takes that list, and is confirmed only once that has been saved.
+  claim before State.take_out(_, key, _, open, quote) {
+    request is :take
+      and (old self).has_chosen(key)
+      and identical(some(open), old @order)
+      and identical(some(quote), old @quote)
+  }
+
+  claim if request is :take and succeeds { saved_state.Database.change returned _ }
+
+  // FIT records what she asked for, and is confirmed only once that has been saved.
+  claim before State.fit(_, key, _, target, number) {
+    request is :fit(directions, asked)
+      and (old self).has_chosen(key)
+      and number == asked
+      and target.steps
+        == if directions.is_from_top {
+          directions.steps
+        } else {
+          (old @here).steps + directions.steps
+        }
+  }
+
+  claim if request is :fit(_, _) and succeeds { saved_state.Database.change returned _ }
+
+  // No other request changes the stock or a fitting.
+  claim before Stock.set(_, _, _) { request is :take | :receive(_, _) | :count(_, _) }
+  claim before Machine.fit(_, _, _, _) { request is :fit(_, _) }
+  claim before Machine.unfit(_, _, _) { request is :unfit(_) }
+  claim before State.retire(_, _) { request is :retire(_) }
+
   match request {
     :login(_) => fail Refusal.signed_in
     :farms(search) => list_farms(search)
@@ -42,8 +89,8 @@ pub fn Dialogue.respond(edit self, parts: Catalog, request: Request) -> Text {
     :install(name, model, serial) => @install(parts, name, model, serial)
     :retire(name) => @retire(name)
     :machine(name) => @choose_machine(name)
-    :upgrade(upgrade) => @change_build(installed => installed.add_upgrade(parts, upgrade))
-    :downgrade(upgrade) => @change_build(installed => installed.remove_upgrade(upgrade))
+    :upgrade(upgrade) => @change_build((state, key) => state.upgrade(key, parts, upgrade))
+    :downgrade(upgrade) => @change_build((state, key) => state.downgrade(key, upgrade))
     :list(directions) => lookup.list(parts, @chosen_machine(), @here.follow(directions))
     :open(directions) => @open(parts, @here.follow(directions))
     :up => @open(parts, @here.parent() else fail Refusal.no_place)
@@ -63,12 +110,15 @@ pub fn Dialogue.respond(edit self, parts: Catalog, request: Request) -> Text {
     :cancel => @cancel_order()
     :fit(directions, number) => {
       target = @here.follow(directions)
-      count = @change_machine(installed => fitting.record(edit installed, parts, target, number))
+      key = @chosen_key()
+      count =
+        database.change(rules.no_caller(), (state, _) => state.fit(key, parts, target, number))
       reply.ok("fitted {count} x {number} at {target.text()}")
     }
     :unfit(directions) => {
       target = @here.follow(directions)
-      @change_machine(installed => fitting.forget(edit installed, parts, target))
+      key = @chosen_key()
+      database.change(rules.no_caller(), (state, _) => state.unfit(key, parts, target))
       reply.ok("{target.text()} is as the catalog has it")
     }
     :stock(number) => show_stock(parts, database.state().stock, number)
@@ -129,12 +179,11 @@ fn Dialogue.choose_machine(edit self, name: Name) -> Text {
   reply.ok(reply.describe_machine(name, installed))
 }
 
-fn Dialogue.change_build(self, apply: pure fn(edit Machine) fails Refusal uses nothing) -> Text {
+fn Dialogue.change_build(self, apply: pure fn(edit State, MachineKey) fails Refusal) -> Text {
   key = @chosen_key()
   database.change(rules.no_caller(), (state, _) => {
-    edit installed = state.machine_to_edit(key)
-    apply(edit installed)
-    reply.ok(reply.describe_machine(key.1, installed))
+    apply(edit state, key)
+    reply.ok(reply.describe_machine(key.1, state.machine(key)))
   })
 }
 
@@ -149,15 +198,6 @@ fn Dialogue.open(edit self, parts: Catalog, target: Place) -> Text {
 fn Dialogue.find(self, parts: Catalog, target: Place) -> Text {
   saved = database.state()
   lookup.find(parts, saved.machine(@chosen_key()), saved.stock, target)
-}
-
-// The units are found in the same change that edits them.
-fn Dialogue.change_machine<R: Plain>(
-  self,
-  apply: pure fn(edit Machine) -> R fails Refusal uses nothing,
-) -> R {
-  key = @chosen_key()
-  database.change(rules.no_caller(), (state, _) => apply(edit state.machine_to_edit(key)))
 }
 
 // ## Order mode
@@ -195,9 +235,7 @@ fn Dialogue.take_out(edit self, parts: Catalog) -> Text {
   // A list is good for one try, so a TAKE that's repeated after `ERR unsure` can't take it twice.
   quote = @quote.take() else fail Refusal.pack_first
   key = @chosen_key()
-  database.change(rules.no_caller(), (state, _) => {
-    open.take_out(quote, parts, state.machine(key), edit state.stock)
-  })
+  database.change(rules.no_caller(), (state, _) => state.take_out(key, parts, open, quote))
 
   @order = none
   reply.ok("taken, {quote.summary()}")

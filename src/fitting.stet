@@ -5,28 +5,39 @@ import ./machine { Machine }
 import ./names { Number }
 import ./offers
 import ./place { Place }
+import ./refusal { Refusal }
 import ./walk { Walk }
+
+pub spec fn is_recorded(
+  parts: Catalog,
+  was: Machine,
+  now: Machine,
+  target: Place,
+  number: Number,
+) -> Bool {
+  before = layout.of(parts, was)
+  after = layout.of(parts, now)
+  units = before.at(target.steps)
+
+  // **Only forward.** The part is for this machine, and what each unit showed leads to it.
+  is_forward = offers.is_for(before.view, number)
+    and every unit in units { parts.leads_to(unit.number, number) }
+
+  // **Fittings.** A later lookup of this place finds the same units, each with the new part.
+  is_shown = after.at(target.steps) == layout.renumbered(units, number)
+
+  // Every unit that isn't at this place or inside it shows what it did.
+  is_forward and is_shown and before.agrees_outside(after, units)
+}
 
 // Returns how many units the place has.
 pub fn record(edit installed: Machine, parts: Catalog, target: Place, number: Number) -> Int {
-  spec before = layout.of(parts, old installed)
+  claim if succeeds { is_recorded(parts, old installed, installed, target, number) }
 
-  // **Only forward.** The part was on offer for what a lookup showed at each unit.
-  claim if succeeds {
-    every unit in before.at(target.steps) { offers.options(before.view, unit.number).has(number) }
-  }
+  // A new catalog may sell a model as a part, but no lookup would show a fitting at the top.
+  if target.steps.is_empty() { fail Refusal.does_not_fit }
 
-  // **Fittings.** A later lookup of this place finds the same units, each with the new part.
-  claim if succeeds and target.steps.size > 0 {
-    layout.of(parts, installed).at(target.steps)
-      == layout.renumbered(before.at(target.steps), number)
-  }
-
-  // Every unit that isn't at this place or inside it shows what it did.
-  claim if succeeds {
-    before.agrees_outside(layout.of(parts, installed), before.at(target.steps))
-  }
-
+  spec before = layout.of(parts, installed)
   var walker = Walk(parts, installed)
   units = walker.units_at(target)
   proof layout.paths_differ(before, target.steps, units)

@@ -56,12 +56,12 @@ pub type Quote { list: PackingList, build: Build, wants: Tally }
 
 // It was planned for this machine's serial number and upgrades, and the parts at the order's
 // places.
-spec fn Quote.is_for(self, order: Order, parts: Catalog, installed: Machine) -> Bool {
+pub spec fn Quote.is_for(self, order: Order, parts: Catalog, installed: Machine) -> Bool {
   @build == installed.build and layout.of(parts, installed).is_counted(order.places, @wants)
 }
 
 // How many of a kit or a loose part the plan takes off the shelf.
-spec fn Quote.takes(self, number: Number) -> Int {
+pub spec fn Quote.takes(self, number: Number) -> Int {
   @list.load.kits.get(number) + @list.load.loose.get(number)
 }
 

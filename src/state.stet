@@ -1,8 +1,12 @@
 // What the server saves.
 import server/saved_state
 import server/store
+import ./catalog { Catalog }
+import ./fitting
 import ./machine { Machine }
-import ./names { Name, Title }
+import ./names { Name, Number, Title }
+import ./order { Order, Quote }
+import ./place { Place }
 import ./refusal { Refusal }
 import ./stock { Stock }
 
@@ -23,7 +27,36 @@ pub type State {
 pub State is store.Tables
 
 pub State is saved_state.Stored {
-  fn rules(_before: State, _after: State, edit _tx: saved_state.Tx) {}
+  fn rules(before: State, after: State, edit tx: saved_state.Tx) {
+    farms_stay = after.farms.all_changes(before.farms, (_, _, now) => now is not none)
+    on_a_farm = after.machines.all_changes(before.machines, (key, was, now) => {
+      was is not none or now is none or after.farms.has(key.0)
+    })
+
+    kept_farms = tx.keeps_rule("every machine is on a farm", farms_stay and on_a_farm)
+    proved require kept_farms
+
+    // Its fittings were checked against these.
+    same_machine = all_edits(
+      before,
+      after,
+      (was, now) => now.model == was.model and now.build.serial == was.build.serial,
+    )
+    kept_serial = tx.keeps_rule("a machine keeps its model and serial number", same_machine)
+    proved require kept_serial
+
+    fittings_stay =
+      all_edits(before, after, (was, now) => now.build == was.build or now.fittings == was.fittings)
+    kept_fittings = tx.keeps_rule("an upgrade changes no fitting", fittings_stay)
+    proved require kept_fittings
+  }
+}
+
+fn all_edits(before: State, after: State, rule: fn(Machine, Machine) -> Bool) -> Bool {
+  after.machines.all_changes(before.machines, (_, old_row, new_row) => match (old_row, new_row) {
+    (some(was), some(now)) => rule(was, now)
+    else => true
+  })
 }
 
 pub const database = saved_state.Database<State>.new()
@@ -44,18 +77,81 @@ pub fn State.machine(self, key: MachineKey) -> Machine {
   @machines.get(key) else fail Refusal.no_machine
 }
 
-pub fn State.machine_to_edit(edit self, key: MachineKey) -> edit Machine fails Refusal {
-  edit found = @machines.get_to_edit(key) else fail Refusal.no_machine
-  found
-}
-
 pub fn State.install(edit self, key: MachineKey, installed: Machine) {
+  // No machine's record is overwritten.
+  claim @differs_only_at(old self, key) and (fails or (old @machines).row(key) is none)
+
+  if not @farms.has(key.0) { fail Refusal.no_farm }
   if @machines.has(key) { fail Refusal.exists }
   if @machines.count_under(key.0) >= max_machines_per_farm { fail Refusal.full }
   @machines.insert(key, installed)
 }
 
 pub fn State.retire(edit self, key: MachineKey) {
+  claim @differs_only_at(old self, key)
+
   if not @machines.has(key) { fail Refusal.no_machine }
   @machines.remove(key)
+}
+
+// ## Changing a machine
+
+spec fn State.differs_only_at(self, before: State, key: MachineKey) -> Bool {
+  @machines.differs_only_at(before.machines, key) and identical(@stock, before.stock)
+}
+
+pub fn State.upgrade(edit self, key: MachineKey, parts: Catalog, upgrade: Name) {
+  claim @differs_only_at(old self, key)
+
+  var installed = @machine(key)
+  installed.add_upgrade(parts, upgrade)
+  @machines.put(key, installed)
+}
+
+pub fn State.downgrade(edit self, key: MachineKey, upgrade: Name) {
+  claim @differs_only_at(old self, key)
+
+  var installed = @machine(key)
+  installed.remove_upgrade(upgrade)
+  @machines.put(key, installed)
+}
+
+// Returns how many units the place has.
+pub fn State.fit(edit self, key: MachineKey, parts: Catalog, target: Place, number: Number) -> Int {
+  claim @differs_only_at(old self, key)
+  claim if succeeds {
+    (old @machines).row(key) is some(was)
+      and @machines.row(key) is some(now)
+      and fitting.is_recorded(parts, was, now, target, number)
+  }
+
+  var installed = @machine(key)
+  count = fitting.record(edit installed, parts, target, number)
+  @machines.put(key, installed)
+  count
+}
+
+pub fn State.unfit(edit self, key: MachineKey, parts: Catalog, target: Place) {
+  claim @differs_only_at(old self, key)
+
+  var installed = @machine(key)
+  fitting.forget(edit installed, parts, target)
+  @machines.put(key, installed)
+}
+
+// ## Orders
+
+pub fn State.take_out(edit self, key: MachineKey, parts: Catalog, open: Order, quote: Quote) {
+  claim identical(@machines, old @machines)
+  claim if succeeds {
+    @machines.row(key) is some(now) and quote.is_for(open, parts, now)
+  }
+
+  claim if succeeds {
+    every number: Number {
+      @stock.level(number) == (old @stock).level(number) - quote.takes(number)
+    }
+  }
+
+  open.take_out(quote, parts, @machine(key), edit @stock)
 }

@@ -1,0 +1,45 @@
+// No request breaks a rule of the saved state, so these break each one on purpose.
+import ./catalog_file
+import ./place { Step }
+
+const plant = "model M x\nhas valve 1 V without vsd\nmodel OTHER x\npart V x"
+const shed: MachineKey = ("rimu", "shed")
+
+// Starts from a farm whose one machine has a fitting.
+fn rule_broken_by(change: fn(edit State, Catalog) fails Refusal) -> Text? {
+  parts = catalog_file.parse(plant)
+  var before = State {}
+  before.add_farm("rimu", "Rimu Downs")
+  before.install(shed, Machine(parts, "M", 1))
+  _ = before.fit(shed, parts, Place { steps: [Step { position: "valve" }] }, "V")
+
+  var after = copy before, tx = saved_state.fake_tx("", Moment.epoch())
+  change(edit after, parts)
+  saved_state.run_rules(before, after, edit tx)
+  (tx.broken_rule?.text()).map(line => copy Str(line))
+}
+
+test "a machine can't be left without a farm" {
+  rule = "every machine is on a farm"
+  expect rule_broken_by((state, _) => state.farms.remove("rimu")) == rule
+  expect rule_broken_by(
+    (state, parts) => state.machines.put(("kauri", "shed"), Machine(parts, "M", 1))
+  ) == rule
+  expect rule_broken_by((state, _) => state.retire(shed)) is none
+}
+
+test "a machine can't become another one" {
+  (model, serial) = each(("M", 2), ("OTHER", 1))
+  expect rule_broken_by((state, parts) => state.machines.put(shed, Machine(parts, model, serial)))
+    == "a machine keeps its model and serial number"
+}
+
+test "an upgrade can't lose a fitting" {
+  expect rule_broken_by((state, parts) => state.upgrade(shed, parts, "vsd")) is none
+  broken = rule_broken_by((state, parts) => {
+    state.machines.put(shed, Machine(parts, "M", 1))
+    state.upgrade(shed, parts, "vsd")
+  })
+
+  expect broken == "an upgrade changes no fitting"
+}
