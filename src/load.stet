@@ -1,6 +1,8 @@
 // What goes in the van. Given which parts will be fitted and which kits are brought, this works out
 // the adapters and the loose parts. packing.stet makes those choices, and can't get around this.
-import ./catalog { View }
+part proofs/load
+
+import ./catalog { Need, View }
 import ./names { Number }
 import ./offers
 import ./stock { Stock }
@@ -30,25 +32,40 @@ spec fn in_kit(view: View, kit: Line, part: Number) -> Int {
 
 spec fn needed_by(view: View, part: Line, adapter: Number) -> Int {
   item = view.catalog.items.get(part.number) else return 0
-  item.needs.sum(need => {
-    applies = need.adapter == adapter and need.condition.holds(view.build)
-    if applies { part.count * need.count } else { 0 }
-  })
+  item.needs.sum(need => if calls_for(view, need, adapter) { part.count * need.count } else { 0 })
+}
+
+spec fn calls_for(view: View, need: Need, adapter: Number) -> Bool {
+  need.adapter == adapter and need.condition.holds(view.build)
 }
 
 pub spec fn picked_for(picks: [Pick], wanted: Number) -> Int {
   picks.sum(pick => if pick.wanted == wanted { pick.count } else { 0 })
 }
 
+// `count` more have been picked for `wanted`, and as many as before for everything else.
+pub spec fn has_more(picks: [Pick], before: [Pick], wanted: Number, count: Int) -> Bool {
+  every number: Number {
+    picked_for(picks, number)
+      == picked_for(before, number) + if number == wanted { count } else { 0 }
+  }
+}
+
 spec fn picked(picks: [Pick], part: Number) -> Int {
   picks.sum(pick => if pick.part == part { pick.count } else { 0 })
 }
 
-// **Adapters.** Every part in the van, loose or in a kit, has each adapter that it needs.
+pub spec fn needed_for(view: View, parts: [Line], adapter: Number) -> Int {
+  parts.sum(part => needed_by(view, part, adapter))
+}
+
+// All the parts in the van, loose or in a kit.
+spec fn Load.parts(self) -> [Line] { @boxed.lines() + @loose.lines() }
+
+// **Adapters.** Every part in the van has each adapter that it needs, and no others come.
 pub spec fn Load.has_its_adapters(self, view: View) -> Bool {
   every adapter: Number {
-    picked_for(@adapters, adapter)
-      >= (@boxed.lines() + @loose.lines()).sum(part => needed_by(view, part, adapter))
+    picked_for(@adapters, adapter) == needed_for(view, @parts(), adapter)
   }
 }
 
@@ -56,6 +73,7 @@ pub spec fn Load.has_its_adapters(self, view: View) -> Bool {
 pub spec fn Load.counts_its_kits(self, view: View) -> Bool {
   every part: Number {
     @boxed.get(part) == @kits.lines().sum(kit => in_kit(view, kit, part))
+      and @used.get(part) == picked(@picks + @adapters, part)
       and @loose.get(part) == max(picked(@picks + @adapters, part) - @boxed.get(part), 0)
   }
 }
@@ -86,9 +104,9 @@ pub fn Load.of(depot: Depot, picks: [Pick], kits: Tally) -> Load? {
 
   // An adapter may need others. This ends, since no part in a catalog needs itself.
   loop {
-    load.used = count_parts((copy picks) + (copy load.adapters))
-    load.loose = load.used.beyond(load.boxed)
-    needed = adapters_for(depot.view, load.boxed.lines() + load.loose.lines())
+    invariant load.has_no_surplus(depot.view)
+
+    needed = load.recount(depot.view)
     missing = needed.beyond(count_wanted(load.adapters)).lines()
     if missing.is_empty() { return load }
     more = try load.choose_adapters(depot, missing)
@@ -96,11 +114,37 @@ pub fn Load.of(depot: Depot, picks: [Pick], kits: Tally) -> Load? {
   }
 }
 
+// True while adapters are being added. The loose parts may not have been counted since.
+spec fn Load.has_no_surplus(self, view: View) -> Bool {
+  every number: Number {
+    picked_for(@adapters, number) <= needed_for(view, @parts(), number)
+      and @loose.get(number) <= max(picked(@picks + @adapters, number) - @boxed.get(number), 0)
+  }
+}
+
+// Works out the loose parts again, and returns the adapters that all the van's parts need.
+fn Load.recount(edit self, view: View) -> Tally {
+  claim identical(self, Load { ..old self, used: @used, loose: @loose })
+  claim every number: Number {
+    @used.get(number) == picked(@picks + @adapters, number)
+      and @loose.get(number) == max(@used.get(number) - @boxed.get(number), 0)
+      and result.get(number) == needed_for(view, @parts(), number)
+  }
+
+  claim if (old self).has_no_surplus(view) { @has_no_surplus(view) } by {
+    more_parts_need_more(view, (old self).parts(), @parts())
+  }
+
+  @used = count_parts((copy @picks) + (copy @adapters))
+  @loose = @used.beyond(@boxed)
+  adapters_for(view, @boxed.lines() + @loose.lines())
+}
+
 // How many of a part are in the kits, with nothing to be fitted to.
 pub fn Load.spare(self, part: Number) -> Int { max(@boxed.get(part) - @used.get(part), 0) }
 
 pub fn Load.is_in_stock(self, shelves: Stock) -> Bool {
-  claim if result { @is_on(shelves) }
+  claim result == @is_on(shelves)
 
   @kits.lines().all(kit => kit.count <= shelves.level(kit.number))
     and @loose.lines().all(part => part.count <= shelves.level(part.number))
@@ -110,13 +154,23 @@ pub fn Load.is_in_stock(self, shelves: Stock) -> Bool {
 // picked all the same, since a kit that's added later may supply them.
 fn Load.choose_adapters(self, depot: Depot, missing: [Line]) -> List<Pick>? {
   claim if result is some(picks) { are_offered(depot.view, picks) }
+  claim if result is some(picks) {
+    every adapter: Number {
+      picked_for(picks, adapter) <= tally.count_of(missing, adapter)
+    }
+  }
 
   var chosen = List<Pick>(), used = copy @used
 
   // Only the adapters with the fewest options choose now. The others wait for a later call, when
   // it's known what these need in turn.
   fewest = missing.map(line => offers.options(depot.view, line.number).size).min()
-  for Line { number: wanted, count } in missing {
+  for done, Line { number: wanted, count } in missing {
+    invariant every adapter: Number {
+      picked_for(chosen, adapter) <= tally.count_of(missing[..done], adapter)
+    }
+
+    spec before = chosen
     if count > stock.max_level { return none }
     options = offers.options(depot.view, wanted)
     if options.size != fewest { continue }
@@ -125,8 +179,12 @@ fn Load.choose_adapters(self, depot: Depot, missing: [Line]) -> List<Pick>? {
     simplest_first = options.sorted_by(part => depot.view.needs(part).size)
     var left = count
     for source in Source.all {
+      invariant left >= 0 and has_more(chosen, before, wanted, count - left)
+
       preferred = if source is :packed_kits { options } else { simplest_first }
       for part in preferred {
+        invariant left >= 0 and has_more(chosen, before, wanted, count - left)
+
         available = match source {
           :packed_kits => @boxed.get(part) - used.get(part)
           :shelf => @boxed.get(part) + depot.shelves.level(part) - used.get(part)
@@ -188,9 +246,7 @@ fn unpack(view: View, kits: [Line]) -> Tally {
 }
 
 fn adapters_for(view: View, parts: [Line]) -> Tally {
-  claim every adapter: Number {
-    result.get(adapter) == parts.sum(part => needed_by(view, part, adapter))
-  }
+  claim every adapter: Number { result.get(adapter) == needed_for(view, parts, adapter) }
 
   var counts = Tally()
   for part in parts {
