@@ -1,6 +1,6 @@
 // What goes in the van. Given which parts will be fitted and which kits are brought, this works out
 // the adapters and the loose parts. packing.stet makes those choices, and can't get around this.
-part proofs/load
+part amending, proofs/load
 
 import ./catalog { Need, View }
 import ./names { Number }
@@ -30,6 +30,12 @@ spec fn in_kit(view: View, kit: Line, part: Number) -> Int {
   item.contents.sum(content => if content.part == part { kit.count * content.count } else { 0 })
 }
 
+pub spec fn in_one_kit(view: View, kit: Number, part: Number) -> Int {
+  claim result >= 0
+
+  in_kit(view, Line { number: kit, count: 1 }, part)
+}
+
 spec fn needed_by(view: View, part: Line, adapter: Number) -> Int {
   item = view.catalog.items.get(part.number) else return 0
   item.needs.sum(need => if calls_for(view, need, adapter) { part.count * need.count } else { 0 })
@@ -51,11 +57,13 @@ pub spec fn has_more(picks: [Pick], before: [Pick], wanted: Number, count: Int) 
   }
 }
 
-spec fn picked(picks: [Pick], part: Number) -> Int {
+pub spec fn picked(picks: [Pick], part: Number) -> Int {
   picks.sum(pick => if pick.part == part { pick.count } else { 0 })
 }
 
 pub spec fn needed_for(view: View, parts: [Line], adapter: Number) -> Int {
+  claim result >= 0
+
   parts.sum(part => needed_by(view, part, adapter))
 }
 
@@ -71,10 +79,15 @@ pub spec fn Load.has_its_adapters(self, view: View) -> Bool {
 
 // **Kits.** The loose parts are exactly those that will be fitted and that the kits don't have.
 pub spec fn Load.counts_its_kits(self, view: View) -> Bool {
+  @counts_its_boxes(view) and every part: Number {
+    @used.get(part) == picked(@picks + @adapters, part)
+      and @loose.get(part) == max(picked(@picks + @adapters, part) - @boxed.get(part), 0)
+  }
+}
+
+spec fn Load.counts_its_boxes(self, view: View) -> Bool {
   every part: Number {
     @boxed.get(part) == @kits.lines().sum(kit => in_kit(view, kit, part))
-      and @used.get(part) == picked(@picks + @adapters, part)
-      and @loose.get(part) == max(picked(@picks + @adapters, part) - @boxed.get(part), 0)
   }
 }
 

@@ -1,4 +1,6 @@
 // Chooses, from current stock, which parts and kits to bring for an order.
+part finishing
+
 import ./load { Depot, Load, Pick }
 import ./names { Number }
 import ./offers
@@ -36,9 +38,11 @@ spec fn is_within(van: Load, wants: Tally) -> Bool {
 
 // The van is sound, and each part that's wanted is either supplied or reported short, but not both.
 pub spec fn PackingList.is_right(self, depot: Depot, wants: Tally) -> Bool {
-  is_sound(depot, @load) and every wanted: Number {
-    load.picked_for(@load.picks, wanted) + @short.get(wanted) == wants.get(wanted)
-  }
+  is_sound(depot, @load)
+    and has_no_needless_shortage(depot, @load, wants)
+    and every wanted: Number {
+      load.picked_for(@load.picks, wanted) + @short.get(wanted) == wants.get(wanted)
+    }
 }
 
 // `wants` counts the installed parts that are to be replaced.
@@ -58,7 +62,7 @@ pub fn plan(depot: Depot, wants: Tally) -> PackingList {
 
     for kit in van.kits.lines() { put_back(depot, edit van, kit.number) }
 
-    if cost(van) == before { break }
+    if cost(van) == before and not top_up(depot, edit van, wants) { break }
   }
 
   PackingList { short: wants.beyond(load.count_wanted(van.picks)), load: van }
@@ -149,6 +153,11 @@ fn adjusted(take picks: List<Pick>, wanted: Number, part: Number, change: Int) -
   claim every number: Number {
     load.picked_for(result, number)
       == load.picked_for(old picks, number) + if number == wanted { change } else { 0 }
+  }
+
+  claim every number: Number {
+    load.picked(result, number)
+      == load.picked(old picks, number) + if number == part { change } else { 0 }
   }
 
   claim every pick in result {

@@ -51,6 +51,14 @@ test "a part stays on the shelf if its adapters have run out" {
   expect pack(lines, "9 P", in_stock: "9 P, 7 A") == ("6 A, 3 P", "6 P")
 }
 
+test "stocking an adapter's replacement doesn't make its part short" {
+  lines = "part P x;needs 1 A;comes-in K;kit K x;contains 2 P;"
+    + "part A x;needs 1 X;needs 1 Y;replaced-by B;part B x;needs 1 Z;part X x;part Y x;part Z x"
+  adapters = "9 A, 9 X, 9 Y, {each(0, 9)} B"
+  expect pack(lines, "5 P", in_stock: "9 P, {adapters}") == ("5 A, 5 P, 5 X, 5 Y", "")
+  expect pack(lines, "5 P", in_stock: "9 K, {adapters}") == ("6 A, 3 K, 6 X, 6 Y", "")
+}
+
 const service = "part D1 x;replaced-by D2;part S1 x;replaced-by S2;part RING x;"
   + "part D2 x;comes-in K;part S2 x;comes-in K;"
   + "kit K x;contains 2 D2;contains 1 S2;contains 3 RING"

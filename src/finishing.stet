@@ -1,0 +1,129 @@
+// The search in packing.stet is greedy. These steps follow it, and mend what it plainly missed.
+part of packing
+
+// **Shortages.** A part isn't short if one more of any of its options could be added to the van.
+spec fn has_no_needless_shortage(depot: Depot, van: Load, wants: Tally) -> Bool {
+  every want in wants.lines() {
+    load.picked_for(van.picks, want.number) == want.count or has_run_out(depot, van, want.number)
+  }
+}
+
+spec fn has_run_out(depot: Depot, van: Load, wanted: Number) -> Bool {
+  every part in offers.options(depot.view, wanted) { cannot_be_added(depot, van, part) }
+}
+
+spec fn cannot_be_added(depot: Depot, van: Load, part: Number) -> Bool {
+  has_no_way(depot, van, part, none) and every kit: Number {
+    if offers.is_kit_for(depot.view, part, kit) { has_no_way(depot, van, part, kit) }
+  }
+}
+
+spec fn has_no_way(depot: Depot, van: Load, part: Number, kit: Number?) -> Bool {
+  opaque
+  every extra: load.Pieces { not van.could_add(depot, part, kit, extra) }
+}
+
+// Returns whether it added anything.
+fn top_up(depot: Depot, edit van: Load, wants: Tally) -> Bool {
+  proved require is_sound(depot, van) and is_within(van, wants)
+  claim is_sound(depot, van) and is_within(van, wants)
+  claim result or has_no_needless_shortage(depot, van, wants)
+  claim result or identical(van, old van)
+
+  var has_added = false
+  lines = wants.lines()
+  for done, want in lines {
+    invariant is_sound(depot, van) and is_within(van, wants)
+    invariant has_added or identical(van, old van)
+    invariant has_added or every it in lines[..done] {
+      load.picked_for(van.picks, it.number) == it.count or has_run_out(depot, van, it.number)
+    }
+
+    left = want.count - load.count_wanted(van.picks).get(want.number)
+    if left == 0 { continue }
+    van = with_any_option(depot, van, want.number, left) else continue
+    has_added = true
+  }
+
+  has_added
+}
+
+spec fn is_fuller(depot: Depot, fuller: Load, van: Load, wanted: Number, most: Int) -> Bool {
+  is_sound(depot, fuller) and every number: Number {
+    load.picked_for(fuller.picks, number)
+      <= load.picked_for(van.picks, number) + if number == wanted { most } else { 0 }
+  }
+}
+
+fn with_any_option(depot: Depot, van: Load, wanted: Number, most: Int) -> Load? {
+  proved require is_sound(depot, van) and most > 0
+  claim if result is some(fuller) {
+    is_fuller(depot, fuller, van, wanted, most)
+  } else {
+    has_run_out(depot, van, wanted)
+  }
+
+  for part in offers.options(depot.view, wanted) {
+    if from_any_source(depot, van, wanted, part, most) is some(fuller) { return fuller }
+  }
+
+  none
+}
+
+fn from_any_source(depot: Depot, van: Load, wanted: Number, part: Number, most: Int) -> Load? {
+  proved require is_sound(depot, van) and most > 0 and offers.options(depot.view, wanted).has(part)
+  claim if result is some(fuller) {
+    is_fuller(depot, fuller, van, wanted, most)
+  } else {
+    cannot_be_added(depot, van, part)
+  }
+
+  sources: List<Number?> = [none] + offers.kits(depot.view, part).map(kit => some(kit))
+  for done, kit in sources {
+    invariant every tried in sources[..done] { has_no_way(depot, van, part, tried) }
+
+    count = largest(
+      most,
+      n => from_source(depot, van, Pick { wanted, part, count: n }, kit) is not none,
+    ) else continue
+    prove count <= most
+    return from_source(depot, van, Pick { wanted, part, count }, kit)
+      else panic("that count has just worked")
+  }
+
+  none
+}
+
+// With no kit, the part comes from the van's spare pieces or loose from the shelf.
+fn from_source(depot: Depot, van: Load, pick: Pick, kit: Number?) -> Load? {
+  proved require is_sound(depot, van) and offers.options(depot.view, pick.wanted).has(pick.part)
+  proved require if kit is some(number) {
+    offers.is_for(depot.view, number) and offers.is_wholly_in_range(depot.view, number)
+  }
+
+  claim if result is some(fuller) { is_fuller(depot, fuller, van, pick.wanted, pick.count) }
+  claim if result is none and pick.count == 1 { has_no_way(depot, van, pick.part, kit) }
+
+  // Most parts that are short have simply run out, which is quick to see.
+  var kit_count = 1
+  if kit is some(number) {
+    kit_count = pick.count.ceil_div(depot.view.catalog.count_in_kit(number, pick.part))
+    if van.kits.get(number) + kit_count > depot.shelves.level(number) { return none }
+  } else if van.loose.get(pick.part) + pick.count
+      > van.spare(pick.part) + depot.shelves.level(pick.part) {
+    prove every extra: load.Pieces {
+      pick.count != 1 or not van.has_enough(depot, pick.part, none, extra, pick.part)
+    }
+
+    return none
+  }
+
+  picks = adjusted(copy van.picks, pick.wanted, pick.part, pick.count)
+  prove every extra: load.Pieces {
+    if pick.count == 1 and van.could_add(depot, pick.part, kit, extra) {
+      van.is_way_to(picks, depot, pick.part, kit, extra)
+    }
+  }
+
+  van.with_listed_adapters(depot, picks, kit, kit_count)
+}
