@@ -126,3 +126,160 @@ fn Load.add_kits(edit self, view: View, kit: Number, change: Int) {
   @kits.add(kit, change)
   @boxed = unpack(view, @kits.lines())
 }
+
+// ## Leaving things behind
+
+// **Kits.** Every kit has to be opened, and nothing comes loose while a kit has a spare piece that
+// may take its place.
+pub spec fn Load.has_no_waste(self, view: View) -> Bool {
+  (every kit in @kits.lines() { @opens_all(view, kit.number) })
+    and @uses_spares(view, @picks)
+    and @uses_spares(view, @adapters)
+}
+
+// Too few of some part are spare to fill one of these kits again.
+spec fn Load.opens_all(self, view: View, kit: Number) -> Bool {
+  any part: Number { @spare(part) < in_one_kit(view, kit, part) }
+}
+
+spec fn Load.uses_spares(self, view: View, picks: [Pick]) -> Bool {
+  every pick in picks {
+    pick.count == 0
+      or @loose.get(pick.part) == 0
+      or every other in offers.options(view, pick.wanted) { @spare(other) == 0 }
+  }
+}
+
+pub spec fn Load.is_valid(self, view: View) -> Bool {
+  @has_its_adapters(view)
+    and @counts_its_kits(view)
+    and are_offered(view, @picks)
+    and are_offered(view, @adapters)
+}
+
+// It supplies as much as `other`, with no more of anything.
+pub spec fn Load.does_the_job_of(self, other: Load) -> Bool {
+  every number: Number {
+    picked_for(@picks, number) == picked_for(other.picks, number)
+      and @kits.get(number) <= other.kits.get(number)
+      and @loose.get(number) <= other.loose.get(number)
+  }
+}
+
+// Leaves out one thing that isn't needed, or returns none.
+pub fn Load.lighter(self, view: View) -> Load? {
+  proved require @is_valid(view)
+  claim if result is some(load) {
+    load.is_valid(view) and load.does_the_job_of(self)
+  } else {
+    @has_no_waste(view)
+  }
+
+  var load = copy self
+  if @unopened_kits(view) is some(kits) {
+    load.add_kits(view, kits.number, -kits.count)
+  } else if @with_a_spare(view, @picks) is some(picks) {
+    load.picks = picks
+  } else {
+    load.adapters = try @with_a_spare(view, @adapters)
+  }
+
+  proof more_parts_need_more(view, load.parts(), @parts())
+  load.drop_surplus_adapters(view)
+  load
+}
+
+fn Load.unopened_kits(self, view: View) -> Line? {
+  claim if result is some(found) {
+    every part: Number {
+      0 <= found.count * in_one_kit(view, found.number, part) <= @spare(part)
+    }
+  } else {
+    every kit in @kits.lines() { @opens_all(view, kit.number) }
+  }
+
+  for kit in @kits.lines() {
+    count = @count_unopened(view, kit)
+    if count > 0 { return Line { ..kit, count } }
+  }
+
+  none
+}
+
+fn Load.count_unopened(self, view: View, kit: Line) -> Quantity {
+  claim every part: Number {
+    0 <= result * in_one_kit(view, kit.number, part) <= @spare(part)
+  }
+
+  claim result > 0 or kit.count == 0 or @opens_all(view, kit.number)
+
+  contents = unpack(view, [Line { ..kit, count: 1 }])
+  prove every part: Number { contents.get(part) == in_one_kit(view, kit.number, part) }
+  pieces = contents.lines()
+  var count = kit.count
+  for done, piece in pieces {
+    invariant every it in pieces[..done] { count * it.count <= @spare(it.number) }
+    invariant count > 0 or kit.count == 0 or @opens_all(view, kit.number)
+
+    count = min(count, @spare(piece.number) / piece.count)
+  }
+
+  count
+}
+
+// Changes one of these picks, so that a kit's spare pieces take the place of loose ones.
+fn Load.with_a_spare(self, view: View, picks: [Pick]) -> List<Pick>? {
+  proved require are_offered(view, picks)
+  claim if result is none { @uses_spares(view, picks) }
+  claim if result is some(changed) {
+    are_offered(view, changed) and every number: Number {
+      picked_for(changed, number) == picked_for(picks, number)
+        and picked(changed, number) <= picked(picks, number) + @spare(number)
+    }
+  }
+
+  for done, Pick { wanted, part, count } in picks {
+    invariant @uses_spares(view, picks[..done])
+
+    loose = min(count, @loose.get(part))
+    if loose == 0 { continue }
+    options = offers.options(view, wanted)
+    other = options.first_where(it => @spare(it) > 0) else continue
+    moved = min(loose, @spare(other))
+    return adjusted(adjusted(copy picks, wanted, part, -moved), wanted, other, moved)
+  }
+
+  none
+}
+
+// True while adapters are being dropped. The loose parts may not have been counted since.
+spec fn Load.lacks_no_adapter(self, view: View) -> Bool {
+  every number: Number {
+    picked_for(@adapters, number) >= needed_for(view, @parts(), number)
+      and @loose.get(number) >= picked(@picks + @adapters, number) - @boxed.get(number)
+  }
+}
+
+fn Load.drop_surplus_adapters(edit self, view: View) {
+  proved require @lacks_no_adapter(view) and @counts_its_boxes(view)
+  proved require are_offered(view, @picks) and are_offered(view, @adapters)
+  claim @is_valid(view) and @does_the_job_of(old self)
+
+  loop {
+    invariant @lacks_no_adapter(view) and are_offered(view, @adapters)
+    invariant identical(self, Load { ..old self, adapters: @adapters, used: @used, loose: @loose })
+    invariant @does_the_job_of(old self)
+
+    spec before = @parts()
+    needed = @recount(view)
+    proof more_parts_need_more(view, @parts(), before)
+    surplus = count_wanted(@adapters).beyond(needed)
+    prove every number: Number {
+      surplus.get(number) == 0 or any it in @adapters { it.wanted == number }
+    }
+
+    Pick { wanted, part, count } =
+      @adapters.first_where(it => surplus.get(it.wanted) > 0) else return
+    @adapters = adjusted(copy @adapters, wanted, part, -min(count, surplus.get(wanted)))
+  }
+}

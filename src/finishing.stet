@@ -118,7 +118,7 @@ fn from_source(depot: Depot, van: Load, pick: Pick, kit: Number?) -> Load? {
     return none
   }
 
-  picks = adjusted(copy van.picks, pick.wanted, pick.part, pick.count)
+  picks = load.adjusted(copy van.picks, pick.wanted, pick.part, pick.count)
   prove every extra: load.Pieces {
     if pick.count == 1 and van.could_add(depot, pick.part, kit, extra) {
       van.is_way_to(picks, depot, pick.part, kit, extra)
@@ -126,4 +126,18 @@ fn from_source(depot: Depot, van: Load, pick: Pick, kit: Number?) -> Load? {
   }
 
   van.with_listed_adapters(depot, picks, kit, kit_count)
+}
+
+// Returns whether it left anything behind.
+fn lighten(depot: Depot, edit van: Load) -> Bool {
+  proved require is_sound(depot, van)
+  claim is_sound(depot, van) and van.does_the_job_of(old van) and van.has_no_waste(depot.view)
+
+  var has_changed = false
+  loop {
+    invariant van.is_valid(depot.view) and van.does_the_job_of(old van)
+
+    van = van.lighter(depot.view) else return has_changed
+    has_changed = true
+  }
 }

@@ -227,6 +227,30 @@ fn Load.can_add_kit_for(self, depot: Depot, part: Number) -> Bool {
 
 // ## Arithmetic
 
+// Picks more of a part, or fewer if `change` is negative.
+pub fn adjusted(take picks: List<Pick>, wanted: Number, part: Number, change: Int) -> List<Pick> {
+  claim every number: Number {
+    picked_for(result, number)
+      == picked_for(old picks, number) + if number == wanted { change } else { 0 }
+  }
+
+  claim every number: Number {
+    picked(result, number) == picked(old picks, number) + if number == part { change } else { 0 }
+  }
+
+  claim every pick in result {
+    (pick.wanted == wanted and pick.part == part) or (old picks).has(pick)
+  }
+
+  match picks.find_where(pick => pick.wanted == wanted and pick.part == part) {
+    some(index) if picks[index].count + change == 0 => _ = picks.remove(index)
+    some(index) => picks[index].count += change
+    none => picks.push(Pick { wanted, part, count: change })
+  }
+
+  picks
+}
+
 fn count_parts(picks: [Pick]) -> Tally {
   claim every part: Number { result.get(part) == picked(picks, part) }
 

@@ -24,12 +24,7 @@ spec fn are_allowed(depot: Depot, kits: Tally) -> Bool {
 
 // What's true of the van at every step of the search.
 spec fn is_sound(depot: Depot, van: Load) -> Bool {
-  van.has_its_adapters(depot.view)
-    and van.counts_its_kits(depot.view)
-    and van.is_on(depot.shelves)
-    and load.are_offered(depot.view, van.picks)
-    and load.are_offered(depot.view, van.adapters)
-    and are_allowed(depot, van.kits)
+  van.is_valid(depot.view) and van.is_on(depot.shelves) and are_allowed(depot, van.kits)
 }
 
 spec fn is_within(van: Load, wants: Tally) -> Bool {
@@ -39,6 +34,7 @@ spec fn is_within(van: Load, wants: Tally) -> Bool {
 // The van is sound, and each part that's wanted is either supplied or reported short, but not both.
 pub spec fn PackingList.is_right(self, depot: Depot, wants: Tally) -> Bool {
   is_sound(depot, @load)
+    and @load.has_no_waste(depot.view)
     and has_no_needless_shortage(depot, @load, wants)
     and every wanted: Number {
       load.picked_for(@load.picks, wanted) + @short.get(wanted) == wants.get(wanted)
@@ -62,7 +58,8 @@ pub fn plan(depot: Depot, wants: Tally) -> PackingList {
 
     for kit in van.kits.lines() { put_back(depot, edit van, kit.number) }
 
-    if cost(van) == before and not top_up(depot, edit van, wants) { break }
+    if cost(van) != before or lighten(depot, edit van) { continue }
+    if not top_up(depot, edit van, wants) { break }
   }
 
   PackingList { short: wants.beyond(load.count_wanted(van.picks)), load: van }
@@ -96,7 +93,7 @@ fn with_more(depot: Depot, van: Load, wanted: Number, part: Number, count: Int) 
     }
   }
 
-  from_stock(depot, adjusted(copy van.picks, wanted, part, count), copy van.kits)
+  from_stock(depot, load.adjusted(copy van.picks, wanted, part, count), copy van.kits)
 }
 
 // The most of a part that could still be picked, if adapters were no problem.
@@ -122,7 +119,7 @@ fn use_spares(depot: Depot, edit van: Load, wanted: Number, part: Number) {
     count = min(pick.count, van.spare(other))
     if other == part or count == 0 { continue }
 
-    picks = adjusted(adjusted(copy van.picks, wanted, part, -count), wanted, other, count)
+    picks = load.adjusted(load.adjusted(copy van.picks, wanted, part, -count), wanted, other, count)
     var lighter = from_stock(depot, picks, copy van.kits) else continue
     for kit in offers.kits(depot.view, part) { put_back(depot, edit lighter, kit) }
 
@@ -146,31 +143,6 @@ fn with_fewer_kits(depot: Depot, van: Load, kit: Number, count: Int) -> Load? {
   kits.add(kit, -count)
   lighter = try Load.of(depot, van.picks, kits)
   if lighter.is_in_stock(depot.shelves) { lighter } else { none }
-}
-
-// Picks more of a part, or fewer if `change` is negative.
-fn adjusted(take picks: List<Pick>, wanted: Number, part: Number, change: Int) -> List<Pick> {
-  claim every number: Number {
-    load.picked_for(result, number)
-      == load.picked_for(old picks, number) + if number == wanted { change } else { 0 }
-  }
-
-  claim every number: Number {
-    load.picked(result, number)
-      == load.picked(old picks, number) + if number == part { change } else { 0 }
-  }
-
-  claim every pick in result {
-    (pick.wanted == wanted and pick.part == part) or (old picks).has(pick)
-  }
-
-  match picks.find_where(pick => pick.wanted == wanted and pick.part == part) {
-    some(index) if picks[index].count + change == 0 => _ = picks.remove(index)
-    some(index) => picks[index].count += change
-    none => picks.push(Pick { wanted, part, count: change })
-  }
-
-  picks
 }
 
 // A load for these picks that's all in stock, with more kits where the loose parts run out.

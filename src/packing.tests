@@ -100,6 +100,27 @@ test "a small kit isn't brought when a larger one on the list covers it" {
   expect pack(lines, "2 OLD, 2 B", in_stock: "9 OLD-KIT, 9 BIG") == ("2 BIG", "")
 }
 
+// In these, the search can't work out any van with P in it again, since it prefers B, whose own
+// adapter has run out. So it's the last steps that have to leave things behind.
+const awkward = "part P x;needs 1 A;part A x;needs 1 X;needs 1 Y;replaced-by B;"
+  + "part B x;needs 1 Z;part X x;part Y x;part Z x;"
+
+test "a kit that wouldn't be opened stays behind, with the adapters that only it needs" {
+  lines = awkward
+    + "part Q x;needs 1 P;comes-in SMALL;part R x;needs 1 P;comes-in BIG;part S x;needs 1 T;part T x;"
+    + "kit SMALL x;contains 1 Q;contains 1 S;kit BIG x;contains 1 Q;contains 1 R"
+  expect pack(lines, "2 Q, 2 R", in_stock: "9 SMALL, 9 BIG, 9 T, 9 P, 9 A, 9 B, 9 X, 9 Y")
+    == ("4 A, 2 BIG, 4 P, 4 X, 4 Y", "")
+}
+
+test "a kit's spare piece takes the place of a loose adapter" {
+  lines = awkward
+    + "part Q x;needs 1 P;needs 1 OLD;comes-in K;part OLD x;replaced-by NEW;part NEW x;"
+    + "kit K x;contains 1 Q;contains 1 NEW"
+  expect pack(lines, "2 Q", in_stock: "9 K, 9 OLD, 9 P, 9 A, 9 B, 9 X, 9 Y")
+    == ("2 A, 2 K, 2 P, 2 X, 2 Y", "")
+}
+
 // ## Random depots
 // A World keeps a catalog as plain numbers, and judges a list without the code that made it.
 
@@ -167,6 +188,12 @@ fn World.may_fit(self, wanted: Int, part: Int) -> Bool {
   reached.has(part) and @in_range[part]
 }
 
+// How many of `piece` it takes to fit one `part` with the very adapters that it lists.
+fn World.pieces_for(self, part: Int, piece: Int) -> Int {
+  // allow(may-not-terminate): no part in a catalog needs itself
+  Int(part == piece) + @needs.filter(it => it.0 == part).sum(it => it.2 * @pieces_for(it.1, piece))
+}
+
 fn index_of(number: Number) -> Int { number[1..].to_int() else panic("not a World's number") }
 
 fn World.judge(self, wants: Tally, list: PackingList) {
@@ -193,6 +220,16 @@ fn World.judge(self, wants: Tally, list: PackingList) {
     expect van.adapters.filter(it => it.wanted == "N{i}").sum(it => it.count)
       == @needs.filter(it => it.1 == i).sum(it => in_van[it.0] * it.2)
 
+    // Nothing is short while a part that would do is on the shelf with all its adapters.
+    for other in 0..part_count {
+      if short > 0 and @may_fit(i, other) {
+        expect List.filled_by(part_count, piece => piece).any(piece => {
+          @pieces_for(other, piece)
+            > if @in_range[piece] { @levels[piece] - taken[piece] } else { 0 }
+        })
+      }
+    }
+
     // Nothing is short while a part that would do by itself is left over.
     for other in 0..part_count {
       if short > 0 and @may_fit(i, other) and not @needs.any(it => it.0 == other) {
@@ -218,9 +255,17 @@ fn World.judge(self, wants: Tally, list: PackingList) {
   }
 }
 
-fn try_random_depot(seed: u32) {
+fn World.add_need(edit self, edit rng: random.Rng) {
+  part = rng.below(part_count)
+  adapter = rng.below(part_count)
+  if @say(part, "needs 1 N{adapter}") { @needs.push((part, adapter, 1)) }
+}
+
+fn try_random_depot(seed: u32, more_needs: Int = 0) {
   var rng = random.new(seed), shelves = Stock(), wants = Tally()
-  world = random_world(edit rng)
+  var world = random_world(edit rng)
+  for _ in 0..more_needs { world.add_need(edit rng) }
+
   for item, level in world.levels { shelves.set("N{item}", level) }
 
   for _ in 0..4 { wants.add("N{rng.below(part_count)}", 1 + rng.below(9)) }
@@ -231,6 +276,10 @@ fn try_random_depot(seed: u32) {
 }
 
 test "a list from a random depot keeps every rule" (seed: u32) { try_random_depot(seed) }
+
+test "so does one from a depot where most parts need adapters" (seed: u32) {
+  try_random_depot(seed, more_needs: 8)
+}
 
 test "an adapter doesn't take what another part depends on" {
   try_random_depot(each(10_785, 19_467, 412_882, 883_241))
