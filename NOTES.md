@@ -28,5 +28,5 @@
 - If an upgrade or a new catalog lists another part for a position, an earlier fitting there counts only if it's that part or one of its replacements.
 - UNFIT is for a mistaken record. It puts a part back as the catalog has it, so older parts are offered there again.
 - An upgrade has to be one that the catalog mentions. Fitting a part never records one.
-- The server won't start, and exits with 2, if the catalog is malformed or has dropped a model or a fitted part that a machine has.
+- The server won't start, and exits with 2, if the catalog is malformed or has dropped a model or a fitted part that a machine has, or has given its number to a kit.
 - The limits are 50,000 farms, 100 machines on a farm, 100,000 fitted units on a machine, 200,000 units visited by a request, 32 steps in a place, and 1,000 places or 500 different parts in an order. A PACK that takes over 30 seconds gets `ERR busy`.

@@ -166,13 +166,16 @@ fn is_within_any(path: Str, outer_paths: Set<Text>) -> Bool {
 
 // A number that this machine's record has, and that a new edition of the catalog has dropped.
 pub fn Machine.unknown_number(self, parts: Catalog) -> Number? {
-  if not parts.items.has(@model) { return @model }
+  if is_dropped(parts, @model) { return @model }
   for _, fitting in @fittings {
-    if not parts.items.has(fitting.number) { return fitting.number }
+    if is_dropped(parts, fitting.number) { return fitting.number }
   }
 
   none
 }
+
+// A kit can't be installed. It would be packed as a loose part, without its contents' adapters.
+fn is_dropped(parts: Catalog, number: Number) -> Bool { parts.kind(number) is none | some(:kit) }
 
 spec fn Machine.is_same_but_for_upgrades(self, before: Machine) -> Bool {
   @model == before.model

@@ -47,3 +47,17 @@ test "a catalog that drops a fitted part is noticed" {
   expect installed.unknown_number(parts) is none
   expect installed.unknown_number(catalog_file.parse("model M Plant")) == "V3"
 }
+
+test "so is one that has made a fitted part into a kit" {
+  parts = catalog_file.parse(plant)
+  var installed = Machine(parts, "M", 1)
+  installed.fit_at(parts, "valve", "V3")
+  expect installed.unknown_number(catalog_file.parse("model M Plant\nkit V3 Valve kit")) == "V3"
+  expect installed.unknown_number(catalog_file.parse("kit M Plant\npart V3 Valve")) == "M"
+  expect installed.unknown_number(catalog_file.parse("model M Plant\nassembly V3 Valve")) is none
+}
+
+test "a whole machine can't be fitted, even if a new catalog sells it as a part" {
+  var installed = Machine(catalog_file.parse(plant), "M", 1)
+  expect installed.fit_at(catalog_file.parse("part M Plant"), "/", "M") fails :does_not_fit
+}
