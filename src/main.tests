@@ -491,3 +491,159 @@ test "whatever fails, a list is taken whole or not at all" {
     expect levels == "OK 5, OK 8" or (levels == "OK 9, OK 9" and not answer.starts_with("OK"))
   })
 }
+
+test "a confirmed TAKE survives a power cut" {
+  with_rotary(1500, () => {
+    stock_up(9, ["VP-1"])
+    run_all("mere", ["ORDER", "ADD pump", "PACK", "TAKE"])
+    power_loss()
+    start([])
+    sign_in("tom")
+    expect send("tom", "STOCK VP-1").starts_with("OK 8 x")
+  })
+}
+
+test "a list is still good after a change elsewhere, but not once its machine has been replaced" {
+  with_rotary(1500, () => {
+    stock_up(9, ["VP-1"])
+    tom_joins()
+    run_all("mere", ["ORDER", "ADD pump", "PACK"])
+    run_all("tom", ["FIT bail:7/pulsator PU-200", "COUNT VP-1 2"])
+    run_all("mere", ["TAKE", "ORDER", "ADD pump", "PACK"])
+    run_all("tom", ["RETIRE shed", "INSTALL shed ROTARY-50 2500"])
+    expect refusal("mere", "TAKE") == "stale"
+    expect refusal("mere", "TAKE") == "pack_first"
+    expect send("mere", "STOCK VP-1").starts_with("OK 1 x")
+  })
+}
+
+// ## Against a plain model
+// This reads only the replies' text, so it also covers the parsing and printing around the proofs.
+
+// Each of a slot's `numbers` replaces those before it, one way.
+table Slot  | path: Str            | per_bail: Int | numbers: Str {
+  liner     | "cluster/cup/liner"  | 4             | "LN-10 LN-20 LN-30"
+  pulsator  | "pulsator"           | 1             | "PU-100 PU-200"
+  diaphragm | "pulsator/diaphragm" | 2             | "PD-10 PD-20"
+}
+
+// Bail 1's number is the start of bail 11's.
+table Bails | first: Int | last: Int {
+  one       | 1          | 1
+  eleven    | 11         | 11
+  most      | 1          | 11
+}
+
+type Generation = Int where 0 <= it <= 2
+type Action = fit(Bails, Slot, Generation) | unfit(Bails, Slot) | order(Bails, Slot) | power_cut
+type Actions = List<Action> where it.size <= 10
+
+// Which of its numbers each bail has in each slot, if not the first.
+data Shed { fitted: Map<(Int, Slot), Int> = Map() }
+
+fn Slot.number(self, generation: Int) -> Text { @numbers.words().get(generation) else "VP-1" }
+
+fn place_of(bails: Bails, slot: Slot) -> Text { "bail:{bails.first}-{bails.last}/{slot.path}" }
+
+// The generation in each of these bails that has the slot. The new pulsator has no diaphragms.
+fn Shed.generations(self, bails: Bails, slot: Slot) -> List<Int> {
+  var found = List<Int>()
+  for bail in bails.first..=bails.last {
+    if slot is :diaphragm and @fitted.get((bail, :pulsator)) == 1 { continue }
+    found.push(@fitted.get((bail, slot)) else 0)
+  }
+
+  found
+}
+
+fn Shed.set(edit self, bails: Bails, slot: Slot, generation: Int) {
+  for bail in bails.first..=bails.last {
+    @fitted[(bail, slot)] = generation
+    if slot is :pulsator { @fitted[(bail, :diaphragm)] = 0 }
+  }
+}
+
+// Adds up the rows such as "bring 4 x LN-30 …".
+fn count_in(answer: Str, label: Str, number: Str) -> Int {
+  answer.lines().sum(row => match row.words().list() {
+    [first, count, "x", named, ..] if first == label and named == number =>
+      count.to_int() else panic("a bad count")
+    else => 0
+  })
+}
+
+const stocked: List<Text> = ["LN-10", "LN-30", "PU-100", "PU-200", "AD-1", "AD-2", "CL-5", "PK-20"]
+
+fn stock_levels() -> List<Int> {
+  stocked.map(number => count_in(send("mere", "STOCK {number}"), "OK", number))
+}
+
+// How many of each stocked number an order should bring.
+fn Shed.to_bring(self, bails: Bails, slot: Slot) -> List<Int> {
+  found = @generations(bails, slot)
+  original = found.count(it => it == 0)
+  newer = found.size - original
+  match slot {
+    :liner => [4 * original, 4 * newer, 0, 0, 0, 0, 0, 0]
+    :pulsator => [0, 0, original, newer, newer, newer, 2 * newer, 0]
+    :diaphragm => [0, 0, 0, 0, 0, 0, 0, found.size]
+  }
+}
+
+fn Shed.check_order(self, bails: Bails, slot: Slot) {
+  before = stock_levels()
+  run_all("mere", ["ORDER"])
+  _ = send("mere", "ADD {place_of(bails, slot)}")
+  list = send("mere", "PACK")
+  run_all("mere", ["TAKE"])
+  after = stock_levels()
+  expect stocked.map(number => count_in(list, "bring", number)) == @to_bring(bails, slot)
+  expect List.filled_by(stocked.size, i => before[i] - after[i]) == @to_bring(bails, slot)
+}
+
+fn Shed.check_lookup(self, bails: Bails, slot: Slot) {
+  found = @generations(bails, slot)
+  answer = send("mere", "FIND {place_of(bails, slot)}")
+  for generation, number in slot.numbers.words().list() {
+    expect count_in(answer, "has", number) == slot.per_bail * found.count(it => it == generation)
+    if found.all(it => it > generation) { expect not answer.contains(number) }
+  }
+}
+
+test "the server agrees with a plain model of a shed" (actions: Actions) {
+  with_rotary(1500, () => {
+    for number in stocked { stock_up(999, [number]) }
+
+    var shed = Shed {}
+    for action in actions {
+      match action {
+        :fit(bails, slot, generation) => {
+          found = shed.generations(bails, slot)
+          number = slot.number(generation)
+          may_fit =
+            slot.numbers.contains(number) and found.max() is some(newest) and newest <= generation
+          expect send("mere", "FIT {place_of(bails, slot)} {number}").starts_with("OK") == may_fit
+          if may_fit { shed.set(bails, slot, generation) }
+        }
+        :unfit(bails, slot) => {
+          _ = send("mere", "UNFIT {place_of(bails, slot)}")
+          shed.set(bails, slot, 0)
+        }
+        :order(bails, slot) => shed.check_order(bails, slot)
+        :power_cut => {
+          power_loss()
+          start([])
+          scenarios.close("mere")
+          sign_in("mere")
+          run_all("mere", ["FARM rimu", "MACHINE shed"])
+        }
+      }
+
+      for slot in Slot.all { shed.check_lookup(:most, slot) }
+    }
+
+    for bails in Bails.all {
+      for slot in Slot.all { shed.check_lookup(bails, slot) }
+    }
+  })
+}
