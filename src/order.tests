@@ -59,3 +59,22 @@ test "a place with too many units is refused, and leaves the order as it was" {
   expect order.add(parts, Machine(parts, "M", 1), Place {}) fails :too_large
   expect order.places.is_empty()
 }
+
+test "an order may have exactly 200,000 units" {
+  lines = "assembly A x\nhas b 19 B\npart B x\nmodel M x\nhas a 10000 A\n"
+  parts = catalog_file.parse(lines)
+  order = Order { places: [Place {}] }
+  expect order.wants(parts, Machine(parts, "M", 1)).total() == 190_000
+
+  larger = catalog_file.parse(lines + "has b 1 B")
+  expect order.wants(larger, Machine(larger, "M", 1)) fails :too_large
+}
+
+test "an order may have exactly 1,000 places" {
+  parts = catalog_file.parse("model M x\nhas b 2000 B\npart B x")
+  places =
+    List.filled_by(1_001, i => Place {}.follow(place.parse("b:{i + 1}") else panic("a bad place")))
+  var order = Order { places: copy places[..999] }
+  order.add(parts, Machine(parts, "M", 1), places[999])
+  expect order.add(parts, Machine(parts, "M", 1), places[1_000]) fails :too_large
+}

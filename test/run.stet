@@ -9,7 +9,8 @@ const token = "a-long-token-for-mere"
 // A model with 396 bails of 500 different parts, which is just under the 200,000 units that a
 // request may visit. Each part has a replacement that comes in a kit and needs an adapter.
 fn large_catalog() -> Text {
-  var text = "model M Plant\nhas bail 396 BAIL\nhas pump 1 OLD-500\nassembly BAIL Bail\n"
+  var text =
+    "model M Plant\nhas bail 396 BAIL\nhas pump 1 OLD-500 without vsd\nassembly BAIL Bail\n"
   for i in 0..500 { text.add("has p{i} 1 OLD-{i}\n") }
 
   for i in 0..10_000 {
@@ -18,7 +19,7 @@ fn large_catalog() -> Text {
     text.add("part AD-{i} Adapter\nkit KIT-{i} Kit\ncontains 2 NEW-{i}\ncontains 1 AD-{i}\n")
   }
 
-  text
+  text + "model WIDE Plant\nhas bail 11 ROW\nassembly ROW Row\nhas cup 10000 OLD-0\n"
 }
 
 // Reads until `count` replies have ended, and returns the last line.
@@ -69,6 +70,20 @@ fn largest_order(client: net.Conn) {
   ask(client, "FIT bail/p499 NEW-499", "OK fitted 396 x")
 }
 
+fn most_fittings(client: net.Conn) {
+  for request in ["INSTALL wide WIDE 1", "MACHINE wide"] { ask(client, request) }
+
+  ask(client, "FIT bail:1-10/cup NEW-0", "OK fitted 100000 x")
+  ask(client, "FIT bail:11/cup:1 NEW-0", "ERR full")
+  for request in ["UPGRADE vsd", "DOWNGRADE vsd", "FIND /", "UNFIT bail:1/cup:1"] {
+    ask(client, request)
+  }
+
+  // The refused fitting wasn't recorded, and the others still are.
+  ask(client, "FIT bail:11/cup:1 OLD-0")
+  ask(client, "FIT bail:10/cup:10000 OLD-0", "ERR does_not_fit")
+}
+
 fn many_clients(port: net.Port) {
   var clients = List<net.Conn>()
   for _ in 0..100 { clients.push(connect(port)) }
@@ -96,7 +111,9 @@ fn main() {
     else panic("the server didn't start")
   if Exec.stream(server, :output)?.next() is none { panic("the server didn't start") }
 
-  largest_order(connect(port))
+  client = connect(port)
+  largest_order(client)
+  most_fittings(client)
   many_clients(port)
   if exec.stop(server, :term, 10s) is not :exited(0) { panic("the server didn't stop cleanly") }
 }
