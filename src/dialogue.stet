@@ -55,7 +55,9 @@ pub fn Dialogue.respond(edit self, parts: Catalog, request: Request) -> Text {
       and identical(some(quote), old @quote)
   }
 
-  claim if request is :take and succeeds { saved_state.Database.change returned _ }
+  claim if request is :take and succeeds {
+    State.take_out returned _ and saved_state.Database.change returned _
+  }
 
   // FIT records what she asked for, and is confirmed only once that has been saved.
   claim before State.fit(_, key, _, target, number) {
@@ -70,7 +72,9 @@ pub fn Dialogue.respond(edit self, parts: Catalog, request: Request) -> Text {
         }
   }
 
-  claim if request is :fit(_, _) and succeeds { saved_state.Database.change returned _ }
+  claim if request is :fit(_, _) and succeeds {
+    State.fit returned _ and saved_state.Database.change returned _
+  }
 
   // No other request changes the stock or a fitting.
   claim before Stock.set(_, _, _) { request is :take | :receive(_, _) | :count(_, _) }

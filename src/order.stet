@@ -21,6 +21,10 @@ pub type Order { places: List<Place> = [] }
 pub fn Order.new() -> Order { Order {} }
 
 pub fn Order.add(edit self, parts: Catalog, installed: Machine, target: Place) {
+  claim every it: Place {
+    @places.has(it) == ((old @places).has(it) or (succeeds and it == target))
+  }
+
   var walker = Walk(parts, installed)
   _ = walker.units_at(target)
 
@@ -32,6 +36,8 @@ pub fn Order.add(edit self, parts: Catalog, installed: Machine, target: Place) {
 }
 
 pub fn Order.remove(edit self, target: Place) {
+  claim every it: Place { @places.has(it) == ((old @places).has(it) and it != target) }
+
   if not @places.has(target) { fail Refusal.not_ordered }
   @places.retain(other => other != target)
 }
