@@ -219,7 +219,6 @@ fn Load.count_unopened(self, view: View, kit: Line) -> Quantity {
   var count = kit.count
   for done, piece in pieces {
     invariant every it in pieces[..done] { count * it.count <= @spare(it.number) }
-    invariant count > 0 or kit.count == 0 or @opens_all(view, kit.number)
 
     count = min(count, @spare(piece.number) / piece.count)
   }

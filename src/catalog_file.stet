@@ -145,9 +145,7 @@ fn check_no_way_back(parts: Catalog, older: Number) {
   claim succeeds == one_way.has_no_way_back(parts, older)
 
   links = parts.item(older).replacements
-  for done, link in links {
-    invariant every it in links[..done] { not (it.is_one_way and parts.leads_to(it.by, older)) }
-
+  for link in links {
     if link.is_one_way and parts.successors(link.by).has(older) {
       fail problem("{link.by} replaces {older} one way, but would lead back to it")
     }

@@ -34,7 +34,6 @@ fn top_up(depot: Depot, edit van: Load, wants: Tally) -> Bool {
   lines = wants.lines()
   for done, want in lines {
     invariant is_sound(depot, van) and is_within(van, wants)
-    invariant has_added or identical(van, old van)
     invariant has_added or every it in lines[..done] {
       load.picked_for(van.picks, it.number) == it.count or has_run_out(depot, van, it.number)
     }
@@ -111,19 +110,10 @@ fn from_source(depot: Depot, van: Load, pick: Pick, kit: Number?) -> Load? {
     if van.kits.get(number) + kit_count > depot.shelves.level(number) { return none }
   } else if van.loose.get(pick.part) + pick.count
       > van.spare(pick.part) + depot.shelves.level(pick.part) {
-    prove every extra: load.Pieces {
-      pick.count != 1 or not van.has_enough(depot, pick.part, none, extra, pick.part)
-    }
-
     return none
   }
 
   picks = load.adjusted(copy van.picks, pick.wanted, pick.part, pick.count)
-  prove every extra: load.Pieces {
-    if pick.count == 1 and van.could_add(depot, pick.part, kit, extra) {
-      van.is_way_to(picks, depot, pick.part, kit, extra)
-    }
-  }
 
   van.with_listed_adapters(depot, picks, kit, kit_count)
 }
@@ -135,8 +125,6 @@ fn lighten(depot: Depot, edit van: Load) -> Bool {
 
   var has_changed = false
   loop {
-    invariant van.is_valid(depot.view) and van.does_the_job_of(old van)
-
     van = van.lighter(depot.view) else return has_changed
     has_changed = true
   }

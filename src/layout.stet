@@ -202,7 +202,6 @@ pub proof fn quantities_multiply(
   claim totals.get(part)
     == layout.at(target.steps).sum(it => layout.quantity(it.number, part, depth))
 
-  prove layout.at_all([target]) == layout.at(target.steps)
   prove every found: Inventory {
     if layout.is_inventory(found, layout.at(target.steps)) {
       found.parts.count(it => it.number == part)
@@ -224,7 +223,5 @@ pub proof fn steps_multiply(layout: Layout, steps: [Step], step: Step, position:
       * if step.span is some(span) { span.last - span.first + 1 } else { position.count }
 
   spec width = if step.span is some(span) { span.last - span.first + 1 } else { position.count }
-  prove every outer in layout.at(steps) { layout.step_from(outer, step).size == width }
-  prove (steps + [step])[..steps.size] == steps
   sizes_multiply(layout.at(steps), outer => layout.step_from(outer, step), width)
 }

@@ -91,8 +91,7 @@ pub fn of(depot: Depot, entries: [Entry], depth: Size = 0) -> List<Row> {
   claim lacks_nothing(depot, result)
 
   var rows = List<Row>()
-  for done, entry in entries {
-    invariant at_depth(rows, depth) == entries[..done]
+  for entry in entries {
     invariant has_nothing_extra(depot, rows, depth) and lacks_nothing(depot, rows)
 
     head = Row { depth, entry }

@@ -28,7 +28,6 @@ pub fn Walk.units_at(edit self, target: Place) -> List<Unit> {
   var units: List<Unit> = [@installed.whole()]
   for done, step in target.steps {
     invariant spots(units) == @layout().at(target.steps[..done])
-    invariant @layout().has_place(target.steps[..done])
 
     proof layout.has_outer_place(@layout(), target.steps, done + 1)
     units = @take_step(units, step)
@@ -171,11 +170,7 @@ fn Walk.units_at_all(edit self, targets: [Place]) -> List<Unit> {
   }
 
   var found = List<Unit>()
-  for done, target in targets {
-    invariant spots(found) == @layout().at_all(targets[..done])
-
-    found.append(@units_at(target))
-  }
+  for target in targets { found.append(@units_at(target)) }
 
   found
 }

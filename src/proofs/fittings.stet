@@ -6,14 +6,11 @@ pub proof fn paths_differ(layout: Layout, steps: [Step], units: [Unit]) {
   claim machine.are_distinct(units)
 
   place_is_apart(layout, steps)
-  prove every i, unit in units { unit.path.bytes == layout.at(steps)[i].path }
 }
 
 pub proof fn others_are_kept(parts: Catalog, before: Machine, after: Machine, units: [Unit]) {
   require after.is_unchanged_outside(before, units)
   claim of(parts, before).agrees_outside(of(parts, after), spots(units))
-
-  prove every unit in units { spots(units).has(spot(unit)) }
 }
 
 // The two differ only in what's fitted strictly inside these units.
@@ -32,7 +29,6 @@ proof fn step_changes_numbers_alone(before: Layout, after: Layout, outers: [Spot
 
   if outers.last() is some(last) {
     step_changes_numbers_alone(before, after, outers[..outers.size - 1], step)
-    prove after.positions(last.number) == before.positions(last.number)
     prove after.step_from(last, step) == before.step_from(last, step).map(it => after.as_shown(it))
   }
 }

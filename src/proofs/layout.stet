@@ -24,7 +24,6 @@ pub proof fn holds_inner(layout: Layout, outer: Spot, middle: Spot, inner: Spot)
   decreases max(middle.path.size - outer.path.size, 0)
   claim layout.holds(outer, inner)
 
-  prove layout.holds(inner, inner)
   prove every next in layout.inside(outer) {
     if layout.holds(next, middle) { layout.holds(next, inner) }
   } by {
@@ -38,7 +37,6 @@ proof fn step_stays_inside(layout: Layout, outer: Spot, step: Step) {
 
   if layout.positions(outer.number).first_where(it => it.name == step.position) is some(position) {
     spec row = layout.row(outer, position, 1, position.count)
-    prove every inner in row { layout.inside(outer).has(inner) }
     prove every i, inner in layout.step_from(outer, step) {
       inner == row[i + (step.span?.first else 1) - 1]
     }
@@ -94,53 +92,24 @@ proof fn joined_are_apart<T: Exact>(items: [T], group: fn(T) -> List<Spot>) {
     spec earlier = items[..items.size - 1]
     joined_are_apart(earlier, group)
     prove are_groups_apart(group(last), earlier.flat_map(group))
-    prove items.flat_map(group) == earlier.flat_map(group) + group(last)
-  }
-}
-
-proof fn siblings_are_apart(layout: Layout, outer: Spot, a: Position, i: Int, b: Position, j: Int) {
-  require a.name != b.name or i != j
-  claim are_apart(layout.spot_in(outer, a, i), layout.spot_in(outer, b, j))
-
-  spec first = unit_path.inside(outer.path, a.name, i)
-  spec second = unit_path.inside(outer.path, b.name, j)
-  if first.is_prefix_of(second) {
-    unit_path.siblings_share_nothing(outer.path, a.name, i, b.name, j, second)
-  }
-
-  if second.is_prefix_of(first) {
-    unit_path.siblings_share_nothing(outer.path, a.name, i, b.name, j, first)
   }
 }
 
 proof fn row_is_apart(layout: Layout, outer: Spot, position: Position, first: Int, last: Int) {
   claim are_all_apart(layout.row(outer, position, first, last))
-
-  spec row = layout.row(outer, position, first, last)
-  prove every i in 0..row.size {
-    every j in 0..i { are_apart(row[i], row[j]) }
-  } by {
-    siblings_are_apart(layout, outer, position, first + i, position, first + j)
-  }
 }
 
 proof fn rows_are_apart(layout: Layout, outer: Spot, a: Position, b: Position) {
   require a.name != b.name
   claim are_groups_apart(layout.row(outer, a, 1, a.count), layout.row(outer, b, 1, b.count))
-
-  spec these = layout.row(outer, a, 1, a.count)
-  spec those = layout.row(outer, b, 1, b.count)
-  prove every i in 0..these.size {
-    every j in 0..those.size { are_apart(these[i], those[j]) }
-  } by {
-    siblings_are_apart(layout, outer, a, i + 1, b, j + 1)
-  }
 }
 
 proof fn inside_is_apart(layout: Layout, outer: Spot) {
   claim are_all_apart(layout.inside(outer))
 
   spec all = layout.positions(outer.number)
+
+  // This comes from the claim on catalog.Item.
   prove every i in 0..all.size {
     every j in 0..i { all[i].name != all[j].name }
   }
@@ -175,7 +144,6 @@ pub proof fn path_names_one_unit(layout: Layout, outer: Spot, a: Spot, b: Spot) 
     }
   } by {
     insides_are_apart(over_a, over_b, a, b)
-    prove over_a == over_b
     path_names_one_unit(layout, over_a, a, b)
   }
 }
@@ -208,8 +176,6 @@ pub proof fn walk_starts(layout: Layout, places: [Place]) {
   } by {
     has_all_at(layout, it.steps)
   }
-
-  prove every root in layout.at_all(places) { layout.is_under(layout.at_all(places), root) }
 }
 
 pub proof fn walk_goes_on(layout: Layout, roots: [Spot], done: [Spot], rest: [Spot], next: Spot) {
@@ -270,10 +236,5 @@ pub proof fn walk_ends(layout: Layout, roots: [Spot], done: [Spot]) {
 
   prove every part in done {
     if layout.is_whole(part.number) { layout.covers(part, part) and layout.any_covers(roots, part) }
-  }
-
-  prove every part: Spot {
-    layout.parts_among(done).parts.count_of(part)
-      == if layout.is_whole(part.number) { done.count_of(part) } else { 0 }
   }
 }

@@ -24,14 +24,6 @@ proof fn counts_add_up(layout: Layout, parts: [Spot], outers: [Spot], number: Nu
     } by {
       insides_are_apart(last, other, part, part)
     }
-
-    prove every part in parts {
-      Int(layout.any_covers(outers, part))
-        == Int(layout.any_covers(earlier, part)) + Int(layout.covers(last, part))
-    }
-
-    prove layout.count_under_any(parts, outers, number)
-      == layout.count_under_any(parts, earlier, number) + layout.count_under(parts, last, number)
   }
 }
 
@@ -54,26 +46,7 @@ proof fn place_is_apart(layout: Layout, steps: [Step]) {
       }
     }
 
-    prove every i in 0..outers.size {
-      every j in 0..i {
-        are_groups_apart(layout.step_from(outers[i], step), layout.step_from(outers[j], step))
-      }
-    } by {
-      steps_are_apart(layout, outers[i], outers[j], step)
-    }
-
     joined_are_apart(outers, outer => layout.step_from(outer, step))
-  }
-}
-
-proof fn steps_are_apart(layout: Layout, a: Spot, b: Spot, step: Step) {
-  require are_apart(a, b)
-  claim are_groups_apart(layout.step_from(a, step), layout.step_from(b, step))
-
-  prove every in_a in layout.step_from(a, step) {
-    every in_b in layout.step_from(b, step) { are_apart(in_a, in_b) }
-  } by {
-    insides_are_apart(a, b, in_a, in_b)
   }
 }
 
@@ -177,12 +150,6 @@ proof fn place_multiplies(
     unit_multiplies(layout, found.parts, unit, part, depth)
   }
 
-  prove every it in found.parts {
-    found.parts.count_of(it) > 0 and layout.any_covers(units, it)
-  }
-
-  prove found.parts.count(it => it.number == part)
-    == layout.count_under_any(found.parts, units, part)
   place_is_apart(layout, steps)
   counts_add_up(layout, found.parts, units, part)
 }

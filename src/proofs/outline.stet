@@ -1,40 +1,12 @@
 // Why FIND's rules survive putting its rows together.
 part of outline
 
-proof fn nesting_moves_along(first: [Row], second: [Row]) {
-  claim every outer in 0..first.size {
-    every inner in 0..first.size {
-      if is_under(first, outer, inner) { is_under(first + second, outer, inner) }
-    }
-  }
-
-  claim every outer in 0..second.size {
-    every inner in 0..second.size {
-      if is_under(second, outer, inner) {
-        is_under(first + second, first.size + outer, first.size + inner)
-      }
-    }
-  }
-}
-
 proof fn later_row_keeps_rules(depot: Depot, first: [Row], second: [Row], at: Int) {
   require first.size <= at < first.size + second.size
   claim if has_reason(depot, second, at - first.size) { has_reason(depot, first + second, at) }
   claim every entry: Entry {
     if has_under(second, at - first.size, entry) { has_under(first + second, at, entry) }
   }
-
-  nesting_moves_along(first, second)
-}
-
-proof fn earlier_row_keeps_rules(depot: Depot, first: [Row], second: [Row], at: Int) {
-  require 0 <= at < first.size
-  claim if has_reason(depot, first, at) { has_reason(depot, first + second, at) }
-  claim every entry: Entry {
-    if has_under(first, at, entry) { has_under(first + second, at, entry) }
-  }
-
-  nesting_moves_along(first, second)
 }
 
 spec fn keeps_rules_at(depot: Depot, rows: [Row], top: Int, at: Int) -> Bool {
@@ -49,16 +21,6 @@ proof fn joining_keeps_rules(depot: Depot, first: [Row], second: [Row], top: Int
   require has_nothing_extra(depot, first, top), lacks_nothing(depot, first)
   require has_nothing_extra(depot, second, top), lacks_nothing(depot, second)
   claim has_nothing_extra(depot, first + second, top) and lacks_nothing(depot, first + second)
-
-  prove every at in 0..first.size + second.size {
-    keeps_rules_at(depot, first + second, top, at)
-  } by {
-    if at < first.size {
-      earlier_row_keeps_rules(depot, first, second, at)
-    } else {
-      later_row_keeps_rules(depot, first, second, at)
-    }
-  }
 }
 
 proof fn heading_keeps_rules(depot: Depot, head: Row, below: [Row]) {
@@ -72,7 +34,6 @@ proof fn heading_keeps_rules(depot: Depot, head: Row, below: [Row]) {
   claim at_depth([head] + below, head.depth) == [head.entry]
 
   spec rows = [head] + below
-  prove every row in below { row.depth > head.depth }
   prove every at, row in below {
     if row.depth == head.depth + 1 {
       at_depth(below, head.depth + 1).has(row.entry)
