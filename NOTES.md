@@ -11,21 +11,21 @@
 ## Rules that must always hold
 1. I'm never offered a part outside its serial range.
 2. A one-way replacement is never used backward: once the new part is on, I'm not sent with the old one.
-3. A part never leaves without the adapters that it needs.
+3. A part never leaves without the adapters that it needs, and I carry no others for it.
 4. I get as many of a part as the assemblies that I chose hold, or I'm told how many are short.
-5. I don't bring again what a kit on my list already contains.
+5. I don't bring again what a kit on my list already contains, or a kit that I won't open.
 6. My list has only what's on the shelf, and two of us never take the same piece.
 7. Once a fitting is confirmed, later lookups show it, even after a power cut.
 
 ## Other rules
 - Anyone with a token may use every command, on every farm. All farms share one depot.
 - A first line that isn't a good LOGIN ends the connection. So does half an hour's silence, and an open order is lost with it.
-- PACK reserves nothing. TAKE takes exactly the list that was last shown, or nothing if the stock no longer covers it or the machine has changed. What was short isn't remembered.
+- PACK reserves nothing. TAKE takes exactly the list that was last shown, or nothing if the stock no longer covers it or the machine has changed: its serial number, its upgrades, or how many of each part are at the order's places. What was short isn't remembered.
 - Only TAKE, RECEIVE and COUNT change the stock. FIT doesn't, and it names the piece that went on and not its kit.
 - A part whose adapter has run out stays on the shelf, and so does a kit with such a part in it.
 - One order may mix old stock with its replacements, even within one cluster.
 - A part that has positions is ordered whole. If a piece inside it is ordered too, both come. Fitting a whole part forgets what had been fitted inside the old one.
-- If an upgrade or a new catalog lists another part for a position, an earlier fitting there counts only if it's that part or one of its replacements.
+- If an upgrade or a new catalog lists another part for a position, an earlier fitting there counts only if it's that part or one of its replacements. Each fitting inside the displaced part is judged by itself, so one stays if the new part has the same piece in the same position.
 - UNFIT is for a mistaken record. It puts a part back as the catalog has it, so older parts are offered there again.
 - An upgrade has to be one that the catalog mentions. Fitting a part never records one.
 - The server won't start, and exits with 2, if the catalog is malformed or has dropped a model or a fitted part that a machine has, or has given its number to a kit.

@@ -78,20 +78,49 @@ In a packing list, the `bring` rows are all that comes off the shelf. The `fit`,
 A condition is any of `serials 1000-1999` (either end may be open), `with UPGRADE` and `without UPGRADE`. Where a kit replaces a part, the old part is `replaced-by` the piece that takes its place, and that piece `comes-in` the kit. So two old parts can share one kit.
 
 ## What's proved
-For any catalog, machine and stock, the packing list that's planned has these properties:
-- Every part and adapter to be fitted, every kit, and everything in those kits is within its `only` serial ranges.
-- Each part and adapter to be fitted is the one that was called for, or is reached from it by following replacements forward.
-- Every part in the van, loose or in a kit, has all the adapters that it needs on this machine.
-- The loose parts are exactly those to be fitted, less what the kits hold under the same number.
+These hold for any catalog that's accepted, any machine and any stock. They say nothing of a request that panics or never ends, and they take the store library at its word.
+
+**Ranges and upgrades**
+- Every part, adapter and kit that FIND offers or PACK lists meets one of its `only` lines in full, if it has any. So does everything in such a kit.
+- A machine has a position just when it meets the condition of that `has` line, and the item that holds it is for this machine.
+
+**Quantities**
+- A place names exactly the units that the catalog and the fittings put there, and LIST's totals count what's in them.
+- FIND and PACK count each part at their places once, however many of the places share it.
+- For one place with nothing fitted inside it, that's the catalog's counts, multiplied down each branch and added up across them.
+
+**Replacements and fittings**
+- A part's options are just those that suit the machine among itself and all that its replacements lead forward to.
+- A catalog is refused if a detour leads back along a one-way replacement. While a unit's record has the newer part, the older one isn't among its options, whatever the upgrades. UNFIT, RETIRE, or a later FIT of that unit or of a part that it's in, ends that record.
+- FIT records only an option for what was there. A lookup of that place then finds the same units with the new part. Units outside that place, other machines and the stock stay as they were.
+- No change to the saved data alters a machine's model or serial number, changes both its upgrades and its fittings, or leaves it without a farm. Those three are also checked on every write.
+
+**FIND**
+- Under each installed part are all its options, except discontinued ones that have run out. Under each option are its kits and every adapter that it needs, and under each adapter are that adapter's options. Nothing else is offered.
+
+**The packing list**
+- Each part and adapter to be fitted is an option for the one that was called for.
+- The van has exactly the adapters that its parts need, whether those are loose or in a kit.
+- The loose parts are exactly those to be fitted, less what the kits hold. None comes while a kit has a spare piece that may take its place, and no kit would come back unopened.
 - The shelf has every kit and loose part.
 - What's supplied and what's short add up to what was wanted.
+- Nothing is short if one more could be added to the van from its spare pieces, the loose stock that's left and one more kit that the part comes in, with adapters of the very numbers that the catalog lists.
+- The `bring` rows are the plan's kits and loose parts, and the `short` rows are its shortages.
 
-It's also proved that following replacements misses none, that only a part that could be offered for a unit is recorded as fitted there, that taking pieces lowers the stock by exactly those pieces, and that no request is carried out before a token has been accepted.
+**TAKE and the dialogue**
+- TAKE lowers the stock by exactly the `bring` rows that PACK last showed, and a list is good for one try.
+- It refuses a list if the machine's serial number, its upgrades or the parts at the order's places have changed, or if the stock no longer covers it.
+- FIT and TAKE are confirmed only after the store has said that they're saved.
+- Only TAKE, RECEIVE and COUNT set a stock level. Only FIT records a fitting, only UNFIT undoes one, and only RETIRE deletes a machine.
+- No request is carried out before a token has been accepted.
+
+`stet prove --list-claims` shows the claims themselves. src/layout.stet is the plain description of a machine that many of them use.
 
 ## What's only tested
-- Reading the catalog, and refusing one in which a detour leads back along a one-way replacement.
-- Finding what's at a place, which includes filtering positions, applying fittings and multiplying quantities.
-- That a list supplies what it can, uses a kit's spare piece in place of an older number, and brings no needless kit. These are tried on random depots. The search is greedy, so where parts compete for stock it may report a shortage that a cleverer choice would avoid.
-- The text of the replies, technicians acting at once, and that confirmed writes survive crashes and power cuts.
+- That a catalog's lines and a request's words are read as they're meant, and that a good catalog is accepted.
+- That LIST, FIND, ADD and PACK are given the machine and the place that she chose, and that FIND and PACK answer whenever they're within the limits.
+- Printing the replies, apart from the `bring` and `short` rows. One test compares the whole server's text with a plain model of a shed, through random fittings, orders and power cuts.
+- That the search for a list ends, and that it uses old stock first. It's greedy, so it may report a shortage that could be avoided by moving stock from one part to another, by a different replacement for an adapter, or by bringing several more kits at once. It may not find the fewest kits.
+- Technicians acting at once, and that confirmed writes survive crashes and power cuts.
 
-test/run.stet packs the largest allowed order, which takes about ten seconds.
+test/run.stet packs the largest allowed order, which takes about ten seconds, and records the most fittings that a machine may have.
