@@ -109,7 +109,7 @@ These hold for any catalog that's accepted, any machine and any stock. They say 
 
 **TAKE and the dialogue**
 - TAKE lowers the stock by exactly the `bring` rows that PACK last showed, and a list is good for one try.
-- It refuses a list if the machine's serial number, its upgrades or the parts at the order's places have changed, or if the stock no longer covers it.
+- It refuses a list if the machine's serial number, its upgrades or the count of any part at the order's places has changed, or if the stock no longer covers it.
 - FIT and TAKE are confirmed only after the store has said that they're saved.
 - Only TAKE, RECEIVE and COUNT set a stock level. Only FIT records a fitting, only UNFIT undoes one, and only RETIRE deletes a machine.
 - No request is carried out before a token has been accepted.
