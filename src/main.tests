@@ -481,14 +481,46 @@ test "when two technicians take the last pump at once, only one gets it" {
   })
 }
 
-test "whatever fails, a list is taken whole or not at all" {
+// Runs a scenario in which Mere has a list of 4 liners and an O-ring, with 9 of each in stock.
+fn with_cluster_packed(scenario: fn()) {
   with_rotary(1500, () => {
     stock_up(9, ["LN-30", "OR-7"])
     run_all("mere", ["ORDER", "ADD bail:1/cluster", "PACK"])
+    scenario()
+  })
+}
+
+// A TAKE may still be on its way to the disk after its connection is lost, and so fall between two
+// STOCK requests. An order for more than there is shows both levels at one moment.
+fn tom_watches_the_shelf() -> List<(Int, Int)> {
+  _ = send("tom", "LOGIN a-long-token-for-tom\nFARM rimu\nMACHINE shed\nORDER\nADD bail/cluster")
+  var seen = List<(Int, Int)>()
+  for _ in 0..3 {
+    list = send("tom", "PACK")
+    seen.push((count_in(list, "bring", "LN-30"), count_in(list, "bring", "OR-7")))
+  }
+
+  seen.dedup()
+  seen
+}
+
+test "whatever fails, a list is taken whole or not at all" {
+  with_cluster_packed(() => {
     answer = simulate(() => send("mere", "TAKE"))
-    sign_in("tom")
-    levels = ["LN-30", "OR-7"].map(number => copy send("tom", "STOCK {number}")[..4]).join(", ")
-    expect levels == "OK 5, OK 8" or (levels == "OK 9, OK 9" and not answer.starts_with("OK"))
+    for levels in tom_watches_the_shelf() {
+      expect (levels == (5, 8) and not answer.starts_with("ERR not_saved"))
+        or (levels == (9, 9) and not answer.starts_with("OK"))
+    }
+  })
+}
+
+test "a TAKE that's cut off during a slow write is seen all at once" {
+  with_cluster_packed(() => {
+    _ = simulate(
+      replay: "random_fault(step, 1), random_fault(step, 2), random_fault(step, 3), order(3450212000), dice(862553)",
+      () => send("mere", "TAKE"),
+    )
+    expect tom_watches_the_shelf() == [(9, 9), (5, 8)]
   })
 }
 
