@@ -58,3 +58,10 @@ test "a place reads back as it was written" {
 }
 
 expect parse(each("//", "bail/", "bail:", "bail:0", "bail:3-2", "bail:1-", "..")) is none
+
+test "a place may have exactly 32 steps, counting those of the open assembly" {
+  step = Step { position: "a" }
+  open = Place { steps: List.filled(31, step) }
+  expect open.follow(Directions { steps: [step] }).steps.size == 32
+  expect open.follow(Directions { steps: [step, step] }) fails :too_large
+}

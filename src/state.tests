@@ -1,9 +1,11 @@
-// No request breaks a rule of the saved state, so these break each one on purpose.
 import ./catalog_file
 import ./place { Step }
 
 const plant = "model M x\nhas valve 1 V without vsd\nmodel OTHER x\npart V x"
 const shed: MachineKey = ("rimu", "shed")
+
+// ## Rules
+// No request breaks a rule of the saved state, so these break each one on purpose.
 
 // Starts from a farm whose one machine has a fitting.
 fn rule_broken_by(change: fn(edit State, Catalog) fails Refusal) -> Text? {
@@ -42,4 +44,27 @@ test "an upgrade can't lose a fitting" {
   })
 
   expect broken == "an upgrade changes no fitting"
+}
+
+// ## Limits
+
+test "there may be exactly 50,000 farms" {
+  var state = State {}
+  for i in 0..50_000 { state.add_farm("farm-{i}", "A farm") }
+
+  expect state.add_farm("rimu", "Rimu Downs") fails :full
+}
+
+test "each farm may have exactly 100 machines, and retiring one makes room" {
+  installed = Machine(catalog_file.parse(plant), "M", 1)
+  var state = State {}
+  for farm in ["rimu", "rimu-2"] {
+    state.add_farm(farm, "A farm")
+    for i in 0..100 { state.install((farm, "shed-{i}"), installed) }
+  }
+
+  expect state.install(shed, installed) fails :full
+  expect state.retire(shed) fails :no_machine
+  state.retire(("rimu", "shed-0"))
+  expect state.install(shed, installed) succeeds
 }
