@@ -81,7 +81,7 @@ A condition is any of `serials 1000-1999` (either end may be open), `with UPGRAD
 These hold for any catalog that's accepted, any machine and any stock. They say nothing of a request that panics or never ends, and they take the store library at its word.
 
 **Ranges and upgrades**
-- Every part, adapter and kit that FIND offers or PACK lists meets one of its `only` lines in full, if it has any. So does everything in such a kit.
+- Every part, adapter and kit that FIND offers or PACK brings meets one of its `only` lines in full, if it has any. So does everything in such a kit. The `has`, `each needs` and `short` rows aren't offers, and may name a part that doesn't.
 - A machine has a position just when it meets the condition of that `has` line, and the item that holds it is for this machine.
 
 **Quantities**
@@ -122,5 +122,6 @@ These hold for any catalog that's accepted, any machine and any stock. They say 
 - Printing the replies, apart from the `bring` and `short` rows. One test compares the whole server's text with a plain model of a shed, through random fittings, orders and power cuts.
 - That the search for a list ends, and that it uses old stock first. It's greedy, so it may report a shortage that could be avoided by moving stock from one part to another, by a different replacement for an adapter, or by bringing several more kits at once. It may not find the fewest kits.
 - Technicians acting at once, and that confirmed writes survive crashes and power cuts.
+- The limits on size in NOTES.md. The time limits, and the `ERR busy` replies, have no test.
 
 test/run.stet packs the largest allowed order, which takes about ten seconds, and records the most fittings that a machine may have.
