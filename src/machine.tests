@@ -40,6 +40,23 @@ test "an upgrade doesn't take a fitted part back to an older one" {
   expect lookup.list(parts, installed, at("/")).contains("valve: 1 x V3")
 }
 
+test "an upgrade displaces a fitting that can't take its own part's place on this machine" {
+  why_not = each(
+    "swaps-with FITTED without vsd;part FITTED x",
+    "replaced-by FITTED without vsd;part FITTED x",
+    "replaced-by FITTED serials 2000-;part FITTED x",
+    "replaced-by FITTED;part FITTED x;only without vsd",
+  )
+  lines = "model M x;has pump 1 VANE without vsd;has pump 1 VSD with vsd;"
+    + "part VANE x;replaced-by FITTED;part VSD x;{why_not}"
+  parts = catalog_file.parse(lines.replace(";", "\n"))
+  var installed = Machine(parts, "M", 1500)
+  installed.fit_at(parts, "pump", "FITTED")
+  installed.add_upgrade(parts, "vsd")
+  expect lookup.list(parts, installed, at("/")) == "  pump: 1 x VSD x\nOK /\n"
+  expect installed.fit_at(parts, "pump", "VSD") succeeds
+}
+
 test "a catalog that drops a fitted part is noticed" {
   parts = catalog_file.parse(plant)
   var installed = Machine(parts, "M", 1)
