@@ -57,6 +57,13 @@ pub fn Machine.unit_in(self, parts: Catalog, outer: Unit, position: Position, in
   claim result.listed == position.number
   claim result.number == @shows(parts, result.path.bytes, position.number)
 
+  // A fitting that was made in another part's place brings no offer that the listed part wouldn't.
+  claim @fittings.get(result.path)?.listed == position.number or every part: Number {
+    if offers.is_option(@view(parts), result.number, part) {
+      offers.is_option(@view(parts), position.number, part)
+    }
+  }
+
   path = "{outer.path}{position.name}:{index}/"
   listed = position.number
   if @fittings.get(path) is some(fitting) and fitting.still_stands(parts, listed) {

@@ -8,6 +8,26 @@ spec fn replaces(view: View, older: Number, newer: Number) -> Bool {
     and any link in item.replacements { link.by == newer and link.condition.holds(view.build) }
 }
 
+// No replacement on this machine leads out of this group.
+spec fn is_closed(view: View, group: SpecSet<Number>) -> Bool {
+  every older: Number {
+    every newer: Number {
+      if group.has(older) and replaces(view, older, newer) { group.has(newer) }
+    }
+  }
+}
+
+// This machine's replacements lead from `older` to `newer`, in any number of steps, including none.
+pub spec fn leads_to(view: View, older: Number, newer: Number) -> Bool {
+  every group: SpecSet<Number> {
+    if is_closed(view, group) and group.has(older) { group.has(newer) }
+  }
+}
+
+pub spec fn is_option(view: View, installed: Number, part: Number) -> Bool {
+  leads_to(view, installed, part) and is_for(view, part)
+}
+
 fn direct_replacements(view: View, older: Number) -> List<Number> {
   claim every newer: Number { result.has(newer) == replaces(view, older, newer) }
 
@@ -26,6 +46,7 @@ pub fn chain(view: View, start: Number) -> List<Number> {
   }
 
   claim every number in result { view.catalog.leads_to(start, number) }
+  claim every number: Number { result.has(number) == leads_to(view, start, number) }
 
   // No replacement is missed.
   claim every older in result {
@@ -36,11 +57,22 @@ pub fn chain(view: View, start: Number) -> List<Number> {
 
   var found: List<Number> = [start], next = 0
   while next < found.size {
+    invariant every number in found {
+      view.catalog.leads_to(start, number) and leads_to(view, start, number)
+    }
+
+    invariant every older in found[..next] {
+      every newer: Number {
+        if replaces(view, older, newer) { found.has(newer) }
+      }
+    }
+
     for newer in direct_replacements(view, found[next]) { found.push_unique(newer) }
 
     next += 1
   }
 
+  prove is_closed(view, SpecSet.of(found)) and SpecSet.of(found).has(start)
   found
 }
 
@@ -50,6 +82,8 @@ pub fn options(view: View, installed: Number) -> List<Number> {
   claim every number: Number {
     result.has(number) == (chain(view, installed).has(number) and can_offer(view, number))
   }
+
+  claim every number: Number { result.has(number) == is_option(view, installed, number) }
 
   chain(view, installed).filter(number => can_offer(view, number))
 }
