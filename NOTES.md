@@ -25,7 +25,7 @@
 - A part whose adapter has run out stays on the shelf, and so does a kit with such a part in it.
 - One order may mix old stock with its replacements, even within one cluster.
 - A part that has positions is ordered whole. If a piece inside it is ordered too, both come. Fitting a whole part forgets what had been fitted inside the old one.
-- If an upgrade or a new catalog lists another part for a position, an earlier fitting there counts only if it's that part or one of its replacements. Each fitting inside the displaced part is judged by itself, so one stays if the new part has the same piece in the same position.
+- If an upgrade or a new catalog lists another part for a position, an earlier fitting there counts only while it's one of that part's options on this machine. Each fitting inside the displaced part is judged by itself, so one stays if the new part has the same piece in the same position.
 - UNFIT is for a mistaken record. It puts a part back as the catalog has it, so older parts are offered there again.
 - An upgrade has to be one that the catalog mentions. Fitting a part never records one.
 - The server won't start, and exits with 2, if the catalog is malformed or has dropped a model or a fitted part that a machine has, or has given its number to a kit.

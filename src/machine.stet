@@ -45,7 +45,8 @@ pub fn Machine.whole(self) -> Unit { Unit { path: "/", number: @model, listed: @
 pub spec fn Machine.shows(self, parts: Catalog, path: [u8], listed: Number) -> Number {
   if path.size > Size.max_items() or not is_utf8(path) { return listed }  // No Text is like that.
   fitting = @fittings.get(path) else return listed
-  if fitting.listed == listed or parts.leads_to(listed, fitting.number) {
+  view = View { catalog: parts, build: @build }
+  if fitting.listed == listed or offers.is_option(view, listed, fitting.number) {
     fitting.number
   } else {
     listed
@@ -66,7 +67,7 @@ pub fn Machine.unit_in(self, parts: Catalog, outer: Unit, position: Position, in
 
   path = "{outer.path}{position.name}:{index}/"
   listed = position.number
-  if @fittings.get(path) is some(fitting) and fitting.still_stands(parts, listed) {
+  if @fittings.get(path) is some(fitting) and fitting.still_stands(@view(parts), listed) {
     return Unit { path, number: fitting.number, listed }
   }
 
@@ -74,9 +75,9 @@ pub fn Machine.unit_in(self, parts: Catalog, outer: Unit, position: Position, in
 }
 
 // An upgrade that puts another part in a position has displaced what was fitted there, unless that
-// would mean going back to an older part.
-fn Fitting.still_stands(self, parts: Catalog, listed_now: Number) -> Bool {
-  @listed == listed_now or parts.successors(listed_now).has(@number)
+// may take the new part's place on this machine.
+fn Fitting.still_stands(self, view: View, listed_now: Number) -> Bool {
+  @listed == listed_now or offers.options(view, listed_now).has(@number)
 }
 
 // Records that each of these units has been replaced by a new `number`.

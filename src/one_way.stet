@@ -20,7 +20,8 @@ pub spec fn is_kept_by(parts: Catalog) -> Bool {
 }
 
 // **Never backward.** While a unit's record has a one-way replacement of `older`, or any later
-// part, `older` isn't on offer for it, whatever the upgrades are and whatever is listed there.
+// part, `older` isn't on offer for it, whatever the upgrades are. If another part has since been
+// listed there, that holds as long as the fitted one may take the place of `older` on this machine.
 pub proof fn old_part_is_not_offered(
   view: View,
   installed: Machine,
@@ -32,6 +33,8 @@ pub proof fn old_part_is_not_offered(
   require is_kept_by(view.catalog), links_from(view.catalog, older).has(link), link.is_one_way
   require installed.fittings.get(path) is some(fitted)
     and view.catalog.leads_to(link.by, fitted.number)
+    and (fitted.listed == listed
+      or (view.build == installed.build and offers.is_option(view, older, fitted.number)))
   claim not offers.options(view, installed.shows(view.catalog, path, listed)).has(older)
 }
 
