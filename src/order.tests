@@ -53,6 +53,26 @@ test "a position whose part or assembly is outside its range is reported, and ne
   expect order.pack(parts, installed, shelves).summary() == "0 to bring, 3 short"
 }
 
+test "a discontinued kit is offered only while it's in stock" {
+  parts = catalog_file.parse("""
+    model M Plant
+      has seal 1 SEAL
+    part SEAL Seal
+      comes-in OLD
+      comes-in NEW
+    kit OLD Seal kit
+      discontinued
+      contains 1 SEAL
+    kit NEW Seal kit
+      contains 2 SEAL
+    """)
+  level = each(0, 1)
+  var shelves = Stock()
+  shelves.set("OLD", level)
+  found = lookup.find(parts, Machine(parts, "M", 1), shelves, Place {})
+  expect found.contains("comes in NEW") and found.contains("comes in OLD") == (level > 0)
+}
+
 test "a place with too many units is refused, and leaves the order as it was" {
   parts = catalog_file.parse("model M x\nhas a 10000 A\nassembly A x\nhas b 10000 B\npart B x")
   var order = Order()
