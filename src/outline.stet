@@ -109,6 +109,11 @@ pub fn of(depot: Depot, entries: [Entry], depth: Size = 0) -> List<Row> {
 fn details(depot: Depot, entry: Entry) -> List<Entry> {
   claim every inner: Entry { result.has(inner) == belongs_under(depot, entry, inner) }
 
+  // Nothing is offered that has been discontinued and run out, whether it's a part or a kit.
+  claim every inner in result {
+    if inner is :option(number) | :kit(number) { is_available(depot, number) }
+  }
+
   match entry {
     :installed(line) => choices(depot, line.number)
     :adapter(need) => choices(depot, need.adapter)
