@@ -97,7 +97,7 @@ These hold for any catalog that's accepted, any machine and any stock. They say 
 - No change to the saved data alters a machine's model or serial number, changes both its upgrades and its fittings, or leaves it without a farm. Those three are also checked on every write.
 
 **FIND**
-- Under each installed part are all its options, except discontinued ones that have run out. Under each option are its kits and every adapter that it needs, and under each adapter are that adapter's options. Nothing else is offered.
+- Under each installed part are all its options. Under each option are its kits and every adapter that it needs, and under each adapter are that adapter's options. A discontinued part or kit that has run out is left off, and nothing else is offered.
 
 **The packing list**
 - Each part and adapter to be fitted is an option for the one that was called for.

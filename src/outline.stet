@@ -19,11 +19,11 @@ spec fn is_on_offer(depot: Depot, wanted: Number, part: Number) -> Bool {
   offers.options(depot.view, wanted).has(part) and is_available(depot, part)
 }
 
-spec fn is_available(depot: Depot, part: Number) -> Bool {
-  depot.view.catalog.items.get(part)?.is_discontinued == false
-    or depot.shelves.level(part) > 0
+spec fn is_available(depot: Depot, number: Number) -> Bool {
+  depot.view.catalog.items.get(number)?.is_discontinued == false
+    or depot.shelves.level(number) > 0
     or any kit: Number {
-      offers.is_kit_for(depot.view, part, kit) and depot.shelves.level(kit) > 0
+      offers.is_kit_for(depot.view, number, kit) and depot.shelves.level(kit) > 0
     }
 }
 
@@ -40,7 +40,8 @@ spec fn belongs_under(depot: Depot, outer: Entry, inner: Entry) -> Bool {
   match (outer, inner) {
     (:installed(line), _) => is_choice(depot, line.number, inner)
     (:adapter(need), _) => is_choice(depot, need.adapter, inner)
-    (:option(part), :kit(kit)) => offers.is_kit_for(depot.view, part, kit)
+    (:option(part), :kit(kit)) =>
+      offers.is_kit_for(depot.view, part, kit) and is_available(depot, kit)
     (:option(part), :adapter(need)) => depot.view.has_need(part, need)
     else => false
   }
@@ -118,8 +119,8 @@ fn details(depot: Depot, entry: Entry) -> List<Entry> {
     :installed(line) => choices(depot, line.number)
     :adapter(need) => choices(depot, need.adapter)
     :option(part) => {
-      offers.kits(depot.view, part).map(kit => Entry.kit(kit))
-        + depot.view.needs(part).map(need => Entry.adapter(need))
+      kits = offers.kits(depot.view, part).filter(kit => can_be_had(depot, kit))
+      kits.map(kit => Entry.kit(kit)) + depot.view.needs(part).map(need => Entry.adapter(need))
     }
     :kit(_) | :no_option => []
   }
@@ -134,10 +135,10 @@ fn choices(depot: Depot, wanted: Number) -> List<Entry> {
   if found.is_empty() { [:no_option] } else { found.map(part => Entry.option(part)) }
 }
 
-fn can_be_had(depot: Depot, part: Number) -> Bool {
-  claim result == is_available(depot, part)
+fn can_be_had(depot: Depot, number: Number) -> Bool {
+  claim result == is_available(depot, number)
 
-  not depot.view.catalog.item(part).is_discontinued
-    or depot.shelves.level(part) > 0
-    or offers.kits(depot.view, part).any(kit => depot.shelves.level(kit) > 0)
+  not depot.view.catalog.item(number).is_discontinued
+    or depot.shelves.level(number) > 0
+    or offers.kits(depot.view, number).any(kit => depot.shelves.level(kit) > 0)
 }
