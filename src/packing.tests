@@ -59,6 +59,21 @@ test "stocking an adapter's replacement doesn't make its part short" {
   expect pack(lines, "5 P", in_stock: "9 K, {adapters}") == ("6 A, 3 K, 6 X, 6 Y", "")
 }
 
+test "a leftover adapter that can't be used doesn't hide its replacement" {
+  lines = "part P x;needs 1 OLD;part OLD x;discontinued;needs 1 CLIP;replaced-by NEW;"
+    + "part NEW x;needs 1 BOLT;part CLIP x;part BOLT x"
+  shelf = "9 P, 9 NEW, 9 BOLT, {each(1, 9)} OLD"
+  expect pack(lines, "5 P", in_stock: shelf) == ("5 BOLT, 5 NEW, 5 P", "")
+  expect pack(lines, "5 P", in_stock: "9 P, 9 NEW, 9 BOLT, 9 OLD, 2 CLIP")
+    == ("3 BOLT, 2 CLIP, 3 NEW, 2 OLD, 5 P", "")
+}
+
+test "an adapter's kit that can't be brought doesn't hide its other kit" {
+  lines = "part P x;needs 1 A;part A x;comes-in MIXED;comes-in PLAIN;part Q x;needs 1 Z;part Z x;"
+    + "kit MIXED x;contains 1 A;contains 1 Q;kit PLAIN x;contains 2 A"
+  expect pack(lines, "5 P", in_stock: "9 P, 9 PLAIN, {each(0, 1, 9)} MIXED") == ("5 P, 3 PLAIN", "")
+}
+
 const service = "part D1 x;replaced-by D2;part S1 x;replaced-by S2;part RING x;"
   + "part D2 x;comes-in K;part S2 x;comes-in K;"
   + "kit K x;contains 2 D2;contains 1 S2;contains 3 RING"
