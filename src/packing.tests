@@ -149,6 +149,7 @@ data World {
   links: List<(Int, Int)> = [],
   needs: List<(Int, Int, Int)> = [],     // part, adapter, count
   contents: List<(Int, Int, Int)> = [],  // kit, part, count
+  sources: List<(Int, Int)> = [],        // a part, and a kit that it comes in
 }
 
 // Adds a line under an item, unless the catalog would refuse it.
@@ -184,7 +185,7 @@ fn random_world(edit rng: random.Rng) -> World {
       }
       else => {
         if world.say(kit, "contains {count} N{a}") { world.contents.push((kit, a, count)) }
-        if applies { _ = world.say(a, "comes-in N{kit}") }
+        if applies and world.say(a, "comes-in N{kit}") { world.sources.push((a, kit)) }
       }
     }
   }
@@ -209,6 +210,34 @@ fn World.pieces_for(self, part: Int, piece: Int) -> Int {
   Int(part == piece) + @needs.filter(it => it.0 == part).sum(it => it.2 * @pieces_for(it.1, piece))
 }
 
+fn World.has_plenty(self, item: Int) -> Bool {
+  @in_range[item] and @levels[item] == stock.max_level
+}
+
+fn World.has_adapters_among(self, part: Int, parts: [Int]) -> Bool {
+  @needs.all(need => need.0 != part or parts.any(it => @may_fit(need.1, it)))
+}
+
+// The parts that can't run out: there's plenty of each, loose or in a kit, and of some option for
+// every adapter that has to come with it.
+fn World.endless_parts(self) -> List<Int> {
+  var found = List<Int>()
+  for _ in 0..part_count {
+    for part in 0..part_count {
+      is_loose = @has_plenty(part) and @has_adapters_among(part, found)
+      is_boxed = @sources.any(((piece, kit)) => {
+        piece == part and @has_plenty(kit) and @contents.all(it => {
+          it.0 != kit or (@in_range[it.1] and @has_adapters_among(it.1, found))
+        })
+      })
+
+      if is_loose or is_boxed { found.push_unique(part) }
+    }
+  }
+
+  found
+}
+
 fn index_of(number: Number) -> Int { number[1..].to_int() else panic("not a World's number") }
 
 fn World.judge(self, wants: Tally, list: PackingList) {
@@ -225,6 +254,11 @@ fn World.judge(self, wants: Tally, list: PackingList) {
 
   for i in 0..item_count {
     expect taken[i] <= if @in_range[i] { @levels[i] } else { 0 }
+  }
+
+  // Nothing is short while a part that would do can't run out, whatever else is on the shelf.
+  for part in @endless_parts() {
+    for line in list.short.lines() { expect not @may_fit(index_of(line.number), part) }
   }
 
   for i in 0..part_count {
@@ -277,23 +311,42 @@ fn World.add_need(edit self, edit rng: random.Rng) {
 }
 
 fn try_random_depot(seed: u32, more_needs: Int = 0) {
-  var rng = random.new(seed), shelves = Stock(), wants = Tally()
+  var rng = random.new(seed)
   var world = random_world(edit rng)
   for _ in 0..more_needs { world.add_need(edit rng) }
 
-  for item, level in world.levels { shelves.set("N{item}", level) }
+  world.try_an_order(edit rng)
+}
+
+fn World.try_an_order(self, edit rng: random.Rng) {
+  var shelves = Stock(), wants = Tally()
+  for item, level in @levels { shelves.set("N{item}", level) }
 
   for _ in 0..4 { wants.add("N{rng.below(part_count)}", 1 + rng.below(9)) }
 
-  parts = catalog_file.parse(world.text)
+  parts = catalog_file.parse(@text)
   depot = Depot { view: View { catalog: parts, build: Build { serial: 50 } }, shelves }
-  world.judge(wants, plan(depot, wants))
+  @judge(wants, plan(depot, wants))
 }
 
 test "a list from a random depot keeps every rule" (seed: u32) { try_random_depot(seed) }
 
 test "so does one from a depot where most parts need adapters" (seed: u32) {
   try_random_depot(seed, more_needs: 8)
+}
+
+test "so does one from a depot with plenty of some things, and leftovers of the rest" (seed: u32) {
+  var rng = random.new(seed)
+  var world = random_world(edit rng)
+  for _ in 0..8 { world.add_need(edit rng) }
+
+  for _ in 0..20 {
+    for edit level in world.levels {
+      level = if rng.below(2) == 0 { stock.max_level } else { rng.below(3) }
+    }
+
+    world.try_an_order(edit rng)
+  }
 }
 
 test "an adapter doesn't take what another part depends on" {
