@@ -106,6 +106,7 @@ These hold for any catalog that's accepted, any machine and any stock. They say 
 - The shelf has every kit and loose part.
 - What's supplied and what's short add up to what was wanted.
 - Nothing is short if one more could be added to the van from its spare pieces, the loose stock that's left and one more kit that the part comes in, with adapters of the very numbers that the catalog lists.
+- Where a part is supplied only by the last resort in src/substituting.stet, that its adapters are all there and all in stock is checked on every call.
 - The `bring` rows are the plan's kits and loose parts, and the `short` rows are its shortages.
 
 **TAKE and the dialogue**
@@ -121,7 +122,7 @@ These hold for any catalog that's accepted, any machine and any stock. They say 
 - That a catalog's lines and a request's words are read as they're meant, and that a good catalog is accepted.
 - That LIST, FIND, ADD and PACK are given the machine and the place that she chose, and that FIND and PACK answer whenever they're within the limits.
 - Printing the replies, apart from the `bring` and `short` rows. One test compares the whole server's text with a plain model of a shed, through random fittings, orders and power cuts.
-- That the search for a list ends, and that it uses old stock first. It's greedy, so it may report a shortage that could be avoided by moving stock from one part to another, by a different replacement for an adapter, or by bringing several more kits at once. It may not find the fewest kits.
+- That the search for a list ends, that it uses old stock first, and that it turns to an adapter's replacements and other kits where the first choice can't be completed. It's greedy, so it may report a shortage that could be avoided by moving scarce stock from one part or adapter to another. It may not find the fewest kits, or the smallest.
 - Technicians acting at once, and that confirmed writes survive crashes and power cuts.
 - The limits on size in NOTES.md. The time limits, and the `ERR busy` replies, have no test.
 

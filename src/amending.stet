@@ -109,6 +109,23 @@ fn as_listed(view: View, adapters: [Line]) -> List<Pick>? {
   adapters.map(line => Pick { wanted: line.number, part: line.number, count: line.count })
 }
 
+// A load with as many of these adapters as it needs, or none if they're too few.
+pub fn Load.from_adapters(view: View, picks: [Pick], adapters: [Pick], kits: Tally) -> Load? {
+  proved require are_offered(view, picks) and are_offered(view, adapters)
+  claim if result is some(load) {
+    load.is_valid(view) and every number: Number {
+      picked_for(load.picks, number) == picked_for(picks, number)
+        and load.kits.get(number) <= kits.get(number)
+    }
+  }
+
+  var load = Load { picks, adapters, kits, boxed: unpack(view, kits.lines()) }
+  needed = load.recount(view)
+  if not needed.beyond(count_wanted(adapters)).lines().is_empty() { return none }
+  load.drop_surplus_adapters(view)
+  load
+}
+
 // A negative `change` takes kits away. The loose parts have to be counted again afterward.
 fn Load.add_kits(edit self, view: View, kit: Number, change: Int) {
   proved require @counts_its_boxes(view)

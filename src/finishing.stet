@@ -66,7 +66,7 @@ fn with_any_option(depot: Depot, van: Load, wanted: Number, most: Int) -> Load? 
     if from_any_source(depot, van, wanted, part, most) is some(fuller) { return fuller }
   }
 
-  none
+  with_substitutes(depot, van, wanted, most)
 }
 
 fn from_any_source(depot: Depot, van: Load, wanted: Number, part: Number, most: Int) -> Load? {
@@ -77,9 +77,9 @@ fn from_any_source(depot: Depot, van: Load, wanted: Number, part: Number, most: 
     cannot_be_added(depot, van, part)
   }
 
-  sources: List<Number?> = [none] + offers.kits(depot.view, part).map(kit => some(kit))
-  for done, kit in sources {
-    invariant every tried in sources[..done] { has_no_way(depot, van, part, tried) }
+  kits = sources(depot, part)
+  for done, kit in kits {
+    invariant every tried in kits[..done] { has_no_way(depot, van, part, tried) }
 
     count = largest(
       most,
@@ -94,12 +94,18 @@ fn from_any_source(depot: Depot, van: Load, wanted: Number, part: Number, most: 
 }
 
 // With no kit, the part comes from the van's spare pieces or loose from the shelf.
+fn sources(depot: Depot, part: Number) -> List<Number?> {
+  [none] + offers.kits(depot.view, part).map(kit => some(kit))
+}
+
+spec fn is_allowed_source(depot: Depot, kit: Number?) -> Bool {
+  kit is not some(number)
+    or (offers.is_for(depot.view, number) and offers.is_wholly_in_range(depot.view, number))
+}
+
 fn from_source(depot: Depot, van: Load, pick: Pick, kit: Number?) -> Load? {
   proved require is_sound(depot, van) and offers.options(depot.view, pick.wanted).has(pick.part)
-  proved require if kit is some(number) {
-    offers.is_for(depot.view, number) and offers.is_wholly_in_range(depot.view, number)
-  }
-
+  proved require is_allowed_source(depot, kit)
   claim if result is some(fuller) { is_fuller(depot, fuller, van, pick.wanted, pick.count) }
   claim if result is none and pick.count == 1 { has_no_way(depot, van, pick.part, kit) }
 

@@ -251,6 +251,21 @@ pub fn adjusted(take picks: List<Pick>, wanted: Number, part: Number, change: In
   picks
 }
 
+// Adds more picks, each to an earlier one like it if there is one.
+pub fn merged(take picks: List<Pick>, more: [Pick]) -> List<Pick> {
+  claim every number: Number {
+    picked_for(result, number) == picked_for(old picks, number) + picked_for(more, number)
+  }
+
+  claim every pick in result {
+    any it in old picks + more { it.wanted == pick.wanted and it.part == pick.part }
+  }
+
+  for pick in more { picks = adjusted(picks, pick.wanted, pick.part, pick.count) }
+
+  picks
+}
+
 fn count_parts(picks: [Pick]) -> Tally {
   claim every part: Number { result.get(part) == picked(picks, part) }
 

@@ -1,10 +1,10 @@
 // Chooses, from current stock, which parts and kits to bring for an order.
-part finishing
+part finishing, substituting
 
 import ./load { Depot, Load, Pick }
 import ./names { Number }
 import ./offers
-import ./tally { Line, Tally }
+import ./tally { Line, Quantity, Tally }
 
 // A kit's other parts may need adapters that come in more kits. That could go on until the shelf is
 // bare, as when the only adapters are those that each kit needs for itself.
