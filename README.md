@@ -94,6 +94,7 @@ These hold for any catalog that's accepted, any machine and any stock. They say 
 - A catalog is refused if a detour leads back along a one-way replacement. While a unit's record has the newer part, the older one isn't among its options, whatever the upgrades. UNFIT, RETIRE, or a later FIT of that unit or of a part that it's in, ends that record.
 - Once an upgrade or a new catalog has listed another part for a position, an earlier fitting there brings no offer that the listed part wouldn't. So the older part can then come back, but only if the fitted one may not take its place on this machine.
 - FIT records only an option for what was there. A lookup of that place then finds the same units with the new part. Units outside that place, other machines and the stock stay as they were.
+- UNFIT puts the listed part back at each of a place's units, and units outside it stay as they were.
 - No change to the saved data alters a machine's model or serial number, changes both its upgrades and its fittings, or leaves it without a farm. Those three are also checked on every write.
 
 **FIND**
@@ -113,14 +114,14 @@ These hold for any catalog that's accepted, any machine and any stock. They say 
 - TAKE lowers the stock by exactly the `bring` rows that PACK last showed, and a list is good for one try.
 - It refuses a list if the machine's serial number, its upgrades or the count of any part at the order's places has changed, or if the stock no longer covers it.
 - FIT and TAKE are confirmed only after the store has said that they're saved.
-- Only TAKE, RECEIVE and COUNT set a stock level. Only FIT records a fitting, only UNFIT undoes one, and only RETIRE deletes a machine.
+- Only TAKE, RECEIVE and COUNT set a stock level. Only FIT records a fitting, only UNFIT or a later FIT removes one, and only RETIRE deletes a machine.
 - No request is carried out before a token has been accepted.
 
 `stet prove --list-claims` shows the claims themselves. src/layout.stet is the plain description of a machine that many of them use.
 
 ## What's only tested
 - That a catalog's lines and a request's words are read as they're meant, and that a good catalog is accepted.
-- That LIST, FIND, ADD and PACK are given the machine and the place that she chose, and that FIND and PACK answer whenever they're within the limits.
+- That LIST, FIND, ADD, PACK and UNFIT are given the machine and the place that she chose, and that FIND and PACK answer whenever they're within the limits.
 - Printing the replies, apart from the `bring` and `short` rows. One test compares the whole server's text with a plain model of a shed, through random fittings, orders and power cuts.
 - That the search for a list ends, that it uses old stock first, and that it turns to an adapter's replacements and other kits where the first choice can't be completed. It's greedy, so it may report a shortage that could be avoided by moving scarce stock from one part or adapter to another. It may not find the fewest kits, or the smallest.
 - Technicians acting at once, and that confirmed writes survive crashes and power cuts.

@@ -47,12 +47,19 @@ pub fn record(edit installed: Machine, parts: Catalog, target: Place, number: Nu
   units.size
 }
 
-pub fn forget(edit installed: Machine, parts: Catalog, target: Place) {
-  spec before = layout.of(parts, old installed)
-  claim if succeeds {
-    before.agrees_outside(layout.of(parts, installed), before.at(target.steps))
-  }
+// Each unit at this place shows its listed part again, and every unit outside shows what it did.
+pub spec fn is_forgotten(parts: Catalog, was: Machine, now: Machine, target: Place) -> Bool {
+  before = layout.of(parts, was)
+  after = layout.of(parts, now)
+  units = before.at(target.steps)
+  before.agrees_outside(after, units)
+    and every unit in units { after.as_shown(unit).number == unit.listed }
+}
 
+pub fn forget(edit installed: Machine, parts: Catalog, target: Place) {
+  claim if succeeds { is_forgotten(parts, old installed, installed, target) }
+
+  spec before = layout.of(parts, installed)
   var walker = Walk(parts, installed)
   units = walker.units_at(target)
   installed.unfit(parts, units)

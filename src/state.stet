@@ -88,7 +88,7 @@ pub fn State.install(edit self, key: MachineKey, installed: Machine) {
 }
 
 pub fn State.retire(edit self, key: MachineKey) {
-  claim @differs_only_at(old self, key)
+  claim @differs_only_at(old self, key) and @machines.row(key) is none
 
   if not @machines.has(key) { fail Refusal.no_machine }
   @machines.remove(key)
@@ -102,6 +102,9 @@ spec fn State.differs_only_at(self, before: State, key: MachineKey) -> Bool {
 
 pub fn State.upgrade(edit self, key: MachineKey, parts: Catalog, upgrade: Name) {
   claim @differs_only_at(old self, key)
+  claim if succeeds {
+    @machines.row(key) is some(now) and now.build.upgrades.has(upgrade)
+  }
 
   var installed = @machine(key)
   installed.add_upgrade(parts, upgrade)
@@ -110,6 +113,9 @@ pub fn State.upgrade(edit self, key: MachineKey, parts: Catalog, upgrade: Name) 
 
 pub fn State.downgrade(edit self, key: MachineKey, upgrade: Name) {
   claim @differs_only_at(old self, key)
+  claim if succeeds {
+    @machines.row(key) is some(now) and not now.build.upgrades.has(upgrade)
+  }
 
   var installed = @machine(key)
   installed.remove_upgrade(upgrade)
@@ -133,6 +139,11 @@ pub fn State.fit(edit self, key: MachineKey, parts: Catalog, target: Place, numb
 
 pub fn State.unfit(edit self, key: MachineKey, parts: Catalog, target: Place) {
   claim @differs_only_at(old self, key)
+  claim if succeeds {
+    (old @machines).row(key) is some(was)
+      and @machines.row(key) is some(now)
+      and fitting.is_forgotten(parts, was, now, target)
+  }
 
   var installed = @machine(key)
   fitting.forget(edit installed, parts, target)
