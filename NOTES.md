@@ -19,7 +19,7 @@
 
 ## Other rules
 - Anyone with a token may use every command, on every farm. All farms share one depot.
-- A first line that isn't a good LOGIN ends the connection. So does half an hour's silence, and an open order is lost with it.
+- A first line that isn't a good LOGIN ends the connection. So does half an hour's silence, or a line that's over 4,096 bytes or takes over two minutes to arrive. An open order is lost with it.
 - PACK reserves nothing. TAKE takes exactly the list that was last shown, or nothing if the stock no longer covers it or the machine has changed: its serial number, its upgrades, or how many of each part are at the order's places. What was short isn't remembered.
 - Only TAKE, RECEIVE and COUNT change the stock. FIT doesn't, and it names the piece that went on and not its kit.
 - A part whose adapter has run out stays on the shelf, and so does a kit with such a part in it.

@@ -125,6 +125,6 @@ These hold for any catalog that's accepted, any machine and any stock. They say 
 - Printing the replies, apart from the `bring` and `short` rows. One test compares the whole server's text with a plain model of a shed, through random fittings, orders and power cuts.
 - That the search for a list ends, that it uses old stock first, and that it turns to an adapter's replacements and other kits where the first choice can't be completed. It's greedy, so it may report a shortage that could be avoided by moving scarce stock from one part or adapter to another. It may not find the fewest kits, or the smallest.
 - Technicians acting at once, and that confirmed writes survive crashes and power cuts.
-- The limits on size in NOTES.md. The time limits, and the `ERR busy` replies, have no test.
+- The limits in NOTES.md. PACK's time limit, and the `ERR busy` replies, have no test.
 
 test/run.stet packs the largest allowed order, which takes about ten seconds, and records the most fittings that a machine may have.

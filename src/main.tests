@@ -84,6 +84,26 @@ test "a line that's too long is refused" {
   })
 }
 
+test "an open order outlasts 29 minutes' silence, but not 31" {
+  with_rotary(1500, () => {
+    run_all("mere", ["ORDER", "ADD pump"])
+    scenarios.wait(29m, jumps: 5)
+    expect send("mere", "ORDER") == "  /pump\nOK 1 place on the order"
+    scenarios.wait(31m, jumps: 5)
+    expect write_bytes("mere", "", 1s).is_closed()
+  })
+}
+
+test "a line has two minutes to arrive, and one that's cut off isn't run" {
+  with_server(() => {
+    _ = write_bytes("mere", "RECEIVE OR-7 1", 110s)
+    expect send("mere", "0") == "OK 10 x OR-7 O-ring"
+    expect write_bytes("mere", "RECEIVE OR-7 1", 130s).is_closed()
+    sign_in("tom")
+    expect send("tom", "STOCK OR-7") == "OK 10 x OR-7 O-ring"
+  })
+}
+
 // ## Farms and machines
 
 test "farms are saved, and found whatever the case and the macrons" {
