@@ -7,6 +7,12 @@
 - **How does a kit replace a part?** The catalog names the piece of the kit that takes the old part's place. Without that, two old parts that one kit replaces would bring two kits.
 - **Does an adapter come again once one has been fitted?** It does, since SPEC.md says "always".
 - **May a kit's extra pieces serve another assembly in the same order?** They do. If a part uses up other pieces of its kit, the catalog has to say that it `needs` them.
+- **Should PACK move scarce stock between parts?** It doesn't. If A may become X or Y, B may become X or Z, and the shelf has one X and one Y, then A may get the X and B be short. Nor does it prefer a small kit: it takes the first that the catalog lists. Searching every choice would slow large orders.
+- **Does a kit's spare piece need its adapters?** It does, since SPEC.md says "always". So a part can be short while FIND shows its kit in stock, and neither says why. The alternative is to bring adapters only for what will be fitted.
+- **If she orders a whole part and a piece inside it, should both come?** They do: `bail:7` with `bail:7/pulsator/diaphragm` brings a new pulsator, and a service kit for the old one. The alternative is to leave the piece out unless the whole part is short.
+- **Should UNFIT bring back the record from before the mistake?** It doesn't, and it also forgets what was fitted inside the part. Until she records those again, their older parts are offered. The alternative is to keep a history of fittings.
+- **What if an upgrade lists a part that the fitted one can't stand in for on this machine?** The listed part is shown and offered, even if the fitted one replaces it one way on other machines. The alternative is to refuse the upgrade until she has used UNFIT.
+- **Should a new catalog be refused if it renames a position that has fittings?** It isn't. Those fittings no longer show, so the older parts are offered there again.
 
 ## Rules that must always hold
 1. I'm never offered a part outside its serial range.
@@ -24,9 +30,10 @@
 - Only TAKE, RECEIVE and COUNT change the stock. FIT doesn't, and it names the piece that went on and not its kit.
 - A part whose adapter has run out stays on the shelf, and so does a kit with such a part in it.
 - One order may mix old stock with its replacements, even within one cluster.
-- A part that has positions is ordered whole. If a piece inside it is ordered too, both come. Fitting a whole part forgets what had been fitted inside the old one.
+- A part that has positions is ordered whole. Fitting a whole part forgets what had been fitted inside the old one.
 - If an upgrade or a new catalog lists another part for a position, an earlier fitting there counts only while it's one of that part's options on this machine. Each fitting inside the displaced part is judged by itself, so one stays if the new part has the same piece in the same position.
 - UNFIT is for a mistaken record. It puts a part back as the catalog has it, so older parts are offered there again.
+- A chosen machine is known by its name. If it's retired and another is installed under that name, an open dialogue goes on with the new one.
 - An upgrade has to be one that the catalog mentions. Fitting a part never records one.
 - The server won't start, and exits with 2, if the catalog is malformed or has dropped a model or a fitted part that a machine has, or has given its number to a kit.
 - The limits are 50,000 farms, 100 machines on a farm, 100,000 fitted units on a machine, 200,000 units visited by a request, 32 steps in a place, and 1,000 places or 500 different parts in an order. A PACK that takes over 30 seconds gets `ERR busy`.

@@ -5,7 +5,7 @@ A TCP server that tells a dairy technician which spares to bring for one farm's 
     stet build
     TOKENS=mere:a-long-token-for-mere tmp/main --listen 127.0.0.1:9000 --catalog example/catalog.txt
 
-TOKENS has a `name:token` pair for each technician, with commas between. Tokens travel as plain text, so use a private network or a tunnel. Farms, machines, fittings and stock are saved in data/, or in `--data DIR`. To load a new catalog, restart the server.
+TOKENS has a `name:token` pair for each technician, with commas between. Tokens travel as plain text, so use a private network or a tunnel. Guesses from there aren't slowed, so make each token from 16 random bytes. Farms, machines, fittings and stock are saved in data/, or in `--data DIR`. To load a new catalog, restart the server.
 
 ## The dialogue
 Connect with `nc 127.0.0.1 9000`, and type what follows each `>`. A reply is some indented rows, and then a line with `OK …` or `ERR reason …`.
