@@ -178,11 +178,7 @@ fn Load.choose_adapters(self, depot: Depot, missing: [Line]) -> List<Pick>? {
   // Only the adapters with the fewest options choose now. The others wait for a later call, when
   // it's known what these need in turn.
   fewest = missing.map(line => offers.options(depot.view, line.number).size).min()
-  for done, Line { number: wanted, count } in missing {
-    invariant every adapter: Number {
-      picked_for(chosen, adapter) <= tally.count_of(missing[..done], adapter)
-    }
-
+  for Line { number: wanted, count } in missing {
     spec before = chosen
     if count > stock.max_level { return none }
     options = offers.options(depot.view, wanted)
@@ -192,8 +188,6 @@ fn Load.choose_adapters(self, depot: Depot, missing: [Line]) -> List<Pick>? {
     simplest_first = options.sorted_by(part => depot.view.needs(part).size)
     var left = count
     for source in Source.all {
-      invariant left >= 0 and has_more(chosen, before, wanted, count - left)
-
       preferred = if source is :packed_kits { options } else { simplest_first }
       for part in preferred {
         invariant left >= 0 and has_more(chosen, before, wanted, count - left)

@@ -93,8 +93,6 @@ pub fn of(depot: Depot, entries: [Entry], depth: Size = 0) -> List<Row> {
 
   var rows = List<Row>()
   for entry in entries {
-    invariant has_nothing_extra(depot, rows, depth) and lacks_nothing(depot, rows)
-
     head = Row { depth, entry }
 
     // allow(may-not-terminate): no part in a catalog needs itself

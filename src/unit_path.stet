@@ -15,5 +15,4 @@ pub proof fn siblings_share_nothing(outer: [u8], a: Name, i: Int, b: Name, j: In
 
   // A name ends at the first colon and an index at the first slash, so a path reads only one way.
   prove not a.bytes.has(':') and not signed_decimal(i).has('/')
-  prove (outer + a.bytes + [':']).is_prefix_of(path)
 }

@@ -97,16 +97,12 @@ proof fn unit_multiplies(layout: Layout, parts: [Spot], outer: Spot, part: Numbe
 
   if layout.is_whole(outer.number) {
     prove layout.covers(outer, outer)
-    prove layout.count_under(parts, outer, part)
-      == if outer.number == part { parts.count_of(outer) } else { 0 }
   } else {
     spec inners = layout.inside(outer)
     prove every it in layout.positions(outer.number) {
       every inner in layout.row(outer, it, 1, it.count) {
         layout.is_as_built(inner) and layout.nests_within(inner.number, depth - 1)
       }
-    } by {
-      row_multiplies(layout, outer, it, part, depth - 1)
     }
 
     prove every inner in inners {
@@ -116,7 +112,6 @@ proof fn unit_multiplies(layout: Layout, parts: [Spot], outer: Spot, part: Numbe
     }
 
     prove every it in parts { layout.covers(outer, it) == layout.any_covers(inners, it) }
-    prove layout.count_under(parts, outer, part) == layout.count_under_any(parts, inners, part)
     inside_is_apart(layout, outer)
     counts_add_up(layout, parts, inners, part)
     rows_multiply(layout, outer, layout.positions(outer.number), part, depth - 1)

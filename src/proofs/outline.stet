@@ -34,14 +34,6 @@ proof fn heading_keeps_rules(depot: Depot, head: Row, below: [Row]) {
   claim at_depth([head] + below, head.depth) == [head.entry]
 
   spec rows = [head] + below
-  prove every at, row in below {
-    if row.depth == head.depth + 1 {
-      at_depth(below, head.depth + 1).has(row.entry)
-        and is_under(rows, 0, at + 1)
-        and has_under(rows, 0, row.entry)
-        and has_reason(depot, rows, at + 1)
-    }
-  }
 
   prove keeps_rules_at(depot, rows, head.depth, 0)
   prove every at in 1..rows.size { keeps_rules_at(depot, rows, head.depth, at) } by {
