@@ -91,8 +91,8 @@ These hold for any catalog that's accepted, any machine and any stock. They say 
 
 **Replacements and fittings**
 - A part's options are just those that suit the machine among itself and all that its replacements lead forward to.
-- A catalog is refused if a detour leads back along a one-way replacement. While a unit's record has the newer part, the older one isn't among its options, whatever the upgrades. UNFIT, RETIRE, or a later FIT of that unit or of a part that it's in, ends that record.
-- Once an upgrade or a new catalog has listed another part for a position, an earlier fitting there brings no offer that the listed part wouldn't. So the older part can then come back, but only if the fitted one may not take its place on this machine.
+- A catalog is refused if a detour leads back along a one-way replacement. While a unit's record has the newer part, and the same part is listed there, the older one isn't among its options, whatever the upgrades. UNFIT, RETIRE, or a later FIT of that unit or of a part that it's in, ends that record.
+- Once an upgrade or a new catalog has listed another part for a position, an earlier fitting there brings no offer that the listed part wouldn't. The older part can then come back, but only if the fitted one may not take its place on this machine.
 - FIT records only an option for what was there. A lookup of that place then finds the same units with the new part. Units outside that place, other machines and the stock stay as they were.
 - UNFIT puts the listed part back at each of a place's units, and units outside it stay as they were.
 - No change to the saved data alters a machine's model or serial number, changes both its upgrades and its fittings, or leaves it without a farm. Those three are also checked on every write.
