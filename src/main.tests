@@ -356,6 +356,74 @@ test "whatever fails, a fitting is recorded whole or not at all, and a confirmed
   })
 }
 
+// ## A new catalog
+
+// Restarts the server on the example catalog, with each of these texts changed to another.
+fn restart_with(changes: [(Str, Str)]) -> scenarios.Checkpoint {
+  var text = example.utf8_lossy()
+  for (from, to) in changes { text = text.replace(from, to) }
+
+  power_loss()
+  scenarios.write_file("catalog.txt", text.bytes)
+  since = checkpoint()
+  start([])
+  since
+}
+
+fn mere_returns() {
+  scenarios.close("mere")
+  sign_in("mere")
+  run_all("mere", ["FARM rimu", "MACHINE shed"])
+}
+
+fn resume_with(changes: [(Str, Str)]) {
+  expect restart_with(changes).exit_codes().is_empty()
+  mere_returns()
+}
+
+test "the server won't start on a catalog that has no place for a fitting, and keeps the fitting" {
+  (line, cup) = each(
+    ("has teatcup 4 CUP", 1),
+    ("has cup 2 CUP", 3),
+    ("has cup 4 CUP serials 2000-", 1),
+    ("", 1),
+  )
+  with_rotary(1500, () => {
+    run_all("mere", ["FIT bail/cluster/cup/liner LN-30"])
+    since = restart_with([("has cup 4 CUP", line)])
+    expect since.exit_codes() == [2]
+    expect since.was_logged("/bail:1/cluster:1/cup:{cup}/liner:1, where shed at rimu has a fitting")
+
+    resume_with([])
+    expect send("mere", "LIST bail/cluster/cup")
+      == "  liner: 200 x LN-30 Square liner\nOK /bail/cluster/cup"
+  })
+}
+
+test "a new catalog may add units to a position that has fittings" {
+  with_rotary(1500, () => {
+    run_all("mere", ["FIT bail/cluster/cup/liner LN-30"])
+    resume_with([("has cup 4 CUP", "has cup 5 CUP")])
+    converse(
+      "mere",
+      """
+        > LIST bail/cluster/cup
+          liner: 200 x LN-30 Square liner
+          liner: 50 x LN-10 Rubber liner (discontinued)
+        OK /bail/cluster/cup
+        """,
+    )
+  })
+}
+
+test "a place that only the upgrades hide isn't gone, until the catalog renames it" {
+  with_rotary(1500, () => {
+    run_all("mere", ["UPGRADE meters", "FIT bail/meter MM-1", "DOWNGRADE meters"])
+    resume_with([])
+    expect restart_with([("has meter ", "has flowmeter ")]).exit_codes() == [2]
+  })
+}
+
 // ## Stock
 
 test "stock is received and counted" {
@@ -685,9 +753,7 @@ test "the server agrees with a plain model of a shed" (actions: Actions) {
         :power_cut => {
           power_loss()
           start([])
-          scenarios.close("mere")
-          sign_in("mere")
-          run_all("mere", ["FARM rimu", "MACHINE shed"])
+          mere_returns()
         }
       }
 
