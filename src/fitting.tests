@@ -1,0 +1,168 @@
+// Draws small catalogs, and what technicians might do to a machine under each.
+import random
+import ./catalog_file
+import ./machine { Unit }
+import ./names { Name }
+import ./place { Step }
+
+// ## Catalogs
+
+const upgrades: List<Name> = ["u", "v", "w"]
+
+// A part may hold those of the next layer, and be replaced by later ones of its own.
+const layers: List<List<Text>> = [["M"], ["A1", "A2", "A3"], ["B1", "B2", "B3"], ["C1", "C2"]]
+
+fn pick<T: Copy>(edit rng: random.Rng, choices: [T]) -> T { copy choices[rng.below(choices.size)] }
+
+fn draw_upgrade(edit rng: random.Rng) -> Text {
+  "{pick(edit rng, ["with", "without"])} {pick(edit rng, upgrades)}"
+}
+
+// The machine's serial number is 1500.
+fn draw_condition(edit rng: random.Rng) -> Text {
+  match rng.below(8) {
+    0 => "serials 2000-"
+    1 => "serials 1000- {draw_upgrade(edit rng)}"
+    2..=4 => draw_upgrade(edit rng)
+    else => "serials 1000-"
+  }
+}
+
+fn draw_positions(edit rng: random.Rng, inner: [Text]) -> Text {
+  var text = ""
+  for name in ["p", "q"] {
+    upgrade = pick(edit rng, upgrades)
+    conditions: List<Text> = match rng.below(6) {
+      0 => []
+      1..=3 => ["with {upgrade}", "without {upgrade}"]
+      else => [draw_condition(edit rng)]
+    }
+
+    for condition in conditions {
+      text.add("has {name} {1 + rng.below(2)} {pick(edit rng, inner)} {condition}\n")
+    }
+  }
+
+  text
+}
+
+// Each item's lines are one text.
+fn draw_items(edit rng: random.Rng) -> List<Text> {
+  var items = List<Text>()
+  for depth, layer in layers {
+    for index, number in layer {
+      var text = if depth == 0 { "model M x\n" } else { "part {number} x\n" }
+      if layers.get(depth + 1) is some(inner) { text.add(draw_positions(edit rng, inner)) }
+      for newer in layer[index + 1..] {
+        if rng.below(4) > 0 { text.add("replaced-by {newer} {draw_condition(edit rng)}\n") }
+      }
+
+      while depth > 0 and rng.below(4) == 0 { text.add("only {draw_condition(edit rng)}\n") }
+
+      items.push(text)
+    }
+  }
+
+  items
+}
+
+// Describes one item anew.
+fn revise(edit rng: random.Rng, take items: List<Text>) -> List<Text> {
+  index = rng.below(items.size)
+  items[index] = draw_items(edit rng)[index]
+  items
+}
+
+fn catalog_of(items: [Text]) -> Catalog { catalog_file.parse(items.join("")) }
+
+// ## What lookups show
+
+fn all_places() -> List<Place> {
+  var places: List<Place> = [Place {}], next = 0
+  while places[next].steps.size < layers.size - 1 {
+    for position in ["p", "q"] {
+      places.push(Place { steps: places[next].steps + [Step { position }] })
+    }
+
+    next += 1
+  }
+
+  copy places[1..]
+}
+
+fn units_at(parts: Catalog, installed: Machine, target: Place) -> List<Unit> {
+  var walker = Walk(parts, installed)
+  walker.units_at(target) catch :no_place { [] }
+}
+
+fn all_units(parts: Catalog, installed: Machine) -> List<Unit> {
+  all_places().flat_map(target => units_at(parts, installed, target))
+}
+
+fn Machine.toggle(edit self, parts: Catalog, upgrade: Name) {
+  if @build.upgrades.has(upgrade) {
+    @remove_upgrade(upgrade)
+  } else if parts.upgrades.has(upgrade) {
+    @add_upgrade(parts, upgrade)
+  }
+}
+
+// The machine with every choice of upgrades.
+fn variants(parts: Catalog, installed: Machine) -> List<Machine> {
+  var found: List<Machine> = [installed]
+  for upgrade in upgrades {
+    for index in 0..found.size {
+      var other = copy found[index]
+      other.toggle(parts, upgrade)
+      found.push(other)
+    }
+  }
+
+  found
+}
+
+// The paths of all the units that a lookup could be made to show.
+fn showable_paths(parts: Catalog, installed: Machine) -> Set<Text> {
+  Set.of(variants(parts, installed).flat_map(it => all_units(parts, it)).map(unit => unit.path))
+}
+
+// ## Histories
+
+// Names one of the machine's units, or sometimes all that share its last position.
+fn draw_place(edit rng: random.Rng, unit: Unit) -> Place {
+  directions = place.parse(unit.path.trim_suffix("/")) else panic("a bad path")
+  var steps = copy directions.steps
+  if rng.below(3) == 0 { steps[steps.size - 1].span = none }
+  Place { steps }
+}
+
+fn Machine.act(edit self, edit rng: random.Rng, parts: Catalog) {
+  units = all_units(parts, self)
+  if units.is_empty() or rng.below(4) == 0 { return @toggle(parts, pick(edit rng, upgrades)) }
+  unit = pick(edit rng, units)
+  target = draw_place(edit rng, unit)
+  if rng.below(4) == 0 { return forget(edit self, parts, target) }
+  number = pick(edit rng, offers.chain(@view(parts), unit.number))
+  _ = record(edit self, parts, target, number) catch :does_not_fit { 0 }
+}
+
+fn Machine.is_accepted_by(self, parts: Catalog) -> Bool { @unknown_number(parts) is none }
+
+test "a catalog is accepted just if a lookup could still show each fitted unit" (seed: u64) {
+  var rng = random.new(seed)
+  var items = draw_items(edit rng)
+  var installed = Machine(catalog_of(items), "M", 1500)
+  for _ in 0..6 {
+    parts = catalog_of(items)
+    for _ in 0..8 {
+      installed.act(edit rng, parts)
+      expect installed.is_accepted_by(parts)
+    }
+
+    revised = revise(edit rng, copy items)
+    showable = showable_paths(catalog_of(revised), installed)
+    has_every_place = installed.fittings.all((path, _) => showable.has(path))
+    expect installed.is_accepted_by(catalog_of(revised)) == has_every_place
+    if has_every_place { items = revised }
+  }
+}
