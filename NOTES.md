@@ -12,7 +12,6 @@
 - **If she orders a whole part and a piece inside it, should both come?** They do: `bail:7` with `bail:7/pulsator/diaphragm` brings a new pulsator, and a service kit for the old one. The alternative is to leave the piece out unless the whole part is short.
 - **Should UNFIT bring back the record from before the mistake?** It doesn't, and it also forgets what was fitted inside the part. Until she records those again, their older parts are offered. The alternative is to keep a history of fittings.
 - **What if an upgrade lists a part that the fitted one can't stand in for on this machine?** The listed part is shown and offered, even if the fitted one replaces it one way on other machines. The alternative is to refuse the upgrade until she has used UNFIT.
-- **Should a new catalog be refused if it renames a position that has fittings?** It isn't. Those fittings no longer show, so the older parts are offered there again.
 
 ## Rules that must always hold
 1. I'm never offered a part outside its serial range.
@@ -22,6 +21,8 @@
 5. I don't bring again what a kit on my list already contains, or a kit that I won't open.
 6. My list has only what's on the shelf, and two of us never take the same piece.
 7. Once a fitting is confirmed, later lookups show it, even after a power cut.
+8. The server never starts on a catalog that has no place for a fitting on record.
+9. Whatever I fit, unfit or upgrade, the server starts again on the catalog that it was using.
 
 ## Other rules
 - Anyone with a token may use every command, on every farm. All farms share one depot.
@@ -36,4 +37,5 @@
 - A chosen machine is known by its name. If it's retired and another is installed under that name, an open dialogue goes on with the new one.
 - An upgrade has to be one that the catalog mentions. Fitting a part never records one.
 - The server won't start, and exits with 2, if the catalog is malformed or has dropped a model or a fitted part that a machine has, or has given its number to a kit.
+- Nor will it start if the catalog no longer gives a machine a unit that has a fitting. It names one such place, its machine and its farm, and changes no saved data. A place isn't gone while some choice of upgrades would show it, with the machine's serial number and fittings as they are.
 - The limits are 50,000 farms, 100 machines on a farm, 100,000 fitted units on a machine, 200,000 units visited by a request, 32 steps in a place, and 1,000 places or 500 different parts in an order. A PACK that takes over 30 seconds gets `ERR busy`.

@@ -41,6 +41,25 @@ pub fn Condition.overlaps(self, other: Condition) -> Bool {
   @holds(build) and other.holds(build)
 }
 
+// Holds for the machines that meet both.
+pub fn Condition.joined(self, other: Condition) -> Condition {
+  Condition {
+    first_serial: max(@first_serial, other.first_serial),
+    last_serial: min(@last_serial, other.last_serial),
+    required: @required + other.required,
+    excluded: @excluded + other.excluded,
+  }
+}
+
+// If any machine with this serial number meets the condition, this one does.
+pub fn Condition.least_build(self, serial: Serial) -> Build {
+  Build { serial, upgrades: @required }
+}
+
+pub fn Condition.mentions(self, upgrade: Name) -> Bool {
+  @required.has(upgrade) or @excluded.has(upgrade)
+}
+
 test "a range includes both of its ends" {
   serial = each(8..=21)
   condition = Condition { first_serial: 10, last_serial: 19 }

@@ -146,7 +146,9 @@ fn Machine.act(edit self, edit rng: random.Rng, parts: Catalog) {
   _ = record(edit self, parts, target, number) catch :does_not_fit { 0 }
 }
 
-fn Machine.is_accepted_by(self, parts: Catalog) -> Bool { @unknown_number(parts) is none }
+fn Machine.is_accepted_by(self, parts: Catalog) -> Bool {
+  @unknown_number(parts) is none and @lost_path(parts) is none
+}
 
 test "a catalog is accepted just if a lookup could still show each fitted unit" (seed: u64) {
   var rng = random.new(seed)

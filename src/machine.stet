@@ -4,6 +4,7 @@ import ./catalog { Catalog, Position, View }
 import ./condition { Build }
 import ./names { Name, Number, Serial }
 import ./offers
+import ./reach
 import ./refusal { Refusal }
 import ./unit_path
 
@@ -76,7 +77,7 @@ pub fn Machine.unit_in(self, parts: Catalog, outer: Unit, position: Position, in
 
 // An upgrade that puts another part in a position has displaced what was fitted there, unless that
 // may take the new part's place on this machine.
-fn Fitting.still_stands(self, view: View, listed_now: Number) -> Bool {
+pub fn Fitting.still_stands(self, view: View, listed_now: Number) -> Bool {
   @listed == listed_now or offers.options(view, listed_now).has(@number)
 }
 
@@ -177,6 +178,15 @@ pub fn Machine.unknown_number(self, parts: Catalog) -> Number? {
   if is_dropped(parts, @model) { return @model }
   for _, fitting in @fittings {
     if is_dropped(parts, fitting.number) { return fitting.number }
+  }
+
+  none
+}
+
+// A fitted unit that a new edition has no place for. It has to have all of this machine's numbers.
+pub fn Machine.lost_path(self, parts: Catalog) -> Text? {
+  for path, _ in @fittings {
+    if not reach.has_place(parts, self, path) { return path }
   }
 
   none

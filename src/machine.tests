@@ -74,6 +74,38 @@ test "so is one that has made a fitted part into a kit" {
   expect installed.unknown_number(catalog_file.parse("model M Plant\nassembly V3 Valve")) is none
 }
 
+// The catalog's lines are separated by semicolons.
+fn catalog_of(lines: Str) -> Catalog { catalog_file.parse(lines.replace(";", "\n")) }
+
+test "a place inside a fitted part has to be in that part, and not in the listed one" {
+  top = "model M x;has pump 1 OLD;part V x;"
+  parts = catalog_of(top + "part OLD x;replaced-by NEW;part NEW x;has valve 1 V")
+  var installed = Machine(parts, "M", 1)
+  installed.fit_at(parts, "pump", "NEW")
+  installed.fit_at(parts, "pump/valve", "V")
+  expect installed.lost_path(parts) is none
+  moved = catalog_of(top + "part OLD x;has valve 1 V;replaced-by NEW;part NEW x")
+  expect installed.lost_path(moved) == "/pump:1/valve:1/"
+}
+
+test "a place is gone if no one choice of upgrades leads to it" {
+  parts = catalog_of("model M x;has pump 1 P;part P x;has valve 1 V;part V x")
+  var installed = Machine(parts, "M", 1)
+  installed.fit_at(parts, "pump/valve", "V")
+  (inner, is_gone) = each(("with a", false), ("without b", false), ("without a", true))
+  revised = catalog_of("model M x;has pump 1 P with a;part P x;has valve 1 V {inner};part V x")
+  expect (installed.lost_path(revised) is not none) == is_gone
+}
+
+test "a hidden place is found without trying every choice of many upgrades" {
+  condition = List.filled_by(60, i => "with a{i} without b{i}").join(" ")
+  var installed = Machine(catalog_of("model M x;has valve 1 V;part V x"), "M", 1)
+  installed.fit_at(catalog_of("model M x;has valve 1 V;part V x"), "valve", "V")
+  expect installed.lost_path(catalog_of("model M x;has valve 1 V {condition};part V x")) is none
+  expect installed.lost_path(catalog_of("model M x;has tap 1 V {condition};part V x"))
+    == "/valve:1/"
+}
+
 test "a whole machine can't be fitted, even if a new catalog sells it as a part" {
   var installed = Machine(catalog_file.parse(plant), "M", 1)
   expect installed.fit_at(catalog_file.parse("part M Plant"), "/", "M") fails :does_not_fit

@@ -37,12 +37,18 @@ fn read_catalog(file: cli.File) -> Catalog {
   catalog_file.parse(text) catch e { fail config.exit_error(2, "{file}:{e.line}: {e.problem}") }
 }
 
-// Lookups rely on the catalog having every number that a machine's record has.
+// Lookups rely on the catalog having every number that a machine's record has. A fitting whose
+// place had gone would no longer show, and the part that it replaced would be offered again.
 fn check_machines(parts: Catalog) {
   for row in database.state().machines.all() {
+    (farm, name) = row.key()
     if row.value().unknown_number(parts) is some(number) {
-      (farm, name) = row.key()
       fail config.exit_error(2, "the catalog lacks {number}, which {name} at {farm} has")
+    }
+
+    if row.value().lost_path(parts) is some(path) {
+      lost = path.trim_suffix("/")
+      fail config.exit_error(2, "the catalog lacks {lost}, where {name} at {farm} has a fitting")
     }
   }
 }

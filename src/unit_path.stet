@@ -8,6 +8,17 @@ pub spec fn inside(outer: [u8], name: Name, index: Int) -> [u8] {
   outer + name.bytes + [':'] + signed_decimal(index) + ['/']
 }
 
+// A unit that's directly inside another.
+pub data Inner { name: Str, index: Int, path: Text }
+
+// The unit in `outer` that `goal` is, or is inside.
+pub fn next_toward(outer: Str, goal: Str) -> Inner? {
+  (name, rest) = (try goal.strip_prefix(outer)).cut(':')
+  index = try (try rest).cut('/').0.to_int()
+  path = "{outer}{name}:{index}/"
+  if goal.starts_with(path) { Inner { name, index, path } } else { none }
+}
+
 // Nothing is inside two units that are side by side, such as bail:1 and bail:11.
 pub proof fn siblings_share_nothing(outer: [u8], a: Name, i: Int, b: Name, j: Int, path: [u8]) {
   require inside(outer, a, i).is_prefix_of(path), inside(outer, b, j).is_prefix_of(path)
