@@ -329,6 +329,75 @@ test "a mistaken fitting can be forgotten" {
   })
 }
 
+test "undoing a slip brings back the true records under it" {
+  with_rotary(1500, () => {
+    run_all("mere", ["FIT bail:1-10/pulsator PU-200", "FIT bail:11-50/pulsator/diaphragm PD-20"])
+    run_all("mere", ["FIT bail/pulsator PU-200"])
+    if each(false, true) { resume_with([]) }
+    converse(
+      "mere",
+      """
+        > UNFIT bail/pulsator
+        OK unfitted 50 at /bail/pulsator
+        > LIST bail
+          cluster: 50 x CLUSTER Cluster
+          pulsator: 10 x PU-200 Electronic pulsator
+          pulsator: 40 x PU-100 Mechanical pulsator (discontinued)
+        OK /bail
+        > LIST bail:11/pulsator
+          diaphragm: 2 x PD-20 Silicone diaphragm
+          seal: 3 x OR-7 O-ring
+          spring: 1 x PS-10 Steel spring (discontinued)
+        OK /bail:11/pulsator
+        """,
+    )
+    run_all("mere", ["COUNT PU-100 10", "ORDER", "ADD bail:1-10/pulsator"])
+    expect send("mere", "PACK")
+      == "  short 10 for PU-200 Electronic pulsator\nOK 0 to bring, 10 short"
+  })
+}
+
+const liners = "/bail:7/cluster/cup/liner"
+
+fn check_liners_unfit(count: Int, shown: Str) {
+  expect send("mere", "UNFIT {liners}") == "OK unfitted {count} at {liners}"
+  expect send("mere", "LIST bail:7/cluster/cup").starts_with("  liner: 4 x {shown} ")
+}
+
+test "one step back is kept for each unit, and it's saved" {
+  with_rotary(1500, () => {
+    if each(false, true) { run_all("mere", ["FIT {liners} LN-20"]) }
+    run_all("mere", ["FIT {liners} LN-30", "FIT {liners} LN-31"])
+    resume_with([])
+    check_liners_unfit(4, shown: "LN-30")
+    check_liners_unfit(4, shown: "LN-10")
+    check_liners_unfit(0, shown: "LN-10")
+  })
+}
+
+test "UNFIT leaves a unit that has no fitting alone, and forgets what has gone into one since" {
+  with_rotary(1500, () => {
+    run_all("mere", ["FIT bail:8/pulsator/diaphragm PD-20"])
+    before = send("mere", "LIST bail:8/pulsator")
+    expect ["2 x PD-20", "3 x OR-7", "1 x PS-10"].all(row => before.contains(row))
+    expect send("mere", "UNFIT bail:8/pulsator") == "OK unfitted 0 at /bail:8/pulsator"
+    expect send("mere", "LIST bail:8/pulsator") == before
+
+    run_all("mere", ["FIT bail:8/pulsator PU-200", "FIT bail:8/pulsator/coil PC-20"])
+    expect send("mere", "UNFIT bail:8/pulsator") == "OK unfitted 1 at /bail:8/pulsator"
+    expect send("mere", "LIST bail:8/pulsator") == before
+    resume_with([])
+  })
+}
+
+test "what comes back is judged against the upgrades" {
+  with_rotary(1500, () => {
+    run_all("mere", ["FIT pump VP-1", "UPGRADE vsd", "FIT pump VP-2", "UNFIT pump"])
+    expect send("mere", "FIND pump").starts_with("  has 1 x VP-2")
+    expect send("mere", "UNFIT pump") == "OK unfitted 1 at /pump"
+  })
+}
+
 test "when two technicians record a fitting at once, the newer part stays" {
   with_rotary(1500, () => {
     tom_joins()
@@ -421,6 +490,33 @@ test "a place that only the upgrades hide isn't gone, until the catalog renames 
     run_all("mere", ["UPGRADE meters", "FIT bail/meter MM-1", "DOWNGRADE meters"])
     resume_with([])
     expect restart_with([("has meter ", "has flowmeter ")]).exit_codes() == [2]
+  })
+}
+
+test "a step back doesn't stop a catalog that has dropped its part, which doesn't come back" {
+  without_ln_31 = [
+    ("  swaps-with LN-31\n", ""),
+    ("part LN-31 Round liner\n  only serials 1200-\n", ""),
+  ]
+  with_rotary(1500, () => {
+    run_all("mere", ["FIT {liners} LN-31", "FIT {liners} LN-30"])
+    resume_with(without_ln_31)
+    check_liners_unfit(4, shown: "LN-10")
+    resume_with(without_ln_31)
+  })
+}
+
+test "nor one that has dropped its place, and the rest of the step comes back" {
+  renamed = [("has spring ", "has return-spring ")]
+  with_rotary(1500, () => {
+    run_all("mere", ["OPEN bail:8/pulsator", "FIT diaphragm PD-20", "FIT spring PS-20"])
+    run_all("mere", ["FIT . PU-200"])
+    resume_with(renamed)
+    run_all("mere", ["UNFIT bail:8/pulsator"])
+    resume_with(renamed)
+    resume_with([])
+    listing = send("mere", "LIST bail:8/pulsator")
+    expect listing.contains("2 x PD-20") and listing.contains("1 x PS-10")
   })
 }
 
