@@ -168,3 +168,26 @@ test "a catalog is accepted just if a lookup could still show each fitted unit" 
     if has_every_place { items = revised }
   }
 }
+
+// All that lookups show, with every choice of upgrades.
+fn all_shown(parts: Catalog, installed: Machine) -> List<List<Unit>> {
+  variants(parts, installed).map(it => all_units(parts, it))
+}
+
+test "UNFIT of the place that was just fitted leaves every lookup as it was" (seed: u64) {
+  var rng = random.new(seed)
+  parts = catalog_of(draw_items(edit rng))
+  var installed = Machine(parts, "M", 1500)
+  for _ in 0..20 {
+    installed.act(edit rng, parts)
+    units = all_units(parts, installed)
+    if units.is_empty() { continue }
+    unit = pick(edit rng, units)
+    target = draw_place(edit rng, unit)
+    number = pick(edit rng, offers.chain(installed.view(parts), unit.number))
+    var undone = copy installed
+    _ = record(edit undone, parts, target, number) catch :does_not_fit { continue }
+    forget(edit undone, parts, target)
+    expect all_shown(parts, undone) == all_shown(parts, installed)
+  }
+}

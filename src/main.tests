@@ -754,29 +754,60 @@ type Generation = Int where 0 <= it <= 2
 type Action = fit(Bails, Slot, Generation) | unfit(Bails, Slot) | order(Bails, Slot) | power_cut
 type Actions = List<Action> where it.size <= 10
 
-// Which of its numbers each bail has in each slot, if not the first.
-data Shed { fitted: Map<(Int, Slot), Int> = Map() }
+// Which of its numbers has been fitted in each bail's slots.
+type Fitted = Map<(Int, Slot), Int>
+
+// `before` has the whole shed as it was before each slot's latest FIT.
+data Shed { fitted: Fitted = Map(), before: Map<(Int, Slot), Fitted> = Map() }
 
 fn Slot.number(self, generation: Int) -> Text { @numbers.words().get(generation) else "VP-1" }
 
 fn place_of(bails: Bails, slot: Slot) -> Text { "bail:{bails.first}-{bails.last}/{slot.path}" }
 
-// The generation in each of these bails that has the slot. The new pulsator has no diaphragms.
+// The new pulsator has no diaphragms.
+fn Shed.has_slot(self, bail: Int, slot: Slot) -> Bool {
+  slot is not :diaphragm or @fitted.get((bail, :pulsator)) != 1
+}
+
+// The generation in each of these bails that has the slot.
 fn Shed.generations(self, bails: Bails, slot: Slot) -> List<Int> {
   var found = List<Int>()
   for bail in bails.first..=bails.last {
-    if slot is :diaphragm and @fitted.get((bail, :pulsator)) == 1 { continue }
-    found.push(@fitted.get((bail, slot)) else 0)
+    if @has_slot(bail, slot) { found.push(@fitted.get((bail, slot)) else 0) }
   }
 
   found
 }
 
-fn Shed.set(edit self, bails: Bails, slot: Slot, generation: Int) {
-  for bail in bails.first..=bails.last {
-    @fitted[(bail, slot)] = generation
-    if slot is :pulsator { @fitted[(bail, :diaphragm)] = 0 }
+// Makes a slot, and what's inside it, as `other` has them, with no step back.
+fn Shed.reset(edit self, bail: Int, slot: Slot, other: Fitted) {
+  for part in Slot.all.filter(it => it.path.starts_with(slot.path)) {
+    @before.swap_remove((bail, part))
+    @fitted.swap_remove((bail, part))
+    if other.get((bail, part)) is some(generation) { @fitted[(bail, part)] = generation }
   }
+}
+
+fn Shed.fit(edit self, bails: Bails, slot: Slot, generation: Int) {
+  before = copy @fitted
+  for bail in bails.first..=bails.last {
+    if not @has_slot(bail, slot) { continue }
+    @reset(bail, slot, Map())
+    @fitted[(bail, slot)] = generation
+    @before[(bail, slot)] = before
+  }
+}
+
+// Returns how many units had a fitting.
+fn Shed.unfit(edit self, bails: Bails, slot: Slot) -> Int {
+  var count = 0
+  for bail in bails.first..=bails.last {
+    if not @fitted.has((bail, slot)) { continue }
+    @reset(bail, slot, @before.get((bail, slot)) else Map())
+    count += slot.per_bail
+  }
+
+  count
 }
 
 // Adds up the rows such as "bring 4 x LN-30 …".
@@ -839,11 +870,15 @@ test "the server agrees with a plain model of a shed" (actions: Actions) {
           may_fit =
             slot.numbers.contains(number) and found.max() is some(newest) and newest <= generation
           expect send("mere", "FIT {place_of(bails, slot)} {number}").starts_with("OK") == may_fit
-          if may_fit { shed.set(bails, slot, generation) }
+          if may_fit { shed.fit(bails, slot, generation) }
         }
         :unfit(bails, slot) => {
-          _ = send("mere", "UNFIT {place_of(bails, slot)}")
-          shed.set(bails, slot, 0)
+          is_there = not shed.generations(bails, slot).is_empty()
+          answer = send("mere", "UNFIT {place_of(bails, slot)}")
+          count = shed.unfit(bails, slot)
+          expect answer.starts_with(
+            if is_there { "OK unfitted {count} at " } else { "ERR no_place" }
+          )
         }
         :order(bails, slot) => shed.check_order(bails, slot)
         :power_cut => {
