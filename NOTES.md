@@ -10,7 +10,6 @@
 - **Should PACK move scarce stock between parts?** It doesn't. If A may become X or Y, B may become X or Z, and the shelf has one X and one Y, then A may get the X and B be short. Nor does it prefer a small kit: it takes the first that the catalog lists. Searching every choice would slow large orders.
 - **Does a kit's spare piece need its adapters?** It does, since SPEC.md says "always". So a part can be short while FIND shows its kit in stock, and neither says why. The alternative is to bring adapters only for what will be fitted.
 - **If she orders a whole part and a piece inside it, should both come?** They do: `bail:7` with `bail:7/pulsator/diaphragm` brings a new pulsator, and a service kit for the old one. The alternative is to leave the piece out unless the whole part is short.
-- **Should UNFIT bring back the record from before the mistake?** It doesn't, and it also forgets what was fitted inside the part. Until she records those again, their older parts are offered. The alternative is to keep a history of fittings.
 - **What if an upgrade lists a part that the fitted one can't stand in for on this machine?** The listed part is shown and offered, even if the fitted one replaces it one way on other machines. The alternative is to refuse the upgrade until she has used UNFIT.
 
 ## Rules that must always hold
@@ -23,6 +22,7 @@
 7. Once a fitting is confirmed, later lookups show it, even after a power cut.
 8. The server never starts on a catalog that has no place for a fitting on record.
 9. Whatever I fit, unfit or upgrade, the server starts again on the catalog that it was using.
+10. If I UNFIT the place that I've just fitted, every lookup shows what it did before that FIT, even with a power cut between the two.
 
 ## Other rules
 - Anyone with a token may use every command, on every farm. All farms share one depot.
@@ -31,11 +31,14 @@
 - Only TAKE, RECEIVE and COUNT change the stock. FIT doesn't, and it names the piece that went on and not its kit.
 - A part whose adapter has run out stays on the shelf, and so does a kit with such a part in it.
 - One order may mix old stock with its replacements, even within one cluster.
-- A part that has positions is ordered whole. Fitting a whole part forgets what had been fitted inside the old one.
+- A part that has positions is ordered whole. Fitting a whole part ends the fittings inside the old one.
 - If an upgrade or a new catalog lists another part for a position, an earlier fitting there counts only while it's one of that part's options on this machine. Each fitting inside the displaced part is judged by itself, so one stays if the new part has the same piece in the same position.
-- UNFIT is for a mistaken record. It puts a part back as the catalog has it, so older parts are offered there again.
+- UNFIT is for a mistaken record, so older parts may be offered again after it. It takes back the latest FIT of each unit at its place, even one that an upgrade has displaced, and says how many units had one. Each gets back the record that it had just before, with the fittings that were then inside it. Those made inside it since are forgotten. A unit with no fitting of its own is left alone, with all that's inside it.
+- One step back is kept for each unit, and saved. A fitting that has come back, or that was saved before steps were kept, has none, so UNFIT puts the listed part there.
+- What comes back is judged against the machine's upgrades as any fitting is. A step back never stops a catalog from loading, and a fitting in it doesn't come back if the catalog has by then dropped its part or its place.
 - A chosen machine is known by its name. If it's retired and another is installed under that name, an open dialogue goes on with the new one.
 - An upgrade has to be one that the catalog mentions. Fitting a part never records one.
 - The server won't start, and exits with 2, if the catalog is malformed or has dropped a model or a fitted part that a machine has, or has given its number to a kit.
 - Nor will it start if the catalog no longer gives a machine a unit that has a fitting. It names one such place, its machine and its farm, and changes no saved data. A place isn't gone while some choice of upgrades would show it, with the machine's serial number and fittings as they are.
 - The limits are 50,000 farms, 100 machines on a farm, 100,000 fitted units on a machine, 200,000 units visited by a request, 32 steps in a place, and 1,000 places or 500 different parts in an order. A PACK that takes over 30 seconds gets `ERR busy`.
+- Steps back don't count as fitted units, and UNFIT is never refused for room. So it can leave a machine with over 100,000, and any FIT that would still leave more than that gets `ERR full`.

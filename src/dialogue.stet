@@ -122,8 +122,8 @@ pub fn Dialogue.respond(edit self, parts: Catalog, request: Request) -> Text {
     :unfit(directions) => {
       target = @here.follow(directions)
       key = @chosen_key()
-      database.change(rules.no_caller(), (state, _) => state.unfit(key, parts, target))
-      reply.ok("{target.text()} is as the catalog has it")
+      count = database.change(rules.no_caller(), (state, _) => state.unfit(key, parts, target))
+      reply.ok("unfitted {count} at {target.text()}")
     }
     :stock(number) => show_stock(parts, database.state().stock, number)
     :receive(number, count) =>

@@ -47,21 +47,22 @@ pub fn record(edit installed: Machine, parts: Catalog, target: Place, number: Nu
   units.size
 }
 
-// Each unit at this place shows its listed part again, and every unit outside shows what it did.
-pub spec fn is_forgotten(parts: Catalog, was: Machine, now: Machine, target: Place) -> Bool {
+// Every unit outside this place shows what it did.
+pub spec fn is_taken_back(parts: Catalog, was: Machine, now: Machine, target: Place) -> Bool {
   before = layout.of(parts, was)
   after = layout.of(parts, now)
   units = before.at(target.steps)
   before.agrees_outside(after, units)
-    and every unit in units { after.as_shown(unit).number == unit.listed }
 }
 
-pub fn forget(edit installed: Machine, parts: Catalog, target: Place) {
-  claim if succeeds { is_forgotten(parts, old installed, installed, target) }
+// Returns how many of the place's units had a fitting.
+pub fn take_back(edit installed: Machine, parts: Catalog, target: Place) -> Int {
+  claim if succeeds { is_taken_back(parts, old installed, installed, target) }
 
   spec before = layout.of(parts, installed)
   var walker = Walk(parts, installed)
   units = walker.units_at(target)
-  installed.unfit(parts, units)
+  count = installed.unfit(parts, units)
   proof layout.others_are_kept(parts, before.installed, installed, units)
+  count
 }

@@ -141,7 +141,11 @@ fn Machine.act(edit self, edit rng: random.Rng, parts: Catalog) {
   if units.is_empty() or rng.below(4) == 0 { return @toggle(parts, pick(edit rng, upgrades)) }
   unit = pick(edit rng, units)
   target = draw_place(edit rng, unit)
-  if rng.below(4) == 0 { return forget(edit self, parts, target) }
+  if rng.below(4) == 0 {
+    _ = take_back(edit self, parts, target)
+    return
+  }
+
   number = pick(edit rng, offers.chain(@view(parts), unit.number))
   _ = record(edit self, parts, target, number) catch :does_not_fit { 0 }
 }
@@ -187,7 +191,7 @@ test "UNFIT of the place that was just fitted leaves every lookup as it was" (se
     number = pick(edit rng, offers.chain(installed.view(parts), unit.number))
     var undone = copy installed
     _ = record(edit undone, parts, target, number) catch :does_not_fit { continue }
-    forget(edit undone, parts, target)
+    _ = take_back(edit undone, parts, target)
     expect all_shown(parts, undone) == all_shown(parts, installed)
   }
 }

@@ -11,7 +11,14 @@ import ./unit_path
 const max_fittings = 100_000
 
 // `listed` is what the catalog had in that position at the time.
-pub data Fitting { number: Number, listed: Number }
+pub data Fitting { number: Number, listed: Number, step_back: StepBack = Map() }
+
+// The fittings that one FIT ended, kept for UNFIT. Their paths start from the fitted unit, so its
+// own is under "".
+pub type StepBack = Map<Text, Earlier>
+
+// It has no step back of its own, so the history is never more than one deep.
+pub data Earlier { number: Number, listed: Number }
 
 // Only this module can change one, so the claims below cover every way that a fitting comes or
 // goes.
@@ -112,28 +119,61 @@ pub fn Machine.fit(edit self, parts: Catalog, units: [Unit], number: Number) {
     fail Refusal.does_not_fit
   }
 
+  steps_back = @steps_back(units)
   @forget_fittings(units)  // What had been fitted inside the old parts went away with them.
   for unit in units {
-    @fittings[unit.path] = Fitting { number, listed: unit.listed }
+    step_back = steps_back.get(unit.path) else Map()
+    @fittings[unit.path] = Fitting { number, listed: unit.listed, step_back }
   }
 
   if @fittings.size > max_fittings { fail Refusal.full }
 }
 
-// Corrects a mistake, by putting these units back as the catalog has them. It refuses an assembly,
-// so that one slip can't wipe a whole machine's record.
-pub fn Machine.unfit(edit self, parts: Catalog, units: [Unit]) {
-  claim succeeds == every unit in units { parts.is_sold(unit.number) }
-  claim if succeeds {
-    every path: Text {
-      if is_within(path, units) { not @fittings.has(path) }
-    }
+// The fittings at and inside each of these units, by that unit's path.
+fn Machine.steps_back(self, units: [Unit]) -> Map<Text, StepBack> {
+  paths = Set.of(units.map(unit => unit.path))
+  var found = Map<Text, StepBack>()
+  for path, Fitting { number, listed, .. } in @fittings {
+    end = end_of_outer(path, paths) else continue
+    found.get_or_insert(path[..end], Map())[path[end..]] = Earlier { number, listed }
   }
 
+  found
+}
+
+// Corrects a mistake, by taking back the latest FIT of each of these units. Returns how many had
+// one. It refuses an assembly, since that can't have been fitted.
+pub fn Machine.unfit(edit self, parts: Catalog, units: [Unit]) -> Int {
+  claim succeeds == every unit in units { parts.is_sold(unit.number) }
   claim @is_unchanged_outside(old self, units)
 
   if not units.all(unit => parts.is_sold(unit.number)) { fail Refusal.not_a_part }
-  @forget_fittings(units)
+  fitted = units.filter(unit => @fittings.has(unit.path))
+  earlier = @earlier_fittings(fitted)
+  @forget_fittings(fitted)
+  @bring_back(parts, earlier)
+  fitted.size
+}
+
+// What these fitted units' steps back hold, by the paths from the top of the machine.
+fn Machine.earlier_fittings(self, units: [Unit]) -> Map<Text, Earlier> {
+  var found = Map<Text, Earlier>()
+  for unit in units {
+    for inner, earlier in @fittings[unit.path].step_back { found[unit.path + inner] = earlier }
+  }
+
+  found
+}
+
+// Leaves out those whose part or place the catalog has dropped since.
+fn Machine.bring_back(edit self, parts: Catalog, earlier: Map<Text, Earlier>) {
+  for path, Earlier { number, listed } in earlier {
+    if not is_dropped(parts, number) { @fittings[path] = Fitting { number, listed } }
+  }
+
+  // Whether a place is there depends on the parts around it, so those have to be back first.
+  lost = earlier.keys().filter(path => not reach.has_place(parts, self, path))
+  for path in lost { @fittings.swap_remove(path) }
 }
 
 pub spec fn are_distinct(units: [Unit]) -> Bool {
@@ -160,17 +200,19 @@ fn Machine.forget_fittings(edit self, units: [Unit]) {
   }
 
   paths = Set.of(units.map(unit => unit.path))
-  @fittings.retain((path, _) => not is_within_any(path, paths))
+  @fittings.retain((path, _) => end_of_outer(path, paths) is none)
 }
 
-fn is_within_any(path: Str, outer_paths: Set<Text>) -> Bool {
-  claim result == any outer in outer_paths { outer.ends_with("/") and path.starts_with(outer) }
+// The size of the outer path that `path` begins with, if there is one.
+fn end_of_outer(path: Str, outer_paths: Set<Text>) -> Int? {
+  claim (result is not none)
+    == any outer in outer_paths { outer.ends_with("/") and path.starts_with(outer) }
 
   for end in 1..=path.size {
-    if path[end - 1] == '/' and outer_paths.has(path[..end]) { return true }
+    if path[end - 1] == '/' and outer_paths.has(path[..end]) { return end }
   }
 
-  false
+  none
 }
 
 // A number that this machine's record has, and that a new edition of the catalog has dropped.

@@ -25,7 +25,7 @@ pub table Verb | arguments: Str         | purpose: Str {
   take         | ""                     | "take that list off the shelf, and end the order"
   cancel       | ""                     | "end the order, and take nothing"
   fit          | "place number"         | "record that a part has been fitted at a place"
-  unfit        | "place"                | "forget a place's fittings, after a mistake"
+  unfit        | "place"                | "take back the latest FIT of each unit at a place"
   stock        | "number"               | "show how many are on the shelf"
   receive      | "number quantity"      | "add a delivery or a return to the shelf"
   count        | "number quantity"      | "set how many there are, after a stocktake"

@@ -137,17 +137,19 @@ pub fn State.fit(edit self, key: MachineKey, parts: Catalog, target: Place, numb
   count
 }
 
-pub fn State.unfit(edit self, key: MachineKey, parts: Catalog, target: Place) {
+// Returns how many of the place's units had a fitting.
+pub fn State.unfit(edit self, key: MachineKey, parts: Catalog, target: Place) -> Int {
   claim @differs_only_at(old self, key)
   claim if succeeds {
     (old @machines).row(key) is some(was)
       and @machines.row(key) is some(now)
-      and fitting.is_forgotten(parts, was, now, target)
+      and fitting.is_taken_back(parts, was, now, target)
   }
 
   var installed = @machine(key)
-  fitting.forget(edit installed, parts, target)
+  count = fitting.take_back(edit installed, parts, target)
   @machines.put(key, installed)
+  count
 }
 
 // ## Orders
