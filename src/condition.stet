@@ -43,6 +43,10 @@ pub fn Condition.overlaps(self, other: Condition) -> Bool {
 
 // Holds for the machines that meet both.
 pub fn Condition.joined(self, other: Condition) -> Condition {
+  claim every build: Build {
+    result.holds(build) == (@holds(build) and other.holds(build))
+  }
+
   Condition {
     first_serial: max(@first_serial, other.first_serial),
     last_serial: min(@last_serial, other.last_serial),
@@ -53,11 +57,16 @@ pub fn Condition.joined(self, other: Condition) -> Condition {
 
 // If any machine with this serial number meets the condition, this one does.
 pub fn Condition.least_build(self, serial: Serial) -> Build {
+  claim every build: Build {
+    if build.serial == serial and @holds(build) { @holds(result) }
+  }
+
   Build { serial, upgrades: @required }
 }
 
-pub fn Condition.mentions(self, upgrade: Name) -> Bool {
-  @required.has(upgrade) or @excluded.has(upgrade)
+// None of these conditions tells the two machines apart.
+pub spec fn are_alike(conditions: [Condition], a: Build, b: Build) -> Bool {
+  every it in conditions { it.holds(a) == it.holds(b) }
 }
 
 test "a range includes both of its ends" {

@@ -49,6 +49,8 @@ pub fn Machine.view(self, parts: Catalog) -> View { View { catalog: parts, build
 
 pub fn Machine.whole(self) -> Unit { Unit { path: "/", number: @model, listed: @model } }
 
+pub spec fn Machine.built_as(self, build: Build) -> Machine { Machine { ..self, build } }
+
 // What a lookup shows at a path where the catalog lists `listed`.
 pub spec fn Machine.shows(self, parts: Catalog, path: [u8], listed: Number) -> Number {
   if path.size > Size.max_items() or not is_utf8(path) { return listed }  // No Text is like that.
@@ -227,6 +229,11 @@ pub fn Machine.unknown_number(self, parts: Catalog) -> Number? {
 
 // A fitted unit that a new edition has no place for. It has to have all of this machine's numbers.
 pub fn Machine.lost_path(self, parts: Catalog) -> Text? {
+  claim (result is none) == reach.places_all(parts, self)
+  claim if result is some(path) {
+    @fittings.has(path) and not reach.is_place(parts, self, path)
+  }
+
   for path, _ in @fittings {
     if not reach.has_place(parts, self, path) { return path }
   }

@@ -21,6 +21,8 @@ data Options is cli.Cli {
 }
 
 fn main() {
+  claim before serve(_, _, _) { check_machines returned _ }
+
   system.private_file_modes()  // so that this machine's other users can't read what it saves
   options = cli.read<Options>("parts-finder")
   tokens = config.tokens_from_env("TOKENS")

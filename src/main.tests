@@ -469,6 +469,17 @@ test "the server won't start on a catalog that has no place for a fitting, and k
   })
 }
 
+test "every farm's machines are checked, and not just the first" {
+  with_rotary(1500, () => {
+    run_all("mere", ["FIT pump VP-1", "NEWFARM totara Totara", "FARM totara"])
+    run_all("mere", ["INSTALL new ROTARY-50 2500", "INSTALL old HERRINGBONE-20 7", "MACHINE old"])
+    run_all("mere", ["FIT bail:20/cluster/seal OR-7"])
+    since = restart_with([("has bail 20", "has bail 19")])
+    expect since.exit_codes() == [2]
+    expect since.was_logged("/bail:20/cluster:1/seal:1, where old at totara has a fitting")
+  })
+}
+
 test "a new catalog may add units to a position that has fittings" {
   with_rotary(1500, () => {
     run_all("mere", ["FIT bail/cluster/cup/liner LN-30"])

@@ -1,5 +1,6 @@
 // What may take a part's place on one machine. Lookups, orders and fittings all ask here.
-import ./catalog { View }
+import ./catalog { Catalog, View }
+import ./condition { Build, Condition }
 import ./names { Number }
 
 // A line of the catalog lets `newer` take the place of `older` on this machine.
@@ -86,6 +87,84 @@ pub fn options(view: View, installed: Number) -> List<Number> {
   claim every number: Number { result.has(number) == is_option(view, installed, number) }
 
   chain(view, installed).filter(number => can_offer(view, number))
+}
+
+// All the conditions that bear on whether `part` is an option for `installed`.
+pub fn deciding_conditions(parts: Catalog, installed: Number, part: Number) -> List<Condition> {
+  claim every a: Build {
+    every b: Build {
+      if condition.are_alike(result, a, b) {
+        is_option(View { catalog: parts, build: a }, installed, part)
+          == is_option(View { catalog: parts, build: b }, installed, part)
+      }
+    }
+  } by {
+    options_are_alike(
+      View { catalog: parts, build: a },
+      View { catalog: parts, build: b },
+      result,
+      SpecSet.of(parts.successors(installed).keys()),
+      installed,
+      part,
+    )
+  }
+
+  var found = copy parts.item(part).only
+  contents = parts.item(part).contents
+  for done, content in contents {
+    invariant has_only_lines(found, parts, part)
+    invariant every it in contents[..done] { has_only_lines(found, parts, it.part) }
+
+    found.extend(parts.item(content.part).only)
+  }
+
+  reached = parts.successors(installed).keys()
+  for done, older in reached {
+    invariant has_only_lines(found, parts, part)
+    invariant every it in contents { has_only_lines(found, parts, it.part) }
+    invariant every it in reached[..done] { has_links(found, parts, it) }
+
+    found.append(parts.item(older).replacements.map(link => link.condition))
+  }
+
+  found
+}
+
+spec fn has_only_lines(conditions: [Condition], parts: Catalog, number: Number) -> Bool {
+  parts.items.get(number) is some(item) and every it in item.only { conditions.has(it) }
+}
+
+spec fn has_links(conditions: [Condition], parts: Catalog, number: Number) -> Bool {
+  parts.items.get(number) is some(item)
+    and every it in item.replacements { conditions.has(it.condition) }
+}
+
+// Two machines have the same options, unless a condition along the way tells them apart.
+proof fn options_are_alike(
+  a: View,
+  b: View,
+  conditions: [Condition],
+  reached: SpecSet<Number>,
+  installed: Number,
+  part: Number,
+) {
+  require identical(a.catalog, b.catalog), a.catalog.is_closed(reached), reached.has(installed)
+  require condition.are_alike(conditions, a.build, b.build)
+  require every older: Number {
+    if reached.has(older) { has_links(conditions, a.catalog, older) }
+  }
+
+  require has_only_lines(conditions, a.catalog, part)
+  require every it in a.catalog.items.get(part)?.contents else [] {
+    has_only_lines(conditions, a.catalog, it.part)
+  }
+
+  claim is_option(a, installed, part) == is_option(b, installed, part)
+
+  prove every group: SpecSet<Number> {
+    (not is_closed(a, group) or is_closed(b, group.intersection(reached)))
+      and (not is_closed(b, group) or is_closed(a, group.intersection(reached)))
+  }
 }
 
 // The kits that may be brought to supply a part.

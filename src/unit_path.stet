@@ -1,6 +1,6 @@
 // A unit's path numbers every step from the top of its machine, as in /bail:7/pulsator:1/. Fittings
 // are saved under these paths, and an order tells its units apart by them.
-import ./names { Name }
+import ./names { Count, Name }
 
 pub spec fn inside(outer: [u8], name: Name, index: Int) -> [u8] {
   claim outer.is_prefix_of(result) and outer.size < result.size and result.last() == '/'
@@ -13,6 +13,20 @@ pub data Inner { name: Str, index: Int, path: Text }
 
 // The unit in `outer` that `goal` is, or is inside.
 pub fn next_toward(outer: Str, goal: Str) -> Inner? {
+  claim if result is some(next) { outer.size < next.path.size <= goal.size }
+  claim every name: Name {
+    every index: Count {
+      inside(outer.bytes, name, index).is_prefix_of(goal.bytes)
+        == (result is some(next) and next.name == name and next.index == index)
+    }
+  }
+
+  claim every name: Name {
+    if result is some(next) and next.name == name {
+      next.path.bytes == inside(outer.bytes, name, next.index)
+    }
+  }
+
   (name, rest) = (try goal.strip_prefix(outer)).cut(':')
   index = try (try rest).cut('/').0.to_int()
   path = "{outer}{name}:{index}/"
