@@ -27,7 +27,10 @@ pub spec fn is_recorded(
   is_shown = after.at(target.steps) == layout.renumbered(units, number)
 
   // Every unit that isn't at this place or inside it shows what it did.
-  is_forward and is_shown and before.agrees_outside(after, units)
+  is_forward
+    and is_shown
+    and before.agrees_outside(after, units)
+    and now.has_steps_back_to(was, units)
 }
 
 // Returns how many units the place has.
@@ -47,21 +50,27 @@ pub fn record(edit installed: Machine, parts: Catalog, target: Place, number: Nu
   units.size
 }
 
-// Every unit outside this place shows what it did.
+// Each fitted unit at this place has gone one step back, and every unit outside shows what it did.
 pub spec fn is_taken_back(parts: Catalog, was: Machine, now: Machine, target: Place) -> Bool {
   before = layout.of(parts, was)
   after = layout.of(parts, now)
   units = before.at(target.steps)
-  before.agrees_outside(after, units)
+  now.is_a_step_back_from(was, parts, units) and before.agrees_outside(after, units)
 }
 
 // Returns how many of the place's units had a fitting.
 pub fn take_back(edit installed: Machine, parts: Catalog, target: Place) -> Int {
   claim if succeeds { is_taken_back(parts, old installed, installed, target) }
+  claim if succeeds {
+    result == layout.of(parts, old installed)
+      .at(target.steps)
+      .count(it => (old installed).record_at(it.path) is not none)
+  }
 
   spec before = layout.of(parts, installed)
   var walker = Walk(parts, installed)
   units = walker.units_at(target)
+  proof layout.paths_differ(before, target.steps, units)
   count = installed.unfit(parts, units)
   proof layout.others_are_kept(parts, before.installed, installed, units)
   count

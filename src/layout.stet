@@ -94,6 +94,13 @@ pub spec fn Layout.count_in_row(
 
 // ## Before and after a fitting
 
+// None of these units is inside another.
+pub spec fn is_flat(units: [Spot]) -> Bool {
+  every a in units {
+    every b in units { not a.path.is_prefix_of(b.path) or a.path == b.path }
+  }
+}
+
 pub spec fn renumbered(units: [Spot], number: Number) -> [Spot] {
   units.map(it => Spot { ..it, number })
 }

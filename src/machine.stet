@@ -1,7 +1,10 @@
 // One installed machine, and what has been done to it.
+part step_back
+
 import server/store
 import ./catalog { Catalog, Position, View }
 import ./condition { Build }
+import ./layout { Spot, spots }
 import ./names { Name, Number, Serial }
 import ./offers
 import ./reach
@@ -116,6 +119,7 @@ pub fn Machine.fit(edit self, parts: Catalog, units: [Unit], number: Number) {
   }
 
   claim @is_unchanged_outside(old self, units)
+  claim if succeeds and layout.is_flat(spots(units)) { @has_steps_back_to(old self, spots(units)) }
 
   if not units.all(unit => offers.options(@view(parts), unit.number).has(number)) {
     fail Refusal.does_not_fit
@@ -123,7 +127,18 @@ pub fn Machine.fit(edit self, parts: Catalog, units: [Unit], number: Number) {
 
   steps_back = @steps_back(units)
   @forget_fittings(units)  // What had been fitted inside the old parts went away with them.
-  for unit in units {
+  spec cleared = self
+  for done, unit in units {
+    invariant every path: Text {
+      if any it in units[..done] { it.path == path } {
+        @fittings.get(path) is some(fitting)
+          and fitting.number == number
+          and identical(fitting.step_back, steps_back.get(path) else Map())
+      } else {
+        @is_same_at(cleared, path)
+      }
+    }
+
     step_back = steps_back.get(unit.path) else Map()
     @fittings[unit.path] = Fitting { number, listed: unit.listed, step_back }
   }
@@ -131,51 +146,45 @@ pub fn Machine.fit(edit self, parts: Catalog, units: [Unit], number: Number) {
   if @fittings.size > max_fittings { fail Refusal.full }
 }
 
-// The fittings at and inside each of these units, by that unit's path.
-fn Machine.steps_back(self, units: [Unit]) -> Map<Text, StepBack> {
-  paths = Set.of(units.map(unit => unit.path))
-  var found = Map<Text, StepBack>()
-  for path, Fitting { number, listed, .. } in @fittings {
-    end = end_of_outer(path, paths) else continue
-    found.get_or_insert(path[..end], Map())[path[end..]] = Earlier { number, listed }
-  }
-
-  found
-}
-
 // Corrects a mistake, by taking back the latest FIT of each of these units. Returns how many had
 // one. It refuses an assembly, since that can't have been fitted.
 pub fn Machine.unfit(edit self, parts: Catalog, units: [Unit]) -> Int {
   claim succeeds == every unit in units { parts.is_sold(unit.number) }
   claim @is_unchanged_outside(old self, units)
+  claim if succeeds {
+    result == units.count(unit => (old @fittings).has(unit.path))
+  }
+
+  claim if succeeds and layout.is_flat(spots(units)) {
+    @is_a_step_back_from(old self, parts, spots(units))
+  }
 
   if not units.all(unit => parts.is_sold(unit.number)) { fail Refusal.not_a_part }
   fitted = units.filter(unit => @fittings.has(unit.path))
   earlier = @earlier_fittings(fitted)
   @forget_fittings(fitted)
   @bring_back(parts, earlier)
+  prove every path: Text {
+    if is_within(path, fitted) {
+      @has_back(parts, path, earlier.get(path))
+    } else {
+      @is_same_at(old self, path)
+    }
+  }
+
+  prove if layout.is_flat(spots(units)) {
+    every unit in fitted {
+      every path: Text {
+        if path.starts_with(unit.path) { earlier.get(path) == (old self).kept_at(unit.path, path) }
+      }
+    }
+  }
+
+  prove every unit in fitted {
+    spots(units).has(layout.spot(unit)) and (old self).record_at(unit.path) is not none
+  }
+
   fitted.size
-}
-
-// What these fitted units' steps back hold, by the paths from the top of the machine.
-fn Machine.earlier_fittings(self, units: [Unit]) -> Map<Text, Earlier> {
-  var found = Map<Text, Earlier>()
-  for unit in units {
-    for inner, earlier in @fittings[unit.path].step_back { found[unit.path + inner] = earlier }
-  }
-
-  found
-}
-
-// Leaves out those whose part or place the catalog has dropped since.
-fn Machine.bring_back(edit self, parts: Catalog, earlier: Map<Text, Earlier>) {
-  for path, Earlier { number, listed } in earlier {
-    if not is_dropped(parts, number) { @fittings[path] = Fitting { number, listed } }
-  }
-
-  // Whether a place is there depends on the parts around it, so those have to be back first.
-  lost = earlier.keys().filter(path => not reach.has_place(parts, self, path))
-  for path in lost { @fittings.swap_remove(path) }
 }
 
 pub spec fn are_distinct(units: [Unit]) -> Bool {
@@ -190,9 +199,9 @@ spec fn is_within(path: Str, units: [Unit]) -> Bool {
 }
 
 pub spec fn Machine.is_unchanged_outside(self, before: Machine, units: [Unit]) -> Bool {
-  @model == before.model and @build == before.build and every path: Text {
-    is_within(path, units) or @fittings.get(path) == before.fittings.get(path)
-  }
+  @model == before.model
+    and @build == before.build
+    and every path: Text { is_within(path, units) or @is_same_at(before, path) }
 }
 
 fn Machine.forget_fittings(edit self, units: [Unit]) {
@@ -209,6 +218,10 @@ fn Machine.forget_fittings(edit self, units: [Unit]) {
 fn end_of_outer(path: Str, outer_paths: Set<Text>) -> Int? {
   claim (result is not none)
     == any outer in outer_paths { outer.ends_with("/") and path.starts_with(outer) }
+
+  claim if result is some(end) {
+    1 <= end <= path.size and path[end - 1] == '/' and outer_paths.has(path[..end])
+  }
 
   for end in 1..=path.size {
     if path[end - 1] == '/' and outer_paths.has(path[..end]) { return end }

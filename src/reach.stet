@@ -1,5 +1,7 @@
 // Whether a catalog has a place for a unit of one machine. A place that upgrades hide is still
 // there, so this looks for any choice of upgrades under which a lookup would find the unit.
+part proofs/reach
+
 import ./catalog { Catalog, Position, View }
 import ./condition { Build, Condition }
 import ./layout { Layout }

@@ -3,7 +3,7 @@ part of layout
 
 pub proof fn paths_differ(layout: Layout, steps: [Step], units: [Unit]) {
   require spots(units) == layout.at(steps)
-  claim machine.are_distinct(units)
+  claim machine.are_distinct(units) and is_flat(spots(units))
 
   place_is_apart(layout, steps)
 }

@@ -1,0 +1,69 @@
+// Why fitting and unfitting take away no other fitting's place.
+part of reach
+
+// Whether a path is a place depends only on the fittings at the places around it.
+pub proof fn outer_records_decide(parts: Catalog, a: Machine, b: Machine, goal: [u8]) {
+  require a.model == b.model, a.build.serial == b.build.serial
+  require every outer: Text {
+    if is_around(outer, goal) and is_place(parts, a, outer) and is_place(parts, b, outer) {
+      a.record_at(outer) == b.record_at(outer)
+    }
+  }
+
+  claim is_place(parts, a, goal) == is_place(parts, b, goal)
+
+  prove every build: Build {
+    if build.serial == a.build.serial {
+      finds(layout.of(parts, a.built_as(build)), ['/'], a.model, goal)
+        == finds(layout.of(parts, b.built_as(build)), ['/'], a.model, goal)
+    }
+  } by {
+    finds_alike(parts, a.built_as(build), b.built_as(build), ['/'], a.model, goal)
+  }
+}
+
+spec fn is_around(outer: [u8], path: [u8]) -> Bool {
+  outer.is_prefix_of(path) and outer.size < path.size
+}
+
+proof fn finds_alike(
+  parts: Catalog,
+  a: Machine,
+  b: Machine,
+  outer: [u8],
+  number: Number,
+  goal: [u8],
+) {
+  require identical(a.build, b.build)
+  require every path: Text {
+    if is_around(path, goal)
+        and finds(layout.of(parts, a), outer, number, path)
+        and finds(layout.of(parts, b), outer, number, path) {
+      a.record_at(path) == b.record_at(path)
+    }
+  }
+
+  decreases max(goal.size - outer.size, 0)
+  claim finds(layout.of(parts, a), outer, number, goal)
+    == finds(layout.of(parts, b), outer, number, goal)
+
+  prove every position in layout.of(parts, a).positions(number) {
+    every index in 1..=position.count {
+      finds_in(layout.of(parts, a), outer, position, index, goal)
+        == finds_in(layout.of(parts, b), outer, position, index, goal)
+    }
+  } by {
+    spec inner = unit_path.inside(outer, position.name, index)
+    if is_around(inner, goal) {
+      prove finds(layout.of(parts, a), outer, number, inner)
+        and finds(layout.of(parts, b), outer, number, inner)
+      prove a.shows(parts, inner, position.number) == b.shows(parts, inner, position.number)
+      finds_alike(parts, a, b, inner, a.shows(parts, inner, position.number), goal)
+    }
+  }
+}
+
+spec fn finds_in(whole: Layout, outer: [u8], position: Position, index: Int, goal: [u8]) -> Bool {
+  inner = unit_path.inside(outer, position.name, index)
+  finds(whole, inner, whole.installed.shows(whole.view.catalog, inner, position.number), goal)
+}

@@ -1,0 +1,219 @@
+// How FIT keeps the fittings that it ends, and how UNFIT brings them back.
+part of machine
+
+// ## Written plainly for claims
+
+spec fn is_text(path: [u8]) -> Bool { path.size <= Size.max_items() and is_utf8(path) }
+
+// The fitting at a path, without its step back.
+pub spec fn Machine.record_at(self, path: [u8]) -> Earlier? {
+  if not is_text(path) { return none }
+  fitting = try @fittings.get(path)
+  Earlier { number: fitting.number, listed: fitting.listed }
+}
+
+spec fn step_at(step_back: StepBack?, outer: [u8], path: [u8]) -> Earlier? {
+  if outer.size > path.size or not is_text(path[outer.size..]) { return none }
+  (try step_back).get(path[outer.size..])
+}
+
+// What the step back of the unit at `outer` has for a path at or inside it.
+pub spec fn Machine.kept_at(self, outer: [u8], path: [u8]) -> Earlier? {
+  if is_text(outer) { step_at(@fittings.get(outer)?.step_back, outer, path) } else { none }
+}
+
+// Each of these units has a fitting and none inside it. Its step back has all that was there.
+pub spec fn Machine.has_steps_back_to(self, before: Machine, units: [Spot]) -> Bool {
+  every unit in units {
+    @record_at(unit.path) is not none and every path: Text {
+      if unit.path.is_prefix_of(path.bytes) {
+        @kept_at(unit.path, path) == before.record_at(path)
+          and (path.bytes == unit.path or not @fittings.has(path))
+      }
+    }
+  }
+}
+
+spec fn Machine.has_with_no_step(self, path: Text, record: Earlier) -> Bool {
+  @record_at(path) == record and @fittings.get(path)?.step_back.size == 0
+}
+
+spec fn Machine.is_same_at(self, other: Machine, path: Text) -> Bool {
+  identical(@fittings.get(path), other.fittings.get(path))
+}
+
+// What was kept for this path is back, with no step behind it, unless its part or place is gone.
+spec fn Machine.has_back(self, parts: Catalog, path: Text, kept: Earlier?) -> Bool {
+  if kept is some(it) and not is_dropped(parts, it.number) and reach.is_place(parts, self, path) {
+    @has_with_no_step(path, it)
+  } else {
+    not @fittings.has(path)
+  }
+}
+
+// Each of these units that had a fitting now has just what its step back held. No other fitting
+// has changed.
+pub spec fn Machine.is_a_step_back_from(
+  self,
+  before: Machine,
+  parts: Catalog,
+  units: [Spot],
+) -> Bool {
+  every path: Text {
+    (every unit in units {
+      if before.is_fitted_around(unit, path) {
+        @has_back(parts, path, before.kept_at(unit.path, path))
+      }
+    }) and (@is_same_at(before, path) or any unit in units { before.is_fitted_around(unit, path) })
+  }
+}
+
+spec fn Machine.is_fitted_around(self, unit: Spot, path: Text) -> Bool {
+  @record_at(unit.path) is not none and unit.path.is_prefix_of(path.bytes)
+}
+
+// ## Keeping a step
+
+// The fittings at and inside each of these units, by that unit's path.
+fn Machine.steps_back(self, units: [Unit]) -> Map<Text, StepBack> {
+  claim if layout.is_flat(spots(units)) {
+    every unit in units {
+      every path: Text {
+        if path.starts_with(unit.path) {
+          step_at(result.get(unit.path), unit.path, path) == @record_at(path)
+        }
+      }
+    }
+  }
+
+  paths = Set.of(units.map(unit => unit.path))
+  var found = Map<Text, StepBack>()
+  for path, Fitting { number, listed, .. } in @fittings {
+    invariant if layout.is_flat(spots(units)) {
+      every unit in units {
+        every other: Text {
+          if other.starts_with(unit.path) {
+            step_at(found.get(unit.path), unit.path, other)
+              == if _rest.has(other) { none } else { @record_at(other) }
+          }
+        }
+      }
+    }
+
+    end = end_of_outer(path, paths) else continue
+    prove if layout.is_flat(spots(units)) {
+      every unit in units { path.starts_with(unit.path) == (unit.path == path[..end]) }
+    }
+
+    keep(edit found, path, end, Earlier { number, listed })
+  }
+
+  found
+}
+
+// Puts a fitting in the step back of the unit whose path is the first `end` bytes of its own.
+fn keep(edit steps: Map<Text, StepBack>, path: Str, end: Int, earlier: Earlier) {
+  claim every outer: Text {
+    every other: Text {
+      if other.starts_with(outer) {
+        step_at(steps.get(outer), outer, other)
+          == if outer == path[..end] and other == path {
+            earlier
+          } else {
+            step_at((old steps).get(outer), outer, other)
+          }
+      }
+    }
+  }
+
+  steps.get_or_insert(path[..end], Map())[path[end..]] = earlier
+}
+
+// ## Going back
+
+// What these fitted units' steps back hold, by the paths from the top of the machine.
+fn Machine.earlier_fittings(self, units: [Unit]) -> Map<Text, Earlier> {
+  claim @has_kept(result, units)
+
+  var found = Map<Text, Earlier>()
+  for done, unit in units {
+    invariant @has_kept(found, units[..done])
+
+    spec before = found
+    step_back = @fittings[unit.path].step_back
+    for inner, earlier in step_back {
+      invariant every path: Text {
+        found.get(path)
+          == if path.strip_prefix(unit.path) is some(rest)
+              and step_back.has(rest)
+              and not _rest.has(rest) {
+                step_back.get(rest)
+              } else {
+                before.get(path)
+              }
+      }
+
+      found[unit.path + inner] = earlier
+    }
+  }
+
+  found
+}
+
+spec fn Machine.has_kept(self, found: Map<Text, Earlier>, units: [Unit]) -> Bool {
+  every path: Text {
+    if found.has(path) {
+      any unit in units {
+        path.starts_with(unit.path) and @kept_at(unit.path, path) == found.get(path)
+      }
+    } else {
+      every unit in units {
+        not path.starts_with(unit.path) or @kept_at(unit.path, path) is none
+      }
+    }
+  }
+}
+
+// Leaves out those whose part or place the catalog has dropped since.
+fn Machine.bring_back(edit self, parts: Catalog, earlier: Map<Text, Earlier>) {
+  proved require every path: Text { not (earlier.has(path) and @fittings.has(path)) }
+  claim @model == old @model and @build == old @build
+  claim every path: Text {
+    if earlier.has(path) {
+      @has_back(parts, path, earlier.get(path))
+    } else {
+      @is_same_at(old self, path)
+    }
+  }
+
+  for path, Earlier { number, listed } in earlier {
+    invariant every other: Text {
+      if earlier.get(other) is some(it)
+          and not _rest.has(other)
+          and not is_dropped(parts, it.number) {
+        @has_with_no_step(other, it)
+      } else {
+        @is_same_at(old self, other)
+      }
+    }
+
+    if not is_dropped(parts, number) { @fittings[path] = Fitting { number, listed } }
+  }
+
+  // Whether a place is there depends on the parts around it, so those have to be back first.
+  lost = earlier.keys().filter(path => not reach.has_place(parts, self, path))
+  spec whole = self
+  for done, path in lost {
+    invariant every other: Text {
+      if lost[..done].has(other) { not @fittings.has(other) } else { @is_same_at(whole, other) }
+    }
+
+    @fittings.swap_remove(path)
+  }
+
+  prove every path: Text {
+    reach.is_place(parts, self, path) == reach.is_place(parts, whole, path)
+  } by {
+    reach.outer_records_decide(parts, self, whole, path)
+  }
+}
