@@ -5,6 +5,7 @@ import ./machine { Machine }
 import ./names { Number }
 import ./offers
 import ./place { Place }
+import ./reach
 import ./refusal { Refusal }
 import ./walk { Walk }
 
@@ -27,7 +28,8 @@ pub spec fn is_recorded(
   is_shown = after.at(target.steps) == layout.renumbered(units, number)
 
   // Every unit that isn't at this place or inside it shows what it did.
-  is_forward
+  before.has_place(target.steps)
+    and is_forward
     and is_shown
     and before.agrees_outside(after, units)
     and now.has_steps_back_to(was, units)
@@ -74,4 +76,44 @@ pub fn take_back(edit installed: Machine, parts: Catalog, target: Place) -> Int 
   count = installed.unfit(parts, units)
   proof layout.others_are_kept(parts, before.installed, installed, units)
   count
+}
+
+// **Undoing.** On a machine that the server would start with, UNFIT of the place that was just
+// fitted puts back every fitting, even a hidden one, and every place has the units that it had.
+pub proof fn unfit_undoes_fit(
+  parts: Catalog,
+  was: Machine,
+  fitted: Machine,
+  undone: Machine,
+  target: Place,
+  number: Number,
+) {
+  require was.has_known_numbers(parts), reach.places_all(parts, was)
+  require is_recorded(parts, was, fitted, target, number)
+  require is_taken_back(parts, fitted, undone, target)
+  claim undone.model == was.model and undone.build == was.build
+  claim every path: Text { undone.record_at(path) == was.record_at(path) }
+  claim every other: Place {
+    layout.of(parts, undone).at(other.steps) == layout.of(parts, was).at(other.steps)
+  } by {
+    layout.nothing_has_moved(layout.of(parts, was), layout.of(parts, undone), other.steps)
+  }
+
+  spec units = layout.of(parts, was).at(target.steps)
+  spec again = layout.of(parts, fitted).at(target.steps)
+  prove every i, unit in units { again[i].path == unit.path }
+  prove undone.is_a_step_back_from(fitted, parts, units)
+  prove every path: Text {
+    undone.record_at(path) == was.record_at(path)
+      or (was.fittings.has(path) and not reach.is_place(parts, undone, path))
+  }
+
+  prove every path: Text {
+    reach.is_place(parts, undone, path) == reach.is_place(parts, was, path)
+  } by {
+    reach.outer_records_decide(parts, undone, was, path)
+  }
+
+  prove every path: Text { undone.record_at(path) == was.record_at(path) }
+  prove layout.of(parts, was).agrees_outside(layout.of(parts, undone), [])
 }

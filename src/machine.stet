@@ -230,8 +230,15 @@ fn end_of_outer(path: Str, outer_paths: Set<Text>) -> Int? {
   none
 }
 
+pub spec fn Machine.has_known_numbers(self, parts: Catalog) -> Bool {
+  not is_dropped(parts, @model)
+    and every _, fitting in @fittings { not is_dropped(parts, fitting.number) }
+}
+
 // A number that this machine's record has, and that a new edition of the catalog has dropped.
 pub fn Machine.unknown_number(self, parts: Catalog) -> Number? {
+  claim (result is none) == @has_known_numbers(parts)
+
   if is_dropped(parts, @model) { return @model }
   for _, fitting in @fittings {
     if is_dropped(parts, fitting.number) { return fitting.number }
@@ -257,7 +264,7 @@ pub fn Machine.lost_path(self, parts: Catalog) -> Text? {
 // A kit can't be installed. It would be packed as a loose part, without its contents' adapters.
 fn is_dropped(parts: Catalog, number: Number) -> Bool { parts.kind(number) is none | some(:kit) }
 
-spec fn Machine.is_same_but_for_upgrades(self, before: Machine) -> Bool {
+pub spec fn Machine.is_same_but_for_upgrades(self, before: Machine) -> Bool {
   @model == before.model
     and @build.serial == before.build.serial
     and identical(@fittings, before.fittings)

@@ -4,10 +4,11 @@ part proofs/reach
 
 import ./catalog { Catalog, Position, View }
 import ./condition { Build, Condition }
-import ./layout { Layout }
+import ./layout { Layout, Spot }
 import ./machine { Machine }
 import ./names { Name, Number }
 import ./offers
+import ./place { Step }
 import ./unit_path
 
 // With some choice of upgrades, a lookup finds a unit at this path.

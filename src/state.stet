@@ -103,7 +103,10 @@ spec fn State.differs_only_at(self, before: State, key: MachineKey) -> Bool {
 pub fn State.upgrade(edit self, key: MachineKey, parts: Catalog, upgrade: Name) {
   claim @differs_only_at(old self, key)
   claim if succeeds {
-    @machines.row(key) is some(now) and now.build.upgrades.has(upgrade)
+    (old @machines).row(key) is some(was)
+      and @machines.row(key) is some(now)
+      and now.is_same_but_for_upgrades(was)
+      and now.build.upgrades.has(upgrade)
   }
 
   var installed = @machine(key)
@@ -114,7 +117,10 @@ pub fn State.upgrade(edit self, key: MachineKey, parts: Catalog, upgrade: Name) 
 pub fn State.downgrade(edit self, key: MachineKey, upgrade: Name) {
   claim @differs_only_at(old self, key)
   claim if succeeds {
-    @machines.row(key) is some(now) and not now.build.upgrades.has(upgrade)
+    (old @machines).row(key) is some(was)
+      and @machines.row(key) is some(now)
+      and now.is_same_but_for_upgrades(was)
+      and not now.build.upgrades.has(upgrade)
   }
 
   var installed = @machine(key)

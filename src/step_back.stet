@@ -23,8 +23,13 @@ pub spec fn Machine.kept_at(self, outer: [u8], path: [u8]) -> Earlier? {
 }
 
 // Each of these units has a fitting and none inside it. Its step back has all that was there.
+// Nothing else has changed.
 pub spec fn Machine.has_steps_back_to(self, before: Machine, units: [Spot]) -> Bool {
-  every unit in units {
+  is_rest_same = @model == before.model and @build == before.build and every path: Text {
+    @is_same_at(before, path) or any unit in units { unit.path.is_prefix_of(path.bytes) }
+  }
+
+  is_rest_same and every unit in units {
     @record_at(unit.path) is not none and every path: Text {
       if unit.path.is_prefix_of(path.bytes) {
         @kept_at(unit.path, path) == before.record_at(path)
@@ -51,15 +56,15 @@ spec fn Machine.has_back(self, parts: Catalog, path: Text, kept: Earlier?) -> Bo
   }
 }
 
-// Each of these units that had a fitting now has just what its step back held. No other fitting
-// has changed.
+// Each of these units that had a fitting now has just what its step back held. Nothing else has
+// changed.
 pub spec fn Machine.is_a_step_back_from(
   self,
   before: Machine,
   parts: Catalog,
   units: [Spot],
 ) -> Bool {
-  every path: Text {
+  @model == before.model and @build == before.build and every path: Text {
     (every unit in units {
       if before.is_fitted_around(unit, path) {
         @has_back(parts, path, before.kept_at(unit.path, path))
@@ -68,7 +73,7 @@ pub spec fn Machine.is_a_step_back_from(
   }
 }
 
-spec fn Machine.is_fitted_around(self, unit: Spot, path: Text) -> Bool {
+pub spec fn Machine.is_fitted_around(self, unit: Spot, path: Text) -> Bool {
   @record_at(unit.path) is not none and unit.path.is_prefix_of(path.bytes)
 }
 

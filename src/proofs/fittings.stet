@@ -8,6 +8,12 @@ pub proof fn paths_differ(layout: Layout, steps: [Step], units: [Unit]) {
   place_is_apart(layout, steps)
 }
 
+pub proof fn place_is_flat(layout: Layout, steps: [Step]) {
+  claim is_flat(layout.at(steps))
+
+  place_is_apart(layout, steps)
+}
+
 pub proof fn others_are_kept(parts: Catalog, before: Machine, after: Machine, units: [Unit]) {
   require after.is_unchanged_outside(before, units)
   claim of(parts, before).agrees_outside(of(parts, after), spots(units))
@@ -62,6 +68,13 @@ proof fn outer_units_stay(before: Layout, after: Layout, steps: [Step]) {
     place_is_apart(before, steps)
     prove every it in before.at(steps) { before.agrees_at(after, it) and after.as_shown(it) == it }
   }
+}
+
+pub proof fn nothing_has_moved(before: Layout, after: Layout, steps: [Step]) {
+  require before.agrees_outside(after, [])
+  claim after.at(steps) == before.at(steps)
+
+  outer_units_stay(before, after, steps)
 }
 
 pub proof fn fitting_is_shown(before: Layout, after: Layout, steps: [Step], number: Number) {

@@ -67,3 +67,29 @@ spec fn finds_in(whole: Layout, outer: [u8], position: Position, index: Int, goa
   inner = unit_path.inside(outer, position.name, index)
   finds(whole, inner, whole.installed.shows(whole.view.catalog, inner, position.number), goal)
 }
+
+pub proof fn units_are_places(parts: Catalog, installed: Machine, steps: [Step]) {
+  require layout.of(parts, installed).has_place(steps)
+  claim every unit in layout.of(parts, installed).at(steps) {
+    is_place(parts, installed, unit.path)
+  }
+
+  spec whole = layout.of(parts, installed)
+  layout.has_all_at(whole, steps)
+  prove identical(layout.of(parts, installed.built_as(installed.build)), whole)
+  prove every unit in whole.at(steps) { is_place(parts, installed, unit.path) } by {
+    finds_what_is_held(whole, whole.top(), unit)
+  }
+}
+
+proof fn finds_what_is_held(whole: Layout, outer: Spot, unit: Spot) {
+  require whole.holds(outer, unit)
+  decreases max(unit.path.size - outer.path.size, 0)
+  claim finds(whole, outer.path, outer.number, unit.path)
+
+  prove every inner in whole.inside(outer) {
+    if whole.holds(inner, unit) { finds(whole, inner.path, inner.number, unit.path) }
+  } by {
+    finds_what_is_held(whole, inner, unit)
+  }
+}

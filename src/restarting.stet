@@ -1,0 +1,62 @@
+// Why the server can always start again on its catalog. This module has only claims.
+import ./catalog { Catalog }
+import ./fitting
+import ./layout
+import ./machine { Machine }
+import ./names { Number }
+import ./place { Place }
+import ./reach
+
+// **Restarts.** If the catalog has a place for every fitting, it still has after an upgrade.
+pub proof fn upgrade_keeps_places(parts: Catalog, was: Machine, now: Machine) {
+  require reach.places_all(parts, was), now.is_same_but_for_upgrades(was)
+  claim reach.places_all(parts, now)
+
+  prove every path: Text {
+    reach.is_place(parts, was, path) == reach.is_place(parts, now, path)
+  } by {
+    reach.outer_records_decide(parts, was, now, path)
+  }
+}
+
+// And after a FIT.
+pub proof fn fit_keeps_places(
+  parts: Catalog,
+  was: Machine,
+  now: Machine,
+  target: Place,
+  number: Number,
+) {
+  require reach.places_all(parts, was), fitting.is_recorded(parts, was, now, target, number)
+  claim reach.places_all(parts, now)
+
+  spec units = layout.of(parts, was).at(target.steps)
+  reach.units_are_places(parts, was, target.steps)
+  layout.place_is_flat(layout.of(parts, was), target.steps)
+  prove every path: Text {
+    if now.fittings.has(path) { reach.is_place(parts, now, path) }
+  } by {
+    prove every unit in units {
+      not unit.path.is_prefix_of(path.bytes) or unit.path == path.bytes
+    }
+
+    prove reach.is_place(parts, was, path)
+    reach.outer_records_decide(parts, was, now, path)
+  }
+}
+
+// And after an UNFIT, which brings back no part that the catalog has dropped either.
+pub proof fn unfit_keeps_places(parts: Catalog, was: Machine, now: Machine, target: Place) {
+  require reach.places_all(parts, was), fitting.is_taken_back(parts, was, now, target)
+  claim reach.places_all(parts, now)
+  claim if was.has_known_numbers(parts) { now.has_known_numbers(parts) }
+
+  spec units = layout.of(parts, was).at(target.steps)
+  prove every path: Text {
+    if now.fittings.has(path) and not any unit in units { was.is_fitted_around(unit, path) } {
+      reach.is_place(parts, now, path)
+    }
+  } by {
+    reach.outer_records_decide(parts, was, now, path)
+  }
+}
