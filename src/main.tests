@@ -425,6 +425,31 @@ test "whatever fails, a fitting is recorded whole or not at all, and a confirmed
   })
 }
 
+test "when two technicians unfit a place at once, its one fitting is taken back once" {
+  with_rotary(1500, () => {
+    run_all("mere", ["FIT {liners} LN-30"])
+    tom_joins()
+    answers =
+      simulate(only: [], () => tasks.map(["mere", "tom"], who => send(who, "UNFIT {liners}")))
+    expect answers.sorted() == ["OK unfitted 0 at {liners}", "OK unfitted 4 at {liners}"]
+  })
+}
+
+test "whatever fails, UNFIT goes one whole step back or none, and a confirmed one is kept" {
+  with_rotary(1500, () => {
+    run_all("mere", ["FIT {liners} LN-30", "FIT {liners} LN-31"])
+    answer = simulate(() => send("mere", "UNFIT {liners}"))
+    power_loss()
+    start([])
+    tom_joins()
+    found = send("tom", "FIND {liners}")
+    was_saved = found.starts_with("  has 4 x LN-30")
+    was_dropped = found.starts_with("  has 4 x LN-31")
+    expect (was_saved and not answer.starts_with("ERR not_saved"))
+      or (was_dropped and not answer.starts_with("OK"))
+  })
+}
+
 // ## A new catalog
 
 // Restarts the server on the example catalog, with each of these texts changed to another.

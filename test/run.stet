@@ -19,7 +19,9 @@ fn large_catalog() -> Text {
     text.add("part AD-{i} Adapter\nkit KIT-{i} Kit\ncontains 2 NEW-{i}\ncontains 1 AD-{i}\n")
   }
 
-  text + "model WIDE Plant\nhas bail 11 ROW\nassembly ROW Row\nhas cup 10000 OLD-0\n"
+  text
+    + "model WIDE Plant\nhas bail 11 ROW\nassembly ROW Row\nhas cup 10000 OLD-0\n"
+    + "model SOLID Plant\nhas bail 11 BAR\npart BAR Bar\nhas cup 10000 OLD-0\n"
 }
 
 // Reads until `count` replies have ended, and returns the last line.
@@ -84,6 +86,23 @@ fn most_fittings(client: net.Conn) {
   ask(client, "FIT bail:10/cup:10000 OLD-0", "ERR does_not_fit")
 }
 
+fn most_steps_back(client: net.Conn) {
+  for request in ["INSTALL solid SOLID 1", "MACHINE solid"] { ask(client, request) }
+
+  // Steps back take none of the room.
+  for _ in 0..2 { ask(client, "FIT bail:1-10/cup NEW-0", "OK fitted 100000 x") }
+
+  ask(client, "UNFIT bail/cup", "OK unfitted 100000 at")
+  ask(client, "FIT bail:1-10 BAR", "OK fitted 10 x")
+  ask(client, "FIT bail:11/cup NEW-0", "OK fitted 10000 x")
+
+  // What comes back may be more than a FIT could have left.
+  ask(client, "UNFIT bail", "OK unfitted 10 at")
+  ask(client, "FIT bail:1/cup:1 NEW-0", "ERR full")
+  ask(client, "UNFIT bail/cup", "OK unfitted 110000 at")
+  ask(client, "FIT bail:1/cup:1 OLD-0")
+}
+
 fn many_clients(port: net.Port) {
   var clients = List<net.Conn>()
   for _ in 0..100 { clients.push(connect(port)) }
@@ -114,6 +133,7 @@ fn main() {
   client = connect(port)
   largest_order(client)
   most_fittings(client)
+  most_steps_back(client)
   many_clients(port)
   if exec.stop(server, :term, 10s) is not :exited(0) { panic("the server didn't stop cleanly") }
 }
