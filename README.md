@@ -77,6 +77,16 @@ In a packing list, the `bring` rows are all that comes off the shelf. The `fit`,
 
 A condition is any of `serials 1000-1999` (either end may be open), `with UPGRADE` and `without UPGRADE`. Where a kit replaces a part, the old part is `replaced-by` the piece that takes its place, and that piece `comes-in` the kit. So two old parts can share one kit.
 
+### Renaming a position
+Fittings are saved under their positions' names, so the server refuses a catalog that has no place for one, and names it. To rename `cup` to `teatcup`:
+
+1. Restart on a catalog that has both `has cup 4 CUP` and `has teatcup 4 CUP`. Orders count both until step 4, so do this between jobs.
+2. On each machine, LIST what's under the old name, and FIT the same under the new one, outer parts first: `FIT bail:7/cluster/teatcup/liner LN-30`. If upgrades hide a fitting, change them with UPGRADE or DOWNGRADE while you move it.
+3. UNFIT each old place, outer parts first, until it answers `OK unfitted 0`: `UNFIT bail/cluster/cup/liner`. The first UNFIT may bring back an earlier fitting.
+4. Restart on the catalog that has only `teatcup`. If a fitting was missed, the server exits with 2 and names it, and the catalog of step 1 still works.
+
+To remove a position or some of its units, do step 3 on the old catalog.
+
 ## What's proved
 These hold for any catalog that's accepted, any machine and any stock. They say nothing of a request that panics or never ends, and they take the store library at its word.
 

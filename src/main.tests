@@ -529,6 +529,20 @@ test "a place that only the upgrades hide isn't gone, until the catalog renames 
   })
 }
 
+test "fittings move to a renamed position as README.md says" {
+  with_rotary(1500, () => {
+    run_all("mere", ["FIT {liners} LN-20", "FIT {liners} LN-30"])
+    resume_with([("has cup 4 CUP", "has cup 4 CUP\n  has teatcup 4 CUP")])
+    run_all("mere", ["FIT bail:7/cluster/teatcup/liner LN-30"])
+    for count in [4, 4, 0] {
+      expect send("mere", "UNFIT bail/cluster/cup/liner").starts_with("OK unfitted {count} at")
+    }
+
+    resume_with([("has cup 4 CUP", "has teatcup 4 CUP")])
+    expect send("mere", "LIST bail:7/cluster/teatcup").starts_with("  liner: 4 x LN-30")
+  })
+}
+
 test "a step back doesn't stop a catalog that has dropped its part, which doesn't come back" {
   without_ln_31 = [
     ("  swaps-with LN-31\n", ""),
