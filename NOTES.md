@@ -1,17 +1,5 @@
 # Notes
 
-## Open questions
-- **Where does the catalog come from?** SPEC.md doesn't say. It's a text file that the server reads as it starts. Farms, machines, fittings and stock are entered in the dialogue, and saved.
-- **Does each model have its own series of serial numbers?** A range in the catalog is compared with the machine's serial number whatever its model, so one catalog suits one series.
-- **Should leftover stock of a discontinued part be used?** It is, ahead of its replacement, but never where a one-way replacement has been fitted.
-- **How does a kit replace a part?** The catalog names the piece of the kit that takes the old part's place. Without that, two old parts that one kit replaces would bring two kits.
-- **Does an adapter come again once one has been fitted?** It does, since SPEC.md says "always".
-- **May a kit's extra pieces serve another assembly in the same order?** They do. If a part uses up other pieces of its kit, the catalog has to say that it `needs` them.
-- **Should PACK move scarce stock between parts?** It doesn't. If A may become X or Y, B may become X or Z, and the shelf has one X and one Y, then A may get the X and B be short. Nor does it prefer a small kit: it takes the first that the catalog lists. Searching every choice would slow large orders.
-- **Does a kit's spare piece need its adapters?** It does, since SPEC.md says "always". So a part can be short while FIND shows its kit in stock, and neither says why. The alternative is to bring adapters only for what will be fitted.
-- **If she orders a whole part and a piece inside it, should both come?** They do: `bail:7` with `bail:7/pulsator/diaphragm` brings a new pulsator, and a service kit for the old one. The alternative is to leave the piece out unless the whole part is short.
-- **What if an upgrade lists a part that the fitted one can't stand in for on this machine?** The listed part is shown and offered, even if the fitted one replaces it one way on other machines. The alternative is to refuse the upgrade until she has used UNFIT.
-
 ## Rules that must always hold
 1. I'm never offered a part outside its serial range.
 2. A one-way replacement is never used backward: once the new part is on, I'm not sent with the old one.
@@ -25,14 +13,22 @@
 10. If I UNFIT the place that I've just fitted, every lookup shows what it did before that FIT, even with a power cut between the two.
 
 ## Other rules
+- The catalog is a text file that the server reads as it starts. Farms, machines, fittings and stock are entered in the dialogue, and saved.
+- A range in the catalog is compared with the machine's serial number whatever its model, so one catalog suits one series.
 - Anyone with a token may use every command, on every farm. All farms share one depot.
 - A first line that isn't a good LOGIN ends the connection. So does half an hour's silence, or a line that's over 4,096 bytes or takes over two minutes to arrive. An open order is lost with it.
 - PACK reserves nothing. TAKE takes exactly the list that was last shown, or nothing if the stock no longer covers it or the machine has changed: its serial number, its upgrades, or how many of each part are at the order's places. What was short isn't remembered.
 - Only TAKE, RECEIVE and COUNT change the stock. FIT doesn't, and it names the piece that went on and not its kit.
-- A part whose adapter has run out stays on the shelf, and so does a kit with such a part in it.
+- Leftover stock of a discontinued part is used ahead of its replacement, but never where a one-way replacement has been fitted.
+- Where a kit replaces a part, the catalog names the piece of the kit that takes the old part's place, so two old parts can share one kit.
+- A kit's extra pieces may serve another assembly in the same order. If a part uses up other pieces of its kit, the catalog has to say that it `needs` them.
+- An adapter comes again with its part, even once one has been fitted.
+- A part whose adapter has run out stays on the shelf, and so does a kit with such a part in it, even as a spare piece. So a part can be short while FIND shows its kit in stock, and neither says why.
+- PACK doesn't move scarce stock between parts. If A may become X or Y, B may become X or Z, and the shelf has one X and one Y, then A may get the X and B be short. Nor does it prefer a small kit: it takes the first that the catalog lists.
+- If she orders a whole part and a piece inside it, both come: `bail:7` with `bail:7/pulsator/diaphragm` brings a new pulsator, and a service kit for the old one.
 - One order may mix old stock with its replacements, even within one cluster.
 - A part that has positions is ordered whole. Fitting a whole part ends the fittings inside the old one.
-- If an upgrade or a new catalog lists another part for a position, an earlier fitting there counts only while it's one of that part's options on this machine. Each fitting inside the displaced part is judged by itself, so one stays if the new part has the same piece in the same position.
+- If an upgrade or a new catalog lists another part for a position, an earlier fitting there counts only while it's one of that part's options on this machine. Otherwise the listed part is shown and offered, even if the fitted one replaces it one way on other machines. Each fitting inside the displaced part is judged by itself, so one stays if the new part has the same piece in the same position.
 - UNFIT is for a mistaken record, so older parts may be offered again after it. It takes back the latest FIT of each unit at its place, even one that an upgrade has displaced, and says how many units had one. Each gets back the record that it had just before, with the fittings that were then inside it. Those made inside it since are forgotten. A unit with no fitting of its own is left alone, with all that's inside it.
 - One step back is kept for each unit, and saved. A fitting that has come back, or that was saved before steps were kept, has none, so UNFIT puts the listed part there.
 - What comes back is judged against the machine's upgrades as any fitting is. A step back never stops a catalog from loading, and a fitting in it doesn't come back if the catalog has by then dropped its part or its place.

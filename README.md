@@ -59,6 +59,8 @@ Connect with `nc 127.0.0.1 9000`, and type what follows each `>`. A reply is som
 
 HELP lists all the commands. A *place* is a path from the open assembly, or from the top if it begins with `/`. `bail:7/pulsator` is one pulsator, `bail:1-10/pulsator` is ten, `bail/pulsator` is all of them, and `.` is where she is. Ordering an assembly orders every part in it.
 
+UNFIT takes back the latest FIT of each unit at a place, and brings back what was recorded there just before. It keeps one step for each unit, so a second UNFIT puts the listed part there.
+
 In a packing list, the `bring` rows are all that comes off the shelf. The `fit`, `adapter` and `spare` rows say what those pieces are for, and `short` rows name the installed parts that there's nothing for today.
 
 ## The catalog
@@ -104,8 +106,13 @@ These hold for any catalog that's accepted, any machine and any stock. They say 
 - A catalog is refused if a detour leads back along a one-way replacement. While a unit's record has the newer part, and the same part is listed there, the older one isn't among its options, whatever the upgrades. UNFIT, RETIRE, or a later FIT of that unit or of a part that it's in, ends that record.
 - Once an upgrade or a new catalog has listed another part for a position, an earlier fitting there brings no offer that the listed part wouldn't. The older part can then come back, but only if the fitted one may not take its place on this machine.
 - FIT records only an option for what was there. A lookup of that place then finds the same units with the new part. Units outside that place, other machines and the stock stay as they were.
-- UNFIT puts the listed part back at each of a place's units, and units outside it stay as they were.
+- UNFIT gives each fitted unit at its place just the fittings that its latest FIT ended, less any whose part or place the catalog has dropped, and counts those units. What comes back has no step behind it. Every other fitting stays as it was.
+- If the catalog has all of a machine's parts and places, a FIT and then an UNFIT of that place leave the same parts on record, and the same units at every place. That this UNFIT isn't refused is only tested.
 - No change to the saved data alters a machine's model or serial number, changes both its upgrades and its fittings, or leaves it without a farm. Those three are also checked on every write.
+
+**A new catalog**
+- The check of a machine's places passes just if, for each fitting, some choice of upgrades would let a lookup find its unit. That every machine is checked at startup is only tested.
+- If it passes, it still does after any FIT, UNFIT, UPGRADE or DOWNGRADE. That FIT never records a kit, which would also stop the server from starting, is only tested.
 
 **FIND**
 - Under each installed part are all its options. Under each option are its kits and every adapter that it needs, and under each adapter are that adapter's options. A discontinued part or kit that has run out is left off, and nothing else is offered.
@@ -124,7 +131,7 @@ These hold for any catalog that's accepted, any machine and any stock. They say 
 - TAKE lowers the stock by exactly the `bring` rows that PACK last showed, and a list is good for one try.
 - It refuses a list if the machine's serial number, its upgrades or the count of any part at the order's places has changed, or if the stock no longer covers it.
 - FIT and TAKE are confirmed only after the store has said that they're saved.
-- Only TAKE, RECEIVE and COUNT set a stock level. Only FIT records a fitting, only UNFIT or a later FIT removes one, and only RETIRE deletes a machine.
+- Only TAKE, RECEIVE and COUNT set a stock level. Only FIT and UNFIT record or remove a fitting, and only RETIRE deletes a machine.
 - No request is carried out before a token has been accepted.
 
 `stet prove --list-claims` shows the claims themselves. src/layout.stet is the plain description of a machine that many of them use.
@@ -134,7 +141,7 @@ These hold for any catalog that's accepted, any machine and any stock. They say 
 - That LIST, FIND, ADD, PACK and UNFIT are given the machine and the place that she chose, and that FIND and PACK answer whenever they're within the limits.
 - Printing the replies, apart from the `bring` and `short` rows. One test compares the whole server's text with a plain model of a shed, through random fittings, orders and power cuts.
 - That the search for a list ends, that it uses old stock first, and that it turns to an adapter's replacements and other kits where the first choice can't be completed. It's greedy, so it may report a shortage that could be avoided by moving scarce stock from one part or adapter to another. It may not find the fewest kits, or the smallest.
-- Technicians acting at once, and that confirmed writes survive crashes and power cuts.
+- Technicians acting at once, and that confirmed writes survive crashes and power cuts, along with their steps back.
 - The limits in NOTES.md. PACK's time limit, and the `ERR busy` replies, have no test.
 
-test/run.stet packs the largest allowed order, which takes about ten seconds, and records the most fittings that a machine may have.
+test/run.stet packs the largest allowed order, which takes ten to twenty seconds, and records and takes back the most fittings that a machine may have.

@@ -147,7 +147,7 @@ pub fn Machine.fit(edit self, parts: Catalog, units: [Unit], number: Number) {
 }
 
 // Corrects a mistake, by taking back the latest FIT of each of these units. Returns how many had
-// one. It refuses an assembly, since that can't have been fitted.
+// one. It refuses an assembly, since FIT never puts one on.
 pub fn Machine.unfit(edit self, parts: Catalog, units: [Unit]) -> Int {
   claim succeeds == every unit in units { parts.is_sold(unit.number) }
   claim @is_unchanged_outside(old self, units)
