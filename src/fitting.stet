@@ -47,7 +47,6 @@ pub fn record(edit installed: Machine, parts: Catalog, target: Place, number: Nu
   units = walker.units_at(target)
   proof layout.paths_differ(before, target.steps, units)
   installed.fit(parts, units, number)
-  proof layout.others_are_kept(parts, before.installed, installed, units)
   proof layout.fitting_is_shown(before, layout.of(parts, installed), target.steps, number)
   units.size
 }
@@ -100,8 +99,6 @@ pub proof fn unfit_undoes_fit(
   }
 
   spec units = layout.of(parts, was).at(target.steps)
-  spec again = layout.of(parts, fitted).at(target.steps)
-  prove every i, unit in units { again[i].path == unit.path }
   prove undone.is_a_step_back_from(fitted, parts, units)
   prove every path: Text {
     undone.record_at(path) == was.record_at(path)
@@ -113,7 +110,4 @@ pub proof fn unfit_undoes_fit(
   } by {
     reach.outer_records_decide(parts, undone, was, path)
   }
-
-  prove every path: Text { undone.record_at(path) == was.record_at(path) }
-  prove layout.of(parts, was).agrees_outside(layout.of(parts, undone), [])
 }

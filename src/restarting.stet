@@ -11,12 +11,6 @@ import ./reach
 pub proof fn upgrade_keeps_places(parts: Catalog, was: Machine, now: Machine) {
   require reach.places_all(parts, was), now.is_same_but_for_upgrades(was)
   claim reach.places_all(parts, now)
-
-  prove every path: Text {
-    reach.is_place(parts, was, path) == reach.is_place(parts, now, path)
-  } by {
-    reach.outer_records_decide(parts, was, now, path)
-  }
 }
 
 // And after a FIT.
@@ -32,7 +26,6 @@ pub proof fn fit_keeps_places(
 
   spec units = layout.of(parts, was).at(target.steps)
   reach.units_are_places(parts, was, target.steps)
-  layout.place_is_flat(layout.of(parts, was), target.steps)
   prove every path: Text {
     if now.fittings.has(path) { reach.is_place(parts, now, path) }
   } by {
@@ -40,7 +33,6 @@ pub proof fn fit_keeps_places(
       not unit.path.is_prefix_of(path.bytes) or unit.path == path.bytes
     }
 
-    prove reach.is_place(parts, was, path)
     reach.outer_records_decide(parts, was, now, path)
   }
 }

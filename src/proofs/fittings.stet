@@ -8,12 +8,6 @@ pub proof fn paths_differ(layout: Layout, steps: [Step], units: [Unit]) {
   place_is_apart(layout, steps)
 }
 
-pub proof fn place_is_flat(layout: Layout, steps: [Step]) {
-  claim is_flat(layout.at(steps))
-
-  place_is_apart(layout, steps)
-}
-
 pub proof fn others_are_kept(parts: Catalog, before: Machine, after: Machine, units: [Unit]) {
   require after.is_unchanged_outside(before, units)
   claim of(parts, before).agrees_outside(of(parts, after), spots(units))

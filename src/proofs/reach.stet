@@ -76,7 +76,6 @@ pub proof fn units_are_places(parts: Catalog, installed: Machine, steps: [Step])
 
   spec whole = layout.of(parts, installed)
   layout.has_all_at(whole, steps)
-  prove identical(layout.of(parts, installed.built_as(installed.build)), whole)
   prove every unit in whole.at(steps) { is_place(parts, installed, unit.path) } by {
     finds_what_is_held(whole, whole.top(), unit)
   }
