@@ -1,5 +1,9 @@
 # Notes
 
+## Open questions
+- UNFIT of a part also forgets the fittings that were made inside it since. Does that take them back, as far as jobs go? It's taken to, so their units wait again and the job agrees with the machine's record. If those pieces really did go on, she has to record them again before RETURN.
+- ADD and DONE are to accept each place that JOB shows, but a place has 32 steps at most, and ordering an assembly can reach deeper units. Should TAKE refuse those? It still takes them, and JOB shows them, but they can only be returned, since FIT can't name them either.
+
 ## Rules that must always hold
 1. I'm never offered a part outside its serial range.
 2. A one-way replacement is never used backward: once the new part is on, I'm not sent with the old one.
@@ -11,14 +15,17 @@
 8. The server never starts on a catalog that has no place for a fitting on record.
 9. Whatever I fit, unfit or upgrade, the server starts again on the catalog that it was using.
 10. If I UNFIT the place that I've just fitted, every lookup shows what it did before that FIT, even with a power cut between the two.
+11. Each piece that TAKE took is either used or put back, exactly once, even with a power cut or two of us at once.
+12. DONE records nothing that FIT would refuse.
+13. Whatever the catalog becomes, an open job doesn't stop the server from starting, and can still be returned.
 
 ## Other rules
 - The catalog is a text file that the server reads as it starts. Farms, machines, fittings and stock are entered in the dialogue, and saved.
 - A range in the catalog is compared with the machine's serial number whatever its model, so one catalog suits one series.
 - Anyone with a token may use every command, on every farm. All farms share one depot.
 - A first line that isn't a good LOGIN ends the connection. So does half an hour's silence, or a line that's over 4,096 bytes or takes over two minutes to arrive. An open order is lost with it.
-- PACK reserves nothing. TAKE takes exactly the list that was last shown, or nothing if the stock no longer covers it or the machine has changed: its serial number, its upgrades, or how many of each part are at the order's places. What was short isn't remembered.
-- Only TAKE, RECEIVE and COUNT change the stock. FIT doesn't, and it names the piece that went on and not its kit.
+- PACK reserves nothing. TAKE takes exactly the list that was last shown, or nothing if the stock no longer covers it or the machine has changed: its serial number, its upgrades, or how many of each part are at the order's places.
+- Only TAKE, RETURN, RECEIVE and COUNT change the stock. FIT doesn't, and it names the piece that went on and not its kit.
 - Leftover stock of a discontinued part is used ahead of its replacement, but never where a one-way replacement has been fitted.
 - Where a kit replaces a part, the catalog names the piece of the kit that takes the old part's place, so two old parts can share one kit.
 - A kit's extra pieces may serve another assembly in the same order. If a part uses up other pieces of its kit, the catalog has to say that it `needs` them.
@@ -32,6 +39,13 @@
 - UNFIT is for a mistaken record, so older parts may be offered again after it. It takes back the latest FIT of each unit at its place, even one that an upgrade has displaced, and says how many units had one. Each gets back the record that it had just before, with the fittings that were then inside it. Those made inside it since are forgotten. A unit with no fitting of its own is left alone, with all that's inside it.
 - One step back is kept for each unit, and saved. A fitting that has come back, or that was saved before steps were kept, has none, so UNFIT puts the listed part there.
 - What comes back is judged against the machine's upgrades as any fitting is. A step back never stops a catalog from loading, and a fitting in it doesn't come back if the catalog has by then dropped its part or its place.
+- Every TAKE starts a job, even with an empty list. Jobs are numbered from 1 across the depot, and no number is reused. A machine with an open job can't be retired.
+- Units that show the same part get pieces in the order of the `fit` rows, and the last are short. They're served by path, with positions in alphabetical order and then by number, except that units inside another ordered part come last. They get their adapters in the same turn, in the order of the `adapter` rows, and a later upgrade or catalog doesn't change those.
+- Any fitting settles the waiting and short units at or inside it, in every open job. DONE uses up its own job's pieces and their adapters, and FIT those of the oldest job in which that unit was waiting for that very piece. So DONE of a whole part leaves the pieces for its inside in the van.
+- When UNFIT takes back a fitting, the units that it settled in open jobs are as they were before. A fitting that's more than one step back can't be taken back, so its pieces stay used.
+- DONE gets `ERR stale` whatever FIT's reason would be, even lack of room. A place that the machine lacks gets `ERR no_place`, unless the job has units there and none of them is waiting.
+- RETURN counts used pieces against loose ones first, and then opens kits one by one, in the order of the `bring` rows, if they hold a used piece that's not yet accounted for. Kits hold what they did at TAKE. A number that the catalog no longer sells goes back too, and is shown with its old title.
+- A RETURN that would leave over 1,000,000,000 of a number on the shelf gets `ERR full`, and the job stays open.
 - A chosen machine is known by its name. If it's retired and another is installed under that name, an open dialogue goes on with the new one.
 - An upgrade has to be one that the catalog mentions. Fitting a part never records one.
 - The server won't start, and exits with 2, if the catalog is malformed or has dropped a model or a fitted part that a machine has, or has given its number to a kit.
