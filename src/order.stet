@@ -109,7 +109,7 @@ pub fn Order.take_out(self, quote: Quote, parts: Catalog, installed: Machine, ed
 fn Quote.to_bring(self) -> List<Line> {
   claim every number: Number { tally.count_of(result, number) == @takes(number) }
 
-  in_order(@list.load.kits.lines() + @list.load.loose.lines())
+  tally.in_order(@list.load.kits.lines() + @list.load.loose.lines())
 }
 
 pub fn Quote.summary(self) -> Text {
@@ -134,7 +134,7 @@ fn Quote.rows(self, parts: Catalog) -> List<Text> {
   bring = @to_bring().map(line => "bring {line.count} x {parts.describe(line.number)}")
   purposes = pick_rows(van.picks).map(row => "fit {row}")
     + pick_rows(van.adapters).map(row => "adapter {row}")
-    + in_order(spare.filter(line => line.count > 0))
+    + tally.in_order(spare.filter(line => line.count > 0))
       .map(line => "spare {line.count} x {parts.describe(line.number)}")
   short = @list.short.lines().map(line => "short {line.count} for {parts.describe(line.number)}")
   prove every row in bring { row.starts_with("bring ") and not row.starts_with("short ") }
@@ -147,8 +147,6 @@ fn Quote.rows(self, parts: Catalog) -> List<Text> {
 }
 
 spec fn labeled(label: Str, rows: [Text]) -> [Text] { rows.filter(row => row.starts_with(label)) }
-
-fn in_order(lines: [Line]) -> List<Line> { lines.sorted_by(line => line.number[..]) }
 
 fn pick_rows(picks: [Pick]) -> List<Text> {
   picks.sorted_by(pick => pick.part[..]).map(pick => {

@@ -9,6 +9,8 @@ pub spec fn count_of(lines: [Line], number: Number) -> Int {
   lines.sum(line => if line.number == number { line.count } else { 0 })
 }
 
+pub fn in_order(lines: [Line]) -> List<Line> { lines.sorted_by(line => line.number[..]) }
+
 pub type Tally { counts: Map<Number, Quantity> = Map() }
 
 pub fn Tally.new() -> Tally {
@@ -26,6 +28,23 @@ pub fn Tally.add(edit self, number: Number, count: Int) {
   }
 
   @counts[number] = @get(number) + count
+}
+
+pub fn Tally.add_lines(edit self, lines: [Line]) {
+  claim every number: Number {
+    @get(number) == (old self).get(number) + count_of(lines, number)
+  }
+
+  for line in lines { @add(line.number, line.count) }
+}
+
+pub fn Tally.times(self, factor: Quantity) -> Tally {
+  claim every number: Number { result.get(number) == factor * @get(number) }
+
+  var counts = Map<Number, Quantity>()
+  for number, count in @counts { counts[number] = factor * count }
+
+  Tally { counts }
 }
 
 // One line for each number whose count isn't 0, in the order that they were first added.

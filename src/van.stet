@@ -1,0 +1,53 @@
+// What a job took off the shelf, and what's left of that once some of its pieces have been used.
+import ./names { Number }
+import ./tally { Line, Quantity, Tally }
+
+// `contents` is what each one held when it was taken, whatever the catalog says now.
+pub data Kit { number: Number, count: Quantity, contents: Tally }
+
+// Its kits are opened in this order.
+pub data Van { loose: Tally, kits: List<Kit> }
+
+// How many of a part there are, loose or in a kit.
+pub spec fn Van.pieces(self, part: Number) -> Int { @loose.get(part) + boxed(@kits, part) }
+
+spec fn boxed(kits: [Kit], part: Number) -> Int {
+  kits.sum(kit => kit.count * kit.contents.get(part))
+}
+
+// How many the shelf would gain under this number.
+pub spec fn Van.items(self, number: Number) -> Int {
+  @loose.get(number) + @kits.sum(kit => if kit.number == number { kit.count } else { 0 })
+}
+
+pub fn Van.lines(self) -> List<Line> {
+  claim every number: Number { tally.count_of(result, number) == @items(number) }
+
+  kits = @kits.map(kit => Line { number: kit.number, count: kit.count })
+  tally.in_order(@loose.lines() + kits.filter(line => line.count > 0))
+}
+
+// Loose pieces are used first. An unopened kit stays whole, and an opened one's other pieces come
+// loose.
+pub fn Van.without(self, used: Tally) -> Van {
+  claim every part: Number {
+    result.pieces(part) == max(@pieces(part) - used.get(part), 0)
+  }
+
+  var left = Van { loose: @loose.beyond(used), kits: [] }
+  var owed = used.beyond(@loose)
+  for kit in @kits {
+    opened = min(kit.count, kit.enough_for(owed))
+    pieces = kit.contents.times(opened)
+    left.loose.add_lines(pieces.beyond(owed).lines())
+    left.kits.push(Kit { ..kit, count: kit.count - opened })
+    owed = owed.beyond(pieces)
+  }
+
+  left
+}
+
+// How many have to be opened before the next would hold none of the pieces that are owed.
+fn Kit.enough_for(self, owed: Tally) -> Quantity {
+  @contents.lines().map(piece => owed.get(piece.number).ceil_div(piece.count)).max() else 0
+}
