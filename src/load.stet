@@ -221,6 +221,9 @@ fn Load.can_add_kit_for(self, depot: Depot, part: Number) -> Bool {
 
 // ## Arithmetic
 
+// The order of a packing list's rows.
+pub fn in_order(picks: [Pick]) -> List<Pick> { picks.sorted_by(pick => pick.part[..]) }
+
 // Picks more of a part, or fewer if `change` is negative.
 pub fn adjusted(take picks: List<Pick>, wanted: Number, part: Number, change: Int) -> List<Pick> {
   claim every number: Number {
@@ -291,7 +294,7 @@ fn unpack(view: View, kits: [Line]) -> Tally {
   counts
 }
 
-fn adapters_for(view: View, parts: [Line]) -> Tally {
+pub fn adapters_for(view: View, parts: [Line]) -> Tally {
   claim every adapter: Number { result.get(adapter) == needed_for(view, parts, adapter) }
 
   var counts = Tally()

@@ -211,23 +211,7 @@ fn Machine.forget_fittings(edit self, units: [Unit]) {
   }
 
   paths = Set.of(units.map(unit => unit.path))
-  @fittings.retain((path, _) => end_of_outer(path, paths) is none)
-}
-
-// The size of the outer path that `path` begins with, if there is one.
-fn end_of_outer(path: Str, outer_paths: Set<Text>) -> Int? {
-  claim (result is not none)
-    == any outer in outer_paths { outer.ends_with("/") and path.starts_with(outer) }
-
-  claim if result is some(end) {
-    1 <= end <= path.size and path[end - 1] == '/' and outer_paths.has(path[..end])
-  }
-
-  for end in 1..=path.size {
-    if path[end - 1] == '/' and outer_paths.has(path[..end]) { return end }
-  }
-
-  none
+  @fittings.retain((path, _) => unit_path.end_of_outer(path, paths) is none)
 }
 
 pub spec fn Machine.has_known_numbers(self, parts: Catalog) -> Bool {

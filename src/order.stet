@@ -149,7 +149,7 @@ fn Quote.rows(self, parts: Catalog) -> List<Text> {
 spec fn labeled(label: Str, rows: [Text]) -> [Text] { rows.filter(row => row.starts_with(label)) }
 
 fn pick_rows(picks: [Pick]) -> List<Text> {
-  picks.sorted_by(pick => pick.part[..]).map(pick => {
+  load.in_order(picks).map(pick => {
     replaced = if pick.part == pick.wanted { "" } else { " for {pick.wanted}" }
     "{pick.count} x {pick.part}{replaced}"
   })

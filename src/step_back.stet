@@ -105,7 +105,7 @@ fn Machine.steps_back(self, units: [Unit]) -> Map<Text, StepBack> {
       }
     }
 
-    end = end_of_outer(path, paths) else continue
+    end = unit_path.end_of_outer(path, paths) else continue
     prove if layout.is_flat(spots(units)) {
       every unit in units { path.starts_with(unit.path) == (unit.path == path[..end]) }
     }

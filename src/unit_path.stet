@@ -33,6 +33,36 @@ pub fn next_toward(outer: Str, goal: Str) -> Inner? {
   if goal.starts_with(path) { Inner { name, index, path } } else { none }
 }
 
+// The size of the shortest outer path that `path` begins with, if there is one.
+pub fn end_of_outer(path: Str, outer_paths: Set<Text>) -> Int? {
+  claim (result is not none)
+    == any outer in outer_paths { outer.ends_with("/") and path.starts_with(outer) }
+
+  claim if result is some(end) {
+    1 <= end <= path.size and path[end - 1] == '/' and outer_paths.has(path[..end])
+  }
+
+  for end in 1..=path.size {
+    if path[end - 1] == '/' and outer_paths.has(path[..end]) { return end }
+  }
+
+  none
+}
+
+// Positions go in alphabetical order and then by number, and a unit comes before what's inside it.
+pub fn comes_before(a: Str, b: Str) -> Bool {
+  same = a.common_prefix(b)
+  if same.size == min(a.size, b.size) { return a.size < b.size }
+  start = same.cut_last('/').0.size + 1
+  first_step(a[start..]) < first_step(b[start..])
+}
+
+// The position and the index that steps such as bail:7/pulsator:1/ begin with.
+fn first_step(steps: Str) -> (Str, Int) {
+  (name, rest) = steps.cut('/').0.cut(':')
+  (name, rest?.to_int() else panic("a unit's path numbers every step"))
+}
+
 // Nothing is inside two units that are side by side, such as bail:1 and bail:11.
 pub proof fn siblings_share_nothing(outer: [u8], a: Name, i: Int, b: Name, j: Int, path: [u8]) {
   require inside(outer, a, i).is_prefix_of(path), inside(outer, b, j).is_prefix_of(path)

@@ -127,11 +127,29 @@ fn Walk.inside(edit self, outer: Unit) -> List<Unit> {
 }
 
 // What it takes to replace all that's at these places: how many there are of each installed part.
-// An assembly stands for the parts in it, and a unit that two places share counts once.
 pub fn Walk.count_parts(edit self, targets: [Place]) -> Tally {
   claim if succeeds { @layout().is_counted(targets, result) }
 
-  var totals = Tally(), seen = Set<Text>()
+  var totals = Tally()
+  units = @parts_at(targets)
+  for done, unit in units {
+    invariant every number: Number {
+      totals.get(number) == spots(units)[..done].count(it => it.number == number)
+    }
+
+    totals.add(unit.number, 1)
+  }
+
+  totals
+}
+
+// An assembly stands for the parts in it, and a unit that two places share comes once.
+pub fn Walk.parts_at(edit self, targets: [Place]) -> List<Unit> {
+  claim if succeeds {
+    @layout().is_inventory(layout.Inventory { parts: spots(result) }, @layout().at_all(targets))
+  }
+
+  var found = List<Unit>(), seen = Set<Text>()
   var pending = @units_at_all(targets).reversed()
   spec whole = @layout()
   spec roots = whole.at_all(targets)
@@ -143,9 +161,7 @@ pub fn Walk.count_parts(edit self, targets: [Place]) -> Tally {
       seen.has(path) == any it in done { it.path == path.bytes }
     }
 
-    invariant every number: Number {
-      totals.get(number) == whole.parts_among(done).parts.count(it => it.number == number)
-    }
+    invariant spots(found) == whole.parts_among(done).parts
 
     proof layout.walk_goes_on(whole, roots, done, spots(pending), spot(unit))
     if not seen.add(unit.path) { continue }
@@ -153,14 +169,14 @@ pub fn Walk.count_parts(edit self, targets: [Place]) -> Tally {
 
     // An assembly that isn't for this machine is counted, so that it's reported as unavailable.
     if @view.catalog.is_sold(unit.number) or not @view.suits(unit.number) {
-      totals.add(unit.number, 1)
+      found.push(unit)
     } else {
       pending.append(@inside(unit).reversed())
     }
   }
 
   proof layout.walk_ends(whole, roots, done)
-  totals
+  found
 }
 
 fn Walk.units_at_all(edit self, targets: [Place]) -> List<Unit> {
