@@ -8,13 +8,13 @@ import ./catalog { Catalog }
 import ./fitting
 import ./lookup
 import ./machine { Machine }
-import ./names { Name, Number, Serial }
+import ./names { MachineKey, Name, Number, Serial }
 import ./order { Order, Quote }
 import ./place { Place }
 import ./protocol { Request }
 import ./refusal { Refusal }
 import ./reply
-import ./state { database, MachineKey, State }
+import ./state { database, State }
 import ./stock { Stock }
 
 const max_packing_time = 30s
@@ -34,7 +34,7 @@ pub fn Dialogue.new() -> Dialogue { Dialogue {} }
 
 spec fn Dialogue.has_chosen(self, key: MachineKey) -> Bool { @farm == key.0 and @machine == key.1 }
 
-pub fn Dialogue.respond(edit self, parts: Catalog, request: Request) -> Text {
+pub fn Dialogue.respond(edit self, parts: Catalog, technician: Str, request: Request) -> Text {
   // The list that she could take is the one that PACK last showed her, for this order and machine.
   claim if @quote is some(quote) {
     @farm == old @farm
@@ -48,7 +48,7 @@ pub fn Dialogue.respond(edit self, parts: Catalog, request: Request) -> Text {
   }
 
   // TAKE takes that list, and is confirmed only once that has been saved.
-  claim before State.take_out(_, key, _, open, quote) {
+  claim before State.take_out(_, key, _, open, quote, _) {
     request is :take
       and (old self).has_chosen(key)
       and identical(some(open), old @order)
@@ -77,7 +77,10 @@ pub fn Dialogue.respond(edit self, parts: Catalog, request: Request) -> Text {
   }
 
   // No other request changes the stock or a fitting.
-  claim before Stock.set(_, _, _) { request is :take | :receive(_, _) | :count(_, _) }
+  claim before Stock.set(_, _, _) {
+    request is :take | :return_job(_) | :receive(_, _) | :count(_, _)
+  }
+
   claim before Machine.fit(_, _, _, _) { request is :fit(_, _) }
   claim before Machine.unfit(_, _, _) { request is :unfit(_) }
   claim before State.retire(_, _) { request is :retire(_) }
@@ -110,7 +113,7 @@ pub fn Dialogue.respond(edit self, parts: Catalog, request: Request) -> Text {
       @edit_order(open => open.remove(target))
     }
     :pack => @pack(parts)
-    :take => @take_out(parts)
+    :take => @take_out(parts, technician)
     :cancel => @cancel_order()
     :fit(directions, number) => {
       target = @here.follow(directions)
@@ -125,6 +128,9 @@ pub fn Dialogue.respond(edit self, parts: Catalog, request: Request) -> Text {
       count = database.change(rules.no_caller(), (state, _) => state.unfit(key, parts, target))
       reply.ok("unfitted {count} at {target.text()}")
     }
+    :jobs => list_jobs()
+    :return_job(id) =>
+      database.change(rules.no_caller(), (state, _) => state.return_job(id)).return_text(parts)
     :stock(number) => show_stock(parts, database.state().stock, number)
     :receive(number, count) =>
       change_stock(parts, number, shelves => shelves.receive(number, count))
@@ -233,16 +239,18 @@ fn Dialogue.pack(edit self, parts: Catalog) -> Text {
   quote.text(parts)
 }
 
-fn Dialogue.take_out(edit self, parts: Catalog) -> Text {
+fn Dialogue.take_out(edit self, parts: Catalog, technician: Str) -> Text {
   open = @order else fail Refusal.no_order
 
   // A list is good for one try, so a TAKE that's repeated after `ERR unsure` can't take it twice.
   quote = @quote.take() else fail Refusal.pack_first
   key = @chosen_key()
-  database.change(rules.no_caller(), (state, _) => state.take_out(key, parts, open, quote))
+  id = database.change(rules.no_caller(), (state, _) => {
+    state.take_out(key, parts, open, quote, technician)
+  })
 
   @order = none
-  reply.ok("taken, {quote.summary()}")
+  reply.ok("taken, {quote.summary()}, job {id}")
 }
 
 fn Dialogue.cancel_order(edit self) -> Text {
@@ -250,6 +258,14 @@ fn Dialogue.cancel_order(edit self) -> Text {
   @order = none
   @quote = none
   reply.ok("canceled")
+}
+
+// ## Jobs
+
+fn list_jobs() -> Text {
+  saved = database.state()
+  rows = saved.jobs.ids().map(id => "{id} {saved.jobs.get(id).heading()}")
+  reply.listing(rows, rows.size.with_noun("job", "jobs"))
 }
 
 // ## Stock

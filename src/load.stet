@@ -281,7 +281,7 @@ pub fn count_wanted(picks: [Pick]) -> Tally {
   counts
 }
 
-fn unpack(view: View, kits: [Line]) -> Tally {
+pub fn unpack(view: View, kits: [Line]) -> Tally {
   claim every part: Number { result.get(part) == kits.sum(kit => in_kit(view, kit, part)) }
 
   var counts = Tally()

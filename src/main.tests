@@ -614,7 +614,7 @@ test "an order multiplies through assemblies, and counts a place once however it
           short 50 for LN-10 Rubber liner
         OK 200 to bring, 50 short
         > TAKE
-        OK taken, 200 to bring, 50 short
+        OK taken, 200 to bring, 50 short, job 1
         > STOCK OR-7
         OK 100 x OR-7 O-ring
         > TAKE
@@ -709,7 +709,7 @@ test "when two technicians take the last pump at once, only one gets it" {
     answers = simulate(only: [], () => tasks.map(["mere", "tom"], who => send(who, "TAKE")))
     expect answers.sorted() == [
       "ERR stale the stock or the machine has changed, so PACK again",
-      "OK taken, 1 to bring, 0 short",
+      "OK taken, 1 to bring, 0 short, job 1",
     ]
     expect send("mere", "STOCK VP-1").starts_with("OK 0 x")
   })
@@ -776,10 +776,88 @@ test "a list is still good after a change elsewhere, but not once its machine ha
     run_all("mere", ["ORDER", "ADD pump", "PACK"])
     run_all("tom", ["FIT bail:7/pulsator PU-200", "COUNT VP-1 2"])
     run_all("mere", ["TAKE", "ORDER", "ADD pump", "PACK"])
-    run_all("tom", ["RETIRE shed", "INSTALL shed ROTARY-50 2500"])
+    run_all("tom", ["RETURN 1", "COUNT VP-1 1", "RETIRE shed", "INSTALL shed ROTARY-50 2500"])
     expect refusal("mere", "TAKE") == "stale"
     expect refusal("mere", "TAKE") == "pack_first"
     expect send("mere", "STOCK VP-1").starts_with("OK 1 x")
+  })
+}
+
+// ## Jobs
+
+// Runs a scenario on a rotary with just this stock, such as "PK-20 6".
+fn with_shelf(levels: [Str], scenario: fn()) {
+  with_rotary(1500, () => {
+    for level in levels { run_all("mere", ["COUNT {level}"]) }
+
+    scenario()
+  })
+}
+
+// Orders these places, and returns the reply to TAKE.
+fn take_for(client: Str, places: [Str]) -> Text {
+  run_all(client, ["ORDER"])
+  for target in places { run_all(client, ["ADD {target}"]) }
+
+  run_all(client, ["PACK"])
+  send(client, "TAKE")
+}
+
+fn level_of(number: Str) -> Int { count_in(send("mere", "STOCK {number}"), "OK", number) }
+
+test "jobs are numbered across the depot, and anyone may list and return them" {
+  with_shelf(["VP-1 1", "LN-30 3"], () => {
+    expect send("mere", "JOBS") == "OK 0 jobs"
+    expect take_for("mere", ["pump"]) == "OK taken, 1 to bring, 0 short, job 1"
+    sign_in("tom")
+    run_all("tom", ["NEWFARM kauri Kauri", "FARM kauri", "INSTALL old HERRINGBONE-20 7"])
+    run_all("tom", ["MACHINE old"])
+    expect take_for("tom", ["bail:1/cluster"]) == "OK taken, 3 to bring, 2 short, job 2"
+
+    _ = restart_with([])
+    scenarios.close("mere")
+    sign_in("mere")
+    converse(
+      "mere",
+      """
+        > JOBS
+          1 rimu shed mere, 1 to fit, 0 short
+          2 kauri old tom, 3 to fit, 2 short
+        OK 2 jobs
+        > RETURN 2
+          van 3 x LN-30 Square liner
+        OK returned 3
+        > JOBS
+          1 rimu shed mere, 1 to fit, 0 short
+        OK 1 job
+        """,
+    )
+    expect level_of("LN-30") == 3
+    for id in [0, 2, 3] { expect refusal("mere", "RETURN {id}") == "no_job" }
+
+    expect refusal("mere", "RETURN pump") == "usage"
+    resume_with([])
+    expect take_for("mere", []) == "OK taken, 0 to bring, 0 short, job 3"
+  })
+}
+
+test "a machine can't be retired until its jobs have been returned" {
+  with_shelf([], () => {
+    _ = take_for("mere", ["pump"])
+    run_all("mere", ["INSTALL spare ROTARY-50 1501", "RETIRE spare"])
+    expect refusal("mere", "RETIRE shed") == "job_open"
+    expect send("mere", "RETURN 1") == "OK returned 0"
+    expect send("mere", "RETIRE shed") == "OK retired shed"
+  })
+}
+
+test "a RETURN that the shelf has no room for puts nothing back, and can be tried again" {
+  with_shelf(["LN-30 4", "OR-7 1"], () => {
+    _ = take_for("mere", ["bail:1/cluster"])
+    run_all("mere", ["COUNT OR-7 1000000000"])
+    expect refusal("mere", "RETURN 1") == "full" and level_of("LN-30") == 0
+    run_all("mere", ["COUNT OR-7 999999999", "RETURN 1"])
+    expect level_of("LN-30") == 4
   })
 }
 

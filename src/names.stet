@@ -4,6 +4,9 @@
 // Names a farm, a machine, a model, a position or an upgrade.
 pub type Name = Text where is_name(it)
 
+// The farm, and then the machine's name on it.
+pub type MachineKey = (Name, Name)
+
 // A number from the maker's catalog, such as PU-100.
 pub type Number = Text where is_number(it)
 

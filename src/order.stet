@@ -1,16 +1,19 @@
 // An order: the places in one machine whose parts are to be replaced.
 import ./catalog { Catalog }
 import ./condition { Build }
+import ./job { Plan }
 import ./layout
 import ./load { Depot, Pick }
 import ./machine { Machine }
-import ./names { Number }
+import ./names { MachineKey, Number }
 import ./packing { PackingList }
 import ./place { Place }
 import ./refusal { Refusal }
 import ./reply
+import ./serving
 import ./stock { Stock }
 import ./tally { Line, Tally }
+import ./van { Van }
 import ./walk { Walk }
 
 const max_places = 1_000
@@ -104,6 +107,27 @@ pub fn Order.take_out(self, quote: Quote, parts: Catalog, installed: Machine, ed
   }
 
   shelves.take_out(quote.to_bring())
+}
+
+// The job that taking this list starts. `take_out` has checked that the list is still good.
+pub fn Order.plan_job(
+  self,
+  quote: Quote,
+  parts: Catalog,
+  installed: Machine,
+  key: MachineKey,
+  technician: Str,
+) -> Plan {
+  claim if succeeds {
+    result.machine == key
+      and every number: Number { result.taken.items(number) == quote.takes(number) }
+  }
+
+  view = installed.view(parts)
+  taken = Van.of(view, quote.list.load)
+  var walker = Walk(parts, installed)
+  served = serving.serve(view, quote.list.load, walker.parts_at(@places))
+  Plan { machine: key, technician, titles: taken.titles(parts), taken, serving: served }
 }
 
 fn Quote.to_bring(self) -> List<Line> {

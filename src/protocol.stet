@@ -22,10 +22,12 @@ pub table Verb | arguments: Str         | purpose: Str {
   add          | "place"                | "order replacements for all that's at a place"
   drop         | "place"                | "take a place off the order"
   pack         | ""                     | "make a packing list from current stock"
-  take         | ""                     | "take that list off the shelf, and end the order"
+  take         | ""                     | "take that list off the shelf, and start a job"
   cancel       | ""                     | "end the order, and take nothing"
   fit          | "place number"         | "record that a part has been fitted at a place"
   unfit        | "place"                | "take back the latest FIT of each unit at a place"
+  jobs         | ""                     | "list the open jobs"
+  return       | "job"                  | "put what's unused back on the shelf, and end the job"
   stock        | "number"               | "show how many are on the shelf"
   receive      | "number quantity"      | "add a delivery or a return to the shelf"
   count        | "number quantity"      | "set how many there are, after a stocktake"
@@ -55,6 +57,8 @@ pub type Request =
   | cancel
   | fit(directions: Directions, number: Number)
   | unfit(Directions)
+  | jobs
+  | return_job(Int)
   | stock(Number)
   | receive(number: Number, count: Level)
   | count(number: Number, level: Level)
@@ -96,6 +100,8 @@ fn parse_arguments(verb: Verb, words: [Str]) -> Request? {
     (:cancel, []) => :cancel
     (:fit, [target, number]) => :fit(try place.parse(target), try names.number(number))
     (:unfit, [target]) => :unfit(try place.parse(target))
+    (:jobs, []) => :jobs
+    (:return, [job]) => :return_job(try job.parse_digits(10))
     (:stock, [number]) => :stock(try names.number(number))
     (:receive, [number, count]) => :receive(try names.number(number), try stock.parse_level(count))
     (:count, [number, level]) => :count(try names.number(number), try stock.parse_level(level))

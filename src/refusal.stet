@@ -22,6 +22,8 @@ pub table Refusal | message: Str {
   place_gone      | "a place on the order is no longer in the machine, so DROP it"
   pack_first      | "PACK first, to see what you'd be taking"
   stale           | "the stock or the machine has changed, so PACK again"
+  no_job          | "there's no such open job, see JOBS"
+  job_open        | "RETURN this machine's open jobs first"
   exists          | "that name is taken"
   full            | "there's no room to record more of those"
   too_long        | "that line is too long"

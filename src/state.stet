@@ -3,8 +3,10 @@ import server/saved_state
 import server/store
 import ./catalog { Catalog }
 import ./fitting
+import ./job { Job }
+import ./jobs { Jobs }
 import ./machine { Machine }
-import ./names { Name, Number, Title }
+import ./names { MachineKey, Name, Number, Title }
 import ./order { Order, Quote }
 import ./place { Place }
 import ./refusal { Refusal }
@@ -15,13 +17,11 @@ const max_machines_per_farm = 100
 
 pub data Farm { title: Title }
 
-// The farm, and then the machine's name on it.
-pub type MachineKey = (Name, Name)
-
 pub type State {
   pub readonly farms: store.Table<Name, Farm> = store.Table(max_rows: max_farms),
   pub readonly machines: store.Table<MachineKey, Machine> = store.Table(),
   pub stock: Stock = Stock(),
+  pub readonly jobs: Jobs = Jobs(),
 }
 
 pub State is store.Tables
@@ -88,9 +88,10 @@ pub fn State.install(edit self, key: MachineKey, installed: Machine) {
 }
 
 pub fn State.retire(edit self, key: MachineKey) {
-  claim @differs_only_at(old self, key) and @machines.row(key) is none
+  claim @differs_only_at(old self, key) and (fails :job_open or @machines.row(key) is none)
 
   if not @machines.has(key) { fail Refusal.no_machine }
+  if not @jobs.ids_on(key).is_empty() { fail Refusal.job_open }
   @machines.remove(key)
 }
 
@@ -160,7 +161,15 @@ pub fn State.unfit(edit self, key: MachineKey, parts: Catalog, target: Place) ->
 
 // ## Orders
 
-pub fn State.take_out(edit self, key: MachineKey, parts: Catalog, open: Order, quote: Quote) {
+// Returns the number of the job that this starts.
+pub fn State.take_out(
+  edit self,
+  key: MachineKey,
+  parts: Catalog,
+  open: Order,
+  quote: Quote,
+  technician: Str,
+) -> Int {
   claim identical(@machines, old @machines)
   claim if succeeds {
     @machines.row(key) is some(now) and quote.is_for(open, parts, now)
@@ -172,5 +181,16 @@ pub fn State.take_out(edit self, key: MachineKey, parts: Catalog, open: Order, q
     }
   }
 
-  open.take_out(quote, parts, @machine(key), edit @stock)
+  installed = @machine(key)
+  open.take_out(quote, parts, installed, edit @stock)
+  @jobs.start(open.plan_job(quote, parts, installed, key, technician))
+}
+
+// ## Jobs
+
+// Puts what's unused back on the shelf, and returns the job as it ended.
+pub fn State.return_job(edit self, id: Int) -> Job {
+  ended = @jobs.end(id)
+  @stock.put_back(ended.unused().lines())
+  ended
 }

@@ -31,6 +31,25 @@ pub fn Stock.receive(edit self, number: Number, count: Level) {
   @set(number, Level.of(@level(number) + count) else fail Refusal.full)
 }
 
+// If this fails, discard the Stock, since the earlier lines have been put back.
+pub fn Stock.put_back(edit self, lines: [Line]) {
+  claim if succeeds {
+    every number: Number {
+      @level(number) == (old self).level(number) + tally.count_of(lines, number)
+    }
+  }
+
+  claim if every number: Number {
+    (old self).level(number) + tally.count_of(lines, number) <= max_level
+  } {
+    succeeds
+  }
+
+  for line in lines {
+    @receive(line.number, Level.of(line.count) else fail Refusal.full)
+  }
+}
+
 // If this fails, discard the Stock, since the earlier lines have been taken.
 pub fn Stock.take_out(edit self, lines: [Line]) {
   // **Stock.** Exactly these pieces go. A Level can't be negative, so they were all there.

@@ -25,7 +25,7 @@ pub fn handle_connection(
   parts: Catalog,
 ) {
   // Nobody reads or changes anything without a token.
-  claim before Dialogue.respond(_, _, _) { auth_throttle.verify_token_text returned :valid(_) }
+  claim before Dialogue.respond(_, _, _, _) { auth_throttle.verify_token_text returned :valid(_) }
 
   connection.send(reply.ok("milking equipment parts finder, LOGIN to begin"))
   connection.mark_idle()
@@ -46,7 +46,7 @@ pub fn handle_connection(
       continue
     }
 
-    answer = session.respond(parts, request) catch e {
+    answer = session.respond(parts, technician, request) catch e {
       match e {
         Refusal(reason) => reply.refused(reason)
         error.Error(failure) => {

@@ -1,4 +1,5 @@
 // How many there are of each number.
+import server/store
 import ./names { Number }
 
 pub type Quantity = Int where it >= 0
@@ -12,6 +13,8 @@ pub spec fn count_of(lines: [Line], number: Number) -> Int {
 pub fn in_order(lines: [Line]) -> List<Line> { lines.sorted_by(line => line.number[..]) }
 
 pub type Tally { counts: Map<Number, Quantity> = Map() }
+
+pub Tally is store.Row
 
 pub fn Tally.new() -> Tally {
   claim every number: Number { result.get(number) == 0 }

@@ -1,5 +1,7 @@
 // What a job took off the shelf, and what's left of that once some of its pieces have been used.
-import ./names { Number }
+import ./catalog { Catalog, View }
+import ./load { Load }
+import ./names { Number, Title }
 import ./tally { Line, Quantity, Tally }
 
 // `contents` is what each one held when it was taken, whatever the catalog says now.
@@ -18,6 +20,24 @@ spec fn boxed(kits: [Kit], part: Number) -> Int {
 // How many the shelf would gain under this number.
 pub spec fn Van.items(self, number: Number) -> Int {
   @loose.get(number) + @kits.sum(kit => if kit.number == number { kit.count } else { 0 })
+}
+
+pub fn Van.of(view: View, packed: Load) -> Van {
+  claim every number: Number {
+    result.items(number) == packed.kits.get(number) + packed.loose.get(number)
+  }
+
+  kits = tally.in_order(packed.kits.lines()).map(Line { number, count } => {
+    Kit { number, count, contents: load.unpack(view, [Line { number, count: 1 }]) }
+  })
+
+  Van { loose: packed.loose, kits }
+}
+
+// Those of all the numbers that could come back.
+pub fn Van.titles(self, parts: Catalog) -> Map<Number, Title> {
+  lines = @lines() + @kits.flat_map(kit => kit.contents.lines())
+  Map.of(lines, line => (line.number, parts.item(line.number).title))
 }
 
 pub fn Van.lines(self) -> List<Line> {
