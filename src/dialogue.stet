@@ -129,6 +129,7 @@ pub fn Dialogue.respond(edit self, parts: Catalog, technician: Str, request: Req
       reply.ok("unfitted {count} at {target.text()}")
     }
     :jobs => list_jobs()
+    :job(id) => database.state().jobs.get(id).text(parts)
     :return_job(id) =>
       database.change(rules.no_caller(), (state, _) => state.return_job(id)).return_text(parts)
     :stock(number) => show_stock(parts, database.state().stock, number)

@@ -1,6 +1,7 @@
 // A job follows what one TAKE took, from the shelf to the shed and back.
 import ./catalog { Catalog }
 import ./names { MachineKey, Number, Title }
+import ./neighbors
 import ./reply
 import ./serving { Serving }
 import ./tally { Line }
@@ -31,6 +32,21 @@ pub fn Job.summary(self) -> Text {
 pub fn Job.heading(self) -> Text {
   (farm, name) = @plan.machine
   "{farm} {name} {@plan.technician}, {@summary()}"
+}
+
+pub fn Job.text(self, parts: Catalog) -> Text {
+  var waiting = List<(Number, Str)>(), short = List<(Number, Str)>()
+  for unit in @plan.serving.units {
+    match @plan.serving.share_of(unit) {
+      :supplied(piece, _) => waiting.push((piece, unit.path))
+      :short(wanted) => short.push((wanted, unit.path))
+    }
+  }
+
+  rows = neighbors.group(waiting).map(it => "fit {it.count} x {it.number} at {it.place}")
+    + neighbors.group(short).map(it => "short {it.count} for {it.number} at {it.place}")
+    + @van_rows(parts, @unused().lines())
+  reply.listing(rows, @summary())
 }
 
 pub fn Job.return_text(self, parts: Catalog) -> Text {

@@ -861,6 +861,28 @@ test "a RETURN that the shelf has no room for puts nothing back, and can be trie
   })
 }
 
+test "a job shows which piece goes where, what's short and what's in the van" {
+  with_shelf(["LN-20 4", "LN-30 190"], () => {
+    _ = take_for("mere", ["bail/cluster/cup/liner"])
+    converse(
+      "mere",
+      """
+        > JOB 1
+          fit 4 x LN-20 at /bail:1/cluster:1/cup:1-4/liner:1
+          fit 188 x LN-30 at /bail:2-48/cluster:1/cup:1-4/liner:1
+          fit 2 x LN-30 at /bail:49/cluster:1/cup:1-2/liner:1
+          short 2 for LN-10 at /bail:49/cluster:1/cup:3-4/liner:1
+          short 4 for LN-10 at /bail:50/cluster:1/cup:1-4/liner:1
+          van 4 x LN-20 Long-life liner
+          van 190 x LN-30 Square liner
+        OK 194 to fit, 6 short
+        > JOB 2
+        ERR no_job there's no such open job, see JOBS
+        """,
+    )
+  })
+}
+
 // ## Against a plain model
 // This reads only the replies' text, so it also covers the parsing and printing around the proofs.
 

@@ -27,6 +27,7 @@ pub table Verb | arguments: Str         | purpose: Str {
   fit          | "place number"         | "record that a part has been fitted at a place"
   unfit        | "place"                | "take back the latest FIT of each unit at a place"
   jobs         | ""                     | "list the open jobs"
+  job          | "job"                  | "show what goes where, what's short and what's in the van"
   return       | "job"                  | "put what's unused back on the shelf, and end the job"
   stock        | "number"               | "show how many are on the shelf"
   receive      | "number quantity"      | "add a delivery or a return to the shelf"
@@ -58,6 +59,7 @@ pub type Request =
   | fit(directions: Directions, number: Number)
   | unfit(Directions)
   | jobs
+  | job(Int)
   | return_job(Int)
   | stock(Number)
   | receive(number: Number, count: Level)
@@ -101,6 +103,7 @@ fn parse_arguments(verb: Verb, words: [Str]) -> Request? {
     (:fit, [target, number]) => :fit(try place.parse(target), try names.number(number))
     (:unfit, [target]) => :unfit(try place.parse(target))
     (:jobs, []) => :jobs
+    (:job, [job]) => :job(try job.parse_digits(10))
     (:return, [job]) => :return_job(try job.parse_digits(10))
     (:stock, [number]) => :stock(try names.number(number))
     (:receive, [number, count]) => :receive(try names.number(number), try stock.parse_level(count))

@@ -57,6 +57,13 @@ pub fn comes_before(a: Str, b: Str) -> Bool {
   first_step(a[start..]) < first_step(b[start..])
 }
 
+// The path of the unit that this one is in, and its position and index there.
+pub fn split_last(path: Str) -> (Str, Str, Int)? {
+  (before, step) = path.trim_suffix("/").cut_last('/')
+  (name, index) = first_step(try step)
+  (path[..before.size + 1], name, index)
+}
+
 // The position and the index that steps such as bail:7/pulsator:1/ begin with.
 fn first_step(steps: Str) -> (Str, Int) {
   (name, rest) = steps.cut('/').0.cut(':')
