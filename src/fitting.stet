@@ -1,7 +1,7 @@
 // Records what has been fitted at a place in a machine.
 import ./catalog { Catalog }
 import ./layout
-import ./machine { Machine }
+import ./machine { Machine, Unit }
 import ./names { Number }
 import ./offers
 import ./place { Place }
@@ -35,9 +35,17 @@ pub spec fn is_recorded(
     and now.has_steps_back_to(was, units)
 }
 
-// Returns how many units the place has.
-pub fn record(edit installed: Machine, parts: Catalog, target: Place, number: Number) -> Int {
+// Returns the place's units.
+pub fn record(
+  edit installed: Machine,
+  parts: Catalog,
+  target: Place,
+  number: Number,
+) -> List<Unit> {
   claim if succeeds { is_recorded(parts, old installed, installed, target, number) }
+  claim if succeeds {
+    layout.spots(result) == layout.of(parts, old installed).at(target.steps)
+  }
 
   // A new catalog may sell a model as a part, but no lookup would show a fitting at the top.
   if target.steps.is_empty() { fail Refusal.does_not_fit }
@@ -48,7 +56,7 @@ pub fn record(edit installed: Machine, parts: Catalog, target: Place, number: Nu
   proof layout.paths_differ(before, target.steps, units)
   installed.fit(parts, units, number)
   proof layout.fitting_is_shown(before, layout.of(parts, installed), target.steps, number)
-  units.size
+  units
 }
 
 // Each fitted unit at this place has gone one step back, and every unit outside shows what it did.

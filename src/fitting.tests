@@ -1,7 +1,6 @@
 // Draws small catalogs, and what technicians might do to a machine under each.
 import random
 import ./catalog_file
-import ./machine { Unit }
 import ./names { Name }
 import ./place { Step }
 
@@ -147,7 +146,7 @@ fn Machine.act(edit self, edit rng: random.Rng, parts: Catalog) {
   }
 
   number = pick(edit rng, offers.chain(@view(parts), unit.number))
-  _ = record(edit self, parts, target, number) catch :does_not_fit { 0 }
+  _ = record(edit self, parts, target, number) catch :does_not_fit { [] }
 }
 
 fn Machine.is_accepted_by(self, parts: Catalog) -> Bool {

@@ -4,7 +4,8 @@ import ./names { MachineKey, Number, Title }
 import ./neighbors
 import ./reply
 import ./serving { Serving }
-import ./tally { Line }
+import ./tally { Line, Tally }
+import ./unit_path
 import ./van { Van }
 
 // What's decided at TAKE. It has all that RETURN needs, since the catalog may change before then.
@@ -16,18 +17,64 @@ pub data Plan {
   serving: Serving,
 }
 
-pub data Job { plan: Frozen<Plan> }
+// A fitting at or around a unit has ended its wait. `is_used` says that it took the unit's share.
+pub data Settlement { is_used: Bool }
+
+// By each settled unit's index in the plan.
+pub type Progress = Map<Int, Settlement>
+
+pub data Job { plan: Frozen<Plan>, settled: Progress }
 
 // What RETURN would put back.
-pub fn Job.unused(self) -> Van { @plan.taken }
+pub fn Job.unused(self) -> Van {
+  serving = @plan.serving
+  var used = Tally()
+  for at, settlement in @settled {
+    if settlement.is_used and serving.share_of(serving.units[at]) is :supplied(piece, adapters) {
+      used.add(piece, 1)
+      used.add_lines(adapters)
+    }
+  }
+
+  @plan.taken.without(used)
+}
+
+// The units that haven't been settled, in the order of their paths. Each is a number and a path.
+data Remaining {
+  waiting: List<(Number, Str)> = [],  // for that piece
+  short: List<(Number, Str)> = [],    // of that installed part
+}
+
+fn Job.remaining(self) -> Remaining {
+  var found = Remaining {}
+  for at, unit in @plan.serving.units {
+    if @settled.has(at) { continue }
+    match @plan.serving.share_of(unit) {
+      :supplied(piece, _) => found.waiting.push((piece, unit.path))
+      :short(wanted) => found.short.push((wanted, unit.path))
+    }
+  }
+
+  found
+}
+
+// Settles the units at or inside those that were `fitted`. `unclaimed` has the pieces that went on
+// there, less those that have been found to come from some job.
+pub fn Job.settle(edit self, fitted: Set<Text>, edit unclaimed: Map<Text, Number>) {
+  for at, unit in @plan.serving.units {
+    if @settled.has(at) or unit_path.end_of_outer(unit.path, fitted) is none { continue }
+    is_used =
+      @plan.serving.share_of(unit) is :supplied(piece, _) and unclaimed.get(unit.path) == piece
+    if is_used { unclaimed.swap_remove(unit.path) }
+    @settled[at] = Settlement { is_used }
+  }
+}
 
 // ## Replies
 
-pub fn Job.summary(self) -> Text {
-  serving = @plan.serving
-  short = serving.units.count(unit => serving.share_of(unit) is :short(_))
-  "{serving.units.size - short} to fit, {short} short"
-}
+fn Remaining.summary(self) -> Text { "{@waiting.size} to fit, {@short.size} short" }
+
+pub fn Job.summary(self) -> Text { @remaining().summary() }
 
 pub fn Job.heading(self) -> Text {
   (farm, name) = @plan.machine
@@ -35,18 +82,11 @@ pub fn Job.heading(self) -> Text {
 }
 
 pub fn Job.text(self, parts: Catalog) -> Text {
-  var waiting = List<(Number, Str)>(), short = List<(Number, Str)>()
-  for unit in @plan.serving.units {
-    match @plan.serving.share_of(unit) {
-      :supplied(piece, _) => waiting.push((piece, unit.path))
-      :short(wanted) => short.push((wanted, unit.path))
-    }
-  }
-
-  rows = neighbors.group(waiting).map(it => "fit {it.count} x {it.number} at {it.place}")
-    + neighbors.group(short).map(it => "short {it.count} for {it.number} at {it.place}")
+  left = @remaining()
+  rows = neighbors.group(left.waiting).map(it => "fit {it.count} x {it.number} at {it.place}")
+    + neighbors.group(left.short).map(it => "short {it.count} for {it.number} at {it.place}")
     + @van_rows(parts, @unused().lines())
-  reply.listing(rows, @summary())
+  reply.listing(rows, left.summary())
 }
 
 pub fn Job.return_text(self, parts: Catalog) -> Text {

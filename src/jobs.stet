@@ -1,6 +1,7 @@
 // The depot's open jobs.
 import server/store
-import ./job { Job, Plan }
+import ./job { Job, Plan, Progress }
+import ./machine { Machine, Unit }
 import ./names { MachineKey }
 import ./refusal { Refusal }
 
@@ -10,8 +11,10 @@ PlanIndexes is store.Indexes<Int, Frozen<Plan>> {
   fn add_keys(edit self, _id: Int, plan: Frozen<Plan>) { @machine.add(plan.machine) }
 }
 
+// A change writes the whole of each row that it touches, so the long plans are kept apart.
 pub type Jobs {
   plans: store.Table<Int, Frozen<Plan>, store.InMemory, PlanIndexes> = store.Table(),
+  progress: store.Table<Int, Progress> = store.Table(),
   pub readonly latest: Int = 0,  // the last number that was given out
 }
 
@@ -19,7 +22,9 @@ pub Jobs is store.Tables
 
 pub fn Jobs.new() -> Jobs { Jobs {} }
 
-pub fn Jobs.get(self, id: Int) -> Job { Job { plan: @plans.get(id) else fail Refusal.no_job } }
+pub fn Jobs.get(self, id: Int) -> Job {
+  Job { plan: @plans.get(id) else fail Refusal.no_job, settled: @progress.get(id) else Map() }
+}
 
 // Oldest first.
 pub fn Jobs.ids(self) -> List<Int> { @plans.all().keys() }
@@ -39,5 +44,22 @@ pub fn Jobs.start(edit self, take plan: Plan) -> Int {
 pub fn Jobs.end(edit self, id: Int) -> Job {
   ended = @get(id)
   @plans.remove(id)
+  @progress.remove(id)
   ended
+}
+
+// These units have just been fitted. Each one's piece is used up in the first of these jobs that
+// was waiting to fit it there.
+pub fn Jobs.settle(edit self, ids: [Int], installed: Machine, units: [Unit]) {
+  if ids.is_empty() { return }
+  paths = Set.of(units.map(unit => unit.path))
+  var unclaimed = Map.of(units, unit => (unit.path, installed.fittings[unit.path].number))
+  for id in ids { @update(id, open => open.settle(paths, edit unclaimed)) }
+}
+
+fn Jobs.update(edit self, id: Int, change: fn(edit Job)) {
+  var open = @get(id)
+  before = open.settled.size
+  change(edit open)
+  if open.settled.size != before { @progress.put(id, open.settled) }
 }

@@ -883,6 +883,52 @@ test "a job shows which piece goes where, what's short and what's in the van" {
   })
 }
 
+test "a FIT uses the piece of the oldest job that was waiting for it, and settles the others" {
+  with_shelf(["LN-20 4", "LN-30 8"], () => {
+    for _ in 0..4 { _ = take_for("mere", [liners]) }
+
+    run_all("mere", ["INSTALL other ROTARY-50 1500", "MACHINE other", "FIT {liners} LN-30"])
+    run_all("mere", ["MACHINE shed", "FIT bail:7/cluster/cup:1-3/liner LN-30"])
+    run_all("mere", ["FIT bail:7/cluster/cup:1/liner LN-30"])
+    converse(
+      "mere",
+      """
+        > JOBS
+          1 rimu shed mere, 1 to fit, 0 short
+          2 rimu shed mere, 1 to fit, 0 short
+          3 rimu shed mere, 1 to fit, 0 short
+          4 rimu shed mere, 0 to fit, 1 short
+        OK 4 jobs
+        > RETURN 1
+          van 4 x LN-20 Long-life liner
+        OK returned 4
+        > RETURN 2
+          van 1 x LN-30 Square liner
+        OK returned 1
+        > RETURN 3
+          van 4 x LN-30 Square liner
+        OK returned 4
+        """,
+    )
+  })
+}
+
+test "a FIT of a whole part settles the units inside it, whose pieces stay in the van" {
+  with_shelf(["PK-20 2"], () => {
+    _ = take_for("mere", ["bail:1/pulsator/diaphragm", "bail:11/pulsator/diaphragm"])
+    run_all("mere", ["FIT bail:1/pulsator PU-200"])
+    converse(
+      "mere",
+      """
+        > JOB 1
+          fit 2 x PD-20 at /bail:11/pulsator:1/diaphragm:1-2
+          van 2 x PK-20 Pulsator service kit
+        OK 2 to fit, 0 short
+        """,
+    )
+  })
+}
+
 // ## Against a plain model
 // This reads only the replies' text, so it also covers the parsing and printing around the proofs.
 

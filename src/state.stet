@@ -139,9 +139,10 @@ pub fn State.fit(edit self, key: MachineKey, parts: Catalog, target: Place, numb
   }
 
   var installed = @machine(key)
-  count = fitting.record(edit installed, parts, target, number)
+  units = fitting.record(edit installed, parts, target, number)
+  @jobs.settle(@jobs.ids_on(key), installed, units)
   @machines.put(key, installed)
-  count
+  units.size
 }
 
 // Returns how many of the place's units had a fitting.
