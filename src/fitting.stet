@@ -1,7 +1,7 @@
 // Records what has been fitted at a place in a machine.
 import ./catalog { Catalog }
 import ./layout
-import ./machine { Machine, Unit }
+import ./machine { Machine, Undone, Unit }
 import ./names { Number }
 import ./offers
 import ./place { Place }
@@ -67,11 +67,11 @@ pub spec fn is_taken_back(parts: Catalog, was: Machine, now: Machine, target: Pl
   now.is_a_step_back_from(was, parts, units) and before.agrees_outside(after, units)
 }
 
-// Returns how many of the place's units had a fitting.
-pub fn take_back(edit installed: Machine, parts: Catalog, target: Place) -> Int {
+// Returns the fittings that the place's units had.
+pub fn take_back(edit installed: Machine, parts: Catalog, target: Place) -> List<Undone> {
   claim if succeeds { is_taken_back(parts, old installed, installed, target) }
   claim if succeeds {
-    result == layout.of(parts, old installed)
+    result.size == layout.of(parts, old installed)
       .at(target.steps)
       .count(it => (old installed).record_at(it.path) is not none)
   }
@@ -80,9 +80,9 @@ pub fn take_back(edit installed: Machine, parts: Catalog, target: Place) -> Int 
   var walker = Walk(parts, installed)
   units = walker.units_at(target)
   proof layout.paths_differ(before, target.steps, units)
-  count = installed.unfit(parts, units)
+  undone = installed.unfit(parts, units)
   proof layout.others_are_kept(parts, before.installed, installed, units)
-  count
+  undone
 }
 
 // **Undoing.** On a machine that the server would start with, UNFIT of the place that was just

@@ -1,5 +1,6 @@
 // A job follows what one TAKE took, from the shelf to the shed and back.
 import ./catalog { Catalog }
+import ./machine { Stamp }
 import ./names { MachineKey, Number, Title }
 import ./neighbors
 import ./reply
@@ -17,8 +18,9 @@ pub data Plan {
   serving: Serving,
 }
 
-// A fitting at or around a unit has ended its wait. `is_used` says that it took the unit's share.
-pub data Settlement { is_used: Bool }
+// The fitting with this stamp, at or around a unit, has ended its wait. `is_used` says that it took
+// the unit's share.
+pub data Settlement { stamp: Stamp, is_used: Bool }
 
 // By each settled unit's index in the plan.
 pub type Progress = Map<Int, Settlement>
@@ -60,14 +62,24 @@ fn Job.remaining(self) -> Remaining {
 
 // Settles the units at or inside those that were `fitted`. `unclaimed` has the pieces that went on
 // there, less those that have been found to come from some job.
-pub fn Job.settle(edit self, fitted: Set<Text>, edit unclaimed: Map<Text, Number>) {
+pub fn Job.settle(edit self, fitted: Set<Text>, stamp: Stamp, edit unclaimed: Map<Text, Number>) {
   for at, unit in @plan.serving.units {
     if @settled.has(at) or unit_path.end_of_outer(unit.path, fitted) is none { continue }
     is_used =
       @plan.serving.share_of(unit) is :supplied(piece, _) and unclaimed.get(unit.path) == piece
     if is_used { unclaimed.swap_remove(unit.path) }
-    @settled[at] = Settlement { is_used }
+    @settled[at] = Settlement { stamp, is_used }
   }
+}
+
+// The fittings with these `stamps` have been taken back from the `unfitted` units, along with those
+// made inside them since. What an earlier fitting settled stays settled.
+pub fn Job.unsettle(edit self, unfitted: Set<Text>, stamps: Map<Text, Stamp>) {
+  units = @plan.serving.units
+  @settled.retain((at, settlement) => {
+    end = unit_path.end_of_outer(units[at].path, unfitted) else return true
+    settlement.stamp < stamps[units[at].path[..end]]
+  })
 }
 
 // ## Replies

@@ -1,7 +1,7 @@
 // The depot's open jobs.
 import server/store
 import ./job { Job, Plan, Progress }
-import ./machine { Machine, Unit }
+import ./machine { Machine, Undone, Unit }
 import ./names { MachineKey }
 import ./refusal { Refusal }
 
@@ -54,9 +54,19 @@ pub fn Jobs.settle(edit self, ids: [Int], installed: Machine, units: [Unit]) {
   if ids.is_empty() { return }
   paths = Set.of(units.map(unit => unit.path))
   var unclaimed = Map.of(units, unit => (unit.path, installed.fittings[unit.path].number))
-  for id in ids { @update(id, open => open.settle(paths, edit unclaimed)) }
+  for id in ids {
+    @update(id, open => open.settle(paths, installed.latest_stamp, edit unclaimed))
+  }
 }
 
+pub fn Jobs.unsettle(edit self, ids: [Int], undone: [Undone]) {
+  if ids.is_empty() { return }
+  stamps = Map.of(undone, it => (it.path, it.stamp))
+  paths = Set.of(stamps.keys())
+  for id in ids { @update(id, open => open.unsettle(paths, stamps)) }
+}
+
+// `change` may add settlements or remove them, but not both.
 fn Jobs.update(edit self, id: Int, change: fn(edit Job)) {
   var open = @get(id)
   before = open.settled.size

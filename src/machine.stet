@@ -13,15 +13,22 @@ import ./unit_path
 
 const max_fittings = 100_000
 
+// Counts the times that parts have been fitted to one machine, so a later fitting has a higher
+// one. It's 0 in those that were saved before there were jobs.
+pub type Stamp = Int
+
 // `listed` is what the catalog had in that position at the time.
-pub data Fitting { number: Number, listed: Number, step_back: StepBack = Map() }
+pub data Fitting { number: Number, listed: Number, step_back: StepBack = Map(), stamp: Stamp = 0 }
 
 // The fittings that one FIT ended, kept for UNFIT. Their paths start from the fitted unit, so its
 // own is under "".
 pub type StepBack = Map<Text, Earlier>
 
 // It has no step back of its own, so the history is never more than one deep.
-pub data Earlier { number: Number, listed: Number }
+pub data Earlier { number: Number, listed: Number, stamp: Stamp = 0 }
+
+// A fitting that UNFIT has taken back.
+pub data Undone { path: Text, stamp: Stamp }
 
 // Only this module can change one, so the claims below cover every way that a fitting comes or
 // goes.
@@ -29,6 +36,7 @@ pub type Machine {
   pub readonly model: Number,
   pub readonly build: Build,
   pub readonly fittings: Map<Text, Fitting> = Map(),  // the latest one at each unit's path
+  pub readonly latest_stamp: Stamp = 0,
 }
 
 pub Machine is store.Row
@@ -127,6 +135,7 @@ pub fn Machine.fit(edit self, parts: Catalog, units: [Unit], number: Number) {
 
   steps_back = @steps_back(units)
   @forget_fittings(units)  // What had been fitted inside the old parts went away with them.
+  @latest_stamp += 1
   spec cleared = self
   for done, unit in units {
     invariant every path: Text {
@@ -140,19 +149,19 @@ pub fn Machine.fit(edit self, parts: Catalog, units: [Unit], number: Number) {
     }
 
     step_back = steps_back.get(unit.path) else Map()
-    @fittings[unit.path] = Fitting { number, listed: unit.listed, step_back }
+    @fittings[unit.path] = Fitting { number, listed: unit.listed, step_back, stamp: @latest_stamp }
   }
 
   if @fittings.size > max_fittings { fail Refusal.full }
 }
 
-// Corrects a mistake, by taking back the latest FIT of each of these units. Returns how many had
-// one. It refuses an assembly, since FIT never puts one on.
-pub fn Machine.unfit(edit self, parts: Catalog, units: [Unit]) -> Int {
+// Corrects a mistake, by taking back the latest FIT of each of these units. Returns the fittings
+// of those that had one. It refuses an assembly, since FIT never puts one on.
+pub fn Machine.unfit(edit self, parts: Catalog, units: [Unit]) -> List<Undone> {
   claim succeeds == every unit in units { parts.is_sold(unit.number) }
   claim @is_unchanged_outside(old self, units)
   claim if succeeds {
-    result == units.count(unit => (old @fittings).has(unit.path))
+    result.size == units.count(unit => (old @fittings).has(unit.path))
   }
 
   claim if succeeds and layout.is_flat(spots(units)) {
@@ -161,6 +170,7 @@ pub fn Machine.unfit(edit self, parts: Catalog, units: [Unit]) -> Int {
 
   if not units.all(unit => parts.is_sold(unit.number)) { fail Refusal.not_a_part }
   fitted = units.filter(unit => @fittings.has(unit.path))
+  undone = fitted.map(unit => Undone { path: unit.path, stamp: @fittings[unit.path].stamp })
   earlier = @earlier_fittings(fitted)
   @forget_fittings(fitted)
   @bring_back(parts, earlier)
@@ -184,7 +194,7 @@ pub fn Machine.unfit(edit self, parts: Catalog, units: [Unit]) -> Int {
     spots(units).has(layout.spot(unit)) and (old self).record_at(unit.path) is not none
   }
 
-  fitted.size
+  undone
 }
 
 pub spec fn are_distinct(units: [Unit]) -> Bool {

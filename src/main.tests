@@ -929,6 +929,56 @@ test "a FIT of a whole part settles the units inside it, whose pieces stay in th
   })
 }
 
+// Returns a job's last line, and then how many items are in its van.
+fn progress_of(id: Int) -> (Text, Int) {
+  rows = send("mere", "JOB {id}").lines().map(row => copy row)
+  in_van = rows.filter_map(row => row.strip_prefix("  van ")?.cut(' ').0.to_int()).sum()
+  (rows[rows.size - 1], in_van)
+}
+
+test "UNFIT reopens what the fitting that it takes back settled, and not what an earlier one did" {
+  with_shelf(["LN-30 8"], () => {
+    for _ in 0..2 {
+      _ = take_for("mere", [liners])
+      run_all("mere", ["FIT {liners} LN-30"])
+    }
+
+    resume_with([])
+    run_all("mere", ["UNFIT {liners}"])
+    expect progress_of(1) == ("OK 0 to fit, 0 short", 0)
+    expect progress_of(2) == ("OK 4 to fit, 0 short", 4)
+    run_all("mere", ["UNFIT bail:7/cluster/cup:1/liner"])
+    expect progress_of(1) == ("OK 1 to fit, 0 short", 1)
+    expect level_of("LN-30") == 0
+  })
+}
+
+test "a piece stays used once its fitting is too far back to be taken back" {
+  with_shelf(["LN-30 4"], () => {
+    _ = take_for("mere", [liners])
+    for _ in 0..3 { run_all("mere", ["FIT {liners} LN-30"]) }
+
+    for _ in 0..3 { run_all("mere", ["UNFIT {liners}"]) }
+
+    run_all("mere", ["FIT {liners} LN-30", "UNFIT {liners}"])
+    expect progress_of(1) == ("OK 0 to fit, 0 short", 0)
+  })
+}
+
+test "UNFIT of a whole part reopens what was fitted in it since, but not before" {
+  with_shelf(["PK-20 1"], () => {
+    _ = take_for("mere", ["bail:1/pulsator/diaphragm"])
+    run_all("mere", ["OPEN bail:1/pulsator", "FIT diaphragm PD-20", "FIT . PU-100"])
+    run_all("mere", ["COUNT OR-7 3"])
+    _ = take_for("mere", ["seal"])
+    run_all("mere", ["FIT seal OR-7", "UNFIT ."])
+    expect progress_of(1) == ("OK 0 to fit, 0 short", 4)
+    expect progress_of(2) == ("OK 3 to fit, 0 short", 3)
+    run_all("mere", ["UNFIT diaphragm"])
+    expect progress_of(1) == ("OK 2 to fit, 0 short", 1)
+  })
+}
+
 // ## Against a plain model
 // This reads only the replies' text, so it also covers the parsing and printing around the proofs.
 

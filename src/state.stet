@@ -155,9 +155,10 @@ pub fn State.unfit(edit self, key: MachineKey, parts: Catalog, target: Place) ->
   }
 
   var installed = @machine(key)
-  count = fitting.take_back(edit installed, parts, target)
+  undone = fitting.take_back(edit installed, parts, target)
+  @jobs.unsettle(@jobs.ids_on(key), undone)
   @machines.put(key, installed)
-  count
+  undone.size
 }
 
 // ## Orders
