@@ -81,7 +81,7 @@ pub fn Dialogue.respond(edit self, parts: Catalog, technician: Str, request: Req
     request is :take | :return_job(_) | :receive(_, _) | :count(_, _)
   }
 
-  claim before Machine.fit(_, _, _, _) { request is :fit(_, _) }
+  claim before Machine.fit(_, _, _, _) { request is :fit(_, _) | :done(_, _) }
   claim before Machine.unfit(_, _, _) { request is :unfit(_) }
   claim before State.retire(_, _) { request is :retire(_) }
 
@@ -130,6 +130,7 @@ pub fn Dialogue.respond(edit self, parts: Catalog, technician: Str, request: Req
     }
     :jobs => list_jobs()
     :job(id) => database.state().jobs.get(id).text(parts)
+    :done(id, directions) => finish(parts, id, Place {}.follow(directions))
     :return_job(id) =>
       database.change(rules.no_caller(), (state, _) => state.return_job(id)).return_text(parts)
     :stock(number) => show_stock(parts, database.state().stock, number)
@@ -267,6 +268,13 @@ fn list_jobs() -> Text {
   saved = database.state()
   rows = saved.jobs.ids().map(id => "{id} {saved.jobs.get(id).heading()}")
   reply.listing(rows, rows.size.with_noun("job", "jobs"))
+}
+
+fn finish(parts: Catalog, id: Int, target: Place) -> Text {
+  database.change(rules.no_caller(), (state, _) => {
+    count = state.finish(id, parts, target)
+    reply.ok("fitted {count}, {state.jobs.get(id).summary()}")
+  })
 }
 
 // ## Stock

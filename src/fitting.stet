@@ -54,8 +54,27 @@ pub fn record(
   var walker = Walk(parts, installed)
   units = walker.units_at(target)
   proof layout.paths_differ(before, target.steps, units)
-  installed.fit(parts, units, number)
+  installed.fit(parts, units, _ => number)
   proof layout.fitting_is_shown(before, layout.of(parts, installed), target.steps, number)
+  units
+}
+
+// Records a piece at each of these units' paths, as a FIT of each would. None may be inside
+// another. Returns the units.
+pub fn record_each(
+  edit installed: Machine,
+  parts: Catalog,
+  pieces: Map<Text, Number>,
+) -> List<Unit> {
+  var units = List<Unit>()
+  for path, _ in pieces {
+    target = Place {}.follow(place.of_path(path))
+    if target.steps.is_empty() { fail Refusal.does_not_fit }
+    var walker = Walk(parts, installed)
+    units.append(walker.units_at(target))
+  }
+
+  installed.fit(parts, units, path => pieces[path])
   units
 }
 

@@ -3,6 +3,7 @@ import ./catalog { Catalog }
 import ./machine { Stamp }
 import ./names { MachineKey, Number, Title }
 import ./neighbors
+import ./place { Place }
 import ./reply
 import ./serving { Serving }
 import ./tally { Line, Tally }
@@ -58,6 +59,20 @@ fn Job.remaining(self) -> Remaining {
   }
 
   found
+}
+
+// The pieces that DONE would fit at a place, by their units' paths. Outer parts go first, and
+// settle the units inside them, so those are left out.
+pub fn Job.due_at(self, target: Place) -> Map<Text, Number> {
+  waiting = @remaining().waiting.filter(((_, path)) => target.holds(path))
+  paths = Set.of(waiting.map(((_, path)) => copy path))
+  outermost = waiting.filter(((_, path)) => unit_path.end_of_outer(path, paths) == path.size)
+  Map.of(outermost, ((piece, path)) => (copy path, piece))
+}
+
+// Even a settled one counts.
+pub fn Job.has_unit_at(self, target: Place) -> Bool {
+  @plan.serving.units.any(unit => target.holds(unit.path))
 }
 
 // Settles the units at or inside those that were `fitted`. `unclaimed` has the pieces that went on

@@ -878,8 +878,19 @@ test "a job shows which piece goes where, what's short and what's in the van" {
         OK 194 to fit, 6 short
         > JOB 2
         ERR no_job there's no such open job, see JOBS
+        > DONE 1
+        OK fitted 194, 0 to fit, 6 short
         """,
     )
+
+    run_all("mere", ["COUNT LN-30 10", "OPEN bail:3"])
+    rows = send("mere", "JOB 1")
+    _ = take_for(
+      "mere",
+      rows.lines().filter_map(row => row.strip_prefix("  short ")?.words().get(4)),
+    )
+    expect send("mere", "DONE 2") == "OK fitted 6, 0 to fit, 0 short"
+    expect send("mere", "JOB 1") == "OK 0 to fit, 0 short"
   })
 }
 
@@ -976,6 +987,131 @@ test "UNFIT of a whole part reopens what was fitted in it since, but not before"
     expect progress_of(2) == ("OK 3 to fit, 0 short", 3)
     run_all("mere", ["UNFIT diaphragm"])
     expect progress_of(1) == ("OK 2 to fit, 0 short", 1)
+  })
+}
+
+test "half a job is done, and the rest goes back" {
+  with_shelf(["PK-20 6", "OR-7 40"], () => {
+    expect take_for("mere", ["bail:7-8/pulsator/diaphragm", "bail:7-8/pulsator/seal"])
+      == "OK taken, 2 to bring, 0 short, job 1"
+    resume_with([])
+    converse(
+      "mere",
+      """
+        > JOBS
+          1 rimu shed mere, 10 to fit, 0 short
+        OK 1 job
+        > DONE 1 bail:7
+        OK fitted 5, 5 to fit, 0 short
+        > DONE 1 bail:7
+        OK fitted 0, 5 to fit, 0 short
+        > RETURN 1
+          van 1 x PK-20 Pulsator service kit
+          van 1 x PS-20 Stainless spring
+        OK returned 2
+        """,
+    )
+    expect send("mere", "LIST bail:7/pulsator").contains("2 x PD-20")
+    expect send("mere", "LIST bail:8/pulsator").contains("2 x PD-10")
+    expect ["PK-20", "PS-20", "OR-7"].map(number => level_of(number)) == [5, 1, 40]
+    expect refusal("mere", "RETURN 1") == "no_job" and refusal("mere", "DONE 1") == "no_job"
+    expect take_for("mere", ["pump"]).ends_with(", job 2")
+  })
+}
+
+test "adapters are used with their part, and are unused again after UNFIT" {
+  with_shelf(["PU-200 3", "AD-1 3", "AD-2 3", "CL-5 6"], () => {
+    _ = take_for("mere", ["bail:1-3/pulsator"])
+    run_all("mere", ["FIT bail:2/pulsator PU-200"])
+    expect send("mere", "DONE 1") == "OK fitted 2, 0 to fit, 0 short"
+    resume_with([])
+    run_all("mere", ["UNFIT bail:3/pulsator"])
+    expect send("mere", "JOB 1").ends_with("\nOK 1 to fit, 0 short")
+    expect refusal("mere", "RETIRE shed") == "job_open"
+    converse(
+      "mere",
+      """
+        > RETURN 1
+          van 1 x AD-1 Pulsator mounting adapter
+          van 1 x AD-2 24 V power adapter
+          van 2 x CL-5 Pipe clamp
+          van 1 x PU-200 Electronic pulsator
+        OK returned 5
+        > UNFIT bail:1/pulsator
+        OK unfitted 1 at /bail:1/pulsator
+        """,
+    )
+    expect ["AD-1", "AD-2", "CL-5", "PU-200"].map(number => level_of(number)) == [1, 1, 2, 1]
+  })
+}
+
+test "DONE fits a whole part, and not the pieces that were ordered for the old one" {
+  kits = each(1, 2)
+  with_shelf(["PU-100 1", "PK-20 {kits}"], () => {
+    _ = take_for("mere", ["bail:1/pulsator", "bail:1-2/pulsator/diaphragm"])
+    if kits == 1 {
+      expect send("mere", "JOB 1").lines()[..3] == [
+        "  fit 1 x PU-100 at /bail:1/pulsator:1",
+        "  fit 2 x PD-20 at /bail:2/pulsator:1/diaphragm:1-2",
+        "  short 2 for PD-10 at /bail:1/pulsator:1/diaphragm:1-2",
+      ]
+    }
+
+    expect send("mere", "DONE 1") == "OK fitted 3, 0 to fit, 0 short"
+    expect send("mere", "RETURN 1").ends_with("\nOK returned {3 + kits}")
+    expect ["OR-7", "PS-20", "PK-20"].map(number => level_of(number)) == [3, 1, kits - 1]
+  })
+}
+
+test "a unit that two jobs share is fitted once, and DONE doesn't undo a FIT" {
+  with_shelf(["LN-30 12"], () => {
+    for target in [liners, liners, "bail:8/cluster/cup/liner"] { _ = take_for("mere", [target]) }
+
+    expect send("mere", "DONE 2") == "OK fitted 4, 0 to fit, 0 short"
+    expect send("mere", "DONE 1") == "OK fitted 0, 0 to fit, 0 short"
+    run_all("mere", ["FIT bail:8/cluster/cup:1/liner LN-31"])
+    expect send("mere", "DONE 3") == "OK fitted 3, 0 to fit, 0 short"
+    expect send("mere", "LIST bail:8/cluster/cup:1").contains("1 x LN-31")
+    expect [1, 2, 3].map(id => count_in(send("mere", "RETURN {id}"), "van", "LN-30")) == [4, 0, 1]
+  })
+}
+
+test "DONE records nothing if one of its pieces no longer fits" {
+  with_shelf(["VP-1 1", "LN-30 4"], () => {
+    _ = take_for("mere", ["pump", liners])
+    run_all("mere", ["UPGRADE vsd"])
+    expect refusal("mere", "DONE 1") == "stale"
+    expect send("mere", "LIST bail:7/cluster/cup").contains("4 x LN-10")
+    expect send("mere", "DONE 1 bail") == "OK fitted 4, 1 to fit, 0 short"
+    expect send("mere", "RETURN 1") == "  van 1 x VP-1 Vane vacuum pump\nOK returned 1"
+  })
+}
+
+test "a job whose position has been renamed is stale, and can be returned" {
+  with_shelf(["PK-20 1"], () => {
+    _ = take_for("mere", ["bail:7/pulsator/diaphragm"])
+    resume_with([("has diaphragm", "has membrane")])
+    for request in ["DONE 1", "DONE 1 bail:7/pulsator/diaphragm"] {
+      expect refusal("mere", request) == "stale"
+    }
+
+    expect send("mere", "RETURN 1") == "  van 1 x PK-20 Pulsator service kit\nOK returned 1"
+  })
+}
+
+test "DONE reads its place from the top, and refuses one that's mistyped" {
+  with_shelf(["PK-20 1"], () => {
+    _ = take_for("mere", ["bail:7-8/pulsator/diaphragm"])
+    run_all("mere", ["OPEN bail:1", "FIT /bail:8/pulsator PU-200"])
+    for target in ["bial:7", "bail:7-80"] {
+      expect refusal("mere", "DONE 1 {target}") == "no_place"
+    }
+
+    for target in ["pump", "bail:8/pulsator/diaphragm"] {
+      expect send("mere", "DONE 1 {target}") == "OK fitted 0, 2 to fit, 0 short"
+    }
+
+    expect send("mere", "DONE 1 bail:7") == "OK fitted 2, 0 to fit, 0 short"
   })
 }
 

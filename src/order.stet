@@ -28,9 +28,7 @@ pub fn Order.add(edit self, parts: Catalog, installed: Machine, target: Place) {
     @places.has(it) == ((old @places).has(it) or (succeeds and it == target))
   }
 
-  var walker = Walk(parts, installed)
-  _ = walker.units_at(target)
-
+  walk.check_place(parts, installed, target)
   var larger = copy self
   larger.places.push_unique(target)
   if larger.places.size > max_places { fail Refusal.too_large }

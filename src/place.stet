@@ -35,6 +35,11 @@ fn parse_step(text: Str) -> Step? {
   if first <= last { Step { position, span: Span { first, last } } } else { none }
 }
 
+// The way to one unit. unit_path.stet describes its path.
+pub fn of_path(path: Str) -> Directions {
+  parse(if path == "/" { path } else { path.trim_suffix("/") }) else panic("not a unit's path")
+}
+
 pub fn Place.follow(self, directions: Directions) -> Place {
   steps = if directions.is_from_top { directions.steps } else { @steps + directions.steps }
   if steps.size > max_depth { fail Refusal.too_large }
@@ -43,6 +48,19 @@ pub fn Place.follow(self, directions: Directions) -> Place {
 
 pub fn Place.parent(self) -> Place? {
   if @steps.is_empty() { none } else { Place { steps: copy @steps[..@steps.size - 1] } }
+}
+
+// Whether the unit with this path is at this place or inside it, even if it's no longer there.
+pub fn Place.holds(self, path: Str) -> Bool {
+  if @steps.is_empty() { return true }
+  way = of_path(path).steps
+  @steps.size <= way.size and every at, step in @steps { step.includes(way[at]) }
+}
+
+fn Step.includes(self, other: Step) -> Bool {
+  if @position != other.position { return false }
+  span = @span else return true
+  other.span is some(inner) and span.first <= inner.first and inner.last <= span.last
 }
 
 pub fn Place.text(self) -> Text { "/" + @steps.map(step => step.text()).join("/") }
@@ -58,6 +76,14 @@ test "a place reads back as it was written" {
 }
 
 expect parse(each("//", "bail/", "bail:", "bail:0", "bail:3-2", "bail:1-", "..")) is none
+
+test "a place holds the units at it and inside it" {
+  bails = Place {}.follow(parse("bail:2-3/cup") else panic("a bad place"))
+  expect bails.holds(each("/bail:2/cup:4/", "/bail:3/cup:1/liner:1/"))
+  expect not bails.holds(
+    each("/", "/bail:2/", "/bail:1/cup:1/", "/bail:23/cup:1/", "/bail:2/cups:1/")
+  )
+}
 
 test "a place may have exactly 32 steps, counting those of the open assembly" {
   step = Step { position: "a" }

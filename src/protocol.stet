@@ -28,6 +28,7 @@ pub table Verb | arguments: Str         | purpose: Str {
   unfit        | "place"                | "take back the latest FIT of each unit at a place"
   jobs         | ""                     | "list the open jobs"
   job          | "job"                  | "show what goes where, what's short and what's in the van"
+  done         | "job [place]"          | "record the job's pieces at a place, read from the top"
   return       | "job"                  | "put what's unused back on the shelf, and end the job"
   stock        | "number"               | "show how many are on the shelf"
   receive      | "number quantity"      | "add a delivery or a return to the shelf"
@@ -60,6 +61,7 @@ pub type Request =
   | unfit(Directions)
   | jobs
   | job(Int)
+  | done(job: Int, directions: Directions)
   | return_job(Int)
   | stock(Number)
   | receive(number: Number, count: Level)
@@ -104,6 +106,8 @@ fn parse_arguments(verb: Verb, words: [Str]) -> Request? {
     (:unfit, [target]) => :unfit(try place.parse(target))
     (:jobs, []) => :jobs
     (:job, [job]) => :job(try job.parse_digits(10))
+    (:done, [job]) => :done(try job.parse_digits(10), Directions {})
+    (:done, [job, target]) => :done(try job.parse_digits(10), try place.parse(target))
     (:return, [job]) => :return_job(try job.parse_digits(10))
     (:stock, [number]) => :stock(try names.number(number))
     (:receive, [number, count]) => :receive(try names.number(number), try stock.parse_level(count))

@@ -11,6 +11,7 @@ import ./order { Order, Quote }
 import ./place { Place }
 import ./refusal { Refusal }
 import ./stock { Stock }
+import ./walk
 
 const max_farms = 50_000  // New Zealand has about 10,000 herds.
 const max_machines_per_farm = 100
@@ -189,6 +190,28 @@ pub fn State.take_out(
 }
 
 // ## Jobs
+
+// Records the pieces that a job's units are waiting for at a place, and returns how many. If this
+// fails, discard the State.
+pub fn State.finish(edit self, id: Int, parts: Catalog, target: Place) -> Int {
+  open = @jobs.get(id)
+  pieces = open.due_at(target)
+  key = open.plan.machine
+  if not pieces.is_empty() {
+    var installed = @machine(key)
+    units = fitting.record_each(edit installed, parts, pieces) catch _ { fail Refusal.stale }
+
+    // This job comes first, so that the pieces are its own.
+    @jobs.settle([id] + @jobs.ids_on(key).filter(other => other != id), installed, units)
+    @machines.put(key, installed)
+  } else if open.has_unit_at(target) {
+    return 0
+  }
+
+  // A mistyped place is refused. That's checked last, since a waiting unit that has gone is stale.
+  walk.check_place(parts, @machine(key), target)
+  pieces.size
+}
 
 // Puts what's unused back on the shelf, and returns the job as it ended.
 pub fn State.return_job(edit self, id: Int) -> Job {

@@ -36,6 +36,11 @@ pub fn Walk.units_at(edit self, target: Place) -> List<Unit> {
   units
 }
 
+pub fn check_place(parts: Catalog, installed: Machine, target: Place) {
+  var walker = Walk(parts, installed)
+  _ = walker.units_at(target)
+}
+
 // Skips the units that lack the position, since a few may have been replaced by another design.
 fn Walk.take_step(edit self, outers: [Unit], step: Step) -> List<Unit> {
   claim if succeeds {
