@@ -27,6 +27,8 @@ pub type State {
 
 pub State is store.Tables
 
+pub fn State.new() -> State { State {} }
+
 pub State is saved_state.Stored {
   fn rules(before: State, after: State, edit tx: saved_state.Tx) {
     farms_stay = after.farms.all_changes(before.farms, (_, _, now) => now is not none)

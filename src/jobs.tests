@@ -1,0 +1,322 @@
+// Follows random jobs on a two-bail shed with a plain model, which takes one unit at a time.
+import random
+import ./catalog { Catalog }
+import ./catalog_file
+import ./fitting
+import ./names { Number }
+import ./order { Order }
+import ./place { Place }
+import ./state { State }
+import ./tally { Tally }
+import ./walk { Walk }
+
+const example: [u8] = embed "../example/catalog.txt"
+const shed: MachineKey = ("rimu", "shed")
+
+// Each place, and the parts that might be fitted there.
+const slots: List<(Text, List<Number>)> = [
+  ("bail/cluster/cup:1-2/liner", ["LN-20", "LN-30", "LN-31"]),
+  ("bail/pulsator", ["PU-100", "PU-100", "PU-200"]),
+  ("bail/pulsator/diaphragm", ["PD-20"]),
+  ("bail/pulsator/seal:1", ["OR-7"]),
+  ("bail/pulsator/coil", ["PC-20"]),
+  ("pump", ["VP-1", "VP-2"]),
+]
+
+const numbers: List<Number> = [
+  "AD-1", "AD-2", "CL-5", "LN-20", "LN-30", "OR-7", "PC-20", "PD-20", "PK-20", "PS-20", "PU-100",
+  "PU-200", "VP-1",
+]
+
+// ## The model
+
+type Status = open | settled | used
+
+// With no piece, it's short.
+data Wanted { path: Text, shown: Number, piece: Number?, status: Status = :open }
+
+data Trip { id: Int, units: List<Wanted>, taken: Tally, has_rail: Bool }
+
+// It keeps all the fittings that it ended, however far back.
+data Record {
+  path: Text,
+  settled: List<(Int, Text)>,
+  ended: List<Record>,
+  can_step_back: Bool = true,
+}
+
+// `installed` only ever gets a FIT of one unit, or an UNFIT.
+data Model {
+  installed: Machine,
+  shelf: Tally = Tally(),  // in pieces, with the kits unpacked
+  trips: List<Trip> = [],
+  started: Int = 0,
+  records: List<Record> = [],
+}
+
+fn at(word: Str) -> Place { Place {}.follow(place.parse(word) else panic("a bad place")) }
+
+fn Tally.add_pieces(edit self, number: Number, count: Int) {
+  if number != "PK-20" { return @add(number, count) }
+  @add("PD-20", 2 * count)
+  @add("PS-20", count)
+  @add("OR-7", 3 * count)
+}
+
+// Reads rows such as "bring 2 x PK-20 …".
+fn pieces_in(answer: Str, label: Str) -> Tally {
+  var found = Tally()
+  for row in answer.lines() {
+    if row.words().list() is [first, count, "x", number, ..] and first == label {
+      found.add_pieces(Number(number), count.to_int() else panic("a bad count"))
+    }
+  }
+
+  found
+}
+
+fn Model.take_out(edit self, list: Str, ordered: [Unit]) {
+  // No number in these paths has two digits, and no position's name begins another's.
+  in_turn = ordered.sorted_by(unit => {
+    (ordered.count(outer => unit.path.starts_with(outer.path)) > 1, unit.path[..])
+  })
+
+  var units = in_turn.map(unit => Wanted { path: unit.path, shown: unit.number, piece: none })
+  for row in list.lines() {
+    words = row.words().list()
+    ["fit", count, "x", piece, ..] = words else continue
+    for _ in 0..(count.to_int() else panic("a bad count")) {
+      edit unit = units.first_where(it => it.piece is none and it.shown == words[words.size - 1])
+        else panic("a piece for no unit")
+      unit.piece = Number(piece)
+    }
+  }
+
+  taken = pieces_in(list, "bring")
+  for line in taken.lines() { @shelf.add(line.number, -line.count) }
+
+  @started += 1
+  has_rail = @installed.build.upgrades.has("24v-rail")
+  @trips.push(Trip { id: @started, units, taken, has_rail })
+}
+
+// The piece comes from this job if there is one, and else from the oldest that was waiting for it.
+fn Model.fit_one(edit self, parts: Catalog, path: Str, piece: Number, job: Int?) {
+  _ = fitting.record(edit @installed, parts, at(path.trim_suffix("/")), piece)
+  var settled = List<(Int, Text)>(), is_claimed = false
+  for edit trip in @trips {
+    for edit unit in trip.units {
+      if unit.status is not :open or not unit.path.starts_with(path) { continue }
+      is_used = not is_claimed
+        and unit.path == path
+        and unit.piece == piece
+        and (job else trip.id) == trip.id
+      unit.status = if is_used { :used } else { :settled }
+      is_claimed = is_claimed or is_used
+      settled.push((trip.id, unit.path))
+    }
+  }
+
+  ended = @records.filter(it => it.path.starts_with(path))
+  @records.retain(it => not it.path.starts_with(path))
+  @records.push(Record { path, settled, ended })
+}
+
+fn Model.reopen(edit self, record: Record) {
+  for edit trip in @trips {
+    for edit unit in trip.units {
+      if record.settled.has((trip.id, unit.path)) { unit.status = :open }
+    }
+  }
+}
+
+fn Model.forget(edit self, record: Record) {
+  @reopen(record)
+  for earlier in record.ended { @forget(earlier) }
+}
+
+// All the fittings that have been made inside it since go with it.
+fn Model.unfit_one(edit self, path: Str) {
+  latest = copy (@records.first_where(it => it.path == path) else return)
+  @reopen(latest)
+  for inner in @records.filter(it => it.path != path and it.path.starts_with(path)) {
+    @forget(inner)
+  }
+
+  @records.retain(it => not it.path.starts_with(path))
+  if latest.can_step_back {
+    @records.append(latest.ended.map(it => Record { ..it, can_step_back: false }))
+  }
+}
+
+// Returns how many were fitted. A FIT's refusal passes up.
+fn Model.finish(edit self, parts: Catalog, index: Int, outer: Str) -> Int {
+  var count = 0
+  loop {
+    unit = copy (@trips[index].units
+        .filter(it => it.status is :open and it.piece is not none and it.path.starts_with(outer))
+        .min_by(it => it.path.size)
+      else return count)
+    @fit_one(parts, unit.path, unit.piece else panic("it's waiting"), @trips[index].id)
+    count += 1
+  }
+}
+
+fn Trip.unused(self) -> Tally {
+  var left = copy @taken
+  for unit in @units {
+    if unit.status is not :used { continue }
+    left.add(unit.piece else panic("a short unit has no piece to use"), -1)
+    if unit.piece == "PU-200" {
+      left.add("AD-1", -1)
+      left.add("CL-5", -2)
+      if not @has_rail { left.add("AD-2", -1) }
+    }
+  }
+
+  left
+}
+
+// ## Comparing
+
+fn units_at(parts: Catalog, installed: Machine, target: Place) -> List<Unit> {
+  var walker = Walk(parts, installed)
+  walker.units_at(target) catch :no_place { [] }
+}
+
+// Reads JOB's rows as one text for each unit.
+fn named_units(answer: Str) -> List<Text> {
+  var found = List<Text>()
+  for row in answer.lines() {
+    [label, _, _, number, "at", word] = row.words().list() else continue
+    var paths: List<Text> = ["/"]
+    for step in at(word).steps {
+      span = step.span else panic("a step with no number")
+      paths = paths.flat_map(outer => {
+        List.filled_by(span.last - span.first + 1, i => "{outer}{step.position}:{span.first + i}/")
+      })
+    }
+
+    found.append(paths.map(path => "{label} {number} {path}"))
+  }
+
+  found.sorted()
+}
+
+fn fitted_parts(installed: Machine) -> Map<Text, Number> {
+  Map.of_pairs(installed.fittings.map((path, it) => (copy path, copy it.number)))
+}
+
+fn Model.check(self, parts: Catalog, saved: State) {
+  expect fitted_parts(saved.machine(shed)) == fitted_parts(@installed)
+  expect saved.jobs.ids() == @trips.map(trip => trip.id)
+  for trip in @trips {
+    answer = saved.jobs.get(trip.id).text(parts)
+    open = trip.units.filter(unit => unit.status is :open)
+    expect named_units(answer)
+      == open
+        .map(unit => match unit.piece {
+          some(piece) => "fit {piece} {unit.path}"
+          none => "short {unit.shown} {unit.path}"
+        })
+        .sorted()
+
+    short = open.count(unit => unit.piece is none)
+    expect answer.ends_with("OK {open.size - short} to fit, {short} short\n")
+    expect tally.in_order(pieces_in(answer, "van").lines()) == tally.in_order(trip.unused().lines())
+  }
+
+  var shelf = Tally()
+  for number in numbers { shelf.add_pieces(number, saved.stock.level(number)) }
+
+  expect numbers.all(number => shelf.get(number) == @shelf.get(number))
+}
+
+// ## Acting
+
+fn pick<T: Copy>(edit rng: random.Rng, choices: [T]) -> T { copy choices[rng.below(choices.size)] }
+
+fn draw_place(edit rng: random.Rng, word: Str) -> Place {
+  at(word.replace("bail", pick(edit rng, ["bail", "bail:1", "bail:2"])))
+}
+
+fn Model.try_take(edit self, edit rng: random.Rng, parts: Catalog, edit saved: State) {
+  for number in numbers {
+    count = rng.below(3)
+    saved.stock.receive(number, count)
+    @shelf.add_pieces(number, count)
+  }
+
+  var open = Order(), ordered = List<Unit>()
+  for _ in 0..4 {
+    target = draw_place(edit rng, pick(edit rng, slots).0)
+    open.add(parts, @installed, target) catch :no_place { continue }
+    for unit in units_at(parts, @installed, target) { ordered.push_unique(unit) }
+  }
+
+  quote = open.pack(parts, @installed, saved.stock)
+  @take_out(quote.text(parts), ordered)
+  expect saved.take_out(shed, parts, open, quote, "mere") == @started
+}
+
+fn Model.try_done(edit self, edit rng: random.Rng, parts: Catalog, edit saved: State) {
+  index = rng.below(@trips.size)
+  outer = pick(edit rng, ["/", "/bail:1/", "/bail:2/pulsator:1/", "/bail:1/pulsator:1/seal:1/"])
+  target = Place {}.follow(place.of_path(outer))
+  if units_at(parts, @installed, target).is_empty() { return }
+  var after = copy self, draft = copy saved
+  count = after.finish(parts, index, outer) catch _ {
+    expect draft.finish(@trips[index].id, parts, target) fails :stale
+    return
+  }
+
+  expect saved.finish(@trips[index].id, parts, target) == count
+  self = after
+}
+
+fn Model.act(edit self, edit rng: random.Rng, parts: Catalog, edit saved: State) {
+  (word, choices) = pick(edit rng, slots)
+  target = draw_place(edit rng, word)
+  units = units_at(parts, @installed, target)
+  match rng.below(20) {
+    0..=2 => @try_take(edit rng, parts, edit saved)
+    3..=5 if not @trips.is_empty() => @try_done(edit rng, parts, edit saved)
+    6 if not @trips.is_empty() => {
+      trip = @trips.remove(rng.below(@trips.size))
+      @shelf.add_lines(trip.unused().lines())
+      _ = saved.return_job(trip.id)
+    }
+    7 => {
+      upgrade = pick(edit rng, ["vsd", "24v-rail"])
+      if @installed.build.upgrades.has(upgrade) {
+        saved.downgrade(shed, upgrade)
+        @installed.remove_upgrade(upgrade)
+      } else {
+        saved.upgrade(shed, parts, upgrade)
+        @installed.add_upgrade(parts, upgrade)
+      }
+    }
+    8..=13 => {
+      piece = pick(edit rng, choices)
+      _ = saved.fit(shed, parts, target, piece) catch :no_place | :does_not_fit { return }
+      for unit in units { @fit_one(parts, unit.path, piece, none) }
+    }
+    else => {
+      _ = saved.unfit(shed, parts, target) catch :no_place { return }
+      _ = fitting.take_back(edit @installed, parts, target)
+      for unit in units { @unfit_one(unit.path) }
+    }
+  }
+}
+
+test "jobs, fittings and the shelf agree with a plain model" (seed: u64) {
+  var rng = random.new(seed)
+  parts = catalog_file.parse(example.utf8_lossy().replace("has bail 50", "has bail 2"))
+  var saved = State(), model = Model { installed: Machine(parts, "ROTARY-50", 1500) }
+  saved.add_farm("rimu", "Rimu Downs")
+  saved.install(shed, model.installed)
+  for _ in 0..80 {
+    model.act(edit rng, parts, edit saved)
+    model.check(parts, saved)
+  }
+}
