@@ -1115,6 +1115,93 @@ test "DONE reads its place from the top, and refuses one that's mistyped" {
   })
 }
 
+test "a job is returned as it was taken, whatever the catalog has become" {
+  rotary = "model ROTARY-50 x\nhas bail 50 BAIL\nassembly BAIL x\nhas pulsator 1 P\npart P x\n"
+    + "has diaphragm 2 PD-20\npart PD-20 x\n"
+  kit = each("", "assembly PK-20 x", "kit PK-20 Pulsator service kit\ncontains 9 PD-20")
+  with_shelf(["PK-20 2"], () => {
+    _ = take_for("mere", ["bail:7-8/pulsator/diaphragm"])
+    run_all("mere", ["DONE 1 bail:7"])
+    resume_with([(example.utf8_lossy(), rotary + kit)])
+    van = [
+      "  van 3 x OR-7 O-ring",
+      "  van 1 x PK-20 Pulsator service kit",
+      "  van 1 x PS-20 Stainless spring",
+    ].join("\n")
+    expect send("mere", "JOB 1").ends_with("{van}\nOK 2 to fit, 0 short")
+    expect send("mere", "RETURN 1") == "{van}\nOK returned 5"
+    resume_with([])
+    expect ["OR-7", "PK-20", "PS-20"].map(number => level_of(number)) == [3, 1, 1]
+  })
+}
+
+test "DONE doesn't record a piece that the catalog has dropped, or made into a kit" {
+  with_shelf(["VP-1 1"], () => {
+    _ = take_for("mere", ["pump"])
+    resume_with([("1 VP-1", "1 VP-2"), ("part VP-1 Vane vacuum pump", each("", "kit VP-1 Kit"))])
+    expect refusal("mere", "DONE 1") == "stale"
+    expect send("mere", "RETURN 1").ends_with("\nOK returned 1")
+  })
+}
+
+test "when two technicians finish and return a job at once, each piece is used or put back once" {
+  requests = each(["DONE 1", "DONE 1"], ["DONE 1", "RETURN 1"], ["RETURN 1", "RETURN 1"])
+  with_shelf(["LN-30 4"], () => {
+    _ = take_for("mere", [liners])
+    tom_joins()
+    answers = simulate(only: [], () => {
+      tasks.map_index(2, at => send(["mere", "tom"][at], requests[at]))
+    })
+
+    _ = send("mere", "RETURN 1")
+    fitted = count_in(send("mere", "FIND {liners}"), "has", "LN-30")
+    expect fitted + level_of("LN-30") == 4
+    expect 4 * answers.count(it => it.starts_with("OK fitted 4,")) == fitted
+    expect 4 * answers.count(it => it.ends_with("OK returned 4")) == level_of("LN-30")
+  })
+}
+
+test "a machine that's retired as its list is taken is left with no job" {
+  with_cluster_packed(() => {
+    tom_joins()
+    (taken, retired) = simulate(only: [], () => {
+      tasks.all(() => refusal("mere", "TAKE"), () => refusal("tom", "RETIRE shed"))
+    })
+
+    expect (taken is none and retired == "job_open") or (taken == "no_machine" and retired is none)
+    expect send("mere", "JOBS").ends_with(if taken is none { "OK 1 job" } else { "OK 0 jobs" })
+  })
+}
+
+// The liners on the shelf, in jobs 1 and 2, and on the machine.
+fn liners_everywhere() -> List<Int> {
+  [
+    level_of("LN-30"),
+    count_in(send("mere", "JOB 1"), "van", "LN-30"),
+    count_in(send("mere", "JOB 2"), "van", "LN-30"),
+    count_in(send("mere", "FIND bail/cluster"), "has", "LN-30"),
+  ]
+}
+
+test "whatever fails, the shelf, the vans and the machine change together or not at all" {
+  (request, after) = each(
+    ("TAKE", [1, 2, 4, 2]),
+    ("DONE 1", [5, 0, 0, 4]),
+    ("FIT bail:7/cluster/cup:3/liner LN-30", [5, 1, 0, 3]),
+    ("UNFIT {liners}", [5, 4, 0, 0]),
+    ("RETURN 1", [7, 0, 0, 2]),
+  )
+  with_shelf(["LN-30 9"], () => {
+    _ = take_for("mere", [liners])
+    run_all("mere", ["DONE 1 bail/cluster/cup:1-2", "ORDER", "ADD bail:8/cluster/cup", "PACK"])
+    answer = simulate(() => send("mere", request))
+    resume_with([])
+    found = liners_everywhere()
+    expect (found == after and not answer.starts_with("ERR not_saved"))
+      or (found == [5, 2, 0, 2] and not answer.lines().any(it => it.starts_with("OK")))
+  })
+}
+
 // ## Against a plain model
 // This reads only the replies' text, so it also covers the parsing and printing around the proofs.
 

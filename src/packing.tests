@@ -2,7 +2,11 @@ import random
 import ./catalog { View }
 import ./catalog_file
 import ./condition { Build }
+import ./machine { Machine }
+import ./place { Place }
+import ./serving
 import ./stock { Stock }
+import ./walk { Walk }
 
 // Reads text such as "2 A, 1 B".
 fn tally_of(text: Str) -> Tally {
@@ -324,9 +328,40 @@ fn World.try_an_order(self, edit rng: random.Rng) {
 
   for _ in 0..4 { wants.add("N{rng.below(part_count)}", 1 + rng.below(9)) }
 
-  parts = catalog_file.parse(@text)
+  positions = wants.lines().map(it => "has {it.number.lower_ascii()} {it.count} {it.number}\n")
+  parts = catalog_file.parse(@text + "model M x\n" + positions.join(""))
   depot = Depot { view: View { catalog: parts, build: Build { serial: 50 } }, shelves }
-  @judge(wants, plan(depot, wants))
+  list = plan(depot, wants)
+  @judge(wants, list)
+
+  installed = Machine(parts, "M", 50)
+  var walker = Walk(parts, installed)
+  @judge_shares(list, serving.serve(depot.view, list.load, walker.parts_at([Place {}])))
+}
+
+// The units get just the list's pieces, each with as many adapters as it and they need.
+fn World.judge_shares(self, list: PackingList, served: serving.Serving) {
+  var pieces = Tally(), adapters = Tally(), short = Tally()
+  for unit in served.units {
+    match served.share_of(unit) {
+      :short(wanted) => short.add(wanted, 1)
+      :supplied(piece, own) => {
+        pieces.add(piece, 1)
+        adapters.add_lines(own)
+        all = own + [Line { number: piece, count: 1 }]
+        expect own.sum(it => it.count) == all.sum(line => {
+          line.count * @needs.filter(it => it.0 == index_of(line.number)).sum(it => it.2)
+        })
+      }
+    }
+  }
+
+  for i in 0..part_count {
+    expect short.get("N{i}") == list.short.get("N{i}")
+    expect pieces.get("N{i}") == list.load.picks.filter(it => it.part == "N{i}").sum(it => it.count)
+    expect adapters.get("N{i}")
+      <= list.load.adapters.filter(it => it.part == "N{i}").sum(it => it.count)
+  }
 }
 
 test "a list from a random depot keeps every rule" (seed: u32) { try_random_depot(seed) }

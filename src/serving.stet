@@ -44,7 +44,11 @@ fn next_share(view: View, edit pieces: Pool, edit adapters: Pool, wanted: Number
   while not newest.is_empty() {
     needed = load.adapters_for(view, newest).lines()
     newest.clear()
-    for need in needed { newest.append(adapters.draw(need.number, need.count)) }
+    for need in needed {
+      found = adapters.draw(need.number, need.count)
+      if found.sum(line => line.count) < need.count { panic("a list has all of its adapters") }
+      newest.append(found)
+    }
 
     all.add_lines(newest)
   }

@@ -68,3 +68,23 @@ test "each farm may have exactly 100 machines, and retiring one makes room" {
   state.retire(("rimu", "shed-0"))
   expect state.install(shed, installed) succeeds
 }
+
+test "a unit that's too deep for FIT to name isn't fitted by DONE either, and can be returned" {
+  depth = each(32, 33)
+  lines = List.filled_by(depth - 1, i => "has a 1 A{i}\nassembly A{i} x\n")
+  parts = catalog_file.parse("model M x\n{lines.join("")}has valve 1 V\npart V x")
+  var state = State {}, open = Order()
+  state.add_farm("rimu", "Rimu Downs")
+  state.install(shed, Machine(parts, "M", 1))
+  state.stock.set("V", 1)
+  open.add(parts, state.machine(shed), Place {})
+  id = state.take_out(shed, parts, open, open.pack(parts, state.machine(shed), state.stock), "mere")
+  if depth == 32 {
+    expect state.finish(id, parts, Place {}) == 1
+  } else {
+    expect state.finish(id, parts, Place {}) fails :stale
+  }
+
+  _ = state.return_job(id)
+  expect state.stock.level("V") == depth - 32
+}
