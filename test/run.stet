@@ -67,9 +67,25 @@ fn largest_order(client: net.Conn) {
 
   // For each part that's 100 old ones, and 50 kits with the 3 more adapters that each one needs.
   ask(client, "PACK", "OK 150000 to bring, 98000 short")
-  ask(client, "TAKE")
+  ask(client, "TAKE", "OK taken, 150000 to bring, 98000 short, job 1")
   ask(client, "STOCK KIT-499", "OK 50 x")
   ask(client, "FIT bail/p499 NEW-499", "OK fitted 396 x")
+}
+
+// Goes on from `largest_order`, whose FIT has settled 200 waiting units and 196 short ones.
+fn largest_job(client: net.Conn) {
+  ask(client, "JOB 1", "OK 99800 to fit, 97804 short")
+
+  // With that FIT's, these would be more fittings than a machine may have.
+  ask(client, "DONE 1", "ERR stale")
+  ask(client, "UNFIT bail/p499", "OK unfitted 396 at")
+  ask(client, "DONE 1", "OK fitted 100000, 0 to fit, 98000 short")
+  ask(client, "UNFIT bail:1-100/p0", "OK unfitted 100 at")
+  ask(client, "JOBS", "OK 1 job")
+
+  // That's the 50 kits for those bails, and their 150 other adapters.
+  ask(client, "RETURN 1", "OK returned 200")
+  ask(client, "STOCK KIT-0", "OK 100 x")
 }
 
 fn most_fittings(client: net.Conn) {
@@ -132,6 +148,7 @@ fn main() {
 
   client = connect(port)
   largest_order(client)
+  largest_job(client)
   most_fittings(client)
   most_steps_back(client)
   many_clients(port)
