@@ -171,6 +171,17 @@ pub fn View.positions(self, number: Number) -> List<Position> {
   @catalog.item(number).positions.filter(position => position.condition.holds(@build))
 }
 
+// Unlike `positions`, this doesn't copy the others.
+pub fn View.position(self, number: Number, name: Name) -> Position? {
+  claim result
+    == (@catalog.items.get(number)?.positions else [])
+      .filter(it => @has_position(number, it))
+      .first_where(it => it.name == name)
+
+  if not @suits(number) { return none }
+  @catalog.item(number).positions.first_where(it => it.name == name and it.condition.holds(@build))
+}
+
 pub fn View.needs(self, number: Number) -> List<Need> {
   // Two lines that are alike both count.
   claim @catalog.items.get(number) is some(item)

@@ -58,8 +58,7 @@ fn Walk.take_step(edit self, outers: [Unit], step: Step) -> List<Unit> {
     invariant spots(found) == spots(outers)[..done].flat_map(it => @layout().step_from(it, step))
     invariant every earlier in spots(outers)[..done] { @layout().has_room(earlier, step) }
 
-    positions = @view.positions(outer.number)
-    position = positions.first_where(it => it.name == step.position) else continue
+    position = @view.position(outer.number, step.position) else continue
     found.append(@visit(outer, position, step.span))
   }
 
