@@ -134,26 +134,30 @@ fn Walk.inside(edit self, outer: Unit) -> List<Unit> {
 pub fn Walk.count_parts(edit self, targets: [Place]) -> Tally {
   claim if succeeds { @layout().is_counted(targets, result) }
 
-  var totals = Tally()
-  units = @parts_at(targets)
-  for done, unit in units {
-    invariant every number: Number {
-      totals.get(number) == spots(units)[..done].count(it => it.number == number)
-    }
-
-    totals.add(unit.number, 1)
-  }
-
-  totals
+  @gather(targets, keeps_units: false).totals
 }
 
-// An assembly stands for the parts in it, and a unit that two places share comes once.
+// The parts that `count_parts` counts.
 pub fn Walk.parts_at(edit self, targets: [Place]) -> List<Unit> {
   claim if succeeds {
     @layout().is_inventory(layout.Inventory { parts: spots(result) }, @layout().at_all(targets))
   }
 
-  var found = List<Unit>(), seen = Set<Text>()
+  @gather(targets, keeps_units: true).units
+}
+
+data Gathered { totals: Tally, units: List<Unit> }
+
+// An assembly stands for the parts in it, and a unit that two places share counts once. Keeping the
+// units takes much more memory than counting them.
+fn Walk.gather(edit self, targets: [Place], keeps_units: Bool) -> Gathered {
+  claim if succeeds { @layout().is_counted(targets, result.totals) }
+  claim if succeeds and keeps_units {
+    @layout()
+      .is_inventory(layout.Inventory { parts: spots(result.units) }, @layout().at_all(targets))
+  }
+
+  var totals = Tally(), units = List<Unit>(), seen = Set<Text>()
   var pending = @units_at_all(targets).reversed()
   spec whole = @layout()
   spec roots = whole.at_all(targets)
@@ -165,7 +169,11 @@ pub fn Walk.parts_at(edit self, targets: [Place]) -> List<Unit> {
       seen.has(path) == any it in done { it.path == path.bytes }
     }
 
-    invariant spots(found) == whole.parts_among(done).parts
+    invariant every number: Number {
+      totals.get(number) == whole.parts_among(done).parts.count(it => it.number == number)
+    }
+
+    invariant not keeps_units or spots(units) == whole.parts_among(done).parts
 
     proof layout.walk_goes_on(whole, roots, done, spots(pending), spot(unit))
     if not seen.add(unit.path) { continue }
@@ -173,14 +181,15 @@ pub fn Walk.parts_at(edit self, targets: [Place]) -> List<Unit> {
 
     // An assembly that isn't for this machine is counted, so that it's reported as unavailable.
     if @view.catalog.is_sold(unit.number) or not @view.suits(unit.number) {
-      found.push(unit)
+      totals.add(unit.number, 1)
+      if keeps_units { units.push(unit) }
     } else {
       pending.append(@inside(unit).reversed())
     }
   }
 
   proof layout.walk_ends(whole, roots, done)
-  found
+  Gathered { totals, units }
 }
 
 fn Walk.units_at_all(edit self, targets: [Place]) -> List<Unit> {

@@ -148,7 +148,7 @@ pub proof fn path_names_one_unit(layout: Layout, outer: Spot, a: Spot, b: Spot) 
   }
 }
 
-// ## Walk.parts_at
+// ## Walk.gather
 
 // What's true of the units that the walk has dealt with, and those that it has yet to.
 pub spec fn Layout.is_walking(self, roots: [Spot], done: [Spot], pending: [Spot]) -> Bool {
