@@ -1184,6 +1184,7 @@ fn liners_everywhere() -> List<Int> {
 }
 
 test "whatever fails, the shelf, the vans and the machine change together or not at all" {
+  set_time_limit(120s)
   (request, after) = each(
     ("TAKE", [1, 2, 4, 2]),
     ("DONE 1", [5, 0, 0, 4]),
