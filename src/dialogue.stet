@@ -76,6 +76,20 @@ pub fn Dialogue.respond(edit self, parts: Catalog, technician: Str, request: Req
     State.fit returned _ and saved_state.Database.change returned _
   }
 
+  // DONE and RETURN act on the job that she named, and are confirmed only once that has been saved.
+  claim before State.finish(_, id, _, target) {
+    request is :done(asked, directions) and id == asked and target.steps == directions.steps
+  }
+
+  claim if request is :done(_, _) and succeeds {
+    State.finish returned _ and saved_state.Database.change returned _
+  }
+
+  claim before State.return_job(_, id) { request is :return_job(asked) and id == asked }
+  claim if request is :return_job(_) and succeeds {
+    State.return_job returned _ and saved_state.Database.change returned _
+  }
+
   // No other request changes the stock or a fitting.
   claim before Stock.set(_, _, _) {
     request is :take | :return_job(_) | :receive(_, _) | :count(_, _)

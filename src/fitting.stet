@@ -7,6 +7,7 @@ import ./offers
 import ./place { Place }
 import ./reach
 import ./refusal { Refusal }
+import ./unit_path
 import ./walk { Walk }
 
 pub spec fn is_recorded(
@@ -54,28 +55,87 @@ pub fn record(
   var walker = Walk(parts, installed)
   units = walker.units_at(target)
   proof layout.paths_differ(before, target.steps, units)
-  installed.fit(parts, units, _ => number)
+  pieces = Map.of(units, unit => (unit.path, number))
+  prove every unit in units { pieces.get(unit.path) == number }
+  installed.fit(parts, units, pieces)
+  prove every unit in units { offers.is_option(before.view, unit.number, number) }
   proof layout.fitting_is_shown(before, layout.of(parts, installed), target.steps, number)
   units
 }
 
-// Records a piece at each of these units' paths, as a FIT of each would. None may be inside
-// another. Returns the units.
+// There's a place that FIT accepts, and that has just this unit.
+pub spec fn is_named(parts: Catalog, installed: Machine, unit: Unit) -> Bool {
+  any target: Place {
+    1 <= target.steps.size <= 32
+      and layout.of(parts, installed).has_place(target.steps)
+      and layout.of(parts, installed).at(target.steps) == [layout.spot(unit)]
+  }
+}
+
+// **DONE.** Each piece has gone on a unit that FIT could name, and was an option for what that unit
+// showed. Nothing outside those units has changed, and the machine isn't over its limit.
+pub spec fn are_recorded(
+  parts: Catalog,
+  was: Machine,
+  now: Machine,
+  pieces: Map<Text, Number>,
+  units: [Unit],
+) -> Bool {
+  are_fitted = every unit in units {
+    is_named(parts, was, unit)
+      and pieces.get(unit.path) is some(piece)
+      and offers.is_option(layout.of(parts, was).view, unit.number, piece)
+      and now.shows(parts, unit.path, unit.listed) == piece
+  }
+
+  are_fitted
+    and (every path, _ in pieces {
+      any unit in units { unit.path == path }
+    })
+    and now.is_unchanged_outside(was, units)
+    and now.has_steps_back_to(was, layout.spots(units))
+    and now.fittings.size <= 100_000
+}
+
+// Records a piece at each of these units' paths, as a FIT of each would. Returns the units.
 pub fn record_each(
   edit installed: Machine,
   parts: Catalog,
   pieces: Map<Text, Number>,
 ) -> List<Unit> {
-  var units = List<Unit>()
-  for path, _ in pieces {
-    target = Place {}.follow(place.of_path(path))
-    if target.steps.is_empty() { fail Refusal.does_not_fit }
-    var walker = Walk(parts, installed)
-    units.append(walker.units_at(target))
+  proved require unit_path.are_flat(pieces)
+  claim if succeeds {
+    are_recorded(parts, old installed, installed, pieces, result)
   }
 
-  installed.fit(parts, units, path => pieces[path])
+  var units = List<Unit>()
+  for path, _ in pieces {
+    invariant every unit in units { pieces.has(unit.path) and is_named(parts, installed, unit) }
+    invariant every done: Text {
+      (pieces.has(done) and not _rest.has(done)) == any unit in units { unit.path == done }
+    }
+
+    invariant machine.are_distinct(units)
+
+    units.push(unit_at(parts, installed, path))
+  }
+
+  prove layout.is_flat(layout.spots(units))
+  installed.fit(parts, units, pieces)
   units
+}
+
+// Looks a unit up as FIT would.
+fn unit_at(parts: Catalog, installed: Machine, path: Str) -> Unit {
+  claim if succeeds { result.path == path and is_named(parts, installed, result) }
+
+  target = Place {}.follow(place.of_path(path))
+  if target.steps.is_empty() { fail Refusal.does_not_fit }
+  var walker = Walk(parts, installed)
+  found = walker.units_at(target)
+  if found.size != 1 or found[0].path != path { panic("a unit's path names just that unit") }
+  prove layout.of(parts, installed).at(target.steps) == [layout.spot(found[0])]
+  found[0]
 }
 
 // Each fitted unit at this place has gone one step back, and every unit outside shows what it did.

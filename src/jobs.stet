@@ -22,6 +22,22 @@ pub Jobs is store.Tables
 
 pub fn Jobs.new() -> Jobs { Jobs {} }
 
+// It's none unless the job is open.
+pub spec fn Jobs.plan_of(self, id: Int) -> Frozen<Plan>? { @plans.row(id) }
+
+pub spec fn Jobs.has_plans_of(self, before: Jobs) -> Bool {
+  @latest == before.latest and identical(@plans, before.plans)
+}
+
+// Every other job is as it was.
+pub spec fn Jobs.differs_only_at(self, before: Jobs, id: Int) -> Bool {
+  every other: Int {
+    other == id
+      or (identical(@plan_of(other), before.plan_of(other))
+        and identical(@progress.row(other), before.progress.row(other)))
+  }
+}
+
 pub fn Jobs.get(self, id: Int) -> Job {
   Job { plan: @plans.get(id) else fail Refusal.no_job, settled: @progress.get(id) else Map() }
 }
@@ -31,11 +47,17 @@ pub fn Jobs.ids(self) -> List<Int> { @plans.all().keys() }
 
 // Oldest first.
 pub fn Jobs.ids_on(self, key: MachineKey) -> List<Int> {
+  claim every id: Int { result.has(id) == (@plan_of(id)?.machine == key) }
+
   @plans.all_with_key(it => it.machine, key).keys()
 }
 
 // Returns the new job's number.
 pub fn Jobs.start(edit self, take plan: Plan) -> Int {
+  claim result == old @latest + 1 and @latest == result and (old self).plan_of(result) is none
+  claim @plan_of(result) is some(saved) and identical(saved.value, old plan)
+  claim @differs_only_at(old self, result)
+
   @latest += 1
   @plans.insert(@latest, Frozen.of(plan))
   @latest
@@ -51,6 +73,8 @@ pub fn Jobs.end(edit self, id: Int) -> Job {
 // These units have just been fitted. Each one's piece is used up in the first of these jobs that
 // was waiting to fit it there.
 pub fn Jobs.settle(edit self, ids: [Int], installed: Machine, units: [Unit]) {
+  claim @has_plans_of(old self)
+
   if ids.is_empty() { return }
   paths = Set.of(units.map(unit => unit.path))
   var unclaimed = Map.of(units, unit => (unit.path, installed.fittings[unit.path].number))
@@ -60,6 +84,8 @@ pub fn Jobs.settle(edit self, ids: [Int], installed: Machine, units: [Unit]) {
 }
 
 pub fn Jobs.unsettle(edit self, ids: [Int], undone: [Undone]) {
+  claim @has_plans_of(old self)
+
   if ids.is_empty() { return }
   stamps = Map.of(undone, it => (it.path, it.stamp))
   paths = Set.of(stamps.keys())

@@ -101,36 +101,38 @@ pub fn Fitting.still_stands(self, view: View, listed_now: Number) -> Bool {
   @listed == listed_now or offers.options(view, listed_now).has(@number)
 }
 
-// Records that each of these units has been replaced by a new part, whose number is given by its
-// path.
-pub fn Machine.fit(edit self, parts: Catalog, units: [Unit], piece_at: pure fn(Str) -> Number) {
+// Records that each of these units has been replaced by the new piece that's under its path.
+pub fn Machine.fit(edit self, parts: Catalog, units: [Unit], pieces: Map<Text, Number>) {
+  proved require every unit in units { pieces.has(unit.path) }
+
   // Only a part that could have been offered is recorded.
   claim if succeeds {
     every unit in units {
-      offers.options((old self).view(parts), unit.number).has(piece_at(unit.path))
+      offers.options((old self).view(parts), unit.number).has(pieces[unit.path])
     }
   }
 
   // One that could have been is only refused for lack of room.
   claim if every unit in units {
-    offers.options((old self).view(parts), unit.number).has(piece_at(unit.path))
+    offers.options((old self).view(parts), unit.number).has(pieces[unit.path])
   } {
     succeeds or (fails :full and @fittings.size > max_fittings)
   }
 
   claim if succeeds {
-    every unit in units { @fittings.get(unit.path)?.number == piece_at(unit.path) }
+    every unit in units { @fittings.get(unit.path)?.number == pieces[unit.path] }
   }
 
   // **Fittings.** Lookups now show it there, and every unit outside these keeps its fitting.
   claim if succeeds and are_distinct(units) {
-    every unit in units { @shows(parts, unit.path, unit.listed) == piece_at(unit.path) }
+    every unit in units { @shows(parts, unit.path, unit.listed) == pieces[unit.path] }
   }
 
+  claim if succeeds { @fittings.size <= max_fittings }
   claim @is_unchanged_outside(old self, units)
   claim if succeeds and layout.is_flat(spots(units)) { @has_steps_back_to(old self, spots(units)) }
 
-  if not units.all(unit => offers.options(@view(parts), unit.number).has(piece_at(unit.path))) {
+  if not units.all(unit => offers.options(@view(parts), unit.number).has(pieces[unit.path])) {
     fail Refusal.does_not_fit
   }
 
@@ -142,14 +144,14 @@ pub fn Machine.fit(edit self, parts: Catalog, units: [Unit], piece_at: pure fn(S
     invariant every path: Text {
       if any it in units[..done] { it.path == path } {
         @fittings.get(path) is some(fitting)
-          and fitting.number == piece_at(path)
+          and fitting.number == pieces.get(path)
           and identical(fitting.step_back, steps_back.get(path) else Map())
       } else {
         @is_same_at(cleared, path)
       }
     }
 
-    number = piece_at(unit.path)
+    number = pieces[unit.path]
     step_back = steps_back.get(unit.path) else Map()
     @fittings[unit.path] = Fitting { number, listed: unit.listed, step_back, stamp: @latest_stamp }
   }
@@ -264,6 +266,7 @@ pub spec fn Machine.is_same_but_for_upgrades(self, before: Machine) -> Bool {
   @model == before.model
     and @build.serial == before.build.serial
     and identical(@fittings, before.fittings)
+    and @latest_stamp == before.latest_stamp
 }
 
 pub fn Machine.add_upgrade(edit self, parts: Catalog, upgrade: Name) {

@@ -118,6 +118,7 @@ pub fn Order.plan_job(
 ) -> Plan {
   claim if succeeds {
     result.machine == key
+      and result.took_every_share()
       and every number: Number { result.taken.items(number) == quote.takes(number) }
   }
 
@@ -125,7 +126,9 @@ pub fn Order.plan_job(
   taken = Van.of(view, quote.list.load)
   var walker = Walk(parts, installed)
   served = serving.serve(view, quote.list.load, walker.parts_at(@places))
-  Plan { machine: key, technician, titles: taken.titles(parts), taken, serving: served }
+  plan = Plan { machine: key, technician, titles: taken.titles(parts), taken, serving: served }
+  plan.check()
+  plan
 }
 
 fn Quote.to_bring(self) -> List<Line> {

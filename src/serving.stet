@@ -17,6 +17,38 @@ pub data Serving { units: List<Served>, shares: List<Share> }
 
 pub fn Serving.share_of(self, unit: Served) -> read Share { @shares[unit.share] }
 
+// How many of a part are in the share of the unit with this index.
+pub spec fn Serving.given(self, at: Int, part: Number) -> Int {
+  claim result >= 0
+
+  unit = @units.get(at) else return 0
+  some(:supplied(piece, adapters)) = @shares.get(unit.share) else return 0
+  Int(piece == part) + tally.count_of(adapters, part)
+}
+
+// Adds up the shares of the units whose indexes are chosen.
+pub fn Serving.total(self, is_chosen: pure fn(Int) -> Bool) -> Tally {
+  claim every part: Number {
+    result.get(part)
+      == range_list(0, @units.size).sum(at => if is_chosen(at) { @given(at, part) } else { 0 })
+  }
+
+  var counts = Tally()
+  for done, unit in @units {
+    invariant every part: Number {
+      counts.get(part)
+        == range_list(0, done).sum(at => if is_chosen(at) { @given(at, part) } else { 0 })
+    }
+
+    if is_chosen(done) and @share_of(unit) is :supplied(piece, adapters) {
+      counts.add(piece, 1)
+      counts.add_lines(adapters)
+    }
+  }
+
+  counts
+}
+
 pub fn serve(view: View, van: Load, take ordered: List<Unit>) -> Serving {
   ordered.sort_with((a, b) => unit_path.comes_before(a.path, b.path))
 

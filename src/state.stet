@@ -92,6 +92,7 @@ pub fn State.install(edit self, key: MachineKey, installed: Machine) {
 
 pub fn State.retire(edit self, key: MachineKey) {
   claim @differs_only_at(old self, key) and (fails :job_open or @machines.row(key) is none)
+  claim if any id: Int { @jobs.plan_of(id)?.machine == key } { identical(@machines, old @machines) }
 
   if not @machines.has(key) { fail Refusal.no_machine }
   if not @jobs.ids_on(key).is_empty() { fail Refusal.job_open }
@@ -101,7 +102,9 @@ pub fn State.retire(edit self, key: MachineKey) {
 // ## Changing a machine
 
 spec fn State.differs_only_at(self, before: State, key: MachineKey) -> Bool {
-  @machines.differs_only_at(before.machines, key) and identical(@stock, before.stock)
+  @machines.differs_only_at(before.machines, key)
+    and identical(@stock, before.stock)
+    and @jobs.has_plans_of(before.jobs)
 }
 
 pub fn State.upgrade(edit self, key: MachineKey, parts: Catalog, upgrade: Name) {
@@ -186,6 +189,17 @@ pub fn State.take_out(
     }
   }
 
+  // The next number goes to a job whose van has just what left the shelf.
+  claim if succeeds {
+    result == (old @jobs).latest + 1
+      and @jobs.latest == result
+      and @jobs.differs_only_at(old @jobs, result)
+      and @jobs.plan_of(result) is some(plan)
+      and plan.machine == key
+      and plan.took_every_share()
+      and every number: Number { plan.taken.items(number) == quote.takes(number) }
+  }
+
   installed = @machine(key)
   open.take_out(quote, parts, installed, edit @stock)
   @jobs.start(open.plan_job(quote, parts, installed, key, technician))
@@ -196,6 +210,18 @@ pub fn State.take_out(
 // Records the pieces that a job's units are waiting for at a place, and returns how many. If this
 // fails, discard the State.
 pub fn State.finish(edit self, id: Int, parts: Catalog, target: Place) -> Int {
+  claim identical(@stock, old @stock) and @jobs.has_plans_of(old @jobs)
+  claim if succeeds and result == 0 { identical(self, old self) }
+  claim if succeeds and result > 0 {
+    (old @jobs).get(id) returns open
+      and @machines.differs_only_at(old @machines, open.plan.machine)
+      and (old @machines).row(open.plan.machine) is some(was)
+      and @machines.row(open.plan.machine) is some(now)
+      and any units: List<machine.Unit> {
+        fitting.are_recorded(parts, was, now, open.due_at(target), units)
+      }
+  }
+
   open = @jobs.get(id)
   pieces = open.due_at(target)
   key = open.plan.machine
@@ -217,6 +243,27 @@ pub fn State.finish(edit self, id: Int, parts: Catalog, target: Place) -> Int {
 
 // Puts what's unused back on the shelf, and returns the job as it ended.
 pub fn State.return_job(edit self, id: Int) -> Job {
+  claim identical(@machines, old @machines)
+  claim @jobs.latest == (old @jobs).latest and @jobs.differs_only_at(old @jobs, id)
+
+  // It was open and no longer is, so it can't be returned twice.
+  claim if succeeds {
+    (old @jobs).get(id) returns open and identical(result, open) and @jobs.plan_of(id) is none
+  }
+
+  claim if succeeds {
+    every number: Number {
+      @stock.level(number) == (old @stock).level(number) + result.unused().items(number)
+    }
+  }
+
+  // It's refused only for lack of room, whatever the catalog or the machine has become.
+  claim if (old @jobs).get(id) returns open and every number: Number {
+    (old @stock).level(number) + open.unused().items(number) <= stock.max_level
+  } {
+    succeeds
+  }
+
   ended = @jobs.end(id)
   @stock.put_back(ended.unused().lines())
   ended

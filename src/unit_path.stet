@@ -1,6 +1,6 @@
 // A unit's path numbers every step from the top of its machine, as in /bail:7/pulsator:1/. Fittings
 // are saved under these paths, and an order tells its units apart by them.
-import ./names { Count, Name }
+import ./names { Count, Name, Number }
 
 pub spec fn inside(outer: [u8], name: Name, index: Int) -> [u8] {
   claim outer.is_prefix_of(result) and outer.size < result.size and result.last() == '/'
@@ -33,6 +33,15 @@ pub fn next_toward(outer: Str, goal: Str) -> Inner? {
   if goal.starts_with(path) { Inner { name, index, path } } else { none }
 }
 
+// None of the units with these paths is inside another.
+pub spec fn are_flat(pieces: Map<Text, Number>) -> Bool {
+  every outer, _ in pieces {
+    every path, _ in pieces {
+      path == outer or not (outer.ends_with("/") and path.starts_with(outer))
+    }
+  }
+}
+
 // The size of the shortest outer path that `path` begins with, if there is one.
 pub fn end_of_outer(path: Str, outer_paths: Set<Text>) -> Int? {
   claim (result is not none)
@@ -40,6 +49,12 @@ pub fn end_of_outer(path: Str, outer_paths: Set<Text>) -> Int? {
 
   claim if result is some(end) {
     1 <= end <= path.size and path[end - 1] == '/' and outer_paths.has(path[..end])
+  }
+
+  claim every outer in outer_paths {
+    if outer.ends_with("/") and path.starts_with(outer) {
+      result is some(end) and end <= outer.size
+    }
   }
 
   for end in 1..=path.size {

@@ -47,6 +47,21 @@ pub fn Van.lines(self) -> List<Line> {
   tally.in_order(@loose.lines() + kits.filter(line => line.count > 0))
 }
 
+pub fn Van.unpacked(self) -> Tally {
+  claim every part: Number { result.get(part) == @pieces(part) }
+
+  var counts = copy @loose
+  for done, kit in @kits {
+    invariant every part: Number {
+      counts.get(part) == @loose.get(part) + boxed(@kits[..done], part)
+    }
+
+    counts.add_lines(kit.contents.times(kit.count).lines())
+  }
+
+  counts
+}
+
 // Loose pieces are used first. An unopened kit stays whole, and an opened one's other pieces come
 // loose.
 pub fn Van.without(self, used: Tally) -> Van {
@@ -56,7 +71,14 @@ pub fn Van.without(self, used: Tally) -> Van {
 
   var left = Van { loose: @loose.beyond(used), kits: [] }
   var owed = used.beyond(@loose)
-  for kit in @kits {
+  for done, kit in @kits {
+    invariant every part: Number {
+      left.pieces(part) - owed.get(part)
+          == @loose.get(part) + boxed(@kits[..done], part) - used.get(part)
+        and left.pieces(part) >= 0
+        and (owed.get(part) == 0 or left.pieces(part) == 0)
+    }
+
     opened = min(kit.count, kit.enough_for(owed))
     pieces = kit.contents.times(opened)
     left.loose.add_lines(pieces.beyond(owed).lines())
@@ -69,5 +91,9 @@ pub fn Van.without(self, used: Tally) -> Van {
 
 // How many have to be opened before the next would hold none of the pieces that are owed.
 fn Kit.enough_for(self, owed: Tally) -> Quantity {
+  claim every part: Number {
+    @contents.get(part) == 0 or result * @contents.get(part) >= owed.get(part)
+  }
+
   @contents.lines().map(piece => owed.get(piece.number).ceil_div(piece.count)).max() else 0
 }
