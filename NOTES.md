@@ -51,4 +51,5 @@
 - The server won't start, and exits with 2, if the catalog is malformed or has dropped a model or a fitted part that a machine has, or has given its number to a kit.
 - Nor will it start if the catalog no longer gives a machine a unit that has a fitting. It names one such place, its machine and its farm, and changes no saved data. A place isn't gone while some choice of upgrades would show it, with the machine's serial number and fittings as they are.
 - The limits are 50,000 farms, 100 machines on a farm, 100,000 fitted units on a machine, 200,000 units visited by a request, 32 steps in a place, and 1,000 places or 500 different parts in an order. A PACK that takes over 30 seconds gets `ERR busy`.
+- A TAKE whose job would take over 64 MB to save gets `ERR not_saved`. README.md says how large that is.
 - Steps back don't count as fitted units, and UNFIT is never refused for room. So it can leave a machine with over 100,000, and any FIT that would still leave more than that gets `ERR full`.

@@ -1,11 +1,11 @@
 # Milking equipment parts finder
-A TCP server that tells a dairy technician which spares to bring for one farm's machine. She descends through the assemblies that its serial number and upgrades give it. The server follows discontinued parts to their replacements, kits and adapters, packs a list from current stock, and remembers what she fits.
+A TCP server that tells a dairy technician which spares to bring for one farm's machine. She descends through the assemblies that its serial number and upgrades give it. The server follows discontinued parts to their replacements, kits and adapters, packs a list from current stock, remembers what she fits, and puts what's unused back on the shelf.
 
 ## Running it
     stet build
     TOKENS=mere:a-long-token-for-mere tmp/main --listen 127.0.0.1:9000 --catalog example/catalog.txt
 
-TOKENS has a `name:token` pair for each technician, with commas between. Tokens travel as plain text, so use a private network or a tunnel. Guesses from there aren't slowed, so make each token from 16 random bytes. Farms, machines, fittings and stock are saved in data/, or in `--data DIR`. To load a new catalog, restart the server.
+TOKENS has a `name:token` pair for each technician, with commas between. Tokens travel as plain text, so use a private network or a tunnel. Guesses from there aren't slowed, so make each token from 16 random bytes. Farms, machines, fittings, jobs and stock are saved in data/, or in `--data DIR`. To load a new catalog, restart the server.
 
 ## The dialogue
 Connect with `nc 127.0.0.1 9000`, and type what follows each `>`. A reply is some indented rows, and then a line with `OK …` or `ERR reason …`.
@@ -48,9 +48,20 @@ Connect with `nc 127.0.0.1 9000`, and type what follows each `>`. A reply is som
       spare 2 x PS-20 Stainless spring
     OK 2 to bring, 0 short
     > TAKE
-    OK taken, 2 to bring, 0 short
+    OK taken, 2 to bring, 0 short, job 1
+    > JOB 1
+      fit 4 x PD-20 at /bail:7-8/pulsator:1/diaphragm:1-2
+      fit 6 x OR-7 at /bail:7-8/pulsator:1/seal:1-3
+      van 2 x PK-20 Pulsator service kit
+    OK 10 to fit, 0 short
+    > DONE 1 bail:7
+    OK fitted 5, 5 to fit, 0 short
     > FIT diaphragm PD-20
     OK fitted 4 x PD-20 at /bail:7-8/pulsator/diaphragm
+    > RETURN 1
+      van 3 x OR-7 O-ring
+      van 2 x PS-20 Stainless spring
+    OK returned 5
     > LIST
       diaphragm: 4 x PD-20 Silicone diaphragm
       seal: 6 x OR-7 O-ring
@@ -62,6 +73,20 @@ HELP lists all the commands. A *place* is a path from the open assembly, or from
 UNFIT takes back the latest FIT of each unit at a place, and brings back what was recorded there just before. It keeps one step for each unit, so a second UNFIT puts the listed part there.
 
 In a packing list, the `bring` rows are all that comes off the shelf. The `fit`, `adapter` and `spare` rows say what those pieces are for, and `short` rows name the installed parts that there's nothing for today.
+
+### Jobs
+Every TAKE starts a job, in which each ordered unit is *waiting* for one of the list's pieces, or is *short*. Anyone may use these, without choosing a machine:
+
+| Command | Does |
+|-|-|
+| `JOBS` | Lists the open jobs, each with its farm, its machine and who took it. |
+| `JOB job` | Shows which piece goes where, what's short, and the `van` rows that RETURN would show now. Its places can be given to ADD and DONE. |
+| `DONE job [place]` | Records each waiting unit's piece at or inside the place, as FIT would, outer parts first. The place is read from the machine's top, and is `/` by default. If one of those units is gone, or FIT would refuse its piece, it answers `ERR stale` and records nothing. |
+| `RETURN job` | Puts what's unused back on the shelf, and ends the job. An unopened kit goes back whole, and an opened one as its unused pieces. |
+
+Any fitting, by DONE or FIT, *settles* the units at or inside it in every open job, and they're no longer shown. DONE uses up its job's pieces and their adapters. FIT uses up those of the oldest job that was waiting to fit that very piece there. UNFIT undoes both while the job is open, and never changes the shelf. A machine can't be retired until its jobs have been returned.
+
+There's no limit on open jobs but the server's memory. A job is saved with the path of each of its units, and one change may write 64 MB, so TAKE gets `ERR not_saved` if those come to more. The largest order fits while its paths average under 300 bytes. DONE is held to FIT's limits, which NOTES.md lists.
 
 ## The catalog
 [example/catalog.txt](example/catalog.txt) shows the format. `model`, `assembly`, `part` or `kit`, with a number and a title, declares an item. An assembly isn't sold whole. These lines describe the item above them:
@@ -82,7 +107,7 @@ A condition is any of `serials 1000-1999` (either end may be open), `with UPGRAD
 ### Renaming a position
 Fittings are saved under their positions' names, so the server refuses a catalog that has no place for one, and names it. To rename `cup` to `teatcup`:
 
-1. Restart on a catalog that has both `has cup 4 CUP` and `has teatcup 4 CUP`. Orders count both until step 4, so do this between jobs.
+1. Restart on a catalog that has both `has cup 4 CUP` and `has teatcup 4 CUP`. Orders count both until step 4, so do this while no job is open.
 2. On each machine, LIST what's under the old name, and FIT the same under the new one, outer parts first: `FIT bail:7/cluster/teatcup/liner LN-30`. If upgrades hide a fitting, change them with UPGRADE or DOWNGRADE while you move it.
 3. UNFIT each old place, outer parts first, until it answers `OK unfitted 0`: `UNFIT bail/cluster/cup/liner`. The first UNFIT may bring back an earlier fitting.
 4. Restart on the catalog that has only `teatcup`. If a fitting was missed, the server exits with 2 and names it, and the catalog of step 1 still works.
@@ -103,7 +128,7 @@ These hold for any catalog that's accepted, any machine and any stock. They say 
 
 **Replacements and fittings**
 - A part's options are just those that suit the machine among itself and all that its replacements lead forward to.
-- A catalog is refused if a detour leads back along a one-way replacement. While a unit's record has the newer part, and the same part is listed there, the older one isn't among its options, whatever the upgrades. UNFIT, RETIRE, or a later FIT of that unit or of a part that it's in, ends that record.
+- A catalog is refused if a detour leads back along a one-way replacement. While a unit's record has the newer part, and the same part is listed there, the older one isn't among its options, whatever the upgrades. UNFIT, RETIRE, or a later fitting of that unit or of a part that it's in, ends that record.
 - Once an upgrade or a new catalog has listed another part for a position, an earlier fitting there brings no offer that the listed part wouldn't. The older part can then come back, but only if the fitted one may not take its place on this machine.
 - FIT records only an option for what was there. A lookup of that place then finds the same units with the new part. Units outside that place, other machines and the stock stay as they were.
 - UNFIT gives each fitted unit at its place just the fittings that its latest FIT ended, less any whose part or place the catalog has dropped, and counts those units. What comes back has no step behind it. Every other fitting stays as it was.
@@ -112,7 +137,7 @@ These hold for any catalog that's accepted, any machine and any stock. They say 
 
 **A new catalog**
 - The check of a machine's places passes just if, for each fitting, some choice of upgrades would let a lookup find its unit. That every machine is checked at startup is only tested.
-- If it passes, it still does after any FIT, UNFIT, UPGRADE or DOWNGRADE. That FIT never records a kit, which would also stop the server from starting, is only tested.
+- If it passes, it still does after any FIT, DONE, UNFIT, UPGRADE or DOWNGRADE. That FIT and DONE never record a kit, which would also stop the server from starting, is only tested.
 
 **FIND**
 - Under each installed part are all its options. Under each option are its kits and every adapter that it needs, and under each adapter are that adapter's options. A discontinued part or kit that has run out is left off, and nothing else is offered.
@@ -127,11 +152,19 @@ These hold for any catalog that's accepted, any machine and any stock. They say 
 - Where a part is supplied only by the last resort in src/substituting.stet, that its adapters are all there and all in stock is checked on every call.
 - The `bring` rows are the plan's kits and loose parts, and the `short` rows are its shortages.
 
+**Jobs**
+- A TAKE starts one job, under the next number, whose van has just what left the shelf. That its units' shares add up to no more than is in the van, and that no adapter is missing from one, is checked on every TAKE.
+- For each part, what RETURN puts back, loose or in kits, and the shares that the job has marked as used add up to what was taken. Which kits are opened is only tested.
+- RETURN raises the stock by exactly that, ends the job, and leaves other jobs and the machines alone. It doesn't consult the catalog for that, and is refused only if the job isn't open or the shelf has no room.
+- When a job is told of a fitting, it settles just its unsettled units at or inside that. It marks a share as used only if that unit's own piece went on there. That every job is told, which one's piece is used, and what UNFIT reopens are only tested.
+- DONE records a piece only on a unit that FIT could name, and only if it's an option for what that unit showed. It keeps a step back as FIT does, leaves no more than 100,000 fittings, and changes nothing outside those units. That they're the units waiting at her place is only tested.
+- RETIRE doesn't delete a machine that has an open job.
+
 **TAKE and the dialogue**
 - TAKE lowers the stock by exactly the `bring` rows that PACK last showed, and a list is good for one try.
 - It refuses a list if the machine's serial number, its upgrades or the count of any part at the order's places has changed, or if the stock no longer covers it.
-- FIT and TAKE are confirmed only after the store has said that they're saved.
-- Only TAKE, RECEIVE and COUNT set a stock level. Only FIT and UNFIT record or remove a fitting, and only RETIRE deletes a machine.
+- FIT, TAKE, DONE and RETURN are confirmed only after the store has said that they're saved.
+- Only TAKE, RETURN, RECEIVE and COUNT set a stock level. Only FIT, DONE and UNFIT record or remove a fitting, and only RETIRE deletes a machine.
 - No request is carried out before a token has been accepted.
 
 `stet prove --list-claims` shows the claims themselves. src/layout.stet is the plain description of a machine that many of them use.
@@ -141,7 +174,8 @@ These hold for any catalog that's accepted, any machine and any stock. They say 
 - That LIST, FIND, ADD, PACK and UNFIT are given the machine and the place that she chose, and that FIND and PACK answer whenever they're within the limits.
 - Printing the replies, apart from the `bring` and `short` rows. One test compares the whole server's text with a plain model of a shed, through random fittings, orders and power cuts.
 - That the search for a list ends, that it uses old stock first, and that it turns to an adapter's replacements and other kits where the first choice can't be completed. It's greedy, so it may report a shortage that could be avoided by moving scarce stock from one part or adapter to another. It may not find the fewest kits, or the smallest.
-- Technicians acting at once, and that confirmed writes survive crashes and power cuts, along with their steps back.
+- Which unit gets which piece and adapters, the rows of JOBS, JOB and RETURN, and that no catalog stops the server over an open job. One test compares random jobs, fittings and returns with a plain model.
+- Technicians acting at once, and that confirmed writes survive crashes and power cuts, along with their steps back and their jobs.
 - The limits in NOTES.md. PACK's time limit, and the `ERR busy` replies, have no test.
 
-test/run.stet packs the largest allowed order, which takes ten to twenty seconds, and records and takes back the most fittings that a machine may have.
+test/run.stet packs the largest allowed order, which takes ten to twenty seconds, and follows its job to the end. It also records and takes back the most fittings that a machine may have.
