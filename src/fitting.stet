@@ -134,7 +134,6 @@ fn unit_at(parts: Catalog, installed: Machine, path: Str) -> Unit {
   var walker = Walk(parts, installed)
   found = walker.units_at(target)
   if found.size != 1 or found[0].path != path { panic("a unit's path names just that unit") }
-  prove layout.of(parts, installed).at(target.steps) == [layout.spot(found[0])]
   found[0]
 }
 

@@ -126,7 +126,6 @@ pub fn Job.settle(edit self, fitted: Set<Text>, stamp: Stamp, edit unclaimed: Ma
   }
 
   for at, unit in @plan.serving.units {
-    invariant identical(@plan, old @plan)
     invariant every path: Text {
       unclaimed.get(path) is none or unclaimed.get(path) == (old unclaimed).get(path)
     }

@@ -24,15 +24,10 @@ pub proof fn fit_keeps_places(
   require reach.places_all(parts, was), fitting.is_recorded(parts, was, now, target, number)
   claim reach.places_all(parts, now)
 
-  spec units = layout.of(parts, was).at(target.steps)
   reach.units_are_places(parts, was, target.steps)
   prove every path: Text {
     if now.fittings.has(path) { reach.is_place(parts, now, path) }
   } by {
-    prove every unit in units {
-      not unit.path.is_prefix_of(path.bytes) or unit.path == path.bytes
-    }
-
     reach.outer_records_decide(parts, was, now, path)
   }
 }
@@ -48,7 +43,6 @@ pub proof fn done_keeps_places(
   require reach.places_all(parts, was), fitting.are_recorded(parts, was, now, pieces, fitted)
   claim reach.places_all(parts, now)
 
-  spec units = layout.spots(fitted)
   prove every target: Place {
     if layout.of(parts, was).has_place(target.steps) {
       every unit in layout.of(parts, was).at(target.steps) { reach.is_place(parts, was, unit.path) }
@@ -57,14 +51,9 @@ pub proof fn done_keeps_places(
     reach.units_are_places(parts, was, target.steps)
   }
 
-  prove every unit in fitted { reach.is_place(parts, was, unit.path) }
   prove every path: Text {
     if now.fittings.has(path) { reach.is_place(parts, now, path) }
   } by {
-    prove every unit in units {
-      not unit.path.is_prefix_of(path.bytes) or unit.path == path.bytes
-    }
-
     reach.outer_records_decide(parts, was, now, path)
   }
 }

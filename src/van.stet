@@ -51,13 +51,7 @@ pub fn Van.unpacked(self) -> Tally {
   claim every part: Number { result.get(part) == @pieces(part) }
 
   var counts = copy @loose
-  for done, kit in @kits {
-    invariant every part: Number {
-      counts.get(part) == @loose.get(part) + boxed(@kits[..done], part)
-    }
-
-    counts.add_lines(kit.contents.times(kit.count).lines())
-  }
+  for kit in @kits { counts.add_lines(kit.contents.times(kit.count).lines()) }
 
   counts
 }
