@@ -154,7 +154,7 @@ These hold for any catalog that's accepted, any machine and any stock. They say 
 
 **Jobs**
 - A TAKE starts one job, under the next number, whose van has just what left the shelf. That its units' shares add up to no more than is in the van, and that no adapter is missing from one, is checked on every TAKE.
-- For each part, what RETURN puts back, loose or in kits, and the shares that the job has marked as used add up to what was taken. Which kits are opened is only tested.
+- For each part, what RETURN puts back, loose or in kits, and the shares that the job has marked as used add up to what was taken. That a kit is saved with what the catalog says it holds, and which kits are opened, are only tested.
 - RETURN raises the stock by exactly that, ends the job, and leaves other jobs and the machines alone. It doesn't consult the catalog for that, and is refused only if the job isn't open or the shelf has no room.
 - When a job is told of a fitting, it settles just its unsettled units at or inside that. It marks a share as used only if that unit's own piece went on there. That every job is told, which one's piece is used, and what UNFIT reopens are only tested.
 - DONE records a piece only on a unit that FIT could name, and only if it's an option for what that unit showed. It keeps a step back as FIT does, leaves no more than 100,000 fittings, and changes nothing outside those units. That they're the units waiting at her place is only tested.
