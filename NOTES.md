@@ -1,8 +1,7 @@
 # Notes
 
 ## Open questions
-- UNFIT of a part also forgets the fittings that were made inside it since. Does that take them back, as far as jobs go? It's taken to, so their units wait again and the job agrees with the machine's record. If those pieces really did go on, she has to record them again before RETURN.
-- ADD and DONE are to accept each place that JOB shows, but a place has 32 steps at most, and ordering an assembly can reach deeper units. Should TAKE refuse those? It still takes them, and JOB shows them, but they can only be returned, since FIT can't name them either.
+- What should SERIAL do when a fitting on record contradicts the corrected number? On the example catalog, `SERIAL 2500` leaves no place for a diaphragm fitted at 1500, and would show PU-200 where a PU-100 was fitted. The ticket keeps every fitting and names no refusal for this, but accepting it would break rule 7, and could break rules 2 and 9. So it gets `ERR fitting_in_way`, which names the place, and she has to UNFIT that first.
 
 ## Rules that must always hold
 1. I'm never offered a part outside its serial range.
@@ -13,11 +12,14 @@
 6. My list has only what's on the shelf, and two of us never take the same piece.
 7. Once a fitting is confirmed, later lookups show it, even after a power cut.
 8. The server never starts on a catalog that has no place for a fitting on record.
-9. Whatever I fit, unfit or upgrade, the server starts again on the catalog that it was using.
+9. Whatever I fit, unfit, upgrade or correct, the server starts again on the catalog that it was using.
 10. If I UNFIT the place that I've just fitted, every lookup shows what it did before that FIT, even with a power cut between the two.
 11. Each piece that TAKE took is either used or put back, exactly once, even with a power cut or two of us at once.
 12. DONE records nothing that FIT would refuse.
 13. Whatever the catalog becomes, an open job doesn't stop the server from starting, and can still be returned.
+14. Once a correction of a serial number is confirmed, it lasts, even through a power cut.
+15. A SERIAL that's refused changes nothing.
+16. SERIAL never changes the stock or another machine.
 
 ## Other rules
 - The catalog is a text file that the server reads as it starts. Farms, machines, fittings and stock are entered in the dialogue, and saved.
@@ -38,15 +40,18 @@
 - If an upgrade or a new catalog lists another part for a position, an earlier fitting there counts only while it's one of that part's options on this machine. Otherwise the listed part is shown and offered, even if the fitted one replaces it one way on other machines. Each fitting inside the displaced part is judged by itself, so one stays if the new part has the same piece in the same position.
 - UNFIT is for a mistaken record, so older parts may be offered again after it. It takes back the latest FIT of each unit at its place, even one that an upgrade has displaced, and says how many units had one. Each gets back the record that it had just before, with the fittings that were then inside it. Those made inside it since are forgotten. A unit with no fitting of its own is left alone, with all that's inside it.
 - One step back is kept for each unit, and saved. A fitting that has come back, or that was saved before steps were kept, has none, so UNFIT puts the listed part there.
-- What comes back is judged against the machine's upgrades as any fitting is. A step back never stops a catalog from loading, and a fitting in it doesn't come back if the catalog has by then dropped its part or its place.
+- What comes back is judged against the machine's serial number and upgrades as any fitting is. A step back never stops a SERIAL, or a catalog from loading, and a fitting in it doesn't come back if by then the catalog has dropped its part or the machine has no place for it.
 - Every TAKE starts a job, even with an empty list. Jobs are numbered from 1 across the depot, and no number is reused. A machine with an open job can't be retired.
-- Units that show the same part get pieces in the order of the `fit` rows, and the last are short. They're served by path, with positions in alphabetical order and then by number, except that units inside another ordered part come last. They get their adapters in the same turn, in the order of the `adapter` rows, and a later upgrade or catalog doesn't change those.
+- Units that show the same part get pieces in the order of the `fit` rows, and the last are short. They're served by path, with positions in alphabetical order and then by number, except that units inside another ordered part come last. They get their adapters in the same turn, in the order of the `adapter` rows, and a later upgrade, SERIAL or catalog doesn't change those.
 - Any fitting settles the waiting and short units at or inside it, in every open job. DONE uses up its own job's pieces and their adapters, and FIT those of the oldest job in which that unit was waiting for that very piece. So DONE of a whole part leaves the pieces for its inside in the van.
-- When UNFIT takes back a fitting, the units that it settled in open jobs are as they were before. A fitting that's more than one step back can't be taken back, so its pieces stay used.
+- When UNFIT takes back a fitting, the units that it settled in open jobs are as they were before. UNFIT of a part also takes back the fittings made inside it since, so their units wait again. A fitting that's more than one step back can't be taken back, so its pieces stay used.
+- A unit more than 32 steps deep may be taken, and its piece can only be returned.
 - DONE gets `ERR stale` whatever FIT's reason would be, even lack of room. A place that the machine lacks gets `ERR no_place`, unless the job has units there and none of them is waiting.
 - RETURN counts used pieces against loose ones first, and then opens kits one by one, in the order of the `bring` rows, if they hold a used piece that's not yet accounted for. Kits hold what they did at TAKE. A number that the catalog no longer sells goes back too, and is shown with its old title.
 - A RETURN that would leave over 1,000,000,000 of a number on the shelf gets `ERR full`, and the job stays open.
 - A chosen machine is known by its name. If it's retired and another is installed under that name, an open dialogue goes on with the new one.
+- SERIAL changes only the chosen machine's serial number. The number that it already has is always OK, even if a new catalog has put that outside the model's range.
+- A fitting that the upgrades already hide or displace stops a SERIAL only if its place would be gone. When the upgrades next change, it's judged by the corrected number.
 - An upgrade has to be one that the catalog mentions. Fitting a part never records one.
 - The server won't start, and exits with 2, if the catalog is malformed or has dropped a model or a fitted part that a machine has, or has given its number to a kit.
 - Nor will it start if the catalog no longer gives a machine a unit that has a fitting. It names one such place, its machine and its farm, and changes no saved data. A place isn't gone while some choice of upgrades would show it, with the machine's serial number and fittings as they are.
