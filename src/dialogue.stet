@@ -12,7 +12,7 @@ import ./names { MachineKey, Name, Number, Serial }
 import ./order { Order, Quote }
 import ./place { Place }
 import ./protocol { Request }
-import ./refusal { Refusal }
+import ./refusal { FittingInWay, Refusal }
 import ./reply
 import ./state { database, State }
 import ./stock { Stock }
@@ -110,6 +110,7 @@ pub fn Dialogue.respond(edit self, parts: Catalog, technician: Str, request: Req
     :install(name, model, serial) => @install(parts, name, model, serial)
     :retire(name) => @retire(name)
     :machine(name) => @choose_machine(name)
+    :serial(serial) => @change_build((state, key) => state.correct_serial(key, parts, serial))
     :upgrade(upgrade) => @change_build((state, key) => state.upgrade(key, parts, upgrade))
     :downgrade(upgrade) => @change_build((state, key) => state.downgrade(key, upgrade))
     :list(directions) => lookup.list(parts, @chosen_machine(), @here.follow(directions))
@@ -205,7 +206,10 @@ fn Dialogue.choose_machine(edit self, name: Name) -> Text {
   reply.ok(reply.describe_machine(name, installed))
 }
 
-fn Dialogue.change_build(self, apply: pure fn(edit State, MachineKey) fails Refusal) -> Text {
+fn Dialogue.change_build(
+  self,
+  apply: pure fn(edit State, MachineKey) fails Refusal | FittingInWay,
+) -> Text {
   key = @chosen_key()
   database.change(rules.no_caller(), (state, _) => {
     apply(edit state, key)

@@ -8,7 +8,7 @@ import ./layout { Spot, spots }
 import ./names { Name, Number, Serial }
 import ./offers
 import ./reach
-import ./refusal { Refusal }
+import ./refusal { FittingInWay, Refusal }
 import ./unit_path
 
 const max_fittings = 100_000
@@ -292,4 +292,13 @@ pub fn Machine.remove_upgrade(edit self, upgrade: Name) {
 
   if not @build.upgrades.has(upgrade) { fail Refusal.no_upgrade }
   @build.upgrades.retain(other => other != upgrade)
+}
+
+pub fn Machine.correct_serial(edit self, parts: Catalog, serial: Serial) {
+  corrected = Machine { ..self, build: Build { ..@build, serial } }
+  if not corrected.view(parts).suits(@model) { fail Refusal.wrong_serial }
+
+  // The server wouldn't start again if a fitting had no place.
+  if corrected.lost_path(parts) is some(path) { fail FittingInWay { path } }
+  self = corrected
 }

@@ -1203,6 +1203,155 @@ test "whatever fails, the shelf, the vans and the machine change together or not
   })
 }
 
+// ## Correcting a serial number
+
+test "a corrected serial number is saved, and used on every connection for just that machine" {
+  with_shelf(["LN-30 12"], () => {
+    tom_joins()
+    run_all("mere", ["INSTALL yard ROTARY-50 1700"])
+    expect send("mere", "SERIAL 2500") == "OK shed ROTARY-50 serial 2500"
+    for who in ["mere", "tom"] {
+      expect send(who, "LIST bail:7").contains("pulsator: 1 x PU-200 Electronic pulsator")
+    }
+
+    resume_with([])
+    expect send("mere", "FARM rimu")
+      == "  shed ROTARY-50 serial 2500\n  yard ROTARY-50 serial 1700\nOK rimu Rimu Downs"
+    expect level_of("LN-30") == 12
+  })
+}
+
+test "a corrected machine keeps its upgrades, its fittings and their steps back" {
+  with_shelf(["LN-30 12"], () => {
+    run_all("mere", ["UPGRADE vsd", "FIT {liners} LN-20", "FIT {liners} LN-30"])
+    converse(
+      "mere",
+      """
+        > SERIAL 1600
+        OK shed ROTARY-50 serial 1600 with vsd
+        > LIST bail:7/cluster/cup
+          liner: 4 x LN-30 Square liner
+        OK /bail:7/cluster/cup
+        > UNFIT bail:7/cluster/cup/liner
+        OK unfitted 4 at /bail:7/cluster/cup/liner
+        > LIST bail:7/cluster/cup
+          liner: 4 x LN-20 Long-life liner (discontinued)
+        OK /bail:7/cluster/cup
+        """,
+    )
+  })
+}
+
+// The numbers that FIND offers for a place.
+fn offered_at(target: Str) -> List<Text> {
+  found = send("mere", "FIND {target}")
+  found.lines().filter_map(row => row.strip_prefix("    use ")).map(row => copy row.cut(' ').0)
+}
+
+test "her open place stays, and its offers go by the corrected number" {
+  with_shelf(["LN-30 12"], () => {
+    run_all("mere", ["OPEN bail:7/cluster/cup", "SERIAL 1199"])
+    expect offered_at("liner") == ["LN-30"]
+    run_all("mere", ["SERIAL 1200"])
+    expect offered_at("liner") == ["LN-30", "LN-31"]
+  })
+}
+
+test "SERIAL needs a chosen machine, and a number that its model was made with" {
+  with_shelf(["LN-30 12"], () => {
+    expect send("mere", "HELP").contains("  SERIAL serial ")
+    expect refusal("mere", "SERIAL 999") == "wrong_serial"
+    for words in ["", " 15x0", " 1600 1700", " -1600", " 1000000000000"] {
+      expect refusal("mere", "SERIAL{words}") == "usage"
+    }
+
+    expect send("mere", "MACHINE shed") == "OK shed ROTARY-50 serial 1500"
+    expect send("mere", "SERIAL 1000") == "OK shed ROTARY-50 serial 1000"
+    run_all("mere", ["FARM rimu"])
+    expect refusal("mere", "SERIAL 1600") == "choose_machine"
+    run_all("mere", ["MACHINE shed", "RETIRE shed"])
+    expect refusal("mere", "SERIAL 1600") == "no_machine"
+  })
+}
+
+test "a machine's own number is OK, even if a new catalog has put it out of range" {
+  with_rotary(1500, () => {
+    resume_with([("only serials 1000-", "only serials 1600-")])
+    expect send("mere", "SERIAL 1500") == "OK shed ROTARY-50 serial 1500"
+    expect refusal("mere", "SERIAL 1501") == "wrong_serial"
+    expect send("mere", "SERIAL 1600") == "OK shed ROTARY-50 serial 1600"
+  })
+}
+
+test "her order stays, but its list is stale unless the number is the same" {
+  with_shelf(["LN-30 12"], () => {
+    run_all("mere", ["ORDER", "ADD {liners}", "PACK", "SERIAL 1600"])
+    expect refusal("mere", "TAKE") == "stale" and level_of("LN-30") == 12
+    run_all("mere", ["PACK", "SERIAL 1600"])
+    expect send("mere", "TAKE") == "OK taken, 4 to bring, 0 short, job 1"
+  })
+}
+
+test "an open job goes on after a correction" {
+  with_shelf(["LN-30 12"], () => {
+    _ = take_for("mere", ["bail:7-8/cluster/cup/liner"])
+    run_all("mere", ["SERIAL 1600"])
+    expect send("mere", "JOBS") == "  1 rimu shed mere, 8 to fit, 0 short\nOK 1 job"
+    expect send("mere", "DONE 1 bail:7") == "OK fitted 4, 4 to fit, 0 short"
+    expect send("mere", "RETURN 1").ends_with("\nOK returned 4") and level_of("LN-30") == 8
+  })
+}
+
+test "a job's piece that the corrected number rules out can only be returned" {
+  (number, target, serial) =
+    each(("LN-31", liners, 1199), ("PK-20", "bail:7/pulsator/diaphragm", 2500))
+  with_shelf(["{number} 4"], () => {
+    _ = take_for("mere", [target])
+    run_all("mere", ["SERIAL {serial}"])
+    expect refusal("mere", "DONE 1") == "stale"
+    run_all("mere", ["RETURN 1"])
+    expect level_of(number) == 4
+  })
+}
+
+test "a fitted part that's outside the corrected number's range is still shown, but not offered" {
+  with_rotary(1500, () => {
+    run_all("mere", ["FIT {liners} LN-31", "SERIAL 1199"])
+    resume_with([])
+    expect send("mere", "LIST bail:7/cluster/cup")
+      .starts_with("  liner: 4 x LN-31 Round liner (not for this machine)")
+    expect offered_at(liners) == ["LN-30"]
+  })
+}
+
+test "a number that would lose a fitting is refused until that has been unfitted" {
+  (serial, target, number, corrected) = each(
+    (1500, "/bail:7/pulsator:1/diaphragm:2", "PD-20", 2500),
+    (2500, "/bail:7/pulsator:1/coil:1", "PC-20", 1500),
+  )
+  with_rotary(serial, () => {
+    run_all("mere", ["FIT {liners} LN-30", "FIT {target} {number}"])
+    expect send("mere", "SERIAL {corrected}")
+      == "ERR fitting_in_way that serial number would lose the fitting at {target}"
+    if each(false, true) { resume_with([]) }
+    expect send("mere", "MACHINE shed") == "OK shed ROTARY-50 serial {serial}"
+    expect send("mere", "FIND {target}").starts_with("  has 1 x {number} ")
+    run_all("mere", ["UNFIT {target}", "SERIAL {corrected}"])
+    resume_with([])
+  })
+}
+
+test "a step back doesn't stop a correction, and comes back only where it then has a place" {
+  with_rotary(1500, () => {
+    run_all("mere", ["OPEN bail:7/pulsator", "FIT diaphragm PD-20", "FIT . PU-200", "SERIAL 2500"])
+    (serial, shown) = each((1500, "PD-20"), (2500, "PD-10"))
+    run_all("mere", ["SERIAL {serial}", "UNFIT ."])
+    resume_with([])
+    run_all("mere", ["SERIAL 1500"])
+    expect send("mere", "LIST bail:7/pulsator").starts_with("  diaphragm: 2 x {shown} ")
+  })
+}
+
 // ## Against a plain model
 // This reads only the replies' text, so it also covers the parsing and printing around the proofs.
 

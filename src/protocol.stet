@@ -12,6 +12,7 @@ pub table Verb | arguments: Str         | purpose: Str {
   install      | "machine model serial" | "record a machine on this farm"
   retire       | "machine"              | "delete a machine and all that's recorded of it"
   machine      | "machine"              | "choose a machine"
+  serial       | "serial"               | "correct this machine's serial number"
   upgrade      | "upgrade"              | "record an upgrade of this machine"
   downgrade    | "upgrade"              | "take an upgrade off its record"
   list         | "[place]"              | "show what's inside a place"
@@ -45,6 +46,7 @@ pub type Request =
   | install(machine: Name, model: Number, serial: Serial)
   | retire(Name)
   | machine(Name)
+  | serial(Serial)
   | upgrade(Name)
   | downgrade(Name)
   | list(Directions)
@@ -88,6 +90,7 @@ fn parse_arguments(verb: Verb, words: [Str]) -> Request? {
     }
     (:retire, [machine]) => :retire(try names.name(machine))
     (:machine, [machine]) => :machine(try names.name(machine))
+    (:serial, [serial]) => :serial(try names.serial(serial))
     (:upgrade, [upgrade]) => :upgrade(try names.name(upgrade))
     (:downgrade, [upgrade]) => :downgrade(try names.name(upgrade))
     (:list, []) => :list(Directions {})

@@ -31,3 +31,7 @@ pub table Refusal | message: Str {
   not_saved       | "nothing was saved, try again later"
   unsure          | "that may or may not have been saved, so look before you repeat it"
 }
+
+// A SERIAL would lose the fitting at this unit's path. She's told the place, since no lookup tells
+// a fitted part from a listed one of the same number.
+pub data FittingInWay { path: Text }

@@ -1,7 +1,7 @@
 // A reply is any number of indented rows, and then one line that begins with OK or ERR.
 import ./machine { Machine }
 import ./names { Name }
-import ./refusal { Refusal }
+import ./refusal { FittingInWay, Refusal }
 
 pub fn ok(summary: Str) -> Text { "OK {summary}\n" }
 
@@ -10,6 +10,11 @@ pub fn listing(rows: [Text], summary: Str) -> Text {
 }
 
 pub fn refused(reason: Refusal) -> Text { "ERR {reason.name} {reason.message}\n" }
+
+pub fn in_way(fitting: FittingInWay) -> Text {
+  target = fitting.path.trim_suffix("/")
+  "ERR fitting_in_way that serial number would lose the fitting at {target}\n"
+}
 
 pub fn describe_machine(name: Name, installed: Machine) -> Text {
   upgrades = installed.build.upgrades.map(upgrade => " with {upgrade}").join("")

@@ -6,7 +6,7 @@ import ./fitting
 import ./job { Job }
 import ./jobs { Jobs }
 import ./machine { Machine }
-import ./names { MachineKey, Name, Number, Title }
+import ./names { MachineKey, Name, Number, Serial, Title }
 import ./order { Order, Quote }
 import ./place { Place }
 import ./refusal { Refusal }
@@ -39,14 +39,18 @@ pub State is saved_state.Stored {
     kept_farms = tx.keeps_rule("every machine is on a farm", farms_stay and on_a_farm)
     proved require kept_farms
 
-    // Its fittings were checked against these.
-    same_machine = all_edits(
-      before,
-      after,
-      (was, now) => now.model == was.model and now.build.serial == was.build.serial,
-    )
-    kept_serial = tx.keeps_rule("a machine keeps its model and serial number", same_machine)
-    proved require kept_serial
+    // Its fittings were checked against this.
+    same_model = all_edits(before, after, (was, now) => now.model == was.model)
+    kept_model = tx.keeps_rule("a machine keeps its model", same_model)
+    proved require kept_model
+
+    only_serial = all_edits(before, after, (was, now) => {
+      now.build.serial == was.build.serial
+        or (now.build.upgrades == was.build.upgrades and now.fittings == was.fittings)
+    })
+
+    kept_record = tx.keeps_rule("a new serial number changes no upgrade or fitting", only_serial)
+    proved require kept_record
 
     fittings_stay =
       all_edits(before, after, (was, now) => now.build == was.build or now.fittings == was.fittings)
@@ -105,6 +109,13 @@ spec fn State.differs_only_at(self, before: State, key: MachineKey) -> Bool {
   @machines.differs_only_at(before.machines, key)
     and identical(@stock, before.stock)
     and @jobs.has_plans_of(before.jobs)
+}
+
+pub fn State.correct_serial(edit self, key: MachineKey, parts: Catalog, serial: Serial) {
+  var installed = @machine(key)
+  if serial == installed.build.serial { return }
+  installed.correct_serial(parts, serial)
+  @machines.put(key, installed)
 }
 
 pub fn State.upgrade(edit self, key: MachineKey, parts: Catalog, upgrade: Name) {

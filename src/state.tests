@@ -8,7 +8,7 @@ const shed: MachineKey = ("rimu", "shed")
 // No request breaks a rule of the saved state, so these break each one on purpose.
 
 // Starts from a farm whose one machine has a fitting.
-fn rule_broken_by(change: fn(edit State, Catalog) fails Refusal) -> Text? {
+fn rule_broken_by(change: fn(edit State, Catalog) fails Refusal | refusal.FittingInWay) -> Text? {
   parts = catalog_file.parse(plant)
   var before = State {}
   before.add_farm("rimu", "Rimu Downs")
@@ -31,9 +31,22 @@ test "a machine can't be left without a farm" {
 }
 
 test "a machine can't become another one" {
-  (model, serial) = each(("M", 2), ("OTHER", 1))
+  (model, serial, rule) = each(
+    ("M", 2, "a new serial number changes no upgrade or fitting"),
+    ("OTHER", 1, "a machine keeps its model"),
+  )
   expect rule_broken_by((state, parts) => state.machines.put(shed, Machine(parts, model, serial)))
-    == "a machine keeps its model and serial number"
+    == rule
+}
+
+test "a serial number can only be corrected by itself" {
+  expect rule_broken_by((state, parts) => state.correct_serial(shed, parts, 2)) is none
+  broken = rule_broken_by((state, parts) => {
+    state.correct_serial(shed, parts, 2)
+    state.upgrade(shed, parts, "vsd")
+  })
+
+  expect broken == "a new serial number changes no upgrade or fitting"
 }
 
 test "an upgrade can't lose a fitting" {

@@ -7,7 +7,7 @@ import server/listener
 import ./catalog { Catalog }
 import ./dialogue { Dialogue }
 import ./protocol
-import ./refusal { Refusal }
+import ./refusal { FittingInWay, Refusal }
 import ./reply
 
 const max_line_size = 4_096
@@ -49,6 +49,7 @@ pub fn handle_connection(
     answer = session.respond(parts, technician, request) catch e {
       match e {
         Refusal(reason) => reply.refused(reason)
+        FittingInWay(fitting) => reply.in_way(fitting)
         error.Error(failure) => {
           Log.line("can't save a change: {failure}")
           reply.refused(if failure.had_no_effect() { :not_saved } else { :unsure })
