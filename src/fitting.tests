@@ -17,7 +17,7 @@ fn draw_upgrade(edit rng: random.Rng) -> Text {
   "{pick(edit rng, ["with", "without"])} {pick(edit rng, upgrades)}"
 }
 
-// The machine's serial number is 1500.
+// The machine is installed with the serial number 1500.
 fn draw_condition(edit rng: random.Rng) -> Text {
   match rng.below(8) {
     0 => "serials 2000-"
@@ -192,5 +192,46 @@ test "UNFIT of the place that was just fitted leaves every lookup as it was" (se
     _ = record(edit undone, parts, target, number) catch :does_not_fit { continue }
     _ = take_back(edit undone, parts, target)
     expect all_shown(parts, undone) == all_shown(parts, installed)
+  }
+}
+
+// The paths of the fittings that lookups show.
+fn shown_fittings(parts: Catalog, installed: Machine) -> Set<Text> {
+  units = all_units(parts, installed)
+  Set.of(
+    units.filter(it => installed.fittings.get(it.path)?.number == it.number).map(it => it.path)
+  )
+}
+
+test "a serial number is refused just if it would hide a fitting or take its place" (seed: u64) {
+  var rng = random.new(seed)
+
+  // More lines depend on the number here. Swapping their ranges shows what the other number would.
+  items = draw_items(edit rng).map(it => {
+    it
+      .replace("serials 1000- ", "")
+      .replace("with w", "serials 2000-")
+      .replace("without w", "serials -1999")
+  })
+
+  parts = catalog_of(items)
+  swapped = catalog_of(
+    items.map(it => it.replace("2000-", "*").replace("-1999", "2000-").replace("*", "-1999"))
+  )
+  var installed = Machine(parts, "M", 1500)
+  for _ in 0..30 {
+    installed.act(edit rng, parts)
+    showable = showable_paths(swapped, installed)
+    serial = if installed.build.serial == 1500 { 2500 } else { 1500 }
+    before = copy installed
+    if installed.fittings.all((path, _) => showable.has(path))
+        and shown_fittings(swapped, installed).has_all(shown_fittings(parts, installed)) {
+      installed.correct_serial(parts, serial)
+      expect all_units(parts, installed) == all_units(swapped, before)
+      expect installed.fittings == before.fittings and installed.is_accepted_by(parts)
+    } else {
+      expect installed.correct_serial(parts, serial) fails refusal.FittingInWay { .. }
+      expect installed == before
+    }
   }
 }

@@ -298,7 +298,14 @@ pub fn Machine.correct_serial(edit self, parts: Catalog, serial: Serial) {
   corrected = Machine { ..self, build: Build { ..@build, serial } }
   if not corrected.view(parts).suits(@model) { fail Refusal.wrong_serial }
 
-  // The server wouldn't start again if a fitting had no place.
-  if corrected.lost_path(parts) is some(path) { fail FittingInWay { path } }
+  // Nothing has come off the machine, so what lookups show as fitted has to stay. A fitting that
+  // was already hidden still needs a place, or the server wouldn't start again.
+  for path, _ in @fittings {
+    if reach.shows_fitting(parts, corrected, path) { continue }
+    if reach.shows_fitting(parts, self, path) or not reach.has_place(parts, corrected, path) {
+      fail FittingInWay { path }
+    }
+  }
+
   self = corrected
 }

@@ -1328,6 +1328,7 @@ test "a number that would lose a fitting is refused until that has been unfitted
   (serial, target, number, corrected) = each(
     (1500, "/bail:7/pulsator:1/diaphragm:2", "PD-20", 2500),
     (2500, "/bail:7/pulsator:1/coil:1", "PC-20", 1500),
+    (1500, "/bail:7/pulsator:1", "PU-100", 2500),
   )
   with_rotary(serial, () => {
     run_all("mere", ["FIT {liners} LN-30", "FIT {target} {number}"])
@@ -1338,6 +1339,27 @@ test "a number that would lose a fitting is refused until that has been unfitted
     expect send("mere", "FIND {target}").starts_with("  has 1 x {number} ")
     run_all("mere", ["UNFIT {target}", "SERIAL {corrected}"])
     resume_with([])
+  })
+}
+
+test "a correction doesn't take a fitted part back to the one that it replaces" {
+  with_rotary(2500, () => {
+    run_all("mere", ["COUNT PU-100 1", "FIT bail:7/pulsator PU-200", "SERIAL 1500"])
+    expect offered_at("bail:7/pulsator") == ["PU-200"]
+    run_all("mere", ["SERIAL 2500"])
+    resume_with([("replaced-by PU-200", "replaced-by PU-200 serials 1600-")])
+    expect refusal("mere", "SERIAL 1500") == "fitting_in_way"
+    expect offered_at("bail:7/pulsator") == ["PU-200"]
+  })
+}
+
+test "a fitting that the upgrades hide or displace only stops a number that has no place for it" {
+  with_rotary(1500, () => {
+    resume_with([("MM-1 with meters", "MM-1 with meters serials 1200-")])
+    run_all("mere", ["UPGRADE meters", "FIT bail:3/meter MM-1", "DOWNGRADE meters"])
+    run_all("mere", ["FIT pump VP-1", "UPGRADE vsd", "SERIAL 2500"])
+    expect send("mere", "SERIAL 1199").ends_with("would lose the fitting at /bail:3/meter:1")
+    run_all("mere", ["UPGRADE meters", "UNFIT bail:3/meter", "DOWNGRADE meters", "SERIAL 1199"])
   })
 }
 

@@ -5,7 +5,7 @@ part proofs/reach
 import ./catalog { Catalog, Position, View }
 import ./condition { Build, Condition }
 import ./layout { Layout, Spot }
-import ./machine { Machine }
+import ./machine { Machine, Unit }
 import ./names { Name, Number }
 import ./offers
 import ./place { Step }
@@ -211,4 +211,23 @@ fn upgrades_in(conditions: [Condition]) -> List<Name> {
   }
 
   found.keys()
+}
+
+// ## With the upgrades that it has
+
+// Whether a lookup finds a unit at this path, and shows the part that was fitted there.
+pub fn shows_fitting(parts: Catalog, installed: Machine, path: Str) -> Bool {
+  unit = descend(parts, installed, installed.whole(), path) else return false
+  installed.fittings.get(path)?.number == unit.number
+}
+
+// The unit at `goal`, at or inside `outer`.
+fn descend(parts: Catalog, installed: Machine, outer: Unit, goal: Str) -> Unit? {
+  if outer.path == goal { return outer }
+  next = try unit_path.next_toward(outer.path, goal)
+  position = try installed.view(parts).position(outer.number, try Name.of(next.name))
+  if not (1 <= next.index <= position.count) { return none }
+
+  // allow(deep-input): A fitting's path has 32 steps at most.
+  descend(parts, installed, installed.unit_in(parts, outer, position, next.index), goal)
 }
