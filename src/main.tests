@@ -1374,6 +1374,34 @@ test "a step back doesn't stop a correction, and comes back only where it then h
   })
 }
 
+test "when a correction races a fitting that it has no place for, just one is recorded" {
+  (request, reason) = each(("FIT bail:7/pulsator/diaphragm PD-20", "no_place"), ("DONE 1", "stale"))
+  with_shelf(["PK-20 1"], () => {
+    _ = take_for("mere", ["bail:7/pulsator/diaphragm"])
+    tom_joins()
+    (corrected, fitted) = simulate(only: [], () => {
+      tasks.all(() => refusal("mere", "SERIAL 2500"), () => refusal("tom", request))
+    })
+
+    expect (corrected is none and fitted == reason)
+      or (corrected == "fitting_in_way" and fitted is none)
+    resume_with([])
+  })
+}
+
+test "whatever fails, a confirmed correction is kept, and a refused one isn't" {
+  with_rotary(1500, () => {
+    run_all("mere", ["FIT {liners} LN-30"])
+    answer = simulate(() => send("mere", "SERIAL 2500"))
+    resume_with([])
+    found = send("mere", "MACHINE shed")
+    is_refused = answer.starts_with("ERR") and not answer.starts_with("ERR unsure")
+    expect (found == "OK shed ROTARY-50 serial 2500" and not is_refused)
+      or (found == "OK shed ROTARY-50 serial 1500" and not answer.starts_with("OK"))
+    expect send("mere", "FIND {liners}").starts_with("  has 4 x LN-30")
+  })
+}
+
 // ## Against a plain model
 // This reads only the replies' text, so it also covers the parsing and printing around the proofs.
 

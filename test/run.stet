@@ -20,7 +20,7 @@ fn large_catalog() -> Text {
   }
 
   text
-    + "model WIDE Plant\nhas bail 11 ROW\nassembly ROW Row\nhas cup 10000 OLD-0\n"
+    + "model WIDE Plant\nhas bail 11 ROW serials -9\nassembly ROW Row\nhas cup 10000 OLD-0\n"
     + "model SOLID Plant\nhas bail 11 BAR\npart BAR Bar\nhas cup 10000 OLD-0\n"
 }
 
@@ -80,6 +80,7 @@ fn largest_job(client: net.Conn) {
   ask(client, "DONE 1", "ERR stale")
   ask(client, "UNFIT bail/p499", "OK unfitted 396 at")
   ask(client, "DONE 1", "OK fitted 100000, 0 to fit, 98000 short")
+  ask(client, "SERIAL 2", "OK shed M serial 2")
   ask(client, "UNFIT bail:1-100/p0", "OK unfitted 100 at")
   ask(client, "JOBS", "OK 1 job")
 
@@ -93,6 +94,8 @@ fn most_fittings(client: net.Conn) {
 
   ask(client, "FIT bail:1-10/cup NEW-0", "OK fitted 100000 x")
   ask(client, "FIT bail:11/cup:1 NEW-0", "ERR full")
+  ask(client, "SERIAL 9", "OK wide WIDE serial 9")
+  ask(client, "SERIAL 10", "ERR fitting_in_way")
   for request in ["UPGRADE vsd", "DOWNGRADE vsd", "FIND /", "UNFIT bail:1/cup:1"] {
     ask(client, request)
   }
@@ -115,6 +118,7 @@ fn most_steps_back(client: net.Conn) {
   // What comes back may be more than a FIT could have left.
   ask(client, "UNFIT bail", "OK unfitted 10 at")
   ask(client, "FIT bail:1/cup:1 NEW-0", "ERR full")
+  ask(client, "SERIAL 2", "OK solid SOLID serial 2")
   ask(client, "UNFIT bail/cup", "OK unfitted 110000 at")
   ask(client, "FIT bail:1/cup:1 OLD-0")
 }
