@@ -172,7 +172,7 @@ pub fn View.positions(self, number: Number) -> List<Position> {
 }
 
 // Unlike `positions`, this doesn't copy the others.
-pub fn View.position(self, number: Number, name: Name) -> Position? {
+pub fn View.position(self, number: Number, name: Str) -> Position? {
   claim result
     == (@catalog.items.get(number)?.positions else [])
       .filter(it => @has_position(number, it))

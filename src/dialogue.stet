@@ -90,13 +90,25 @@ pub fn Dialogue.respond(edit self, parts: Catalog, technician: Str, request: Req
     State.return_job returned _ and saved_state.Database.change returned _
   }
 
-  // No other request changes the stock or a fitting.
+  // SERIAL gives her machine the number that she typed, and is confirmed only once that's saved.
+  claim before State.correct_serial(_, key, _, serial) {
+    request is :serial(asked) and serial == asked and (old self).has_chosen(key)
+  }
+
+  claim if request is :serial(_) and succeeds {
+    State.correct_serial returned _ and saved_state.Database.change returned _
+  }
+
+  claim if request is :serial(_) { identical(self, old self) }
+
+  // No other request changes the stock, a fitting or a serial number.
   claim before Stock.set(_, _, _) {
     request is :take | :return_job(_) | :receive(_, _) | :count(_, _)
   }
 
   claim before Machine.fit(_, _, _, _) { request is :fit(_, _) | :done(_, _) }
   claim before Machine.unfit(_, _, _) { request is :unfit(_) }
+  claim before Machine.correct_serial(_, _, _) { request is :serial(_) }
   claim before State.retire(_, _) { request is :retire(_) }
 
   match request {

@@ -294,7 +294,25 @@ pub fn Machine.remove_upgrade(edit self, upgrade: Name) {
   @build.upgrades.retain(other => other != upgrade)
 }
 
+pub spec fn Machine.with_serial(self, serial: Serial) -> Machine {
+  @built_as(Build { ..@build, serial })
+}
+
+// With this number, the model is in range, every fitting has a place, and none drops out of
+// lookups.
+pub spec fn Machine.may_have_serial(self, parts: Catalog, serial: Serial) -> Bool {
+  corrected = @with_serial(serial)
+  layout.of(parts, corrected).view.allows(@model)
+    and reach.places_all(parts, corrected)
+    and every path: Text {
+      if reach.is_shown(parts, self, path) { reach.is_shown(parts, corrected, path) }
+    }
+}
+
 pub fn Machine.correct_serial(edit self, parts: Catalog, serial: Serial) {
+  claim succeeds == (old self).may_have_serial(parts, serial)
+  claim identical(self, if succeeds { (old self).with_serial(serial) } else { old self })
+
   corrected = Machine { ..self, build: Build { ..@build, serial } }
   if not corrected.view(parts).suits(@model) { fail Refusal.wrong_serial }
 

@@ -215,19 +215,62 @@ fn upgrades_in(conditions: [Condition]) -> List<Name> {
 
 // ## With the upgrades that it has
 
-// Whether a lookup finds a unit at this path, and shows the part that was fitted there.
+// A lookup finds a unit at this path, and shows the part that was fitted there.
+pub spec fn is_shown(parts: Catalog, installed: Machine, path: [u8]) -> Bool {
+  any unit: Spot {
+    layout.of(parts, installed).has(unit)
+      and unit.path == path
+      and installed.record_at(path)?.number == unit.number
+  }
+}
+
 pub fn shows_fitting(parts: Catalog, installed: Machine, path: Str) -> Bool {
-  unit = descend(parts, installed, installed.whole(), path) else return false
+  claim result == is_shown(parts, installed, path)
+  claim if result { is_place(parts, installed, path) }
+
+  unit = unit_at(parts, installed, path) else return false
+  spec whole = layout.of(parts, installed)
+  proof finds_what_is_held(whole, whole.top(), layout.spot(unit))
   installed.fittings.get(path)?.number == unit.number
 }
 
-// The unit at `goal`, at or inside `outer`.
-fn descend(parts: Catalog, installed: Machine, outer: Unit, goal: Str) -> Unit? {
-  if outer.path == goal { return outer }
-  next = try unit_path.next_toward(outer.path, goal)
-  position = try installed.view(parts).position(outer.number, try Name.of(next.name))
-  if not (1 <= next.index <= position.count) { return none }
+fn unit_at(parts: Catalog, installed: Machine, goal: Str) -> Unit? {
+  spec whole = layout.of(parts, installed)
+  claim if result is some(found) { found.path == goal and whole.has(layout.spot(found)) }
+  claim every it: Spot {
+    if it.path == goal.bytes and whole.has(it) {
+      result is some(found) and layout.spot(found) == it
+    }
+  }
 
-  // allow(deep-input): A fitting's path has 32 steps at most.
-  descend(parts, installed, installed.unit_in(parts, outer, position, next.index), goal)
+  var unit = installed.whole()
+  while unit.path != goal {
+    invariant whole.has(layout.spot(unit))
+    invariant every it: Spot {
+      if it.path == goal.bytes and whole.has(it) { whole.holds(layout.spot(unit), it) }
+    }
+
+    inner = try step_toward(parts, installed, unit, goal)
+    proof layout.holds_inner(whole, whole.top(), layout.spot(unit), layout.spot(inner))
+    unit = inner
+  }
+
+  unit
+}
+
+// The unit in `outer` that `goal` is, or is inside.
+fn step_toward(parts: Catalog, installed: Machine, outer: Unit, goal: Str) -> Unit? {
+  spec whole = layout.of(parts, installed)
+  spec inside = whole.inside(layout.spot(outer))
+  claim if result is some(unit) { inside.has(layout.spot(unit)) }
+  claim every inner in inside {
+    if inner.path.is_prefix_of(goal.bytes) { result is some(unit) and layout.spot(unit) == inner }
+  }
+
+  proof layout.inside_is_found_by_name(whole, layout.spot(outer))
+  next = try unit_path.next_toward(outer.path, goal)
+  position = try installed.view(parts).position(outer.number, next.name)
+  if not (1 <= next.index <= position.count) { return none }
+  proof layout.inside_has(whole, layout.spot(outer), position, next.index)
+  installed.unit_in(parts, outer, position, next.index)
 }

@@ -3,7 +3,7 @@ import ./catalog { Catalog }
 import ./fitting
 import ./layout
 import ./machine { Machine, Unit }
-import ./names { Number }
+import ./names { Number, Serial }
 import ./place { Place }
 import ./reach
 
@@ -11,6 +11,13 @@ import ./reach
 pub proof fn upgrade_keeps_places(parts: Catalog, was: Machine, now: Machine) {
   require reach.places_all(parts, was), now.is_same_but_for_upgrades(was)
   claim reach.places_all(parts, now)
+}
+
+// And after a SERIAL.
+pub proof fn serial_keeps_places(parts: Catalog, was: Machine, serial: Serial) {
+  require reach.places_all(parts, was)
+  require serial == was.build.serial or was.may_have_serial(parts, serial)
+  claim reach.places_all(parts, was.with_serial(serial))
 }
 
 // And after a FIT.

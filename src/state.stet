@@ -112,6 +112,17 @@ spec fn State.differs_only_at(self, before: State, key: MachineKey) -> Bool {
 }
 
 pub fn State.correct_serial(edit self, key: MachineKey, parts: Catalog, serial: Serial) {
+  claim @differs_only_at(old self, key) and identical(@jobs, old @jobs)
+  claim if fails or (old @machines).row(key)?.build.serial == serial { identical(self, old self) }
+  claim succeeds
+    == ((old @machines).row(key) is some(was)
+      and (serial == was.build.serial or was.may_have_serial(parts, serial)))
+  claim if succeeds {
+    (old @machines).row(key) is some(was)
+      and @machines.row(key) is some(now)
+      and identical(now, was.with_serial(serial))
+  }
+
   var installed = @machine(key)
   if serial == installed.build.serial { return }
   installed.correct_serial(parts, serial)

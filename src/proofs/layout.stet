@@ -132,6 +132,31 @@ proof fn inside_is_apart(layout: Layout, outer: Spot) {
   joined_are_apart(all, it => layout.row(outer, it, 1, it.count))
 }
 
+pub proof fn inside_has(layout: Layout, outer: Spot, position: Position, index: Int) {
+  require layout.positions(outer.number).has(position), 1 <= index <= position.count
+  claim layout.inside(outer).has(layout.spot_in(outer, position, index))
+
+  prove layout.row(outer, position, 1, position.count)[index - 1]
+    == layout.spot_in(outer, position, index)
+}
+
+pub proof fn inside_is_found_by_name(layout: Layout, outer: Spot) {
+  spec all = layout.positions(outer.number)
+  claim every a in all {
+    every b in all { a.name != b.name or a == b }
+  }
+
+  claim every inner in layout.inside(outer) {
+    any position in all {
+      any index in 1..=position.count { inner == layout.spot_in(outer, position, index) }
+    }
+  }
+
+  prove every i in 0..all.size {
+    every j in 0..i { all[i].name != all[j].name }
+  }
+}
+
 pub proof fn path_names_one_unit(layout: Layout, outer: Spot, a: Spot, b: Spot) {
   require layout.holds(outer, a), layout.holds(outer, b), a.path == b.path
   decreases max(a.path.size - outer.path.size, 0)
