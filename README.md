@@ -74,6 +74,22 @@ UNFIT takes back the latest FIT of each unit at a place, and brings back what wa
 
 In a packing list, the `bring` rows are all that comes off the shelf. The `fit`, `adapter` and `spare` rows say what those pieces are for, and `short` rows name the installed parts that there's nothing for today.
 
+### Correcting a serial number
+`SERIAL 1600` corrects the chosen machine's serial number, and answers as UPGRADE does: `OK shed ROTARY-50 serial 1600 with vsd`. Every connection then goes by that number. The machine keeps its name, model, upgrades, fittings with their steps back, and open jobs. Her open place and her order stay, but a list that was packed for another number gets `ERR stale` from TAKE. Giving the number that the machine already has is OK, and changes nothing.
+
+A SERIAL that's refused changes nothing:
+
+| Refusal | When |
+|-|-|
+| `ERR usage` | It isn't given just one number, in digits, up to 999999999999. |
+| `ERR choose_machine` | No machine is chosen. |
+| `ERR no_machine` | The chosen machine has been retired. |
+| `ERR wrong_serial` | The model wasn't made with that number. |
+| `ERR fitting_in_way` | With that number, a fitting on record would have no place, or lookups would stop showing it. The reply names one such place. |
+| `ERR not_saved` | It couldn't be saved. As with any write, `ERR unsure` means that it may have been. |
+
+For example, a rotary with serial 2500 has PU-200 pulsators, which have no diaphragms. So `SERIAL 2500` is refused while a diaphragm or a PU-100 is recorded as fitted, and either the number or that record is wrong. If it's the record, UNFIT the place and try again. If upgrades hide the fitting, change them with UPGRADE or DOWNGRADE while you do. A fitted part that's still shown doesn't stop a correction, even outside its own range. It's marked `(not for this machine)`, and isn't offered.
+
 ### Jobs
 Every TAKE starts a job, in which each ordered unit is *waiting* for one of the list's pieces, or is *short*. Anyone may use these, without choosing a machine:
 
@@ -87,6 +103,8 @@ Every TAKE starts a job, in which each ordered unit is *waiting* for one of the 
 Any fitting, by DONE or FIT, *settles* the units at or inside it in every open job, and they're no longer shown. DONE uses up its job's pieces and their adapters. FIT uses up those of the oldest job that was waiting to fit that very piece there. UNFIT undoes both while the job is open, and never changes the shelf. A machine can't be retired until its jobs have been returned.
 
 There's no limit on open jobs but the server's memory. A job is saved with the path of each of its units, and one change may write 64 MB, so TAKE gets `ERR not_saved` if those come to more. The largest order fits while its paths average under 300 bytes. DONE is held to FIT's limits, which NOTES.md lists.
+
+A place has at most 32 steps, but ordering an assembly can reach units that are deeper. Such a unit may be taken, and JOB shows it, but its piece can only be returned. ADD, FIT and DONE refuse its place, and DONE of a place around it gets `ERR stale` if it would have to fit that unit.
 
 ## The catalog
 [example/catalog.txt](example/catalog.txt) shows the format. `model`, `assembly`, `part` or `kit`, with a number and a title, declares an item. An assembly isn't sold whole. These lines describe the item above them:
@@ -129,15 +147,19 @@ These hold for any catalog that's accepted, any machine and any stock. They say 
 **Replacements and fittings**
 - A part's options are just those that suit the machine among itself and all that its replacements lead forward to.
 - A catalog is refused if a detour leads back along a one-way replacement. While a unit's record has the newer part, and the same part is listed there, the older one isn't among its options, whatever the upgrades. UNFIT, RETIRE, or a later fitting of that unit or of a part that it's in, ends that record.
-- Once an upgrade or a new catalog has listed another part for a position, an earlier fitting there brings no offer that the listed part wouldn't. The older part can then come back, but only if the fitted one may not take its place on this machine.
+- Once an upgrade, a SERIAL or a new catalog has listed another part for a position, an earlier fitting there brings no offer that the listed part wouldn't. The older part can then come back, but only if the fitted one may not take its place on this machine.
 - FIT records only an option for what was there. A lookup of that place then finds the same units with the new part. Units outside that place, other machines and the stock stay as they were.
 - UNFIT gives each fitted unit at its place just the fittings that its latest FIT ended, less any whose part or place the catalog has dropped, and counts those units. What comes back has no step behind it. Every other fitting stays as it was.
 - If the catalog has all of a machine's parts and places, a FIT and then an UNFIT of that place leave the same parts on record, and the same units at every place. That this UNFIT isn't refused is only tested.
-- No change to the saved data alters a machine's model or serial number, changes both its upgrades and its fittings, or leaves it without a farm. Those three are also checked on every write.
+- No change to the saved data alters a machine's model, changes more than one of its serial number, its upgrades and its fittings, or leaves it without a farm. Those three are also checked on every write.
+
+**SERIAL**
+- It gives the chosen machine the number that she asked for. The rest of that machine's record, other machines, the stock, the jobs, her open place and her order stay as they were. If the number is refused, or is the one that the machine has, nothing changes.
+- The machine's own number is accepted. Any other is accepted just if, with that number, the model suits the machine, every fitting has a place, and every fitting that lookups showed is still shown.
 
 **A new catalog**
 - The check of a machine's places passes just if, for each fitting, some choice of upgrades would let a lookup find its unit. That every machine is checked at startup is only tested.
-- If it passes, it still does after any FIT, DONE, UNFIT, UPGRADE or DOWNGRADE. That FIT and DONE never record a kit, which would also stop the server from starting, is only tested.
+- If it passes, it still does after any FIT, DONE, UNFIT, SERIAL, UPGRADE or DOWNGRADE. That FIT and DONE never record a kit, which would also stop the server from starting, is only tested.
 
 **FIND**
 - Under each installed part are all its options. Under each option are its kits and every adapter that it needs, and under each adapter are that adapter's options. A discontinued part or kit that has run out is left off, and nothing else is offered.
@@ -163,8 +185,8 @@ These hold for any catalog that's accepted, any machine and any stock. They say 
 **TAKE and the dialogue**
 - TAKE lowers the stock by exactly the `bring` rows that PACK last showed, and a list is good for one try.
 - It refuses a list if the machine's serial number, its upgrades or the count of any part at the order's places has changed, or if the stock no longer covers it.
-- FIT, TAKE, DONE and RETURN are confirmed only after the store has said that they're saved.
-- Only TAKE, RETURN, RECEIVE and COUNT set a stock level. Only FIT, DONE and UNFIT record or remove a fitting, and only RETIRE deletes a machine.
+- FIT, TAKE, DONE, RETURN and SERIAL are confirmed only after the store has said that they're saved.
+- Only TAKE, RETURN, RECEIVE and COUNT set a stock level. Only FIT, DONE and UNFIT record or remove a fitting, only SERIAL corrects a serial number, and only RETIRE deletes a machine.
 - No request is carried out before a token has been accepted.
 
 `stet prove --list-claims` shows the claims themselves. src/layout.stet is the plain description of a machine that many of them use.
@@ -178,4 +200,4 @@ These hold for any catalog that's accepted, any machine and any stock. They say 
 - Technicians acting at once, and that confirmed writes survive crashes and power cuts, along with their steps back and their jobs.
 - The limits in NOTES.md. PACK's time limit, and the `ERR busy` replies, have no test.
 
-test/run.stet packs the largest allowed order, which takes ten to twenty seconds, and follows its job to the end. It also records and takes back the most fittings that a machine may have.
+test/run.stet packs the largest allowed order, which takes ten to twenty seconds, and follows its job to the end. It also records and takes back the most fittings that a machine may have, and corrects that machine's serial number.
