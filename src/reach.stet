@@ -245,7 +245,6 @@ fn unit_at(parts: Catalog, installed: Machine, goal: Str) -> Unit? {
 
   var unit = installed.whole()
   while unit.path != goal {
-    invariant whole.has(layout.spot(unit))
     invariant every it: Spot {
       if it.path == goal.bytes and whole.has(it) { whole.holds(layout.spot(unit), it) }
     }

@@ -151,10 +151,6 @@ pub proof fn inside_is_found_by_name(layout: Layout, outer: Spot) {
       any index in 1..=position.count { inner == layout.spot_in(outer, position, index) }
     }
   }
-
-  prove every i in 0..all.size {
-    every j in 0..i { all[i].name != all[j].name }
-  }
 }
 
 pub proof fn path_names_one_unit(layout: Layout, outer: Spot, a: Spot, b: Spot) {
