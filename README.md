@@ -133,7 +133,9 @@ Fittings are saved under their positions' names, so the server refuses a catalog
 To remove a position or some of its units, do step 3 on the old catalog.
 
 ## What's proved
-These hold for any catalog that's accepted, any machine and any stock. They say nothing of a request that panics or never ends, and they take the store library at its word.
+These hold for any catalog that's accepted, any machine and any stock. They say nothing of a request that panics, runs out of time or can't be saved, and they take the store library at its word. A *unit* is one physical part or assembly. A part's *options* are the parts that may be fitted in its place.
+
+Ranges and adapters are judged by the machine as it is when FIND or PACK answers. An open job isn't worked out again after a SERIAL, an upgrade or a new catalog. So JOB may then name a piece that no longer suits the machine, which DONE refuses, or one with the wrong adapters, which DONE still records.
 
 **Ranges and upgrades**
 - Every part, adapter and kit that FIND offers or PACK brings meets one of its `only` lines in full, if it has any. So does everything in such a kit. The `has`, `each needs` and `short` rows aren't offers, and may name a part that doesn't.
@@ -145,17 +147,17 @@ These hold for any catalog that's accepted, any machine and any stock. They say 
 - For one place with nothing fitted inside it, that's the catalog's counts, multiplied down each branch and added up across them.
 
 **Replacements and fittings**
-- A part's options are just those that suit the machine among itself and all that its replacements lead forward to.
+- A part's options are itself and all that its replacements lead forward to, less any that don't suit the machine.
 - A catalog is refused if a detour leads back along a one-way replacement. While a unit's record has the newer part, and the same part is listed there, the older one isn't among its options, whatever the upgrades. UNFIT, RETIRE, or a later fitting of that unit or of a part that it's in, ends that record.
 - Once an upgrade, a SERIAL or a new catalog has listed another part for a position, an earlier fitting there brings no offer that the listed part wouldn't. The older part can then come back, but only if the fitted one may not take its place on this machine.
 - FIT records only an option for what was there. A lookup of that place then finds the same units with the new part. Units outside that place, other machines and the stock stay as they were.
-- UNFIT gives each fitted unit at its place just the fittings that its latest FIT ended, less any whose part or place the catalog has dropped, and counts those units. What comes back has no step behind it. Every other fitting stays as it was.
-- If the catalog has all of a machine's parts and places, a FIT and then an UNFIT of that place leave the same parts on record, and the same units at every place. That this UNFIT isn't refused is only tested.
+- UNFIT gives each fitted unit at its place just the fittings that its latest FIT ended, and counts those units. One doesn't come back if the catalog has dropped its part, or if a new catalog or a SERIAL has taken away its place. What comes back has no step behind it. Every other fitting stays as it was.
+- If the catalog has all of a machine's parts and places, an UNFIT straight after a FIT of the same place restores the parts on record, and the units at every place. That this UNFIT isn't refused is only tested.
 - No change to the saved data alters a machine's model, changes more than one of its serial number, its upgrades and its fittings, or leaves it without a farm. Those three are also checked on every write.
 
 **SERIAL**
 - It gives the chosen machine the number that she asked for. The rest of that machine's record, other machines, the stock, the jobs, her open place and her order stay as they were. If the number is refused, or is the one that the machine has, nothing changes.
-- The machine's own number is accepted. Any other is accepted just if, with that number, the model suits the machine, every fitting has a place, and every fitting that lookups showed is still shown.
+- The machine's own number is accepted. Any other is accepted just if, with that number, the model suits the machine, every fitting has a place, and every fitting that lookups showed is still shown. That doesn't count the earlier fittings that are kept for UNFIT.
 
 **A new catalog**
 - The check of a machine's places passes just if, for each fitting, some choice of upgrades would let a lookup find its unit. That every machine is checked at startup is only tested.
@@ -166,19 +168,20 @@ These hold for any catalog that's accepted, any machine and any stock. They say 
 
 **The packing list**
 - Each part and adapter to be fitted is an option for the one that was called for.
-- The van has exactly the adapters that its parts need, whether those are loose or in a kit.
-- The loose parts are exactly those to be fitted, less what the kits hold. None comes while a kit has a spare piece that may take its place, and no kit would come back unopened.
+- The list has exactly the adapters that its parts need. That counts every part in its kits, even a spare one that won't be fitted.
+- The loose parts are exactly those to be fitted, less what the kits hold. None comes while a kit has a spare piece that may take its place.
+- Every kit is needed for some `fit` or `adapter` row. One that only holds adapters for another kit's spare pieces may still come back unopened.
 - The shelf has every kit and loose part.
 - What's supplied and what's short add up to what was wanted.
-- Nothing is short if one more could be added to the van from its spare pieces, the loose stock that's left and one more kit that the part comes in, with adapters of the very numbers that the catalog lists.
-- Where a part is supplied only by the last resort in src/substituting.stet, that its adapters are all there and all in stock is checked on every call.
-- The `bring` rows are the plan's kits and loose parts, and the `short` rows are its shortages.
+- A part isn't short if one more could simply be added to the list, with its adapters. That means from the list's spare pieces, the loose stock that's left, and at most one more kit that the part comes in. It doesn't cover using an adapter's replacement.
+- As a last resort, PACK tries every replacement and kit for each adapter. That what it finds then is complete and in stock is checked on every call.
+- The `bring` rows show all of those kits and loose parts, and the `short` rows show all that's short.
 
 **Jobs**
-- A TAKE starts one job, under the next number, whose van has just what left the shelf. That its units' shares add up to no more than is in the van, and that no adapter is missing from one, is checked on every TAKE.
+- A TAKE starts one job, under the next number, whose van has just what left the shelf. Each waiting unit gets a *share* of that, which is its piece and its adapters. That no share lacks an adapter, and that the van covers them all, is checked on every TAKE.
 - For each part, what RETURN puts back, loose or in kits, and the shares that the job has marked as used add up to what was taken. That a kit is saved with what the catalog says it holds, and which kits are opened, are only tested.
 - RETURN raises the stock by exactly that, ends the job, and leaves other jobs and the machines alone. It doesn't consult the catalog for that, and is refused only if the job isn't open or the shelf has no room.
-- When a job is told of a fitting, it settles just its unsettled units at or inside that. It marks a share as used only if that unit's own piece went on there. That every job is told, which one's piece is used, and what UNFIT reopens are only tested.
+- Within one job, a fitting settles just the waiting and short units at or inside it, and uses up a share only if that unit's own piece went on. That this is done and saved for every open job, which job's piece is used, and what UNFIT reopens are only tested.
 - DONE records a piece only on a unit that FIT could name, and only if it's an option for what that unit showed. It keeps a step back as FIT does, leaves no more than 100,000 fittings, and changes nothing outside those units. That they're the units waiting at her place is only tested.
 - RETIRE doesn't delete a machine that has an open job.
 
@@ -193,10 +196,10 @@ These hold for any catalog that's accepted, any machine and any stock. They say 
 
 ## What's only tested
 - That a catalog's lines and a request's words are read as they're meant, and that a good catalog is accepted.
-- That LIST, FIND, ADD, PACK and UNFIT are given the machine and the place that she chose, and that FIND and PACK answer whenever they're within the limits.
+- That LIST, FIND, ADD, PACK and UNFIT are given the machine and the place that she chose, and that FIND, PACK and UNFIT answer whenever they should. REVIEWS.md has a small order for which PACK runs out of time, and an UNFIT that's wrongly refused.
 - Printing the replies, apart from the `bring` and `short` rows. One test compares the whole server's text with a plain model of a shed, through random fittings, orders and power cuts.
-- That the search for a list ends, that it uses old stock first, and that it turns to an adapter's replacements and other kits where the first choice can't be completed. It's greedy, so it may report a shortage that could be avoided by moving scarce stock from one part or adapter to another. It may not find the fewest kits, or the smallest.
-- Which unit gets which piece and adapters, the rows of JOBS, JOB and RETURN, and that no catalog stops the server over an open job. One test compares random jobs, fittings and returns with a plain model.
+- That the search for a list ends, that it uses old stock first (REVIEWS.md has a catalog where it doesn't), and that it turns to an adapter's replacements and other kits where the first choice can't be completed. It's greedy, so it may report a shortage that could be avoided by moving scarce stock from one part or adapter to another. It may not find the fewest kits, or the smallest.
+- That a job has just the units that were ordered, which of them gets which piece and adapters, the rows of JOBS, JOB and RETURN, and that no catalog stops the server over an open job. One test compares random jobs, fittings and returns with a plain model.
 - Technicians acting at once, and that confirmed writes survive crashes and power cuts, along with their steps back and their jobs.
 - The limits in NOTES.md. PACK's time limit, and the `ERR busy` replies, have no test.
 
