@@ -1402,6 +1402,78 @@ test "whatever fails, a confirmed correction is kept, and a refused one isn't" {
   })
 }
 
+// ## Jobs on a machine that has changed
+
+fn with_pulsator_set(scenario: fn()) {
+  with_shelf(["PU-200 1", "AD-1 1", "AD-2 1", "CL-5 2"], scenario)
+}
+
+fn stale_at(target: Str) -> Text {
+  "ERR stale the unit at {target} can't be fitted as it was packed, so RETURN this job"
+}
+
+test "a unit is stale while its share lacks an adapter that's now needed" {
+  with_pulsator_set(() => {
+    run_all("mere", ["SERIAL 2500"])
+    _ = take_for("mere", ["bail:7/pulsator"])
+    run_all("mere", ["SERIAL 1500"])
+    converse(
+      "mere",
+      """
+        > JOB 1
+          stale 1 x PU-200 at /bail:7/pulsator:1
+          van 1 x PU-200 Electronic pulsator
+        OK 1 to fit, 0 short
+        """,
+    )
+    expect send("mere", "DONE 1") == stale_at("/bail:7/pulsator:1")
+    expect send("mere", "LIST bail:7").contains("1 x PU-100")
+    run_all("mere", ["SERIAL 2500"])
+    expect send("mere", "JOB 1").starts_with("  fit 1 x PU-200 at /bail:7/pulsator:1\n")
+    expect send("mere", "DONE 1") == "OK fitted 1, 0 to fit, 0 short"
+  })
+}
+
+test "a fitting uses up only the adapters that the machine needs at that time" {
+  (first, second, levels) = each(
+    ("SERIAL 2500", "DONE 1", [1, 1, 2]),
+    ("UPGRADE 24v-rail", "FIT bail:7/pulsator PU-200", [0, 1, 0]),
+    ("DONE 1", "UPGRADE 24v-rail", [0, 0, 0]),
+  )
+  with_pulsator_set(() => {
+    _ = take_for("mere", ["bail:7/pulsator"])
+    run_all("mere", [first, second])
+    resume_with([])
+    expect send("mere", "RETURN 1").ends_with("OK returned {levels.sum()}")
+    expect ["AD-1", "AD-2", "CL-5"].map(number => level_of(number)) == levels
+  })
+}
+
+test "a unit is stale while its piece isn't an option, and the others can still be done" {
+  with_shelf(["LN-31 4", "OR-7 1", "VP-1 1"], () => {
+    _ = take_for("mere", ["bail:7/cluster", "pump"])
+    run_all("mere", ["SERIAL 1199", "UPGRADE vsd"])
+    converse(
+      "mere",
+      """
+        > JOB 1
+          fit 1 x OR-7 at /bail:7/cluster:1/seal:1
+          stale 4 x LN-31 at /bail:7/cluster:1/cup:1-4/liner:1
+          stale 1 x VP-1 at /pump:1
+          van 4 x LN-31 Round liner
+          van 1 x OR-7 O-ring
+          van 1 x VP-1 Vane vacuum pump
+        OK 6 to fit, 0 short
+        > DONE 1 pump
+        {stale_at("/pump:1")}
+        > DONE 1 bail:7/cluster/seal
+        OK fitted 1, 5 to fit, 0 short
+        """,
+    )
+    expect send("mere", "RETURN 1").ends_with("\nOK returned 5")
+  })
+}
+
 // ## Against a plain model
 // This reads only the replies' text, so it also covers the parsing and printing around the proofs.
 
