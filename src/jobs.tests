@@ -30,12 +30,17 @@ const numbers: List<Number> = [
 
 // ## The model
 
-type Status = open | settled | used
+// With no piece, it's short. `share` has its piece and adapters, and `used` has those that went on.
+data Wanted {
+  path: Text,
+  shown: Number,
+  piece: Number? = none,
+  share: Tally = Tally(),
+  used: Tally = Tally(),
+  is_open: Bool = true,
+}
 
-// With no piece, it's short.
-data Wanted { path: Text, shown: Number, piece: Number?, status: Status = :open }
-
-data Trip { id: Int, units: List<Wanted>, taken: Tally, has_rail: Bool }
+data Trip { id: Int, units: List<Wanted>, taken: Tally }
 
 // It keeps all the fittings that it ended, however far back.
 data Record {
@@ -75,13 +80,36 @@ fn pieces_in(answer: Str, label: Str) -> Tally {
   found
 }
 
+// A piece, and the adapters that it needs on the machine as it is.
+fn Model.set_for(self, piece: Number) -> Tally {
+  var set = Tally()
+  set.add(piece, 1)
+  if piece == "PU-200" and @installed.build.serial < 2000 {
+    set.add("AD-1", 1)
+    set.add("CL-5", 2)
+    if not @installed.build.upgrades.has("24v-rail") { set.add("AD-2", 1) }
+  }
+
+  set
+}
+
+fn Model.is_stale(self, parts: Catalog, unit: Wanted) -> Bool {
+  piece = unit.piece else return false
+  var tried = copy @installed
+  _ = fitting.record(edit tried, parts, at(unit.path.trim_suffix("/")), piece) catch _ {
+    return true
+  }
+
+  @set_for(piece).beyond(unit.share).total() > 0
+}
+
 fn Model.take_out(edit self, list: Str, ordered: [Unit]) {
   // No number in these paths has two digits, and no position's name begins another's.
   in_turn = ordered.sorted_by(unit => {
     (ordered.count(outer => unit.path.starts_with(outer.path)) > 1, unit.path[..])
   })
 
-  var units = in_turn.map(unit => Wanted { path: unit.path, shown: unit.number, piece: none })
+  var units = in_turn.map(unit => Wanted { path: unit.path, shown: unit.number })
   for row in list.lines() {
     words = row.words().list()
     ["fit", count, "x", piece, ..] = words else continue
@@ -89,6 +117,7 @@ fn Model.take_out(edit self, list: Str, ordered: [Unit]) {
       edit unit = units.first_where(it => it.piece is none and it.shown == words[words.size - 1])
         else panic("a piece for no unit")
       unit.piece = Number(piece)
+      unit.share = @set_for(Number(piece))
     }
   }
 
@@ -96,22 +125,23 @@ fn Model.take_out(edit self, list: Str, ordered: [Unit]) {
   for line in taken.lines() { @shelf.add(line.number, -line.count) }
 
   @started += 1
-  has_rail = @installed.build.upgrades.has("24v-rail")
-  @trips.push(Trip { id: @started, units, taken, has_rail })
+  @trips.push(Trip { id: @started, units, taken })
 }
 
 // The piece comes from this job if there is one, and else from the oldest that was waiting for it.
 fn Model.fit_one(edit self, parts: Catalog, path: Str, piece: Number, job: Int?) {
   _ = fitting.record(edit @installed, parts, at(path.trim_suffix("/")), piece)
   var settled = List<(Int, Text)>(), is_claimed = false
+  set = @set_for(piece)
   for edit trip in @trips {
     for edit unit in trip.units {
-      if unit.status is not :open or not unit.path.starts_with(path) { continue }
+      if not unit.is_open or not unit.path.starts_with(path) { continue }
       is_used = not is_claimed
         and unit.path == path
         and unit.piece == piece
         and (job else trip.id) == trip.id
-      unit.status = if is_used { :used } else { :settled }
+      unit.is_open = false
+      unit.used = if is_used { set.beyond(set.beyond(unit.share)) } else { Tally() }
       is_claimed = is_claimed or is_used
       settled.push((trip.id, unit.path))
     }
@@ -125,7 +155,7 @@ fn Model.fit_one(edit self, parts: Catalog, path: Str, piece: Number, job: Int?)
 fn Model.reopen(edit self, record: Record) {
   for edit trip in @trips {
     for edit unit in trip.units {
-      if record.settled.has((trip.id, unit.path)) { unit.status = :open }
+      if record.settled.has((trip.id, unit.path)) { unit.is_open = true }
     }
   }
 }
@@ -149,14 +179,15 @@ fn Model.unfit_one(edit self, path: Str) {
   }
 }
 
-// Returns how many were fitted. A FIT's refusal passes up.
-fn Model.finish(edit self, parts: Catalog, index: Int, outer: Str) -> Int {
+// Returns how many were fitted, or none if it came to a stale unit.
+fn Model.finish(edit self, parts: Catalog, index: Int, outer: Str) -> Int? {
   var count = 0
   loop {
     unit = copy (@trips[index].units
-        .filter(it => it.status is :open and it.piece is not none and it.path.starts_with(outer))
+        .filter(it => it.is_open and it.piece is not none and it.path.starts_with(outer))
         .min_by(it => it.path.size)
       else return count)
+    if @is_stale(parts, unit) { return none }
     @fit_one(parts, unit.path, unit.piece else panic("it's waiting"), @trips[index].id)
     count += 1
   }
@@ -165,13 +196,8 @@ fn Model.finish(edit self, parts: Catalog, index: Int, outer: Str) -> Int {
 fn Trip.unused(self) -> Tally {
   var left = copy @taken
   for unit in @units {
-    if unit.status is not :used { continue }
-    left.add(unit.piece else panic("a short unit has no piece to use"), -1)
-    if unit.piece == "PU-200" {
-      left.add("AD-1", -1)
-      left.add("CL-5", -2)
-      if not @has_rail { left.add("AD-2", -1) }
-    }
+    if unit.is_open { continue }
+    for line in unit.used.lines() { left.add(line.number, -line.count) }
   }
 
   left
@@ -212,10 +238,11 @@ fn Model.check(self, parts: Catalog, saved: State) {
   expect saved.jobs.ids() == @trips.map(trip => trip.id)
   for trip in @trips {
     answer = saved.jobs.get(trip.id).text(parts)
-    open = trip.units.filter(unit => unit.status is :open)
+    open = trip.units.filter(unit => unit.is_open)
     expect named_units(answer)
       == open
         .map(unit => match unit.piece {
+          some(piece) if @is_stale(parts, unit) => "stale {piece} {unit.path}"
           some(piece) => "fit {piece} {unit.path}"
           none => "short {unit.shown} {unit.path}"
         })
@@ -265,8 +292,8 @@ fn Model.try_done(edit self, edit rng: random.Rng, parts: Catalog, edit saved: S
   target = Place {}.follow(place.of_path(outer))
   if units_at(parts, @installed, target).is_empty() { return }
   var after = copy self, draft = copy saved
-  count = after.finish(parts, index, outer) catch _ {
-    expect draft.finish(@trips[index].id, parts, target) fails :stale
+  count = after.finish(parts, index, outer) else {
+    expect draft.finish(@trips[index].id, parts, target) fails _
     return
   }
 
@@ -278,7 +305,7 @@ fn Model.act(edit self, edit rng: random.Rng, parts: Catalog, edit saved: State)
   (word, choices) = pick(edit rng, slots)
   target = draw_place(edit rng, word)
   units = units_at(parts, @installed, target)
-  match rng.below(20) {
+  match rng.below(21) {
     0..=2 => @try_take(edit rng, parts, edit saved)
     3..=5 if not @trips.is_empty() => @try_done(edit rng, parts, edit saved)
     6 if not @trips.is_empty() => {
@@ -296,7 +323,12 @@ fn Model.act(edit self, edit rng: random.Rng, parts: Catalog, edit saved: State)
         @installed.add_upgrade(parts, upgrade)
       }
     }
-    8..=13 => {
+    8 => {
+      serial = pick(edit rng, [1500, 2500])
+      saved.correct_serial(shed, parts, serial) catch refusal.FittingInWay { .. } { return }
+      @installed.correct_serial(parts, serial)
+    }
+    9..=14 => {
       piece = pick(edit rng, choices)
       _ = saved.fit(shed, parts, target, piece) catch :no_place | :does_not_fit { return }
       for unit in units { @fit_one(parts, unit.path, piece, none) }
