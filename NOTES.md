@@ -1,7 +1,7 @@
 # Notes
 
 ## Open questions
-- What should SERIAL do when a fitting on record contradicts the corrected number? On the example catalog, `SERIAL 2500` leaves no place for a diaphragm fitted at 1500, and would show PU-200 where a PU-100 was fitted. The ticket keeps every fitting and names no refusal for this, but accepting it would break rule 7, and could break rules 2 and 9. So it gets `ERR fitting_in_way`, which names the place, and she has to UNFIT that first.
+None.
 
 ## Rules that must always hold
 1. I'm never offered a part outside its serial range.
@@ -20,6 +20,7 @@
 14. Once a correction of a serial number is confirmed, it lasts, even through a power cut.
 15. A SERIAL that's refused changes nothing.
 16. SERIAL never changes the stock or another machine.
+17. JOB never tells me to fit a piece that no longer suits the machine, or that lacks its adapters.
 
 ## Other rules
 - The catalog is a text file that the server reads as it starts. Farms, machines, fittings and stock are entered in the dialogue, and saved.
@@ -42,11 +43,12 @@
 - One step back is kept for each unit, and saved. A fitting that has come back, or that was saved before steps were kept, has none, so UNFIT puts the listed part there.
 - What comes back is judged against the machine's serial number and upgrades as any fitting is. A step back never stops a SERIAL, or a catalog from loading, and a fitting in it doesn't come back if by then the catalog has dropped its part or the machine has no place for it.
 - Every TAKE starts a job, even with an empty list. Jobs are numbered from 1 across the depot, and no number is reused. A machine with an open job can't be retired.
-- Units that show the same part get pieces in the order of the `fit` rows, and the last are short. They're served by path, with positions in alphabetical order and then by number, except that units inside another ordered part come last. They get their adapters in the same turn, in the order of the `adapter` rows, and a later upgrade, SERIAL or catalog doesn't change those.
+- Units that show the same part get pieces in the order of the `fit` rows, and the last are short. They're served by path, with positions in alphabetical order and then by number, except that units inside another ordered part come last. They get their adapters in the same turn, in the order of the `adapter` rows.
+- After an upgrade, a SERIAL or a new catalog, each adapter that's needed takes the first of its options that the unit's share has, or another if a second need has no choice. The unit is stale if that one's own adapters are lacking, even if the van has them for other units.
 - Any fitting settles the waiting and short units at or inside it, in every open job. DONE uses up its own job's pieces and their adapters, and FIT those of the oldest job in which that unit was waiting for that very piece. So DONE of a whole part leaves the pieces for its inside in the van.
 - When UNFIT takes back a fitting, the units that it settled in open jobs are as they were before. UNFIT of a part also takes back the fittings made inside it since, so their units wait again. A fitting that's more than one step back can't be taken back, so its pieces stay used.
 - A unit more than 32 steps deep may be taken, and its piece can only be returned.
-- DONE gets `ERR stale` whatever FIT's reason would be, even lack of room. A place that the machine lacks gets `ERR no_place`, unless the job has units there and none of them is waiting.
+- Where no unit is stale but FIT would refuse, for depth or lack of room, DONE gets an `ERR stale` that names no place. A place that the machine lacks gets `ERR no_place`, unless the job has units there and none of them is waiting.
 - RETURN counts used pieces against loose ones first, and then opens kits one by one, in the order of the `bring` rows, if they hold a used piece that's not yet accounted for. Kits hold what they did at TAKE. A number that the catalog no longer sells goes back too, and is shown with its old title.
 - A RETURN that would leave over 1,000,000,000 of a number on the shelf gets `ERR full`, and the job stays open.
 - A chosen machine is known by its name. If it's retired and another is installed under that name, an open dialogue goes on with the new one.

@@ -96,11 +96,13 @@ Every TAKE starts a job, in which each ordered unit is *waiting* for one of the 
 | Command | Does |
 |-|-|
 | `JOBS` | Lists the open jobs, each with its farm, its machine and who took it. |
-| `JOB job` | Shows which piece goes where, what's short, and the `van` rows that RETURN would show now. Its places can be given to ADD and DONE. |
-| `DONE job [place]` | Records each waiting unit's piece at or inside the place, as FIT would, outer parts first. The place is read from the machine's top, and is `/` by default. If one of those units is gone, or FIT would refuse its piece, it answers `ERR stale` and records nothing. |
+| `JOB job` | Shows which piece goes where, what's stale, what's short, and the `van` rows that RETURN would show now. Its places can be given to ADD and DONE. |
+| `DONE job [place]` | Records each waiting unit's piece at or inside the place, as FIT would, outer parts first. The place is read from the machine's top, and is `/` by default. If one of those units is stale, it answers `ERR stale` with that unit's place, and records nothing. |
 | `RETURN job` | Puts what's unused back on the shelf, and ends the job. An unopened kit goes back whole, and an opened one as its unused pieces. |
 
-Any fitting, by DONE or FIT, *settles* the units at or inside it in every open job, and they're no longer shown. DONE uses up its job's pieces and their adapters. FIT uses up those of the oldest job that was waiting to fit that very piece there. UNFIT undoes both while the job is open, and never changes the shelf. A machine can't be retired until its jobs have been returned.
+A waiting unit's *share* is its piece and its adapters. It's *stale* while its place is gone, its piece is no longer an option there, or its share lacks that piece or an adapter that's now needed. JOB then shows `stale` in place of `fit`, and still counts it as "to fit". FIT pays no heed to that.
+
+Any fitting, by DONE or FIT, *settles* the units at or inside it in every open job, and they're no longer shown. DONE uses up its job's pieces, and any fitting uses up only the adapters that the machine needs at that time. FIT uses up those of the oldest job that was waiting to fit that very piece there. UNFIT undoes both while the job is open, and never changes the shelf. A machine can't be retired until its jobs have been returned.
 
 There's no limit on open jobs but the server's memory. A job is saved with the path of each of its units, and one change may write 64 MB, so TAKE gets `ERR not_saved` if those come to more. The largest order fits while its paths average under 300 bytes. DONE is held to FIT's limits, which NOTES.md lists.
 
@@ -135,7 +137,7 @@ To remove a position or some of its units, do step 3 on the old catalog.
 ## What's proved
 These hold for any catalog that's accepted, any machine and any stock. They say nothing of a request that panics, runs out of time or can't be saved, and they take the store library at its word. A *unit* is one physical part or assembly. A part's *options* are the parts that may be fitted in its place.
 
-Ranges and adapters are judged by the machine as it is when FIND or PACK answers. An open job isn't worked out again after a SERIAL, an upgrade or a new catalog. So JOB may then name a piece that no longer suits the machine, which DONE refuses, or one with the wrong adapters, which DONE still records.
+Ranges and adapters are judged by the machine as it is when it's asked about.
 
 **Ranges and upgrades**
 - Every part, adapter and kit that FIND offers or PACK brings meets one of its `only` lines in full, if it has any. So does everything in such a kit. The `has`, `each needs` and `short` rows aren't offers, and may name a part that doesn't.
@@ -178,8 +180,8 @@ Ranges and adapters are judged by the machine as it is when FIND or PACK answers
 - The `bring` rows show all of those kits and loose parts, and the `short` rows show all that's short.
 
 **Jobs**
-- A TAKE starts one job, under the next number, whose van has just what left the shelf. Each waiting unit gets a *share* of that, which is its piece and its adapters. That no share lacks an adapter, and that the van covers them all, is checked on every TAKE.
-- For each part, what RETURN puts back, loose or in kits, and the shares that the job has marked as used add up to what was taken. That a kit is saved with what the catalog says it holds, and which kits are opened, are only tested.
+- A TAKE starts one job, under the next number, whose van has just what left the shelf. Each waiting unit gets its share of that. That no share lacks an adapter, and that the van covers them all, is checked on every TAKE.
+- For each part, what RETURN puts back, loose or in kits, and the pieces and adapters that the job has marked as used add up to what was taken. That it hasn't marked more than it took is checked on every FIT, DONE and UNFIT. That a kit is saved with what the catalog says it holds, and which kits are opened, are only tested.
 - RETURN raises the stock by exactly that, ends the job, and leaves other jobs and the machines alone. It doesn't consult the catalog for that, and is refused only if the job isn't open or the shelf has no room.
 - Within one job, a fitting settles just the waiting and short units at or inside it, and uses up a share only if that unit's own piece went on. That this is done and saved for every open job, which job's piece is used, and what UNFIT reopens are only tested.
 - DONE records a piece only on a unit that FIT could name, and only if it's an option for what that unit showed. It keeps a step back as FIT does, leaves no more than 100,000 fittings, and changes nothing outside those units. That they're the units waiting at her place is only tested.

@@ -156,7 +156,7 @@ pub fn Dialogue.respond(edit self, parts: Catalog, technician: Str, request: Req
       reply.ok("unfitted {count} at {target.text()}")
     }
     :jobs => list_jobs()
-    :job(id) => database.state().jobs.get(id).text(parts)
+    :job(id) => show_job(parts, id)
     :done(id, directions) => finish(parts, id, Place {}.follow(directions))
     :return_job(id) =>
       database.change(rules.no_caller(), (state, _) => state.return_job(id)).return_text(parts)
@@ -298,6 +298,12 @@ fn list_jobs() -> Text {
   saved = database.state()
   rows = saved.jobs.ids().map(id => "{id} {saved.jobs.get(id).heading()}")
   reply.listing(rows, rows.size.with_noun("job", "jobs"))
+}
+
+fn show_job(parts: Catalog, id: Int) -> Text {
+  saved = database.state()
+  open = saved.jobs.get(id)
+  open.text(parts, saved.machine(open.plan.machine))
 }
 
 fn finish(parts: Catalog, id: Int, target: Place) -> Text {

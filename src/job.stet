@@ -1,12 +1,15 @@
 // A job follows what one TAKE took, from the shelf to the shed and back.
-import ./catalog { Catalog }
-import ./machine { Stamp }
+import ./adapters
+import ./catalog { Catalog, View }
+import ./machine { Machine, Stamp }
 import ./names { MachineKey, Number, Title }
 import ./neighbors
 import ./place { Place }
+import ./reach
+import ./refusal { StaleUnit }
 import ./reply
 import ./serving { Served, Serving }
-import ./tally { Line }
+import ./tally { Line, Tally }
 import ./unit_path
 import ./van { Van }
 
@@ -29,13 +32,14 @@ pub spec fn Plan.took_every_share(self) -> Bool {
 pub fn Plan.check(self) {
   claim @took_every_share()
 
-  lacking = @serving.total(_ => true).beyond(@taken.unpacked())
+  lacking = @serving.total().beyond(@taken.unpacked())
   if not lacking.lines().is_empty() { panic("the shares come from what was taken") }
 }
 
 // The fitting with this stamp, at or around a unit, has ended its wait. `is_used` says that it took
-// the unit's share.
-pub data Settlement { stamp: Stamp, is_used: Bool }
+// the unit's own piece. Unless all of its share's adapters went on too, `adapters` has those that
+// did.
+pub data Settlement { stamp: Stamp, is_used: Bool, adapters: List<Line>? = none }
 
 // By each settled unit's index in the plan.
 pub type Progress = Map<Int, Settlement>
@@ -44,27 +48,69 @@ pub data Job { plan: Frozen<Plan>, settled: Progress }
 
 // How many of a part have gone on, as a unit's piece or as one of its adapters.
 pub spec fn Job.used(self, part: Number) -> Int {
-  range_list(0, @plan.serving.units.size).sum(at => {
-    if @settled.get(at)?.is_used == true { @plan.serving.given(at, part) } else { 0 }
-  })
+  range_list(0, @plan.serving.units.size)
+    .sum(at => used_by(@plan.serving, at, @settled.get(at), part))
+}
+
+spec fn used_by(served: Serving, at: Int, settlement: Settlement?, part: Number) -> Int {
+  claim result >= 0
+
+  unit = served.units.get(at) else return 0
+  some(:supplied(piece, all)) = served.shares.get(unit.share) else return 0
+  if settlement?.is_used != true { return 0 }
+  Int(piece == part) + tally.count_of(settlement?.adapters else all, part)
+}
+
+fn Job.count_used(self) -> Tally {
+  claim every part: Number { result.get(part) == @used(part) }
+
+  var counts = Tally()
+  for done, unit in @plan.serving.units {
+    invariant every part: Number {
+      counts.get(part)
+        == range_list(0, done).sum(at => used_by(@plan.serving, at, @settled.get(at), part))
+    }
+
+    settlement = @settled.get(done) else continue
+    if settlement.is_used and @plan.serving.share_of(unit) is :supplied(piece, all) {
+      counts.add(piece, 1)
+      counts.add_lines(settlement.adapters else all)
+    }
+  }
+
+  counts
+}
+
+pub spec fn Job.took_all_it_used(self) -> Bool {
+  every part: Number { @used(part) <= @plan.taken.pieces(part) }
+}
+
+pub fn Job.check(self) {
+  claim @took_all_it_used()
+
+  lacking = @count_used().beyond(@plan.taken.unpacked())
+  if not lacking.lines().is_empty() { panic("a job uses only what it took") }
 }
 
 // What RETURN would put back.
 pub fn Job.unused(self) -> Van {
   // **Jobs.** Each piece that was taken is either used or put back, and not both.
-  claim if @plan.took_every_share() {
+  claim if @took_all_it_used() {
     every part: Number {
       result.pieces(part) + @used(part) == @plan.taken.pieces(part)
     }
   }
 
-  @plan.taken.without(@plan.serving.total(at => @settled.get(at)?.is_used == true))
+  @plan.taken.without(@count_used())
 }
 
-// The units that haven't been settled, in the order of their paths. Each is a number and a path.
+// `at` is the unit's index in the plan.
+data Waiting { at: Int, piece: Number, path: Str }
+
+// The units that haven't been settled, in the order of their paths.
 data Remaining {
-  waiting: List<(Number, Str)> = [],  // for that piece
-  short: List<(Number, Str)> = [],    // of that installed part
+  waiting: List<Waiting> = [],
+  short: List<(Number, Str)> = [],  // each one's installed part and path
 }
 
 fn Job.remaining(self) -> Remaining {
@@ -72,7 +118,7 @@ fn Job.remaining(self) -> Remaining {
   for at, unit in @plan.serving.units {
     if @settled.has(at) { continue }
     match @plan.serving.share_of(unit) {
-      :supplied(piece, _) => found.waiting.push((piece, unit.path))
+      :supplied(piece, _) => found.waiting.push(Waiting { at, piece, path: unit.path })
       :short(wanted) => found.short.push((wanted, unit.path))
     }
   }
@@ -80,15 +126,55 @@ fn Job.remaining(self) -> Remaining {
   found
 }
 
+// For each unit in the plan, the adapters that would go on with its piece now. It's none if the
+// unit's share lacks that piece or one of them.
+fn Job.outfits(self, view: View) -> List<List<Line>?> {
+  by_share = @plan.serving.shares.map(share => match share {
+    :supplied(piece, all) => adapters.needed_from(view, piece, all)
+    :short(_) => none
+  })
+
+  @plan.serving.units.map(unit => by_share[unit.share])
+}
+
+// Parts these units into those that can be fitted now, and those that are stale.
+fn Job.sort_out(
+  self,
+  parts: Catalog,
+  installed: Machine,
+  units: [Waiting],
+) -> (List<Waiting>, List<Waiting>) {
+  // **Stale units.** She's only told to fit a piece that's an option for a unit that's there.
+  claim every unit in result.0 { reach.is_option_at(parts, installed, unit.path, unit.piece) }
+
+  outfits = @outfits(installed.view(parts))
+  var ready = List<Waiting>(), stale = List<Waiting>()
+  for unit in units {
+    if outfits[unit.at] is not none and reach.may_fit(parts, installed, unit.path, unit.piece) {
+      ready.push(unit)
+    } else {
+      stale.push(unit)
+    }
+  }
+
+  (ready, stale)
+}
+
 // The pieces that DONE would fit at a place, by their units' paths. Outer parts go first, and
 // settle the units inside them, so those are left out.
 pub fn Job.due_at(self, target: Place) -> Map<Text, Number> {
   claim unit_path.are_flat(result)
 
-  waiting = @remaining().waiting.filter(((_, path)) => target.holds(path))
-  paths = Set.of(waiting.map(((_, path)) => copy path))
-  outermost = waiting.filter(((_, path)) => unit_path.end_of_outer(path, paths) == path.size)
-  Map.of(outermost, ((piece, path)) => (copy path, piece))
+  waiting = @remaining().waiting.filter(unit => target.holds(unit.path))
+  paths = Set.of(waiting.map(unit => copy unit.path))
+  outermost = waiting.filter(unit => unit_path.end_of_outer(unit.path, paths) == unit.path.size)
+  Map.of(outermost, unit => (copy unit.path, unit.piece))
+}
+
+pub fn Job.refuse_stale(self, parts: Catalog, installed: Machine, due: Map<Text, Number>) {
+  units = @remaining().waiting.filter(unit => due.has(unit.path))
+  (_, stale) = @sort_out(parts, installed, units)
+  if stale.first() is some(unit) { fail StaleUnit { path: unit.path } }
 }
 
 // Even a settled one counts.
@@ -107,7 +193,13 @@ spec fn Job.is_for(self, unit: Served, piece: Number?) -> Bool {
 
 // Settles the units at or inside those that were `fitted`. `unclaimed` has the pieces that went on
 // there, less those that have been found to come from some job.
-pub fn Job.settle(edit self, fitted: Set<Text>, stamp: Stamp, edit unclaimed: Map<Text, Number>) {
+pub fn Job.settle(
+  edit self,
+  view: View,
+  fitted: Set<Text>,
+  stamp: Stamp,
+  edit unclaimed: Map<Text, Number>,
+) {
   claim identical(@plan, old @plan)
   claim every at, unit in @plan.serving.units {
     if (old @settled).has(at) or not is_within(unit.path, fitted) {
@@ -125,6 +217,7 @@ pub fn Job.settle(edit self, fitted: Set<Text>, stamp: Stamp, edit unclaimed: Ma
     }
   }
 
+  outfits = @outfits(view)
   for at, unit in @plan.serving.units {
     invariant every path: Text {
       unclaimed.get(path) is none or unclaimed.get(path) == (old unclaimed).get(path)
@@ -142,10 +235,14 @@ pub fn Job.settle(edit self, fitted: Set<Text>, stamp: Stamp, edit unclaimed: Ma
     }
 
     if @settled.has(at) or unit_path.end_of_outer(unit.path, fitted) is none { continue }
-    is_used =
-      @plan.serving.share_of(unit) is :supplied(piece, _) and unclaimed.get(unit.path) == piece
-    if is_used { unclaimed.swap_remove(unit.path) }
-    @settled[at] = Settlement { stamp, is_used }
+    var settlement = Settlement { stamp, is_used: false }
+    if @plan.serving.share_of(unit) is :supplied(piece, all) and unclaimed.get(unit.path) == piece {
+      unclaimed.swap_remove(unit.path)
+      settlement.is_used = true
+      if outfits[at] != all { settlement.adapters = outfits[at] }
+    }
+
+    @settled[at] = settlement
   }
 }
 
@@ -170,12 +267,19 @@ pub fn Job.heading(self) -> Text {
   "{farm} {name} {@plan.technician}, {@summary()}"
 }
 
-pub fn Job.text(self, parts: Catalog) -> Text {
+pub fn Job.text(self, parts: Catalog, installed: Machine) -> Text {
   left = @remaining()
-  rows = neighbors.group(left.waiting).map(it => "fit {it.count} x {it.number} at {it.place}")
+  (ready, stale) = @sort_out(parts, installed, left.waiting)
+  rows = waiting_rows("fit", ready)
+    + waiting_rows("stale", stale)
     + neighbors.group(left.short).map(it => "short {it.count} for {it.number} at {it.place}")
     + @van_rows(parts, @unused().lines())
   reply.listing(rows, left.summary())
+}
+
+fn waiting_rows(label: Str, units: [Waiting]) -> List<Text> {
+  groups = neighbors.group(units.map(unit => (unit.piece, unit.path)))
+  groups.map(it => "{label} {it.count} x {it.number} at {it.place}")
 }
 
 pub fn Job.return_text(self, parts: Catalog) -> Text {

@@ -1,5 +1,6 @@
 // The depot's open jobs.
 import server/store
+import ./catalog { Catalog }
 import ./job { Job, Plan, Progress }
 import ./machine { Machine, Undone, Unit }
 import ./names { MachineKey }
@@ -72,14 +73,17 @@ pub fn Jobs.end(edit self, id: Int) -> Job {
 
 // These units have just been fitted. Each one's piece is used up in the first of these jobs that
 // was waiting to fit it there.
-pub fn Jobs.settle(edit self, ids: [Int], installed: Machine, units: [Unit]) {
+pub fn Jobs.settle(edit self, ids: [Int], parts: Catalog, installed: Machine, units: [Unit]) {
   claim @has_plans_of(old self)
 
   if ids.is_empty() { return }
   paths = Set.of(units.map(unit => unit.path))
   var unclaimed = Map.of(units, unit => (unit.path, installed.fittings[unit.path].number))
   for id in ids {
-    @update(id, open => open.settle(paths, installed.latest_stamp, edit unclaimed))
+    @update(
+      id,
+      open => open.settle(installed.view(parts), paths, installed.latest_stamp, edit unclaimed),
+    )
   }
 }
 
@@ -97,5 +101,7 @@ fn Jobs.update(edit self, id: Int, change: fn(edit Job)) {
   var open = @get(id)
   before = open.settled.size
   change(edit open)
-  if open.settled.size != before { @progress.put(id, open.settled) }
+  if open.settled.size == before { return }
+  open.check()
+  @progress.put(id, open.settled)
 }

@@ -1,6 +1,5 @@
 // Follows random jobs on a two-bail shed with a plain model, which takes one unit at a time.
 import random
-import ./catalog { Catalog }
 import ./catalog_file
 import ./fitting
 import ./names { Number }
@@ -237,7 +236,7 @@ fn Model.check(self, parts: Catalog, saved: State) {
   expect fitted_parts(saved.machine(shed)) == fitted_parts(@installed)
   expect saved.jobs.ids() == @trips.map(trip => trip.id)
   for trip in @trips {
-    answer = saved.jobs.get(trip.id).text(parts)
+    answer = saved.jobs.get(trip.id).text(parts, saved.machine(shed))
     open = trip.units.filter(unit => unit.is_open)
     expect named_units(answer)
       == open
@@ -293,7 +292,7 @@ fn Model.try_done(edit self, edit rng: random.Rng, parts: Catalog, edit saved: S
   if units_at(parts, @installed, target).is_empty() { return }
   var after = copy self, draft = copy saved
   count = after.finish(parts, index, outer) else {
-    expect draft.finish(@trips[index].id, parts, target) fails _
+    expect draft.finish(@trips[index].id, parts, target) fails refusal.StaleUnit { .. }
     return
   }
 

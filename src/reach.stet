@@ -234,6 +234,22 @@ pub fn shows_fitting(parts: Catalog, installed: Machine, path: Str) -> Bool {
   installed.fittings.get(path)?.number == unit.number
 }
 
+// A lookup finds a unit at this path, and the piece is one of its options.
+pub spec fn is_option_at(parts: Catalog, installed: Machine, path: [u8], piece: Number) -> Bool {
+  any unit: Spot {
+    layout.of(parts, installed).has(unit)
+      and unit.path == path
+      and offers.is_option(layout.of(parts, installed).view, unit.number, piece)
+  }
+}
+
+pub fn may_fit(parts: Catalog, installed: Machine, path: Str, piece: Number) -> Bool {
+  claim result == is_option_at(parts, installed, path, piece)
+
+  unit = unit_at(parts, installed, path) else return false
+  offers.options(installed.view(parts), unit.number).has(piece)
+}
+
 fn unit_at(parts: Catalog, installed: Machine, goal: Str) -> Unit? {
   spec whole = layout.of(parts, installed)
   claim if result is some(found) { found.path == goal and whole.has(layout.spot(found)) }

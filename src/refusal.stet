@@ -35,3 +35,6 @@ pub table Refusal | message: Str {
 // A SERIAL would lose the fitting at this unit's path. She's told the place, since no lookup tells
 // a fitted part from a listed one of the same number.
 pub data FittingInWay { path: Text }
+
+// A DONE would fit the unit at this path, which JOB shows as stale.
+pub data StaleUnit { path: Text }

@@ -26,21 +26,19 @@ pub spec fn Serving.given(self, at: Int, part: Number) -> Int {
   Int(piece == part) + tally.count_of(adapters, part)
 }
 
-// Adds up the shares of the units whose indexes are chosen.
-pub fn Serving.total(self, is_chosen: pure fn(Int) -> Bool) -> Tally {
+// Adds up the units' shares.
+pub fn Serving.total(self) -> Tally {
   claim every part: Number {
-    result.get(part)
-      == range_list(0, @units.size).sum(at => if is_chosen(at) { @given(at, part) } else { 0 })
+    result.get(part) == range_list(0, @units.size).sum(at => @given(at, part))
   }
 
   var counts = Tally()
   for done, unit in @units {
     invariant every part: Number {
-      counts.get(part)
-        == range_list(0, done).sum(at => if is_chosen(at) { @given(at, part) } else { 0 })
+      counts.get(part) == range_list(0, done).sum(at => @given(at, part))
     }
 
-    if is_chosen(done) and @share_of(unit) is :supplied(piece, adapters) {
+    if @share_of(unit) is :supplied(piece, adapters) {
       counts.add(piece, 1)
       counts.add_lines(adapters)
     }

@@ -168,7 +168,7 @@ pub fn State.fit(edit self, key: MachineKey, parts: Catalog, target: Place, numb
 
   var installed = @machine(key)
   units = fitting.record(edit installed, parts, target, number)
-  @jobs.settle(@jobs.ids_on(key), installed, units)
+  @jobs.settle(@jobs.ids_on(key), parts, installed, units)
   @machines.put(key, installed)
   units.size
 }
@@ -249,10 +249,11 @@ pub fn State.finish(edit self, id: Int, parts: Catalog, target: Place) -> Int {
   key = open.plan.machine
   if not pieces.is_empty() {
     var installed = @machine(key)
+    open.refuse_stale(parts, installed, pieces)
     units = fitting.record_each(edit installed, parts, pieces) catch _ { fail Refusal.stale }
 
     // This job comes first, so that the pieces are its own.
-    @jobs.settle([id] + @jobs.ids_on(key).filter(other => other != id), installed, units)
+    @jobs.settle([id] + @jobs.ids_on(key).filter(other => other != id), parts, installed, units)
     @machines.put(key, installed)
   } else if open.has_unit_at(target) {
     return 0

@@ -7,7 +7,7 @@ import server/listener
 import ./catalog { Catalog }
 import ./dialogue { Dialogue }
 import ./protocol
-import ./refusal { FittingInWay, Refusal }
+import ./refusal { FittingInWay, Refusal, StaleUnit }
 import ./reply
 
 const max_line_size = 4_096
@@ -50,6 +50,7 @@ pub fn handle_connection(
       match e {
         Refusal(reason) => reply.refused(reason)
         FittingInWay(fitting) => reply.in_way(fitting)
+        StaleUnit(unit) => reply.stale(unit)
         error.Error(failure) => {
           Log.line("can't save a change: {failure}")
           reply.refused(if failure.had_no_effect() { :not_saved } else { :unsure })

@@ -22,6 +22,14 @@ pub fn Tally.new() -> Tally {
   Tally {}
 }
 
+pub fn Tally.of(lines: [Line]) -> Tally {
+  claim every number: Number { result.get(number) == count_of(lines, number) }
+
+  var counts = Tally()
+  counts.add_lines(lines)
+  counts
+}
+
 pub fn Tally.get(self, number: Number) -> Quantity { @counts.get(number) else 0 }
 
 // A negative count takes some away.

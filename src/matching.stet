@@ -1,0 +1,60 @@
+// Gives pieces to the numbers that are called for, each of which may take any of its options. Where
+// two could use one piece, the one that has another choice makes way.
+import ./catalog { View }
+import ./names { Number }
+import ./offers
+import ./tally { Line, Quantity, Tally }
+
+// Under each piece's number, how many have gone to each number that was called for.
+pub type Matching { given: Map<Number, Tally> = Map() }
+
+pub fn Matching.new() -> Matching { Matching {} }
+
+// How a piece could help. Up to `most` would go to `wanted`, which would hand on as many of
+// `freed`.
+data Route { wanted: Number, freed: Number?, most: Quantity }
+
+// Meets as much of a need as can be met along with the earlier ones, and returns what that took.
+pub fn Matching.supply(edit self, view: View, edit pile: Tally, need: Line) -> List<Line> {
+  var drawn = List<Line>(), lacking = need.count
+  while lacking > 0 {
+    routes = @routes(view, need.number, lacking)
+    part = routes.keys().first_where(it => pile.get(it) > 0) else break
+    line = Line { number: part, count: min(routes[part].most, pile.get(part)) }
+    pile.add(part, -line.count)
+    @hand_on(routes, part, line.count)
+    lacking -= line.count
+    drawn.push(line)
+  }
+
+  drawn
+}
+
+// All the pieces that could help, beginning with the options for `wanted`.
+fn Matching.routes(self, view: View, wanted: Number, most: Quantity) -> Map<Number, Route> {
+  var found =
+    Map.of(offers.options(view, wanted), part => (part, Route { wanted, freed: none, most }))
+  var next = 0
+  while next < found.size {
+    freed = copy found.key_at(next)
+    next += 1
+    for holder in (@given.get(freed) else continue).lines() {
+      route = Route { wanted: holder.number, freed, most: min(holder.count, found[freed].most) }
+      for part in offers.options(view, holder.number) {
+        if not found.has(part) { found[part] = route }
+      }
+    }
+  }
+
+  found
+}
+
+fn Matching.hand_on(edit self, routes: Map<Number, Route>, first: Number, count: Quantity) {
+  var part = copy first
+  loop {
+    route = routes[part]
+    @given.get_or_insert(part, Tally()).add(route.wanted, count)
+    part = route.freed else return
+    @given[part].add(route.wanted, -count)
+  }
+}
