@@ -1474,6 +1474,70 @@ test "a unit is stale while its piece isn't an option, and the others can still 
   })
 }
 
+// ## Pieces that go on where JOB didn't name them
+
+test "the unit that was served last loses its piece, until that fitting is taken back" {
+  with_shelf(["LN-30 8"], () => {
+    _ = take_for("mere", ["bail:7-8/cluster/cup/liner"])
+    for _ in 0..2 { run_all("mere", ["FIT bail:9/cluster/cup/liner LN-30"]) }
+
+    resume_with([])
+    for _ in 0..2 {
+      converse(
+        "mere",
+        """
+          > JOB 1
+            fit 4 x LN-30 at /bail:7/cluster:1/cup:1-4/liner:1
+            stale 4 x LN-30 at /bail:8/cluster:1/cup:1-4/liner:1
+            van 4 x LN-30 Square liner
+          OK 8 to fit, 0 short
+          > DONE 1
+          {stale_at("/bail:8/cluster:1/cup:1/liner:1")}
+          > UNFIT bail:9/cluster/cup/liner
+          OK unfitted 4 at /bail:9/cluster/cup/liner
+          """,
+      )
+    }
+
+    expect send("mere", "JOB 1")
+      .starts_with("  fit 8 x LN-30 at /bail:7-8/cluster:1/cup:1-4/liner:1\n")
+    expect send("mere", "RETURN 1").ends_with("\nOK returned 8")
+  })
+}
+
+test "a FIT that corrects another uses the van's pieces" {
+  with_shelf(["LN-30 4"], () => {
+    _ = take_for("mere", [liners])
+    run_all("mere", ["FIT {liners} LN-20", "FIT {liners} LN-30"])
+    expect send("mere", "RETURN 1") == "OK returned 0"
+  })
+}
+
+test "pieces that go on each other's units are used" {
+  with_shelf(["LN-20 2", "LN-30 2"], () => {
+    _ = take_for("mere", [liners])
+    run_all("mere", ["OPEN bail:7/cluster", "FIT cup:1-2/liner LN-30", "FIT cup:3-4/liner LN-20"])
+    expect send("mere", "RETURN 1") == "OK returned 0"
+  })
+}
+
+test "adapters go with their piece to another unit, but not to another machine" {
+  (name, returned) = each(("shed", 0), ("yard", 5))
+  with_pulsator_set(() => {
+    _ = take_for("mere", ["bail:7/pulsator"])
+    run_all("mere", ["INSTALL yard ROTARY-50 1500", "MACHINE {name}", "FIT bail:8/pulsator PU-200"])
+    expect send("mere", "RETURN 1").ends_with("OK returned {returned}")
+  })
+}
+
+test "a kit's spare piece is used" {
+  with_shelf(["PK-20 1"], () => {
+    _ = take_for("mere", ["bail:7/pulsator/diaphragm"])
+    run_all("mere", ["DONE 1", "FIT bail:7/pulsator/spring PS-20"])
+    expect send("mere", "RETURN 1") == "  van 3 x OR-7 O-ring\nOK returned 3"
+  })
+}
+
 // ## Against a plain model
 // This reads only the replies' text, so it also covers the parsing and printing around the proofs.
 
