@@ -6,7 +6,7 @@ import ./names { Number }
 import ./order { Order }
 import ./place { Place }
 import ./state { State }
-import ./tally { Tally }
+import ./tally { Line, Tally }
 import ./walk { Walk }
 
 const example: [u8] = embed "../example/catalog.txt"
@@ -29,20 +29,25 @@ const numbers: List<Number> = [
 
 // ## The model
 
-// With no piece, it's short. `share` has its piece and adapters, and `used` has those that went on.
+// With no piece, it's short. `share` has its piece and adapters.
 data Wanted {
   path: Text,
   shown: Number,
   piece: Number? = none,
   share: Tally = Tally(),
-  used: Tally = Tally(),
   is_open: Bool = true,
 }
 
-data Trip { id: Int, units: List<Wanted>, taken: Tally }
+// One piece or adapter went on at `path`, in the fitting with this id. The unit at `loser` was
+// waiting for it.
+data Use { fitting: Int, path: Text, number: Number, loser: Text? }
+
+// Its units are in the order that they were served.
+data Trip { id: Int, units: List<Wanted>, taken: Tally, uses: List<Use> = [] }
 
 // It keeps all the fittings that it ended, however far back.
 data Record {
+  id: Int,
   path: Text,
   settled: List<(Int, Text)>,
   ended: List<Record>,
@@ -55,6 +60,7 @@ data Model {
   shelf: Tally = Tally(),  // in pieces, with the kits unpacked
   trips: List<Trip> = [],
   started: Int = 0,
+  fittings: Int = 0,
   records: List<Record> = [],
 }
 
@@ -92,14 +98,14 @@ fn Model.set_for(self, piece: Number) -> Tally {
   set
 }
 
-fn Model.is_stale(self, parts: Catalog, unit: Wanted) -> Bool {
+fn Model.is_stale(self, parts: Catalog, trip: Trip, unit: Wanted) -> Bool {
   piece = unit.piece else return false
   var tried = copy @installed
   _ = fitting.record(edit tried, parts, at(unit.path.trim_suffix("/")), piece) catch _ {
     return true
   }
 
-  @set_for(piece).beyond(unit.share).total() > 0
+  @set_for(piece).beyond(trip.held()[unit.path]).total() > 0
 }
 
 fn Model.take_out(edit self, list: Str, ordered: [Unit]) {
@@ -127,32 +133,77 @@ fn Model.take_out(edit self, list: Str, ordered: [Unit]) {
   @trips.push(Trip { id: @started, units, taken })
 }
 
-// The piece comes from this job if there is one, and else from the oldest that was waiting for it.
-fn Model.fit_one(edit self, parts: Catalog, path: Str, piece: Number, job: Int?) {
-  _ = fitting.record(edit @installed, parts, at(path.trim_suffix("/")), piece)
-  var settled = List<(Int, Text)>(), is_claimed = false
+// What the van still has of each open unit's share.
+fn Trip.held(self) -> Map<Text, Tally> {
+  var left = @unused(), found = Map<Text, Tally>()
+  for unit in @units.filter(it => it.is_open) {
+    var own = copy unit.share
+    for it in @uses.filter(it => it.loser == unit.path) { own.add(it.number, -1) }
+
+    found[unit.path] = own.beyond(own.beyond(left))
+    left = left.beyond(own)
+  }
+
+  found
+}
+
+// Uses as much of a set as the van has.
+fn Trip.use_up(edit self, record: Record, set: Tally) {
+  for Line { number, count } in set.lines() {
+    for _ in 0..min(count, @unused().get(number)) {
+      held = @held().filter((_, own) => own.get(number) > 0)
+      is_free = held.values().sum(own => own.get(number)) < @unused().get(number)
+      loser: Text? = if is_free { none } else { held.keys().last() }
+      @uses.push(Use { fitting: record.id, path: record.path, number, loser })
+    }
+  }
+}
+
+// A FIT of these units, or with a job, a DONE.
+fn Model.fit(edit self, parts: Catalog, paths: [Text], piece: Number, job: Int?) {
   set = @set_for(piece)
+  owners = paths.map(path => @trips.find_where(trip => {
+    (job else trip.id) == trip.id
+      and trip.units.any(it => it.is_open and it.path == path and it.piece == piece)
+      and trip.held()[path].get(piece) > 0
+  }))
+
+  // Those with all their own adapters go first, and those with no piece of their own last.
+  turns = List.filled_by(paths.size, i => i).sorted_by(i => match owners[i] {
+    some(owner) => min(set.beyond(@trips[owner].held()[paths[i]]).total(), 1)
+    none => 2
+  })
+
+  records = paths.map(path => @record(parts, path, piece))
+  for i in turns {
+    is_repeat = @trips.any(trip => trip.uses.any(it => it.path == paths[i] and it.number == piece))
+    other = @trips.find_where(trip => not is_repeat and trip.unused().get(piece) > 0)
+    @trips[owners[i] else other else continue].use_up(records[i], set)
+  }
+}
+
+fn Model.record(edit self, parts: Catalog, path: Str, piece: Number) -> Record {
+  _ = fitting.record(edit @installed, parts, at(path.trim_suffix("/")), piece)
+  var settled = List<(Int, Text)>()
   for edit trip in @trips {
     for edit unit in trip.units {
       if not unit.is_open or not unit.path.starts_with(path) { continue }
-      is_used = not is_claimed
-        and unit.path == path
-        and unit.piece == piece
-        and (job else trip.id) == trip.id
       unit.is_open = false
-      unit.used = if is_used { set.beyond(set.beyond(unit.share)) } else { Tally() }
-      is_claimed = is_claimed or is_used
       settled.push((trip.id, unit.path))
     }
   }
 
+  @fittings += 1
   ended = @records.filter(it => it.path.starts_with(path))
+  record = Record { id: @fittings, path, settled, ended }
   @records.retain(it => not it.path.starts_with(path))
-  @records.push(Record { path, settled, ended })
+  @records.push(record)
+  record
 }
 
 fn Model.reopen(edit self, record: Record) {
   for edit trip in @trips {
+    trip.uses.retain(it => it.fitting != record.id)
     for edit unit in trip.units {
       if record.settled.has((trip.id, unit.path)) { unit.is_open = true }
     }
@@ -186,18 +237,15 @@ fn Model.finish(edit self, parts: Catalog, index: Int, outer: Str) -> Int? {
         .filter(it => it.is_open and it.piece is not none and it.path.starts_with(outer))
         .min_by(it => it.path.size)
       else return count)
-    if @is_stale(parts, unit) { return none }
-    @fit_one(parts, unit.path, unit.piece else panic("it's waiting"), @trips[index].id)
+    if @is_stale(parts, @trips[index], unit) { return none }
+    @fit(parts, [unit.path], unit.piece else panic("it's waiting"), @trips[index].id)
     count += 1
   }
 }
 
 fn Trip.unused(self) -> Tally {
   var left = copy @taken
-  for unit in @units {
-    if unit.is_open { continue }
-    for line in unit.used.lines() { left.add(line.number, -line.count) }
-  }
+  for it in @uses { left.add(it.number, -1) }
 
   left
 }
@@ -241,7 +289,7 @@ fn Model.check(self, parts: Catalog, saved: State) {
     expect named_units(answer)
       == open
         .map(unit => match unit.piece {
-          some(piece) if @is_stale(parts, unit) => "stale {piece} {unit.path}"
+          some(piece) if @is_stale(parts, trip, unit) => "stale {piece} {unit.path}"
           some(piece) => "fit {piece} {unit.path}"
           none => "short {unit.shown} {unit.path}"
         })
@@ -330,7 +378,7 @@ fn Model.act(edit self, edit rng: random.Rng, parts: Catalog, edit saved: State)
     9..=14 => {
       piece = pick(edit rng, choices)
       _ = saved.fit(shed, parts, target, piece) catch :no_place | :does_not_fit { return }
-      for unit in units { @fit_one(parts, unit.path, piece, none) }
+      @fit(parts, units.map(unit => unit.path), piece, none)
     }
     else => {
       _ = saved.unfit(shed, parts, target) catch :no_place { return }
