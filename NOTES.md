@@ -1,7 +1,7 @@
 # Notes
 
 ## Open questions
-None.
+- Should a unit that has lost its piece to a FIT elsewhere get another, if one comes free in the van? And should it give up its adapters first? The ticket says neither. So it stays stale until that FIT is taken back, and each adapter comes from the last unit that has one, which may make a second unit stale. FIT still uses what the van has.
 
 ## Rules that must always hold
 1. I'm never offered a part outside its serial range.
@@ -21,6 +21,7 @@ None.
 15. A SERIAL that's refused changes nothing.
 16. SERIAL never changes the stock or another machine.
 17. JOB never tells me to fit a piece that no longer suits the machine, or that lacks its adapters.
+18. RETURN never shelves a piece that's on record as fitted from that van.
 
 ## Other rules
 - The catalog is a text file that the server reads as it starts. Farms, machines, fittings and stock are entered in the dialogue, and saved.
@@ -45,9 +46,11 @@ None.
 - Every TAKE starts a job, even with an empty list. Jobs are numbered from 1 across the depot, and no number is reused. A machine with an open job can't be retired.
 - Units that show the same part get pieces in the order of the `fit` rows, and the last are short. They're served by path, with positions in alphabetical order and then by number, except that units inside another ordered part come last. They get their adapters in the same turn, in the order of the `adapter` rows.
 - After an upgrade, a SERIAL or a new catalog, each adapter that's needed takes the first of its options that the unit's share has, or another if a second need has no choice. The unit is stale if that one's own adapters are lacking, even if the van has them for other units.
-- Any fitting settles the waiting and short units at or inside it, in every open job. DONE uses up its own job's pieces and their adapters, and FIT those of the oldest job in which that unit was waiting for that very piece. So DONE of a whole part leaves the pieces for its inside in the van.
-- When UNFIT takes back a fitting, the units that it settled in open jobs are as they were before. UNFIT of a part also takes back the fittings made inside it since, so their units wait again. A fitting that's more than one step back can't be taken back, so its pieces stay used.
-- A unit more than 32 steps deep may be taken, and its piece can only be returned.
+- Any fitting settles the waiting and short units at or inside it, in every open job. So DONE of a whole part leaves the pieces for its inside in the van.
+- A FIT of a unit's own piece takes any adapter that its share lacks from the same van, as far as it has them. If the van lacks an adapter, it still gives that adapter's own adapters.
+- Jobs know a unit by its path. So a second FIT of a piece there uses no other unit's, even if the part around it has been replaced in between.
+- When UNFIT takes back a fitting, the units that it settled in open jobs are open again. If their pieces have gone on elsewhere meanwhile, those that were served last are stale. UNFIT of a part also takes back the fittings made inside it since, so their units wait again. A fitting that's more than one step back can't be taken back, so its pieces stay used.
+- A unit more than 32 steps deep may be taken, but can't be fitted.
 - Where no unit is stale but FIT would refuse, for depth or lack of room, DONE gets an `ERR stale` that names no place. A place that the machine lacks gets `ERR no_place`, unless the job has units there and none of them is waiting.
 - RETURN counts used pieces against loose ones first, and then opens kits one by one, in the order of the `bring` rows, if they hold a used piece that's not yet accounted for. Kits hold what they did at TAKE. A number that the catalog no longer sells goes back too, and is shown with its old title.
 - A RETURN that would leave over 1,000,000,000 of a number on the shelf gets `ERR full`, and the job stays open.

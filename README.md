@@ -102,11 +102,15 @@ Every TAKE starts a job, in which each ordered unit is *waiting* for one of the 
 
 A waiting unit's *share* is its piece and its adapters. It's *stale* while its place is gone, its piece is no longer an option there, or its share lacks that piece or an adapter that's now needed. JOB then shows `stale` in place of `fit`, and still counts it as "to fit". FIT pays no heed to that.
 
-Any fitting, by DONE or FIT, *settles* the units at or inside it in every open job, and they're no longer shown. DONE uses up its job's pieces, and any fitting uses up only the adapters that the machine needs at that time. FIT uses up those of the oldest job that was waiting to fit that very piece there. UNFIT undoes both while the job is open, and never changes the shelf. A machine can't be retired until its jobs have been returned.
+Any fitting, by DONE or FIT, *settles* the units at or inside it in every open job, and they're no longer shown. DONE uses up its job's pieces, and any fitting uses up only the adapters that the machine needs at that time.
+
+FIT first uses each unit's own piece, from the oldest job that was waiting to fit it there. For each other unit, in the order of their paths, it uses one from the machine's oldest open job that has one, unless an open job has already used one on that unit. The adapters come from the same van, as far as it has them. In a van, pieces that no unit is waiting for go first, and then the waiting unit that was served last loses its own. The server can't tell where a piece really came from, so **a piece from elsewhere is counted as the van's**. RECEIVE the one that's left over after RETURN.
+
+UNFIT undoes all of this while the job is open, and never changes the shelf. A machine can't be retired until its jobs have been returned.
 
 There's no limit on open jobs but the server's memory. A job is saved with the path of each of its units, and one change may write 64 MB, so TAKE gets `ERR not_saved` if those come to more. The largest order fits while its paths average under 300 bytes. DONE is held to FIT's limits, which NOTES.md lists.
 
-A place has at most 32 steps, but ordering an assembly can reach units that are deeper. Such a unit may be taken, and JOB shows it, but its piece can only be returned. ADD, FIT and DONE refuse its place, and DONE of a place around it gets `ERR stale` if it would have to fit that unit.
+A place has at most 32 steps, but ordering an assembly can reach units that are deeper. Such a unit may be taken, and JOB shows it, but it can't be fitted. ADD, FIT and DONE refuse its place, and DONE of a place around it gets `ERR stale` if it would have to fit that unit.
 
 ## The catalog
 [example/catalog.txt](example/catalog.txt) shows the format. `model`, `assembly`, `part` or `kit`, with a number and a title, declares an item. An assembly isn't sold whole. These lines describe the item above them:

@@ -1,9 +1,12 @@
 // A job follows what one TAKE took, from the shelf to the shed and back.
+part shares
+
 import ./adapters
 import ./catalog { Catalog, View }
 import ./machine { Machine, Stamp }
 import ./names { MachineKey, Number, Title }
 import ./neighbors
+import ./pile { Lot, Pile }
 import ./place { Place }
 import ./reach
 import ./refusal { StaleUnit }
@@ -37,19 +40,20 @@ pub fn Plan.check(self) {
 }
 
 // The fitting with this stamp, at or around a unit, has ended its wait. `is_used` says that it took
-// the unit's own piece. Unless all of its share's adapters went on too, `adapters` has those that
+// just the unit's own share. Unless all of the share's adapters went on, `adapters` has those that
 // did.
 pub data Settlement { stamp: Stamp, is_used: Bool, adapters: List<Line>? = none }
 
 // By each settled unit's index in the plan.
 pub type Progress = Map<Int, Settlement>
 
-pub data Job { plan: Frozen<Plan>, settled: Progress }
+pub data Job { plan: Frozen<Plan>, settled: Progress, strays: List<Stray> }
 
 // How many of a part have gone on, as a unit's piece or as one of its adapters.
 pub spec fn Job.used(self, part: Number) -> Int {
   range_list(0, @plan.serving.units.size)
-    .sum(at => used_by(@plan.serving, at, @settled.get(at), part))
+      .sum(at => used_by(@plan.serving, at, @settled.get(at), part))
+    + @strays.sum(stray => stray.used(part))
 }
 
 spec fn used_by(served: Serving, at: Int, settlement: Settlement?, part: Number) -> Int {
@@ -76,6 +80,15 @@ fn Job.count_used(self) -> Tally {
       counts.add(piece, 1)
       counts.add_lines(settlement.adapters else all)
     }
+  }
+
+  spec from_shares = counts
+  for done, stray in @strays {
+    invariant every part: Number {
+      counts.get(part) == from_shares.get(part) + @strays[..done].sum(it => it.used(part))
+    }
+
+    counts.add_lines(stray.lots.map(lot => lot.line))
   }
 
   counts
@@ -126,18 +139,7 @@ fn Job.remaining(self) -> Remaining {
   found
 }
 
-// For each unit in the plan, the adapters that would go on with its piece now. It's none if the
-// unit's share lacks that piece or one of them.
-fn Job.outfits(self, view: View) -> List<List<Line>?> {
-  by_share = @plan.serving.shares.map(share => match share {
-    :supplied(piece, all) => adapters.needed_from(view, piece, all)
-    :short(_) => none
-  })
-
-  @plan.serving.units.map(unit => by_share[unit.share])
-}
-
-// Parts these units into those that can be fitted now, and those that are stale.
+// Splits these units into those that can be fitted now, and those that are stale.
 fn Job.sort_out(
   self,
   parts: Catalog,
@@ -150,7 +152,7 @@ fn Job.sort_out(
   outfits = @outfits(installed.view(parts))
   var ready = List<Waiting>(), stale = List<Waiting>()
   for unit in units {
-    if outfits[unit.at] is not none and reach.may_fit(parts, installed, unit.path, unit.piece) {
+    if outfits[unit.at] is :ready(_) and reach.may_fit(parts, installed, unit.path, unit.piece) {
       ready.push(unit)
     } else {
       stale.push(unit)
@@ -218,6 +220,7 @@ pub fn Job.settle(
   }
 
   outfits = @outfits(view)
+  var incomplete = Map<Text, Number>()  // the units' own pieces whose shares lack an adapter
   for at, unit in @plan.serving.units {
     invariant every path: Text {
       unclaimed.get(path) is none or unclaimed.get(path) == (old unclaimed).get(path)
@@ -236,24 +239,35 @@ pub fn Job.settle(
 
     if @settled.has(at) or unit_path.end_of_outer(unit.path, fitted) is none { continue }
     var settlement = Settlement { stamp, is_used: false }
-    if @plan.serving.share_of(unit) is :supplied(piece, all) and unclaimed.get(unit.path) == piece {
+    if @plan.serving.share_of(unit) is :supplied(piece, all)
+        and unclaimed.get(unit.path) == piece
+        and outfits[at] is not :lacks_piece {
       unclaimed.swap_remove(unit.path)
-      settlement.is_used = true
-      if outfits[at] != all { settlement.adapters = outfits[at] }
+      if outfits[at] is :ready(needed) {
+        settlement.is_used = true
+        if needed != all { settlement.adapters = needed }
+      } else {
+        incomplete[unit.path] = piece
+      }
     }
 
     @settled[at] = settlement
   }
+
+  @use_strays(view, stamp, edit incomplete)
 }
 
 // The fittings with these `stamps` have been taken back from the `unfitted` units, along with those
 // made inside them since. What an earlier fitting settled stays settled.
 pub fn Job.unsettle(edit self, unfitted: Set<Text>, stamps: Map<Text, Stamp>) {
   units = @plan.serving.units
-  @settled.retain((at, settlement) => {
-    end = unit_path.end_of_outer(units[at].path, unfitted) else return true
-    settlement.stamp < stamps[units[at].path[..end]]
-  })
+  @settled.retain((at, it) => outlasts(units[at].path, it.stamp, unfitted, stamps))
+  @strays.retain(it => outlasts(it.path, it.stamp, unfitted, stamps))
+}
+
+fn outlasts(path: Str, stamp: Stamp, unfitted: Set<Text>, stamps: Map<Text, Stamp>) -> Bool {
+  end = unit_path.end_of_outer(path, unfitted) else return true
+  stamp < stamps[path[..end]]
 }
 
 // ## Replies

@@ -1,7 +1,7 @@
 // The depot's open jobs.
 import server/store
 import ./catalog { Catalog }
-import ./job { Job, Plan, Progress }
+import ./job { Job, Plan, Progress, Stray }
 import ./machine { Machine, Undone, Unit }
 import ./names { MachineKey }
 import ./refusal { Refusal }
@@ -16,6 +16,7 @@ PlanIndexes is store.Indexes<Int, Frozen<Plan>> {
 pub type Jobs {
   plans: store.Table<Int, Frozen<Plan>, store.InMemory, PlanIndexes> = store.Table(),
   progress: store.Table<Int, Progress> = store.Table(),
+  strays: store.Table<Int, List<Stray>> = store.Table(),
   pub readonly latest: Int = 0,  // the last number that was given out
 }
 
@@ -35,12 +36,17 @@ pub spec fn Jobs.differs_only_at(self, before: Jobs, id: Int) -> Bool {
   every other: Int {
     other == id
       or (identical(@plan_of(other), before.plan_of(other))
-        and identical(@progress.row(other), before.progress.row(other)))
+        and identical(@progress.row(other), before.progress.row(other))
+        and identical(@strays.row(other), before.strays.row(other)))
   }
 }
 
 pub fn Jobs.get(self, id: Int) -> Job {
-  Job { plan: @plans.get(id) else fail Refusal.no_job, settled: @progress.get(id) else Map() }
+  Job {
+    plan: @plans.get(id) else fail Refusal.no_job,
+    settled: @progress.get(id) else Map(),
+    strays: @strays.get(id) else [],
+  }
 }
 
 // Oldest first.
@@ -68,22 +74,31 @@ pub fn Jobs.end(edit self, id: Int) -> Job {
   ended = @get(id)
   @plans.remove(id)
   @progress.remove(id)
+  @strays.remove(id)
   ended
 }
 
 // These units have just been fitted. Each one's piece is used up in the first of these jobs that
-// was waiting to fit it there.
+// was waiting to fit it there, or else in the first that has one.
 pub fn Jobs.settle(edit self, ids: [Int], parts: Catalog, installed: Machine, units: [Unit]) {
   claim @has_plans_of(old self)
 
   if ids.is_empty() { return }
   paths = Set.of(units.map(unit => unit.path))
   var unclaimed = Map.of(units, unit => (unit.path, installed.fittings[unit.path].number))
+  view = installed.view(parts)
+  stamp = installed.latest_stamp
   for id in ids {
-    @update(
-      id,
-      open => open.settle(installed.view(parts), paths, installed.latest_stamp, edit unclaimed),
-    )
+    @update(id, open => open.settle(view, paths, stamp, edit unclaimed))
+  }
+
+  if unclaimed.is_empty() { return }
+  others = units.filter(unit => unclaimed.has(unit.path))
+  var in_order = Map.of(others, unit => (unit.path, unclaimed[unit.path]))
+  for id in ids { @get(id).drop_repeats(edit in_order) }
+
+  for id in ids {
+    @update(id, open => open.use_strays(view, stamp, edit in_order))
   }
 }
 
@@ -96,12 +111,13 @@ pub fn Jobs.unsettle(edit self, ids: [Int], undone: [Undone]) {
   for id in ids { @update(id, open => open.unsettle(paths, stamps)) }
 }
 
-// `change` may add settlements or remove them, but not both.
+// `change` may add settlements and strays or remove them, but not both.
 fn Jobs.update(edit self, id: Int, change: fn(edit Job)) {
   var open = @get(id)
-  before = open.settled.size
+  (settled, strays) = (open.settled.size, open.strays.size)
   change(edit open)
-  if open.settled.size == before { return }
+  if open.settled.size == settled and open.strays.size == strays { return }
   open.check()
-  @progress.put(id, open.settled)
+  if open.settled.size != settled { @progress.put(id, open.settled) }
+  if open.strays.size != strays { @strays.put(id, open.strays) }
 }

@@ -1189,6 +1189,7 @@ test "whatever fails, the shelf, the vans and the machine change together or not
     ("TAKE", [1, 2, 4, 2]),
     ("DONE 1", [5, 0, 0, 4]),
     ("FIT bail:7/cluster/cup:3/liner LN-30", [5, 1, 0, 3]),
+    ("FIT bail:9/cluster/cup:3/liner LN-30", [5, 1, 0, 3]),
     ("UNFIT {liners}", [5, 4, 0, 0]),
     ("RETURN 1", [7, 0, 0, 2]),
   )
@@ -1535,6 +1536,54 @@ test "a kit's spare piece is used" {
     _ = take_for("mere", ["bail:7/pulsator/diaphragm"])
     run_all("mere", ["DONE 1", "FIT bail:7/pulsator/spring PS-20"])
     expect send("mere", "RETURN 1") == "  van 3 x OR-7 O-ring\nOK returned 3"
+  })
+}
+
+test "a piece whose share lacks an adapter takes another unit's, which is then stale" {
+  with_shelf(["PU-200 2", "AD-1 2", "CL-5 4", "VP-1 1", "AD-2 1"], () => {
+    resume_with([("Vane vacuum pump", "Vane vacuum pump\nneeds 1 AD-2")])
+    run_all("mere", ["UPGRADE 24v-rail"])
+    _ = take_for("mere", ["bail:7/pulsator", "pump"])
+    run_all("mere", ["DOWNGRADE 24v-rail", "FIT bail:7/pulsator PU-200"])
+    converse(
+      "mere",
+      """
+        > JOB 1
+          stale 1 x VP-1 at /pump:1
+          van 1 x VP-1 Vane vacuum pump
+        OK 1 to fit, 0 short
+        """,
+    )
+  })
+}
+
+test "a unit that waits again is stale if its piece has gone on elsewhere meanwhile" {
+  with_shelf(["LN-30 4"], () => {
+    _ = take_for("mere", [liners])
+    run_all("mere", [
+      "FIT {liners} LN-20",
+      "FIT bail:8/cluster/cup:1/liner LN-30",
+      "UNFIT {liners}",
+    ])
+    expect send("mere", "DONE 1") == stale_at("/bail:7/cluster:1/cup:4/liner:1")
+    expect progress_of(1) == ("OK 4 to fit, 0 short", 3)
+  })
+}
+
+test "when a DONE races a FIT of its pieces elsewhere, each piece is used once" {
+  with_shelf(["LN-30 4"], () => {
+    _ = take_for("mere", [liners])
+    tom_joins()
+    (done, fitted) = simulate(only: [], () => {
+      tasks.all(
+        () => refusal("mere", "DONE 1"),
+        () => refusal("tom", "FIT bail:8/cluster/cup/liner LN-30"),
+      )
+    })
+
+    expect fitted is none and progress_of(1).1 == 0
+    run_all("tom", ["UNFIT bail:8/cluster/cup/liner", "RETURN 1"])
+    expect (done is none and level_of("LN-30") == 0) or (done == "stale" and level_of("LN-30") == 4)
   })
 }
 

@@ -3,6 +3,7 @@
 import ./catalog { View }
 import ./names { Number }
 import ./offers
+import ./pile { Lot, Pile }
 import ./tally { Line, Quantity, Tally }
 
 // Under each piece's number, how many have gone to each number that was called for.
@@ -15,16 +16,15 @@ pub fn Matching.new() -> Matching { Matching {} }
 data Route { wanted: Number, freed: Number?, most: Quantity }
 
 // Meets as much of a need as can be met along with the earlier ones, and returns what that took.
-pub fn Matching.supply(edit self, view: View, edit pile: Tally, need: Line) -> List<Line> {
-  var drawn = List<Line>(), lacking = need.count
+pub fn Matching.supply(edit self, view: View, edit pieces: Pile, need: Line) -> List<Lot> {
+  var drawn = List<Lot>(), lacking = need.count
   while lacking > 0 {
     routes = @routes(view, need.number, lacking)
-    part = routes.keys().first_where(it => pile.get(it) > 0) else break
-    line = Line { number: part, count: min(routes[part].most, pile.get(part)) }
-    pile.add(part, -line.count)
-    @hand_on(routes, part, line.count)
-    lacking -= line.count
-    drawn.push(line)
+    part = pieces.uppermost(routes.keys()) else break
+    lot = pieces.draw(part, routes[part].most) else panic("that part is in the pile")
+    @hand_on(routes, part, lot.line.count)
+    lacking -= lot.line.count
+    drawn.push(lot)
   }
 
   drawn

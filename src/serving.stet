@@ -50,19 +50,22 @@ pub fn Serving.total(self) -> Tally {
 pub fn serve(view: View, van: Load, take ordered: List<Unit>) -> Serving {
   ordered.sort_with((a, b) => unit_path.comes_before(a.path, b.path))
 
-  // Fitting a whole part ends what's inside it, so the units in there are the ones to go without.
-  paths = Set.of(ordered.map(unit => unit.path))
-  is_inner = ordered.map(unit => unit_path.end_of_outer(unit.path, paths) != unit.path.size)
-  turns = List.filled_by(ordered.size, at => at).sorted_by(at => is_inner[at])
-
   var pieces = Pool(van.picks), adapters = Pool(van.adapters)
   var units = ordered.map(unit => Served { path: unit.path, share: 0 }), shares = Map<Share, Size>()
-  for at in turns {
+  for at in turns(units) {
     share = next_share(view, edit pieces, edit adapters, ordered[at].number)
     units[at].share = shares.get_or_insert(share, shares.size)
   }
 
   Serving { units, shares: shares.keys() }
+}
+
+// The units' indexes, in the order that they're served. Fitting a whole part ends what's inside it,
+// so the units in there are the ones to go without.
+pub fn turns(units: [Served]) -> List<Int> {
+  paths = Set.of(units.map(unit => unit.path))
+  is_inner = units.map(unit => unit_path.end_of_outer(unit.path, paths) != unit.path.size)
+  List.filled_by(units.size, at => at).sorted_by(at => is_inner[at])
 }
 
 fn next_share(view: View, edit pieces: Pool, edit adapters: Pool, wanted: Number) -> Share {
