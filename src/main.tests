@@ -494,6 +494,21 @@ test "the server won't start on a catalog that has no place for a fitting, and k
   })
 }
 
+test "the server won't start on a catalog that doesn't mention a machine's upgrade" {
+  renamed = [("vsd", "vs-drive")]
+  with_rotary(1500, () => {
+    run_all("mere", ["UPGRADE meters", "UPGRADE vsd"])
+    since = restart_with(renamed)
+    expect since.exit_codes() == [2]
+    expect since.was_logged("the upgrade vsd, which shed at rimu has")
+
+    resume_with([])
+    expect send("mere", "LIST /").contains("1 x VP-2")
+    run_all("mere", ["DOWNGRADE vsd"])
+    resume_with(renamed)
+  })
+}
+
 test "every farm's machines are checked, and not just the first" {
   with_rotary(1500, () => {
     run_all("mere", ["FIT pump VP-1", "NEWFARM totara Totara", "FARM totara"])
