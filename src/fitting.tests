@@ -65,8 +65,13 @@ fn draw_items(edit rng: random.Rng) -> List<Text> {
   items
 }
 
-// Describes one item anew.
+// Describes one item anew, or renames an upgrade.
 fn revise(edit rng: random.Rng, take items: List<Text>) -> List<Text> {
+  if rng.below(6) == 0 {
+    upgrade = pick(edit rng, upgrades)
+    return items.map(it => it.replace(" {upgrade}\n", " new-{upgrade}\n"))
+  }
+
   index = rng.below(items.size)
   items[index] = draw_items(edit rng)[index]
   items
@@ -153,7 +158,9 @@ fn Machine.is_accepted_by(self, parts: Catalog) -> Bool {
   @unknown_number(parts) is none and @lost_path(parts) is none
 }
 
-test "a catalog is accepted just if a lookup could still show each fitted unit" (seed: u64) {
+test "a catalog is accepted just if it has each upgrade, and could show each fitted unit" (
+  seed: u64,
+) {
   var rng = random.new(seed)
   var items = draw_items(edit rng)
   var installed = Machine(catalog_of(items), "M", 1500)
@@ -167,8 +174,10 @@ test "a catalog is accepted just if a lookup could still show each fitted unit" 
     revised = revise(edit rng, copy items)
     showable = showable_paths(catalog_of(revised), installed)
     has_every_place = installed.fittings.all((path, _) => showable.has(path))
-    expect installed.is_accepted_by(catalog_of(revised)) == has_every_place
-    if has_every_place { items = revised }
+    words = Set.of(revised.join("").words().map(word => copy word))
+    is_good = has_every_place and installed.build.upgrades.all(upgrade => words.has(upgrade))
+    expect installed.is_accepted_by(catalog_of(revised)) == is_good
+    if is_good { items = revised }
   }
 }
 
