@@ -138,6 +138,13 @@ Fittings are saved under their positions' names, so the server refuses a catalog
 
 To remove a position or some of its units, do step 3 on the old catalog.
 
+### Renaming an upgrade
+The server exits with 2, and changes no saved data, if a machine has an upgrade that the catalog doesn't mention. It names one such upgrade, its machine and its farm. To rename `vsd` to `vs-drive`:
+
+1. Restart on the new catalog, with two more lines that mention the old name: `assembly OLD Old names`, and under it `only with vsd`. A machine shows the wrong parts until step 2, so do this while nobody is ordering or fitting.
+2. On each machine that FARM shows `with vsd`, give `UPGRADE vs-drive` and `DOWNGRADE vsd`.
+3. Restart without those two lines. If a machine was missed, the server names it, and the catalog of step 1 still works.
+
 ## What's proved
 These hold for any catalog that's accepted, any machine and any stock. They say nothing of a request that panics, runs out of time or can't be saved, and they take the store library at its word. A *unit* is one physical part or assembly. A part's *options* are the parts that may be fitted in its place.
 

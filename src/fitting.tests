@@ -65,11 +65,12 @@ fn draw_items(edit rng: random.Rng) -> List<Text> {
   items
 }
 
-// Describes one item anew, or renames an upgrade.
+// Describes one item anew, or gives an upgrade another's name.
 fn revise(edit rng: random.Rng, take items: List<Text>) -> List<Text> {
   if rng.below(6) == 0 {
     upgrade = pick(edit rng, upgrades)
-    return items.map(it => it.replace(" {upgrade}\n", " new-{upgrade}\n"))
+    other = pick(edit rng, upgrades)
+    return items.map(it => it.replace(" {upgrade}\n", " {other}\n"))
   }
 
   index = rng.below(items.size)
@@ -155,7 +156,7 @@ fn Machine.act(edit self, edit rng: random.Rng, parts: Catalog) {
 }
 
 fn Machine.is_accepted_by(self, parts: Catalog) -> Bool {
-  @unknown_number(parts) is none and @lost_path(parts) is none
+  @unknown_number(parts) is none and @lost_path(parts) is none and @unknown_upgrade(parts) is none
 }
 
 test "a catalog is accepted just if it has each upgrade, and could show each fitted unit" (

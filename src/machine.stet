@@ -245,6 +245,16 @@ pub fn Machine.unknown_number(self, parts: Catalog) -> Number? {
   none
 }
 
+// One of this machine's upgrades that a new edition doesn't mention.
+pub fn Machine.unknown_upgrade(self, parts: Catalog) -> Name? {
+  claim (result is none) == every upgrade in @build.upgrades { parts.upgrades.has(upgrade) }
+  claim if result is some(upgrade) {
+    @build.upgrades.has(upgrade) and not parts.upgrades.has(upgrade)
+  }
+
+  @build.upgrades.first_where(upgrade => not parts.upgrades.has(upgrade))
+}
+
 // A fitted unit that a new edition has no place for. It has to have all of this machine's numbers.
 pub fn Machine.lost_path(self, parts: Catalog) -> Text? {
   claim (result is none) == reach.places_all(parts, self)

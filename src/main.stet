@@ -41,6 +41,7 @@ fn read_catalog(file: cli.File) -> Catalog {
 
 // Lookups rely on the catalog having every number that a machine's record has. A fitting whose
 // place had gone would no longer show, and the part that it replaced would be offered again.
+// An upgrade that had been renamed would no longer count, and she'd be sent with the wrong parts.
 fn check_machines(parts: Catalog) {
   for row in database.state().machines.all() {
     (farm, name) = row.key()
@@ -51,6 +52,13 @@ fn check_machines(parts: Catalog) {
     if row.value().lost_path(parts) is some(path) {
       lost = path.trim_suffix("/")
       fail config.exit_error(2, "the catalog lacks {lost}, where {name} at {farm} has a fitting")
+    }
+
+    if row.value().unknown_upgrade(parts) is some(upgrade) {
+      fail config.exit_error(
+        2,
+        "the catalog lacks the upgrade {upgrade}, which {name} at {farm} has",
+      )
     }
   }
 }

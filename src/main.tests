@@ -509,6 +509,20 @@ test "the server won't start on a catalog that doesn't mention a machine's upgra
   })
 }
 
+test "an upgrade is renamed as README.md says" {
+  renamed = ("vsd", "vs-drive")
+  with_rotary(1500, () => {
+    run_all("mere", ["UPGRADE vsd", "FIT pump VP-2"])
+    resume_with([
+      renamed,
+      ("assembly CUP ", "assembly OLD Old names\nonly with vsd\nassembly CUP "),
+    ])
+    run_all("mere", ["UPGRADE vs-drive", "DOWNGRADE vsd"])
+    resume_with([renamed])
+    expect send("mere", "LIST /").contains("1 x VP-2")
+  })
+}
+
 test "every farm's machines are checked, and not just the first" {
   with_rotary(1500, () => {
     run_all("mere", ["FIT pump VP-1", "NEWFARM totara Totara", "FARM totara"])
