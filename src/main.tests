@@ -680,6 +680,53 @@ test "a packing list has the adapters, and nothing that its kits already contain
   })
 }
 
+fn bring_rows() -> List<Text> {
+  send("mere", "PACK").lines().filter_map(row => row.strip_prefix("  bring ")).map(row => copy row)
+}
+
+test "an old kit stays behind as far as the new ones on the list cover it" {
+  old_kit = "kit PK-10 Old service kit\ncontains 2 PD-10\ncontains 1 PS-10\n"
+  with_rotary(1500, () => {
+    resume_with([
+      ("kit PK-20", old_kit + "kit PK-20"),
+      ("Rubber diaphragm", "Rubber diaphragm\ncomes-in PK-10"),
+      ("Steel spring", "Steel spring\ncomes-in PK-10"),
+      ("O-ring", "O-ring\ncomes-in PK-20"),
+    ])
+    stock_up(50, ["PK-10", "PK-20"])
+    run_all("mere", ["ORDER", "ADD bail/pulsator/diaphragm", "ADD bail/pulsator/spring"])
+    expect bring_rows() == ["50 x PK-10 Old service kit"]
+    run_all("mere", ["ADD bail:1-20/pulsator/seal"])
+    expect bring_rows() == ["30 x PK-10 Old service kit", "20 x PK-20 Pulsator service kit"]
+    run_all("mere", ["ADD bail/pulsator/seal"])
+    converse(
+      "mere",
+      """
+        > PACK
+          bring 50 x PK-20 Pulsator service kit
+          fit 150 x OR-7
+          fit 100 x PD-20 for PD-10
+          fit 50 x PS-20 for PS-10
+        OK 50 to bring, 0 short
+        """,
+    )
+  })
+}
+
+test "a kit stays behind if another of the same number has spare pieces for its work" {
+  kit = "kit LK-1 Liner kit\ncontains 2 LN-30\ncontains 2 LN-31\n"
+  with_rotary(1500, () => {
+    resume_with([
+      ("kit PK-20", kit + "kit PK-20"),
+      ("Square liner", "Square liner\ncomes-in LK-1"),
+      ("Round liner", "Round liner\ncomes-in LK-1"),
+    ])
+    run_all("mere", ["COUNT LK-1 2", "ORDER", "ADD {liners}"])
+    expect bring_rows() == ["1 x LK-1 Liner kit"]
+    expect send("mere", "PACK").ends_with("\nOK 1 to bring, 0 short")
+  })
+}
+
 test "a fitted part is ordered again with its adapters, and not as the part that it replaced" {
   with_rotary(1500, () => {
     stock_up(9, ["PU-100", "PU-200", "AD-1", "AD-2"])
