@@ -306,6 +306,36 @@ fn World.judge(self, wants: Tally, list: PackingList) {
   for kit in part_count..item_count {
     expect taken[kit] == 0 or @contents.any(it => it.0 == kit and spare[it.1] < it.2)
   }
+
+  // Nor could the other kits' spare pieces do a kit's work.
+  for kit in part_count..item_count {
+    if taken[kit] == 0 { continue }
+    var without = copy spare
+    for (_, part, count) in @contents.filter(it => it.0 == kit) { without[part] -= count }
+
+    expect not @can_make_up(without, all_picks)
+  }
+}
+
+// Some counts of `spare` pieces are negative. This tries every way to move picks off those parts
+// and onto ones that are spare, a piece at a time.
+fn World.can_make_up(self, spare: [Int], picks: [Pick]) -> Bool {
+  lacking = spare.find_where(count => count < 0) else return true
+  for at, pick in picks {
+    if pick.count == 0 or index_of(pick.part) != lacking { continue }
+    for other in 0..part_count {
+      if spare[other] <= 0 or not @may_fit(index_of(pick.wanted), other) { continue }
+      var left = copy spare, rest = copy picks
+      left[lacking] += 1
+      left[other] -= 1
+      rest[at].count -= 1
+
+      // allow(may-not-terminate): each call lacks one piece fewer
+      if @can_make_up(left, rest) { return true }
+    }
+  }
+
+  false
 }
 
 fn World.add_need(edit self, edit rng: random.Rng) {
@@ -378,6 +408,20 @@ test "so does one from a depot with plenty of some things, and leftovers of the 
   for _ in 0..20 {
     for edit level in world.levels {
       level = if rng.below(2) == 0 { stock.max_level } else { rng.below(3) }
+    }
+
+    world.try_an_order(edit rng)
+  }
+}
+
+test "so does one from a depot where most parts only come in kits" (seed: u32) {
+  var rng = random.new(seed)
+  var world = random_world(edit rng)
+  for _ in 0..rng.below(3) { world.add_need(edit rng) }
+
+  for _ in 0..20 {
+    for item, edit level in world.levels {
+      level = if item < part_count and rng.below(4) > 0 { 0 } else { rng.below(12) }
     }
 
     world.try_an_order(edit rng)
