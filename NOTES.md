@@ -22,6 +22,7 @@
 16. SERIAL never changes the stock or another machine.
 17. JOB never tells me to fit a piece that no longer suits the machine, or that lacks its adapters.
 18. RETURN never shelves a piece that's on record as fitted from that van.
+19. I never bring a kit whose work my other kits' spare pieces could do.
 
 ## Other rules
 - The catalog is a text file that the server reads as it starts. Farms, machines, fittings and stock are entered in the dialogue, and saved.
@@ -31,6 +32,7 @@
 - PACK reserves nothing. TAKE takes exactly the list that was last shown, or nothing if the stock no longer covers it or the machine has changed: its serial number, its upgrades, or how many of each part are at the order's places.
 - Only TAKE, RETURN, RECEIVE and COUNT change the stock. FIT doesn't, and it names the piece that went on and not its kit.
 - Leftover stock of a discontinued part is used ahead of its replacement, but never where a one-way replacement has been fitted.
+- Spare pieces go to parts that are short before they stand in for a kit. If either of two kits could stay behind, one that's discontinued, or holds a discontinued part, comes.
 - Where a kit replaces a part, the catalog names the piece of the kit that takes the old part's place, so two old parts can share one kit.
 - A kit's extra pieces may serve another assembly in the same order. If a part uses up other pieces of its kit, the catalog has to say that it `needs` them.
 - An adapter comes again with its part, even once one has been fitted.

@@ -72,7 +72,7 @@ HELP lists all the commands. A *place* is a path from the open assembly, or from
 
 UNFIT takes back the latest FIT of each unit at a place, and brings back what was recorded there just before. It keeps one step for each unit, so a second UNFIT puts the listed part there.
 
-In a packing list, the `bring` rows are all that comes off the shelf. The `fit`, `adapter` and `spare` rows say what those pieces are for, and `short` rows name the installed parts that there's nothing for today.
+In a packing list, the `bring` rows are all that comes off the shelf. The `fit`, `adapter` and `spare` rows say what those pieces are for, and `short` rows name the installed parts that there's nothing for today. A kit stays behind, even if it's old stock, when the list's other kits have spare pieces for all that it would supply. Those may be kits of the same number.
 
 ### Correcting a serial number
 `SERIAL 1600` corrects the chosen machine's serial number, and answers as UPGRADE does: `OK shed ROTARY-50 serial 1600 with vsd`. Every connection then goes by that number. The machine keeps its name, model, upgrades, fittings with their steps back, and open jobs. Her open place and her order stay, but a list that was packed for another number gets `ERR stale` from TAKE. Giving the number that the machine already has is OK, and changes nothing.

@@ -1,6 +1,7 @@
 // Gives pieces to the numbers that are called for, each of which may take any of its options. Where
 // two could use one piece, the one that has another choice makes way.
 import ./catalog { View }
+import ./load { Pick }
 import ./names { Number }
 import ./offers
 import ./pile { Lot, Pile }
@@ -10,6 +11,26 @@ import ./tally { Line, Quantity, Tally }
 pub type Matching { given: Map<Number, Tally> = Map() }
 
 pub fn Matching.new() -> Matching { Matching {} }
+
+pub fn Matching.picks(self) -> List<Pick> {
+  var found = List<Pick>()
+  for part, takers in @given {
+    found.append(takers.lines().map(it => Pick { wanted: it.number, part, count: it.count }))
+  }
+
+  found
+}
+
+// Makes as much of this very pick as the pile allows, and returns how much.
+pub fn Matching.give(edit self, edit pieces: Pile, pick: Pick) -> Quantity {
+  var count = 0
+  while count < pick.count {
+    count += pieces.draw(pick.part, pick.count - count)?.line.count else break
+  }
+
+  @given.get_or_insert(pick.part, Tally()).add(pick.wanted, count)
+  count
+}
 
 // How a piece could help. Up to `most` would go to `wanted`, which would hand on as many of
 // `freed`.

@@ -1,9 +1,11 @@
 // Chooses, from current stock, which parts and kits to bring for an order.
-part finishing, substituting
+part covering, finishing, substituting
 
 import ./load { Depot, Load, Pick }
+import ./matching { Matching }
 import ./names { Number }
 import ./offers
+import ./pile { Pile }
 import ./tally { Line, Quantity, Tally }
 
 // A kit's other parts may need adapters that come in more kits. That could go on until the shelf is
@@ -59,7 +61,10 @@ pub fn plan(depot: Depot, wants: Tally) -> PackingList {
     for kit in van.kits.lines() { put_back(depot, edit van, kit.number) }
 
     if cost(van) != before or lighten(depot, edit van) { continue }
-    if not top_up(depot, edit van, wants) { break }
+    if top_up(depot, edit van, wants) { continue }
+
+    // This comes last, so that a part that's short has the first call on spare pieces.
+    if not drop_covered_kits(depot, edit van, wants) { break }
   }
 
   PackingList { short: wants.beyond(load.count_wanted(van.picks)), load: van }

@@ -119,6 +119,23 @@ test "a small kit isn't brought when a larger one on the list covers it" {
   expect pack(lines, "2 OLD, 2 B", in_stock: "9 OLD-KIT, 9 BIG") == ("2 BIG", "")
 }
 
+test "a kit stays behind even if there's just one way to share out the spare pieces" {
+  lines = "part A x;comes-in OLD;replaced-by X;replaced-by Y;part B x;comes-in OLD;replaced-by X;"
+    + "replaced-by Z;part X x;part Y x;part Z x;part C x;comes-in NEW;"
+    + "kit OLD x;contains 1 A;contains 1 B;kit NEW x;contains 1 C;contains 1 X;contains 1 Y"
+  expect pack(lines, each("2 A, 2 B, 2 C", "2 B, 2 A, 2 C"), in_stock: "9 OLD, 9 NEW")
+    == ("2 NEW", "")
+}
+
+test "a kit that's covered stays behind with the adapters that only its pieces need" {
+  lines = "part A x;comes-in OLD;replaced-by X;needs 1 MOUNT;part B x;comes-in OLD;replaced-by Y;"
+    + "part MOUNT x;needs 1 CLIP;part CLIP x;part X x;part Y x;part C x;comes-in NEW;"
+    + "kit OLD x;contains 1 A;contains 1 B;contains 1 CLIP;"
+    + "kit NEW x;contains 1 C;contains 1 X;contains 1 Y"
+  expect pack(lines, "3 A, 3 B, 2 C", in_stock: "9 OLD, 9 NEW, 9 MOUNT")
+    == ("1 MOUNT, 2 NEW, 1 OLD", "")
+}
+
 // In these, the search can't work out any van with P in it again, since it prefers B, whose own
 // adapter has run out. So it's the last steps that have to leave things behind.
 const awkward = "part P x;needs 1 A;part A x;needs 1 X;needs 1 Y;replaced-by B;"

@@ -1,0 +1,108 @@
+// Leaves behind each kit whose work the other kits' spare pieces can do.
+part of packing
+
+// Returns whether it left any behind.
+fn drop_covered_kits(depot: Depot, edit van: Load, wants: Tally) -> Bool {
+  proved require is_sound(depot, van) and is_within(van, wants)
+  claim is_sound(depot, van) and is_within(van, wants)
+  claim result or identical(van, old van)
+
+  // Where either of two kits could stay behind, she brings the old stock.
+  var has_dropped = false
+  for kit in van.kits.lines().sorted_by(it => is_old_stock(depot, it.number)) {
+    invariant is_sound(depot, van) and is_within(van, wants)
+    invariant has_dropped or identical(van, old van)
+
+    if not has_stand_in(depot, van, kit.number) { continue }
+    count =
+      largest(kit.count, n => without_kits(depot, van, kit.number, n) is not none) else continue
+    van = without_kits(depot, van, kit.number, count) else panic("that count has just worked")
+    has_dropped = true
+  }
+
+  has_dropped
+}
+
+fn is_old_stock(depot: Depot, kit: Number) -> Bool {
+  parts = depot.view.catalog
+  parts.item(kit).is_discontinued
+    or parts.item(kit).contents.any(it => parts.item(it.part).is_discontinued)
+}
+
+// Whether a spare piece could take the place of any of this kit's. Usually none can.
+fn has_stand_in(depot: Depot, van: Load, kit: Number) -> Bool {
+  contents = load.unpack(depot.view, [Line { number: kit, count: 1 }])
+  (van.picks + van.adapters).any(pick => {
+    contents.get(pick.part) > 0
+      and offers.options(depot.view, pick.wanted).any(it => it != pick.part and van.spare(it) > 0)
+  })
+}
+
+// A load that supplies as much from the rest of the van, or none.
+fn without_kits(depot: Depot, van: Load, kit: Number, count: Quantity) -> Load? {
+  proved require is_sound(depot, van)
+  claim if result is some(lighter) { is_sound(depot, lighter) and lighter.does_the_job_of(van) }
+
+  var kits = copy van.kits
+  kits.add(kit, -count)
+  var ordered = load.count_wanted(van.picks), picks = List<Pick>(), adapters = List<Pick>()
+  for pick in try pick_again(depot, van, load.unpack(depot.view, kits.lines())) {
+    to_fit = min(pick.count, ordered.get(pick.wanted))
+    ordered.add(pick.wanted, -to_fit)
+    if to_fit > 0 { picks.push(Pick { ..pick, count: to_fit }) }
+    if to_fit < pick.count { adapters.push(Pick { ..pick, count: pick.count - to_fit }) }
+  }
+
+  checked(depot, van, picks, adapters, kits)
+}
+
+fn checked(depot: Depot, van: Load, picks: [Pick], adapters: [Pick], kits: Tally) -> Load {
+  proved require every number: Number { kits.get(number) <= van.kits.get(number) }
+  claim result.is_valid(depot.view) and result.does_the_job_of(van)
+
+  if not (are_options(depot, picks) and are_options(depot, adapters)) {
+    panic("only options are matched")
+  }
+
+  if load.count_wanted(picks) != load.count_wanted(van.picks) { panic("every row is matched") }
+  lighter = Load.from_adapters(depot.view, picks, adapters, kits) else panic("so is every adapter")
+  if not lighter.loose.beyond(van.loose).lines().is_empty() { panic("it all comes from the van") }
+  lighter
+}
+
+fn are_options(depot: Depot, picks: [Pick]) -> Bool {
+  picks.all(pick => offers.options(depot.view, pick.wanted).has(pick.part))
+}
+
+// Picks for the van's parts and their adapters, from its loose pieces and those that are `boxed`.
+fn pick_again(depot: Depot, van: Load, take boxed: Tally) -> List<Pick>? {
+  var pieces = Pile.of(van.loose.lines())
+  pieces.put(boxed.lines())
+  var needs = load.adapters_for(depot.view, boxed.lines())
+  needs.add_lines(load.count_wanted(van.picks).lines())
+
+  // A loose piece only needs its adapters once it has been picked.
+  // allow(repeated-copy): the van is kept if this try fails
+  var matched = Matching(), earlier = van.picks + van.adapters
+  while needs.total() > 0 {
+    var drawn = Tally()
+    for edit pick in earlier {
+      kept =
+        matched.give(edit pieces, Pick { ..pick, count: min(pick.count, needs.get(pick.wanted)) })
+      pick.count -= kept
+      needs.add(pick.wanted, -kept)
+      drawn.add(pick.part, kept)
+    }
+
+    for need in needs.lines() {
+      lines = matched.supply(depot.view, edit pieces, need).map(lot => lot.line)
+      if lines.sum(line => line.count) < need.count { return none }
+      drawn.add_lines(lines)
+    }
+
+    needs = load.adapters_for(depot.view, drawn.beyond(boxed).lines())
+    boxed = boxed.beyond(drawn)
+  }
+
+  matched.picks()
+}
