@@ -52,6 +52,7 @@ data Record {
   settled: List<(Int, Text)>,
   ended: List<Record>,
   can_step_back: Bool = true,
+  is_lost: Bool = false,  // It didn't come back, so only UNFIT of a part around it takes it back.
 }
 
 // `installed` only ever gets a FIT of one unit, or an UNFIT.
@@ -217,15 +218,16 @@ fn Model.forget(edit self, record: Record) {
 
 // All the fittings that have been made inside it since go with it.
 fn Model.unfit_one(edit self, path: Str) {
-  latest = copy (@records.first_where(it => it.path == path) else return)
+  latest = copy (@records.first_where(it => it.path == path and not it.is_lost) else return)
   @reopen(latest)
   for inner in @records.filter(it => it.path != path and it.path.starts_with(path)) {
     @forget(inner)
   }
 
-  @records.retain(it => not it.path.starts_with(path))
-  if latest.can_step_back {
-    @records.append(latest.ended.map(it => Record { ..it, can_step_back: false }))
+  @records.retain(it => it.id != latest.id and (it.path == path or not it.path.starts_with(path)))
+  for it in latest.ended {
+    is_lost = it.is_lost or not latest.can_step_back or not @installed.fittings.has(it.path)
+    @records.push(Record { ..it, can_step_back: false, is_lost })
   }
 }
 
@@ -388,7 +390,7 @@ fn Model.act(edit self, edit rng: random.Rng, parts: Catalog, edit saved: State)
   }
 }
 
-test "jobs, fittings and the shelf agree with a plain model" (seed: u64) {
+fn try_random_jobs(seed: u64) {
   var rng = random.new(seed)
   parts = catalog_file.parse(example.utf8_lossy().replace("has bail 50", "has bail 2"))
   var saved = State(), model = Model { installed: Machine(parts, "ROTARY-50", 1500) }
@@ -398,4 +400,10 @@ test "jobs, fittings and the shelf agree with a plain model" (seed: u64) {
     model.act(edit rng, parts, edit saved)
     model.check(parts, saved)
   }
+}
+
+test "jobs, fittings and the shelf agree with a plain model" (seed: u64) { try_random_jobs(seed) }
+
+test "UNFIT of a part takes back a fitting inside it that's too far back for its own UNFIT" {
+  try_random_jobs(17_261_605_253_022_382_425)
 }
