@@ -599,6 +599,46 @@ test "nor one that has dropped its place, and the rest of the step comes back" {
   })
 }
 
+// ## Fittings inside a part that an upgrade replaces
+
+// Restarts with a spring in each pump, and these other changes.
+fn resume_with_springs(changes: [(Str, Str)]) {
+  resume_with([("vacuum pump", "vacuum pump\nhas spring 1 PS-10")] + changes)
+}
+
+fn with_spring_fitted(changes: [(Str, Str)], scenario: fn()) {
+  with_rotary(1500, () => {
+    resume_with_springs(changes)
+    run_all("mere", ["FIT pump/spring PS-20"])
+    scenario()
+  })
+}
+
+const fitted_spring = "  spring: 1 x PS-20 Stainless spring\nOK /pump"
+const listed_spring = "  spring: 1 x PS-10 Steel spring (discontinued)\nOK /pump"
+
+fn spring_after(requests: [Str]) -> Text {
+  run_all("mere", requests)
+  send("mere", "LIST pump")
+}
+
+test "a new pump doesn't show the old pump's spring, which comes back with it" {
+  with_spring_fitted([], () => {
+    expect spring_after(["UPGRADE meters"]) == fitted_spring
+    expect spring_after(["UPGRADE vsd"]) == listed_spring
+    resume_with_springs([])
+    expect spring_after([]) == listed_spring
+    expect spring_after(["DOWNGRADE vsd"]) == fitted_spring
+  })
+}
+
+test "a corrected serial number that lists another pump doesn't hide the spring" {
+  with_spring_fitted([("without vsd", "serials -1999"), ("with vsd", "serials 2000-")], () => {
+    expect spring_after(["SERIAL 2500"]) == fitted_spring
+    expect spring_after(["UPGRADE meters"]) == fitted_spring
+  })
+}
+
 // ## Stock
 
 test "stock is received and counted" {
