@@ -245,3 +245,43 @@ test "a serial number is refused just if it would hide a fitting or take its pla
     }
   }
 }
+
+// ## Fittings inside parts
+
+// Makes the first item of some layers an assembly. Nothing is replaced by one of those.
+fn with_assemblies(edit rng: random.Rng, items: [Text]) -> List<Text> {
+  items.map(text => {
+    if not text.lines()[0].ends_with("1 x") or rng.below(3) > 0 { return copy text }
+    lines = text.lines().filter(line => not line.starts_with("replaced-by"))
+    lines.join("\n").replace("part ", "assembly ") + "\n"
+  })
+}
+
+test "a fitting is hidden just while upgrades have replaced a part that it was made in" (
+  seed: u64,
+) {
+  var rng = random.new(seed)
+  parts = catalog_of(with_assemblies(edit rng, draw_items(edit rng)))
+  var installed = Machine(parts, "M", 1500), made_in = Map<(Text, Int), List<Unit>>()
+  for _ in 0..40 {
+    installed.act(edit rng, parts) catch :not_a_part {}
+    units = all_units(parts, installed).filter(it => parts.is_sold(it.number))
+    for path, made in installed.fittings {
+      around = units.filter(it => it.path != path and path.starts_with(it.path))
+      _ = made_in.get_or_insert((path, made.stamp), around)
+    }
+
+    for other in variants(parts, installed) {
+      shown = all_units(parts, other)
+      for unit in shown {
+        made = installed.fittings.get(unit.path) else continue
+        is_at_home = made_in[(unit.path, made.stamp)].all(outer => {
+          shown.any(it => it.path == outer.path and it.number == outer.number)
+        })
+
+        is_shown = is_at_home and made.still_stands(other.view(parts), unit.listed)
+        expect unit.number == if is_shown { made.number } else { unit.listed }
+      }
+    }
+  }
+}
