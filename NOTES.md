@@ -2,6 +2,7 @@
 
 ## Open questions
 - Should a unit that has lost its piece to a FIT elsewhere get another, if one comes free in the van? And should it give up its adapters first? The ticket says neither. So it stays stale until that FIT is taken back, and each adapter comes from the last unit that has one, which may make a second unit stale. FIT still uses what the van has.
+- Should a hidden fitting outlast a FIT of the whole part that displaced its own? After `FIT pump/spring PS-20`, `UPGRADE vsd`, `FIT pump VP-2` and `DOWNGRADE vsd`, the PS-20 doesn't come back. Fitting a whole part still ends all the fittings at the places inside it, so it counts as fitting the spring's place.
 
 ## Rules that must always hold
 1. I'm never offered a part outside its serial range.
@@ -10,7 +11,7 @@
 4. I get as many of a part as the assemblies that I chose hold, or I'm told how many are short.
 5. I don't bring again what a kit on my list already contains, or a kit that I won't open.
 6. My list has only what's on the shelf, and two of us never take the same piece.
-7. Once a fitting is confirmed, later lookups show it, even after a power cut.
+7. Once a fitting is confirmed, later lookups show it, even after a power cut, except while upgrades have replaced a part that it was made inside.
 8. The server never starts on a catalog that has no place for a fitting on record.
 9. Whatever I fit, unfit, upgrade or correct, the server starts again on the catalog that it was using.
 10. If I UNFIT the place that I've just fitted, every lookup shows what it did before that FIT, even with a power cut between the two.
@@ -41,8 +42,10 @@
 - If she orders a whole part and a piece inside it, both come: `bail:7` with `bail:7/pulsator/diaphragm` brings a new pulsator, and a service kit for the old one.
 - One order may mix old stock with its replacements, even within one cluster.
 - A part that has positions is ordered whole. Fitting a whole part ends the fittings inside the old one.
-- If an upgrade or a new catalog lists another part for a position, an earlier fitting there counts only while it's one of that part's options on this machine. Otherwise the listed part is shown and offered, even if the fitted one replaces it one way on other machines. Each fitting inside the displaced part is judged by itself, so one stays if the new part has the same piece in the same position.
-- UNFIT is for a mistaken record, so older parts may be offered again after it. It takes back the latest FIT of each unit at its place, even one that an upgrade has displaced, and says how many units had one. Each gets back the record that it had just before, with the fittings that were then inside it. Those made inside it since are forgotten. A unit with no fitting of its own is left alone, with all that's inside it.
+- If an upgrade or a new catalog lists another part for a position, an earlier fitting there counts only while it's one of that part's options on this machine. Otherwise the listed part is shown and offered, even if the fitted one replaces it one way on other machines.
+- A fitting that was made inside a part, at any depth, is hidden while a change of upgrades has put another part, or an assembly, in that part's place. It shows again once that part is back, however that came about, or once the upgrades bring back what SERIAL or a new catalog has since listed for it.
+- Each fitting is judged by itself if it's inside a changed assembly, or a part that SERIAL or a new catalog has displaced, or was saved before fittings recorded the parts around them. So it stays if the new part has the same piece in the same position.
+- UNFIT is for a mistaken record, so older parts may be offered again after it. It takes back the latest FIT of each unit at its place, even one that an upgrade has displaced or hidden, and says how many units had one. Each gets back the record that it had just before, with the fittings that were then inside it. Those made inside it since are forgotten. A unit with no fitting of its own is left alone, with all that's inside it.
 - One step back is kept for each unit, and saved. A fitting that has come back, or that was saved before steps were kept, has none, so UNFIT puts the listed part there.
 - What comes back is judged against the machine's serial number and upgrades as any fitting is. A step back never stops a SERIAL, or a catalog from loading, and a fitting in it doesn't come back if by then the catalog has dropped its part or the machine has no place for it.
 - Every TAKE starts a job, even with an empty list. Jobs are numbered from 1 across the depot, and no number is reused. A machine with an open job can't be retired.
@@ -61,7 +64,7 @@
 - A fitting that the upgrades already hide or displace stops a SERIAL only if its place would be gone. When the upgrades next change, it's judged by the corrected number.
 - An upgrade has to be one that the catalog mentions. Fitting a part never records one.
 - The server won't start, and exits with 2, if the catalog is malformed or has dropped a model or a fitted part that a machine has, or has given its number to a kit.
-- Nor will it start if the catalog no longer gives a machine a unit that has a fitting. It names one such place, its machine and its farm, and changes no saved data. A place isn't gone while some choice of upgrades would show it, with the machine's serial number and fittings as they are.
+- Nor will it start if the catalog no longer gives a machine a unit that has a fitting. It names one such place, its machine and its farm, and changes no saved data. A place isn't gone while some choice of upgrades would show it, with the machine's serial number and fittings as they are. Inside a fitting that upgrades have ever hidden, the listed part's places count as well as the fitted one's.
 - The limits are 50,000 farms, 100 machines on a farm, 100,000 fitted units on a machine, 200,000 units visited by a request, 32 steps in a place, and 1,000 places or 500 different parts in an order. A PACK that takes over 30 seconds gets `ERR busy`.
 - A TAKE whose job would take over 64 MB to save gets `ERR not_saved`. README.md says how large that is.
 - Steps back don't count as fitted units, and UNFIT is never refused for room. So it can leave a machine with over 100,000, and any FIT that would still leave more than that gets `ERR full`.

@@ -72,6 +72,8 @@ HELP lists all the commands. A *place* is a path from the open assembly, or from
 
 UNFIT takes back the latest FIT of each unit at a place, and brings back what was recorded there just before. It keeps one step for each unit, so a second UNFIT puts the listed part there.
 
+A fitting that was made inside a part is hidden while UPGRADE or DOWNGRADE has put another part in that one's place. It comes back with its part, unless its own place has been fitted since.
+
 In a packing list, the `bring` rows are all that comes off the shelf. The `fit`, `adapter` and `spare` rows say what those pieces are for, and `short` rows name the installed parts that there's nothing for today. A kit stays behind, even if it's old stock, when the list's other kits have spare pieces for all that it would supply. Those may be kits of the same number.
 
 ### Correcting a serial number

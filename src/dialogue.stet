@@ -124,7 +124,7 @@ pub fn Dialogue.respond(edit self, parts: Catalog, technician: Str, request: Req
     :machine(name) => @choose_machine(name)
     :serial(serial) => @change_build((state, key) => state.correct_serial(key, parts, serial))
     :upgrade(upgrade) => @change_build((state, key) => state.upgrade(key, parts, upgrade))
-    :downgrade(upgrade) => @change_build((state, key) => state.downgrade(key, upgrade))
+    :downgrade(upgrade) => @change_build((state, key) => state.downgrade(key, parts, upgrade))
     :list(directions) => lookup.list(parts, @chosen_machine(), @here.follow(directions))
     :open(directions) => @open(parts, @here.follow(directions))
     :up => @open(parts, @here.parent() else fail Refusal.no_place)

@@ -106,7 +106,7 @@ fn all_units(parts: Catalog, installed: Machine) -> List<Unit> {
 
 fn Machine.toggle(edit self, parts: Catalog, upgrade: Name) {
   if @build.upgrades.has(upgrade) {
-    @remove_upgrade(upgrade)
+    @remove_upgrade(parts, upgrade)
   } else if parts.upgrades.has(upgrade) {
     @add_upgrade(parts, upgrade)
   }
@@ -209,7 +209,9 @@ test "UNFIT of the place that was just fitted leaves every lookup as it was" (se
 fn shown_fittings(parts: Catalog, installed: Machine) -> Set<Text> {
   units = all_units(parts, installed)
   Set.of(
-    units.filter(it => installed.fittings.get(it.path)?.number == it.number).map(it => it.path)
+    units
+      .filter(it => installed.unhidden_fitting(parts, it.path)?.number == it.number)
+      .map(it => it.path)
   )
 }
 

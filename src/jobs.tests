@@ -365,8 +365,8 @@ fn Model.act(edit self, edit rng: random.Rng, parts: Catalog, edit saved: State)
     7 => {
       upgrade = pick(edit rng, ["vsd", "24v-rail"])
       if @installed.build.upgrades.has(upgrade) {
-        saved.downgrade(shed, upgrade)
-        @installed.remove_upgrade(upgrade)
+        saved.downgrade(shed, parts, upgrade)
+        @installed.remove_upgrade(parts, upgrade)
       } else {
         saved.upgrade(shed, parts, upgrade)
         @installed.add_upgrade(parts, upgrade)

@@ -1,9 +1,10 @@
 // One installed machine, and what has been done to it.
-part step_back
+part hiding, step_back
 
 import server/store
 import ./catalog { Catalog, Position, View }
 import ./condition { Build }
+import ./home { Home, Link }
 import ./layout { Spot, spots }
 import ./names { Name, Number, Serial }
 import ./offers
@@ -17,15 +18,22 @@ const max_fittings = 100_000
 // one. It's 0 in those that were saved before there were jobs.
 pub type Stamp = Int
 
-// `listed` is what the catalog had in that position at the time.
-pub data Fitting { number: Number, listed: Number, step_back: StepBack = Map(), stamp: Stamp = 0 }
+// `listed` is what the catalog had in that position at the time. It has no `home` if it isn't
+// inside a part, or was saved before those were kept.
+pub data Fitting {
+  number: Number,
+  listed: Number,
+  step_back: StepBack = Map(),
+  stamp: Stamp = 0,
+  home: Frozen<Home>? = none,
+}
 
 // The fittings that one FIT ended, kept for UNFIT. Their paths start from the fitted unit, so its
 // own is under "".
 pub type StepBack = Map<Text, Earlier>
 
 // It has no step back of its own, so the history is never more than one deep.
-pub data Earlier { number: Number, listed: Number, stamp: Stamp = 0 }
+pub data Earlier { number: Number, listed: Number, stamp: Stamp = 0, home: Frozen<Home>? = none }
 
 // A fitting that UNFIT has taken back.
 pub data Undone { path: Text, stamp: Stamp }
@@ -64,6 +72,11 @@ pub spec fn Machine.built_as(self, build: Build) -> Machine { Machine { ..self, 
 
 // What a lookup shows at a path where the catalog lists `listed`.
 pub spec fn Machine.shows(self, parts: Catalog, path: [u8], listed: Number) -> Number {
+  if @hides(parts, path) { listed } else { @would_show(parts, path, listed) }
+}
+
+// And what it would show if the fitting there weren't hidden.
+pub spec fn Machine.would_show(self, parts: Catalog, path: [u8], listed: Number) -> Number {
   if path.size > Size.max_items() or not is_utf8(path) { return listed }  // No Text is like that.
   fitting = @fittings.get(path) else return listed
   view = View { catalog: parts, build: @build }
@@ -88,17 +101,16 @@ pub fn Machine.unit_in(self, parts: Catalog, outer: Unit, position: Position, in
 
   path = "{outer.path}{position.name}:{index}/"
   listed = position.number
-  if @fittings.get(path) is some(fitting) and fitting.still_stands(@view(parts), listed) {
+  if @unhidden_fitting(parts, path) is some(fitting)
+      and fitting.still_stands(@view(parts), listed) {
     return Unit { path, number: fitting.number, listed }
   }
 
   Unit { path, number: listed, listed }
 }
 
-// An upgrade that puts another part in a position has displaced what was fitted there, unless that
-// may take the new part's place on this machine.
 pub fn Fitting.still_stands(self, view: View, listed_now: Number) -> Bool {
-  @listed == listed_now or offers.options(view, listed_now).has(@number)
+  offers.still_stands(view, @number, @listed, listed_now)
 }
 
 // Records that each of these units has been replaced by the new piece that's under its path.
@@ -145,6 +157,7 @@ pub fn Machine.fit(edit self, parts: Catalog, units: [Unit], pieces: Map<Text, N
       if any it in units[..done] { it.path == path } {
         @fittings.get(path) is some(fitting)
           and fitting.number == pieces.get(path)
+          and not was_ever_replaced(fitting.home)
           and identical(fitting.step_back, steps_back.get(path) else Map())
       } else {
         @is_same_at(cleared, path)
@@ -153,7 +166,14 @@ pub fn Machine.fit(edit self, parts: Catalog, units: [Unit], pieces: Map<Text, N
 
     number = pieces[unit.path]
     step_back = steps_back.get(unit.path) else Map()
-    @fittings[unit.path] = Fitting { number, listed: unit.listed, step_back, stamp: @latest_stamp }
+    made_in = @home_at(parts, unit.path)
+    @fittings[unit.path] = Fitting {
+      number,
+      listed: unit.listed,
+      step_back,
+      stamp: @latest_stamp,
+      home: made_in,
+    }
   }
 
   if @fittings.size > max_fittings { fail Refusal.full }
@@ -275,8 +295,11 @@ fn is_dropped(parts: Catalog, number: Number) -> Bool { parts.kind(number) is no
 pub spec fn Machine.is_same_but_for_upgrades(self, before: Machine) -> Bool {
   @model == before.model
     and @build.serial == before.build.serial
-    and identical(@fittings, before.fittings)
+    and @has_fittings_of(before)
     and @latest_stamp == before.latest_stamp
+    and every path: Text {
+      if before.has_hidden(path) { @has_hidden(path) }
+    }
 }
 
 pub fn Machine.add_upgrade(edit self, parts: Catalog, upgrade: Name) {
@@ -289,10 +312,12 @@ pub fn Machine.add_upgrade(edit self, parts: Catalog, upgrade: Name) {
 
   // A misspelled upgrade would quietly leave the wrong parts on offer.
   if not parts.upgrades.has(upgrade) { fail Refusal.no_upgrade }
+  before = View { catalog: parts, build: @build }
   @build.upgrades.push_unique(upgrade)
+  @follow_upgrades(before)
 }
 
-pub fn Machine.remove_upgrade(edit self, upgrade: Name) {
+pub fn Machine.remove_upgrade(edit self, parts: Catalog, upgrade: Name) {
   claim @is_same_but_for_upgrades(old self)
   claim if succeeds {
     every name: Name {
@@ -301,7 +326,9 @@ pub fn Machine.remove_upgrade(edit self, upgrade: Name) {
   }
 
   if not @build.upgrades.has(upgrade) { fail Refusal.no_upgrade }
+  before = View { catalog: parts, build: @build }
   @build.upgrades.retain(other => other != upgrade)
+  @follow_upgrades(before)
 }
 
 pub spec fn Machine.with_serial(self, serial: Serial) -> Machine {

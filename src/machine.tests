@@ -110,3 +110,95 @@ test "a whole machine can't be fitted, even if a new catalog sells it as a part"
   var installed = Machine(catalog_file.parse(plant), "M", 1)
   expect installed.fit_at(catalog_file.parse("part M Plant"), "/", "M") fails :does_not_fit
 }
+
+// ## Fittings inside a part that an upgrade replaces
+
+// Each pump has a valve, which has a seat or a disc. `top` has the model's lines.
+fn pumps(top: Str) -> Catalog {
+  items = ["part P1", "part P2", "part P3", "assembly A1", "assembly A2"]
+  catalog_of(
+    "model M x;{top};{items.map(it => "{it} x;has valve 1 V1;").join("")}"
+      + "part V1 x;replaced-by V2;has seat 1 S;part V2 x;has disc 1 S;part S x"
+  )
+}
+
+const either_pump = "has pump 1 P1 without vsd;has pump 1 P2 with vsd"
+
+fn with_new_valve(parts: Catalog) -> Machine {
+  var installed = Machine(parts, "M", 1)
+  installed.fit_at(parts, "pump/valve", "V2")
+  installed
+}
+
+fn Machine.shows_new_valve(self, parts: Catalog) -> Bool {
+  lookup.list(parts, self, at("pump")).contains("V2")
+}
+
+test "a changed assembly hides nothing" {
+  parts = pumps("has pump 1 A1 without vsd;has pump 1 {each("A2", "P2")} with vsd")
+  var installed = with_new_valve(parts)
+  installed.add_upgrade(parts, "vsd")
+  expect installed.shows_new_valve(parts)
+  installed.remove_upgrade(parts, "vsd")
+  expect installed.shows_new_valve(parts)
+}
+
+test "a part may be taken off by one upgrade, and replaced by another" {
+  parts = pumps("has pump 1 P1 without a without b;has pump 1 P2 with b")
+  var installed = with_new_valve(parts)
+  installed.add_upgrade(parts, "a")
+  expect installed.shows_new_valve(pumps("has pump 1 P3 with a"))
+  installed.add_upgrade(parts, "b")
+  expect not installed.shows_new_valve(parts)
+}
+
+test "an upgrade hides nothing if it's SERIAL or a new catalog that makes it change the part" {
+  parts = pumps(
+    "has pump 1 P1 without vsd;has pump 1 P1 with vsd serials -1;has pump 1 P2 with vsd serials 2-"
+  )
+  var installed = with_new_valve(parts), other = copy installed
+  installed.add_upgrade(parts, "vsd")
+  expect installed.shows_new_valve(pumps(either_pump))
+  installed.correct_serial(parts, 2)
+  expect installed.shows_new_valve(parts)
+
+  other.correct_serial(parts, 2)
+  other.add_upgrade(parts, "vsd")
+  expect not other.shows_new_valve(parts)
+}
+
+test "a fitting comes back with its part, even under a corrected number" {
+  parts = pumps(either_pump)
+  corrected = pumps(either_pump.replace("P1", "P3"))
+  var installed = with_new_valve(parts)
+  installed.add_upgrade(if each(false, true) { parts } else { corrected }, "vsd")
+  expect not installed.shows_new_valve(corrected)
+  expect installed.shows_new_valve(pumps("has pump 1 P1 with vsd"))
+  installed.remove_upgrade(corrected, "vsd")
+  expect installed.shows_new_valve(corrected)
+}
+
+test "an upgrade that lists the very part that a fitting was made in doesn't hide it" {
+  var installed = with_new_valve(pumps("has pump 1 P2"))
+  installed.add_upgrade(pumps(either_pump), "vsd")
+  expect installed.shows_new_valve(pumps(either_pump))
+}
+
+test "a fitting that was saved with no home is never hidden" {
+  parts = pumps(either_pump)
+  var installed = Machine(parts, "M", 1)
+  installed.fittings["/pump:1/valve:1/"] = Fitting { number: "V2", listed: "V1" }
+  installed.add_upgrade(parts, "vsd")
+  expect installed.shows_new_valve(parts)
+}
+
+test "the places inside a hidden fitting and inside the part that shows there both last" {
+  parts = pumps(either_pump)
+  var installed = with_new_valve(parts)
+  installed.fit_at(parts, "pump/valve/disc", "S")
+  installed.add_upgrade(parts, "vsd")
+  installed.fit_at(parts, "pump/valve/seat", "S")
+  expect installed.lost_path(parts) is none
+  installed.remove_upgrade(parts, "vsd")
+  expect installed.lost_path(parts) is none
+}

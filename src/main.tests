@@ -639,6 +639,15 @@ test "a corrected serial number that lists another pump doesn't hide the spring"
   })
 }
 
+test "a hidden fitting doesn't come back once its place has been fitted, unless that's taken back" {
+  with_spring_fitted([], () => {
+    expect spring_after(["UPGRADE vsd", "FIT pump/spring PS-20"]) == fitted_spring
+    expect spring_after(["DOWNGRADE vsd"]) == listed_spring
+    expect spring_after(["UPGRADE vsd", "UNFIT pump/spring"]) == listed_spring
+    expect spring_after(["DOWNGRADE vsd"]) == fitted_spring
+  })
+}
+
 // ## Stock
 
 test "stock is received and counted" {

@@ -89,6 +89,12 @@ pub fn options(view: View, installed: Number) -> List<Number> {
   chain(view, installed).filter(number => can_offer(view, number))
 }
 
+// An upgrade that puts another part in a position has displaced what was fitted there, unless that
+// may take the new part's place on this machine.
+pub fn still_stands(view: View, fitted: Number, listed_then: Number, listed_now: Number) -> Bool {
+  listed_then == listed_now or options(view, listed_now).has(fitted)
+}
+
 // All the conditions that bear on whether `part` is an option for `installed`.
 pub fn deciding_conditions(parts: Catalog, installed: Number, part: Number) -> List<Condition> {
   claim every a: Build {

@@ -22,6 +22,7 @@ pub spec fn is_kept_by(parts: Catalog) -> Bool {
 // **Never backward.** While a unit's record has a one-way replacement of `older`, or any later
 // part, `older` isn't on offer for it, whatever the upgrades are. If another part has since been
 // listed there, that holds as long as the fitted one may take the place of `older` on this machine.
+// It doesn't hold while the fitting is hidden, having left with a part that it was made inside.
 pub proof fn old_part_is_not_offered(
   view: View,
   installed: Machine,
@@ -31,6 +32,7 @@ pub proof fn old_part_is_not_offered(
   link: Replacement,
 ) {
   require is_kept_by(view.catalog), links_from(view.catalog, older).has(link), link.is_one_way
+  require not installed.hides(view.catalog, path)
   require installed.fittings.get(path) is some(fitted)
     and view.catalog.leads_to(link.by, fitted.number)
     and (fitted.listed == listed

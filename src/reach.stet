@@ -25,7 +25,8 @@ pub spec fn places_all(parts: Catalog, installed: Machine) -> Bool {
   }
 }
 
-// There's a unit at `goal`, at or inside the `number` that's at `outer`.
+// There's a unit at `goal`, at or inside the `number` that's at `outer`. A fitting on the way that
+// upgrades have ever hidden may be taken as hidden or not.
 spec fn finds(whole: Layout, outer: [u8], number: Number, goal: [u8]) -> Bool {
   decreases max(goal.size - outer.size, 0)
   claim if result { outer.is_prefix_of(goal) }
@@ -33,16 +34,13 @@ spec fn finds(whole: Layout, outer: [u8], number: Number, goal: [u8]) -> Bool {
   outer == goal
     or (outer.size < goal.size and any position in whole.positions(number) {
       any index in 1..=position.count {
+        inner = unit_path.inside(outer, position.name, index)
         finds(
           whole,
-          unit_path.inside(outer, position.name, index),
-          whole.installed.shows(
-            whole.view.catalog,
-            unit_path.inside(outer, position.name, index),
-            position.number,
-          ),
+          inner,
+          whole.installed.would_show(whole.view.catalog, inner, position.number),
           goal,
-        )
+        ) or (whole.installed.has_hidden(inner) and finds(whole, inner, position.number, goal))
       }
     })
 }
@@ -59,10 +57,11 @@ spec fn Search.allows(self, assumed: Condition, build: Build) -> Bool {
 
 spec fn Search.finds_through(self, build: Build, path: [u8], listed: Number) -> Bool {
   finds(@layout(build), path, @shows(build, path, listed), @goal)
+    or (@installed.has_hidden(path) and finds(@layout(build), path, listed, @goal))
 }
 
 spec fn Search.shows(self, build: Build, path: [u8], listed: Number) -> Number {
-  @installed.built_as(build).shows(@parts, path, listed)
+  @installed.built_as(build).would_show(@parts, path, listed)
 }
 
 pub fn has_place(parts: Catalog, installed: Machine, path: Str) -> Bool {
@@ -158,6 +157,8 @@ fn Search.is_through(self, path: Str, listed: Number, assumed: Condition, open: 
       or @is_through(path, listed, assumed.joined(Condition { excluded: [upgrade] }), open[1..])
   }
 
+  was_hidden = machine.was_ever_replaced(@installed.fittings.get(path)?.home)
+  if was_hidden and @is_inside(path, listed, assumed) { return true }
   view = View { catalog: @parts, build: least }
   is_fitted = @installed.fittings.get(path) is some(fitting) and fitting.still_stands(view, listed)
   @is_inside(path, if is_fitted { @installed.fittings[path].number } else { listed }, assumed)
@@ -221,6 +222,7 @@ pub spec fn is_shown(parts: Catalog, installed: Machine, path: [u8]) -> Bool {
     layout.of(parts, installed).has(unit)
       and unit.path == path
       and installed.record_at(path)?.number == unit.number
+      and not installed.hides(parts, path)
   }
 }
 
@@ -231,7 +233,7 @@ pub fn shows_fitting(parts: Catalog, installed: Machine, path: Str) -> Bool {
   unit = unit_at(parts, installed, path) else return false
   spec whole = layout.of(parts, installed)
   proof finds_what_is_held(whole, whole.top(), layout.spot(unit))
-  installed.fittings.get(path)?.number == unit.number
+  installed.unhidden_fitting(parts, path)?.number == unit.number
 }
 
 // A lookup finds a unit at this path, and the piece is one of its options.

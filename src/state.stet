@@ -53,7 +53,7 @@ pub State is saved_state.Stored {
     proved require kept_record
 
     fittings_stay =
-      all_edits(before, after, (was, now) => now.build == was.build or now.fittings == was.fittings)
+      all_edits(before, after, (was, now) => now.build == was.build or now.has_fittings_of(was))
     kept_fittings = tx.keeps_rule("an upgrade changes no fitting", fittings_stay)
     proved require kept_fittings
   }
@@ -143,7 +143,7 @@ pub fn State.upgrade(edit self, key: MachineKey, parts: Catalog, upgrade: Name) 
   @machines.put(key, installed)
 }
 
-pub fn State.downgrade(edit self, key: MachineKey, upgrade: Name) {
+pub fn State.downgrade(edit self, key: MachineKey, parts: Catalog, upgrade: Name) {
   claim @differs_only_at(old self, key)
   claim if succeeds {
     (old @machines).row(key) is some(was)
@@ -153,7 +153,7 @@ pub fn State.downgrade(edit self, key: MachineKey, upgrade: Name) {
   }
 
   var installed = @machine(key)
-  installed.remove_upgrade(upgrade)
+  installed.remove_upgrade(parts, upgrade)
   @machines.put(key, installed)
 }
 

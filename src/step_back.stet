@@ -9,7 +9,12 @@ spec fn is_text(path: [u8]) -> Bool { path.size <= Size.max_items() and is_utf8(
 pub spec fn Machine.record_at(self, path: [u8]) -> Earlier? {
   if not is_text(path) { return none }
   fitting = try @fittings.get(path)
-  Earlier { number: fitting.number, listed: fitting.listed, stamp: fitting.stamp }
+  Earlier {
+    number: fitting.number,
+    listed: fitting.listed,
+    stamp: fitting.stamp,
+    home: fitting.home,
+  }
 }
 
 spec fn step_at(step_back: StepBack?, outer: [u8], path: [u8]) -> Earlier? {
@@ -93,7 +98,7 @@ fn Machine.steps_back(self, units: [Unit]) -> Map<Text, StepBack> {
 
   paths = Set.of(units.map(unit => unit.path))
   var found = Map<Text, StepBack>()
-  for path, Fitting { number, listed, stamp, .. } in @fittings {
+  for path, Fitting { number, listed, stamp, home: made_in, .. } in @fittings {
     invariant if layout.is_flat(spots(units)) {
       every unit in units {
         every other: Text {
@@ -110,7 +115,7 @@ fn Machine.steps_back(self, units: [Unit]) -> Map<Text, StepBack> {
       every unit in units { path.starts_with(unit.path) == (unit.path == path[..end]) }
     }
 
-    keep(edit found, path, end, Earlier { number, listed, stamp })
+    keep(edit found, path, end, Earlier { number, listed, stamp, home: made_in })
   }
 
   found
@@ -191,7 +196,7 @@ fn Machine.bring_back(edit self, parts: Catalog, earlier: Map<Text, Earlier>) {
     }
   }
 
-  for path, Earlier { number, listed, stamp } in earlier {
+  for path, Earlier { number, listed, stamp, home: made_in } in earlier {
     invariant every other: Text {
       if earlier.get(other) is some(it)
           and not _rest.has(other)
@@ -202,7 +207,9 @@ fn Machine.bring_back(edit self, parts: Catalog, earlier: Map<Text, Earlier>) {
       }
     }
 
-    if not is_dropped(parts, number) { @fittings[path] = Fitting { number, listed, stamp } }
+    if not is_dropped(parts, number) {
+      @fittings[path] = Fitting { number, listed, stamp, home: made_in }
+    }
   }
 
   // Whether a place is there depends on the parts around it, so those have to be back first.

@@ -1,0 +1,106 @@
+// The parts that a fitting was made inside, and whether upgrades have replaced one of them.
+//
+// SERIAL or a new catalog can also list another part there, but that only corrects its number. The
+// machine's record as it stands can't tell the two apart, so each change of upgrades is followed.
+import server/store
+import ./catalog { View }
+import ./condition { Build }
+import ./names { Name, Number }
+import ./offers
+
+// One step from the top of the machine toward the fitting. `fitted` has the number and the listed
+// part of the fitting at that unit, which can't change without ending those inside it.
+pub data Link { position: Name, fitted: (Number, Number)? }
+
+// A part around the fitting, at the end of the link with this index.
+data Host { link: Size, at_fitting: Number, last_seen: Number }
+
+type Status = never_replaced | replaced | back
+
+pub type Home {
+  links: List<Link>,
+  hosts: List<Host>,
+  upgrades: List<Name>? = none,  // those that the hosts were last seen with, once any has changed
+  status: Status = :never_replaced,
+}
+
+pub Home is store.Row
+
+// It's none if the links lead through assemblies alone.
+pub fn Home.of(view: View, model: Number, take links: List<Link>) -> Home? {
+  var hosts = List<Host>()
+  for link, number in numbers_along(view, model, links) {
+    if view.catalog.is_sold(number) {
+      hosts.push(Host { link, at_fitting: number, last_seen: number })
+    }
+  }
+
+  links.truncate((try hosts.last()).link + 1)
+  Home { links, hosts }
+}
+
+// What's at the end of each link, for as far as the machine has them.
+fn numbers_along(view: View, model: Number, links: [Link]) -> List<Number> {
+  var found = List<Number>()
+  for link in links {
+    listed = view.position(found.last() else model, link.position)?.number else break
+    found.push(match link.fitted {
+      some((number, listed_then)) if offers.still_stands(view, number, listed_then, listed) =>
+        number
+      else => listed
+    })
+  }
+
+  found
+}
+
+// What a change of upgrades has put in the place of one of the hosts, if it's still there.
+pub fn Home.intruder(self, view: View, model: Number) -> Number? {
+  claim result is none or @was_ever_replaced()
+
+  if @status is not :replaced { return none }
+  @stranger_among(numbers_along(view, model, @links))
+}
+
+fn Home.stranger_among(self, numbers: [Number]) -> Number? {
+  for host in @hosts {
+    number = try numbers.get(host.link)
+    if number != host.at_fitting and number != host.last_seen { return number }
+  }
+
+  none
+}
+
+pub fn Home.was_ever_replaced(self) -> Bool { @status is not :never_replaced }
+
+// What it becomes when the upgrades change, or none if that makes no difference to it.
+pub fn Home.after(self, model: Number, before: View, after: View) -> Home? {
+  claim if result is some(changed) and @was_ever_replaced() { changed.was_ever_replaced() }
+
+  was = numbers_along(before, model, @links)
+  now = numbers_along(after, model, @links)
+  if was == now { return none }
+
+  var changed = copy self
+  if was.size == @links.size and @intruder(before, model) is none {
+    changed.upgrades = before.build.upgrades
+    for edit host in changed.hosts { host.last_seen = was[host.link] }
+  } else if @upgrades is some(upgrades) and upgrades.all(it => after.catalog.upgrades.has(it)) {
+    // A host may have been given another number while it was away.
+    view = View { ..after, build: Build { ..after.build, upgrades } }
+    known = numbers_along(view, model, @links)
+    for edit host in changed.hosts {
+      if now.get(host.link) is some(number) and known.get(host.link) == number {
+        host.last_seen = number
+      }
+    }
+  }
+
+  if changed.stranger_among(now) is not none {
+    changed.status = :replaced
+  } else if @was_ever_replaced() {
+    changed.status = :back
+  }
+
+  changed
+}
