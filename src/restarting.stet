@@ -11,6 +11,12 @@ import ./reach
 pub proof fn upgrade_keeps_places(parts: Catalog, was: Machine, now: Machine) {
   require reach.places_all(parts, was), now.is_same_but_for_upgrades(was)
   claim reach.places_all(parts, now)
+
+  prove every path: Text {
+    if now.fittings.has(path) { reach.is_place(parts, now, path) }
+  } by {
+    reach.upgrade_keeps_place(parts, was, now, path)
+  }
 }
 
 // And after a SERIAL.

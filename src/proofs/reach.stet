@@ -1,4 +1,4 @@
-// Why fitting and unfitting take away no other fitting's place.
+// Why fitting, unfitting and upgrading take away no other fitting's place.
 part of reach
 
 // Whether a path is a place depends only on the fittings at the places around it.
@@ -18,15 +18,37 @@ pub proof fn outer_records_decide(parts: Catalog, a: Machine, b: Machine, goal: 
         == finds(layout.of(parts, b.built_as(build)), ['/'], a.model, goal)
     }
   } by {
-    finds_alike(parts, a.built_as(build), b.built_as(build), ['/'], a.model, goal)
+    finds_too(parts, a.built_as(build), b.built_as(build), ['/'], a.model, goal)
+    finds_too(parts, b.built_as(build), a.built_as(build), ['/'], a.model, goal)
   }
+}
+
+pub proof fn upgrade_keeps_place(parts: Catalog, was: Machine, now: Machine, goal: [u8]) {
+  require now.is_same_but_for_upgrades(was), is_place(parts, was, goal)
+  claim is_place(parts, now, goal)
+
+  prove every path: Text { leads_as_far(was, now, path) }
+  prove every build: Build {
+    if finds(layout.of(parts, was.built_as(build)), ['/'], was.model, goal) {
+      finds(layout.of(parts, now.built_as(build)), ['/'], was.model, goal)
+    }
+  } by {
+    finds_too(parts, was.built_as(build), now.built_as(build), ['/'], was.model, goal)
+  }
+}
+
+// Whatever `a` may be taken to have at this path, so may `b`.
+spec fn leads_as_far(a: Machine, b: Machine, path: [u8]) -> Bool {
+  a.record_at(path)?.number == b.record_at(path)?.number
+    and a.record_at(path)?.listed == b.record_at(path)?.listed
+    and (b.has_hidden(path) or not a.has_hidden(path))
 }
 
 spec fn is_around(outer: [u8], path: [u8]) -> Bool {
   outer.is_prefix_of(path) and outer.size < path.size
 }
 
-proof fn finds_alike(
+proof fn finds_too(
   parts: Catalog,
   a: Machine,
   b: Machine,
@@ -39,33 +61,41 @@ proof fn finds_alike(
     if is_around(path, goal)
         and finds(layout.of(parts, a), outer, number, path)
         and finds(layout.of(parts, b), outer, number, path) {
-      a.record_at(path) == b.record_at(path)
+      leads_as_far(a, b, path)
     }
   }
 
   decreases max(goal.size - outer.size, 0)
-  claim finds(layout.of(parts, a), outer, number, goal)
-    == finds(layout.of(parts, b), outer, number, goal)
+  claim if finds(layout.of(parts, a), outer, number, goal) {
+    finds(layout.of(parts, b), outer, number, goal)
+  }
 
   prove every position in layout.of(parts, a).positions(number) {
     every index in 1..=position.count {
-      finds_in(layout.of(parts, a), outer, position, index, goal)
-        == finds_in(layout.of(parts, b), outer, position, index, goal)
+      if finds_in(layout.of(parts, a), outer, position, index, goal) {
+        finds_in(layout.of(parts, b), outer, position, index, goal)
+      }
     }
   } by {
     spec inner = unit_path.inside(outer, position.name, index)
     if is_around(inner, goal) {
       prove finds(layout.of(parts, a), outer, number, inner)
         and finds(layout.of(parts, b), outer, number, inner)
-      prove a.shows(parts, inner, position.number) == b.shows(parts, inner, position.number)
-      finds_alike(parts, a, b, inner, a.shows(parts, inner, position.number), goal)
+      spec fitted = a.would_show(parts, inner, position.number)
+      prove fitted == b.would_show(parts, inner, position.number)
+      finds_too(parts, a, b, inner, fitted, goal)
+      if a.has_hidden(inner) {
+        prove b.has_hidden(inner)
+        finds_too(parts, a, b, inner, position.number, goal)
+      }
     }
   }
 }
 
 spec fn finds_in(whole: Layout, outer: [u8], position: Position, index: Int, goal: [u8]) -> Bool {
   inner = unit_path.inside(outer, position.name, index)
-  finds(whole, inner, whole.installed.shows(whole.view.catalog, inner, position.number), goal)
+  finds(whole, inner, whole.installed.would_show(whole.view.catalog, inner, position.number), goal)
+    or (whole.installed.has_hidden(inner) and finds(whole, inner, position.number, goal))
 }
 
 pub proof fn units_are_places(parts: Catalog, installed: Machine, steps: [Step]) {
