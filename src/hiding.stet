@@ -2,17 +2,29 @@
 part of machine
 
 pub spec fn Machine.hides(self, parts: Catalog, path: [u8]) -> Bool {
-  @record_at(path)?.home is some(made_in)
-    and made_in.was_ever_replaced()
+  @disturbed_home(@record_at(path)?.home) is some(made_in)
     and made_in.intruder(View { catalog: parts, build: @build }, @model) is not none
 }
 
 // Some change of upgrades has hidden the fitting at this path, though it may be back.
 pub spec fn Machine.has_hidden(self, path: [u8]) -> Bool {
-  was_ever_replaced(@record_at(path)?.home)
+  @disturbed_home(@record_at(path)?.home) is not none
 }
 
-pub fn was_ever_replaced(made_in: Frozen<Home>?) -> Bool { made_in?.was_ever_replaced() else false }
+pub spec fn Machine.has_disturbed_homes_of(self, other: Machine) -> Bool {
+  every id: HomeId { identical(@disturbed_home(id), other.disturbed_home(id)) }
+}
+
+// Given the same fitting, the two would show the same.
+pub spec fn Machine.judges_like(self, other: Machine) -> Bool {
+  @model == other.model and @build == other.build and @has_disturbed_homes_of(other)
+}
+
+// It's none unless upgrades have at some time replaced one of that home's parts.
+pub fn Machine.disturbed_home(self, id: HomeId?) -> read Home? {
+  found = try @homes.get(try id)
+  if found.was_ever_replaced() { found } else { none }
+}
 
 pub fn Machine.unhidden_fitting(self, parts: Catalog, path: Str) -> read Fitting? {
   claim if result is some(found) {
@@ -22,11 +34,42 @@ pub fn Machine.unhidden_fitting(self, parts: Catalog, path: Str) -> read Fitting
   }
 
   fitting = try @fittings.get(path)
-  if fitting.home?.intruder(@view(parts), @model) is none { fitting } else { none }
+  intruder = @disturbed_home(fitting.home)?.intruder(@view(parts), @model)
+  if intruder is none { fitting } else { none }
 }
 
-fn Machine.home_at(self, parts: Catalog, path: Str) -> Frozen<Home>? {
-  claim not was_ever_replaced(result)
+// Returns the home for a new fitting at each of these units.
+fn Machine.add_homes(edit self, parts: Catalog, units: [Unit]) -> List<HomeId?> {
+  claim identical(self, Machine { ..old self, homes: @homes }) and @judges_like(old self)
+  claim every id in result { @disturbed_home(id) is none }
+
+  var known = Map<Home, HomeId>(), ids = List<HomeId?>()
+  for id, it in @homes {
+    invariant every _, other in known { @disturbed_home(other) is none }
+
+    if not it.was_ever_replaced() { known[it] = id }
+  }
+
+  for unit in units {
+    invariant @has_disturbed_homes_of(old self)
+    invariant every _, id in known { (old self).disturbed_home(id) is none }
+    invariant every id in ids { (old self).disturbed_home(id) is none }
+
+    made_in = @home_at(parts, unit.path) else {
+      ids.push(none)
+      continue
+    }
+
+    id = known.get_or_insert(made_in, @homes.size)
+    if id == @homes.size { @homes.push(made_in) }
+    ids.push(id)
+  }
+
+  ids
+}
+
+fn Machine.home_at(self, parts: Catalog, path: Str) -> Home? {
+  claim result?.was_ever_replaced() != true
 
   var links = List<Link>(), outer = "/"
   while unit_path.next_toward(copy outer, path) is some(next) and next.path != path {
@@ -35,47 +78,13 @@ fn Machine.home_at(self, parts: Catalog, path: Str) -> Frozen<Home>? {
     outer = next.path
   }
 
-  Frozen.of(try Home.of(@view(parts), @model, links))
+  Home.of(@view(parts), @model, links)
 }
 
-// The upgrades have just changed. A fitting in a step back may yet return, so it follows them too.
+// The upgrades have just changed.
 fn Machine.follow_upgrades(edit self, before: View) {
   claim @is_same_but_for_upgrades(old self) and identical(@build, old @build)
 
   after = View { ..before, build: @build }
-  for _, edit fitting in @fittings { fitting.follow(@model, before, after) }
-}
-
-fn Fitting.follow(edit self, model: Number, before: View, after: View) {
-  claim @is_same_as(old self)
-  claim if was_ever_replaced(old @home) { was_ever_replaced(@home) }
-
-  follow(edit @home, model, before, after)
-  for _, edit earlier in @step_back { follow(edit earlier.home, model, before, after) }
-}
-
-fn follow(edit made_in: Frozen<Home>?, model: Number, before: View, after: View) {
-  if made_in?.after(model, before, after) is some(changed) { made_in = Frozen.of(changed) }
-}
-
-// The two have the same fittings and steps back, whichever of them are hidden.
-pub fn Machine.has_fittings_of(self, other: Machine) -> Bool {
-  other.fittings.all((path, _) => @fittings.has(path))
-    and @fittings.all(
-      (path, it) => other.fittings.get(path) is some(theirs) and it.is_same_as(theirs)
-    )
-}
-
-fn Fitting.is_same_as(self, other: Fitting) -> Bool {
-  @number == other.number
-    and @listed == other.listed
-    and @stamp == other.stamp
-    and other.step_back.all((path, _) => @step_back.has(path))
-    and @step_back.all(
-      (path, it) => other.step_back.get(path) is some(theirs) and it.is_same_as(theirs)
-    )
-}
-
-fn Earlier.is_same_as(self, other: Earlier) -> Bool {
-  @number == other.number and @listed == other.listed and @stamp == other.stamp
+  for edit made_in in @homes { made_in.follow(@model, before, after) }
 }

@@ -25,6 +25,7 @@ pub type Home {
 }
 
 pub Home is store.Row
+pub Home is Equal
 
 // It's none if the links lead through assemblies alone.
 pub fn Home.of(view: View, model: Number, take links: List<Link>) -> Home? {
@@ -73,34 +74,31 @@ fn Home.stranger_among(self, numbers: [Number]) -> Number? {
 
 pub fn Home.was_ever_replaced(self) -> Bool { @status is not :never_replaced }
 
-// What it becomes when the upgrades change, or none if that makes no difference to it.
-pub fn Home.after(self, model: Number, before: View, after: View) -> Home? {
-  claim if result is some(changed) and @was_ever_replaced() { changed.was_ever_replaced() }
+// The upgrades have changed.
+pub fn Home.follow(edit self, model: Number, before: View, after: View) {
+  claim if (old self).was_ever_replaced() { @was_ever_replaced() }
 
   was = numbers_along(before, model, @links)
   now = numbers_along(after, model, @links)
-  if was == now { return none }
+  if was == now { return }
 
-  var changed = copy self
   if was.size == @links.size and @intruder(before, model) is none {
-    changed.upgrades = before.build.upgrades
-    for edit host in changed.hosts { host.last_seen = was[host.link] }
+    @upgrades = before.build.upgrades
+    for edit host in @hosts { host.last_seen = was[host.link] }
   } else if @upgrades is some(upgrades) and upgrades.all(it => after.catalog.upgrades.has(it)) {
     // A host may have been given another number while it was away.
     view = View { ..after, build: Build { ..after.build, upgrades } }
     known = numbers_along(view, model, @links)
-    for edit host in changed.hosts {
+    for edit host in @hosts {
       if now.get(host.link) is some(number) and known.get(host.link) == number {
         host.last_seen = number
       }
     }
   }
 
-  if changed.stranger_among(now) is not none {
-    changed.status = :replaced
+  if @stranger_among(now) is not none {
+    @status = :replaced
   } else if @was_ever_replaced() {
-    changed.status = :back
+    @status = :back
   }
-
-  changed
 }

@@ -18,6 +18,9 @@ const max_fittings = 100_000
 // one. It's 0 in those that were saved before there were jobs.
 pub type Stamp = Int
 
+// An index into a machine's `homes`.
+pub type HomeId = Int
+
 // `listed` is what the catalog had in that position at the time. It has no `home` if it isn't
 // inside a part, or was saved before those were kept.
 pub data Fitting {
@@ -25,7 +28,7 @@ pub data Fitting {
   listed: Number,
   step_back: StepBack = Map(),
   stamp: Stamp = 0,
-  home: Frozen<Home>? = none,
+  home: HomeId? = none,
 }
 
 // The fittings that one FIT ended, kept for UNFIT. Their paths start from the fitted unit, so its
@@ -33,7 +36,7 @@ pub data Fitting {
 pub type StepBack = Map<Text, Earlier>
 
 // It has no step back of its own, so the history is never more than one deep.
-pub data Earlier { number: Number, listed: Number, stamp: Stamp = 0, home: Frozen<Home>? = none }
+pub data Earlier { number: Number, listed: Number, stamp: Stamp = 0, home: HomeId? = none }
 
 // A fitting that UNFIT has taken back.
 pub data Undone { path: Text, stamp: Stamp }
@@ -45,6 +48,7 @@ pub type Machine {
   pub readonly build: Build,
   pub readonly fittings: Map<Text, Fitting> = Map(),  // the latest one at each unit's path
   pub readonly latest_stamp: Stamp = 0,
+  pub readonly homes: List<Home> = [],  // Fittings that were made in like parts share one.
 }
 
 pub Machine is store.Row
@@ -148,6 +152,7 @@ pub fn Machine.fit(edit self, parts: Catalog, units: [Unit], pieces: Map<Text, N
     fail Refusal.does_not_fit
   }
 
+  homes = @add_homes(parts, units)
   steps_back = @steps_back(units)
   @forget_fittings(units)  // What had been fitted inside the old parts went away with them.
   @latest_stamp += 1
@@ -157,7 +162,7 @@ pub fn Machine.fit(edit self, parts: Catalog, units: [Unit], pieces: Map<Text, N
       if any it in units[..done] { it.path == path } {
         @fittings.get(path) is some(fitting)
           and fitting.number == pieces.get(path)
-          and not was_ever_replaced(fitting.home)
+          and @disturbed_home(fitting.home) is none
           and identical(fitting.step_back, steps_back.get(path) else Map())
       } else {
         @is_same_at(cleared, path)
@@ -166,13 +171,12 @@ pub fn Machine.fit(edit self, parts: Catalog, units: [Unit], pieces: Map<Text, N
 
     number = pieces[unit.path]
     step_back = steps_back.get(unit.path) else Map()
-    made_in = @home_at(parts, unit.path)
     @fittings[unit.path] = Fitting {
       number,
       listed: unit.listed,
       step_back,
       stamp: @latest_stamp,
-      home: made_in,
+      home: homes[done],
     }
   }
 
@@ -233,9 +237,7 @@ spec fn is_within(path: Str, units: [Unit]) -> Bool {
 }
 
 pub spec fn Machine.is_unchanged_outside(self, before: Machine, units: [Unit]) -> Bool {
-  @model == before.model
-    and @build == before.build
-    and every path: Text { is_within(path, units) or @is_same_at(before, path) }
+  @judges_like(before) and every path: Text { is_within(path, units) or @is_same_at(before, path) }
 }
 
 fn Machine.forget_fittings(edit self, units: [Unit]) {
@@ -295,15 +297,16 @@ fn is_dropped(parts: Catalog, number: Number) -> Bool { parts.kind(number) is no
 pub spec fn Machine.is_same_but_for_upgrades(self, before: Machine) -> Bool {
   @model == before.model
     and @build.serial == before.build.serial
-    and @has_fittings_of(before)
+    and identical(@fittings, before.fittings)
     and @latest_stamp == before.latest_stamp
-    and every path: Text {
-      if before.has_hidden(path) { @has_hidden(path) }
+    and every id: HomeId {
+      before.disturbed_home(id) is none or @disturbed_home(id) is not none
     }
 }
 
 pub fn Machine.add_upgrade(edit self, parts: Catalog, upgrade: Name) {
   claim @is_same_but_for_upgrades(old self)
+  claim succeeds == parts.upgrades.has(upgrade)
   claim if succeeds {
     every name: Name {
       @build.upgrades.has(name) == (name == upgrade or (old @build).upgrades.has(name))

@@ -157,7 +157,7 @@ fn Search.is_through(self, path: Str, listed: Number, assumed: Condition, open: 
       or @is_through(path, listed, assumed.joined(Condition { excluded: [upgrade] }), open[1..])
   }
 
-  was_hidden = machine.was_ever_replaced(@installed.fittings.get(path)?.home)
+  was_hidden = @installed.disturbed_home(@installed.fittings.get(path)?.home) is not none
   if was_hidden and @is_inside(path, listed, assumed) { return true }
   view = View { catalog: @parts, build: least }
   is_fitted = @installed.fittings.get(path) is some(fitting) and fitting.still_stands(view, listed)

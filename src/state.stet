@@ -53,7 +53,7 @@ pub State is saved_state.Stored {
     proved require kept_record
 
     fittings_stay =
-      all_edits(before, after, (was, now) => now.build == was.build or now.has_fittings_of(was))
+      all_edits(before, after, (was, now) => now.build == was.build or now.fittings == was.fittings)
     kept_fittings = tx.keeps_rule("an upgrade changes no fitting", fittings_stay)
     proved require kept_fittings
   }

@@ -30,7 +30,7 @@ pub spec fn Machine.kept_at(self, outer: [u8], path: [u8]) -> Earlier? {
 // Each of these units has a fitting and none inside it. Its step back has all that was there.
 // Nothing else has changed.
 pub spec fn Machine.has_steps_back_to(self, before: Machine, units: [Spot]) -> Bool {
-  is_rest_same = @model == before.model and @build == before.build and every path: Text {
+  is_rest_same = @judges_like(before) and every path: Text {
     @is_same_at(before, path) or any unit in units { unit.path.is_prefix_of(path.bytes) }
   }
 
@@ -69,7 +69,7 @@ pub spec fn Machine.is_a_step_back_from(
   parts: Catalog,
   units: [Spot],
 ) -> Bool {
-  @model == before.model and @build == before.build and every path: Text {
+  @judges_like(before) and every path: Text {
     (every unit in units {
       if before.is_fitted_around(unit, path) {
         @has_back(parts, path, before.kept_at(unit.path, path))
@@ -187,7 +187,7 @@ spec fn Machine.has_kept(self, found: Map<Text, Earlier>, units: [Unit]) -> Bool
 // Leaves out those whose part or place the catalog has dropped since.
 fn Machine.bring_back(edit self, parts: Catalog, earlier: Map<Text, Earlier>) {
   proved require every path: Text { not (earlier.has(path) and @fittings.has(path)) }
-  claim @model == old @model and @build == old @build
+  claim @judges_like(old self)
   claim every path: Text {
     if earlier.has(path) {
       @has_back(parts, path, earlier.get(path))

@@ -4,6 +4,7 @@ part of reach
 // Whether a path is a place depends only on the fittings at the places around it.
 pub proof fn outer_records_decide(parts: Catalog, a: Machine, b: Machine, goal: [u8]) {
   require a.model == b.model, a.build.serial == b.build.serial
+  require a.has_disturbed_homes_of(b)
   require every outer: Text {
     if is_around(outer, goal) and is_place(parts, a, outer) and is_place(parts, b, outer) {
       a.record_at(outer) == b.record_at(outer)
