@@ -22,6 +22,8 @@ fn large_catalog() -> Text {
   text
     + "model WIDE Plant\nhas bail 11 ROW serials -9\nassembly ROW Row\nhas cup 10000 OLD-0\n"
     + "model SOLID Plant\nhas bail 11 BAR\npart BAR Bar\nhas cup 10000 OLD-0\n"
+    + "model TWIN Plant\nhas bail 19 BAR without vsd\nhas bail 19 ROD with vsd\n"
+    + "part ROD Rod\nhas cup 10000 OLD-0\n"
 }
 
 // Reads until `count` replies have ended, and returns the last line.
@@ -123,6 +125,25 @@ fn most_steps_back(client: net.Conn) {
   ask(client, "FIT bail:1/cup:1 OLD-0")
 }
 
+// The most fittings, nearly all with other units' pieces, in parts that an upgrade replaces.
+fn most_strays(client: net.Conn) {
+  for level in ["OLD-0 0", "NEW-0 100000", "AD-0 200000"] { ask(client, "COUNT {level}") }
+
+  for request in ["INSTALL twin TWIN 1", "MACHINE twin", "ORDER", "ADD bail:10-19/cup", "PACK"] {
+    ask(client, request)
+  }
+
+  ask(client, "TAKE", "OK taken, 300000 to bring, 0 short, job 2")
+  ask(client, "FIT bail:1-10/cup NEW-0", "OK fitted 100000 x")
+  ask(client, "JOB 2", "OK 90000 to fit, 0 short")
+  ask(client, "DONE 2", "ERR stale the unit at /bail:11/cup:1 ")
+  for request in ["UPGRADE vsd", "FIT bail:1/cup:1 OLD-0", "DOWNGRADE vsd"] { ask(client, request) }
+
+  ask(client, "FIT bail:1/cup:2 OLD-0", "ERR does_not_fit")
+  ask(client, "UNFIT bail:2/cup", "OK unfitted 10000 at")
+  ask(client, "RETURN 2", "OK returned 30000")
+}
+
 fn many_clients(port: net.Port) {
   var clients = List<net.Conn>()
   for _ in 0..100 { clients.push(connect(port)) }
@@ -155,6 +176,7 @@ fn main() {
   largest_job(client)
   most_fittings(client)
   most_steps_back(client)
+  most_strays(client)
   many_clients(port)
   if exec.stop(server, :term, 10s) is not :exited(0) { panic("the server didn't stop cleanly") }
 }
