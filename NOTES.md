@@ -64,7 +64,7 @@
 - A fitting that the upgrades already hide or displace stops a SERIAL only if its place would be gone. When the upgrades next change, it's judged by the corrected number.
 - An upgrade has to be one that the catalog mentions. Fitting a part never records one.
 - The server won't start, and exits with 2, if the catalog is malformed or has dropped a model or a fitted part that a machine has, or has given its number to a kit.
-- Nor will it start if the catalog no longer gives a machine a unit that has a fitting. It names one such place, its machine and its farm, and changes no saved data. A place isn't gone while some choice of upgrades would show it, with the machine's serial number and fittings as they are. Inside a fitting that upgrades have ever hidden, the listed part's places count as well as the fitted one's.
+- Nor will it start if the catalog no longer gives a machine a unit that has a fitting. It names one such place, its machine and its farm, and changes no saved data. A place isn't gone while some choice of upgrades would show it, with the machine's serial number and fittings as they are. For that, a fitting around it counts as hidden just if it was when this one was made.
 - The limits are 50,000 farms, 100 machines on a farm, 100,000 fitted units on a machine, 200,000 units visited by a request, 32 steps in a place, and 1,000 places or 500 different parts in an order. A PACK that takes over 30 seconds gets `ERR busy`.
 - A TAKE whose job would take over 64 MB to save gets `ERR not_saved`. README.md says how large that is.
 - Steps back don't count as fitted units, and UNFIT is never refused for room. So it can leave a machine with over 100,000, and any FIT that would still leave more than that gets `ERR full`.

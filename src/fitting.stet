@@ -34,6 +34,7 @@ pub spec fn is_recorded(
     and is_shown
     and before.agrees_outside(after, units)
     and now.has_steps_back_to(was, units)
+    and now.notes_what_was_hidden(was, parts, units)
 }
 
 // Returns the place's units.
@@ -94,6 +95,7 @@ pub spec fn are_recorded(
     })
     and now.is_unchanged_outside(was, units)
     and now.has_steps_back_to(was, layout.spots(units))
+    and now.notes_what_was_hidden(was, parts, layout.spots(units))
     and now.fittings.size <= 100_000
 }
 
@@ -186,14 +188,28 @@ pub proof fn unfit_undoes_fit(
 
   spec units = layout.of(parts, was).at(target.steps)
   prove undone.is_a_step_back_from(fitted, parts, units)
-  prove every path: Text {
+  prove every path: Text { undone.record_at(path) == was.record_at(path) } by {
+    none_is_lost(parts, was, undone, path)
+  }
+}
+
+// The fittings around one are back, so it has the place that it had.
+proof fn none_is_lost(parts: Catalog, was: Machine, undone: Machine, goal: Text) {
+  require reach.places_all(parts, was), undone.model == was.model, undone.build == was.build
+  require every path: Text {
     undone.record_at(path) == was.record_at(path)
-      or (was.fittings.has(path) and not reach.is_place(parts, undone, path))
+      or (was.fittings.get(path) is some(it)
+        and not reach.is_place(parts, undone, path, it.hidden_around))
   }
 
-  prove every path: Text {
-    reach.is_place(parts, undone, path) == reach.is_place(parts, was, path)
+  decreases goal.size
+  claim undone.record_at(goal) == was.record_at(goal)
+
+  prove every outer: Text {
+    if outer.size < goal.size { undone.record_at(outer) == was.record_at(outer) }
   } by {
-    reach.outer_records_decide(parts, undone, was, path)
+    none_is_lost(parts, was, undone, outer)
   }
+
+  reach.outer_records_decide(parts, undone, was, goal)
 }

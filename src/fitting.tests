@@ -126,9 +126,30 @@ fn variants(parts: Catalog, installed: Machine) -> List<Machine> {
   found
 }
 
-// The paths of all the units that a lookup could be made to show.
-fn showable_paths(parts: Catalog, installed: Machine) -> Set<Text> {
-  Set.of(variants(parts, installed).flat_map(it => all_units(parts, it)).map(unit => unit.path))
+// Whether some choice of upgrades would show each fitted unit, with just the fittings hidden around
+// it that were when it was made.
+fn could_show_all(parts: Catalog, installed: Machine) -> Bool {
+  choices = variants(parts, installed)
+  installed.fittings.all(
+    (path, made) => choices.any(it => it.finds(parts, path, made.hidden_around))
+  )
+}
+
+fn Machine.finds(self, parts: Catalog, goal: Str, hidden: [Int]) -> Bool {
+  var path = "/", number = copy @model
+  for step in place.of_path(goal).steps {
+    index = step.span?.first else panic("a step with no number")
+    position = @view(parts).position(number, step.position) else return false
+    if index > position.count { return false }
+    path.add("{step.position}:{index}/")
+    number = position.number
+    made = @fittings.get(path) else continue
+    if not hidden.has(path.size) and made.still_stands(@view(parts), number) {
+      number = made.number
+    }
+  }
+
+  true
 }
 
 // ## Histories
@@ -173,8 +194,7 @@ test "a catalog is accepted just if it has each upgrade, and could show each fit
     }
 
     revised = revise(edit rng, copy items)
-    showable = showable_paths(catalog_of(revised), installed)
-    has_every_place = installed.fittings.all((path, _) => showable.has(path))
+    has_every_place = could_show_all(catalog_of(revised), installed)
     words = Set.of(revised.join("").words().map(word => copy word))
     is_good = has_every_place and installed.build.upgrades.all(upgrade => words.has(upgrade))
     expect installed.is_accepted_by(catalog_of(revised)) == is_good
@@ -233,10 +253,9 @@ test "a serial number is refused just if it would hide a fitting or take its pla
   var installed = Machine(parts, "M", 1500)
   for _ in 0..30 {
     installed.act(edit rng, parts)
-    showable = showable_paths(swapped, installed)
     serial = if installed.build.serial == 1500 { 2500 } else { 1500 }
     before = copy installed
-    if installed.fittings.all((path, _) => showable.has(path))
+    if could_show_all(swapped, installed)
         and shown_fittings(swapped, installed).has_all(shown_fittings(parts, installed)) {
       installed.correct_serial(parts, serial)
       expect all_units(parts, installed) == all_units(swapped, before)

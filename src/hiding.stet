@@ -6,12 +6,36 @@ pub spec fn Machine.hides(self, parts: Catalog, path: [u8]) -> Bool {
     and made_in.intruder(View { catalog: parts, build: @build }, @model) is not none
 }
 
-// Some change of upgrades has hidden the fitting at this path, though it may be back.
-pub spec fn Machine.has_hidden(self, path: [u8]) -> Bool {
-  @disturbed_home(@record_at(path)?.home) is not none
+// Of the fittings around this path, these are the hidden ones.
+pub spec fn Machine.hides_just(self, parts: Catalog, path: [u8], hidden: Hidden) -> Bool {
+  every end in 1..path.size {
+    if path[end - 1] == '/' { hidden.has(end) == @hides(parts, path[..end]) }
+  }
 }
 
-pub spec fn Machine.has_disturbed_homes_of(self, other: Machine) -> Bool {
+// What a lookup would show if just these were hidden.
+pub spec fn Machine.shows_with(
+  self,
+  parts: Catalog,
+  path: [u8],
+  listed: Number,
+  hidden: Hidden,
+) -> Number {
+  if any end in hidden { end == path.size } { listed } else { @would_show(parts, path, listed) }
+}
+
+pub spec fn Machine.notes_what_was_hidden(
+  self,
+  before: Machine,
+  parts: Catalog,
+  units: [Spot],
+) -> Bool {
+  every unit in units {
+    @record_at(unit.path) is some(it) and before.hides_just(parts, unit.path, it.hidden_around)
+  }
+}
+
+spec fn Machine.has_disturbed_homes_of(self, other: Machine) -> Bool {
   every id: HomeId { identical(@disturbed_home(id), other.disturbed_home(id)) }
 }
 
@@ -20,10 +44,10 @@ pub spec fn Machine.judges_like(self, other: Machine) -> Bool {
   @model == other.model and @build == other.build and @has_disturbed_homes_of(other)
 }
 
-// It's none unless upgrades have at some time replaced one of that home's parts.
-pub fn Machine.disturbed_home(self, id: HomeId?) -> read Home? {
+// It's none unless upgrades have replaced one of that home's parts.
+fn Machine.disturbed_home(self, id: HomeId?) -> read Home? {
   found = try @homes.get(try id)
-  if found.was_ever_replaced() { found } else { none }
+  if found.is_disturbed { found } else { none }
 }
 
 pub fn Machine.unhidden_fitting(self, parts: Catalog, path: Str) -> read Fitting? {
@@ -38,6 +62,23 @@ pub fn Machine.unhidden_fitting(self, parts: Catalog, path: Str) -> read Fitting
   if intruder is none { fitting } else { none }
 }
 
+fn Machine.hidden_around(self, parts: Catalog, path: Str) -> Hidden {
+  claim @hides_just(parts, path, result)
+
+  var found = List<Int>()
+  for end in 1..path.size {
+    invariant every it in found { it < end }
+    invariant every it in 1..end {
+      if path[it - 1] == '/' { found.has(it) == @hides(parts, path.bytes[..it]) }
+    }
+
+    if path[end - 1] != '/' or not @fittings.has(path[..end]) { continue }
+    if @unhidden_fitting(parts, path[..end]) is none { found.push(end) }
+  }
+
+  found
+}
+
 // Returns the home for a new fitting at each of these units.
 fn Machine.add_homes(edit self, parts: Catalog, units: [Unit]) -> List<HomeId?> {
   claim identical(self, Machine { ..old self, homes: @homes }) and @judges_like(old self)
@@ -47,7 +88,7 @@ fn Machine.add_homes(edit self, parts: Catalog, units: [Unit]) -> List<HomeId?> 
   for id, it in @homes {
     invariant every _, other in known { @disturbed_home(other) is none }
 
-    if not it.was_ever_replaced() { known[it] = id }
+    if not it.is_disturbed { known[it] = id }
   }
 
   for unit in units {
@@ -69,7 +110,7 @@ fn Machine.add_homes(edit self, parts: Catalog, units: [Unit]) -> List<HomeId?> 
 }
 
 fn Machine.home_at(self, parts: Catalog, path: Str) -> Home? {
-  claim result?.was_ever_replaced() != true
+  claim result?.is_disturbed != true
 
   var links = List<Link>(), outer = "/"
   while unit_path.next_toward(copy outer, path) is some(next) and next.path != path {

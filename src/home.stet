@@ -15,13 +15,11 @@ pub data Link { position: Name, fitted: (Number, Number)? }
 // A part around the fitting, at the end of the link with this index.
 data Host { link: Size, at_fitting: Number, last_seen: Number }
 
-type Status = never_replaced | replaced | back
-
 pub type Home {
   links: List<Link>,
   hosts: List<Host>,
   upgrades: List<Name>? = none,  // those that the hosts were last seen with, once any has changed
-  status: Status = :never_replaced,
+  pub readonly is_disturbed: Bool = false,  // The upgrades have put something in a host's place.
 }
 
 pub Home is store.Row
@@ -57,9 +55,9 @@ fn numbers_along(view: View, model: Number, links: [Link]) -> List<Number> {
 
 // What a change of upgrades has put in the place of one of the hosts, if it's still there.
 pub fn Home.intruder(self, view: View, model: Number) -> Number? {
-  claim result is none or @was_ever_replaced()
+  claim result is none or @is_disturbed
 
-  if @status is not :replaced { return none }
+  if not @is_disturbed { return none }
   @stranger_among(numbers_along(view, model, @links))
 }
 
@@ -72,12 +70,8 @@ fn Home.stranger_among(self, numbers: [Number]) -> Number? {
   none
 }
 
-pub fn Home.was_ever_replaced(self) -> Bool { @status is not :never_replaced }
-
 // The upgrades have changed.
 pub fn Home.follow(edit self, model: Number, before: View, after: View) {
-  claim if (old self).was_ever_replaced() { @was_ever_replaced() }
-
   was = numbers_along(before, model, @links)
   now = numbers_along(after, model, @links)
   if was == now { return }
@@ -96,9 +90,5 @@ pub fn Home.follow(edit self, model: Number, before: View, after: View) {
     }
   }
 
-  if @stranger_among(now) is not none {
-    @status = :replaced
-  } else if @was_ever_replaced() {
-    @status = :back
-  }
+  @is_disturbed = @stranger_among(now) is not none
 }

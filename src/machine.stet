@@ -21,6 +21,10 @@ pub type Stamp = Int
 // An index into a machine's `homes`.
 pub type HomeId = Int
 
+// The sizes of the paths of some hidden fittings around a unit. One that's made there is inside the
+// listed parts, and not inside those.
+pub type Hidden = List<Int>
+
 // `listed` is what the catalog had in that position at the time. It has no `home` if it isn't
 // inside a part, or was saved before those were kept.
 pub data Fitting {
@@ -29,6 +33,7 @@ pub data Fitting {
   step_back: StepBack = Map(),
   stamp: Stamp = 0,
   home: HomeId? = none,
+  hidden_around: Hidden = [],  // when it was made
 }
 
 // The fittings that one FIT ended, kept for UNFIT. Their paths start from the fitted unit, so its
@@ -36,7 +41,13 @@ pub data Fitting {
 pub type StepBack = Map<Text, Earlier>
 
 // It has no step back of its own, so the history is never more than one deep.
-pub data Earlier { number: Number, listed: Number, stamp: Stamp = 0, home: HomeId? = none }
+pub data Earlier {
+  number: Number,
+  listed: Number,
+  stamp: Stamp = 0,
+  home: HomeId? = none,
+  hidden_around: Hidden = [],
+}
 
 // A fitting that UNFIT has taken back.
 pub data Undone { path: Text, stamp: Stamp }
@@ -80,7 +91,7 @@ pub spec fn Machine.shows(self, parts: Catalog, path: [u8], listed: Number) -> N
 }
 
 // And what it would show if the fitting there weren't hidden.
-pub spec fn Machine.would_show(self, parts: Catalog, path: [u8], listed: Number) -> Number {
+spec fn Machine.would_show(self, parts: Catalog, path: [u8], listed: Number) -> Number {
   if path.size > Size.max_items() or not is_utf8(path) { return listed }  // No Text is like that.
   fitting = @fittings.get(path) else return listed
   view = View { catalog: parts, build: @build }
@@ -147,11 +158,13 @@ pub fn Machine.fit(edit self, parts: Catalog, units: [Unit], pieces: Map<Text, N
   claim if succeeds { @fittings.size <= max_fittings }
   claim @is_unchanged_outside(old self, units)
   claim if succeeds and layout.is_flat(spots(units)) { @has_steps_back_to(old self, spots(units)) }
+  claim if succeeds { @notes_what_was_hidden(old self, parts, spots(units)) }
 
   if not units.all(unit => offers.options(@view(parts), unit.number).has(pieces[unit.path])) {
     fail Refusal.does_not_fit
   }
 
+  hidden = units.map(unit => @hidden_around(parts, unit.path))
   homes = @add_homes(parts, units)
   steps_back = @steps_back(units)
   @forget_fittings(units)  // What had been fitted inside the old parts went away with them.
@@ -163,6 +176,7 @@ pub fn Machine.fit(edit self, parts: Catalog, units: [Unit], pieces: Map<Text, N
         @fittings.get(path) is some(fitting)
           and fitting.number == pieces.get(path)
           and @disturbed_home(fitting.home) is none
+          and (old self).hides_just(parts, path, fitting.hidden_around)
           and identical(fitting.step_back, steps_back.get(path) else Map())
       } else {
         @is_same_at(cleared, path)
@@ -177,6 +191,7 @@ pub fn Machine.fit(edit self, parts: Catalog, units: [Unit], pieces: Map<Text, N
       step_back,
       stamp: @latest_stamp,
       home: homes[done],
+      hidden_around: hidden[done],
     }
   }
 
@@ -281,11 +296,11 @@ pub fn Machine.unknown_upgrade(self, parts: Catalog) -> Name? {
 pub fn Machine.lost_path(self, parts: Catalog) -> Text? {
   claim (result is none) == reach.places_all(parts, self)
   claim if result is some(path) {
-    @fittings.has(path) and not reach.is_place(parts, self, path)
+    @fittings.get(path) is some(it) and not reach.is_place(parts, self, path, it.hidden_around)
   }
 
-  for path, _ in @fittings {
-    if not reach.has_place(parts, self, path) { return path }
+  for path, fitting in @fittings {
+    if not reach.has_place(parts, self, path, fitting.hidden_around) { return path }
   }
 
   none
@@ -299,9 +314,6 @@ pub spec fn Machine.is_same_but_for_upgrades(self, before: Machine) -> Bool {
     and @build.serial == before.build.serial
     and identical(@fittings, before.fittings)
     and @latest_stamp == before.latest_stamp
-    and every id: HomeId {
-      before.disturbed_home(id) is none or @disturbed_home(id) is not none
-    }
 }
 
 pub fn Machine.add_upgrade(edit self, parts: Catalog, upgrade: Name) {
@@ -358,9 +370,10 @@ pub fn Machine.correct_serial(edit self, parts: Catalog, serial: Serial) {
 
   // Nothing has come off the machine, so what lookups show as fitted has to stay. A fitting that
   // was already hidden still needs a place, or the server wouldn't start again.
-  for path, _ in @fittings {
-    if reach.shows_fitting(parts, corrected, path) { continue }
-    if reach.shows_fitting(parts, self, path) or not reach.has_place(parts, corrected, path) {
+  for path, fitting in @fittings {
+    drops_out =
+      not reach.shows_fitting(parts, corrected, path) and reach.shows_fitting(parts, self, path)
+    if drops_out or not reach.has_place(parts, corrected, path, fitting.hidden_around) {
       fail FittingInWay { path }
     }
   }

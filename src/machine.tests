@@ -202,3 +202,15 @@ test "the places inside a hidden fitting and inside the part that shows there bo
   installed.remove_upgrade(parts, "vsd")
   expect installed.lost_path(parts) is none
 }
+
+test "a place inside a hidden fitting still has to be in that part, and not in the listed one" {
+  parts = pumps(either_pump)
+  var installed = with_new_valve(parts)
+  installed.fit_at(parts, "pump/valve/disc", "S")
+  installed.add_upgrade(parts, "vsd")
+  moved = catalog_of(
+    "model M x;{either_pump};part P1 x;has valve 1 V1;part P2 x;"
+      + "part V1 x;replaced-by V2;has disc 1 S;part V2 x;part S x"
+  )
+  expect installed.lost_path(moved) == "/pump:1/valve:1/disc:1/"
+}

@@ -5,47 +5,54 @@ part proofs/reach
 import ./catalog { Catalog, Position, View }
 import ./condition { Build, Condition }
 import ./layout { Layout, Spot }
-import ./machine { Machine, Unit }
+import ./machine { Hidden, Machine, Unit }
 import ./names { Name, Number }
 import ./offers
 import ./place { Step }
 import ./unit_path
 
-// With some choice of upgrades, a lookup finds a unit at this path.
-pub spec fn is_place(parts: Catalog, installed: Machine, path: [u8]) -> Bool {
+// With some choice of upgrades, a lookup finds a unit at this path, if just these fittings around
+// it are hidden.
+pub spec fn is_place(parts: Catalog, installed: Machine, path: [u8], hidden: Hidden) -> Bool {
   any build: Build {
     build.serial == installed.build.serial
-      and finds(layout.of(parts, installed.built_as(build)), ['/'], installed.model, path)
+      and finds(layout.of(parts, installed.built_as(build)), ['/'], installed.model, path, hidden)
   }
 }
 
 pub spec fn places_all(parts: Catalog, installed: Machine) -> Bool {
   every path: Text {
-    if installed.fittings.has(path) { is_place(parts, installed, path) }
+    if installed.fittings.get(path) is some(it) {
+      is_place(parts, installed, path, it.hidden_around)
+    }
   }
 }
 
-// There's a unit at `goal`, at or inside the `number` that's at `outer`. A fitting on the way that
-// upgrades have ever hidden may be taken as hidden or not.
-spec fn finds(whole: Layout, outer: [u8], number: Number, goal: [u8]) -> Bool {
+// There's a unit at `goal`, at or inside the `number` that's at `outer`.
+spec fn finds(whole: Layout, outer: [u8], number: Number, goal: [u8], hidden: Hidden) -> Bool {
   decreases max(goal.size - outer.size, 0)
   claim if result { outer.is_prefix_of(goal) }
 
   outer == goal
     or (outer.size < goal.size and any position in whole.positions(number) {
       any index in 1..=position.count {
-        inner = unit_path.inside(outer, position.name, index)
         finds(
           whole,
-          inner,
-          whole.installed.would_show(whole.view.catalog, inner, position.number),
+          unit_path.inside(outer, position.name, index),
+          whole.installed.shows_with(
+            whole.view.catalog,
+            unit_path.inside(outer, position.name, index),
+            position.number,
+            hidden,
+          ),
           goal,
-        ) or (whole.installed.has_hidden(inner) and finds(whole, inner, position.number, goal))
+          hidden,
+        )
       }
     })
 }
 
-data Search { parts: read Catalog, installed: read Machine, goal: Str }
+data Search { parts: read Catalog, installed: read Machine, goal: Str, hidden: read Hidden }
 
 spec fn Search.layout(self, build: Build) -> Layout {
   layout.of(@parts, @installed.built_as(build))
@@ -56,18 +63,17 @@ spec fn Search.allows(self, assumed: Condition, build: Build) -> Bool {
 }
 
 spec fn Search.finds_through(self, build: Build, path: [u8], listed: Number) -> Bool {
-  finds(@layout(build), path, @shows(build, path, listed), @goal)
-    or (@installed.has_hidden(path) and finds(@layout(build), path, listed, @goal))
+  finds(@layout(build), path, @shows(build, path, listed), @goal, @hidden)
 }
 
 spec fn Search.shows(self, build: Build, path: [u8], listed: Number) -> Number {
-  @installed.built_as(build).would_show(@parts, path, listed)
+  @installed.built_as(build).shows_with(@parts, path, listed, @hidden)
 }
 
-pub fn has_place(parts: Catalog, installed: Machine, path: Str) -> Bool {
-  claim result == is_place(parts, installed, path)
+pub fn has_place(parts: Catalog, installed: Machine, path: Str, hidden: Hidden) -> Bool {
+  claim result == is_place(parts, installed, path, hidden)
 
-  Search { parts, installed, goal: path }.is_inside("/", installed.model, Condition {})
+  Search { parts, installed, goal: path, hidden }.is_inside("/", installed.model, Condition {})
 }
 
 // Looks in the `number` that's at `outer`. The upgrades have to meet `assumed`, which has the
@@ -76,14 +82,14 @@ fn Search.is_inside(self, outer: Str, number: Number, assumed: Condition) -> Boo
   proved require assumed.holds(assumed.least_build(@installed.build.serial))
   decreases (max(@goal.size - outer.size, 0), 0)
   claim result == any build: Build {
-    @allows(assumed, build) and finds(@layout(build), outer, number, @goal)
+    @allows(assumed, build) and finds(@layout(build), outer, number, @goal, @hidden)
   }
 
   if outer == @goal { return true }
   next = unit_path.next_toward(outer, @goal) else return false
   ways = ways_in(@parts, number, next.name, next.index)
   prove every build: Build {
-    finds(@layout(build), outer, number, @goal) == any way in ways {
+    finds(@layout(build), outer, number, @goal, @hidden) == any way in ways {
       way.condition.holds(build) and @finds_through(build, next.path, way.number)
     }
   }
@@ -157,10 +163,10 @@ fn Search.is_through(self, path: Str, listed: Number, assumed: Condition, open: 
       or @is_through(path, listed, assumed.joined(Condition { excluded: [upgrade] }), open[1..])
   }
 
-  was_hidden = @installed.disturbed_home(@installed.fittings.get(path)?.home) is not none
-  if was_hidden and @is_inside(path, listed, assumed) { return true }
   view = View { catalog: @parts, build: least }
-  is_fitted = @installed.fittings.get(path) is some(fitting) and fitting.still_stands(view, listed)
+  is_fitted = not @hidden.has(path.size)
+    and @installed.fittings.get(path) is some(fitting)
+    and fitting.still_stands(view, listed)
   @is_inside(path, if is_fitted { @installed.fittings[path].number } else { listed }, assumed)
 }
 
@@ -228,11 +234,8 @@ pub spec fn is_shown(parts: Catalog, installed: Machine, path: [u8]) -> Bool {
 
 pub fn shows_fitting(parts: Catalog, installed: Machine, path: Str) -> Bool {
   claim result == is_shown(parts, installed, path)
-  claim if result { is_place(parts, installed, path) }
 
   unit = unit_at(parts, installed, path) else return false
-  spec whole = layout.of(parts, installed)
-  proof finds_what_is_held(whole, whole.top(), layout.spot(unit))
   installed.unhidden_fitting(parts, path)?.number == unit.number
 }
 

@@ -13,9 +13,9 @@ pub proof fn upgrade_keeps_places(parts: Catalog, was: Machine, now: Machine) {
   claim reach.places_all(parts, now)
 
   prove every path: Text {
-    if now.fittings.has(path) { reach.is_place(parts, now, path) }
+    if now.fittings.get(path) is some(it) { reach.is_place(parts, now, path, it.hidden_around) }
   } by {
-    reach.upgrade_keeps_place(parts, was, now, path)
+    reach.outer_records_decide(parts, was, now, path)
   }
 }
 
@@ -39,7 +39,7 @@ pub proof fn fit_keeps_places(
 
   reach.units_are_places(parts, was, target.steps)
   prove every path: Text {
-    if now.fittings.has(path) { reach.is_place(parts, now, path) }
+    if now.fittings.get(path) is some(it) { reach.is_place(parts, now, path, it.hidden_around) }
   } by {
     reach.outer_records_decide(parts, was, now, path)
   }
@@ -58,14 +58,16 @@ pub proof fn done_keeps_places(
 
   prove every target: Place {
     if layout.of(parts, was).has_place(target.steps) {
-      every unit in layout.of(parts, was).at(target.steps) { reach.is_place(parts, was, unit.path) }
+      every unit in layout.of(parts, was).at(target.steps) {
+        reach.is_place_now(parts, was, unit.path)
+      }
     }
   } by {
     reach.units_are_places(parts, was, target.steps)
   }
 
   prove every path: Text {
-    if now.fittings.has(path) { reach.is_place(parts, now, path) }
+    if now.fittings.get(path) is some(it) { reach.is_place(parts, now, path, it.hidden_around) }
   } by {
     reach.outer_records_decide(parts, was, now, path)
   }
@@ -79,8 +81,9 @@ pub proof fn unfit_keeps_places(parts: Catalog, was: Machine, now: Machine, targ
 
   spec units = layout.of(parts, was).at(target.steps)
   prove every path: Text {
-    if now.fittings.has(path) and not any unit in units { was.is_fitted_around(unit, path) } {
-      reach.is_place(parts, now, path)
+    if now.fittings.get(path) is some(it)
+        and not any unit in units { was.is_fitted_around(unit, path) } {
+      reach.is_place(parts, now, path, it.hidden_around)
     }
   } by {
     reach.outer_records_decide(parts, was, now, path)

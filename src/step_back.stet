@@ -14,6 +14,7 @@ pub spec fn Machine.record_at(self, path: [u8]) -> Earlier? {
     listed: fitting.listed,
     stamp: fitting.stamp,
     home: fitting.home,
+    hidden_around: fitting.hidden_around,
   }
 }
 
@@ -54,7 +55,9 @@ spec fn Machine.is_same_at(self, other: Machine, path: Text) -> Bool {
 
 // What was kept for this path is back, with no step behind it, unless its part or place is gone.
 spec fn Machine.has_back(self, parts: Catalog, path: Text, kept: Earlier?) -> Bool {
-  if kept is some(it) and not is_dropped(parts, it.number) and reach.is_place(parts, self, path) {
+  if kept is some(it)
+      and not is_dropped(parts, it.number)
+      and reach.is_place(parts, self, path, it.hidden_around) {
     @has_with_no_step(path, it)
   } else {
     not @fittings.has(path)
@@ -98,7 +101,7 @@ fn Machine.steps_back(self, units: [Unit]) -> Map<Text, StepBack> {
 
   paths = Set.of(units.map(unit => unit.path))
   var found = Map<Text, StepBack>()
-  for path, Fitting { number, listed, stamp, home: made_in, .. } in @fittings {
+  for path, Fitting { number, listed, stamp, home: made_in, hidden_around, .. } in @fittings {
     invariant if layout.is_flat(spots(units)) {
       every unit in units {
         every other: Text {
@@ -115,7 +118,7 @@ fn Machine.steps_back(self, units: [Unit]) -> Map<Text, StepBack> {
       every unit in units { path.starts_with(unit.path) == (unit.path == path[..end]) }
     }
 
-    keep(edit found, path, end, Earlier { number, listed, stamp, home: made_in })
+    keep(edit found, path, end, Earlier { number, listed, stamp, home: made_in, hidden_around })
   }
 
   found
@@ -196,36 +199,32 @@ fn Machine.bring_back(edit self, parts: Catalog, earlier: Map<Text, Earlier>) {
     }
   }
 
-  for path, Earlier { number, listed, stamp, home: made_in } in earlier {
+  // Whether a place is there depends on the parts around it, so those have to be back first.
+  paths = earlier.keys().sorted_by(path => path.size)
+  for done, path in paths {
+    invariant @judges_like(old self)
     invariant every other: Text {
-      if earlier.get(other) is some(it)
-          and not _rest.has(other)
-          and not is_dropped(parts, it.number) {
-        @has_with_no_step(other, it)
+      if paths[..done].has(other) {
+        @has_back(parts, other, earlier.get(other))
       } else {
         @is_same_at(old self, other)
       }
     }
 
-    if not is_dropped(parts, number) {
-      @fittings[path] = Fitting { number, listed, stamp, home: made_in }
-    }
-  }
-
-  // Whether a place is there depends on the parts around it, so those have to be back first.
-  lost = earlier.keys().filter(path => not reach.has_place(parts, self, path))
-  spec whole = self
-  for done, path in lost {
-    invariant every other: Text {
-      if lost[..done].has(other) { not @fittings.has(other) } else { @is_same_at(whole, other) }
+    Earlier { number, listed, stamp, home: made_in, hidden_around } = earlier[path]
+    spec before = self
+    if not is_dropped(parts, number) and reach.has_place(parts, self, path, hidden_around) {
+      @fittings[path] = Fitting { number, listed, stamp, home: made_in, hidden_around }
     }
 
-    @fittings.swap_remove(path)
-  }
-
-  prove every path: Text {
-    reach.is_place(parts, self, path) == reach.is_place(parts, whole, path)
-  } by {
-    reach.outer_records_decide(parts, self, whole, path)
+    prove every other: Text {
+      if other.size <= path.size {
+        every hidden: Hidden {
+          reach.is_place(parts, self, other, hidden) == reach.is_place(parts, before, other, hidden)
+        }
+      }
+    } by {
+      reach.outer_records_decide(parts, self, before, other)
+    }
   }
 }

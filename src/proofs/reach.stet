@@ -1,125 +1,130 @@
-// Why fitting, unfitting and upgrading take away no other fitting's place.
+// Why fitting and unfitting take away no other fitting's place.
 part of reach
 
 // Whether a path is a place depends only on the fittings at the places around it.
 pub proof fn outer_records_decide(parts: Catalog, a: Machine, b: Machine, goal: [u8]) {
   require a.model == b.model, a.build.serial == b.build.serial
-  require a.has_disturbed_homes_of(b)
   require every outer: Text {
-    if is_around(outer, goal) and is_place(parts, a, outer) and is_place(parts, b, outer) {
-      a.record_at(outer) == b.record_at(outer)
-    }
+    if is_around(outer, goal) { a.record_at(outer) == b.record_at(outer) }
   }
 
-  claim is_place(parts, a, goal) == is_place(parts, b, goal)
-
-  prove every build: Build {
-    if build.serial == a.build.serial {
-      finds(layout.of(parts, a.built_as(build)), ['/'], a.model, goal)
-        == finds(layout.of(parts, b.built_as(build)), ['/'], a.model, goal)
-    }
-  } by {
-    finds_too(parts, a.built_as(build), b.built_as(build), ['/'], a.model, goal)
-    finds_too(parts, b.built_as(build), a.built_as(build), ['/'], a.model, goal)
+  claim every hidden: Hidden {
+    is_place(parts, a, goal, hidden) == is_place(parts, b, goal, hidden)
   }
-}
 
-pub proof fn upgrade_keeps_place(parts: Catalog, was: Machine, now: Machine, goal: [u8]) {
-  require now.is_same_but_for_upgrades(was), is_place(parts, was, goal)
-  claim is_place(parts, now, goal)
-
-  prove every path: Text { leads_as_far(was, now, path) }
-  prove every build: Build {
-    if finds(layout.of(parts, was.built_as(build)), ['/'], was.model, goal) {
-      finds(layout.of(parts, now.built_as(build)), ['/'], was.model, goal)
+  prove every hidden: Hidden {
+    every build: Build {
+      finds(layout.of(parts, a.built_as(build)), ['/'], a.model, goal, hidden)
+        == finds(layout.of(parts, b.built_as(build)), ['/'], a.model, goal, hidden)
     }
   } by {
-    finds_too(parts, was.built_as(build), now.built_as(build), ['/'], was.model, goal)
+    finds_alike(parts, a.built_as(build), b.built_as(build), ['/'], a.model, goal, hidden)
   }
-}
-
-// Whatever `a` may be taken to have at this path, so may `b`.
-spec fn leads_as_far(a: Machine, b: Machine, path: [u8]) -> Bool {
-  a.record_at(path)?.number == b.record_at(path)?.number
-    and a.record_at(path)?.listed == b.record_at(path)?.listed
-    and (b.has_hidden(path) or not a.has_hidden(path))
 }
 
 spec fn is_around(outer: [u8], path: [u8]) -> Bool {
   outer.is_prefix_of(path) and outer.size < path.size
 }
 
-proof fn finds_too(
+proof fn finds_alike(
   parts: Catalog,
   a: Machine,
   b: Machine,
   outer: [u8],
   number: Number,
   goal: [u8],
+  hidden: Hidden,
 ) {
   require identical(a.build, b.build)
   require every path: Text {
-    if is_around(path, goal)
-        and finds(layout.of(parts, a), outer, number, path)
-        and finds(layout.of(parts, b), outer, number, path) {
-      leads_as_far(a, b, path)
-    }
+    if is_around(path, goal) { a.record_at(path) == b.record_at(path) }
   }
 
   decreases max(goal.size - outer.size, 0)
-  claim if finds(layout.of(parts, a), outer, number, goal) {
-    finds(layout.of(parts, b), outer, number, goal)
-  }
+  claim finds(layout.of(parts, a), outer, number, goal, hidden)
+    == finds(layout.of(parts, b), outer, number, goal, hidden)
 
   prove every position in layout.of(parts, a).positions(number) {
     every index in 1..=position.count {
-      if finds_in(layout.of(parts, a), outer, position, index, goal) {
-        finds_in(layout.of(parts, b), outer, position, index, goal)
-      }
+      finds_in(layout.of(parts, a), outer, position, index, goal, hidden)
+        == finds_in(layout.of(parts, b), outer, position, index, goal, hidden)
     }
   } by {
     spec inner = unit_path.inside(outer, position.name, index)
     if is_around(inner, goal) {
-      prove finds(layout.of(parts, a), outer, number, inner)
-        and finds(layout.of(parts, b), outer, number, inner)
-      spec fitted = a.would_show(parts, inner, position.number)
-      prove fitted == b.would_show(parts, inner, position.number)
-      finds_too(parts, a, b, inner, fitted, goal)
-      if a.has_hidden(inner) {
-        prove b.has_hidden(inner)
-        finds_too(parts, a, b, inner, position.number, goal)
-      }
+      prove a.shows_with(parts, inner, position.number, hidden)
+        == b.shows_with(parts, inner, position.number, hidden)
+      finds_alike(
+        parts,
+        a,
+        b,
+        inner,
+        a.shows_with(parts, inner, position.number, hidden),
+        goal,
+        hidden,
+      )
     }
   }
 }
 
-spec fn finds_in(whole: Layout, outer: [u8], position: Position, index: Int, goal: [u8]) -> Bool {
+spec fn finds_in(
+  whole: Layout,
+  outer: [u8],
+  position: Position,
+  index: Int,
+  goal: [u8],
+  hidden: Hidden,
+) -> Bool {
   inner = unit_path.inside(outer, position.name, index)
-  finds(whole, inner, whole.installed.would_show(whole.view.catalog, inner, position.number), goal)
-    or (whole.installed.has_hidden(inner) and finds(whole, inner, position.number, goal))
+  finds(
+    whole,
+    inner,
+    whole.installed.shows_with(whole.view.catalog, inner, position.number, hidden),
+    goal,
+    hidden,
+  )
 }
 
 pub proof fn units_are_places(parts: Catalog, installed: Machine, steps: [Step]) {
   require layout.of(parts, installed).has_place(steps)
   claim every unit in layout.of(parts, installed).at(steps) {
-    is_place(parts, installed, unit.path)
+    is_place_now(parts, installed, unit.path)
   }
 
   spec whole = layout.of(parts, installed)
   layout.has_all_at(whole, steps)
-  prove every unit in whole.at(steps) { is_place(parts, installed, unit.path) } by {
-    finds_what_is_held(whole, whole.top(), unit)
+  prove every unit in whole.at(steps) {
+    every hidden: Hidden {
+      if installed.hides_just(parts, unit.path, hidden) {
+        is_place(parts, installed, unit.path, hidden)
+      }
+    }
+  } by {
+    finds_what_is_held(whole, whole.top(), unit, hidden)
   }
 }
 
-proof fn finds_what_is_held(whole: Layout, outer: Spot, unit: Spot) {
-  require whole.holds(outer, unit)
+// It's a place with just the fittings hidden that are hidden now.
+pub spec fn is_place_now(parts: Catalog, installed: Machine, path: [u8]) -> Bool {
+  every hidden: Hidden {
+    if installed.hides_just(parts, path, hidden) { is_place(parts, installed, path, hidden) }
+  }
+}
+
+proof fn finds_what_is_held(whole: Layout, outer: Spot, unit: Spot, hidden: Hidden) {
+  require whole.holds(outer, unit),
+    whole.installed.hides_just(whole.view.catalog, unit.path, hidden)
   decreases max(unit.path.size - outer.path.size, 0)
-  claim finds(whole, outer.path, outer.number, unit.path)
+  claim finds(whole, outer.path, outer.number, unit.path, hidden)
 
   prove every inner in whole.inside(outer) {
-    if whole.holds(inner, unit) { finds(whole, inner.path, inner.number, unit.path) }
+    if whole.holds(inner, unit) {
+      number = whole.installed.shows_with(whole.view.catalog, inner.path, inner.listed, hidden)
+      finds(whole, inner.path, number, unit.path, hidden)
+    }
   } by {
-    finds_what_is_held(whole, inner, unit)
+    finds_what_is_held(whole, inner, unit, hidden)
+    prove inner.path.last() == '/' and whole.as_shown(inner) == inner
+    prove unit.path[..inner.path.size] == inner.path
   }
 }
