@@ -114,8 +114,13 @@ fn Machine.home_at(self, parts: Catalog, path: Str) -> Home? {
 
   var links = List<Link>(), outer = "/"
   while unit_path.next_toward(copy outer, path) is some(next) and next.path != path {
-    fitted = @unhidden_fitting(parts, next.path).map(it => (copy it.number, copy it.listed))
-    links.push(Link { position: Name(next.name), fitted })
+    var link = Link { position: Name(next.name) }
+    if @fittings.get(next.path) is some(fitting) {
+      link.fitted = (fitting.number, fitting.listed)
+      if @disturbed_home(fitting.home) is some(made_in) { link.hosts = made_in.hosts }
+    }
+
+    links.push(link)
     outer = next.path
   }
 

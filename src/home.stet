@@ -8,16 +8,17 @@ import ./condition { Build }
 import ./names { Name, Number }
 import ./offers
 
-// One step from the top of the machine toward the fitting. `fitted` has the number and the listed
-// part of the fitting at that unit, which can't change without ending those inside it.
-pub data Link { position: Name, fitted: (Number, Number)? }
+// One step from the top of the machine toward the fitting. The fitting at that unit can't change
+// without ending those inside it, so this keeps its number and listed part, and its hosts if it was
+// hidden.
+pub data Link { position: Name, fitted: (Number, Number)? = none, hosts: List<Host> = [] }
 
 // A part around the fitting, at the end of the link with this index.
-data Host { link: Size, at_fitting: Number, last_seen: Number }
+pub data Host { link: Size, at_fitting: Number, last_seen: Number }
 
 pub type Home {
   links: List<Link>,
-  hosts: List<Host>,
+  pub readonly hosts: List<Host>,
   upgrades: List<Name>? = none,  // those that the hosts were last seen with, once any has changed
   pub readonly is_disturbed: Bool = false,  // The upgrades have put something in a host's place.
 }
@@ -43,11 +44,13 @@ fn numbers_along(view: View, model: Number, links: [Link]) -> List<Number> {
   var found = List<Number>()
   for link in links {
     listed = view.position(found.last() else model, link.position)?.number else break
-    found.push(match link.fitted {
-      some((number, listed_then)) if offers.still_stands(view, number, listed_then, listed) =>
-        number
-      else => listed
-    })
+    if link.fitted is some((number, listed_then))
+        and stranger_among(found, link.hosts) is none
+        and offers.still_stands(view, number, listed_then, listed) {
+      found.push(number)
+    } else {
+      found.push(listed)
+    }
   }
 
   found
@@ -58,11 +61,11 @@ pub fn Home.intruder(self, view: View, model: Number) -> Number? {
   claim result is none or @is_disturbed
 
   if not @is_disturbed { return none }
-  @stranger_among(numbers_along(view, model, @links))
+  stranger_among(numbers_along(view, model, @links), @hosts)
 }
 
-fn Home.stranger_among(self, numbers: [Number]) -> Number? {
-  for host in @hosts {
+fn stranger_among(numbers: [Number], hosts: [Host]) -> Number? {
+  for host in hosts {
     number = try numbers.get(host.link)
     if number != host.at_fitting and number != host.last_seen { return number }
   }
@@ -90,5 +93,5 @@ pub fn Home.follow(edit self, model: Number, before: View, after: View) {
     }
   }
 
-  @is_disturbed = @stranger_among(now) is not none
+  @is_disturbed = stranger_among(now, @hosts) is not none
 }

@@ -214,3 +214,16 @@ test "a place inside a hidden fitting still has to be in that part, and not in t
   )
   expect installed.lost_path(moved) == "/pump:1/valve:1/disc:1/"
 }
+
+test "a hidden part that comes back hides what was fitted in the one that showed meanwhile" {
+  parts = catalog_of(
+    "model M x;has pump 1 P without vsd;has pump 1 A with vsd;"
+      + "part P x;has valve 1 V1;assembly A x;has valve 1 V1;part S1 x;replaced-by S2;part S2 x;"
+      + "part V1 x;replaced-by V2;has seat 1 S1;part V2 x;has seat 1 S1"
+  )
+  var installed = with_new_valve(parts)
+  installed.add_upgrade(parts, "vsd")
+  installed.fit_at(parts, "pump/valve/seat", "S2")
+  installed.remove_upgrade(parts, "vsd")
+  expect lookup.list(parts, installed, at("pump/valve")).contains("S1")
+}
