@@ -61,7 +61,7 @@
 - A RETURN that would leave over 1,000,000,000 of a number on the shelf gets `ERR full`, and the job stays open.
 - A chosen machine is known by its name. If it's retired and another is installed under that name, an open dialogue goes on with the new one.
 - SERIAL changes only the chosen machine's serial number. The number that it already has is always OK, even if a new catalog has put that outside the model's range.
-- A fitting that the upgrades already hide or displace stops a SERIAL only if its place would be gone. When the upgrades next change, it's judged by the corrected number.
+- A fitting that the upgrades already hide or displace stops a SERIAL only if its place would be gone. When the upgrades next change, it's judged by the corrected number. If a SERIAL brings it back into view, it stops a later one that would hide it again.
 - An upgrade has to be one that the catalog mentions. Fitting a part never records one.
 - The server won't start, and exits with 2, if the catalog is malformed or has dropped a model or a fitted part that a machine has, or has given its number to a kit.
 - Nor will it start if the catalog no longer gives a machine a unit that has a fitting. It names one such place, its machine and its farm, and changes no saved data. A place isn't gone while some choice of upgrades would show it, with the machine's serial number and fittings as they are. For that, a fitting around it counts as hidden just if it was when this one was made.

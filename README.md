@@ -110,7 +110,7 @@ FIT first uses each unit's own piece, from the oldest job that was waiting to fi
 
 UNFIT undoes all of this while the job is open, and never changes the shelf. A machine can't be retired until its jobs have been returned.
 
-There's no limit on open jobs but the server's memory. A job is saved with the path of each of its units, and one change may write 64 MB, so TAKE gets `ERR not_saved` if those come to more. The largest order fits while its paths average under 300 bytes. DONE is held to FIT's limits, which NOTES.md lists.
+There's no limit on open jobs but the server's memory. A job is saved with the path of each of its units, and one change may write 64 MB, so TAKE gets `ERR not_saved` if those come to more. The largest order fits while its paths average under 300 bytes. A piece that's fitted on another unit is saved with that unit's path too, which counts toward that FIT's 64 MB. DONE is held to FIT's limits, which NOTES.md lists.
 
 A place has at most 32 steps, but ordering an assembly can reach units that are deeper. Such a unit may be taken, and JOB shows it, but it can't be fitted. ADD, FIT and DONE refuse its place, and DONE of a place around it gets `ERR stale` if it would have to fit that unit.
 
@@ -163,7 +163,7 @@ Ranges and adapters are judged by the machine as it is when it's asked about.
 
 **Replacements and fittings**
 - A part's options are itself and all that its replacements lead forward to, less any that don't suit the machine.
-- A catalog is refused if a detour leads back along a one-way replacement. While a unit's record has the newer part, and the same part is listed there, the older one isn't among its options, whatever the upgrades. UNFIT, RETIRE, or a later fitting of that unit or of a part that it's in, ends that record.
+- A catalog is refused if a detour leads back along a one-way replacement. While a unit's record has the newer part and isn't hidden, and the same part is listed there, the older one isn't among its options. UNFIT, RETIRE, or a later fitting of that unit or of a part that it's in, ends that record.
 - Once an upgrade, a SERIAL or a new catalog has listed another part for a position, an earlier fitting there brings no offer that the listed part wouldn't. The older part can then come back, but only if the fitted one may not take its place on this machine.
 - FIT records only an option for what was there. A lookup of that place then finds the same units with the new part. Units outside that place, other machines and the stock stay as they were.
 - UNFIT gives each fitted unit at its place just the fittings that its latest FIT ended, and counts those units. One doesn't come back if the catalog has dropped its part, or if a new catalog or a SERIAL has taken away its place. What comes back has no step behind it. Every other fitting stays as it was.
@@ -175,8 +175,8 @@ Ranges and adapters are judged by the machine as it is when it's asked about.
 - The machine's own number is accepted. Any other is accepted just if, with that number, the model suits the machine, every fitting has a place, and every fitting that lookups showed is still shown. That doesn't count the earlier fittings that are kept for UNFIT.
 
 **A new catalog**
-- The check of a machine's places passes just if, for each fitting, some choice of upgrades would let a lookup find its unit. That every machine is checked at startup is only tested.
-- If it passes, it still does after any FIT, DONE, UNFIT, SERIAL, UPGRADE or DOWNGRADE. That FIT and DONE never record a kit, which would also stop the server from starting, is only tested.
+- The check of a machine's places passes just if, for each fitting, some choice of upgrades would let a lookup find its unit, with just the fittings hidden around it that were when it was made. The check of its upgrades passes just if each is on the catalog's list. That the list has those that the catalog mentions, and that every machine is checked at startup, are only tested.
+- If the check of places passes, it still does after any FIT, DONE, UNFIT, SERIAL, UPGRADE or DOWNGRADE. UPGRADE accepts just the upgrades on that list. That FIT and DONE never record a kit, which would also stop the server from starting, is only tested.
 
 **FIND**
 - Under each installed part are all its options. Under each option are its kits and every adapter that it needs, and under each adapter are that adapter's options. A discontinued part or kit that has run out is left off, and nothing else is offered.
@@ -185,7 +185,7 @@ Ranges and adapters are judged by the machine as it is when it's asked about.
 - Each part and adapter to be fitted is an option for the one that was called for.
 - The list has exactly the adapters that its parts need. That counts every part in its kits, even a spare one that won't be fitted.
 - The loose parts are exactly those to be fitted, less what the kits hold. None comes while a kit has a spare piece that may take its place.
-- Every kit is needed for some `fit` or `adapter` row. One that only holds adapters for another kit's spare pieces may still come back unopened.
+- Every kit is needed for some `fit` or `adapter` row. One that only holds adapters for another kit's spare pieces may still come back unopened. That no kit comes whose work the others' spare pieces could do is only tested. That the list is still complete without such a kit is checked on every call.
 - The shelf has every kit and loose part.
 - What's supplied and what's short add up to what was wanted.
 - A part isn't short if one more could simply be added to the list, with its adapters. That means from the list's spare pieces, the loose stock that's left, and at most one more kit that the part comes in. It doesn't cover using an adapter's replacement.
@@ -194,9 +194,10 @@ Ranges and adapters are judged by the machine as it is when it's asked about.
 
 **Jobs**
 - A TAKE starts one job, under the next number, whose van has just what left the shelf. Each waiting unit gets its share of that. That no share lacks an adapter, and that the van covers them all, is checked on every TAKE.
-- For each part, what RETURN puts back, loose or in kits, and the pieces and adapters that the job has marked as used add up to what was taken. That it hasn't marked more than it took is checked on every FIT, DONE and UNFIT. That a kit is saved with what the catalog says it holds, and which kits are opened, are only tested.
+- For each part, what RETURN puts back, loose or in kits, and the pieces and adapters that the job has marked as used add up to what was taken. That it hasn't marked more than it took is checked whenever a FIT, a DONE or an UNFIT changes the job. That a kit is saved with what the catalog says it holds, and which kits are opened, are only tested.
 - RETURN raises the stock by exactly that, ends the job, and leaves other jobs and the machines alone. It doesn't consult the catalog for that, and is refused only if the job isn't open or the shelf has no room.
-- Within one job, a fitting settles just the waiting and short units at or inside it, and uses up a share only if that unit's own piece went on. That this is done and saved for every open job, which job's piece is used, and what UNFIT reopens are only tested.
+- Within one job, a fitting settles just the waiting and short units at or inside it, and marks a unit's share as used there only if its own piece went on. That this is done and saved for every open job, which job's piece and which adapters are used, what FIT uses for other units, and what UNFIT reopens are only tested.
+- A waiting unit is judged ready to fit only if the machine has it, and its piece is an option there now. That its share has that piece and its adapters, that no other unit is called stale, and that JOB and DONE go by this judgment are only tested.
 - DONE records a piece only on a unit that FIT could name, and only if it's an option for what that unit showed. It keeps a step back as FIT does, leaves no more than 100,000 fittings, and changes nothing outside those units. That they're the units waiting at her place is only tested.
 - RETIRE doesn't delete a machine that has an open job.
 
@@ -215,7 +216,8 @@ Ranges and adapters are judged by the machine as it is when it's asked about.
 - Printing the replies, apart from the `bring` and `short` rows. One test compares the whole server's text with a plain model of a shed, through random fittings, orders and power cuts.
 - That the search for a list ends, that it uses old stock first (REVIEWS.md has a catalog where it doesn't), and that it turns to an adapter's replacements and other kits where the first choice can't be completed. It's greedy, so it may report a shortage that could be avoided by moving scarce stock from one part or adapter to another. It may not find the fewest kits, or the smallest.
 - That a job has just the units that were ordered, which of them gets which piece and adapters, the rows of JOBS, JOB and RETURN, and that no catalog stops the server over an open job. One test compares random jobs, fittings and returns with a plain model.
+- Which fittings an upgrade hides, and when they come back. The proofs about lookups take that as given. One test compares random fittings and upgrades with a plain model.
 - Technicians acting at once, and that confirmed writes survive crashes and power cuts, along with their steps back and their jobs.
 - The limits in NOTES.md. PACK's time limit, and the `ERR busy` replies, have no test.
 
-test/run.stet packs the largest allowed order, which takes ten to twenty seconds, and follows its job to the end. It also records and takes back the most fittings that a machine may have, and corrects that machine's serial number.
+test/run.stet packs the largest allowed order, which takes ten to twenty seconds, and follows its job to the end. It also records and takes back the most fittings that a machine may have, and corrects that machine's serial number. Then it fits that many pieces on other units than their job named, and hides them with an upgrade.
