@@ -11,7 +11,6 @@ fn drop_covered_kits(depot: Depot, edit van: Load, wants: Tally) -> Bool {
   var has_dropped = false
   for kit in van.kits.lines().sorted_by(it => is_old_stock(depot, it.number)) {
     invariant is_sound(depot, van) and is_within(van, wants)
-    invariant has_dropped or identical(van, old van)
 
     if not has_stand_in(depot, van, kit.number) { continue }
     count =

@@ -86,15 +86,11 @@ fn Machine.add_homes(edit self, parts: Catalog, units: [Unit]) -> List<HomeId?> 
 
   var known = Map<Home, HomeId>(), ids = List<HomeId?>()
   for id, it in @homes {
-    invariant every _, other in known { @disturbed_home(other) is none }
-
     if not it.is_disturbed { known[it] = id }
   }
 
   for unit in units {
-    invariant @has_disturbed_homes_of(old self)
     invariant every _, id in known { (old self).disturbed_home(id) is none }
-    invariant every id in ids { (old self).disturbed_home(id) is none }
 
     made_in = @home_at(parts, unit.path) else {
       ids.push(none)

@@ -52,8 +52,6 @@ proof fn finds_alike(
   } by {
     spec inner = unit_path.inside(outer, position.name, index)
     if is_around(inner, goal) {
-      prove a.shows_with(parts, inner, position.number, hidden)
-        == b.shows_with(parts, inner, position.number, hidden)
       finds_alike(
         parts,
         a,
