@@ -100,7 +100,7 @@ Every TAKE starts a job, in which each ordered unit is *waiting* for one of the 
 | `JOBS` | Lists the open jobs, each with its farm, its machine and who took it. |
 | `JOB job` | Shows which piece goes where, what's stale, what's short, and the `van` rows that RETURN would show now. Its places can be given to ADD and DONE. |
 | `DONE job [place]` | Records each waiting unit's piece at or inside the place, as FIT would, outer parts first. The place is read from the machine's top, and is `/` by default. If one of those units is stale, it answers `ERR stale` with that unit's place, and records nothing. |
-| `RETURN job` | Puts what's unused back on the shelf, and ends the job. An unopened kit goes back whole, and an opened one as its unused pieces. |
+| `RETURN job` | Puts what's unused back on the shelf, and ends the job. A kit that the server counts as opened goes back as its unused pieces, and any other goes back whole. |
 
 A waiting unit's *share* is its piece and its adapters. It's *stale* while its place is gone, its piece is no longer an option there, or its share lacks that piece or an adapter that's now needed. JOB then shows `stale` in place of `fit`, and still counts it as "to fit". FIT pays no heed to that.
 
@@ -212,12 +212,25 @@ Ranges and adapters are judged by the machine as it is when it's asked about.
 
 ## What's only tested
 - That a catalog's lines and a request's words are read as they're meant, and that a good catalog is accepted.
-- That LIST, FIND, ADD, PACK and UNFIT are given the machine and the place that she chose, and that FIND, PACK and UNFIT answer whenever they should. REVIEWS.md has a small order for which PACK runs out of time, and an UNFIT that's wrongly refused.
+- That LIST, FIND, ADD, PACK and UNFIT are given the machine and the place that she chose, and that FIND, PACK and UNFIT answer whenever they should. The known limits below have two cases where they don't.
 - Printing the replies, apart from the `bring` and `short` rows. One test compares the whole server's text with a plain model of a shed, through random fittings, orders and power cuts.
-- That the search for a list ends, that it uses old stock first (REVIEWS.md has a catalog where it doesn't), and that it turns to an adapter's replacements and other kits where the first choice can't be completed. It's greedy, so it may report a shortage that could be avoided by moving scarce stock from one part or adapter to another. It may not find the fewest kits, or the smallest.
+- That the search for a list ends, that it tries a listed part before its replacements, and that it turns to an adapter's replacements and other kits where the first choice can't be completed. It's greedy, so it may report a shortage that could be avoided by moving scarce stock from one part or adapter to another. It may not find the fewest kits, or the smallest.
 - That a job has just the units that were ordered, which of them gets which piece and adapters, the rows of JOBS, JOB and RETURN, and that no catalog stops the server over an open job. One test compares random jobs, fittings and returns with a plain model.
 - Which fittings an upgrade hides, and when they come back. The proofs about lookups take that as given. One test compares random fittings and upgrades with a plain model.
 - Technicians acting at once, and that confirmed writes survive crashes and power cuts, along with their steps back and their jobs.
 - The limits in NOTES.md. PACK's time limit, and the `ERR busy` replies, have no test.
 
 test/run.stet packs the largest allowed order, which takes ten to twenty seconds, and follows its job to the end. It also records and takes back the most fittings that a machine may have, and corrects that machine's serial number. Then it fits that many pieces on other units than their job named, and hides them with an upgrade.
+
+## Known limits
+- **PACK can run out of time on a small order.** If an adapter comes in about eight kits, and each of those holds a part that needs more of that adapter than the kit has, PACK answers `ERR busy` after 30 seconds. Trying again doesn't help, and she gets no list even for the other parts.
+- **UNFIT wrongly answers `ERR not_a_part`** if an upgrade has put an assembly in the fitted part's place. DOWNGRADE, UNFIT and UPGRADE again.
+- **Old stock doesn't always go first.** If a part lists a newer replacement above a discontinued one, PACK brings the newer one. It also brings an adapter's replacement while the discontinued adapter is in stock, if the replacement has fewer `needs` lines of its own.
+- **RETURN can count sealed kits as opened.** The server isn't told which kit she opened. If two kinds of kit hold a piece that was used, it may pick the wrong one, and shelve that kit's contents as loose pieces. The total of each piece is still right.
+- **A catalog that isn't UTF-8 makes the server exit with 1,** where a malformed line makes it exit with 2.
+- **Confirmed writes can be lost if the data folder is damaged or replaced.** If a file there is cut short after a crash, the server starts without the writes that were cut off. If the folder is replaced while the server runs, it goes on confirming writes that are missing after a restart. So keep backups, and stop the server before you copy or restore that folder.
+- **A job can give scarce pieces to the inside of a part that it's replacing.** If she orders two pulsators and their diaphragms, with one pulsator and one service kit in stock, JOB puts both at the first bail and nothing at the second.
+- **UNFIT of a part that an upgrade has displaced also forgets what has been fitted inside the part that took its place.**
+- **A whole part is offered even if a piece that's built into it is out of range,** though a kit isn't.
+- **Starting can be slow if one part's replacements mention many upgrades.** With fittings inside such a part, each upgrade can double the time. One catalog with 18 of them took a minute.
+- **PACK can show one adapter on two `adapter` rows.** Its `bring` row has the right total.
