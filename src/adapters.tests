@@ -1,16 +1,10 @@
-import ./catalog_file
 import ./condition { Build }
+import ./helpers { catalog_of, tally_of, text_of }
 
-// Takes and returns text such as "2 A, 1 B". The catalog's lines are separated by semicolons.
 fn needed(lines: Str, share: Str) -> Text? {
-  parts = catalog_file.parse(lines.replace(";", "\n"))
-  held = share.split(',').map(entry => {
-    [count, number] = entry.words().list() else panic("a bad entry")
-    Line { number, count: count.to_int() else panic("a bad count") }
-  })
-
-  found = try needed_from(View { catalog: parts, build: Build { serial: 1 } }, "P", held)
-  tally.in_order(found).map(it => "{it.count} {it.number}").join(", ")
+  parts = catalog_of(lines)
+  view = View { catalog: parts, build: Build { serial: 1 } }
+  text_of(tally.in_order(try needed_from(view, "P", tally_of(share).lines())))
 }
 
 test "an adapter's replacement will do, with its own adapters, but not the other way round" {

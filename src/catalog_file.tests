@@ -1,9 +1,9 @@
 import ./catalog { View }
 import ./condition { Build }
+import ./helpers { catalog_of }
 
-// The lines are separated by semicolons.
 fn mistake_in(lines: Str) -> Text? {
-  _ = parse(lines.replace(";", "\n")) catch e { return "{e.line}: {e.problem}" }
+  _ = catalog_of(lines) catch e { return "{e.line}: {e.problem}" }
   none
 }
 

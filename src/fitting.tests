@@ -1,6 +1,7 @@
 // Draws small catalogs, and what technicians might do to a machine under each.
 import random
 import ./catalog_file
+import ./helpers { pick, units_at }
 import ./names { Name }
 import ./place { Step }
 
@@ -10,8 +11,6 @@ const upgrades: List<Name> = ["u", "v", "w"]
 
 // A part may hold those of the next layer, and be replaced by later ones of its own.
 const layers: List<List<Text>> = [["M"], ["A1", "A2", "A3"], ["B1", "B2", "B3"], ["C1", "C2"]]
-
-fn pick<T: Copy>(edit rng: random.Rng, choices: [T]) -> T { copy choices[rng.below(choices.size)] }
 
 fn draw_upgrade(edit rng: random.Rng) -> Text {
   "{pick(edit rng, ["with", "without"])} {pick(edit rng, upgrades)}"
@@ -78,7 +77,7 @@ fn revise(edit rng: random.Rng, take items: List<Text>) -> List<Text> {
   items
 }
 
-fn catalog_of(items: [Text]) -> Catalog { catalog_file.parse(items.join("")) }
+fn parse_items(items: [Text]) -> Catalog { catalog_file.parse(items.join("")) }
 
 // ## What lookups show
 
@@ -93,11 +92,6 @@ fn all_places() -> List<Place> {
   }
 
   copy places[1..]
-}
-
-fn units_at(parts: Catalog, installed: Machine, target: Place) -> List<Unit> {
-  var walker = Walk(parts, installed)
-  walker.units_at(target) catch :no_place { [] }
 }
 
 fn all_units(parts: Catalog, installed: Machine) -> List<Unit> {
@@ -185,19 +179,19 @@ test "a catalog is accepted just if it has each upgrade, and could show each fit
 ) {
   var rng = random.new(seed)
   var items = draw_items(edit rng)
-  var installed = Machine(catalog_of(items), "M", 1500)
+  var installed = Machine(parse_items(items), "M", 1500)
   for _ in 0..6 {
-    parts = catalog_of(items)
+    parts = parse_items(items)
     for _ in 0..8 {
       installed.act(edit rng, parts)
       expect installed.is_accepted_by(parts)
     }
 
     revised = revise(edit rng, copy items)
-    has_every_place = could_show_all(catalog_of(revised), installed)
+    has_every_place = could_show_all(parse_items(revised), installed)
     words = Set.of(revised.join("").words().map(word => copy word))
     is_good = has_every_place and installed.build.upgrades.all(upgrade => words.has(upgrade))
-    expect installed.is_accepted_by(catalog_of(revised)) == is_good
+    expect installed.is_accepted_by(parse_items(revised)) == is_good
     if is_good { items = revised }
   }
 }
@@ -209,7 +203,7 @@ fn all_shown(parts: Catalog, installed: Machine) -> List<List<Unit>> {
 
 test "UNFIT of the place that was just fitted leaves every lookup as it was" (seed: u64) {
   var rng = random.new(seed)
-  parts = catalog_of(draw_items(edit rng))
+  parts = parse_items(draw_items(edit rng))
   var installed = Machine(parts, "M", 1500)
   for _ in 0..20 {
     installed.act(edit rng, parts)
@@ -246,8 +240,8 @@ test "a serial number is refused just if it would hide a fitting or take its pla
       .replace("without w", "serials -1999")
   })
 
-  parts = catalog_of(items)
-  swapped = catalog_of(
+  parts = parse_items(items)
+  swapped = parse_items(
     items.map(it => it.replace("2000-", "*").replace("-1999", "2000-").replace("*", "-1999"))
   )
   var installed = Machine(parts, "M", 1500)
@@ -282,7 +276,7 @@ test "a fitting is hidden just while upgrades have replaced a part that it was m
   seed: u64,
 ) {
   var rng = random.new(seed)
-  parts = catalog_of(with_assemblies(edit rng, draw_items(edit rng)))
+  parts = parse_items(with_assemblies(edit rng, draw_items(edit rng)))
   var installed = Machine(parts, "M", 1500), made_in = Map<(Text, Int), List<Unit>>()
   for _ in 0..40 {
     installed.act(edit rng, parts) catch :not_a_part {}

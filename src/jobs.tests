@@ -2,14 +2,13 @@
 import random
 import ./catalog_file
 import ./fitting
+import ./helpers { at, example_catalog, paths_at, pick, units_at }
 import ./names { Number }
 import ./order { Order }
 import ./place { Place }
 import ./state { State }
 import ./tally { Line, Tally }
-import ./walk { Walk }
 
-const example: [u8] = embed "../example/catalog.txt"
 const shed: MachineKey = ("rimu", "shed")
 
 // Each place, and the parts that might be fitted there.
@@ -64,8 +63,6 @@ data Model {
   fittings: Int = 0,
   records: List<Record> = [],
 }
-
-fn at(word: Str) -> Place { Place {}.follow(place.parse(word) else panic("a bad place")) }
 
 fn Tally.add_pieces(edit self, number: Number, count: Int) {
   if number != "PK-20" { return @add(number, count) }
@@ -254,25 +251,12 @@ fn Trip.unused(self) -> Tally {
 
 // ## Comparing
 
-fn units_at(parts: Catalog, installed: Machine, target: Place) -> List<Unit> {
-  var walker = Walk(parts, installed)
-  walker.units_at(target) catch :no_place { [] }
-}
-
 // Reads JOB's rows as one text for each unit.
 fn named_units(answer: Str) -> List<Text> {
   var found = List<Text>()
   for row in answer.lines() {
     [label, _, _, number, "at", word] = row.words().list() else continue
-    var paths: List<Text> = ["/"]
-    for step in at(word).steps {
-      span = step.span else panic("a step with no number")
-      paths = paths.flat_map(outer => {
-        List.filled_by(span.last - span.first + 1, i => "{outer}{step.position}:{span.first + i}/")
-      })
-    }
-
-    found.append(paths.map(path => "{label} {number} {path}"))
+    found.append(paths_at(word).map(path => "{label} {number} {path}"))
   }
 
   found.sorted()
@@ -309,8 +293,6 @@ fn Model.check(self, parts: Catalog, saved: State) {
 }
 
 // ## Acting
-
-fn pick<T: Copy>(edit rng: random.Rng, choices: [T]) -> T { copy choices[rng.below(choices.size)] }
 
 fn draw_place(edit rng: random.Rng, word: Str) -> Place {
   at(word.replace("bail", pick(edit rng, ["bail", "bail:1", "bail:2"])))
@@ -392,7 +374,7 @@ fn Model.act(edit self, edit rng: random.Rng, parts: Catalog, edit saved: State)
 
 fn try_random_jobs(seed: u64) {
   var rng = random.new(seed)
-  parts = catalog_file.parse(example.utf8_lossy().replace("has bail 50", "has bail 2"))
+  parts = catalog_file.parse(example_catalog.utf8_lossy().replace("has bail 50", "has bail 2"))
   var saved = State(), model = Model { installed: Machine(parts, "ROTARY-50", 1500) }
   saved.add_farm("rimu", "Rimu Downs")
   saved.install(shed, model.installed)

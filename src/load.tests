@@ -1,5 +1,6 @@
 import ./catalog_file
 import ./condition { Build }
+import ./helpers { text_of }
 
 const valves = """
   part VALVE Valve
@@ -29,7 +30,7 @@ fn loose_parts(count: Int, part: Number, kits: Int = 0, clips: u8 = 0, serial: u
   brought.add("KIT", kits)
   depot = Depot { view: View { catalog: parts, build: Build { serial } }, shelves }
   load = try Load.of(depot, [Pick { wanted: part, part, count }], brought)
-  load.loose.lines().map(line => "{line.count} {line.number}").join(", ")
+  text_of(load.loose.lines())
 }
 
 test "adapters multiply, on the machines that need them" {

@@ -1,7 +1,7 @@
 import ./catalog_file
 import ./fitting
+import ./helpers { at, catalog_of }
 import ./lookup
-import ./place { Place }
 
 const plant = """
   model M Plant
@@ -16,8 +16,6 @@ const plant = """
     replaced-by V3
   part V3 Valve
   """
-
-fn at(word: Str) -> Place { Place {}.follow(place.parse(word) else panic("a bad place")) }
 
 fn Machine.fit_at(edit self, parts: Catalog, word: Str, number: Number) {
   _ = fitting.record(edit self, parts, at(word), number)
@@ -49,7 +47,7 @@ test "an upgrade displaces a fitting that can't take its own part's place on thi
   )
   lines = "model M x;has pump 1 VANE without vsd;has pump 1 VSD with vsd;"
     + "part VANE x;replaced-by FITTED;part VSD x;{why_not}"
-  parts = catalog_file.parse(lines.replace(";", "\n"))
+  parts = catalog_of(lines)
   var installed = Machine(parts, "M", 1500)
   installed.fit_at(parts, "pump", "FITTED")
   installed.add_upgrade(parts, "vsd")
@@ -73,9 +71,6 @@ test "so is one that has made a fitted part into a kit" {
   expect installed.unknown_number(catalog_file.parse("kit M Plant\npart V3 Valve")) == "M"
   expect installed.unknown_number(catalog_file.parse("model M Plant\nassembly V3 Valve")) is none
 }
-
-// The catalog's lines are separated by semicolons.
-fn catalog_of(lines: Str) -> Catalog { catalog_file.parse(lines.replace(";", "\n")) }
 
 test "a place inside a fitted part has to be in that part, and not in the listed one" {
   top = "model M x;has pump 1 OLD;part V x;"

@@ -1,16 +1,16 @@
 // These tests run the real main on a simulated network, disk and clock.
 import tasks
 import server/scenarios { checkpoint, power_loss, send_sigterm, set_disk_fault, start, write_bytes }
+import ./helpers { example_catalog }
 
 with scenarios
 
-const example: [u8] = embed "../example/catalog.txt"
 const tokens = "TOKENS=mere:a-long-token-for-mere,tom:a-long-token-for-tom"
 
 // Runs a scenario in which Mere has already signed in.
 fn with_server(scenario: fn()) {
   settings = [tokens, "--listen", "127.0.0.1:8090", "--catalog", "catalog.txt"]
-  scenarios.run(main, settings: settings, files: [("catalog.txt", example)], () => {
+  scenarios.run(main, settings: settings, files: [("catalog.txt", example_catalog)], () => {
     sign_in("mere")
     scenario()
   })
@@ -454,7 +454,7 @@ test "whatever fails, UNFIT goes one whole step back or none, and a confirmed on
 
 // Restarts the server on the example catalog, with each of these texts changed to another.
 fn restart_with(changes: [(Str, Str)]) -> scenarios.Checkpoint {
-  var text = example.utf8_lossy()
+  var text = example_catalog.utf8_lossy()
   for (from, to) in changes { text = text.replace(from, to) }
 
   power_loss()
@@ -1247,7 +1247,7 @@ test "a job is returned as it was taken, whatever the catalog has become" {
   with_shelf(["PK-20 2"], () => {
     _ = take_for("mere", ["bail:7-8/pulsator/diaphragm"])
     run_all("mere", ["DONE 1 bail:7"])
-    resume_with([(example.utf8_lossy(), rotary + kit)])
+    resume_with([(example_catalog.utf8_lossy(), rotary + kit)])
     van = [
       "  van 3 x OR-7 O-ring",
       "  van 1 x PK-20 Pulsator service kit",

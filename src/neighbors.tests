@@ -1,29 +1,16 @@
 import random
-import ./place
+import ./helpers { paths_at }
 
-fn text_of(units: [(Number, Str)]) -> List<Text> {
+fn grouped(units: [(Number, Str)]) -> List<Text> {
   group(units).map(it => "{it.count} {it.number} {it.place}")
 }
 
 test "neighbors share a place, unless there's a gap or they have different numbers" {
-  expect text_of([("A", "/p:9/"), ("A", "/p:10/"), ("A", "/p:12/"), ("B", "/p:13/")])
+  expect grouped([("A", "/p:9/"), ("A", "/p:10/"), ("A", "/p:12/"), ("B", "/p:13/")])
     == ["2 A /p:9-10", "1 A /p:12", "1 B /p:13"]
-  expect text_of([("A", "/p:1/q:1/"), ("A", "/p:1/r:1/"), ("A", "/p:2/q:1/"), ("A", "/q:3/")])
+  expect grouped([("A", "/p:1/q:1/"), ("A", "/p:1/r:1/"), ("A", "/p:2/q:1/"), ("A", "/q:3/")])
     == ["2 A /p:1-2/q:1", "1 A /p:1/r:1", "1 A /q:3"]
-  expect text_of([("A", "/")]) == ["1 A /"]
-}
-
-// The paths that a place names, if all of its steps are numbered.
-fn paths_at(word: Str) -> List<Text> {
-  var paths: List<Text> = ["/"]
-  for step in (place.parse(word) else panic("a bad place")).steps {
-    span = step.span else panic("a step with no number")
-    paths = paths.flat_map(outer => {
-      List.filled_by(span.last - span.first + 1, i => "{outer}{step.position}:{span.first + i}/")
-    })
-  }
-
-  paths
+  expect grouped([("A", "/")]) == ["1 A /"]
 }
 
 test "the places name each unit once, under its own number, and no others" (seed: u64) {

@@ -1,4 +1,5 @@
 import ./catalog_file
+import ./helpers { at }
 import ./lookup
 import ./names { Count }
 
@@ -92,8 +93,7 @@ test "an order may have exactly 200,000 units" {
 
 test "an order may have exactly 1,000 places" {
   parts = catalog_file.parse("model M x\nhas b 2000 B\npart B x")
-  places =
-    List.filled_by(1_001, i => Place {}.follow(place.parse("b:{i + 1}") else panic("a bad place")))
+  places = List.filled_by(1_001, i => at("b:{i + 1}"))
   var order = Order { places: copy places[..999] }
   order.add(parts, Machine(parts, "M", 1), places[999])
   expect order.add(parts, Machine(parts, "M", 1), places[1_000]) fails :too_large

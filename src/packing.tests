@@ -2,36 +2,21 @@ import random
 import ./catalog { View }
 import ./catalog_file
 import ./condition { Build }
+import ./helpers { catalog_of, stock_of, tally_of, text_of }
 import ./machine { Machine }
 import ./place { Place }
 import ./serving
 import ./stock { Stock }
 import ./walk { Walk }
 
-// Reads text such as "2 A, 1 B".
-fn tally_of(text: Str) -> Tally {
-  var counts = Tally()
-  for entry in text.split(',') {
-    [count, number] = entry.words().list() else panic("a bad entry")
-    counts.add(number, count.to_int() else panic("a bad count"))
-  }
-
-  counts
-}
-
-fn text_of(lines: [Line]) -> Text {
-  lines.sorted_by(it => it.number[..]).map(it => "{it.count} {it.number}").join(", ")
-}
-
-// Returns what to bring and what's short. The catalog's lines are separated by semicolons.
+// Returns what to bring and what's short.
 fn pack(lines: Str, wants: Str, in_stock: Str) -> (Text, Text) {
-  parts = catalog_file.parse(lines.replace(";", "\n"))
-  var shelves = Stock()
-  for line in tally_of(in_stock).lines() { shelves.set(line.number, line.count) }
-
+  parts = catalog_of(lines)
+  shelves = stock_of(in_stock)
   depot = Depot { view: View { catalog: parts, build: Build { serial: 1 } }, shelves }
   list = plan(depot, tally_of(wants))
-  (text_of(list.load.kits.lines() + list.load.loose.lines()), text_of(list.short.lines()))
+  to_bring = list.load.kits.lines() + list.load.loose.lines()
+  (text_of(tally.in_order(to_bring)), text_of(tally.in_order(list.short.lines())))
 }
 
 const liners = "part OLD x;discontinued;replaced-by NEW;part NEW x"

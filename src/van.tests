@@ -1,36 +1,27 @@
 import random
+import ./helpers { tally_of, text_of }
 
-fn tally_of(lines: [(Number, Quantity)]) -> Tally {
-  var counts = Tally()
-  for (number, count) in lines { counts.add(number, count) }
-
-  counts
-}
-
-fn Van.text(self) -> Text {
-  @lines().map(line => "{line.count} {line.number}").join(", ")
-}
+fn Van.text(self) -> Text { text_of(@lines()) }
 
 fn sample() -> Van {
   Van {
-    loose: tally_of([("RING", 2)]),
+    loose: tally_of("2 RING"),
     kits: [
-      Kit { number: "K1", count: 2, contents: tally_of([("RING", 3), ("SPRING", 1)]) },
-      Kit { number: "K2", count: 2, contents: tally_of([("RING", 1), ("VALVE", 2)]) },
+      Kit { number: "K1", count: 2, contents: tally_of("3 RING, 1 SPRING") },
+      Kit { number: "K2", count: 2, contents: tally_of("1 RING, 2 VALVE") },
     ],
   }
 }
 
 test "loose pieces are used before a kit is opened" {
   expect sample().without(Tally()).text() == "2 K1, 2 K2, 2 RING"
-  expect sample().without(tally_of([("RING", 2)])).text() == "2 K1, 2 K2"
-  expect sample().without(tally_of([("RING", 3)])).text() == "1 K1, 2 K2, 2 RING, 1 SPRING"
+  expect sample().without(tally_of("2 RING")).text() == "2 K1, 2 K2"
+  expect sample().without(tally_of("3 RING")).text() == "1 K1, 2 K2, 2 RING, 1 SPRING"
 }
 
 test "kits are opened in order, but only for a piece that they hold" {
-  expect sample().without(tally_of([("VALVE", 1)])).text() == "2 K1, 1 K2, 3 RING, 1 VALVE"
-  expect sample().without(tally_of([("RING", 3), ("VALVE", 2)])).text()
-    == "1 K1, 1 K2, 3 RING, 1 SPRING"
+  expect sample().without(tally_of("1 VALVE")).text() == "2 K1, 1 K2, 3 RING, 1 VALVE"
+  expect sample().without(tally_of("3 RING, 2 VALVE")).text() == "1 K1, 1 K2, 3 RING, 1 SPRING"
 }
 
 const parts: List<Number> = ["A", "B", "C"]
