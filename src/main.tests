@@ -2,60 +2,13 @@
 import tasks
 import server/scenarios { checkpoint, power_loss, send_sigterm, set_disk_fault, start, write_bytes }
 import ./helpers { example_catalog }
+import ./scenes/scene {
+  check_liners_unfit, converse, count_in, level_of, liners, mere_returns, refusal, restart_with,
+  resume_with, run_all, send, sign_in, stock_up, take_for, tom_joins, with_cluster_packed,
+  with_rotary, with_server, with_shelf,
+}
 
 with scenarios
-
-const tokens = "TOKENS=mere:a-long-token-for-mere,tom:a-long-token-for-tom"
-
-// Runs a scenario in which Mere has already signed in.
-fn with_server(scenario: fn()) {
-  settings = [tokens, "--listen", "127.0.0.1:8090", "--catalog", "catalog.txt"]
-  scenarios.run(main, settings: settings, files: [("catalog.txt", example_catalog)], () => {
-    sign_in("mere")
-    scenario()
-  })
-}
-
-fn sign_in(client: Str) {
-  expect send(client, "LOGIN a-long-token-for-{client}").ends_with("\nOK kia ora {client}")
-}
-
-// Sends a request on the named connection, which stays open, and returns the reply.
-fn send(client: Str, request: Str) -> Text {
-  write_bytes(client, "{request}\n", 10s).bytes().utf8_lossy().trim_end()
-}
-
-// Returns the word that says why a request was refused.
-fn refusal(client: Str, request: Str) -> Text? {
-  answer = send(client, request)
-  (try answer.strip_prefix("ERR ")).cut(' ').0
-}
-
-// Sends each line that begins with "> ", and expects the other lines as the replies.
-fn converse(client: Str, transcript: Str) {
-  requests = transcript.lines().filter_map(line => line.strip_prefix("> "))
-  expect requests.map(request => "> {request}\n{send(client, request)}").join("\n") == transcript
-}
-
-fn run_all(client: Str, requests: [Str]) {
-  for request in requests {
-    expect send(client, request).lines().any(it => it.starts_with("OK "))
-  }
-}
-
-// Runs a scenario in which Mere has chosen a rotary with this serial number.
-fn with_rotary(serial: Int, scenario: fn()) {
-  with_server(() => {
-    run_all("mere", ["NEWFARM rimu Rimu Downs", "FARM rimu"])
-    run_all("mere", ["INSTALL shed ROTARY-50 {serial}", "MACHINE shed"])
-    scenario()
-  })
-}
-
-fn tom_joins() {
-  sign_in("tom")
-  run_all("tom", ["FARM rimu", "MACHINE shed"])
-}
 
 // ## The connection
 
@@ -357,13 +310,6 @@ test "undoing a slip brings back the true records under it" {
   })
 }
 
-const liners = "/bail:7/cluster/cup/liner"
-
-fn check_liners_unfit(count: Int, shown: Str) {
-  expect send("mere", "UNFIT {liners}") == "OK unfitted {count} at {liners}"
-  expect send("mere", "LIST bail:7/cluster/cup").starts_with("  liner: 4 x {shown} ")
-}
-
 test "one step back is kept for each unit, and it's saved" {
   with_rotary(1500, () => {
     if each(false, true) { run_all("mere", ["FIT {liners} LN-20"]) }
@@ -451,29 +397,6 @@ test "whatever fails, UNFIT goes one whole step back or none, and a confirmed on
 }
 
 // ## A new catalog
-
-// Restarts the server on the example catalog, with each of these texts changed to another.
-fn restart_with(changes: [(Str, Str)]) -> scenarios.Checkpoint {
-  var text = example_catalog.utf8_lossy()
-  for (from, to) in changes { text = text.replace(from, to) }
-
-  power_loss()
-  scenarios.write_file("catalog.txt", text.bytes)
-  since = checkpoint()
-  start([])
-  since
-}
-
-fn mere_returns() {
-  scenarios.close("mere")
-  sign_in("mere")
-  run_all("mere", ["FARM rimu", "MACHINE shed"])
-}
-
-fn resume_with(changes: [(Str, Str)]) {
-  expect restart_with(changes).exit_codes().is_empty()
-  mere_returns()
-}
 
 test "the server won't start on a catalog that has no place for a fitting, and keeps the fitting" {
   (line, cup) = each(
@@ -673,10 +596,6 @@ test "deliveries that are entered at once are all counted" {
 
 // ## Order mode
 
-fn stock_up(count: Int, numbers: [Str]) {
-  for number in numbers { run_all("mere", ["RECEIVE {number} {count}"]) }
-}
-
 test "an order multiplies through assemblies, and counts a place once however it's named" {
   with_rotary(2500, () => {
     stock_up(150, ["LN-30", "OR-7"])
@@ -840,15 +759,6 @@ test "when two technicians take the last pump at once, only one gets it" {
   })
 }
 
-// Runs a scenario in which Mere has a list of 4 liners and an O-ring, with 9 of each in stock.
-fn with_cluster_packed(scenario: fn()) {
-  with_rotary(1500, () => {
-    stock_up(9, ["LN-30", "OR-7"])
-    run_all("mere", ["ORDER", "ADD bail:1/cluster", "PACK"])
-    scenario()
-  })
-}
-
 // A TAKE may still be on its way to the disk after its connection is lost, and so fall between two
 // STOCK requests. An order for more than there is shows both levels at one moment.
 fn tom_watches_the_shelf() -> List<(Int, Int)> {
@@ -909,26 +819,6 @@ test "a list is still good after a change elsewhere, but not once its machine ha
 }
 
 // ## Jobs
-
-// Runs a scenario on a rotary with just this stock, such as "PK-20 6".
-fn with_shelf(levels: [Str], scenario: fn()) {
-  with_rotary(1500, () => {
-    for level in levels { run_all("mere", ["COUNT {level}"]) }
-
-    scenario()
-  })
-}
-
-// Orders these places, and returns the reply to TAKE.
-fn take_for(client: Str, places: [Str]) -> Text {
-  run_all(client, ["ORDER"])
-  for target in places { run_all(client, ["ADD {target}"]) }
-
-  run_all(client, ["PACK"])
-  send(client, "TAKE")
-}
-
-fn level_of(number: Str) -> Int { count_in(send("mere", "STOCK {number}"), "OK", number) }
 
 test "jobs are numbered across the depot, and anyone may list and return them" {
   with_shelf(["VP-1 1", "LN-30 3"], () => {
@@ -1787,15 +1677,6 @@ fn Shed.unfit(edit self, bails: Bails, slot: Slot) -> Int {
   }
 
   count
-}
-
-// Adds up the rows such as "bring 4 x LN-30 …".
-fn count_in(answer: Str, label: Str, number: Str) -> Int {
-  answer.lines().sum(row => match row.words().list() {
-    [first, count, "x", named, ..] if first == label and named == number =>
-      count.to_int() else panic("a bad count")
-    else => 0
-  })
 }
 
 const stocked: List<Text> = ["LN-10", "LN-30", "PU-100", "PU-200", "AD-1", "AD-2", "CL-5", "PK-20"]
