@@ -1,11 +1,12 @@
-// These tests run the real main on a simulated network, disk and clock.
+// Connecting, and choosing a machine. These are scenes, which run the real main on a simulated
+// network, disk and clock. Those for the other commands are in scenes/.
 import tasks
 import server/scenarios { checkpoint, power_loss, send_sigterm, set_disk_fault, start, write_bytes }
 import ./helpers { example_catalog }
 import ./scenes/scene {
-  check_liners_unfit, converse, count_in, level_of, liners, mere_returns, refusal, restart_with,
-  resume_with, run_all, send, sign_in, stock_up, take_for, tom_joins, with_cluster_packed,
-  with_rotary, with_server, with_shelf,
+  converse, count_in, level_of, liners, mere_returns, refusal, restart_with, resume_with, run_all,
+  send, sign_in, stock_up, take_for, tom_joins, with_cluster_packed, with_rotary, with_server,
+  with_shelf,
 }
 
 with scenarios
@@ -128,446 +129,6 @@ test "the server won't start on a bad catalog, or one that has dropped an instal
     since = checkpoint()
     start([])
     expect since.exit_codes() == [2]
-  })
-}
-
-// ## Lookups
-
-test "quantities multiply as she descends" {
-  with_rotary(1500, () => {
-    converse(
-      "mere",
-      """
-        > LIST
-          bail: 50 x BAIL Bail
-          pump: 1 x VP-1 Vane vacuum pump
-        OK /
-        > LIST bail/cluster/cup
-          liner: 200 x LN-10 Rubber liner (discontinued)
-        OK /bail/cluster/cup
-        > OPEN bail:3-5/cluster
-          cup: 12 x CUP Teat cup
-          seal: 3 x OR-7 O-ring
-        OK /bail:3-5/cluster
-        > OPEN cup:4
-          liner: 3 x LN-10 Rubber liner (discontinued)
-        OK /bail:3-5/cluster/cup:4
-        > OPEN /bail:51
-        ERR no_place this machine has no such place
-        > UP
-          cup: 12 x CUP Teat cup
-          seal: 3 x OR-7 O-ring
-        OK /bail:3-5/cluster
-        """,
-    )
-  })
-}
-
-test "assemblies are filtered by the serial number" {
-  (serial, shown, hidden) = each((1999, "PU-100", "PU-200"), (2000, "PU-200", "PU-100"))
-  with_rotary(serial, () => {
-    listing = send("mere", "LIST bail")
-    expect listing.contains(shown) and not listing.contains(hidden)
-  })
-}
-
-test "assemblies are filtered by the recorded upgrades" {
-  with_rotary(1500, () => {
-    expect refusal("mere", "OPEN bail/meter") == "no_place"
-    expect refusal("mere", "UP") == "no_place"
-    tom_joins()
-    run_all("tom", ["UPGRADE meters", "UPGRADE vsd"])
-    expect send("mere", "LIST bail").contains("meter: 50 x MM-1")
-    expect send("mere", "LIST").ends_with("Bail\n  pump: 1 x VP-2 Variable-speed vacuum pump\nOK /")
-  })
-}
-
-test "a discontinued part is followed to the replacements that suit the machine" {
-  with_rotary(1199, () => {
-    run_all("mere", ["RECEIVE LN-20 3", "RECEIVE LN-31 500"])
-    converse(
-      "mere",
-      """
-        > FIND bail:1-2/cluster
-          has 8 x LN-10 Rubber liner (discontinued)
-            use LN-20 Long-life liner (discontinued), 3 in stock
-            use LN-30 Square liner, 0 in stock
-          has 2 x OR-7 O-ring
-            use OR-7 O-ring, 0 in stock
-        OK /bail:1-2/cluster
-        """,
-    )
-  })
-}
-
-test "a lookup shows a replacement's kit, and the adapters that this machine needs" {
-  with_rotary(1500, () => {
-    run_all("mere", ["RECEIVE PK-20 6", "RECEIVE PU-200 2", "UPGRADE 24v-rail"])
-    converse(
-      "mere",
-      """
-        > FIND bail:7/pulsator/diaphragm
-          has 2 x PD-10 Rubber diaphragm (discontinued)
-            use PD-20 Silicone diaphragm, 0 in stock
-              comes in PK-20 Pulsator service kit, 6 in stock
-        OK /bail:7/pulsator/diaphragm
-        > FIND bail:7/pulsator
-          has 1 x PU-100 Mechanical pulsator (discontinued)
-            use PU-200 Electronic pulsator, 2 in stock
-              each needs 1 x AD-1 Pulsator mounting adapter
-                use AD-1 Pulsator mounting adapter, 0 in stock
-                  each needs 2 x CL-5 Pipe clamp
-                    use CL-5 Pipe clamp, 0 in stock
-        OK /bail:7/pulsator
-        """,
-    )
-  })
-}
-
-// ## Fittings
-
-test "a fitting changes what everyone's later lookups show, for just that unit" {
-  with_rotary(1500, () => {
-    tom_joins()
-    expect send("mere", "FIT bail:1/pulsator PU-200") == "OK fitted 1 x PU-200 at /bail:1/pulsator"
-    converse(
-      "tom",
-      """
-        > LIST bail
-          cluster: 50 x CLUSTER Cluster
-          pulsator: 1 x PU-200 Electronic pulsator
-          pulsator: 49 x PU-100 Mechanical pulsator (discontinued)
-        OK /bail
-        > LIST bail:1/pulsator
-          coil: 2 x PC-20 Solenoid coil
-        OK /bail:1/pulsator
-        """,
-    )
-    expect send("tom", "FIND bail/pulsator/diaphragm").starts_with("  has 98 x PD-10")
-  })
-}
-
-test "a one-way replacement isn't offered or fitted backward, but a swap is" {
-  with_rotary(1500, () => {
-    run_all("mere", ["RECEIVE LN-10 99", "OPEN bail:1/cluster", "FIT cup:2/liner LN-31"])
-    expect not send("mere", "FIND cup:2").contains("LN-10")
-    expect refusal("mere", "FIT cup:2/liner LN-10") == "does_not_fit"
-
-    // One liner of the four can't go back, so none is recorded.
-    expect refusal("mere", "FIT cup/liner LN-20") == "does_not_fit"
-    expect send("mere", "LIST cup").contains("3 x LN-10")
-    run_all("mere", ["FIT cup:2/liner LN-30", "FIT cup:2/liner LN-31"])
-  })
-}
-
-test "a part can't be fitted outside its range or in another's place" {
-  with_rotary(1199, () => {
-    request = each("bail/cluster/cup/liner LN-31", "pump OR-7", "pump XX", "bail BAIL")
-    expect refusal("mere", "FIT {request}") == "does_not_fit"
-  })
-}
-
-test "an upgrade displaces a fitting" {
-  with_rotary(1500, () => {
-    run_all("mere", ["FIT pump VP-1", "UPGRADE vsd"])
-    expect send("mere", "FIND pump").starts_with("  has 1 x VP-2")
-  })
-}
-
-test "a mistaken fitting can be forgotten" {
-  with_rotary(1500, () => {
-    run_all("mere", ["FIT bail:1-11/pulsator PU-200", "UNFIT bail:1/pulsator"])
-    expect refusal("mere", "UNFIT /") == "not_a_part"
-    expect send("mere", "LIST bail").contains("pulsator: 10 x PU-200")
-  })
-}
-
-test "undoing a slip brings back the true records under it" {
-  with_rotary(1500, () => {
-    run_all("mere", ["FIT bail:1-10/pulsator PU-200", "FIT bail:11-50/pulsator/diaphragm PD-20"])
-    run_all("mere", ["FIT bail/pulsator PU-200"])
-    if each(false, true) { resume_with([]) }
-    converse(
-      "mere",
-      """
-        > UNFIT bail/pulsator
-        OK unfitted 50 at /bail/pulsator
-        > LIST bail
-          cluster: 50 x CLUSTER Cluster
-          pulsator: 10 x PU-200 Electronic pulsator
-          pulsator: 40 x PU-100 Mechanical pulsator (discontinued)
-        OK /bail
-        > LIST bail:11/pulsator
-          diaphragm: 2 x PD-20 Silicone diaphragm
-          seal: 3 x OR-7 O-ring
-          spring: 1 x PS-10 Steel spring (discontinued)
-        OK /bail:11/pulsator
-        """,
-    )
-    run_all("mere", ["COUNT PU-100 10", "ORDER", "ADD bail:1-10/pulsator"])
-    expect send("mere", "PACK")
-      == "  short 10 for PU-200 Electronic pulsator\nOK 0 to bring, 10 short"
-  })
-}
-
-test "one step back is kept for each unit, and it's saved" {
-  with_rotary(1500, () => {
-    if each(false, true) { run_all("mere", ["FIT {liners} LN-20"]) }
-    run_all("mere", ["FIT {liners} LN-30", "FIT {liners} LN-31"])
-    resume_with([])
-    check_liners_unfit(4, shown: "LN-30")
-    check_liners_unfit(4, shown: "LN-10")
-    check_liners_unfit(0, shown: "LN-10")
-  })
-}
-
-test "UNFIT leaves a unit that has no fitting alone, and forgets what has gone into one since" {
-  with_rotary(1500, () => {
-    run_all("mere", ["FIT bail:8/pulsator/diaphragm PD-20"])
-    before = send("mere", "LIST bail:8/pulsator")
-    expect ["2 x PD-20", "3 x OR-7", "1 x PS-10"].all(row => before.contains(row))
-    expect send("mere", "UNFIT bail:8/pulsator") == "OK unfitted 0 at /bail:8/pulsator"
-    expect send("mere", "LIST bail:8/pulsator") == before
-
-    run_all("mere", ["FIT bail:8/pulsator PU-200", "FIT bail:8/pulsator/coil PC-20"])
-    expect send("mere", "UNFIT bail:8/pulsator") == "OK unfitted 1 at /bail:8/pulsator"
-    expect send("mere", "LIST bail:8/pulsator") == before
-    resume_with([])
-  })
-}
-
-test "what comes back is judged against the upgrades" {
-  with_rotary(1500, () => {
-    run_all("mere", ["FIT pump VP-1", "UPGRADE vsd", "FIT pump VP-2", "UNFIT pump"])
-    expect send("mere", "FIND pump").starts_with("  has 1 x VP-2")
-    expect send("mere", "UNFIT pump") == "OK unfitted 1 at /pump"
-  })
-}
-
-test "when two technicians record a fitting at once, the newer part stays" {
-  with_rotary(1500, () => {
-    tom_joins()
-    _ = simulate(only: [], () => {
-      tasks.map([("mere", "LN-30"), ("tom", "LN-20")], ((who, liner)) => {
-        send(who, "FIT bail:1/cluster/cup/liner {liner}")
-      })
-    })
-
-    expect send("mere", "LIST bail:1/cluster/cup").starts_with("  liner: 4 x LN-30")
-  })
-}
-
-test "whatever fails, a fitting is recorded whole or not at all, and a confirmed one is kept" {
-  with_rotary(1500, () => {
-    answer = simulate(() => send("mere", "FIT bail:1-2/pulsator PU-200"))
-    power_loss()
-    start([])
-    tom_joins()
-    found = send("tom", "FIND bail:1-2/pulsator")
-    was_saved = found.starts_with("  has 2 x PU-200")
-    was_dropped = found.starts_with("  has 2 x PU-100")
-    expect (was_saved and not answer.starts_with("ERR not_saved"))
-      or (was_dropped and not answer.starts_with("OK"))
-  })
-}
-
-test "when two technicians unfit a place at once, its one fitting is taken back once" {
-  with_rotary(1500, () => {
-    run_all("mere", ["FIT {liners} LN-30"])
-    tom_joins()
-    answers =
-      simulate(only: [], () => tasks.map(["mere", "tom"], who => send(who, "UNFIT {liners}")))
-    expect answers.sorted() == ["OK unfitted 0 at {liners}", "OK unfitted 4 at {liners}"]
-  })
-}
-
-test "whatever fails, UNFIT goes one whole step back or none, and a confirmed one is kept" {
-  with_rotary(1500, () => {
-    run_all("mere", ["FIT {liners} LN-30", "FIT {liners} LN-31"])
-    answer = simulate(() => send("mere", "UNFIT {liners}"))
-    power_loss()
-    start([])
-    tom_joins()
-    found = send("tom", "FIND {liners}")
-    was_saved = found.starts_with("  has 4 x LN-30")
-    was_dropped = found.starts_with("  has 4 x LN-31")
-    expect (was_saved and not answer.starts_with("ERR not_saved"))
-      or (was_dropped and not answer.starts_with("OK"))
-  })
-}
-
-// ## A new catalog
-
-test "the server won't start on a catalog that has no place for a fitting, and keeps the fitting" {
-  (line, cup) = each(
-    ("has teatcup 4 CUP", 1),
-    ("has cup 2 CUP", 3),
-    ("has cup 4 CUP serials 2000-", 1),
-    ("", 1),
-  )
-  with_rotary(1500, () => {
-    run_all("mere", ["FIT bail/cluster/cup/liner LN-30"])
-    since = restart_with([("has cup 4 CUP", line)])
-    expect since.exit_codes() == [2]
-    expect since.was_logged("/bail:1/cluster:1/cup:{cup}/liner:1, where shed at rimu has a fitting")
-
-    resume_with([])
-    expect send("mere", "LIST bail/cluster/cup")
-      == "  liner: 200 x LN-30 Square liner\nOK /bail/cluster/cup"
-  })
-}
-
-test "the server won't start on a catalog that doesn't mention a machine's upgrade" {
-  renamed = [("vsd", "vs-drive")]
-  with_rotary(1500, () => {
-    run_all("mere", ["UPGRADE meters", "UPGRADE vsd"])
-    since = restart_with(renamed)
-    expect since.exit_codes() == [2]
-    expect since.was_logged("the upgrade vsd, which shed at rimu has")
-
-    resume_with([])
-    expect send("mere", "LIST /").contains("1 x VP-2")
-    run_all("mere", ["DOWNGRADE vsd"])
-    resume_with(renamed)
-  })
-}
-
-test "an upgrade is renamed as README.md says" {
-  renamed = ("vsd", "vs-drive")
-  with_rotary(1500, () => {
-    run_all("mere", ["UPGRADE vsd", "FIT pump VP-2"])
-    resume_with([
-      renamed,
-      ("assembly CUP ", "assembly OLD Old names\nonly with vsd\nassembly CUP "),
-    ])
-    run_all("mere", ["UPGRADE vs-drive", "DOWNGRADE vsd"])
-    resume_with([renamed])
-    expect send("mere", "LIST /").contains("1 x VP-2")
-  })
-}
-
-test "every farm's machines are checked, and not just the first" {
-  with_rotary(1500, () => {
-    run_all("mere", ["FIT pump VP-1", "NEWFARM totara Totara", "FARM totara"])
-    run_all("mere", ["INSTALL new ROTARY-50 2500", "INSTALL old HERRINGBONE-20 7", "MACHINE old"])
-    run_all("mere", ["FIT bail:20/cluster/seal OR-7"])
-    since = restart_with([("has bail 20", "has bail 19")])
-    expect since.exit_codes() == [2]
-    expect since.was_logged("/bail:20/cluster:1/seal:1, where old at totara has a fitting")
-  })
-}
-
-test "a new catalog may add units to a position that has fittings" {
-  with_rotary(1500, () => {
-    run_all("mere", ["FIT bail/cluster/cup/liner LN-30"])
-    resume_with([("has cup 4 CUP", "has cup 5 CUP")])
-    converse(
-      "mere",
-      """
-        > LIST bail/cluster/cup
-          liner: 200 x LN-30 Square liner
-          liner: 50 x LN-10 Rubber liner (discontinued)
-        OK /bail/cluster/cup
-        """,
-    )
-  })
-}
-
-test "a place that only the upgrades hide isn't gone, until the catalog renames it" {
-  with_rotary(1500, () => {
-    run_all("mere", ["UPGRADE meters", "FIT bail/meter MM-1", "DOWNGRADE meters"])
-    resume_with([])
-    expect restart_with([("has meter ", "has flowmeter ")]).exit_codes() == [2]
-  })
-}
-
-test "fittings move to a renamed position as README.md says" {
-  with_rotary(1500, () => {
-    run_all("mere", ["FIT {liners} LN-20", "FIT {liners} LN-30"])
-    resume_with([("has cup 4 CUP", "has cup 4 CUP\n  has teatcup 4 CUP")])
-    run_all("mere", ["FIT bail:7/cluster/teatcup/liner LN-30"])
-    for count in [4, 4, 0] {
-      expect send("mere", "UNFIT bail/cluster/cup/liner").starts_with("OK unfitted {count} at")
-    }
-
-    resume_with([("has cup 4 CUP", "has teatcup 4 CUP")])
-    expect send("mere", "LIST bail:7/cluster/teatcup").starts_with("  liner: 4 x LN-30")
-  })
-}
-
-test "a step back doesn't stop a catalog that has dropped its part, which doesn't come back" {
-  without_ln_31 = [
-    ("  swaps-with LN-31\n", ""),
-    ("part LN-31 Round liner\n  only serials 1200-\n", ""),
-  ]
-  with_rotary(1500, () => {
-    run_all("mere", ["FIT {liners} LN-31", "FIT {liners} LN-30"])
-    resume_with(without_ln_31)
-    check_liners_unfit(4, shown: "LN-10")
-    resume_with(without_ln_31)
-  })
-}
-
-test "nor one that has dropped its place, and the rest of the step comes back" {
-  renamed = [("has spring ", "has return-spring ")]
-  with_rotary(1500, () => {
-    run_all("mere", ["OPEN bail:8/pulsator", "FIT diaphragm PD-20", "FIT spring PS-20"])
-    run_all("mere", ["FIT . PU-200"])
-    resume_with(renamed)
-    run_all("mere", ["UNFIT bail:8/pulsator"])
-    resume_with(renamed)
-    resume_with([])
-    listing = send("mere", "LIST bail:8/pulsator")
-    expect listing.contains("2 x PD-20") and listing.contains("1 x PS-10")
-  })
-}
-
-// ## Fittings inside a part that an upgrade replaces
-
-// Restarts with a spring in each pump, and these other changes.
-fn resume_with_springs(changes: [(Str, Str)]) {
-  resume_with([("vacuum pump", "vacuum pump\nhas spring 1 PS-10")] + changes)
-}
-
-fn with_spring_fitted(changes: [(Str, Str)], scenario: fn()) {
-  with_rotary(1500, () => {
-    resume_with_springs(changes)
-    run_all("mere", ["FIT pump/spring PS-20"])
-    scenario()
-  })
-}
-
-const fitted_spring = "  spring: 1 x PS-20 Stainless spring\nOK /pump"
-const listed_spring = "  spring: 1 x PS-10 Steel spring (discontinued)\nOK /pump"
-
-fn spring_after(requests: [Str]) -> Text {
-  run_all("mere", requests)
-  send("mere", "LIST pump")
-}
-
-test "a new pump doesn't show the old pump's spring, which comes back with it" {
-  with_spring_fitted([], () => {
-    expect spring_after(["UPGRADE meters"]) == fitted_spring
-    expect spring_after(["UPGRADE vsd"]) == listed_spring
-    resume_with_springs([])
-    expect spring_after([]) == listed_spring
-    expect spring_after(["DOWNGRADE vsd"]) == fitted_spring
-  })
-}
-
-test "a corrected serial number that lists another pump doesn't hide the spring" {
-  with_spring_fitted([("without vsd", "serials -1999"), ("with vsd", "serials 2000-")], () => {
-    expect spring_after(["SERIAL 2500"]) == fitted_spring
-    expect spring_after(["UPGRADE meters"]) == fitted_spring
-  })
-}
-
-test "a hidden fitting doesn't come back once its place has been fitted, unless that's taken back" {
-  with_spring_fitted([], () => {
-    expect spring_after(["UPGRADE vsd", "FIT pump/spring PS-20"]) == fitted_spring
-    expect spring_after(["DOWNGRADE vsd"]) == listed_spring
-    expect spring_after(["UPGRADE vsd", "UNFIT pump/spring"]) == listed_spring
-    expect spring_after(["DOWNGRADE vsd"]) == fitted_spring
   })
 }
 
