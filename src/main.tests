@@ -26,6 +26,14 @@ test "a mistyped line is refused, and the dialogue goes on until QUIT" {
   })
 }
 
+test "a second LOGIN is refused, and her machine stays chosen" {
+  with_rotary(1500, () => {
+    before = send("mere", "LIST")
+    expect refusal("mere", "LOGIN a-long-token-for-mere") == "signed_in"
+    expect send("mere", "LIST") == before and before.ends_with("\nOK /")
+  })
+}
+
 test "a line that's too long is refused" {
   with_server(() => {
     expect refusal("mere", "FARMS " + "x".repeat(5_000)) == "too_long"
@@ -113,6 +121,15 @@ test "others see a machine's upgrades, and that it's been retired" {
     expect send("tom", "FARM rimu") == "  shed ROTARY-50 serial 1500 with vsd\nOK rimu Rimu Downs"
     expect send("tom", "RETIRE shed") == "OK retired shed"
     expect refusal("mere", "UPGRADE meters") == "no_machine"
+  })
+}
+
+test "her dialogue goes on with a new machine that has the retired one's name" {
+  with_rotary(1500, () => {
+    run_all("mere", ["RETIRE shed"])
+    expect refusal("mere", "LIST") == "no_machine"
+    run_all("mere", ["INSTALL shed HERRINGBONE-20 7"])
+    expect send("mere", "LIST") == "  bail: 20 x BAIL Bail\n  pump: 1 x VP-1 Vane vacuum pump\nOK /"
   })
 }
 

@@ -227,3 +227,12 @@ test "a hidden fitting doesn't come back once its place has been fitted, unless 
     expect spring_after(["DOWNGRADE vsd"]) == fitted_spring
   })
 }
+
+test "a FIT of the whole new pump ends the old pump's hidden spring, unless that's taken back" {
+  with_spring_fitted([], () => {
+    expect spring_after(["UPGRADE vsd", "FIT pump VP-2", "DOWNGRADE vsd"]) == listed_spring
+    resume_with_springs([])
+    expect send("mere", "UNFIT pump") == "OK unfitted 1 at /pump"
+    expect send("mere", "LIST pump") == fitted_spring
+  })
+}

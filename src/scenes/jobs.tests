@@ -412,6 +412,49 @@ test "the unit that was served last loses its piece, until that fitting is taken
   })
 }
 
+test "a unit that has lost its piece stays stale when another comes free, but FIT uses that" {
+  with_shelf(["LN-30 8"], () => {
+    _ = take_for("mere", ["bail:7-8/cluster/cup/liner"])
+    run_all("mere", ["FIT bail:9/cluster/cup/liner LN-30", "FIT bail:7/cluster/cup/liner LN-31"])
+    converse(
+      "mere",
+      """
+        > JOB 1
+          stale 4 x LN-30 at /bail:8/cluster:1/cup:1-4/liner:1
+          van 4 x LN-30 Square liner
+        OK 4 to fit, 0 short
+        > FIT bail:8/cluster/cup/liner LN-30
+        OK fitted 4 x LN-30 at /bail:8/cluster/cup/liner
+        > RETURN 1
+        OK returned 0
+        """,
+    )
+  })
+}
+
+test "a FIT elsewhere empties the oldest van first, and UNFIT gives back to those still open" {
+  with_shelf(["LN-30 6"], () => {
+    _ = take_for("mere", ["bail:7/cluster/cup:1-2/liner"])
+    _ = take_for("mere", ["bail:8/cluster/cup/liner"])
+    run_all("mere", ["FIT bail:9/cluster/cup:1-3/liner LN-30"])
+    converse(
+      "mere",
+      """
+        > RETURN 1
+        OK returned 0
+        > JOB 2
+          fit 3 x LN-30 at /bail:8/cluster:1/cup:1-3/liner:1
+          stale 1 x LN-30 at /bail:8/cluster:1/cup:4/liner:1
+          van 3 x LN-30 Square liner
+        OK 4 to fit, 0 short
+        """,
+    )
+    run_all("mere", ["UNFIT bail:9/cluster/cup/liner"])
+    expect send("mere", "RETURN 2").ends_with("\nOK returned 4")
+    expect level_of("LN-30") == 4
+  })
+}
+
 test "a FIT that corrects another uses the van's pieces" {
   with_shelf(["LN-30 4"], () => {
     _ = take_for("mere", [liners])
@@ -518,6 +561,39 @@ test "a unit that waits again is stale if its piece has gone on elsewhere meanwh
     ])
     expect send("mere", "DONE 1") == stale_at("/bail:7/cluster:1/cup:4/liner:1")
     expect progress_of(1) == ("OK 4 to fit, 0 short", 3)
+  })
+}
+
+test "a piece that went on without one of its adapters is unused again, with just the others" {
+  with_pulsator_set(() => {
+    run_all("mere", ["UPGRADE 24v-rail"])
+    _ = take_for("mere", ["bail:7/pulsator", "pump"])
+    run_all("mere", ["DOWNGRADE 24v-rail"])
+    converse(
+      "mere",
+      """
+        > JOB 1
+          stale 1 x PU-200 at /bail:7/pulsator:1
+          short 1 for VP-1 at /pump:1
+          van 1 x AD-1 Pulsator mounting adapter
+          van 2 x CL-5 Pipe clamp
+          van 1 x PU-200 Electronic pulsator
+        OK 1 to fit, 1 short
+        > FIT bail:7/pulsator PU-200
+        OK fitted 1 x PU-200 at /bail:7/pulsator
+        > JOB 1
+          short 1 for VP-1 at /pump:1
+        OK 0 to fit, 1 short
+        > UNFIT bail:7/pulsator
+        OK unfitted 1 at /bail:7/pulsator
+        > RETURN 1
+          van 1 x AD-1 Pulsator mounting adapter
+          van 2 x CL-5 Pipe clamp
+          van 1 x PU-200 Electronic pulsator
+        OK returned 4
+        """,
+    )
+    expect ["AD-1", "AD-2", "CL-5", "PU-200"].map(number => level_of(number)) == [1, 1, 2, 1]
   })
 }
 

@@ -1,10 +1,19 @@
 // Restarting on another catalog, with machines and fittings on record.
 import server/scenarios
+import ../helpers { example_catalog }
 import ./scene {
   check_liners_unfit, converse, liners, restart_with, resume_with, run_all, send, with_rotary,
 }
 
 with scenarios
+
+test "a catalog may have a byte order mark, and CR LF at the end of each line" {
+  with_rotary(1500, () => {
+    plain = example_catalog.utf8_lossy()
+    resume_with([(plain, "\u{feff}" + plain.replace("\n", "\r\n"))])
+    expect send("mere", "LIST") == "  bail: 50 x BAIL Bail\n  pump: 1 x VP-1 Vane vacuum pump\nOK /"
+  })
+}
 
 test "the server won't start on a catalog that has no place for a fitting, and keeps the fitting" {
   (line, cup) = each(
