@@ -386,6 +386,8 @@ fn try_random_jobs(seed: u64) {
 
 test "jobs, fittings and the shelf agree with a plain model" (seed: u64) { try_random_jobs(seed) }
 
-test "UNFIT of a part takes back a fitting inside it that's too far back for its own UNFIT" {
+// Few seeds get this far. scenes/jobs.tests has the steps written out, under "UNFIT of a part takes
+// back a fitting inside it that's too far back for its own UNFIT".
+test "they still agree when UNFIT of a part reaches a record that the model has marked as lost" {
   try_random_jobs(17_261_605_253_022_382_425)
 }

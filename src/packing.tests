@@ -40,6 +40,18 @@ test "a part stays on the shelf if its adapters have run out" {
   expect pack(lines, "9 P", in_stock: "9 P, 7 A") == ("6 A, 3 P", "6 P")
 }
 
+test "an adapter doesn't take what another adapter depends on" {
+  lines = "part P x;needs 1 A;needs 1 B;part A x;replaced-by X;replaced-by Y;"
+    + "part B x;replaced-by X;part X x;part Y x"
+  expect pack(lines, "1 P", in_stock: "1 P, 1 X, 1 Y") == ("1 P, 1 X, 1 Y", "")
+}
+
+test "an adapter's replacement comes, so that its own adapter is left for another part" {
+  lines = "part P x;needs 1 A;part A x;needs 1 CLIP;replaced-by B;part B x;part CLIP x"
+  expect pack(lines, each("1 P, 1 CLIP", "1 CLIP, 1 P"), in_stock: "1 P, 1 A, 1 B, 1 CLIP")
+    == ("1 B, 1 CLIP, 1 P", "")
+}
+
 test "stocking an adapter's replacement doesn't make its part short" {
   lines = "part P x;needs 1 A;comes-in K;kit K x;contains 2 P;"
     + "part A x;needs 1 X;needs 1 Y;replaced-by B;part B x;needs 1 Z;part X x;part Y x;part Z x"
@@ -430,6 +442,8 @@ test "so does one from a depot where most parts only come in kits" (seed: u32) {
   }
 }
 
-test "an adapter doesn't take what another part depends on" {
+// These once had a needless shortage, because an adapter took stock that something else depended
+// on. The two tests from "an adapter doesn't take what another adapter depends on" show how.
+test "so do the lists from some depots where adapters compete for stock" {
   try_random_depot(each(10_785, 19_467, 412_882, 883_241))
 }

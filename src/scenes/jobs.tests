@@ -551,6 +551,20 @@ test "UNFIT of a whole part reopens what was fitted in it since, but not before"
   })
 }
 
+test "UNFIT of a part takes back a fitting inside it that's too far back for its own UNFIT" {
+  with_shelf(["PD-20 2"], () => {
+    run_all("mere", ["OPEN bail:1/pulsator", "FIT . PU-100"])
+    _ = take_for("mere", ["diaphragm"])
+    for _ in 0..3 { run_all("mere", ["FIT diaphragm PD-20"]) }
+
+    for _ in 0..3 { run_all("mere", ["UNFIT diaphragm"]) }
+
+    expect progress_of(1) == ("OK 0 to fit, 0 short", 0)
+    run_all("mere", ["UNFIT ."])
+    expect progress_of(1) == ("OK 2 to fit, 0 short", 2)
+  })
+}
+
 test "a unit that waits again is stale if its piece has gone on elsewhere meanwhile" {
   with_shelf(["LN-30 4"], () => {
     _ = take_for("mere", [liners])
