@@ -13,11 +13,8 @@ pub data Condition {
 }
 
 pub fn Condition.holds(self, build: Build) -> Bool {
-  claim if result {
-    @first_serial <= build.serial and build.serial <= @last_serial
-  }
-
-  // Nothing else rules a machine out, which would drop an adapter that it needs.
+  // Each of these rules a machine out. Nothing else does, which would drop an adapter that it
+  // needs.
   spec is_outside = build.serial < @first_serial or build.serial > @last_serial
   spec lacks_one = any upgrade in @required { not build.upgrades.has(upgrade) }
   spec has_excluded = any upgrade in build.upgrades { @excluded.has(upgrade) }

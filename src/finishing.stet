@@ -99,8 +99,7 @@ fn sources(depot: Depot, part: Number) -> List<Number?> {
 }
 
 spec fn is_allowed_source(depot: Depot, kit: Number?) -> Bool {
-  kit is not some(number)
-    or (offers.is_for(depot.view, number) and offers.is_wholly_in_range(depot.view, number))
+  kit is not some(number) or offers.is_for(depot.view, number)
 }
 
 fn from_source(depot: Depot, van: Load, pick: Pick, kit: Number?) -> Load? {

@@ -1,13 +1,13 @@
 // The names and numbers that people type. Each one's form is part of its type, so it's checked
 // once, where it comes in.
 
-// Names a farm, a machine, a model, a position or an upgrade.
+// Names a farm, a machine, a position or an upgrade.
 pub type Name = Text where is_name(it)
 
 // The farm, and then the machine's name on it.
 pub type MachineKey = (Name, Name)
 
-// A number from the maker's catalog, such as PU-100.
+// What the maker's catalog calls a model, an assembly, a part or a kit, such as PU-100.
 pub type Number = Text where is_number(it)
 
 pub const max_serial = 999_999_999_999

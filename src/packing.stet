@@ -18,10 +18,7 @@ pub data PackingList {
 }
 
 spec fn are_allowed(depot: Depot, kits: Tally) -> Bool {
-  every kit: Number {
-    kits.get(kit) == 0
-      or (offers.is_wholly_in_range(depot.view, kit) and offers.is_for(depot.view, kit))
-  }
+  every kit: Number { kits.get(kit) == 0 or offers.is_for(depot.view, kit) }
 }
 
 // What's true of the van at every step of the search.
