@@ -34,24 +34,31 @@ pub data Drawn { lots: List<Lot> = [], is_complete: Bool = true }
 // Takes the adapters for one piece, as far as the pile has them.
 pub fn draw(view: View, piece: Number, edit pieces: Pile) -> Drawn {
   var drawn = Drawn {}, matched = Matching()
-  var newest: List<Line> = [Line { number: piece, count: 1 }]
+  supply_each_need(view, piece, need => {
+    lots = matched.supply(view, edit pieces, need)
+    var going_on = lots.map(lot => lot.line)
+    drawn.lots.append(lots)
+    lacking = need.count - going_on.sum(line => line.count)
+    if lacking > 0 {
+      // Those came from elsewhere, but the pile may have the adapters for some of them.
+      going_on.push(Line { ..need, count: min(lacking, pieces.count) })
+      drawn.is_complete = false
+    }
 
-  // An adapter may need others. This ends, since no part in a catalog needs itself.
+    going_on
+  })
+
+  drawn
+}
+
+// Calls `supply` for each adapter that one piece needs. That returns the adapters that go on for
+// it, whose own needs are then supplied in turn. This ends, since no part in a catalog needs
+// itself.
+pub fn supply_each_need(view: View, piece: Number, supply: fn(Line) -> List<Line>) {
+  var newest: List<Line> = [Line { number: piece, count: 1 }]
   while not newest.is_empty() {
     needs = load.adapters_for(view, newest).lines()
     newest.clear()
-    for need in needs {
-      lots = matched.supply(view, edit pieces, need)
-      newest.append(lots.map(lot => lot.line))
-      drawn.lots.extend(lots)
-      lacking = need.count - lots.sum(lot => lot.line.count)
-      if lacking == 0 { continue }
-
-      // Those came from elsewhere, but the pile may have the adapters for some of them.
-      newest.push(Line { ..need, count: min(lacking, pieces.count) })
-      drawn.is_complete = false
-    }
+    for need in needs { newest.append(supply(need)) }
   }
-
-  drawn
 }

@@ -23,11 +23,7 @@ pub fn Matching.picks(self) -> List<Pick> {
 
 // Makes as much of this very pick as the pile allows, and returns how much.
 pub fn Matching.give(edit self, edit pieces: Pile, pick: Pick) -> Quantity {
-  var count = 0
-  while count < pick.count {
-    count += pieces.draw(pick.part, pick.count - count)?.line.count else break
-  }
-
+  count = pieces.draw_up_to(pick.part, pick.count).sum(line => line.count)
   @given.get_or_insert(pick.part, Tally()).add(pick.wanted, count)
   count
 }

@@ -8,7 +8,7 @@ pub data Lot { line: Line, holder: Int? }
 // Lots that were put on together have the same height.
 data Layer { lot: Lot, height: Int }
 
-// Each number has a stack, with no empty lots.
+// Each number that may be called for has a stack, with no empty lots.
 pub type Pile {
   stacks: Map<Number, List<Layer>> = Map(),
   height: Int = 0,
@@ -21,14 +21,17 @@ pub fn Pile.of(lines: [Line]) -> Pile {
   pile
 }
 
+// Puts each line under its own number.
 pub fn Pile.put(edit self, lines: [Line], holder: Int? = none) {
   @height += 1
-  for line in lines {
-    if line.count == 0 { continue }
-    @count += line.count
-    @stacks.get_or_insert(line.number, [])
-      .push(Layer { lot: Lot { line, holder }, height: @height })
-  }
+  for line in lines { @put_under(line.number, Lot { line, holder }) }
+}
+
+// These pieces will be drawn when `wanted` is called for, whatever their own number is.
+pub fn Pile.put_under(edit self, wanted: Number, take lot: Lot) {
+  if lot.line.count == 0 { return }
+  @count += lot.line.count
+  @stacks.get_or_insert(wanted, []).push(Layer { lot, height: @height })
 }
 
 // The one of these that's nearest the top, or the first of several that are.
@@ -41,9 +44,21 @@ pub fn Pile.uppermost(self, numbers: [Number]) -> Number? {
 pub fn Pile.draw(edit self, number: Number, most: Quantity) -> Lot? {
   edit stack = try @stacks.get(number)
   edit top = (try stack.last()).lot
-  drawn = Lot { ..top, line: Line { number, count: min(most, top.line.count) } }
+  drawn = Lot { ..top, line: Line { ..top.line, count: min(most, top.line.count) } }
   top.line.count -= drawn.line.count
   @count -= drawn.line.count
   if top.line.count == 0 { _ = stack.pop() }
+  drawn
+}
+
+// Takes up to `most` from as many of a number's lots as that needs.
+pub fn Pile.draw_up_to(edit self, number: Number, most: Quantity) -> List<Line> {
+  var drawn = List<Line>(), lacking = most
+  while lacking > 0 {
+    lot = @draw(number, lacking) else break
+    lacking -= lot.line.count
+    drawn.push(lot.line)
+  }
+
   drawn
 }

@@ -1,8 +1,10 @@
 // Shares out a packing list's pieces and adapters among the units that were ordered.
+import ./adapters { supply_each_need }
 import ./catalog { View }
 import ./load { Load, Pick }
 import ./machine { Unit }
 import ./names { Number }
+import ./pile { Lot, Pile }
 import ./tally { Line, Quantity, Tally }
 import ./unit_path
 
@@ -50,10 +52,10 @@ pub fn Serving.total(self) -> Tally {
 pub fn serve(view: View, van: Load, take ordered: List<Unit>) -> Serving {
   ordered.sort_with((a, b) => unit_path.comes_before(a.path, b.path))
 
-  var pieces = Pool(van.picks), adapters = Pool(van.adapters)
+  var pieces = pile_of(van.picks), adapter_pile = pile_of(van.adapters)
   var units = ordered.map(unit => Served { path: unit.path, share: 0 }), shares = Map<Share, Size>()
   for at in turns(units) {
-    share = next_share(view, edit pieces, edit adapters, ordered[at].number)
+    share = next_share(view, edit pieces, edit adapter_pile, ordered[at].number)
     units[at].share = shares.get_or_insert(share, shares.size)
   }
 
@@ -68,50 +70,25 @@ pub fn turns(units: [Served]) -> List<Int> {
   List.filled_by(units.size, at => at).sorted_by(at => is_inner[at])
 }
 
-fn next_share(view: View, edit pieces: Pool, edit adapters: Pool, wanted: Number) -> Share {
-  drawn = pieces.draw(wanted, 1)
-  piece = drawn.first()?.number else return :short(wanted)
-
-  // An adapter may need others. This ends, since no part in a catalog needs itself.
-  var all = Tally(), newest = copy drawn
-  while not newest.is_empty() {
-    needed = load.adapters_for(view, newest).lines()
-    newest.clear()
-    for need in needed {
-      found = adapters.draw(need.number, need.count)
-      if found.sum(line => line.count) < need.count { panic("a list has all of its adapters") }
-      newest.append(found)
-    }
-
-    all.add_lines(newest)
+// Each pick goes under the number that was called for, with the list's first row on top.
+fn pile_of(picks: [Pick]) -> Pile {
+  var pieces = Pile.of([])
+  for Pick { wanted, part, count } in reverse load.in_order(picks) {
+    pieces.put_under(wanted, Lot { line: Line { number: part, count }, holder: none })
   }
+
+  pieces
+}
+
+fn next_share(view: View, edit pieces: Pile, edit adapter_pile: Pile, wanted: Number) -> Share {
+  piece = pieces.draw(wanted, 1)?.line.number else return :short(wanted)
+  var all = Tally()
+  supply_each_need(view, piece, need => {
+    found = adapter_pile.draw_up_to(need.number, need.count)
+    if found.sum(line => line.count) < need.count { panic("a list has all of its adapters") }
+    all.add_lines(found)
+    found
+  })
 
   :supplied(piece, all.lines())
-}
-
-// What's yet to be given out, under the number that was called for.
-type Pool { left: Map<Number, List<Line>> }
-
-fn Pool.new(picks: [Pick]) -> Pool {
-  var left = Map<Number, List<Line>>()
-  for pick in load.in_order(picks) {
-    left.get_or_insert(pick.wanted, []).push(Line { number: pick.part, count: pick.count })
-  }
-
-  Pool { left }
-}
-
-// Takes as many as there are, up to `most`, in the order of the list's rows.
-fn Pool.draw(edit self, wanted: Number, most: Quantity) -> List<Line> {
-  edit lines = @left.get(wanted) else return []
-  var drawn = List<Line>(), lacking = most
-  for edit line in lines {
-    count = min(lacking, line.count)
-    if count == 0 { continue }
-    drawn.push(Line { number: line.number, count })
-    line.count -= count
-    lacking -= count
-  }
-
-  drawn
 }
