@@ -13,9 +13,7 @@ fn drop_covered_kits(depot: Depot, edit van: Load, wants: Tally) -> Bool {
     invariant is_sound(depot, van) and is_within(van, wants)
 
     if not has_stand_in(depot, van, kit.number) { continue }
-    count =
-      largest(kit.count, n => without_kits(depot, van, kit.number, n) is not none) else continue
-    van = without_kits(depot, van, kit.number, count) else panic("that count has just worked")
+    van = largest(kit.count, n => without_kits(depot, van, kit.number, n))?.made else continue
     has_dropped = true
   }
 

@@ -81,13 +81,8 @@ fn from_any_source(depot: Depot, van: Load, wanted: Number, part: Number, most: 
   for done, kit in kits {
     invariant every tried in kits[..done] { has_no_way(depot, van, part, tried) }
 
-    count = largest(
-      most,
-      n => from_source(depot, van, Pick { wanted, part, count: n }, kit) is not none,
-    ) else continue
-    prove count <= most
-    return from_source(depot, van, Pick { wanted, part, count }, kit)
-      else panic("that count has just worked")
+    return largest(most, count => from_source(depot, van, Pick { wanted, part, count }, kit))?.made
+      else continue
   }
 
   none

@@ -79,9 +79,9 @@ fn fill(depot: Depot, edit van: Load, wants: Tally, wanted: Number) {
   for part in offers.options(depot.view, wanted) {
     left = wants.get(wanted) - load.count_wanted(van.picks).get(wanted)
     most = min(left, supply(depot, van, part))
-    count = largest(most, n => with_more(depot, van, wanted, part, n) is not none) else continue
-    prove count <= left
-    van = with_more(depot, van, wanted, part, count) else panic("that count has just worked")
+    best = largest(most, n => with_more(depot, van, wanted, part, n)) else continue
+    prove best.count <= left
+    van = best.made
   }
 }
 
@@ -135,9 +135,7 @@ fn put_back(depot: Depot, edit van: Load, kit: Number) {
   claim is_sound(depot, van)
   claim van.picks == old van.picks
 
-  count =
-    largest(van.kits.get(kit), n => with_fewer_kits(depot, van, kit, n) is not none) else return
-  van = with_fewer_kits(depot, van, kit, count) else panic("that count has just worked")
+  van = largest(van.kits.get(kit), n => with_fewer_kits(depot, van, kit, n))?.made else return
 }
 
 fn with_fewer_kits(depot: Depot, van: Load, kit: Number, count: Int) -> Load? {
@@ -182,17 +180,22 @@ fn with_more_kits(depot: Depot, van: Load) -> Tally {
   kits
 }
 
-// Searches for the largest count up to `most` that works, or returns none. It tries `most` and 1
-// first, since it's usually all or nothing.
-fn largest(most: Int, works: fn(Int) -> Bool) -> Int? {
-  if most >= 1 and works(most) { return most }
-  if most <= 1 or not works(1) { return none }
+data Success<T> { count: Int, made: T }
+
+// Searches for the largest count up to `most` from which `attempt` makes something. It tries `most`
+// and 1 first, since it's usually all or nothing. It's inline so that the proof of
+// `Draft.supply`, which recurses through it, can see inside.
+inline fn largest<T>(most: Int, attempt: pure fn(Int) -> T?) -> Success<T>? {
+  if most < 1 { return none }
+  if attempt(most) is some(made) { return Success { count: most, made } }
+  if most == 1 or attempt(1) is none { return none }
 
   var good = 1, bad = most
   while bad - good > 1 {
     middle = good + (bad - good) / 2
-    if works(middle) { good = middle } else { bad = middle }
+    if attempt(middle) is none { bad = middle } else { good = middle }
   }
 
-  good
+  // It's made again, since the callers' proofs would know nothing of one that the loop had kept.
+  Success { count: good, made: attempt(good) else panic("that count has just worked") }
 }

@@ -59,10 +59,9 @@ fn Draft.supply(
       invariant left >= 0 and load.has_more(found, [], wanted, most - left)
 
       // allow(may-not-terminate): no part needs itself, and no kit is brought for its own adapters
-      count = largest(left, n => @with_part(depot, van, part, n, kit, outer_kits) is not none)
-        else continue
-      self = @with_part(depot, van, part, count, kit, outer_kits)
-        else panic("that count has just worked")
+      Success { count, made } =
+        largest(left, n => @with_part(depot, van, part, n, kit, outer_kits)) else continue
+      self = made
       found.push(Pick { wanted, part, count })
       left -= count
     }
