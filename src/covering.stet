@@ -1,4 +1,5 @@
-// Leaves behind each kit whose work the other kits' spare pieces can do.
+// Leaves behind each kit whose work the other kits' spare pieces can do. This is the last of the
+// four passes that trimming.stet describes.
 part of packing
 
 // Returns whether it left any behind.
@@ -50,10 +51,17 @@ fn without_kits(depot: Depot, van: Load, kit: Number, count: Quantity) -> Load? 
     if to_fit < pick.count { adapters.push(Pick { ..pick, count: pick.count - to_fit }) }
   }
 
-  checked(depot, van, picks, adapters, kits)
+  load_from_matches(depot, van, picks, adapters, kits)
 }
 
-fn checked(depot: Depot, van: Load, picks: [Pick], adapters: [Pick], kits: Tally) -> Load {
+// The load for what `pick_again` matched. Nothing is proved of that, so this checks it.
+fn load_from_matches(
+  depot: Depot,
+  van: Load,
+  picks: [Pick],
+  adapters: [Pick],
+  kits: Tally,
+) -> Load {
   proved require every number: Number { kits.get(number) <= van.kits.get(number) }
   claim result.is_valid(depot.view) and result.does_the_job_of(van)
 

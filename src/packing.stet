@@ -1,5 +1,7 @@
-// Chooses, from current stock, which parts and kits to bring for an order.
-part covering, finishing, substituting
+// Chooses, from current stock, which parts and kits to bring for an order. It fills the order
+// greedily, leaves behind what isn't needed (trimming.stet), and then tries harder for the parts
+// that are still short (topping_up.stet).
+part covering, substituting, topping_up, trimming
 
 import ./load { Depot, Load, Pick }
 import ./matching { Matching }
@@ -53,11 +55,11 @@ pub fn plan(depot: Depot, wants: Tally) -> PackingList {
     before = cost(van)
     for want in in_turn { fill(depot, edit van, wants, want.number) }
 
-    for pick in copy van.picks { use_spares(depot, edit van, pick.wanted, pick.part) }
+    for pick in copy van.picks { swap_for_spares(depot, edit van, pick.wanted, pick.part) }
 
-    for kit in van.kits.lines() { put_back(depot, edit van, kit.number) }
+    for kit in van.kits.lines() { swap_kits_for_loose(depot, edit van, kit.number) }
 
-    if cost(van) != before or lighten(depot, edit van) { continue }
+    if cost(van) != before or drop_waste(depot, edit van) { continue }
     if top_up(depot, edit van, wants) { continue }
 
     // This comes last, so that a part that's short has the first call on spare pieces.
@@ -106,43 +108,6 @@ fn supply(depot: Depot, van: Load, part: Number) -> Int {
 
   picked = van.picks.sum(pick => if pick.part == part { pick.count } else { 0 })
   depot.shelves.level(part) + van.boxed.get(part) + in_other_kits - picked
-}
-
-// Where a kit has a spare part that can do the same job, uses that in place of `part`.
-fn use_spares(depot: Depot, edit van: Load, wanted: Number, part: Number) {
-  proved require is_sound(depot, van)
-  claim is_sound(depot, van)
-  claim every number: Number {
-    load.picked_for(van.picks, number) == load.picked_for(old van.picks, number)
-  }
-
-  for other in offers.options(depot.view, wanted) {
-    pick = van.picks.first_where(it => it.wanted == wanted and it.part == part) else return
-    count = min(pick.count, van.spare(other))
-    if other == part or count == 0 { continue }
-
-    picks = load.adjusted(load.adjusted(copy van.picks, wanted, part, -count), wanted, other, count)
-    var lighter = from_stock(depot, picks, copy van.kits) else continue
-    for kit in offers.kits(depot.view, part) { put_back(depot, edit lighter, kit) }
-
-    if cost(lighter) < cost(van) { van = lighter }
-  }
-}
-
-// Leaves behind as many of a kit as the other kits and the shelf can make up for.
-fn put_back(depot: Depot, edit van: Load, kit: Number) {
-  proved require is_sound(depot, van)
-  claim is_sound(depot, van)
-  claim van.picks == old van.picks
-
-  van = largest(van.kits.get(kit), n => with_fewer_kits(depot, van, kit, n))?.made else return
-}
-
-fn with_fewer_kits(depot: Depot, van: Load, kit: Number, count: Int) -> Load? {
-  var kits = copy van.kits
-  kits.add(kit, -count)
-  lighter = try Load.of(depot, van.picks, kits)
-  if lighter.is_in_stock(depot.shelves) { lighter } else { none }
 }
 
 // A load for these picks that's all in stock, with more kits where the loose parts run out.

@@ -1,4 +1,4 @@
-// The search in packing.stet is greedy. These steps follow it, and mend what it plainly missed.
+// The search in packing.stet is greedy. This adds what it missed, for the parts that are short.
 part of packing
 
 // **Shortages.** A part isn't short if one more of any of its options could be added to the van.
@@ -116,16 +116,4 @@ fn from_source(depot: Depot, van: Load, pick: Pick, kit: Number?) -> Load? {
   picks = load.adjusted(copy van.picks, pick.wanted, pick.part, pick.count)
 
   van.with_listed_adapters(depot, picks, kit, kit_count)
-}
-
-// Returns whether it left anything behind.
-fn lighten(depot: Depot, edit van: Load) -> Bool {
-  proved require is_sound(depot, van)
-  claim is_sound(depot, van) and van.does_the_job_of(old van) and van.has_no_waste(depot.view)
-
-  var has_changed = false
-  loop {
-    van = van.lighter(depot.view) else return has_changed
-    has_changed = true
-  }
 }
