@@ -6,8 +6,8 @@ part of load
 
 pub spec data Pieces { lines: List<Line> }
 
-// One more `part` could be supplied by adding these pieces to the van. They're all that one `kit`
-// holds, if there's a kit, and some that are left on the shelf. Together with the van's spare
+// One more `part` could be supplied by adding these pieces to the load. They're all that one `kit`
+// holds, if there's a kit, and some that are left on the shelf. Together with the load's spare
 // pieces, they have that part and all the adapters that they list themselves.
 pub spec fn Load.could_add(self, depot: Depot, part: Number, kit: Number?, extra: Pieces) -> Bool {
   (kit is not some(number) or @kits.get(number) < depot.shelves.level(number))

@@ -1,5 +1,6 @@
-// What goes in the van. Given which parts will be fitted and which kits are brought, this works out
-// the adapters and the loose parts. packing.stet makes those choices, and can't get around this.
+// A load is what a packing list takes off the shelf. Given which parts will be fitted and which
+// kits are brought, this works out the adapters and the loose parts. packing.stet makes those
+// choices, and can't get around this.
 part amending, proofs/load
 
 import ./catalog { Need, View }
@@ -67,10 +68,10 @@ pub spec fn needed_for(view: View, parts: [Line], adapter: Number) -> Int {
   parts.sum(part => needed_by(view, part, adapter))
 }
 
-// All the parts in the van, loose or in a kit.
+// All the parts in the load, loose or in a kit.
 spec fn Load.parts(self) -> [Line] { @boxed.lines() + @loose.lines() }
 
-// **Adapters.** Every part in the van has each adapter that it needs, and no others come.
+// **Adapters.** Every part in the load has each adapter that it needs, and no others come.
 pub spec fn Load.has_its_adapters(self, view: View) -> Bool {
   every adapter: Number {
     picked_for(@adapters, adapter) == needed_for(view, @parts(), adapter)
@@ -135,7 +136,7 @@ spec fn Load.has_no_surplus(self, view: View) -> Bool {
   }
 }
 
-// Works out the loose parts again, and returns the adapters that all the van's parts need.
+// Works out the loose parts again, and returns the adapters that all the load's parts need.
 fn Load.recount(edit self, view: View) -> Tally {
   claim identical(self, Load { ..old self, used: @used, loose: @loose })
   claim every number: Number {

@@ -154,11 +154,11 @@ fn Quote.rows(self, parts: Catalog) -> List<Text> {
   claim labeled("short ", result)
     == @list.short.lines().map(line => "short {line.count} for {parts.describe(line.number)}")
 
-  van = @list.load
-  spare = van.boxed.lines().map(line => Line { ..line, count: van.spare(line.number) })
+  packed = @list.load
+  spare = packed.boxed.lines().map(line => Line { ..line, count: packed.spare(line.number) })
   bring = @to_bring().map(line => "bring {line.count} x {parts.describe(line.number)}")
-  purposes = pick_rows(van.picks).map(row => "fit {row}")
-    + pick_rows(van.adapters).map(row => "adapter {row}")
+  purposes = pick_rows(packed.picks).map(row => "fit {row}")
+    + pick_rows(packed.adapters).map(row => "adapter {row}")
     + tally.in_order(spare.filter(line => line.count > 0))
       .map(line => "spare {line.count} x {parts.describe(line.number)}")
   short = @list.short.lines().map(line => "short {line.count} for {parts.describe(line.number)}")

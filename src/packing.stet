@@ -23,16 +23,17 @@ spec fn are_allowed(depot: Depot, kits: Tally) -> Bool {
   every kit: Number { kits.get(kit) == 0 or offers.is_for(depot.view, kit) }
 }
 
-// What's true of the van at every step of the search.
-spec fn is_sound(depot: Depot, van: Load) -> Bool {
-  van.is_valid(depot.view) and van.is_on(depot.shelves) and are_allowed(depot, van.kits)
+// What's true of the load at every step of the search.
+spec fn is_sound(depot: Depot, packed: Load) -> Bool {
+  packed.is_valid(depot.view) and packed.is_on(depot.shelves) and are_allowed(depot, packed.kits)
 }
 
-spec fn is_within(van: Load, wants: Tally) -> Bool {
-  every wanted: Number { load.picked_for(van.picks, wanted) <= wants.get(wanted) }
+spec fn is_within(packed: Load, wants: Tally) -> Bool {
+  every wanted: Number { load.picked_for(packed.picks, wanted) <= wants.get(wanted) }
 }
 
-// The van is sound, and each part that's wanted is either supplied or reported short, but not both.
+// The load is sound, and each part that's wanted is either supplied or reported short, but not
+// both.
 pub spec fn PackingList.is_right(self, depot: Depot, wants: Tally) -> Bool {
   is_sound(depot, @load)
     and @load.has_no_waste(depot.view)
@@ -48,90 +49,90 @@ pub fn plan(depot: Depot, wants: Tally) -> PackingList {
 
   // A part with few options chooses first, so that one with many doesn't take all it could have.
   in_turn = wants.lines().sorted_by(want => offers.options(depot.view, want.number).size)
-  var van = from_stock(depot, [], Tally()) else panic("an empty van needs no stock")
+  var packed = from_stock(depot, [], Tally()) else panic("an empty load needs no stock")
 
   // A kit that's brought for one part may supply another that was short, so go round again.
   loop {
-    before = cost(van)
-    for want in in_turn { fill(depot, edit van, wants, want.number) }
+    before = cost(packed)
+    for want in in_turn { fill(depot, edit packed, wants, want.number) }
 
-    for pick in copy van.picks { swap_for_spares(depot, edit van, pick.wanted, pick.part) }
+    for pick in copy packed.picks { swap_for_spares(depot, edit packed, pick.wanted, pick.part) }
 
-    for kit in van.kits.lines() { swap_kits_for_loose(depot, edit van, kit.number) }
+    for kit in packed.kits.lines() { swap_kits_for_loose(depot, edit packed, kit.number) }
 
-    if cost(van) != before or drop_waste(depot, edit van) { continue }
-    if top_up(depot, edit van, wants) { continue }
+    if cost(packed) != before or drop_waste(depot, edit packed) { continue }
+    if top_up(depot, edit packed, wants) { continue }
 
     // This comes last, so that a part that's short has the first call on spare pieces.
-    if not drop_covered_kits(depot, edit van, wants) { break }
+    if not drop_covered_kits(depot, edit packed, wants) { break }
   }
 
-  PackingList { short: wants.beyond(load.count_wanted(van.picks)), load: van }
+  PackingList { short: wants.beyond(load.count_wanted(packed.picks)), load: packed }
 }
 
-// Every change to the van lowers this, so the search ends. Filling the order matters most.
-fn cost(van: Load) -> (Int, Int, Int) {
-  (-van.picks.sum(pick => pick.count), van.kits.total(), van.loose.total())
+// Every change to the load lowers this, so the search ends. Filling the order matters most.
+fn cost(packed: Load) -> (Int, Int, Int) {
+  (-packed.picks.sum(pick => pick.count), packed.kits.total(), packed.loose.total())
 }
 
-fn fill(depot: Depot, edit van: Load, wants: Tally, wanted: Number) {
-  proved require is_sound(depot, van) and is_within(van, wants)
-  claim is_sound(depot, van) and is_within(van, wants)
+fn fill(depot: Depot, edit packed: Load, wants: Tally, wanted: Number) {
+  proved require is_sound(depot, packed) and is_within(packed, wants)
+  claim is_sound(depot, packed) and is_within(packed, wants)
 
   for part in offers.options(depot.view, wanted) {
-    left = wants.get(wanted) - load.count_wanted(van.picks).get(wanted)
-    most = min(left, supply(depot, van, part))
-    best = largest(most, n => with_more(depot, van, wanted, part, n)) else continue
+    left = wants.get(wanted) - load.count_wanted(packed.picks).get(wanted)
+    most = min(left, supply(depot, packed, part))
+    best = largest(most, n => with_more(depot, packed, wanted, part, n)) else continue
     prove best.count <= left
-    van = best.made
+    packed = best.made
   }
 }
 
-fn with_more(depot: Depot, van: Load, wanted: Number, part: Number, count: Int) -> Load? {
-  proved require is_sound(depot, van) and offers.options(depot.view, wanted).has(part)
+fn with_more(depot: Depot, packed: Load, wanted: Number, part: Number, count: Int) -> Load? {
+  proved require is_sound(depot, packed) and offers.options(depot.view, wanted).has(part)
   claim if result is some(fuller) { is_sound(depot, fuller) }
   claim if result is some(fuller) {
     every number: Number {
       load.picked_for(fuller.picks, number)
-        == load.picked_for(van.picks, number) + if number == wanted { count } else { 0 }
+        == load.picked_for(packed.picks, number) + if number == wanted { count } else { 0 }
     }
   }
 
-  from_stock(depot, load.adjusted(copy van.picks, wanted, part, count), copy van.kits)
+  from_stock(depot, load.adjusted(copy packed.picks, wanted, part, count), copy packed.kits)
 }
 
 // The most of a part that could still be picked, if adapters were no problem.
-fn supply(depot: Depot, van: Load, part: Number) -> Int {
+fn supply(depot: Depot, packed: Load, part: Number) -> Int {
   in_other_kits = offers.kits(depot.view, part).sum(kit => {
-    (depot.shelves.level(kit) - van.kits.get(kit)) * depot.view.catalog.count_in_kit(kit, part)
+    (depot.shelves.level(kit) - packed.kits.get(kit)) * depot.view.catalog.count_in_kit(kit, part)
   })
 
-  picked = van.picks.sum(pick => if pick.part == part { pick.count } else { 0 })
-  depot.shelves.level(part) + van.boxed.get(part) + in_other_kits - picked
+  picked = packed.picks.sum(pick => if pick.part == part { pick.count } else { 0 })
+  depot.shelves.level(part) + packed.boxed.get(part) + in_other_kits - picked
 }
 
 // A load for these picks that's all in stock, with more kits where the loose parts run out.
 fn from_stock(depot: Depot, picks: [Pick], take kits: Tally) -> Load? {
   proved require load.are_offered(depot.view, picks) and are_allowed(depot, kits)
-  claim if result is some(van) { is_sound(depot, van) and van.picks == picks }
+  claim if result is some(packed) { is_sound(depot, packed) and packed.picks == picks }
 
   for _ in 0..max_kit_rounds {
-    van = try Load.of(depot, picks, kits)
-    if van.is_in_stock(depot.shelves) { return van }
-    kits = with_more_kits(depot, van)
-    if kits.total() == van.kits.total() { return none }
+    packed = try Load.of(depot, picks, kits)
+    if packed.is_in_stock(depot.shelves) { return packed }
+    kits = with_more_kits(depot, packed)
+    if kits.total() == packed.kits.total() { return none }
   }
 
   none
 }
 
-fn with_more_kits(depot: Depot, van: Load) -> Tally {
-  proved require are_allowed(depot, van.kits)
+fn with_more_kits(depot: Depot, packed: Load) -> Tally {
+  proved require are_allowed(depot, packed.kits)
   claim are_allowed(depot, result)
 
   parts = depot.view.catalog
-  var kits = copy van.kits, added = Tally()
-  for Line { number: part, count } in van.loose.lines() {
+  var kits = copy packed.kits, added = Tally()
+  for Line { number: part, count } in packed.loose.lines() {
     for kit in offers.kits(depot.view, part) {
       lacking = count - depot.shelves.level(part) - added.get(part)
       if lacking <= 0 { break }

@@ -133,7 +133,7 @@ test "a kit that's covered stays behind with the adapters that only its pieces n
     == ("1 MOUNT, 2 NEW, 1 OLD", "")
 }
 
-// In these, the search can't work out any van with P in it again, since it prefers B, whose own
+// In these, the search can't work out any load with P in it again, since it prefers B, whose own
 // adapter has run out. So it's the last steps that have to leave things behind.
 const awkward = "part P x;needs 1 A;part A x;needs 1 X;needs 1 Y;replaced-by B;"
   + "part B x;needs 1 Z;part X x;part Y x;part Z x;"
@@ -259,9 +259,9 @@ fn World.endless_parts(self) -> List<Int> {
 fn index_of(number: Number) -> Int { number[1..].to_int() else panic("not a World's number") }
 
 fn World.judge(self, wants: Tally, list: PackingList) {
-  van = list.load
-  all_picks = van.picks + van.adapters
-  taken = List.filled_by(item_count, i => van.kits.get("N{i}") + van.loose.get("N{i}"))
+  packed = list.load
+  all_picks = packed.picks + packed.adapters
+  taken = List.filled_by(item_count, i => packed.kits.get("N{i}") + packed.loose.get("N{i}"))
   in_van = List.filled_by(part_count, i => {
     taken[i] + @contents.filter(it => it.1 == i).sum(it => taken[it.0] * it.2)
   })
@@ -282,9 +282,9 @@ fn World.judge(self, wants: Tally, list: PackingList) {
   for i in 0..part_count {
     expect spare[i] >= 0 and (@in_range[i] or in_van[i] == 0)
     short = list.short.get("N{i}")
-    filled = van.picks.filter(it => it.wanted == "N{i}").sum(it => it.count)
+    filled = packed.picks.filter(it => it.wanted == "N{i}").sum(it => it.count)
     expect filled + short == wants.get("N{i}")
-    expect van.adapters.filter(it => it.wanted == "N{i}").sum(it => it.count)
+    expect packed.adapters.filter(it => it.wanted == "N{i}").sum(it => it.count)
       == @needs.filter(it => it.1 == i).sum(it => in_van[it.0] * it.2)
 
     // Nothing is short while a part that would do is on the shelf with all its adapters.

@@ -49,10 +49,10 @@ pub fn Serving.total(self) -> Tally {
   counts
 }
 
-pub fn serve(view: View, van: Load, take ordered: List<Unit>) -> Serving {
+pub fn serve(view: View, packed: Load, take ordered: List<Unit>) -> Serving {
   ordered.sort_with((a, b) => unit_path.comes_before(a.path, b.path))
 
-  var pieces = pile_of(van.picks), adapter_pile = pile_of(van.adapters)
+  var pieces = pile_of(packed.picks), adapter_pile = pile_of(packed.adapters)
   var units = ordered.map(unit => Served { path: unit.path, share: 0 }), shares = Map<Share, Size>()
   for at in turns(units) {
     share = next_share(view, edit pieces, edit adapter_pile, ordered[at].number)

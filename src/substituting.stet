@@ -2,13 +2,13 @@
 // and backs out of any whose own adapters can't be had.
 part of packing
 
-// What's being added to a van. A kit may come to hold what was taken loose before it, so this may
+// What's being added to a load. A kit may come to hold what was taken loose before it, so this may
 // have more than is needed, but never less.
 data Draft {
   kits: Tally = Tally(),
   loose: Tally = Tally(),
   added: Tally = Tally(),  // the parts, loose or in those kits
-  used: Tally = Tally(),   // the parts that are spoken for, which may be the van's spare ones
+  used: Tally = Tally(),   // the parts that are spoken for, which may be the load's spare ones
   adapters: List<Pick> = [],
 }
 
@@ -16,19 +16,19 @@ spec fn Draft.is_allowed(self, depot: Depot) -> Bool {
   are_allowed(depot, @kits) and load.are_offered(depot.view, @adapters)
 }
 
-fn with_substitutes(depot: Depot, van: Load, wanted: Number, most: Int) -> Load? {
-  proved require is_sound(depot, van) and most > 0
-  claim if result is some(fuller) { is_fuller(depot, fuller, van, wanted, most) }
+fn with_substitutes(depot: Depot, packed: Load, wanted: Number, most: Int) -> Load? {
+  proved require is_sound(depot, packed) and most > 0
+  claim if result is some(fuller) { is_fuller(depot, fuller, packed, wanted, most) }
 
   var draft = Draft {}
-  found = draft.supply(depot, van, wanted, most, [])
+  found = draft.supply(depot, packed, wanted, most, [])
   if found.is_empty() { return none }
 
-  var kits = copy van.kits
+  var kits = copy packed.kits
   for kit in draft.kits.lines() { kits.add(kit.number, kit.count) }
 
-  picks = load.merged(copy van.picks, found)
-  adapters = load.merged(copy van.adapters, draft.adapters)
+  picks = load.merged(copy packed.picks, found)
+  adapters = load.merged(copy packed.adapters, draft.adapters)
   fuller =
     Load.from_adapters(depot.view, picks, adapters, kits) else panic("a draft has every adapter")
   if not fuller.is_in_stock(depot.shelves) { panic("a draft takes only what's on the shelf") }
@@ -40,7 +40,7 @@ fn with_substitutes(depot: Depot, van: Load, wanted: Number, most: Int) -> Load?
 fn Draft.supply(
   edit self,
   depot: Depot,
-  van: Load,
+  packed: Load,
   wanted: Number,
   most: Quantity,
   outer_kits: [Number],
@@ -60,7 +60,7 @@ fn Draft.supply(
 
       // allow(may-not-terminate): no part needs itself, and no kit is brought for its own adapters
       Success { count, made } =
-        largest(left, n => @with_part(depot, van, part, n, kit, outer_kits)) else continue
+        largest(left, n => @with_part(depot, packed, part, n, kit, outer_kits)) else continue
       self = made
       found.push(Pick { wanted, part, count })
       left -= count
@@ -70,11 +70,11 @@ fn Draft.supply(
   found
 }
 
-// Sets aside `count` of a part, and finds the adapters for all that this brings into the van.
+// Sets aside `count` of a part, and finds the adapters for all that this brings into the load.
 fn Draft.with_part(
   self,
   depot: Depot,
-  van: Load,
+  packed: Load,
   part: Number,
   count: Int,
   kit: Number?,
@@ -89,16 +89,16 @@ fn Draft.with_part(
     waiting.push(number)
   }
 
-  spare = van.spare(part) + @added.get(part) - @used.get(part)
+  spare = packed.spare(part) + @added.get(part) - @used.get(part)
   lacking = Line { number: part, count: max(count - spare, 0) }
-  pieces = try draft.take_from_shelf(depot, van, lacking, kit)
+  pieces = try draft.take_from_shelf(depot, packed, lacking, kit)
   for piece in pieces { draft.added.add(piece.number, piece.count) }
 
   draft.used.add(part, count)
   for piece in pieces {
     for need in depot.view.needs(piece.number) {
       needed = piece.count * need.count
-      found = draft.supply(depot, van, need.adapter, needed, waiting)
+      found = draft.supply(depot, packed, need.adapter, needed, waiting)
       if found.sum(pick => pick.count) < needed { return none }
       draft.adapters.append(found)
     }
@@ -111,7 +111,7 @@ fn Draft.with_part(
 fn Draft.take_from_shelf(
   edit self,
   depot: Depot,
-  van: Load,
+  packed: Load,
   lacking: Line,
   kit: Number?,
 ) -> List<Line>? {
@@ -122,7 +122,7 @@ fn Draft.take_from_shelf(
   if kit is some(number) {
     parts = depot.view.catalog
     count = lacking.count.ceil_div(parts.count_in_kit(number, part))
-    if van.kits.get(number) + @kits.get(number) + count > depot.shelves.level(number) {
+    if packed.kits.get(number) + @kits.get(number) + count > depot.shelves.level(number) {
       return none
     }
 
@@ -130,7 +130,7 @@ fn Draft.take_from_shelf(
     return parts.item(number).contents.map(it => Line { number: it.part, count: count * it.count })
   }
 
-  if van.loose.get(part) + @loose.get(part) + lacking.count > depot.shelves.level(part) {
+  if packed.loose.get(part) + @loose.get(part) + lacking.count > depot.shelves.level(part) {
     return none
   }
 

@@ -15,50 +15,54 @@
 part of packing
 
 // Where a kit has a spare part that can do the same job, uses that in place of `part`.
-fn swap_for_spares(depot: Depot, edit van: Load, wanted: Number, part: Number) {
-  proved require is_sound(depot, van)
-  claim is_sound(depot, van)
+fn swap_for_spares(depot: Depot, edit packed: Load, wanted: Number, part: Number) {
+  proved require is_sound(depot, packed)
+  claim is_sound(depot, packed)
   claim every number: Number {
-    load.picked_for(van.picks, number) == load.picked_for(old van.picks, number)
+    load.picked_for(packed.picks, number) == load.picked_for(old packed.picks, number)
   }
 
   for other in offers.options(depot.view, wanted) {
-    pick = van.picks.first_where(it => it.wanted == wanted and it.part == part) else return
-    count = min(pick.count, van.spare(other))
+    pick = packed.picks.first_where(it => it.wanted == wanted and it.part == part) else return
+    count = min(pick.count, packed.spare(other))
     if other == part or count == 0 { continue }
 
-    picks = load.adjusted(load.adjusted(copy van.picks, wanted, part, -count), wanted, other, count)
-    var lighter = from_stock(depot, picks, copy van.kits) else continue
+    picks =
+      load.adjusted(load.adjusted(copy packed.picks, wanted, part, -count), wanted, other, count)
+    var lighter = from_stock(depot, picks, copy packed.kits) else continue
     for kit in offers.kits(depot.view, part) { swap_kits_for_loose(depot, edit lighter, kit) }
 
-    if cost(lighter) < cost(van) { van = lighter }
+    if cost(lighter) < cost(packed) { packed = lighter }
   }
 }
 
 // Leaves behind as many of a kit as the other kits and the shelf can make up for.
-fn swap_kits_for_loose(depot: Depot, edit van: Load, kit: Number) {
-  proved require is_sound(depot, van)
-  claim is_sound(depot, van)
-  claim van.picks == old van.picks
+fn swap_kits_for_loose(depot: Depot, edit packed: Load, kit: Number) {
+  proved require is_sound(depot, packed)
+  claim is_sound(depot, packed)
+  claim packed.picks == old packed.picks
 
-  van = largest(van.kits.get(kit), n => with_fewer_kits(depot, van, kit, n))?.made else return
+  packed =
+    largest(packed.kits.get(kit), n => with_fewer_kits(depot, packed, kit, n))?.made else return
 }
 
-fn with_fewer_kits(depot: Depot, van: Load, kit: Number, count: Int) -> Load? {
-  var kits = copy van.kits
+fn with_fewer_kits(depot: Depot, packed: Load, kit: Number, count: Int) -> Load? {
+  var kits = copy packed.kits
   kits.add(kit, -count)
-  lighter = try Load.of(depot, van.picks, kits)
+  lighter = try Load.of(depot, packed.picks, kits)
   if lighter.is_in_stock(depot.shelves) { lighter } else { none }
 }
 
 // Returns whether it left anything behind.
-fn drop_waste(depot: Depot, edit van: Load) -> Bool {
-  proved require is_sound(depot, van)
-  claim is_sound(depot, van) and van.does_the_job_of(old van) and van.has_no_waste(depot.view)
+fn drop_waste(depot: Depot, edit packed: Load) -> Bool {
+  proved require is_sound(depot, packed)
+  claim is_sound(depot, packed)
+    and packed.does_the_job_of(old packed)
+    and packed.has_no_waste(depot.view)
 
   var has_changed = false
   loop {
-    van = van.lighter(depot.view) else return has_changed
+    packed = packed.lighter(depot.view) else return has_changed
     has_changed = true
   }
 }
