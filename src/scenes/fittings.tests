@@ -2,7 +2,8 @@
 import tasks
 import server/scenarios { power_loss, start }
 import ./scene {
-  check_liners_unfit, converse, liners, refusal, resume_with, run_all, send, tom_joins, with_rotary,
+  check_liners_unfit, converse, liners, refusal, resume_with, run_all, send, springs_in_pumps,
+  tom_joins, with_rotary,
 }
 
 with scenarios
@@ -182,9 +183,7 @@ test "whatever fails, UNFIT goes one whole step back or none, and a confirmed on
 // ## Fittings inside a part that an upgrade replaces
 
 // Restarts with a spring in each pump, and these other changes.
-fn resume_with_springs(changes: [(Str, Str)]) {
-  resume_with([("vacuum pump", "vacuum pump\nhas spring 1 PS-10")] + changes)
-}
+fn resume_with_springs(changes: [(Str, Str)]) { resume_with([springs_in_pumps] + changes) }
 
 fn with_spring_fitted(changes: [(Str, Str)], scenario: fn()) {
   with_rotary(1500, () => {

@@ -83,13 +83,16 @@ pub fn check_liners_unfit(count: Int, shown: Str) {
 // ## Starting a scene
 
 // Runs a scenario in which Mere has already signed in.
-pub fn with_server(scenario: fn()) {
+pub fn with_files(files: [(Str, [u8])], scenario: fn()) {
   settings = [tokens, "--listen", "127.0.0.1:8090", "--catalog", "catalog.txt"]
-  scenarios.run(main.main, settings: settings, files: [("catalog.txt", example_catalog)], () => {
+  scenarios.run(main.main, settings: settings, files: files, () => {
     sign_in("mere")
     scenario()
   })
 }
+
+// The same, with new data and the example catalog.
+pub fn with_server(scenario: fn()) { with_files([("catalog.txt", example_catalog)], scenario) }
 
 // Runs a scenario in which Mere has chosen a rotary with this serial number.
 pub fn with_rotary(serial: Int, scenario: fn()) {
@@ -119,6 +122,8 @@ pub fn with_cluster_packed(scenario: fn()) {
 }
 
 // ## Restarting
+
+pub const springs_in_pumps: (Str, Str) = ("vacuum pump", "vacuum pump\nhas spring 1 PS-10")
 
 // Restarts the server on the example catalog, with each of these texts changed to another.
 pub fn restart_with(changes: [(Str, Str)]) -> scenarios.Checkpoint {
