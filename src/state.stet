@@ -250,7 +250,14 @@ pub fn State.finish(edit self, id: Int, parts: Catalog, target: Place) -> Int {
   if not pieces.is_empty() {
     var installed = @machine(key)
     open.refuse_stale(parts, installed, pieces)
-    units = fitting.record_each(edit installed, parts, pieces) catch _ { fail Refusal.stale }
+
+    // No unit is stale, but FIT also refuses one that's too deep, one that's the whole machine, and
+    // more than there's room for. Its words are about a place and a part that she didn't type, so
+    // she's told that the job can't be done as it was packed.
+    units = fitting.record_each(edit installed, parts, pieces) catch :too_large | :does_not_fit
+        | :full {
+      fail Refusal.stale
+    }
 
     // This job comes first, so that the pieces are its own.
     @jobs.settle([id] + @jobs.ids_on(key).filter(other => other != id), parts, installed, units)

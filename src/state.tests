@@ -101,3 +101,14 @@ test "a unit that's too deep for FIT to name isn't fitted by DONE either, and ca
   _ = state.return_job(id)
   expect state.stock.level("V") == depth - 32
 }
+
+test "nor is the whole machine, which a new catalog may sell as a part" {
+  parts = catalog_file.parse("part M x")
+  var state = State {}, open = Order()
+  state.add_farm("rimu", "Rimu Downs")
+  state.install(shed, Machine(catalog_file.parse(plant), "M", 1))
+  state.stock.set("M", 1)
+  open.add(parts, state.machine(shed), Place {})
+  id = state.take_out(shed, parts, open, open.pack(parts, state.machine(shed), state.stock), "mere")
+  expect state.finish(id, parts, Place {}) fails :stale
+}
