@@ -12,7 +12,7 @@ import ./reach
 import ./refusal { StaleUnit }
 import ./reply
 import ./serving { Served, Serving }
-import ./tally { Line, Tally }
+import ./tally { Line, Quantity, Tally }
 import ./unit_path
 import ./van { Van }
 
@@ -149,10 +149,10 @@ fn Job.sort_out(
   // **Stale units.** She's only told to fit a piece that's an option for a unit that's there.
   claim every unit in result.0 { reach.is_option_at(parts, installed, unit.path, unit.piece) }
 
-  outfits = @outfits(installed.view(parts))
+  readiness = @readiness(installed.view(parts))
   var ready = List<Waiting>(), stale = List<Waiting>()
   for unit in units {
-    if outfits[unit.at] is :ready(_) and reach.may_fit(parts, installed, unit.path, unit.piece) {
+    if readiness[unit.at] is :ready(_) and reach.may_fit(parts, installed, unit.path, unit.piece) {
       ready.push(unit)
     } else {
       stale.push(unit)
@@ -219,7 +219,7 @@ pub fn Job.settle(
     }
   }
 
-  outfits = @outfits(view)
+  readiness = @readiness(view)
   var incomplete = Map<Text, Number>()  // the units' own pieces whose shares lack an adapter
   for at, unit in @plan.serving.units {
     invariant every path: Text {
@@ -241,9 +241,9 @@ pub fn Job.settle(
     var settlement = Settlement { stamp, is_used: false }
     if @plan.serving.share_of(unit) is :supplied(piece, all)
         and unclaimed.get(unit.path) == piece
-        and outfits[at] is not :lacks_piece {
+        and readiness[at] is not :lacks_piece {
       unclaimed.swap_remove(unit.path)
-      if outfits[at] is :ready(needed) {
+      if readiness[at] is :ready(needed) {
         settlement.is_used = true
         if needed != all { settlement.adapters = needed }
       } else {
@@ -254,7 +254,7 @@ pub fn Job.settle(
     @settled[at] = settlement
   }
 
-  @use_strays(view, stamp, edit incomplete)
+  @use_strays(view, Set.of(incomplete.keys()), stamp, edit incomplete)
 }
 
 // The fittings with these `stamps` have been taken back from the `unfitted` units, along with those

@@ -93,12 +93,10 @@ pub fn Jobs.settle(edit self, ids: [Int], parts: Catalog, installed: Machine, un
   }
 
   if unclaimed.is_empty() { return }
-  others = units.filter(unit => unclaimed.has(unit.path))
-  var in_order = Map.of(others, unit => (unit.path, unclaimed[unit.path]))
-  for id in ids { @get(id).drop_repeats(edit in_order) }
+  for id in ids { @get(id).drop_repeats(edit unclaimed) }
 
   for id in ids {
-    @update(id, open => open.use_strays(view, stamp, edit in_order))
+    @update(id, open => open.use_strays(view, paths, stamp, edit unclaimed))
   }
 }
 

@@ -11,9 +11,16 @@ spec fn Stray.used(self, part: Number) -> Int {
   tally.count_of(@lots.map(lot => lot.line), part)
 }
 
-// What the van has of each waiting unit's share, by the unit's index, in the order that they were
-// served. A stray may have taken some while the unit was waiting, or else while it was settled.
-fn Job.holdings(self) -> Map<Int, List<Line>> {
+// What the van still has of a waiting unit's share.
+data Holding { piece: Number, has_piece: Bool, adapters: List<Line> }
+
+fn Holding.lines(self) -> List<Line> {
+  [Line { number: @piece, count: Int(@has_piece) }] + @adapters
+}
+
+// By each waiting unit's index, in the order that they were served. Another unit may have taken
+// some of its share while it was waiting, or else while it was settled.
+fn Job.holdings(self) -> Map<Int, Holding> {
   var lost = Map<Int, Tally>()
   for stray in @strays {
     for Lot { line, holder } in stray.lots {
@@ -21,73 +28,86 @@ fn Job.holdings(self) -> Map<Int, List<Line>> {
     }
   }
 
-  var left = @unused().unpacked(), found = Map<Int, List<Line>>()
+  var left = @unused().unpacked(), found = Map<Int, Holding>()
   for at in serving.turns(@plan.serving.units) {
     if @settled.has(at) { continue }
     :supplied(piece, all) = @plan.serving.share_of(@plan.serving.units[at]) else continue
-    var held = [Line { number: piece, count: 1 }] + all
+    has_piece = set_aside(edit left, piece, 1, lost.get(at)) == 1
+    var held = copy all
     for edit line in held {
-      line.count = min(line.count - (lost.get(at)?.get(line.number) else 0), left.get(line.number))
-      left.add(line.number, -line.count)
+      line.count = set_aside(edit left, line.number, line.count, lost.get(at))
     }
 
     held.retain(line => line.count > 0)
-    found[at] = held
+    found[at] = Holding { piece, has_piece, adapters: held }
   }
 
   found
 }
 
+// Takes from what's `left` as many of a share's `count` as haven't been lost, and returns how many.
+fn set_aside(edit left: Tally, number: Number, count: Quantity, lost: read Tally?) -> Quantity {
+  kept = min(count - (lost?.get(number) else 0), left.get(number))
+  left.add(number, -kept)
+  kept
+}
+
 // What a waiting unit has for a fitting now. If it's ready, these adapters would go on.
-type Outfit = ready(List<Line>) | lacks_adapter | lacks_piece
+type Readiness = ready(List<Line>) | lacks_adapter | lacks_piece
 
 // For each unit in the plan.
-fn Job.outfits(self, view: View) -> List<Outfit> {
+fn Job.readiness(self, view: View) -> List<Readiness> {
   served = @plan.serving
   by_share = served.shares.map(share => match share {
-    :supplied(piece, all) => outfit(view, piece, all)
-    :short(_) => Outfit.lacks_piece
+    :supplied(piece, all) => readiness_with(view, piece, all)
+    :short(_) => Readiness.lacks_piece
   })
 
   var found = served.units.map(unit => by_share[unit.share])
   if @strays.is_empty() { return found }
   for at, held in @holdings() {
     :supplied(piece, all) = served.share_of(served.units[at]) else continue
-    if held.first()?.number != piece {
+    if not held.has_piece {
       found[at] = :lacks_piece
-    } else if held[1..] != all {
-      found[at] = outfit(view, piece, held[1..])
+    } else if held.adapters != all {
+      found[at] = readiness_with(view, piece, held.adapters)
     }
   }
 
   found
 }
 
-fn outfit(view: View, piece: Number, held: [Line]) -> Outfit {
+fn readiness_with(view: View, piece: Number, held: [Line]) -> Readiness {
   :ready(adapters.needed_from(view, piece, held) else return :lacks_adapter)
 }
 
-// `unclaimed` has the pieces that went on at some paths, in the order of the paths. This uses those
-// that the van has, with as many of their adapters as it has, and leaves the rest.
-pub fn Job.use_strays(edit self, view: View, stamp: Stamp, edit unclaimed: Map<Text, Number>) {
+// `unclaimed` has the pieces that went on some of the `fitted` units. In the order of those,
+// this uses the ones that the van has, with as many of their adapters as it has, and leaves the
+// rest.
+pub fn Job.use_strays(
+  edit self,
+  view: View,
+  fitted: Set<Text>,
+  stamp: Stamp,
+  edit unclaimed: Map<Text, Number>,
+) {
   claim identical(@plan, old @plan) and identical(@settled, old @settled)
 
   if unclaimed.is_empty() { return }
   var free = @unused().unpacked(), pieces = Pile.of([])
   if unclaimed.all((_, piece) => free.get(piece) == 0) { return }
   for at, held in @holdings() {
-    pieces.put(held, holder: at)
-    for line in held { free.add(line.number, -line.count) }
+    lines = held.lines()
+    pieces.put(lines, holder: at)
+    for line in lines { free.add(line.number, -line.count) }
   }
 
   pieces.put(free.lines())
-  for path, piece in replace(edit unclaimed, Map()) {
-    if pieces.draw(piece, 1) is some(lot) {
-      lots = [lot] + adapters.draw(view, piece, edit pieces).lots
-      @strays.push(Stray { path, stamp, lots })
-    } else {
-      unclaimed[path] = piece
-    }
+  for path in fitted {
+    piece = unclaimed.get(path) else continue
+    lot = pieces.draw(piece, 1) else continue
+    @strays.push(Stray { path, stamp, lots: [lot] + adapters.draw(view, piece, edit pieces).lots })
+    unclaimed.swap_remove(path)
   }
 }
 
