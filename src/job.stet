@@ -6,8 +6,9 @@ import ./catalog { Catalog, View }
 import ./machine { Machine, Stamp }
 import ./names { MachineKey, Number, Title }
 import ./neighbors
-import ./pile { Lot, Pile }
+import ./pile { Pile }
 import ./place { Place }
+import ./progress { Outfit, Progress, Site, Use }
 import ./reach
 import ./refusal { StaleUnit }
 import ./reply
@@ -39,69 +40,23 @@ pub fn Plan.check(self) {
   if not lacking.lines().is_empty() { panic("the shares come from what was taken") }
 }
 
-// The fitting with this stamp, at or around a unit, has ended its wait. `is_used` says that it took
-// just the unit's own share. Unless all of the share's adapters went on, `adapters` has those that
-// did.
-pub data Settlement { stamp: Stamp, is_used: Bool, adapters: List<Line>? = none }
-
-// By each settled unit's index in the plan.
-pub type Progress = Map<Int, Settlement>
-
-pub data Job { plan: Frozen<Plan>, settled: Progress, strays: List<Stray> }
-
-// How many of a part have gone on, as a unit's piece or as one of its adapters.
-pub spec fn Job.used(self, part: Number) -> Int {
-  range_list(0, @plan.serving.units.size)
-      .sum(at => used_by(@plan.serving, at, @settled.get(at), part))
-    + @strays.sum(stray => stray.used(part))
-}
-
-spec fn used_by(served: Serving, at: Int, settlement: Settlement?, part: Number) -> Int {
-  claim result >= 0
-
-  unit = served.units.get(at) else return 0
-  some(:supplied(piece, all)) = served.shares.get(unit.share) else return 0
-  if settlement?.is_used != true { return 0 }
-  Int(piece == part) + tally.count_of(settlement?.adapters else all, part)
-}
-
-fn Job.count_used(self) -> Tally {
-  claim every part: Number { result.get(part) == @used(part) }
-
-  var counts = Tally()
-  for done, unit in @plan.serving.units {
-    invariant every part: Number {
-      counts.get(part)
-        == range_list(0, done).sum(at => used_by(@plan.serving, at, @settled.get(at), part))
-    }
-
-    settlement = @settled.get(done) else continue
-    if settlement.is_used and @plan.serving.share_of(unit) is :supplied(piece, all) {
-      counts.add(piece, 1)
-      counts.add_lines(settlement.adapters else all)
-    }
+fn Plan.path_of(self, site: Site) -> Str {
+  match site {
+    :planned(at) => @serving.units[at].path
+    :other(path) => path
   }
-
-  spec from_shares = counts
-  for done, stray in @strays {
-    invariant every part: Number {
-      counts.get(part) == from_shares.get(part) + @strays[..done].sum(it => it.used(part))
-    }
-
-    counts.add_lines(stray.lots.map(lot => lot.line))
-  }
-
-  counts
 }
+
+pub data Job { plan: Frozen<Plan>, progress: Progress }
 
 pub spec fn Job.took_all_it_used(self) -> Bool {
-  every part: Number { @used(part) <= @plan.taken.pieces(part) }
+  every part: Number { @progress.used(part) <= @plan.taken.pieces(part) }
 }
 
 pub fn Job.check(self) {
   claim @took_all_it_used()
 
-  lacking = @count_used().beyond(@plan.taken.unpacked())
+  lacking = @progress.count_used().beyond(@plan.taken.unpacked())
   if not lacking.lines().is_empty() { panic("a job uses only what it took") }
 }
 
@@ -110,11 +65,11 @@ pub fn Job.unused(self) -> Van {
   // **Jobs.** Each piece that was taken is either used or put back, and not both.
   claim if @took_all_it_used() {
     every part: Number {
-      result.pieces(part) + @used(part) == @plan.taken.pieces(part)
+      result.pieces(part) + @progress.used(part) == @plan.taken.pieces(part)
     }
   }
 
-  @plan.taken.without(@count_used())
+  @plan.taken.without(@progress.count_used())
 }
 
 // `at` is the unit's index in the plan.
@@ -129,7 +84,7 @@ data Remaining {
 fn Job.remaining(self) -> Remaining {
   var found = Remaining {}
   for at, unit in @plan.serving.units {
-    if @settled.has(at) { continue }
+    if @progress.settled.has(at) { continue }
     match @plan.serving.share_of(unit) {
       :supplied(piece, _) => found.waiting.push(Waiting { at, piece, path: unit.path })
       :short(wanted) => found.short.push((wanted, unit.path))
@@ -149,10 +104,11 @@ fn Job.sort_out(
   // **Stale units.** She's only told to fit a piece that's an option for a unit that's there.
   claim every unit in result.0 { reach.is_option_at(parts, installed, unit.path, unit.piece) }
 
-  readiness = @readiness(installed.view(parts))
+  outlook = @outlook(installed.view(parts))
   var ready = List<Waiting>(), stale = List<Waiting>()
   for unit in units {
-    if readiness[unit.at] is :ready(_) and reach.may_fit(parts, installed, unit.path, unit.piece) {
+    readiness = outlook.readiness(unit.at, @plan.serving.units[unit.at].share)
+    if readiness is :ready(_) and reach.may_fit(parts, installed, unit.path, unit.piece) {
       ready.push(unit)
     } else {
       stale.push(unit)
@@ -188,13 +144,41 @@ spec fn is_within(path: Str, outers: Set<Text>) -> Bool {
   any outer in outers { outer.ends_with("/") and path.starts_with(outer) }
 }
 
-// The list had this piece for the unit.
-spec fn Job.is_for(self, unit: Served, piece: Number?) -> Bool {
-  @plan.serving.shares.get(unit.share) is some(:supplied(own, _)) and piece == own
+// The list had this piece for the unit with this index, and it went on there. It `was` unclaimed,
+// and `now` isn't.
+spec fn Job.has_claimed(
+  self,
+  at: Int,
+  piece: Number,
+  was: Map<Text, Number>,
+  now: Map<Text, Number>,
+) -> Bool {
+  @plan.serving.units.get(at) is some(unit)
+    and @plan.serving.shares.get(unit.share) is some(:supplied(own, _))
+    and piece == own
+    and was.get(unit.path) == piece
+    and not now.has(unit.path)
 }
 
-// Settles the units at or inside those that were `fitted`. `unclaimed` has the pieces that went on
-// there, less those that have been found to come from some job.
+// That's so of each piece that it has used on a planned unit since `before`.
+spec fn Job.has_claimed_its_uses(
+  self,
+  before: Progress,
+  was: Map<Text, Number>,
+  now: Map<Text, Number>,
+) -> Bool {
+  every at in 0..@plan.serving.units.size {
+    every piece: Number {
+      if @progress.has_used(piece, :planned(at)) and not before.has_used(piece, :planned(at)) {
+        @has_claimed(at, piece, was, now)
+      }
+    }
+  }
+}
+
+// Settles the units at or inside those that were `fitted`, and uses the shares of those that got
+// their own pieces. `unclaimed` has the pieces that went on, less those that have been found to
+// come from some job.
 pub fn Job.settle(
   edit self,
   view: View,
@@ -202,72 +186,73 @@ pub fn Job.settle(
   stamp: Stamp,
   edit unclaimed: Map<Text, Number>,
 ) {
+  spec before = old @progress
   claim identical(@plan, old @plan)
   claim every at, unit in @plan.serving.units {
-    if (old @settled).has(at) or not is_within(unit.path, fitted) {
-      @settled.get(at) == (old @settled).get(at)
+    if before.settled.has(at) or not is_within(unit.path, fitted) {
+      @progress.settled.get(at) == before.settled.get(at)
     } else {
-      @settled.get(at)?.stamp == stamp
+      @progress.settled.get(at) == stamp
     }
   }
 
   // A share is used only if its own piece went on that very unit, and no other job can then claim
   // it.
-  claim every at, unit in @plan.serving.units {
-    if not (old @settled).has(at) and @settled.get(at)?.is_used == true {
-      @is_for(unit, (old unclaimed).get(unit.path)) and not unclaimed.has(unit.path)
-    }
-  }
+  claim @has_claimed_its_uses(before, old unclaimed, unclaimed)
 
-  readiness = @readiness(view)
-  var incomplete = Map<Text, Number>()  // the units' own pieces whose shares lack an adapter
+  outlook = @outlook(view)
+
+  // the units whose shares lack an adapter, and their pieces
+  var incomplete = List<(Int, Number)>()
   for at, unit in @plan.serving.units {
     invariant every path: Text {
       unclaimed.get(path) is none or unclaimed.get(path) == (old unclaimed).get(path)
     }
 
     invariant every i, it in @plan.serving.units {
-      if i >= at or (old @settled).has(i) or not is_within(it.path, fitted) {
-        @settled.get(i) == (old @settled).get(i)
+      if i >= at or before.settled.has(i) or not is_within(it.path, fitted) {
+        @progress.settled.get(i) == before.settled.get(i)
       } else {
-        @settled.get(i) is some(settlement)
-          and settlement.stamp == stamp
-          and (not settlement.is_used
-            or (@is_for(it, (old unclaimed).get(it.path)) and not unclaimed.has(it.path)))
+        @progress.settled.get(i) == stamp
       }
     }
 
-    if @settled.has(at) or unit_path.end_of_outer(unit.path, fitted) is none { continue }
-    var settlement = Settlement { stamp, is_used: false }
-    if @plan.serving.share_of(unit) is :supplied(piece, all)
-        and unclaimed.get(unit.path) == piece
-        and readiness[at] is not :lacks_piece {
-      unclaimed.swap_remove(unit.path)
-      if readiness[at] is :ready(needed) {
-        settlement.is_used = true
-        if needed != all { settlement.adapters = needed }
-      } else {
-        incomplete[unit.path] = piece
-      }
+    invariant @has_claimed_its_uses(before, old unclaimed, unclaimed)
+    invariant every it in incomplete { @has_claimed(it.0, it.1, old unclaimed, unclaimed) }
+
+    if @progress.settled.has(at) or unit_path.end_of_outer(unit.path, fitted) is none { continue }
+    @progress.settled[at] = stamp
+    :supplied(piece, _) = @plan.serving.share_of(unit) else continue
+    if unclaimed.get(unit.path) != piece { continue }
+    match outlook.readiness(at, unit.share) {
+      :ready(needed) =>
+        @progress.add_use(Outfit { piece, adapters: needed }, Use { site: :planned(at), stamp })
+      :lacks_adapter => incomplete.push((at, piece))
+      :lacks_piece => continue
     }
 
-    @settled[at] = settlement
+    unclaimed.swap_remove(unit.path)
   }
 
-  @use_strays(view, Set.of(incomplete.keys()), stamp, edit incomplete)
+  // These draw on the whole van, now that the other units have had their own adapters. It
+  // has each one's piece.
+  if incomplete.is_empty() { return }
+  var pieces = @pile()
+  for (at, piece) in incomplete {
+    invariant @has_claimed_its_uses(before, old unclaimed, unclaimed)
+
+    _ = @progress.use_from(edit pieces, view, piece, :planned(at), stamp)
+  }
 }
 
 // The fittings with these `stamps` have been taken back from the `unfitted` units, along with those
 // made inside them since. What an earlier fitting settled stays settled.
 pub fn Job.unsettle(edit self, unfitted: Set<Text>, stamps: Map<Text, Stamp>) {
-  units = @plan.serving.units
-  @settled.retain((at, it) => outlasts(units[at].path, it.stamp, unfitted, stamps))
-  @strays.retain(it => outlasts(it.path, it.stamp, unfitted, stamps))
-}
-
-fn outlasts(path: Str, stamp: Stamp, unfitted: Set<Text>, stamps: Map<Text, Stamp>) -> Bool {
-  end = unit_path.end_of_outer(path, unfitted) else return true
-  stamp < stamps[path[..end]]
+  @progress.retain((site, stamp) => {
+    path = @plan.path_of(site)
+    end = unit_path.end_of_outer(path, unfitted) else return true
+    stamp < stamps[path[..end]]
+  })
 }
 
 // ## Replies

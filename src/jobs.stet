@@ -1,9 +1,11 @@
 // The depot's open jobs.
 import server/store
 import ./catalog { Catalog }
-import ./job { Job, Plan, Progress, Stray }
+import ./job { Job, Plan }
 import ./machine { Machine, Undone, Unit }
 import ./names { MachineKey }
+import ./old_progress { Settlement, Stray }
+import ./progress { Progress }
 import ./refusal { Refusal }
 
 data PlanIndexes { machine: store.Index<MachineKey> }
@@ -15,12 +17,18 @@ PlanIndexes is store.Indexes<Int, Frozen<Plan>> {
 // A change writes the whole of each row that it touches, so the long plans are kept apart.
 pub type Jobs {
   plans: store.Table<Int, Frozen<Plan>, store.InMemory, PlanIndexes> = store.Table(),
-  progress: store.Table<Int, Progress> = store.Table(),
-  strays: store.Table<Int, List<Stray>> = store.Table(),
+  progress_by_id: store.Table<Int, Progress> = store.Table(),
   pub readonly latest: Int = 0,  // the last number that was given out
+
+  // An earlier build's jobs have these rows until they have one in `progress_by_id`.
+  old_settlements: store.Table<Int, Map<Int, Settlement>> = store.Table(),
+  old_strays: store.Table<Int, List<Stray>> = store.Table(),
 }
 
-pub Jobs is store.Tables
+pub Jobs is store.Tables {
+  old_settlements as "progress"
+  old_strays as "strays"
+}
 
 pub fn Jobs.new() -> Jobs { Jobs {} }
 
@@ -31,22 +39,26 @@ pub spec fn Jobs.has_plans_of(self, before: Jobs) -> Bool {
   @latest == before.latest and identical(@plans, before.plans)
 }
 
+spec fn Jobs.is_same_at(self, before: Jobs, id: Int) -> Bool {
+  identical(@plan_of(id), before.plan_of(id))
+    and identical(@progress_by_id.row(id), before.progress_by_id.row(id))
+    and identical(@old_settlements.row(id), before.old_settlements.row(id))
+    and identical(@old_strays.row(id), before.old_strays.row(id))
+}
+
 // Every other job is as it was.
 pub spec fn Jobs.differs_only_at(self, before: Jobs, id: Int) -> Bool {
-  every other: Int {
-    other == id
-      or (identical(@plan_of(other), before.plan_of(other))
-        and identical(@progress.row(other), before.progress.row(other))
-        and identical(@strays.row(other), before.strays.row(other)))
-  }
+  every other: Int { other == id or @is_same_at(before, other) }
 }
 
 pub fn Jobs.get(self, id: Int) -> Job {
-  Job {
-    plan: @plans.get(id) else fail Refusal.no_job,
-    settled: @progress.get(id) else Map(),
-    strays: @strays.get(id) else [],
-  }
+  plan = @plans.get(id) else fail Refusal.no_job
+  so_far = @progress_by_id.get(id) else old_progress.upgrade(
+    plan.serving,
+    @old_settlements.get(id) else Map(),
+    @old_strays.get(id) else [],
+  )
+  Job { plan, progress: so_far }
 }
 
 // Oldest first.
@@ -67,14 +79,15 @@ pub fn Jobs.start(edit self, take plan: Plan) -> Int {
 
   @latest += 1
   @plans.insert(@latest, Frozen.of(plan))
+  @progress_by_id.put(@latest, Progress {})
   @latest
 }
 
 pub fn Jobs.end(edit self, id: Int) -> Job {
   ended = @get(id)
   @plans.remove(id)
-  @progress.remove(id)
-  @strays.remove(id)
+  @progress_by_id.remove(id)
+  @remove_old_rows(id)
   ended
 }
 
@@ -96,7 +109,7 @@ pub fn Jobs.settle(edit self, ids: [Int], parts: Catalog, installed: Machine, un
   for id in ids { @get(id).drop_repeats(edit unclaimed) }
 
   for id in ids {
-    @update(id, open => open.use_strays(view, paths, stamp, edit unclaimed))
+    @update(id, open => open.use_elsewhere(view, paths, stamp, edit unclaimed))
   }
 }
 
@@ -109,13 +122,21 @@ pub fn Jobs.unsettle(edit self, ids: [Int], undone: [Undone]) {
   for id in ids { @update(id, open => open.unsettle(paths, stamps)) }
 }
 
-// `change` may add settlements and strays or remove them, but not both.
+// Most fittings change few jobs, so the others aren't written again.
 fn Jobs.update(edit self, id: Int, change: fn(edit Job)) {
   var open = @get(id)
-  (settled, strays) = (open.settled.size, open.strays.size)
   change(edit open)
-  if open.settled.size == settled and open.strays.size == strays { return }
+  if @has_saved(id, open.progress) { return }
   open.check()
-  if open.settled.size != settled { @progress.put(id, open.settled) }
-  if open.strays.size != strays { @strays.put(id, open.strays) }
+  @progress_by_id.put(id, open.progress)
+  @remove_old_rows(id)
+}
+
+fn Jobs.has_saved(self, id: Int, so_far: Progress) -> Bool {
+  @progress_by_id.read(id, saved => saved == so_far) else (@get(id).progress == so_far)
+}
+
+fn Jobs.remove_old_rows(edit self, id: Int) {
+  @old_settlements.remove(id)
+  @old_strays.remove(id)
 }

@@ -1,16 +1,6 @@
 // What a job's van still has for each waiting unit, when some pieces may have gone on elsewhere.
 part of job
 
-// What the fitting with this stamp took from the van, where no share had all that it needed. The
-// first lot is the piece, and the rest are its adapters.
-pub data Stray { path: Text, stamp: Stamp, lots: List<Lot> }
-
-spec fn Stray.used(self, part: Number) -> Int {
-  claim result >= 0
-
-  tally.count_of(@lots.map(lot => lot.line), part)
-}
-
 // What the van still has of a waiting unit's share.
 data Holding { piece: Number, has_piece: Bool, adapters: List<Line> }
 
@@ -21,16 +11,10 @@ fn Holding.lines(self) -> List<Line> {
 // By each waiting unit's index, in the order that they were served. Another unit may have taken
 // some of its share while it was waiting, or else while it was settled.
 fn Job.holdings(self) -> Map<Int, Holding> {
-  var lost = Map<Int, Tally>()
-  for stray in @strays {
-    for Lot { line, holder } in stray.lots {
-      if holder is some(at) { lost.get_or_insert(at, Tally()).add(line.number, line.count) }
-    }
-  }
-
+  lost = @progress.losses()
   var left = @unused().unpacked(), found = Map<Int, Holding>()
   for at in serving.turns(@plan.serving.units) {
-    if @settled.has(at) { continue }
+    if @progress.settled.has(at) { continue }
     :supplied(piece, all) = @plan.serving.share_of(@plan.serving.units[at]) else continue
     has_piece = set_aside(edit left, piece, 1, lost.get(at)) == 1
     var held = copy all
@@ -52,25 +36,49 @@ fn set_aside(edit left: Tally, number: Number, count: Quantity, lost: read Tally
   kept
 }
 
+// Whether the van has all of every waiting unit's share. That's usual, and quicker to see than what
+// each one holds.
+fn Job.has_whole_shares(self) -> Bool {
+  if @progress.uses.any((_, uses) => uses.any(it => not it.losses.is_empty())) { return false }
+  served = @plan.serving
+  var waiting = List.filled(served.shares.size, 0), promised = Tally()
+  for unit in served.units { waiting[unit.share] += 1 }
+
+  for at, _ in @progress.settled { waiting[served.units[at].share] -= 1 }
+
+  for index, share in served.shares {
+    :supplied(piece, all) = share else continue
+    promised.add_lines(Outfit { piece, adapters: all }.times(waiting[index]))
+  }
+
+  promised.beyond(@unused().unpacked()).total() == 0
+}
+
 // What a waiting unit has for a fitting now. If it's ready, these adapters would go on.
 type Readiness = ready(List<Line>) | lacks_adapter | lacks_piece
 
-// For each unit in the plan.
-fn Job.readiness(self, view: View) -> List<Readiness> {
+// Units with like shares are alike, except for those in `by_unit`, whose shares aren't whole.
+data Outlook { by_share: List<Readiness>, by_unit: Map<Int, Readiness> = Map() }
+
+fn Outlook.readiness(self, at: Int, share: Size) -> read Readiness {
+  @by_unit.get(at) else @by_share[share]
+}
+
+fn Job.outlook(self, view: View) -> Outlook {
   served = @plan.serving
   by_share = served.shares.map(share => match share {
     :supplied(piece, all) => readiness_with(view, piece, all)
     :short(_) => Readiness.lacks_piece
   })
 
-  var found = served.units.map(unit => by_share[unit.share])
-  if @strays.is_empty() { return found }
+  var found = Outlook { by_share }
+  if @has_whole_shares() { return found }
   for at, held in @holdings() {
     :supplied(piece, all) = served.share_of(served.units[at]) else continue
     if not held.has_piece {
-      found[at] = :lacks_piece
+      found.by_unit[at] = :lacks_piece
     } else if held.adapters != all {
-      found[at] = readiness_with(view, piece, held.adapters)
+      found.by_unit[at] = readiness_with(view, piece, held.adapters)
     }
   }
 
@@ -81,21 +89,10 @@ fn readiness_with(view: View, piece: Number, held: [Line]) -> Readiness {
   :ready(adapters.needed_from(view, piece, held) else return :lacks_adapter)
 }
 
-// `unclaimed` has the pieces that went on some of the `fitted` units. In the order of those,
-// this uses the ones that the van has, with as many of their adapters as it has, and leaves the
-// rest.
-pub fn Job.use_strays(
-  edit self,
-  view: View,
-  fitted: Set<Text>,
-  stamp: Stamp,
-  edit unclaimed: Map<Text, Number>,
-) {
-  claim identical(@plan, old @plan) and identical(@settled, old @settled)
-
-  if unclaimed.is_empty() { return }
+// The unused pieces. Those that no unit is waiting for are on top, and then the share of the unit
+// that was served last.
+fn Job.pile(self) -> Pile {
   var free = @unused().unpacked(), pieces = Pile.of([])
-  if unclaimed.all((_, piece) => free.get(piece) == 0) { return }
   for at, held in @holdings() {
     lines = held.lines()
     pieces.put(lines, holder: at)
@@ -103,26 +100,38 @@ pub fn Job.use_strays(
   }
 
   pieces.put(free.lines())
+  pieces
+}
+
+// `unclaimed` has the pieces that went on some of the `fitted` units, and weren't their own. In the
+// order of those units, this uses the ones that the van has, and leaves the rest.
+pub fn Job.use_elsewhere(
+  edit self,
+  view: View,
+  fitted: Set<Text>,
+  stamp: Stamp,
+  edit unclaimed: Map<Text, Number>,
+) {
+  claim identical(@plan, old @plan) and identical(@progress.settled, old @progress.settled)
+
+  if unclaimed.is_empty() { return }
+  in_van = @unused().unpacked()
+  if unclaimed.all((_, piece) => in_van.get(piece) == 0) { return }
+  var pieces = @pile()
   for path in fitted {
     piece = unclaimed.get(path) else continue
-    lot = pieces.draw(piece, 1) else continue
-    @strays.push(Stray { path, stamp, lots: [lot] + adapters.draw(view, piece, edit pieces).lots })
-    unclaimed.swap_remove(path)
+    if @progress.use_from(edit pieces, view, piece, :other(path), stamp) {
+      unclaimed.swap_remove(path)
+    }
   }
 }
 
 // Leaves out the pieces of which this job has already used one at the same path.
 pub fn Job.drop_repeats(self, edit unclaimed: Map<Text, Number>) {
-  var repeats = Set<Str>()
-  for at, settlement in @settled {
-    unit = @plan.serving.units[at]
-    :supplied(piece, _) = @plan.serving.share_of(unit) else continue
-    if settlement.is_used and unclaimed.get(unit.path) == piece { repeats.add(unit.path) }
+  for outfit, uses in @progress.uses {
+    for it in uses {
+      path = @plan.path_of(it.site)
+      if unclaimed.get(path) == outfit.piece { unclaimed.swap_remove(path) }
+    }
   }
-
-  for stray in @strays {
-    if unclaimed.get(stray.path) == stray.lots[0].line.number { repeats.add(stray.path) }
-  }
-
-  unclaimed.retain((path, _) => not repeats.has(path))
 }

@@ -126,7 +126,7 @@ fn most_steps_back(client: net.Conn) {
 }
 
 // The most fittings, nearly all with other units' pieces, in parts that an upgrade replaces.
-fn most_strays(client: net.Conn) {
+fn most_fitted_elsewhere(client: net.Conn) {
   for level in ["OLD-0 0", "NEW-0 100000", "AD-0 200000"] { ask(client, "COUNT {level}") }
 
   for request in ["INSTALL twin TWIN 1", "MACHINE twin", "ORDER", "ADD bail:10-19/cup", "PACK"] {
@@ -176,7 +176,7 @@ fn main() {
   largest_job(client)
   most_fittings(client)
   most_steps_back(client)
-  most_strays(client)
+  most_fitted_elsewhere(client)
   many_clients(port)
   if exec.stop(server, :term, 10s) is not :exited(0) { panic("the server didn't stop cleanly") }
 }

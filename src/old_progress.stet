@@ -1,0 +1,33 @@
+// Reads a job's progress as builds up to saved/0005 wrote it. The store can't upgrade those rows,
+// since they need the job's plan. Nothing writes them now, and they go when their job next changes.
+import ./machine { Stamp }
+import ./pile { Lot }
+import ./progress { Outfit, Progress, Use }
+import ./serving { Serving }
+import ./tally { Line }
+
+// `is_used` says that the unit's own share went on. Unless all of the share's adapters did,
+// `adapters` has those that did.
+pub data Settlement { stamp: Stamp, is_used: Bool, adapters: List<Line>? = none }
+
+// Any other use. The first lot is the piece, and the rest are its adapters.
+pub data Stray { path: Text, stamp: Stamp, lots: List<Lot> }
+
+pub fn upgrade(served: Serving, settlements: Map<Int, Settlement>, strays: [Stray]) -> Progress {
+  var found = Progress {}
+  for at, Settlement { stamp, is_used, adapters } in settlements {
+    found.settled[at] = stamp
+    if is_used and served.share_of(served.units[at]) is :supplied(piece, all) {
+      found.add_use(
+        Outfit { piece, adapters: adapters else all },
+        Use { site: :planned(at), stamp },
+      )
+    }
+  }
+
+  for Stray { path, stamp, lots } in strays {
+    found.add_drawn(lots[0].line.number, lots[0].holder, lots[1..], :other(path), stamp)
+  }
+
+  found
+}
