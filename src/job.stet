@@ -62,7 +62,8 @@ pub fn Job.check(self) {
 
 // What RETURN would put back.
 pub fn Job.unused(self) -> Van {
-  // **Jobs.** Each piece that was taken is either used or put back, and not both.
+  // **Jobs.** Each piece that was taken is either used or put back, and not both. The claims on
+  // TAKE, FIT, DONE and UNFIT in state.stet say that each job they save meets this condition.
   claim if @took_all_it_used() {
     every part: Number {
       result.pieces(part) + @progress.used(part) == @plan.taken.pieces(part)

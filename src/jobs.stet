@@ -51,7 +51,24 @@ pub spec fn Jobs.differs_only_at(self, before: Jobs, id: Int) -> Bool {
   every other: Int { other == id or @is_same_at(before, other) }
 }
 
+// The open job with this number, unless it was last saved by an earlier build.
+spec fn Jobs.saved_job(self, id: Int) -> Job? {
+  Job { plan: try @plan_of(id), progress: try @progress_by_id.row(id) }
+}
+
+// This job is open, and has what the claim on `Job.unused` assumes.
+pub spec fn Jobs.took_all_it_used(self, id: Int) -> Bool {
+  @saved_job(id) is some(open) and open.took_all_it_used()
+}
+
+// **Jobs.** So has every job that has been saved since `before`.
+pub spec fn Jobs.each_saved_took_all_it_used(self, before: Jobs) -> Bool {
+  every id: Int { @is_same_at(before, id) or @took_all_it_used(id) }
+}
+
 pub fn Jobs.get(self, id: Int) -> Job {
+  claim if @took_all_it_used(id) { succeeds and result.took_all_it_used() }
+
   plan = @plans.get(id) else fail Refusal.no_job
   so_far = @progress_by_id.get(id) else old_progress.upgrade(
     plan.serving,
@@ -75,7 +92,7 @@ pub fn Jobs.ids_on(self, key: MachineKey) -> List<Int> {
 pub fn Jobs.start(edit self, take plan: Plan) -> Int {
   claim result == old @latest + 1 and @latest == result and (old self).plan_of(result) is none
   claim @plan_of(result) is some(saved) and identical(saved.value, old plan)
-  claim @differs_only_at(old self, result)
+  claim @differs_only_at(old self, result) and @took_all_it_used(result)
 
   @latest += 1
   @plans.insert(@latest, Frozen.of(plan))
@@ -94,7 +111,7 @@ pub fn Jobs.end(edit self, id: Int) -> Job {
 // These units have just been fitted. Each one's piece is used up in the first of these jobs that
 // was waiting to fit it there, or else in the first that has one.
 pub fn Jobs.settle(edit self, ids: [Int], parts: Catalog, installed: Machine, units: [Unit]) {
-  claim @has_plans_of(old self)
+  claim @has_plans_of(old self) and @each_saved_took_all_it_used(old self)
 
   if ids.is_empty() { return }
   paths = Set.of(units.map(unit => unit.path))
@@ -102,30 +119,45 @@ pub fn Jobs.settle(edit self, ids: [Int], parts: Catalog, installed: Machine, un
   view = installed.view(parts)
   stamp = installed.latest_stamp
   for id in ids {
-    @update(id, open => open.settle(view, paths, stamp, edit unclaimed))
+    invariant @has_plans_of(old self) and @each_saved_took_all_it_used(old self)
+
+    var open = @get(id)
+    open.settle(view, paths, stamp, edit unclaimed)
+    @save(id, open)
   }
 
   if unclaimed.is_empty() { return }
   for id in ids { @get(id).drop_repeats(edit unclaimed) }
 
   for id in ids {
-    @update(id, open => open.use_elsewhere(view, paths, stamp, edit unclaimed))
+    invariant @has_plans_of(old self) and @each_saved_took_all_it_used(old self)
+
+    var open = @get(id)
+    open.use_elsewhere(view, paths, stamp, edit unclaimed)
+    @save(id, open)
   }
 }
 
 pub fn Jobs.unsettle(edit self, ids: [Int], undone: [Undone]) {
-  claim @has_plans_of(old self)
+  claim @has_plans_of(old self) and @each_saved_took_all_it_used(old self)
 
   if ids.is_empty() { return }
   stamps = Map.of(undone, it => (it.path, it.stamp))
   paths = Set.of(stamps.keys())
-  for id in ids { @update(id, open => open.unsettle(paths, stamps)) }
+  for id in ids {
+    invariant @has_plans_of(old self) and @each_saved_took_all_it_used(old self)
+
+    var open = @get(id)
+    open.unsettle(paths, stamps)
+    @save(id, open)
+  }
 }
 
 // Most fittings change few jobs, so the others aren't written again.
-fn Jobs.update(edit self, id: Int, change: fn(edit Job)) {
-  var open = @get(id)
-  change(edit open)
+fn Jobs.save(edit self, id: Int, take open: Job) {
+  proved require identical(@plan_of(id), some(open.plan))
+  claim @has_plans_of(old self) and @each_saved_took_all_it_used(old self)
+
   if @has_saved(id, open.progress) { return }
   open.check()
   @progress_by_id.put(id, open.progress)

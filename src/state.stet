@@ -160,6 +160,7 @@ pub fn State.downgrade(edit self, key: MachineKey, parts: Catalog, upgrade: Name
 // Returns how many units the place has.
 pub fn State.fit(edit self, key: MachineKey, parts: Catalog, target: Place, number: Number) -> Int {
   claim @differs_only_at(old self, key)
+  claim @jobs.each_saved_took_all_it_used(old @jobs)
   claim if succeeds {
     (old @machines).row(key) is some(was)
       and @machines.row(key) is some(now)
@@ -176,6 +177,7 @@ pub fn State.fit(edit self, key: MachineKey, parts: Catalog, target: Place, numb
 // Returns how many of the place's units had a fitting.
 pub fn State.unfit(edit self, key: MachineKey, parts: Catalog, target: Place) -> Int {
   claim @differs_only_at(old self, key)
+  claim @jobs.each_saved_took_all_it_used(old @jobs)
   claim if succeeds {
     (old @machines).row(key) is some(was)
       and @machines.row(key) is some(now)
@@ -216,6 +218,7 @@ pub fn State.take_out(
     result == (old @jobs).latest + 1
       and @jobs.latest == result
       and @jobs.differs_only_at(old @jobs, result)
+      and @jobs.took_all_it_used(result)
       and @jobs.plan_of(result) is some(plan)
       and plan.machine == key
       and plan.took_every_share()
@@ -233,6 +236,7 @@ pub fn State.take_out(
 // fails, discard the State.
 pub fn State.finish(edit self, id: Int, parts: Catalog, target: Place) -> Int {
   claim identical(@stock, old @stock) and @jobs.has_plans_of(old @jobs)
+  claim @jobs.each_saved_took_all_it_used(old @jobs)
   claim if succeeds and result == 0 { identical(self, old self) }
   claim if succeeds and result > 0 {
     (old @jobs).get(id) returns open
