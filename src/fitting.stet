@@ -119,7 +119,7 @@ pub fn record_each(
 
     invariant machine.are_distinct(units)
 
-    units.push(unit_at(parts, installed, path))
+    units.push(named_unit(parts, installed, path))
   }
 
   prove layout.is_flat(layout.spots(units))
@@ -127,8 +127,8 @@ pub fn record_each(
   units
 }
 
-// Looks a unit up as FIT would.
-fn unit_at(parts: Catalog, installed: Machine, path: Str) -> Unit {
+// Looks a unit up by its place, as FIT would, and so refuses one that FIT couldn't name.
+fn named_unit(parts: Catalog, installed: Machine, path: Str) -> Unit {
   claim if succeeds { result.path == path and is_named(parts, installed, result) }
 
   target = Place {}.follow(place.of_path(path))

@@ -16,6 +16,7 @@ import ./serving { Served, Serving }
 import ./tally { Line, Quantity, Tally }
 import ./unit_path
 import ./van { Van }
+import ./one_unit
 
 // What's decided at TAKE. It has all that RETURN needs, since the catalog may change before then.
 pub data Plan {
@@ -103,13 +104,15 @@ fn Job.sort_out(
   units: [Waiting],
 ) -> (List<Waiting>, List<Waiting>) {
   // **Stale units.** She's only told to fit a piece that's an option for a unit that's there.
-  claim every unit in result.0 { reach.is_option_at(parts, installed, unit.path, unit.piece) }
+  claim every unit in result.0 {
+    one_unit.is_option_at(parts, installed, unit.path, unit.piece)
+  }
 
   outlook = @outlook(installed.view(parts))
   var ready = List<Waiting>(), stale = List<Waiting>()
   for unit in units {
     readiness = outlook.readiness(unit.at, @plan.serving.units[unit.at].share)
-    if readiness is :ready(_) and reach.may_fit(parts, installed, unit.path, unit.piece) {
+    if readiness is :ready(_) and one_unit.may_fit(parts, installed, unit.path, unit.piece) {
       ready.push(unit)
     } else {
       stale.push(unit)

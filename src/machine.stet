@@ -11,6 +11,7 @@ import ./offers
 import ./reach
 import ./refusal { FittingInWay, Refusal }
 import ./unit_path
+import ./one_unit
 
 const max_fittings = 100_000
 
@@ -357,7 +358,7 @@ pub spec fn Machine.may_have_serial(self, parts: Catalog, serial: Serial) -> Boo
   layout.of(parts, corrected).view.allows(@model)
     and reach.places_all(parts, corrected)
     and every path: Text {
-      if reach.is_shown(parts, self, path) { reach.is_shown(parts, corrected, path) }
+      if one_unit.is_shown(parts, self, path) { one_unit.is_shown(parts, corrected, path) }
     }
 }
 
@@ -371,8 +372,8 @@ pub fn Machine.correct_serial(edit self, parts: Catalog, serial: Serial) {
   // Nothing has come off the machine, so what lookups show as fitted has to stay. A fitting that
   // was already hidden still needs a place, or the server wouldn't start again.
   for path, fitting in @fittings {
-    drops_out =
-      not reach.shows_fitting(parts, corrected, path) and reach.shows_fitting(parts, self, path)
+    drops_out = not one_unit.shows_fitting(parts, corrected, path)
+      and one_unit.shows_fitting(parts, self, path)
     if drops_out or not reach.has_place(parts, corrected, path, fitting.hidden_around) {
       fail FittingInWay { path }
     }
