@@ -1,13 +1,22 @@
-// A fitting is hidden while upgrades have replaced a part that it was made inside.
+// A fitting is hidden while upgrades have replaced a part that it was made inside. Say that the
+// catalog lists a VP-1 pump without vsd and a VP-2 with it, and that each has a PS-10 spring.
+//
+//     FIT pump/spring PS-20   The fitting's home says that it was made in a VP-1, at /pump.
+//     UPGRADE vsd             A VP-2 is there now, so that home is replaced. The fitting is hidden:
+//                             it stays on record, but lookups show the VP-2's own PS-10.
+//     DOWNGRADE vsd           The VP-1 is back, and lookups show its PS-20 again.
+//
+// If the spring had pieces, and she fitted one while the PS-20 was hidden, it would be in the
+// PS-10. So each fitting notes in `hidden_around` which of those around it were hidden at the time.
 part of machine
 
 pub spec fn Machine.hides(self, parts: Catalog, path: [u8]) -> Bool {
-  @disturbed_home(@record_at(path)?.home) is some(made_in)
-    and made_in.intruder(View { catalog: parts, build: @build }, @model) is not none
+  @replaced_home(@record_at(path)?.home) is some(made_in)
+    and made_in.is_replaced(View { catalog: parts, build: @build }, @model)
 }
 
 // Of the fittings around this path, these are the hidden ones.
-pub spec fn Machine.hides_just(self, parts: Catalog, path: [u8], hidden: Hidden) -> Bool {
+pub spec fn Machine.hides_just(self, parts: Catalog, path: [u8], hidden: PathSizes) -> Bool {
   every end in 1..path.size {
     if path[end - 1] == '/' { hidden.has(end) == @hides(parts, path[..end]) }
   }
@@ -19,7 +28,7 @@ pub spec fn Machine.shows_with(
   parts: Catalog,
   path: [u8],
   listed: Number,
-  hidden: Hidden,
+  hidden: PathSizes,
 ) -> Number {
   if any end in hidden { end == path.size } { listed } else { @would_show(parts, path, listed) }
 }
@@ -35,19 +44,19 @@ pub spec fn Machine.notes_what_was_hidden(
   }
 }
 
-spec fn Machine.has_disturbed_homes_of(self, other: Machine) -> Bool {
-  every id: HomeId { identical(@disturbed_home(id), other.disturbed_home(id)) }
+spec fn Machine.has_replaced_homes_of(self, other: Machine) -> Bool {
+  every id: HomeId { identical(@replaced_home(id), other.replaced_home(id)) }
 }
 
 // Given the same fitting, the two would show the same.
 pub spec fn Machine.judges_like(self, other: Machine) -> Bool {
-  @model == other.model and @build == other.build and @has_disturbed_homes_of(other)
+  @model == other.model and @build == other.build and @has_replaced_homes_of(other)
 }
 
 // It's none unless upgrades have replaced one of that home's parts.
-fn Machine.disturbed_home(self, id: HomeId?) -> read Home? {
+fn Machine.replaced_home(self, id: HomeId?) -> read Home? {
   found = try @homes.get(try id)
-  if found.is_disturbed { found } else { none }
+  if found.was_replaced { found } else { none }
 }
 
 pub fn Machine.unhidden_fitting(self, parts: Catalog, path: Str) -> read Fitting? {
@@ -58,11 +67,11 @@ pub fn Machine.unhidden_fitting(self, parts: Catalog, path: Str) -> read Fitting
   }
 
   fitting = try @fittings.get(path)
-  intruder = @disturbed_home(fitting.home)?.intruder(@view(parts), @model)
-  if intruder is none { fitting } else { none }
+  made_in = @replaced_home(fitting.home) else return fitting
+  if made_in.is_replaced(@view(parts), @model) { none } else { fitting }
 }
 
-fn Machine.hidden_around(self, parts: Catalog, path: Str) -> Hidden {
+fn Machine.hidden_around(self, parts: Catalog, path: Str) -> PathSizes {
   claim @hides_just(parts, path, result)
 
   var found = List<Int>()
@@ -82,15 +91,15 @@ fn Machine.hidden_around(self, parts: Catalog, path: Str) -> Hidden {
 // Returns the home for a new fitting at each of these units.
 fn Machine.add_homes(edit self, parts: Catalog, units: [Unit]) -> List<HomeId?> {
   claim identical(self, Machine { ..old self, homes: @homes }) and @judges_like(old self)
-  claim every id in result { @disturbed_home(id) is none }
+  claim every id in result { @replaced_home(id) is none }
 
   var known = Map<Home, HomeId>(), ids = List<HomeId?>()
   for id, it in @homes {
-    if not it.is_disturbed { known[it] = id }
+    if not it.was_replaced { known[it] = id }
   }
 
   for unit in units {
-    invariant every _, id in known { (old self).disturbed_home(id) is none }
+    invariant every _, id in known { (old self).replaced_home(id) is none }
 
     made_in = @home_at(parts, unit.path) else {
       ids.push(none)
@@ -106,21 +115,21 @@ fn Machine.add_homes(edit self, parts: Catalog, units: [Unit]) -> List<HomeId?> 
 }
 
 fn Machine.home_at(self, parts: Catalog, path: Str) -> Home? {
-  claim result?.is_disturbed != true
+  claim result?.was_replaced != true
 
-  var links = List<Link>(), outer = "/"
+  var levels = List<Level>(), outer = "/"
   while unit_path.next_toward(copy outer, path) is some(next) and next.path != path {
-    var link = Link { position: Name(next.name) }
+    var level = Level { position: Name(next.name) }
     if @fittings.get(next.path) is some(fitting) {
-      link.fitted = (fitting.number, fitting.listed)
-      if @disturbed_home(fitting.home) is some(made_in) { link.hosts = made_in.hosts }
+      level.fitted = (fitting.number, fitting.listed)
+      if @replaced_home(fitting.home) is some(made_in) { level.outer_parts = made_in.outer_parts }
     }
 
-    links.push(link)
+    levels.push(level)
     outer = next.path
   }
 
-  Home.of(@view(parts), @model, links)
+  Home.of(@view(parts), @model, levels)
 }
 
 // The upgrades have just changed.

@@ -1,4 +1,5 @@
-// The parts that a fitting was made inside, and whether upgrades have replaced one of them.
+// A fitting's home is the parts that it was made inside. This follows whether upgrades have
+// replaced one of them. hiding.stet has an example.
 //
 // SERIAL or a new catalog can also list another part there, but that only corrects its number. The
 // machine's record as it stands can't tell the two apart, so each change of upgrades is followed.
@@ -8,44 +9,57 @@ import ./condition { Build }
 import ./names { Name, Number }
 import ./offers
 
-// One step from the top of the machine toward the fitting. The fitting at that unit can't change
-// without ending those inside it, so this keeps its number and listed part, and its hosts if it was
-// hidden.
-pub data Link { position: Name, fitted: (Number, Number)? = none, hosts: List<Host> = [] }
-
-// A part around the fitting, at the end of the link with this index.
-pub data Host { link: Size, at_fitting: Number, last_seen: Number }
-
-pub type Home {
-  links: List<Link>,
-  pub readonly hosts: List<Host>,
-  upgrades: List<Name>? = none,  // those that the hosts were last seen with, once any has changed
-  pub readonly is_disturbed: Bool = false,  // The upgrades have put something in a host's place.
+// One of the units on the way from the top of the machine down to the fitting. That unit's own
+// fitting can't change without ending those inside it, so this keeps what's needed of it.
+pub data Level {
+  position: Name,
+  fitted: (Number, Number)? = none,   // its fitting's part, and the part that was listed then
+  outer_parts: List<OuterPart> = [],  // those of its fitting's home, if that had been replaced
 }
 
-pub Home is store.Row
+pub Level is store.Row { outer_parts as "hosts" }
+
+// A part around the fitting, at the level with this index. It's still there under either number,
+// since SERIAL or a new catalog may have corrected the first.
+pub data OuterPart { level: Size, at_fitting: Number, last_seen: Number }
+
+pub OuterPart is store.Row { level as "link" }
+
+pub type Home {
+  levels: List<Level>,
+  pub readonly outer_parts: List<OuterPart>,
+  upgrades: List<Name>? = none,  // those that the parts were last seen with, once any has changed
+  pub readonly was_replaced: Bool = false,  // as of the last change of upgrades
+}
+
+pub Home is store.Row {
+  levels as "links"
+  outer_parts as "hosts"
+  was_replaced as "is_disturbed"
+}
+
 pub Home is Equal
 
-// It's none if the links lead through assemblies alone.
-pub fn Home.of(view: View, model: Number, take links: List<Link>) -> Home? {
-  var hosts = List<Host>()
-  for link, number in numbers_along(view, model, links) {
+// It's none if the levels lead through assemblies alone.
+pub fn Home.of(view: View, model: Number, take levels: List<Level>) -> Home? {
+  var outer_parts = List<OuterPart>()
+  for level, number in numbers_along(view, model, levels) {
     if view.catalog.is_sold(number) {
-      hosts.push(Host { link, at_fitting: number, last_seen: number })
+      outer_parts.push(OuterPart { level, at_fitting: number, last_seen: number })
     }
   }
 
-  links.truncate((try hosts.last()).link + 1)
-  Home { links, hosts }
+  levels.truncate((try outer_parts.last()).level + 1)
+  Home { levels, outer_parts }
 }
 
-// What's at the end of each link, for as far as the machine has them.
-fn numbers_along(view: View, model: Number, links: [Link]) -> List<Number> {
+// What's at each level, for as far as the machine has them.
+fn numbers_along(view: View, model: Number, levels: [Level]) -> List<Number> {
   var found = List<Number>()
-  for link in links {
-    listed = view.position(found.last() else model, link.position)?.number else break
-    if link.fitted is some((number, listed_then))
-        and stranger_among(found, link.hosts) is none
+  for level in levels {
+    listed = view.position(found.last() else model, level.position)?.number else break
+    if level.fitted is some((number, listed_then))
+        and not is_any_replaced(level.outer_parts, found)
         and offers.still_stands(view, number, listed_then, listed) {
       found.push(number)
     } else {
@@ -56,42 +70,40 @@ fn numbers_along(view: View, model: Number, links: [Link]) -> List<Number> {
   found
 }
 
-// What a change of upgrades has put in the place of one of the hosts, if it's still there.
-pub fn Home.intruder(self, view: View, model: Number) -> Number? {
-  claim result is none or @is_disturbed
+// Whether a change of upgrades put something in an outer part's place, and it's still there.
+pub fn Home.is_replaced(self, view: View, model: Number) -> Bool {
+  claim if result { @was_replaced }
 
-  if not @is_disturbed { return none }
-  stranger_among(numbers_along(view, model, @links), @hosts)
+  @was_replaced and is_any_replaced(@outer_parts, numbers_along(view, model, @levels))
 }
 
-fn stranger_among(numbers: [Number], hosts: [Host]) -> Number? {
-  for host in hosts {
-    number = try numbers.get(host.link)
-    if number != host.at_fitting and number != host.last_seen { return number }
-  }
-
-  none
+// `numbers` has what's at each level. A part whose place is gone hasn't been replaced.
+fn is_any_replaced(outer_parts: [OuterPart], numbers: [Number]) -> Bool {
+  outer_parts.any(it => {
+    numbers.get(it.level) is some(number) and number != it.at_fitting and number != it.last_seen
+  })
 }
 
 // The upgrades have changed.
 pub fn Home.follow(edit self, model: Number, before: View, after: View) {
-  was = numbers_along(before, model, @links)
-  now = numbers_along(after, model, @links)
+  was = numbers_along(before, model, @levels)
+  now = numbers_along(after, model, @levels)
   if was == now { return }
 
-  if was.size == @links.size and @intruder(before, model) is none {
+  if was.size == @levels.size and not @is_replaced(before, model) {
+    // The parts were all there until now, perhaps under corrected numbers.
     @upgrades = before.build.upgrades
-    for edit host in @hosts { host.last_seen = was[host.link] }
+    for edit outer in @outer_parts { outer.last_seen = was[outer.level] }
   } else if @upgrades is some(upgrades) and upgrades.all(it => after.catalog.upgrades.has(it)) {
-    // A host may have been given another number while it was away.
+    // A part may have been given another number while it was away.
     view = View { ..after, build: Build { ..after.build, upgrades } }
-    known = numbers_along(view, model, @links)
-    for edit host in @hosts {
-      if now.get(host.link) is some(number) and known.get(host.link) == number {
-        host.last_seen = number
+    known = numbers_along(view, model, @levels)
+    for edit outer in @outer_parts {
+      if now.get(outer.level) is some(number) and known.get(outer.level) == number {
+        outer.last_seen = number
       }
     }
   }
 
-  @is_disturbed = stranger_among(now, @hosts) is not none
+  @was_replaced = is_any_replaced(@outer_parts, now)
 }

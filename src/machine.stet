@@ -4,13 +4,13 @@ part hiding, step_back
 import server/store
 import ./catalog { Catalog, Position, View }
 import ./condition { Build }
-import ./home { Home, Link }
+import ./home { Home, Level }
 import ./layout { Spot, spots }
 import ./names { Name, Number, Serial }
 import ./offers
 import ./reach
 import ./refusal { FittingInWay, Refusal }
-import ./unit_path
+import ./unit_path { PathSizes }
 import ./one_unit
 
 const max_fittings = 100_000
@@ -22,10 +22,6 @@ pub type Stamp = Int
 // An index into a machine's `homes`.
 pub type HomeId = Int
 
-// The sizes of the paths of some hidden fittings around a unit. One that's made there is inside the
-// listed parts, and not inside those.
-pub type Hidden = List<Int>
-
 // `listed` is what the catalog had in that position at the time. It has no `home` if it isn't
 // inside a part, or was saved before those were kept.
 pub data Fitting {
@@ -34,7 +30,7 @@ pub data Fitting {
   step_back: StepBack = Map(),
   stamp: Stamp = 0,
   home: HomeId? = none,
-  hidden_around: Hidden = [],  // when it was made
+  hidden_around: PathSizes = [],  // the fittings around it that were hidden when it was made
 }
 
 // The fittings that one FIT ended, kept for UNFIT. Their paths start from the fitted unit, so its
@@ -47,7 +43,7 @@ pub data Earlier {
   listed: Number,
   stamp: Stamp = 0,
   home: HomeId? = none,
-  hidden_around: Hidden = [],
+  hidden_around: PathSizes = [],
 }
 
 // A fitting that UNFIT has taken back.
@@ -176,7 +172,7 @@ pub fn Machine.fit(edit self, parts: Catalog, units: [Unit], pieces: Map<Text, N
       if any it in units[..done] { it.path == path } {
         @fittings.get(path) is some(fitting)
           and fitting.number == pieces.get(path)
-          and @disturbed_home(fitting.home) is none
+          and @replaced_home(fitting.home) is none
           and (old self).hides_just(parts, path, fitting.hidden_around)
           and identical(fitting.step_back, steps_back.get(path) else Map())
       } else {

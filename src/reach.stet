@@ -5,15 +5,15 @@ part proofs/reach
 import ./catalog { Catalog, Position, View }
 import ./condition { Build, Condition }
 import ./layout { Layout, Spot }
-import ./machine { Hidden, Machine, Unit }
+import ./machine { Machine, Unit }
 import ./names { Name, Number }
 import ./offers
 import ./place { Step }
-import ./unit_path
+import ./unit_path { PathSizes }
 
 // With some choice of upgrades, a lookup finds a unit at this path, if just these fittings around
 // it are hidden.
-pub spec fn is_place(parts: Catalog, installed: Machine, path: [u8], hidden: Hidden) -> Bool {
+pub spec fn is_place(parts: Catalog, installed: Machine, path: [u8], hidden: PathSizes) -> Bool {
   any build: Build {
     build.serial == installed.build.serial
       and finds(layout.of(parts, installed.built_as(build)), ['/'], installed.model, path, hidden)
@@ -29,7 +29,7 @@ pub spec fn places_all(parts: Catalog, installed: Machine) -> Bool {
 }
 
 // There's a unit at `goal`, at or inside the `number` that's at `outer`.
-spec fn finds(whole: Layout, outer: [u8], number: Number, goal: [u8], hidden: Hidden) -> Bool {
+spec fn finds(whole: Layout, outer: [u8], number: Number, goal: [u8], hidden: PathSizes) -> Bool {
   decreases max(goal.size - outer.size, 0)
   claim if result { outer.is_prefix_of(goal) }
 
@@ -52,7 +52,7 @@ spec fn finds(whole: Layout, outer: [u8], number: Number, goal: [u8], hidden: Hi
     })
 }
 
-data Search { parts: read Catalog, installed: read Machine, goal: Str, hidden: read Hidden }
+data Search { parts: read Catalog, installed: read Machine, goal: Str, hidden: read PathSizes }
 
 spec fn Search.layout(self, build: Build) -> Layout {
   layout.of(@parts, @installed.built_as(build))
@@ -70,7 +70,7 @@ spec fn Search.shows(self, build: Build, path: [u8], listed: Number) -> Number {
   @installed.built_as(build).shows_with(@parts, path, listed, @hidden)
 }
 
-pub fn has_place(parts: Catalog, installed: Machine, path: Str, hidden: Hidden) -> Bool {
+pub fn has_place(parts: Catalog, installed: Machine, path: Str, hidden: PathSizes) -> Bool {
   claim result == is_place(parts, installed, path, hidden)
 
   Search { parts, installed, goal: path, hidden }.is_inside("/", installed.model, Condition {})

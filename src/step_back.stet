@@ -219,7 +219,7 @@ fn Machine.bring_back(edit self, parts: Catalog, earlier: Map<Text, Earlier>) {
 
     prove every other: Text {
       if other.size <= path.size {
-        every hidden: Hidden {
+        every hidden: PathSizes {
           reach.is_place(parts, self, other, hidden) == reach.is_place(parts, before, other, hidden)
         }
       }

@@ -8,6 +8,10 @@ pub spec fn inside(outer: [u8], name: Name, index: Int) -> [u8] {
   outer + name.bytes + [':'] + signed_decimal(index) + ['/']
 }
 
+// Names some of the units around one unit. Each of their paths is the start of its own, so the size
+// is enough: around /pump:1/valve:1/seat:1/, 8 stands for /pump:1/.
+pub type PathSizes = List<Int>
+
 // A unit that's directly inside another.
 pub data Inner { name: Str, index: Int, path: Text }
 

@@ -8,11 +8,11 @@ pub proof fn outer_records_decide(parts: Catalog, a: Machine, b: Machine, goal: 
     if is_around(outer, goal) { a.record_at(outer) == b.record_at(outer) }
   }
 
-  claim every hidden: Hidden {
+  claim every hidden: PathSizes {
     is_place(parts, a, goal, hidden) == is_place(parts, b, goal, hidden)
   }
 
-  prove every hidden: Hidden {
+  prove every hidden: PathSizes {
     every build: Build {
       finds(layout.of(parts, a.built_as(build)), ['/'], a.model, goal, hidden)
         == finds(layout.of(parts, b.built_as(build)), ['/'], a.model, goal, hidden)
@@ -33,7 +33,7 @@ proof fn finds_alike(
   outer: [u8],
   number: Number,
   goal: [u8],
-  hidden: Hidden,
+  hidden: PathSizes,
 ) {
   require identical(a.build, b.build)
   require every path: Text {
@@ -71,7 +71,7 @@ spec fn finds_in(
   position: Position,
   index: Int,
   goal: [u8],
-  hidden: Hidden,
+  hidden: PathSizes,
 ) -> Bool {
   inner = unit_path.inside(outer, position.name, index)
   finds(
@@ -92,7 +92,7 @@ pub proof fn units_are_places(parts: Catalog, installed: Machine, steps: [Step])
   spec whole = layout.of(parts, installed)
   layout.has_all_at(whole, steps)
   prove every unit in whole.at(steps) {
-    every hidden: Hidden {
+    every hidden: PathSizes {
       if installed.hides_just(parts, unit.path, hidden) {
         is_place(parts, installed, unit.path, hidden)
       }
@@ -104,12 +104,12 @@ pub proof fn units_are_places(parts: Catalog, installed: Machine, steps: [Step])
 
 // It's a place with just the fittings hidden that are hidden now.
 pub spec fn is_place_now(parts: Catalog, installed: Machine, path: [u8]) -> Bool {
-  every hidden: Hidden {
+  every hidden: PathSizes {
     if installed.hides_just(parts, path, hidden) { is_place(parts, installed, path, hidden) }
   }
 }
 
-proof fn finds_what_is_held(whole: Layout, outer: Spot, unit: Spot, hidden: Hidden) {
+proof fn finds_what_is_held(whole: Layout, outer: Spot, unit: Spot, hidden: PathSizes) {
   require whole.holds(outer, unit),
     whole.installed.hides_just(whole.view.catalog, unit.path, hidden)
   decreases max(unit.path.size - outer.path.size, 0)
