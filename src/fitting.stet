@@ -198,7 +198,7 @@ proof fn none_is_lost(parts: Catalog, was: Machine, undone: Machine, goal: Text)
   require reach.places_all(parts, was), undone.model == was.model, undone.build == was.build
   require every path: Text {
     undone.record_at(path) == was.record_at(path)
-      or (was.fittings.get(path) is some(it)
+      or (was.record_at(path) is some(it)
         and not reach.is_place(parts, undone, path, it.hidden_around))
   }
 

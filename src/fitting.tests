@@ -125,7 +125,7 @@ fn variants(parts: Catalog, installed: Machine) -> List<Machine> {
 fn could_show_all(parts: Catalog, installed: Machine) -> Bool {
   choices = variants(parts, installed)
   installed.fittings.all(
-    (path, made) => choices.any(it => it.finds(parts, path, made.hidden_around))
+    (path, made) => choices.any(it => it.finds(parts, path, made.record.hidden_around))
   )
 }
 
@@ -138,8 +138,8 @@ fn Machine.finds(self, parts: Catalog, goal: Str, hidden: [Int]) -> Bool {
     path.add("{step.position}:{index}/")
     number = position.number
     made = @fittings.get(path) else continue
-    if not hidden.has(path.size) and made.still_stands(@view(parts), number) {
-      number = made.number
+    if not hidden.has(path.size) and made.record.still_stands(@view(parts), number) {
+      number = made.record.number
     }
   }
 
@@ -224,7 +224,7 @@ fn shown_fittings(parts: Catalog, installed: Machine) -> Set<Text> {
   units = all_units(parts, installed)
   Set.of(
     units
-      .filter(it => installed.unhidden_fitting(parts, it.path)?.number == it.number)
+      .filter(it => installed.unhidden_record(parts, it.path)?.number == it.number)
       .map(it => it.path)
   )
 }
@@ -283,19 +283,19 @@ test "a fitting is hidden just while upgrades have replaced a part that it was m
     units = all_units(parts, installed).filter(it => parts.is_sold(it.number))
     for path, made in installed.fittings {
       around = units.filter(it => it.path != path and path.starts_with(it.path))
-      _ = made_in.get_or_insert((path, made.stamp), around)
+      _ = made_in.get_or_insert((path, made.record.stamp), around)
     }
 
     for other in variants(parts, installed) {
       shown = all_units(parts, other)
       for unit in shown {
         made = installed.fittings.get(unit.path) else continue
-        is_at_home = made_in[(unit.path, made.stamp)].all(outer => {
+        is_at_home = made_in[(unit.path, made.record.stamp)].all(outer => {
           shown.any(it => it.path == outer.path and it.number == outer.number)
         })
 
-        is_shown = is_at_home and made.still_stands(other.view(parts), unit.listed)
-        expect unit.number == if is_shown { made.number } else { unit.listed }
+        is_shown = is_at_home and made.record.still_stands(other.view(parts), unit.listed)
+        expect unit.number == if is_shown { made.record.number } else { unit.listed }
       }
     }
   }

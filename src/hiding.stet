@@ -59,16 +59,16 @@ fn Machine.replaced_home(self, id: HomeId?) -> read Home? {
   if found.was_replaced { found } else { none }
 }
 
-pub fn Machine.unhidden_fitting(self, parts: Catalog, path: Str) -> read Fitting? {
+pub fn Machine.unhidden_record(self, parts: Catalog, path: Str) -> read Record? {
   claim if result is some(found) {
-    @fittings.get(path) is some(it) and identical(it, found) and not @hides(parts, path)
+    @fittings.get(path) is some(it) and identical(it.record, found) and not @hides(parts, path)
   } else {
     not @fittings.has(path) or @hides(parts, path)
   }
 
-  fitting = try @fittings.get(path)
-  made_in = @replaced_home(fitting.home) else return fitting
-  if made_in.is_replaced(@view(parts), @model) { none } else { fitting }
+  record = (try @fittings.get(path)).record
+  made_in = @replaced_home(record.home) else return record
+  if made_in.is_replaced(@view(parts), @model) { none } else { record }
 }
 
 fn Machine.hidden_around(self, parts: Catalog, path: Str) -> PathSizes {
@@ -82,7 +82,7 @@ fn Machine.hidden_around(self, parts: Catalog, path: Str) -> PathSizes {
     }
 
     if path[end - 1] != '/' or not @fittings.has(path[..end]) { continue }
-    if @unhidden_fitting(parts, path[..end]) is none { found.push(end) }
+    if @unhidden_record(parts, path[..end]) is none { found.push(end) }
   }
 
   found
@@ -120,9 +120,9 @@ fn Machine.home_at(self, parts: Catalog, path: Str) -> Home? {
   var levels = List<Level>(), outer = "/"
   while unit_path.next_toward(copy outer, path) is some(next) and next.path != path {
     var level = Level { position: Name(next.name) }
-    if @fittings.get(next.path) is some(fitting) {
-      level.fitted = (fitting.number, fitting.listed)
-      if @replaced_home(fitting.home) is some(made_in) { level.outer_parts = made_in.outer_parts }
+    if @fittings.get(next.path)?.record is some(record) {
+      level.fitted = (record.number, record.listed)
+      if @replaced_home(record.home) is some(made_in) { level.outer_parts = made_in.outer_parts }
     }
 
     levels.push(level)

@@ -115,7 +115,7 @@ pub fn Jobs.settle(edit self, ids: [Int], parts: Catalog, installed: Machine, un
 
   if ids.is_empty() { return }
   paths = Set.of(units.map(unit => unit.path))
-  var unclaimed = Map.of(units, unit => (unit.path, installed.fittings[unit.path].number))
+  var unclaimed = Map.of(units, unit => (unit.path, installed.fittings[unit.path].record.number))
   view = installed.view(parts)
   stamp = installed.latest_stamp
   for id in ids {

@@ -263,7 +263,7 @@ fn named_units(answer: Str) -> List<Text> {
 }
 
 fn fitted_parts(installed: Machine) -> Map<Text, Number> {
-  Map.of_pairs(installed.fittings.map((path, it) => (copy path, copy it.number)))
+  Map.of_pairs(installed.fittings.map((path, it) => (copy path, copy it.record.number)))
 }
 
 fn Model.check(self, parts: Catalog, saved: State) {

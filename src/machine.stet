@@ -1,5 +1,5 @@
 // One installed machine, and what has been done to it.
-part hiding, step_back
+part hiding, old_fitting, step_back
 
 import server/store
 import ./catalog { Catalog, Position, View }
@@ -22,29 +22,27 @@ pub type Stamp = Int
 // An index into a machine's `homes`.
 pub type HomeId = Int
 
-// `listed` is what the catalog had in that position at the time. It has no `home` if it isn't
-// inside a part, or was saved before those were kept.
-pub data Fitting {
+// What one FIT recorded of one unit.
+pub data Record {
   number: Number,
-  listed: Number,
-  step_back: StepBack = Map(),
+  listed: Number,  // what the catalog had in that position at the time
   stamp: Stamp = 0,
-  home: HomeId? = none,
-  hidden_around: PathSizes = [],  // the fittings around it that were hidden when it was made
+  home: HomeId? = none,           // none if it isn't inside a part, or is older than homes
+  hidden_around: PathSizes = [],  // the fittings around it that were hidden at the time
+}
+
+// A unit's latest record. Those in its step back have none of their own, so the history is never
+// more than one deep.
+pub data Fitting { record: Record, step_back: StepBack = Map() }
+
+pub Fitting is store.Row {
+  version = 2
+  fn upgrade(take old: FittingV1) -> Fitting { old.upgraded() }
 }
 
 // The fittings that one FIT ended, kept for UNFIT. Their paths start from the fitted unit, so its
 // own is under "".
-pub type StepBack = Map<Text, Earlier>
-
-// It has no step back of its own, so the history is never more than one deep.
-pub data Earlier {
-  number: Number,
-  listed: Number,
-  stamp: Stamp = 0,
-  home: HomeId? = none,
-  hidden_around: PathSizes = [],
-}
+pub type StepBack = Map<Text, Record>
 
 // A fitting that UNFIT has taken back.
 pub data Undone { path: Text, stamp: Stamp }
@@ -92,8 +90,8 @@ spec fn Machine.would_show(self, parts: Catalog, path: [u8], listed: Number) -> 
   if path.size > Size.max_items() or not is_utf8(path) { return listed }  // No Text is like that.
   fitting = @fittings.get(path) else return listed
   view = View { catalog: parts, build: @build }
-  if fitting.listed == listed or offers.is_option(view, listed, fitting.number) {
-    fitting.number
+  if fitting.record.listed == listed or offers.is_option(view, listed, fitting.record.number) {
+    fitting.record.number
   } else {
     listed
   }
@@ -105,7 +103,7 @@ pub fn Machine.unit_in(self, parts: Catalog, outer: Unit, position: Position, in
   claim result.number == @shows(parts, result.path.bytes, position.number)
 
   // A fitting that was made in another part's place brings no offer that the listed part wouldn't.
-  claim @fittings.get(result.path)?.listed == position.number or every part: Number {
+  claim @fittings.get(result.path)?.record.listed == position.number or every part: Number {
     if offers.is_option(@view(parts), result.number, part) {
       offers.is_option(@view(parts), position.number, part)
     }
@@ -113,15 +111,14 @@ pub fn Machine.unit_in(self, parts: Catalog, outer: Unit, position: Position, in
 
   path = "{outer.path}{position.name}:{index}/"
   listed = position.number
-  if @unhidden_fitting(parts, path) is some(fitting)
-      and fitting.still_stands(@view(parts), listed) {
-    return Unit { path, number: fitting.number, listed }
+  if @unhidden_record(parts, path) is some(record) and record.still_stands(@view(parts), listed) {
+    return Unit { path, number: record.number, listed }
   }
 
   Unit { path, number: listed, listed }
 }
 
-pub fn Fitting.still_stands(self, view: View, listed_now: Number) -> Bool {
+pub fn Record.still_stands(self, view: View, listed_now: Number) -> Bool {
   offers.still_stands(view, @number, @listed, listed_now)
 }
 
@@ -144,7 +141,7 @@ pub fn Machine.fit(edit self, parts: Catalog, units: [Unit], pieces: Map<Text, N
   }
 
   claim if succeeds {
-    every unit in units { @fittings.get(unit.path)?.number == pieces[unit.path] }
+    every unit in units { @fittings.get(unit.path)?.record.number == pieces[unit.path] }
   }
 
   // **Fittings.** Lookups now show it there, and every unit outside these keeps its fitting.
@@ -171,25 +168,24 @@ pub fn Machine.fit(edit self, parts: Catalog, units: [Unit], pieces: Map<Text, N
     invariant every path: Text {
       if any it in units[..done] { it.path == path } {
         @fittings.get(path) is some(fitting)
-          and fitting.number == pieces.get(path)
-          and @replaced_home(fitting.home) is none
-          and (old self).hides_just(parts, path, fitting.hidden_around)
+          and fitting.record.number == pieces.get(path)
+          and @replaced_home(fitting.record.home) is none
+          and (old self).hides_just(parts, path, fitting.record.hidden_around)
           and identical(fitting.step_back, steps_back.get(path) else Map())
       } else {
         @is_same_at(cleared, path)
       }
     }
 
-    number = pieces[unit.path]
-    step_back = steps_back.get(unit.path) else Map()
-    @fittings[unit.path] = Fitting {
-      number,
+    record = Record {
+      number: pieces[unit.path],
       listed: unit.listed,
-      step_back,
       stamp: @latest_stamp,
       home: homes[done],
       hidden_around: hidden[done],
     }
+
+    @fittings[unit.path] = Fitting { record, step_back: steps_back.get(unit.path) else Map() }
   }
 
   if @fittings.size > max_fittings { fail Refusal.full }
@@ -210,7 +206,7 @@ pub fn Machine.unfit(edit self, parts: Catalog, units: [Unit]) -> List<Undone> {
 
   if not units.all(unit => parts.is_sold(unit.number)) { fail Refusal.not_a_part }
   fitted = units.filter(unit => @fittings.has(unit.path))
-  undone = fitted.map(unit => Undone { path: unit.path, stamp: @fittings[unit.path].stamp })
+  undone = fitted.map(unit => Undone { path: unit.path, stamp: @fittings[unit.path].record.stamp })
   earlier = @earlier_fittings(fitted)
   @forget_fittings(fitted)
   @bring_back(parts, earlier)
@@ -264,7 +260,7 @@ fn Machine.forget_fittings(edit self, units: [Unit]) {
 
 pub spec fn Machine.has_known_numbers(self, parts: Catalog) -> Bool {
   not is_dropped(parts, @model)
-    and every _, fitting in @fittings { not is_dropped(parts, fitting.number) }
+    and every _, fitting in @fittings { not is_dropped(parts, fitting.record.number) }
 }
 
 // A number that this machine's record has, and that a new edition of the catalog has dropped.
@@ -273,7 +269,7 @@ pub fn Machine.unknown_number(self, parts: Catalog) -> Number? {
 
   if is_dropped(parts, @model) { return @model }
   for _, fitting in @fittings {
-    if is_dropped(parts, fitting.number) { return fitting.number }
+    if is_dropped(parts, fitting.record.number) { return fitting.record.number }
   }
 
   none
@@ -293,11 +289,12 @@ pub fn Machine.unknown_upgrade(self, parts: Catalog) -> Name? {
 pub fn Machine.lost_path(self, parts: Catalog) -> Text? {
   claim (result is none) == reach.places_all(parts, self)
   claim if result is some(path) {
-    @fittings.get(path) is some(it) and not reach.is_place(parts, self, path, it.hidden_around)
+    @fittings.get(path) is some(it)
+      and not reach.is_place(parts, self, path, it.record.hidden_around)
   }
 
   for path, fitting in @fittings {
-    if not reach.has_place(parts, self, path, fitting.hidden_around) { return path }
+    if not reach.has_place(parts, self, path, fitting.record.hidden_around) { return path }
   }
 
   none
@@ -370,7 +367,7 @@ pub fn Machine.correct_serial(edit self, parts: Catalog, serial: Serial) {
   for path, fitting in @fittings {
     drops_out = not one_unit.shows_fitting(parts, corrected, path)
       and one_unit.shows_fitting(parts, self, path)
-    if drops_out or not reach.has_place(parts, corrected, path, fitting.hidden_around) {
+    if drops_out or not reach.has_place(parts, corrected, path, fitting.record.hidden_around) {
       fail FittingInWay { path }
     }
   }

@@ -182,7 +182,7 @@ test "an upgrade that lists the very part that a fitting was made in doesn't hid
 test "a fitting that was saved with no home is never hidden" {
   parts = pumps(either_pump)
   var installed = Machine(parts, "M", 1)
-  installed.fittings["/pump:1/valve:1/"] = Fitting { number: "V2", listed: "V1" }
+  installed.fittings["/pump:1/valve:1/"] = FittingV1 { number: "V2", listed: "V1" }.upgraded()
   installed.add_upgrade(parts, "vsd")
   expect installed.shows_new_valve(parts)
 }

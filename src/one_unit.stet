@@ -21,7 +21,7 @@ pub fn shows_fitting(parts: Catalog, installed: Machine, path: Str) -> Bool {
   claim result == is_shown(parts, installed, path)
 
   unit = unit_at(parts, installed, path) else return false
-  installed.unhidden_fitting(parts, path)?.number == unit.number
+  installed.unhidden_record(parts, path)?.number == unit.number
 }
 
 // A lookup finds a unit at this path, and the piece is one of its options.

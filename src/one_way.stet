@@ -33,7 +33,7 @@ pub proof fn old_part_is_not_offered(
 ) {
   require is_kept_by(view.catalog), links_from(view.catalog, older).has(link), link.is_one_way
   require not installed.hides(view.catalog, path)
-  require installed.fittings.get(path) is some(fitted)
+  require installed.record_at(path) is some(fitted)
     and view.catalog.leads_to(link.by, fitted.number)
     and (fitted.listed == listed
       or (view.build == installed.build and offers.is_option(view, older, fitted.number)))

@@ -23,7 +23,7 @@ pub spec fn is_place(parts: Catalog, installed: Machine, path: [u8], hidden: Pat
 pub spec fn places_all(parts: Catalog, installed: Machine) -> Bool {
   every path: Text {
     if installed.fittings.get(path) is some(it) {
-      is_place(parts, installed, path, it.hidden_around)
+      is_place(parts, installed, path, it.record.hidden_around)
     }
   }
 }
@@ -166,8 +166,12 @@ fn Search.is_through(self, path: Str, listed: Number, assumed: Condition, open: 
   view = View { catalog: @parts, build: least }
   is_fitted = not @hidden.has(path.size)
     and @installed.fittings.get(path) is some(fitting)
-    and fitting.still_stands(view, listed)
-  @is_inside(path, if is_fitted { @installed.fittings[path].number } else { listed }, assumed)
+    and fitting.record.still_stands(view, listed)
+  @is_inside(
+    path,
+    if is_fitted { @installed.fittings[path].record.number } else { listed },
+    assumed,
+  )
 }
 
 // Among the builds that meet `assumed`, no other upgrades change what's shown at `path`.
@@ -191,8 +195,8 @@ fn Search.open_upgrades(self, path: Str, listed: Number) -> List<Name> {
   claim every assumed: Condition { @is_decided_by(result, path, listed, assumed) }
 
   fitting = @installed.fittings.get(path) else return []
-  if fitting.listed == listed { return [] }
-  upgrades_in(offers.deciding_conditions(@parts, listed, fitting.number))
+  if fitting.record.listed == listed { return [] }
+  upgrades_in(offers.deciding_conditions(@parts, listed, fitting.record.number))
 }
 
 spec fn agree_on(upgrades: [Name], a: Build, b: Build) -> Bool {

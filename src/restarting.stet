@@ -13,7 +13,7 @@ pub proof fn upgrade_keeps_places(parts: Catalog, was: Machine, now: Machine) {
   claim reach.places_all(parts, now)
 
   prove every path: Text {
-    if now.fittings.get(path) is some(it) { reach.is_place(parts, now, path, it.hidden_around) }
+    if now.record_at(path) is some(it) { reach.is_place(parts, now, path, it.hidden_around) }
   } by {
     reach.outer_records_decide(parts, was, now, path)
   }
@@ -39,7 +39,7 @@ pub proof fn fit_keeps_places(
 
   reach.units_are_places(parts, was, target.steps)
   prove every path: Text {
-    if now.fittings.get(path) is some(it) { reach.is_place(parts, now, path, it.hidden_around) }
+    if now.record_at(path) is some(it) { reach.is_place(parts, now, path, it.hidden_around) }
   } by {
     reach.outer_records_decide(parts, was, now, path)
   }
@@ -67,7 +67,7 @@ pub proof fn done_keeps_places(
   }
 
   prove every path: Text {
-    if now.fittings.get(path) is some(it) { reach.is_place(parts, now, path, it.hidden_around) }
+    if now.record_at(path) is some(it) { reach.is_place(parts, now, path, it.hidden_around) }
   } by {
     reach.outer_records_decide(parts, was, now, path)
   }
@@ -81,7 +81,7 @@ pub proof fn unfit_keeps_places(parts: Catalog, was: Machine, now: Machine, targ
 
   spec units = layout.of(parts, was).at(target.steps)
   prove every path: Text {
-    if now.fittings.get(path) is some(it)
+    if now.record_at(path) is some(it)
         and not any unit in units { was.is_fitted_around(unit, path) } {
       reach.is_place(parts, now, path, it.hidden_around)
     }

@@ -6,25 +6,17 @@ part of machine
 spec fn is_text(path: [u8]) -> Bool { path.size <= Size.max_items() and is_utf8(path) }
 
 // The fitting at a path, without its step back.
-pub spec fn Machine.record_at(self, path: [u8]) -> Earlier? {
-  if not is_text(path) { return none }
-  fitting = try @fittings.get(path)
-  Earlier {
-    number: fitting.number,
-    listed: fitting.listed,
-    stamp: fitting.stamp,
-    home: fitting.home,
-    hidden_around: fitting.hidden_around,
-  }
+pub spec fn Machine.record_at(self, path: [u8]) -> Record? {
+  if is_text(path) { @fittings.get(path)?.record } else { none }
 }
 
-spec fn step_at(step_back: StepBack?, outer: [u8], path: [u8]) -> Earlier? {
+spec fn step_at(step_back: StepBack?, outer: [u8], path: [u8]) -> Record? {
   if outer.size > path.size or not is_text(path[outer.size..]) { return none }
   (try step_back).get(path[outer.size..])
 }
 
 // What the step back of the unit at `outer` has for a path at or inside it.
-pub spec fn Machine.kept_at(self, outer: [u8], path: [u8]) -> Earlier? {
+pub spec fn Machine.kept_at(self, outer: [u8], path: [u8]) -> Record? {
   if is_text(outer) { step_at(@fittings.get(outer)?.step_back, outer, path) } else { none }
 }
 
@@ -45,7 +37,7 @@ pub spec fn Machine.has_steps_back_to(self, before: Machine, units: [Spot]) -> B
   }
 }
 
-spec fn Machine.has_with_no_step(self, path: Text, record: Earlier) -> Bool {
+spec fn Machine.has_with_no_step(self, path: Text, record: Record) -> Bool {
   @record_at(path) == record and @fittings.get(path)?.step_back.size == 0
 }
 
@@ -54,7 +46,7 @@ spec fn Machine.is_same_at(self, other: Machine, path: Text) -> Bool {
 }
 
 // What was kept for this path is back, with no step behind it, unless its part or place is gone.
-spec fn Machine.has_back(self, parts: Catalog, path: Text, kept: Earlier?) -> Bool {
+spec fn Machine.has_back(self, parts: Catalog, path: Text, kept: Record?) -> Bool {
   if kept is some(it)
       and not is_dropped(parts, it.number)
       and reach.is_place(parts, self, path, it.hidden_around) {
@@ -101,7 +93,7 @@ fn Machine.steps_back(self, units: [Unit]) -> Map<Text, StepBack> {
 
   paths = Set.of(units.map(unit => unit.path))
   var found = Map<Text, StepBack>()
-  for path, Fitting { number, listed, stamp, home: made_in, hidden_around, .. } in @fittings {
+  for path, fitting in @fittings {
     invariant if layout.is_flat(spots(units)) {
       every unit in units {
         every other: Text {
@@ -118,14 +110,14 @@ fn Machine.steps_back(self, units: [Unit]) -> Map<Text, StepBack> {
       every unit in units { path.starts_with(unit.path) == (unit.path == path[..end]) }
     }
 
-    keep(edit found, path, end, Earlier { number, listed, stamp, home: made_in, hidden_around })
+    keep(edit found, path, end, fitting.record)
   }
 
   found
 }
 
 // Puts a fitting in the step back of the unit whose path is the first `end` bytes of its own.
-fn keep(edit steps: Map<Text, StepBack>, path: Str, end: Int, earlier: Earlier) {
+fn keep(edit steps: Map<Text, StepBack>, path: Str, end: Int, earlier: Record) {
   claim every outer: Text {
     every other: Text {
       if other.starts_with(outer) {
@@ -145,10 +137,10 @@ fn keep(edit steps: Map<Text, StepBack>, path: Str, end: Int, earlier: Earlier) 
 // ## Going back
 
 // What these fitted units' steps back hold, by the paths from the top of the machine.
-fn Machine.earlier_fittings(self, units: [Unit]) -> Map<Text, Earlier> {
+fn Machine.earlier_fittings(self, units: [Unit]) -> Map<Text, Record> {
   claim @has_kept(result, units)
 
-  var found = Map<Text, Earlier>()
+  var found = Map<Text, Record>()
   for done, unit in units {
     invariant @has_kept(found, units[..done])
 
@@ -173,7 +165,7 @@ fn Machine.earlier_fittings(self, units: [Unit]) -> Map<Text, Earlier> {
   found
 }
 
-spec fn Machine.has_kept(self, found: Map<Text, Earlier>, units: [Unit]) -> Bool {
+spec fn Machine.has_kept(self, found: Map<Text, Record>, units: [Unit]) -> Bool {
   every path: Text {
     if found.has(path) {
       any unit in units {
@@ -188,7 +180,7 @@ spec fn Machine.has_kept(self, found: Map<Text, Earlier>, units: [Unit]) -> Bool
 }
 
 // Leaves out those whose part or place the catalog has dropped since.
-fn Machine.bring_back(edit self, parts: Catalog, earlier: Map<Text, Earlier>) {
+fn Machine.bring_back(edit self, parts: Catalog, earlier: Map<Text, Record>) {
   proved require every path: Text { not (earlier.has(path) and @fittings.has(path)) }
   claim @judges_like(old self)
   claim every path: Text {
@@ -211,10 +203,11 @@ fn Machine.bring_back(edit self, parts: Catalog, earlier: Map<Text, Earlier>) {
       }
     }
 
-    Earlier { number, listed, stamp, home: made_in, hidden_around } = earlier[path]
+    record = earlier[path]
     spec before = self
-    if not is_dropped(parts, number) and reach.has_place(parts, self, path, hidden_around) {
-      @fittings[path] = Fitting { number, listed, stamp, home: made_in, hidden_around }
+    if not is_dropped(parts, record.number)
+        and reach.has_place(parts, self, path, record.hidden_around) {
+      @fittings[path] = Fitting { record }
     }
 
     prove every other: Text {
