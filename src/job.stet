@@ -96,6 +96,17 @@ fn Job.remaining(self) -> Remaining {
   found
 }
 
+// How many of those units have each of the plan's shares.
+fn Job.count_unsettled(self) -> List<Int> {
+  served = @plan.serving
+  var counts = List.filled(served.shares.size, 0)
+  for unit in served.units { counts[unit.share] += 1 }
+
+  for at, _ in @progress.settled { counts[served.units[at].share] -= 1 }
+
+  counts
+}
+
 // Splits these units into those that can be fitted now, and those that are stale.
 fn Job.sort_out(
   self,
@@ -261,9 +272,14 @@ pub fn Job.unsettle(edit self, unfitted: Set<Text>, stamps: Map<Text, Stamp>) {
 
 // ## Replies
 
-fn Remaining.summary(self) -> Text { "{@waiting.size} to fit, {@short.size} short" }
+pub fn Job.summary(self) -> Text {
+  var waiting = 0, short = 0
+  for index, count in @count_unsettled() {
+    if @plan.serving.shares[index] is :short(_) { short += count } else { waiting += count }
+  }
 
-pub fn Job.summary(self) -> Text { @remaining().summary() }
+  "{waiting} to fit, {short} short"
+}
 
 pub fn Job.heading(self) -> Text {
   (farm, name) = @plan.machine
@@ -277,7 +293,7 @@ pub fn Job.text(self, parts: Catalog, installed: Machine) -> Text {
     + waiting_rows("stale", stale)
     + neighbors.group(left.short).map(it => "short {it.count} for {it.number} at {it.place}")
     + @van_rows(parts, @unused().lines())
-  reply.listing(rows, left.summary())
+  reply.listing(rows, @summary())
 }
 
 fn waiting_rows(label: Str, units: [Waiting]) -> List<Text> {

@@ -14,14 +14,23 @@ pub data Settlement { stamp: Stamp, is_used: Bool, adapters: List<Line>? = none 
 pub data Stray { path: Text, stamp: Stamp, lots: List<Lot> }
 
 pub fn upgrade(served: Serving, settlements: Map<Int, Settlement>, strays: [Stray]) -> Progress {
-  var found = Progress {}
+  var found = Progress {}, whole = List.filled(served.shares.size, List<Use>())
+  found.settled.reserve(settlements.size)
   for at, Settlement { stamp, is_used, adapters } in settlements {
     found.settled[at] = stamp
-    if is_used and served.share_of(served.units[at]) is :supplied(piece, all) {
-      found.add_use(
-        Outfit { piece, adapters: adapters else all },
-        Use { site: :planned(at), stamp },
-      )
+    if not is_used { continue }
+    unit = served.units[at]
+    use = Use { site: :planned(at), stamp }
+    if adapters is some(fewer) and served.share_of(unit) is :supplied(piece, _) {
+      found.add_use(Outfit { piece, adapters: fewer }, use)
+    } else {
+      whole[unit.share].push(use)  // This saves copying the share for each of many units.
+    }
+  }
+
+  for index, uses in take whole {
+    if not uses.is_empty() and served.shares[index] is :supplied(piece, adapters) {
+      found.uses.get_or_insert(Outfit { piece, adapters }, []).append(uses)
     }
   }
 

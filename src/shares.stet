@@ -40,13 +40,9 @@ fn set_aside(edit left: Tally, number: Number, count: Quantity, lost: read Tally
 // each one holds.
 fn Job.has_whole_shares(self) -> Bool {
   if @progress.uses.any((_, uses) => uses.any(it => not it.losses.is_empty())) { return false }
-  served = @plan.serving
-  var waiting = List.filled(served.shares.size, 0), promised = Tally()
-  for unit in served.units { waiting[unit.share] += 1 }
-
-  for at, _ in @progress.settled { waiting[served.units[at].share] -= 1 }
-
-  for index, share in served.shares {
+  waiting = @count_unsettled()
+  var promised = Tally()
+  for index, share in @plan.serving.shares {
     :supplied(piece, all) = share else continue
     promised.add_lines(Outfit { piece, adapters: all }.times(waiting[index]))
   }
