@@ -1,14 +1,13 @@
 # Milking equipment parts finder
-A TCP server that tells a dairy technician which spares to bring for one farm's machine. She descends through the assemblies that its serial number and upgrades give it. The server follows discontinued parts to their replacements, kits and adapters, packs a list from current stock, remembers what she fits, and puts what's unused back on the shelf.
+This is a TCP server that tells a dairy technician which spares to bring for one farm's milking machine. She chooses the machine, and sees only the parts that go with its serial number and its upgrades. The server follows discontinued parts to their replacements, kits and adapters, and makes a packing list from what's in stock. It then remembers what she fits, and puts the rest back on the shelf.
 
 ## Running it
+Build the server, and start it on the example catalog:
+
     stet build
     TOKENS=mere:a-long-token-for-mere tmp/main --listen 127.0.0.1:9000 --catalog example/catalog.txt
 
-TOKENS has a `name:token` pair for each technician, with commas between. Tokens travel as plain text, so use a private network or a tunnel. Guesses from there aren't slowed, so make each token from 16 random bytes. Farms, machines, fittings, jobs and stock are saved in data/, or in `--data DIR`. To load a new catalog, restart the server.
-
-## The dialogue
-Connect with `nc 127.0.0.1 9000`, and type what follows each `>`. A reply is some indented rows, and then a line with `OK …` or `ERR reason …`.
+Connect from another terminal with `nc 127.0.0.1 9000`, and type what follows each `>`. A reply is some indented rows, and then a line with `OK …` or `ERR reason …`. Here Mere stocks the shelf, records a farm and its machine, and takes the parts to service two pulsators. She records what she fits, and returns what's left.
 
     OK milking equipment parts finder, LOGIN to begin
     > LOGIN a-long-token-for-mere
@@ -68,29 +67,37 @@ Connect with `nc 127.0.0.1 9000`, and type what follows each `>`. A reply is som
       spring: 2 x PS-10 Steel spring (discontinued)
     OK /bail:7-8/pulsator
 
-HELP lists all the commands. A *place* is a path from the open assembly, or from the top if it begins with `/`. `bail:7/pulsator` is one pulsator, `bail:1-10/pulsator` is ten, `bail/pulsator` is all of them, and `.` is where she is. Ordering an assembly orders every part in it.
+HELP lists all the commands, and QUIT hangs up.
 
-UNFIT takes back the latest FIT of each unit at a place, and brings back what was recorded there just before. It keeps one step for each unit, so a second UNFIT puts the listed part there.
+TOKENS has a `name:token` pair for each technician, with commas between. Tokens travel as plain text, so use a private network or a tunnel. Guesses from there aren't slowed, so make each token from 16 random bytes.
 
-A fitting that was made inside a part is hidden while UPGRADE or DOWNGRADE has put another part in that one's place. It comes back with its part, unless its own place has been fitted since.
+Farms, machines, fittings, jobs and stock are saved in data/, or in the folder that `--data DIR` names. Back that up before you move to a newer build, since an older one may not open it afterward. The catalog is read as the server starts, so restart it to load a new one.
+
+## The words that are used here
+- The *catalog* is the maker's list of what each model of machine is made of. A *part* is sold and fitted whole, an *assembly* is a group of parts that isn't, and a *kit* is a box of parts. An *adapter* is a part that another one needs in order to go on.
+- An *upgrade* is a named change to a machine, such as `vsd`, that alters which parts the catalog gives it.
+- A *position* is a named spot in a model, an assembly or a part, such as `pulsator`. The *listed* part is the one that the catalog puts there.
+- A *unit* is one physical part or assembly in a machine. Its *path* numbers every step down to it, as in `/bail:7/pulsator:1`.
+- A *place* names one or more units. `bail:7/pulsator` is one pulsator, `bail:1-10/pulsator` is ten, and `bail/pulsator` is all of them. A place starts from the one that she has opened, which is `.`, or from the top of the machine if it begins with `/`.
+- A part's *options* are the parts that may be fitted in its place on this machine.
+- A *piece* is one spare part, loose or in a kit. A *fitting* is the record that a piece has gone on a unit.
+- A *lookup* is a LIST, an OPEN or a FIND.
+- A *job* follows what one TAKE took off the shelf, until RETURN ends it. Its *van* holds what hasn't been used.
+
+## Using it
+[NOTES.md](NOTES.md) has the finer rules, and the largest sizes that are allowed.
+
+### Ordering
+ORDER begins an order, and ADD puts a place on it. Ordering an assembly orders every part in it. PACK shows a packing list, and TAKE takes that list off the shelf.
 
 In a packing list, the `bring` rows are all that comes off the shelf. The `fit`, `adapter` and `spare` rows say what those pieces are for, and `short` rows name the installed parts that there's nothing for today. A kit stays behind, even if it's old stock, when the list's other kits have spare pieces for all that it would supply. Those may be kits of the same number.
 
-### Correcting a serial number
-`SERIAL 1600` corrects the chosen machine's serial number, and answers as UPGRADE does: `OK shed ROTARY-50 serial 1600 with vsd`. Every connection then goes by that number. The machine keeps its name, model, upgrades, fittings with their steps back, and open jobs. Her open place and her order stay, but a list that was packed for another number gets `ERR stale` from TAKE. Giving the number that the machine already has is OK, and changes nothing.
+### Recording a fitting
+`FIT place number` records that this part has gone on every unit at the place, and later lookups show it there.
 
-A SERIAL that's refused changes nothing:
+UNFIT takes back the latest FIT of each unit at a place, and brings back what was recorded there just before. It keeps one *step back* for each unit, so a second UNFIT puts the listed part there.
 
-| Refusal | When |
-|-|-|
-| `ERR usage` | It isn't given just one number, in digits, up to 999999999999. |
-| `ERR choose_machine` | No machine is chosen. |
-| `ERR no_machine` | The chosen machine has been retired. |
-| `ERR wrong_serial` | The model wasn't made with that number. |
-| `ERR fitting_in_way` | With that number, a fitting on record would have no place, or lookups would stop showing it. The reply names one such place. |
-| `ERR not_saved` | It couldn't be saved. As with any write, `ERR unsure` means that it may have been. |
-
-For example, a rotary with serial 2500 has PU-200 pulsators, which have no diaphragms. So `SERIAL 2500` is refused while a diaphragm or a PU-100 is recorded as fitted, and either the number or that record is wrong. If it's the record, UNFIT the place and try again. If upgrades hide the fitting, change them with UPGRADE or DOWNGRADE while you do. A fitted part that's still shown doesn't stop a correction, even outside its own range. It's marked `(not for this machine)`, and isn't offered.
+A fitting that was made inside a part is hidden while UPGRADE or DOWNGRADE has put another part in that one's place. It comes back with its part, unless its own place has been fitted since.
 
 ### Jobs
 Every TAKE starts a job, in which each ordered unit is *waiting* for one of the list's pieces, or is *short*. Anyone may use these, without choosing a machine:
@@ -110,9 +117,25 @@ FIT first uses each unit's own piece, from the oldest job that was waiting to fi
 
 UNFIT undoes all of this while the job is open, and never changes the shelf. A machine can't be retired until its jobs have been returned.
 
-There's no limit on open jobs but the server's memory. A job is saved with the path of each of its units, and one change may write 64 MB, so TAKE gets `ERR not_saved` if those come to more. The largest order fits while its paths average under 300 bytes. A piece that's fitted on another unit is saved with that unit's path too, which counts toward that FIT's 64 MB. DONE is held to FIT's limits, which NOTES.md lists.
+There's no limit on open jobs but the server's memory. A job is saved with the path of each of its units, and one change may write 64 MB, so TAKE gets `ERR not_saved` if those come to more. The largest order fits while its paths average under 300 bytes. A piece that's fitted on another unit is saved with that unit's path too, which counts toward the 64 MB of that FIT, and of each later change to the job. DONE is held to FIT's limits, which NOTES.md lists.
 
 A place has at most 32 steps, but ordering an assembly can reach units that are deeper. Such a unit may be taken, and JOB shows it, but it can't be fitted. ADD, FIT and DONE refuse its place, and DONE of a place around it gets `ERR stale` if it would have to fit that unit.
+
+### Correcting a serial number
+`SERIAL 1600` corrects the chosen machine's serial number, and answers as UPGRADE does: `OK shed ROTARY-50 serial 1600 with vsd`. Every connection then goes by that number. The machine keeps its name, model, upgrades, fittings with their steps back, and open jobs. Her open place and her order stay, but a list that was packed for another number gets `ERR stale` from TAKE. Giving the number that the machine already has is OK, and changes nothing.
+
+A SERIAL that's refused changes nothing:
+
+| Refusal | When |
+|-|-|
+| `ERR usage` | It isn't given just one number, in digits, up to 999999999999. |
+| `ERR choose_machine` | No machine is chosen. |
+| `ERR no_machine` | The chosen machine has been retired. |
+| `ERR wrong_serial` | The model wasn't made with that number. |
+| `ERR fitting_in_way` | With that number, a fitting on record would have no place, or lookups would stop showing it. The reply names one such place. |
+| `ERR not_saved` | It couldn't be saved. As with any write, `ERR unsure` means that it may have been. |
+
+For example, a rotary with serial 2500 has PU-200 pulsators, which have no diaphragms. So `SERIAL 2500` is refused while a diaphragm or a PU-100 is recorded as fitted, and either the number or that record is wrong. If it's the record, UNFIT the place and try again. If upgrades hide the fitting, change them with UPGRADE or DOWNGRADE while you do. A fitted part that's still shown doesn't stop a correction, even outside its own range. It's marked `(not for this machine)`, and isn't offered.
 
 ## The catalog
 [example/catalog.txt](example/catalog.txt) shows the format. `model`, `assembly`, `part` or `kit`, with a number and a title, declares an item. An assembly isn't sold whole. These lines describe the item above them:
@@ -148,9 +171,7 @@ The server exits with 2, and changes no saved data, if a machine has an upgrade 
 3. Restart without those two lines. If a machine was missed, the server names it, and the catalog of step 1 still works.
 
 ## What's proved
-These hold for any catalog that's accepted, any machine and any stock. They say nothing of a request that panics, runs out of time or can't be saved, and they take the store library at its word. A *unit* is one physical part or assembly. A part's *options* are the parts that may be fitted in its place.
-
-Ranges and adapters are judged by the machine as it is when it's asked about.
+The prover has shown that these hold for any catalog that's accepted, any machine and any stock. They say nothing of a request that panics, runs out of time or can't be saved, and they take the store library at its word. They judge ranges and adapters by the machine as it is when it's asked about, and they take as given which fittings are hidden.
 
 **Ranges and upgrades**
 - Every part, adapter and kit that FIND offers or PACK brings meets one of its `only` lines in full, if it has any. So does everything in such a kit. The `has`, `each needs` and `short` rows aren't offers, and may name a part that doesn't.
@@ -166,17 +187,17 @@ Ranges and adapters are judged by the machine as it is when it's asked about.
 - A catalog is refused if a detour leads back along a one-way replacement. While a unit's record has the newer part and isn't hidden, and the same part is listed there, the older one isn't among its options. UNFIT, RETIRE, or a later fitting of that unit or of a part that it's in, ends that record.
 - Once an upgrade, a SERIAL or a new catalog has listed another part for a position, an earlier fitting there brings no offer that the listed part wouldn't. The older part can then come back, but only if the fitted one may not take its place on this machine.
 - FIT records only an option for what was there. A lookup of that place then finds the same units with the new part. Units outside that place, other machines and the stock stay as they were.
-- UNFIT gives each fitted unit at its place just the fittings that its latest FIT ended, and counts those units. One doesn't come back if the catalog has dropped its part, or if a new catalog or a SERIAL has taken away its place. What comes back has no step behind it. Every other fitting stays as it was.
-- If the catalog has all of a machine's parts and places, an UNFIT straight after a FIT of the same place restores the parts on record, and the units at every place. That this UNFIT isn't refused is only tested.
-- No change to the saved data alters a machine's model, changes more than one of its serial number, its upgrades and its fittings, or leaves it without a farm. Those three are also checked on every write.
+- An UNFIT that's accepted gives each fitted unit at its place just the fittings that its latest FIT ended, and counts those units. One doesn't come back if the catalog has dropped its part, or if a new catalog or a SERIAL has taken away its place. What comes back has no step behind it. Every other fitting stays as it was.
+- If the catalog has all of a machine's parts and places, an UNFIT straight after a FIT of the same place restores the parts on record, and the units at every place.
+- No change to the saved data alters a machine's model, changes more than one of its serial number, its upgrades and its fittings, or leaves it without a farm.
 
 **SERIAL**
 - It gives the chosen machine the number that she asked for. The rest of that machine's record, other machines, the stock, the jobs, her open place and her order stay as they were. If the number is refused, or is the one that the machine has, nothing changes.
 - The machine's own number is accepted. Any other is accepted just if, with that number, the model suits the machine, every fitting has a place, and every fitting that lookups showed is still shown. That doesn't count the earlier fittings that are kept for UNFIT.
 
 **A new catalog**
-- The check of a machine's places passes just if, for each fitting, some choice of upgrades would let a lookup find its unit, with just the fittings hidden around it that were when it was made. The check of its upgrades passes just if each is on the catalog's list. That the list has those that the catalog mentions, and that every machine is checked at startup, are only tested.
-- If the check of places passes, it still does after any FIT, DONE, UNFIT, SERIAL, UPGRADE or DOWNGRADE. UPGRADE accepts just the upgrades on that list. That FIT and DONE never record a kit, which would also stop the server from starting, is only tested.
+- The startup check of a machine's places passes just if, for each fitting, some choice of upgrades would let a lookup find its unit, with just the fittings hidden around it that were when it was made. The check of its upgrades passes just if each is on the catalog's list of upgrades.
+- If the check of places passes, it still does after any FIT, DONE, UNFIT, SERIAL, UPGRADE or DOWNGRADE. UPGRADE accepts just the upgrades on that list.
 
 **FIND**
 - Under each installed part are all its options. Under each option are its kits and every adapter that it needs, and under each adapter are that adapter's options. A discontinued part or kit that has run out is left off, and nothing else is offered.
@@ -185,20 +206,19 @@ Ranges and adapters are judged by the machine as it is when it's asked about.
 - Each part and adapter to be fitted is an option for the one that was called for.
 - The list has exactly the adapters that its parts need. That counts every part in its kits, even a spare one that won't be fitted.
 - The loose parts are exactly those to be fitted, less what the kits hold. None comes while a kit has a spare piece that may take its place.
-- Every kit is needed for some `fit` or `adapter` row. One that only holds adapters for another kit's spare pieces may still come back unopened. That no kit comes whose work the others' spare pieces could do is only tested. That the list is still complete without such a kit is checked on every call.
+- Every kit is needed for some `fit` or `adapter` row. One that only holds adapters for another kit's spare pieces may still come back unopened.
 - The shelf has every kit and loose part.
 - What's supplied and what's short add up to what was wanted.
 - A part isn't short if one more could simply be added to the list, with its adapters. That means from the list's spare pieces, the loose stock that's left, and at most one more kit that the part comes in. It doesn't cover using an adapter's replacement.
-- As a last resort, PACK tries every replacement and kit for each adapter. That what it finds then is complete and in stock is checked on every call.
 - The `bring` rows show all of those kits and loose parts, and the `short` rows show all that's short.
 
 **Jobs**
-- A TAKE starts one job, under the next number, whose van has just what left the shelf. Each waiting unit gets its share of that. That no share lacks an adapter, and that the van covers them all, is checked on every TAKE.
-- For each part, what RETURN puts back, loose or in kits, and the pieces and adapters that the job has marked as used add up to what was taken. That it hasn't marked more than it took is checked whenever a FIT, a DONE or an UNFIT changes the job. That a kit is saved with what the catalog says it holds, and which kits are opened, are only tested.
+- A TAKE starts one job, under the next number, whose van has just what left the shelf.
+- For each part, what RETURN puts back, loose or in kits, and the pieces and adapters that the job has marked as used add up to what was taken. That holds for every job that TAKE, FIT, DONE or UNFIT saves. For the last three, it rests on a check in the next section.
 - RETURN raises the stock by exactly that, ends the job, and leaves other jobs and the machines alone. It doesn't consult the catalog for that, and is refused only if the job isn't open or the shelf has no room.
-- Within one job, a fitting settles just the waiting and short units at or inside it, and marks a unit's share as used there only if its own piece went on. That this is done and saved for every open job, which job's piece and which adapters are used, what FIT uses for other units, and what UNFIT reopens are only tested.
-- A waiting unit is judged ready to fit only if the machine has it, and its piece is an option there now. That its share has that piece and its adapters, that no other unit is called stale, and that JOB and DONE go by this judgment are only tested.
-- DONE records a piece only on a unit that FIT could name, and only if it's an option for what that unit showed. It keeps a step back as FIT does, leaves no more than 100,000 fittings, and changes nothing outside those units. That they're the units waiting at her place is only tested.
+- Within one job, a fitting settles just the waiting and short units at or inside it, and marks a unit's share as used there only if its own piece went on.
+- A waiting unit is judged ready to fit only if the machine has it, and its piece is an option there now.
+- DONE records a piece only on a unit that FIT could name, and only if it's an option for what that unit showed. It keeps a step back as FIT does, leaves no more than 100,000 fittings, and changes nothing outside those units.
 - RETIRE doesn't delete a machine that has an open job.
 
 **TAKE and the dialogue**
@@ -210,17 +230,44 @@ Ranges and adapters are judged by the machine as it is when it's asked about.
 
 `stet prove --list-claims` shows the claims themselves. src/layout.stet is the plain description of a machine that many of them use.
 
+## What's checked as it runs
+The server tests these on every call, and would end the request without saving anything if one were false. The proofs above rely on that. That they never are false is only tested.
+- When PACK leaves behind a kit that others cover, or turns to every replacement and kit for an adapter as a last resort, the list is still complete and in stock.
+- At TAKE, no unit's share lacks an adapter, and the van covers all of the shares.
+- Whenever FIT, DONE or UNFIT changes a job, that job has used no more than it took.
+
 ## What's only tested
-- That a catalog's lines and a request's words are read as they're meant, and that a good catalog is accepted.
-- That LIST, FIND, ADD, PACK and UNFIT are given the machine and the place that she chose, and that FIND, PACK and UNFIT answer whenever they should. The known limits below have two cases where they don't.
-- Printing the replies, apart from the `bring` and `short` rows. One test compares the whole server's text with a plain model of a shed, through random fittings, orders and power cuts.
-- That the search for a list ends, that it tries a listed part before its replacements, and that it turns to an adapter's replacements and other kits where the first choice can't be completed. It's greedy, so it may report a shortage that could be avoided by moving scarce stock from one part or adapter to another. It may not find the fewest kits, or the smallest.
-- That a job has just the units that were ordered, which of them gets which piece and adapters, the rows of JOBS, JOB and RETURN, and that no catalog stops the server over an open job. One test compares random jobs, fittings and returns with a plain model.
-- Which fittings an upgrade hides, and when they come back. The proofs about lookups take that as given. One test compares random fittings and upgrades with a plain model.
-- Technicians acting at once, and that confirmed writes survive crashes and power cuts, along with their steps back and their jobs.
-- The limits in NOTES.md. PACK's time limit, and the `ERR busy` replies, have no test.
+Tests show that these hold for chosen and for random cases, but nothing proves them.
+
+**Reading and answering**
+- A catalog's lines and a request's words are read as they're meant, and a good catalog is accepted. Its list of upgrades has just those that it mentions.
+- LIST, FIND, ADD, PACK and UNFIT are given the machine and the place that she chose.
+- FIND, PACK and UNFIT answer when they should, including an UNFIT straight after a FIT. The known limits below have two cases where they don't.
+- The replies are printed rightly. One test compares the whole server's text with a plain model of a shed, through random fittings, orders and power cuts.
+
+**Packing**
+- The search for a list ends. It tries a listed part before its replacements, and turns to an adapter's replacements and other kits where the first choice can't be completed.
+- No kit comes whose work the other kits' spare pieces could do.
+
+**Fittings**
+- Upgrades hide just the fittings that they should, and those come back with their parts. One test compares random fittings and upgrades with a plain model.
+- Every machine is checked at startup. FIT and DONE never record a kit, which would stop the server from starting.
+
+**Jobs**
+- A job has just the units that were ordered, each gets the piece and the adapters that NOTES.md says, and each kit is saved with what the catalog says it holds.
+- A unit is stale just when it should be, and JOB and DONE go by that. DONE fits the units that are waiting at her place.
+- A fitting settles its units in every open job, and uses the right job's piece and adapters, even on a unit that they weren't meant for. UNFIT gives those back, and reopens the units.
+- RETURN opens kits in the order that NOTES.md gives, and the rows of JOBS, JOB and RETURN are right. One test compares random jobs, fittings and returns with a plain model.
+- No catalog stops the server over an open job.
+
+**Saving, races and sizes**
+- Technicians can act at once, and confirmed writes survive crashes and power cuts, along with their steps back and their jobs.
+- The jobs and fittings that an earlier build saved are read as it left them.
+- The server keeps to the sizes in NOTES.md. PACK's time limit, and the `ERR busy` replies, have no test.
 
 test/run.stet packs the largest allowed order, which takes ten to twenty seconds, and follows its job to the end. It also records and takes back the most fittings that a machine may have, and corrects that machine's serial number. Then it fits that many pieces on other units than their job named, and hides them with an upgrade.
+
+To run all the proofs and tests, give `stet prove --thorough` and then `stet test --thorough --scripts`.
 
 ## Known limits
 - **PACK can run out of time on a small order.** If an adapter comes in about eight kits, and each of those holds a part that needs more of that adapter than the kit has, PACK answers `ERR busy` after 30 seconds. Trying again doesn't help, and she gets no list even for the other parts.

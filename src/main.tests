@@ -5,6 +5,15 @@ import ./scenes/scene { converse, refusal, run_all, send, sign_in, with_rotary, 
 
 with scenarios
 
+const readme: [u8] = embed "../README.md"
+
+test "README.md's example runs as it's shown" {
+  text = readme.utf8_lossy()
+  after_login = text.cut_text("OK kia ora mere\n").1 else panic("it has no example")
+  example = after_login.cut_text("\n\n").0.lines().map(line => line.trim_prefix("    "))
+  with_server(() => converse("mere", example.join("\n")))
+}
+
 // ## The connection
 
 test "a stranger is disconnected, and the lines after the first aren't run" {
