@@ -443,7 +443,8 @@ test "so does one from a depot where most parts only come in kits" (seed: u32) {
 }
 
 // These once had a needless shortage, because an adapter took stock that something else depended
-// on. The two tests from "an adapter doesn't take what another adapter depends on" show how.
+// on. That's written out above, in "an adapter doesn't take what another adapter depends on" and
+// the test after it.
 test "so do the lists from some depots where adapters compete for stock" {
   try_random_depot(each(10_785, 19_467, 412_882, 883_241))
 }
