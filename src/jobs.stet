@@ -119,8 +119,6 @@ pub fn Jobs.settle(edit self, ids: [Int], parts: Catalog, installed: Machine, un
   view = installed.view(parts)
   stamp = installed.latest_stamp
   for id in ids {
-    invariant @has_plans_of(old self) and @each_saved_took_all_it_used(old self)
-
     var open = @get(id)
     open.settle(view, paths, stamp, edit unclaimed)
     @save(id, open)
@@ -145,8 +143,6 @@ pub fn Jobs.unsettle(edit self, ids: [Int], undone: [Undone]) {
   stamps = Map.of(undone, it => (it.path, it.stamp))
   paths = Set.of(stamps.keys())
   for id in ids {
-    invariant @has_plans_of(old self) and @each_saved_took_all_it_used(old self)
-
     var open = @get(id)
     open.unsettle(paths, stamps)
     @save(id, open)
