@@ -231,7 +231,7 @@ The prover has shown that these hold for any catalog that's accepted, any machin
 `stet prove --list-claims` shows the claims themselves. src/layout.stet is the plain description of a machine that many of them use.
 
 ## What's checked as it runs
-The server tests these on every call, and would end the request without saving anything if one were false. The proofs above rely on that. That they never are false is only tested.
+The server tests these on every call, and would end the request without saving anything if one were false. Some of the proofs above rely on that. That they never are false is only tested.
 - When PACK leaves behind a kit that others cover, or turns to every replacement and kit for an adapter as a last resort, the list is still complete and in stock.
 - At TAKE, no unit's share lacks an adapter, and the van covers all of the shares.
 - Whenever FIT, DONE or UNFIT changes a job, that job has used no more than it took.
